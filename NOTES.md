@@ -1,0 +1,24 @@
+# Notes
+
+## Open questions
+SPEC.md is a short brief. These are the choices that a breeder should confirm.
+
+- **What does a yield of 0 mean?** Field sheets use it both for a plot that was lost and for cane
+  that died, and the two pull a result in opposite directions. So a 0 is refused, and the breeder
+  writes `lost`, which is left out, or `dead`, which counts as zero.
+- **Does one bad plot disqualify?** Yes. The worst score counts and not the mean, since a low score
+  may only show that the disease was absent. It drops the candidate in every region.
+- **What if several regions pass, but the candidate can't advance widely?** The spec has only
+  "advance for one region", so it gets the one where it does best on the first bar. The others are
+  shown as passing.
+- **Should a difference have to be statistically significant?** The spec doesn't say so, and there
+  is no such test. The breeders' bars, and the sites and harvests that they ask for, stand in for it.
+
+## Rules that must always hold
+1. A candidate is compared only with references from the same trial and harvest.
+2. A lost plot never counts as zero yield.
+3. Repeated plots at one site count as one site.
+4. High yield never overrides a disqualifying disease score.
+5. No candidate advances without the evidence that the breeders asked for, and none is dropped just
+   because evidence is missing.
+6. Every candidate gets one verdict, and a retest always says what evidence is lacking.
