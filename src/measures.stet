@@ -1,0 +1,78 @@
+// Measures each trait from the plots that one variety has in one trial.
+import ./arithmetic { mean }
+import ./plots { Amount, Harvest, Plot, plant_cane }
+
+pub table Trait | title: Str      | unit: Str {
+  cane_yield    | "cane yield"    | "t/ha"
+  sugar_content | "sugar content" | "kg/t"
+  sugar_yield   | "sugar yield"   | "t/ha"
+  ratooning     | "ratooning"     | "% kept"
+}
+
+// Returns none if the plots say nothing about the trait at this harvest.
+pub fn measure(plots: [Plot], harvest: Harvest, trait: Trait) -> Amount? {
+  match trait {
+    :cane_yield => cane_yield(plots, harvest)
+    :sugar_content => sugar_content(plots, harvest)
+    :sugar_yield => sugar_yield(plots, harvest)
+    :ratooning => ratooning(plots, harvest)
+  }
+}
+
+fn cane_yield(plots: [Plot], harvest: Harvest) -> Amount? {
+  claim (result is none) == every plot in plots { plot.harvest != harvest or plot.crop is :lost }
+
+  mean(plots.filter_map(plot => yield_at(plot, harvest)))
+}
+
+fn yield_at(plot: Plot, harvest: Harvest) -> Amount? {
+  if plot.harvest != harvest { return none }
+  match plot.crop {
+    :weighed(tonnes) => tonnes
+    :dead => 0
+    :lost => none
+  }
+}
+
+fn sugar_content(plots: [Plot], harvest: Harvest) -> Amount? {
+  mean(plots.filter_map(plot => sugar_at(plot, harvest)))
+}
+
+fn sugar_at(plot: Plot, harvest: Harvest) -> Amount? {
+  if plot.harvest != harvest { return none }
+  try plot.sugar
+}
+
+// This multiplies the two means, since sugar is often sampled in only some of the plots.
+fn sugar_yield(plots: [Plot], harvest: Harvest) -> Amount? {
+  cane = try cane_yield(plots, harvest)
+  if cane == 0 { return 0 }  // Dead cane has no sugar to sample, and yields none.
+
+  sugar = try sugar_content(plots, harvest)
+  cane.mul_div_decimal(sugar, 1000, :half_up) else panic("sugar weighs no more than its cane")
+}
+
+// The percentage of its plant cane's yield that a ratoon keeps.
+fn ratooning(plots: [Plot], harvest: Harvest) -> Amount? {
+  if harvest == plant_cane { return none }
+  first = try cane_yield(plots, plant_cane)
+  if first == 0 { return none }
+
+  regrown = try cane_yield(plots, harvest)
+  Amount.from_ratio(regrown.units * 100, first.units, :half_up) else panic("yields are limited")
+}
+
+// A lost plot has no effect on a variety's yields, wherever it's listed. If its sugar was sampled
+// before it was lost, that sample still counts.
+pub proof fn lost_plot_is_left_out(all: [Plot], at: Size, rest: [Plot], harvest: Harvest) {
+  require at < all.size, all[at].crop is :lost, rest == all[..at] + all[at + 1..]
+
+  claim measure(all, harvest, :cane_yield) == measure(rest, harvest, :cane_yield)
+  claim measure(all, harvest, :ratooning) == measure(rest, harvest, :ratooning)
+  claim if all[at].sugar is none {
+    measure(all, harvest, :sugar_content) == measure(rest, harvest, :sugar_content)
+      and measure(all, harvest, :sugar_yield) == measure(rest, harvest, :sugar_yield)
+  }
+
+  prove all == all[..at] + [all[at]] + all[at + 1..]
+}
