@@ -1,0 +1,70 @@
+// What breeders ask of a candidate. No criterion has a default, since each is their decision.
+import json { Json }
+import ./measures { Trait }
+import ./plots { Name, Score }
+import ./spelling
+
+// A candidate's result as a percentage of its references', so 100 is a tie.
+pub type Percent = Decimal(1)
+
+pub type Count = Int where it >= 1
+
+pub data Criteria {
+  references: List<Name>,
+  regions: List<Region>,
+  bars: List<Bar>,  // The first is the leading trait, which ranks regions and candidates.
+  diseases: List<Disease>,
+  evidence: Evidence,
+}
+  where references.size >= evidence.references, "has fewer references than a comparison needs",
+    not regions.is_empty(), "needs a region",
+    not bars.is_empty(), "needs a bar"
+
+pub data Region { name: Name, sites: List<Name> } where not sites.is_empty(), "needs a site"
+
+// A result between the two limits is borderline, and calls for a retest.
+pub data Bar { trait: Trait, advance_at: Percent, drop_below: Percent }
+  where 0 <= drop_below <= advance_at, "drop_below must be from 0 to advance_at"
+
+// A plot with this score or a higher one disqualifies its variety.
+pub data Disease { name: Name, disqualifying_score: Score }
+
+// The least evidence that a verdict can rest on.
+pub data Evidence {
+  references: Count,        // with a result in the same trial and harvest, to make a comparison
+  harvests: Count,          // compared at a site, for that site to be complete
+  sites_for_region: Count,  // complete sites in a region
+  sites_for_wide: Count,    // complete sites in all
+  regions_for_wide: Count,  // regions that have a complete site
+  disease_sites: Count,     // sites, in any region, where each disease was scored
+}
+
+pub Criteria is Json
+
+pub data ListedTwice { kind: Text, name: Text }
+
+ListedTwice is Shown {
+  fn text(self) -> Text { "the {@kind} \"{@name}\" is listed twice" }
+}
+
+// Reads criteria from JSON. An unknown field is refused, since it may be a misspelled criterion.
+pub fn parse(text: Str) -> Criteria {
+  criteria = json.decode_strict<Criteria>(text)
+  criteria.check_names()
+  criteria
+}
+
+// Fails if anything is listed twice, which would let one reference, site or region count as two.
+pub fn Criteria.check_names(self) {
+  check_listed_once("reference", @references.map(name => Text(name)))
+  check_listed_once("region", @regions.map(region => Text(region.name)))
+  check_listed_once("site", @sites().map(name => Text(name)))
+  check_listed_once("trait", @bars.map(bar => Text(bar.trait.name)))
+  check_listed_once("disease", @diseases.map(disease => Text(disease.name)))
+}
+
+fn check_listed_once(kind: Str, names: [Text]) {
+  if spelling.find_alike(names) is some((_, name)) { fail ListedTwice { kind, name } }
+}
+
+pub fn Criteria.sites(self) -> List<Name> { @regions.flat_map(region => region.sites) }

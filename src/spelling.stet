@@ -1,0 +1,28 @@
+// Names are compared exactly, so "RB 867515" and "rb867515" would be two varieties, and one could
+// advance in spite of the other's disease scores. This finds such names, so that they're refused.
+import unicode
+
+// Names have the same key if they differ only in case, in spaces or in how an accent was typed.
+pub fn key(name: Str) -> Text {
+  var squeezed = ""
+  for letter in unicode.name_key(name).chars {
+    if not letter.is_space() { squeezed.push_char(letter) }
+  }
+
+  squeezed
+}
+
+// Returns the first two names that have the same key, the earlier one first.
+pub fn find_alike(names: [Text]) -> (Text, Text)? {
+  var seen = Map<Text, Text>()
+  for name in names {
+    if seen.get(key(name)) is some(earlier) { return (earlier, name) }
+    seen[key(name)] = name
+  }
+
+  none
+}
+
+expect find_alike(["RB 867515", "CTC4", "rb867515"]) == ("RB 867515", "rb867515")
+expect find_alike(["Ja\u{fa}", "Jau\u{301}"]) is not none
+expect find_alike(["1-11", "11-1"]) is none
