@@ -1,0 +1,80 @@
+// Refuses plots that would otherwise give a wrong verdict without anyone noticing.
+import ./criteria { Criteria }
+import ./plots { Harvest, Name, Plot, Trial }
+import ./spelling
+
+// `position` is the plot's index in the list that was given.
+pub data BadPlot { position: Size, fault: Fault }
+
+pub type Fault =
+  | unknown_site(Name)
+  | unknown_disease(Name)
+  | listed_twice
+  | respelled(name: Text, earlier: Text)
+
+// A misspelled reference would leave every comparison without it, and be judged as a candidate.
+pub data UnusedReference { name: Name }
+
+pub Fault is Shown {
+  fn text(self) -> Text {
+    match self {
+      :unknown_site(site) => "the site \"{site}\" isn't in any region of the criteria"
+      :unknown_disease(disease) => "the disease \"{disease}\" isn't in the criteria"
+      :listed_twice => "this plot is already listed for this harvest"
+      :respelled(name, earlier) => "\"{name}\" is also spelled \"{earlier}\""
+    }
+  }
+}
+
+BadPlot is Shown {
+  fn text(self) -> Text { "plot {@position + 1}: {@fault}" }
+}
+
+UnusedReference is Shown {
+  fn text(self) -> Text { "the reference \"{@name}\" has no plots" }
+}
+
+pub fn check_plots(criteria: Criteria, plots: [Plot]) {
+  sites = Set.of(criteria.sites())
+  var varieties = Spellings.of(criteria.references), trials_by_site = Map<Name, Spellings>()
+  var listed = Set<(Trial, Harvest, Name, Name)>()
+
+  for position, plot in plots {
+    {
+      if not sites.has(plot.trial.site) { fail Fault.unknown_site(plot.trial.site) }
+      check_diseases(criteria, plot)
+      varieties.add(plot.variety)
+      trials_by_site.get_or_insert(plot.trial.site, Spellings {}).add(plot.trial.name)
+      if not listed.add((plot.trial, plot.harvest, plot.variety, plot.label)) {
+        fail Fault.listed_twice
+      }
+    } catch fault {
+      fail BadPlot { position, fault }
+    }
+  }
+
+  for name in criteria.references {
+    if not plots.any(plot => plot.variety == name) { fail UnusedReference { name } }
+  }
+}
+
+// A score under a misspelled name could otherwise never disqualify.
+fn check_diseases(criteria: Criteria, plot: Plot) {
+  for scored in plot.scores {
+    if not criteria.diseases.any(disease => disease.name == scored.disease) {
+      fail Fault.unknown_disease(scored.disease)
+    }
+  }
+}
+
+// The first spelling of each name so far.
+type Spellings { by_key: Map<Text, Text> = Map() }
+
+fn Spellings.of(names: [Name]) -> Spellings {
+  Spellings { by_key: Map.of(names, name => (spelling.key(name), Text(name))) }
+}
+
+fn Spellings.add(edit self, name: Str) {
+  earlier = @by_key.get_or_insert(spelling.key(name), name)
+  if earlier != name { fail Fault.respelled(name, earlier) }
+}

@@ -1,0 +1,48 @@
+import ./plots { DiseaseScore }
+import ./samples { plot, sample_criteria, trial_at }
+
+// Checks one more plot after three good ones.
+fn check_with(extra: Plot) {
+  check_plots(sample_criteria(), [
+    plot("R1", :lost),
+    plot("R2", :dead),
+    plot("CTC 4", :weighed(90)),
+    extra,
+  ])
+}
+
+test "a label may come again in another harvest, trial or site" {
+  check_with(plot("CTC 4", :lost, harvest: 2))
+  check_with(plot("CTC 4", :lost, trial: trial_at("Araras", "T2")))
+  check_with(plot("CTC 4", :lost, trial: trial_at("Carpina")))
+  expect check_with(plot("CTC 4", :lost)) fails BadPlot { position: 3, fault: :listed_twice }
+}
+
+test "a site has to be in a region, so that a second spelling isn't a second site" {
+  expect check_with(plot("A", :lost, trial: trial_at("araras"))) fails BadPlot {
+    fault: :unknown_site("araras"),
+    ..,
+  }
+}
+
+test "a score has to be for a disease in the criteria" {
+  scored = Plot { ..plot("A", :lost), scores: [DiseaseScore { disease: "Smut", score: 9 }] }
+  expect check_with(scored) fails BadPlot { fault: :unknown_disease("Smut"), .. }
+}
+
+test "a variety or a trial has one spelling" {
+  expect check_with(plot("ctc4", :lost)) fails BadPlot { fault: :respelled("ctc4", "CTC 4"), .. }
+  expect check_with(plot("A", :lost, trial: trial_at("Araras", "t1"))) fails BadPlot {
+    fault: :respelled("t1", "T1"),
+    ..,
+  }
+
+  expect check_plots(sample_criteria(), [plot("r1", :lost)]) fails BadPlot {
+    fault: :respelled("r1", "R1"),
+    ..,
+  }
+}
+
+test "every reference has to have a plot" {
+  expect check_plots(sample_criteria(), [plot("R1", :lost)]) fails UnusedReference { name: "R2" }
+}
