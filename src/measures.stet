@@ -11,6 +11,8 @@ pub table Trait | title: Str      | unit: Str {
 
 // Returns none if the plots say nothing about the trait at this harvest.
 pub fn measure(plots: [Plot], harvest: Harvest, trait: Trait) -> Amount? {
+  claim never panics
+
   match trait {
     :cane_yield => cane_yield(plots, harvest)
     :sugar_content => sugar_content(plots, harvest)
@@ -21,6 +23,7 @@ pub fn measure(plots: [Plot], harvest: Harvest, trait: Trait) -> Amount? {
 
 fn cane_yield(plots: [Plot], harvest: Harvest) -> Amount? {
   claim (result is none) == every plot in plots { plot.harvest != harvest or plot.crop is :lost }
+  claim if result is some(tonnes) { 0 <= tonnes <= 1000 }
 
   mean(plots.filter_map(plot => yield_at(plot, harvest)))
 }
@@ -35,6 +38,8 @@ fn yield_at(plot: Plot, harvest: Harvest) -> Amount? {
 }
 
 fn sugar_content(plots: [Plot], harvest: Harvest) -> Amount? {
+  claim if result is some(sugar) { 0 < sugar <= 1000 }
+
   mean(plots.filter_map(plot => sugar_at(plot, harvest)))
 }
 
@@ -49,7 +54,7 @@ fn sugar_yield(plots: [Plot], harvest: Harvest) -> Amount? {
   if cane == 0 { return 0 }  // Dead cane has no sugar to sample, and yields none.
 
   sugar = try sugar_content(plots, harvest)
-  cane.mul_div_decimal(sugar, 1000, :half_up) else panic("sugar weighs no more than its cane")
+  cane.mul_div_decimal(sugar, 1000, :half_up) else panic("both are at most 1000")
 }
 
 // The percentage of its plant cane's yield that a ratoon keeps.
@@ -75,4 +80,28 @@ pub proof fn lost_plot_is_left_out(all: [Plot], at: Size, rest: [Plot], harvest:
   }
 
   prove all == all[..at] + [all[at]] + all[at + 1..]
+}
+
+// A measure reads no other harvest, except that ratooning reads the plant cane.
+pub proof fn other_harvests_are_left_out(a: [Plot], b: [Plot], harvest: Harvest, trait: Trait) {
+  require at_harvest(a, harvest) == at_harvest(b, harvest)
+  require if trait is :ratooning { at_harvest(a, plant_cane) == at_harvest(b, plant_cane) }
+
+  claim measure(a, harvest, trait) == measure(b, harvest, trait) by { cases trait }
+
+  results_come_from_harvest(a, harvest)
+  results_come_from_harvest(b, harvest)
+  results_come_from_harvest(a, plant_cane)
+  results_come_from_harvest(b, plant_cane)
+}
+
+pub spec fn at_harvest(plots: [Plot], harvest: Harvest) -> [Plot] {
+  plots.filter(plot => plot.harvest == harvest)
+}
+
+proof fn results_come_from_harvest(plots: [Plot], harvest: Harvest) {
+  claim plots.filter_map(plot => yield_at(plot, harvest))
+    == at_harvest(plots, harvest).filter_map(plot => yield_at(plot, harvest))
+  claim plots.filter_map(plot => sugar_at(plot, harvest))
+    == at_harvest(plots, harvest).filter_map(plot => sugar_at(plot, harvest))
 }
