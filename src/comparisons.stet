@@ -27,6 +27,8 @@ pub fn compare_all(
       == compare(records, criteria, variety, comparison.trial, comparison.harvest, comparison.trait)
   }
 
+  claim every comparison in result { own.any(plot => plot.trial == comparison.trial) }
+
   var comparisons = List<Comparison>()
   for (trial, harvest) in Set.of(own.map(plot => (plot.trial, plot.harvest))) {
     for trait in Trait.all {

@@ -1,6 +1,6 @@
 // Builds the values that tests share.
 import ./criteria { Criteria }
-import ./plots { Crop, Harvest, Name, Plot, Sugar, Trial }
+import ./plots { Crop, DiseaseScore, Harvest, Name, Plot, Score, Sugar, Trial, Yield }
 
 pub fn trial_at(site: Name, name: Name = "T1") -> Trial { Trial { site, name } }
 
@@ -32,3 +32,27 @@ pub const criteria_json = `
   `
 
 pub fn sample_criteria() -> Criteria { criteria.parse(criteria_json) }
+
+// A trial in which the references yield 100 at each harvest, so that the variety A's yields are
+// also its percentages.
+pub fn grown(site: Name, yields: [Yield], smut: Score? = 1, name: Name = "T1") -> List<Plot> {
+  trial = trial_at(site, name)
+  var scores = List<DiseaseScore>(), all = List<Plot>()
+  if smut is some(score) { scores.push(DiseaseScore { disease: "smut", score }) }
+  for index, tonnes in yields {
+    all.push(Plot { ..plot("A", :weighed(tonnes), index + 1, 140, trial), scores })
+    all.push(plot("R1", :weighed(90), index + 1, 140, trial))
+    all.push(plot("R2", :weighed(110), index + 1, 140, trial))
+  }
+
+  all
+}
+
+// Two harvests with the same yield, at each of two sites in one region.
+pub fn south(tonnes: Yield) -> List<Plot> {
+  grown("Araras", [tonnes, tonnes]) + grown("Jaú", [tonnes, tonnes])
+}
+
+pub fn coast(tonnes: Yield) -> List<Plot> {
+  grown("Carpina", [tonnes, tonnes]) + grown("Rio Largo", [tonnes, tonnes])
+}

@@ -1,0 +1,98 @@
+// The library's entry point. `evaluate` decides which candidate varieties advance.
+import ./comparisons { Comparison }
+import ./criteria { Criteria }
+import ./decision { Verdict }
+import ./diseases { DiseaseResult, is_disqualifying }
+import ./plots { Name, Plot }
+import ./records { Records }
+import ./sites { Sites }
+import ./validation
+
+// A verdict, and the working behind it.
+pub data Assessment {
+  variety: Name,
+  verdict: Verdict,
+  sites: Sites,
+  diseases: List<DiseaseResult>,
+  comparisons: List<Comparison>,
+}
+
+// Assesses every variety that isn't a reference, in the order of their first plots. It fails if
+// the criteria list a name twice, or if validation.stet refuses the plots.
+pub fn evaluate(criteria: Criteria, plots: [Plot]) -> List<Assessment> {
+  // Every candidate gets one verdict.
+  claim if succeeds {
+    result.all_distinct(one => one.variety) and every plot in plots {
+      result.any(one => one.variety == plot.variety) == not criteria.references.has(plot.variety)
+    }
+  }
+
+  // One disqualifying score drops its variety, whatever else is recorded.
+  claim if succeeds {
+    every one in result {
+      (one.verdict == :drop(:disease)) == is_diseased(criteria, plots, one.variety)
+    }
+  }
+
+  // No number of plots makes up for a site where the variety was never grown.
+  claim if succeeds {
+    every one in result { rests_on_real_sites(criteria, plots, one) }
+  }
+
+  criteria.check_names()
+  validation.check_plots(criteria, plots)
+
+  records = Records(plots)
+  candidates = plots
+    .group_by(plot => plot.variety)
+    .entry_list()
+    .filter(entry => not criteria.references.has(entry.key))
+  var assessments = List<Assessment>()
+  for at, entry in candidates {
+    invariant assessments.size == at
+      and every i in 0..at { assessments[i].variety == candidates[i].key }
+    invariant every one in assessments {
+      (one.verdict == :drop(:disease)) == is_diseased(criteria, plots, one.variety)
+    }
+
+    invariant every one in assessments { rests_on_real_sites(criteria, plots, one) }
+
+    assessments.push(assess(records, criteria, entry.key, entry.value))
+  }
+
+  assessments
+}
+
+fn assess(records: Records, criteria: Criteria, variety: Name, own: [Plot]) -> Assessment {
+  proved require own == records.plots.filter(plot => plot.variety == variety)
+  claim result.variety == variety
+  claim (result.verdict == :drop(:disease)) == is_diseased(criteria, records.plots, variety)
+  claim rests_on_real_sites(criteria, records.plots, result)
+
+  compared = comparisons.compare_all(records, criteria, variety, own)
+  by_site = Sites(criteria, compared)
+  surveys = criteria.diseases.map(disease => diseases.survey(disease, own))
+  verdict = decision.decide(criteria, by_site, surveys)
+  Assessment { variety, verdict, sites: by_site, diseases: surveys, comparisons: compared }
+}
+
+spec fn is_diseased(criteria: Criteria, plots: [Plot], variety: Name) -> Bool {
+  any plot in plots {
+    plot.variety == variety and any disease in criteria.diseases { is_disqualifying(plot, disease) }
+  }
+}
+
+// `Sites` itself claims that its sites are all different.
+spec fn rests_on_real_sites(criteria: Criteria, plots: [Plot], one: Assessment) -> Bool {
+  sites_needed = match one.verdict {
+    :advance_widely => criteria.evidence.sites_for_wide
+    :advance_for(_) => criteria.evidence.sites_for_region
+    :retest | :drop(_) => 0
+  }
+
+  one.sites.results.size >= sites_needed and every found in one.sites.results {
+    any plot in plots {
+      plot.variety == one.variety and plot.trial.site == found.site
+    }
+  }
+}

@@ -1,0 +1,87 @@
+// The sample criteria advance at 105% and drop below 95%. A site needs two harvests, a region two
+// sites, and wide advancement three sites in two regions.
+import ./criteria { Bar }
+import ./plots { DiseaseScore, Yield }
+import ./samples { coast, grown, plot, sample_criteria, south, trial_at }
+
+fn verdict(plots: [Plot], criteria: Criteria = sample_criteria()) -> Verdict {
+  evaluate(criteria, plots)[0].verdict
+}
+
+test "a result on the bar advances, and one on the lower limit isn't dropped" {
+  expect verdict(south(105) + coast(105)) == :advance_widely
+  expect verdict(south(104.9) + coast(104.9)) == :retest
+  expect verdict(south(95) + coast(95)) == :retest
+  expect verdict(south(94.9) + coast(94.9)) == :drop(:performance)
+}
+
+test "a candidate that's proved in only one region advances there" {
+  expect verdict(coast(110)) == :advance_for("Coast")
+  expect verdict(south(110) + grown("Valparaíso", [110, 110])) == :advance_for("South")
+  expect verdict(south(70) + coast(110)) == :advance_for("Coast")
+}
+
+test "a good mean doesn't hide a poor region" {
+  expect verdict(south(150) + coast(95)) == :advance_widely
+  expect verdict(south(150) + coast(94)) == :advance_for("South")
+}
+
+test "if two regions pass but it can't advance widely, the better one is chosen" {
+  var criteria = sample_criteria()
+  criteria.evidence.sites_for_wide = 5
+  expect verdict(south(110) + coast(120), criteria) == :advance_for("Coast")
+  expect verdict(coast(110) + south(110), criteria) == :advance_for("South")
+}
+
+test "any number of trials at one site isn't enough for a region" {
+  expect verdict(["T1", "T2", "T3"].flat_map(name => grown("Araras", [130, 130], name: name)))
+    == :retest
+}
+
+test "one harvest neither advances nor drops" {
+  tonnes: Yield = each(50, 150)
+  expect verdict(["Araras", "Jaú", "Carpina"].flat_map(site => grown(site, [tonnes]))) == :retest
+}
+
+test "an early good result in another region saves a poor candidate for a retest" {
+  expect verdict(south(80)) == :drop(:performance)
+  expect verdict(south(80) + grown("Carpina", [80])) == :drop(:performance)
+  expect verdict(south(80) + grown("Carpina", [100])) == :retest
+}
+
+test "losing every plot of a site is like not planting it" {
+  lost = [
+    plot("A", :lost, trial: trial_at("Carpina")),
+    plot("R1", :weighed(90), trial: trial_at("Carpina")),
+  ]
+  expect verdict(south(110) + lost) == :advance_for("South")
+  expect verdict(south(80) + lost) == :drop(:performance)
+}
+
+test "the highest yield doesn't override one disqualifying score" {
+  diseased = Plot {
+    ..plot("A", :lost, trial: trial_at("Valparaíso")),
+    scores: [DiseaseScore { disease: "smut", score: 4 }],
+  }
+
+  expect verdict(south(1000) + coast(1000) + [diseased]) == :drop(:disease)
+}
+
+test "a candidate that was never scored doesn't advance" {
+  expect verdict(grown("Araras", [120, 120], smut: none) + grown("Jaú", [120, 120], smut: none))
+    == :retest
+}
+
+test "a heavy plant cane that doesn't regrow fails a bar on ratooning" {
+  plots = grown("Araras", [140, 100]) + grown("Jaú", [140, 100])
+  var criteria = sample_criteria()
+  expect verdict(plots, criteria) == :advance_for("South")
+  criteria.bars.push(Bar { trait: :ratooning, advance_at: 100, drop_below: 90 })
+  expect verdict(plots, criteria) == :drop(:performance)
+}
+
+test "only candidates are assessed" {
+  plots = [plot("B", :lost)] + south(110)
+  expect evaluate(sample_criteria(), plots).map(one => (one.variety, one.verdict))
+    == [("B", :retest), ("A", :advance_for("South"))]
+}
