@@ -3,6 +3,7 @@ import ./comparisons { Comparison }
 import ./criteria { Criteria }
 import ./decision { Verdict }
 import ./diseases { DiseaseResult, is_disqualifying }
+import ./gaps { Gap }
 import ./plots { Name, Plot }
 import ./records { Records }
 import ./sites { Sites }
@@ -12,6 +13,7 @@ import ./validation
 pub data Assessment {
   variety: Name,
   verdict: Verdict,
+  lacking: List<Gap>,
   sites: Sites,
   diseases: List<DiseaseResult>,
   comparisons: List<Comparison>,
@@ -39,6 +41,11 @@ pub fn evaluate(criteria: Criteria, plots: [Plot]) -> List<Assessment> {
     every one in result { rests_on_real_sites(criteria, plots, one) }
   }
 
+  // A retest always says what's lacking.
+  claim if succeeds {
+    every one in result { explains_retest(one) }
+  }
+
   criteria.check_names()
   validation.check_plots(criteria, plots)
 
@@ -55,7 +62,9 @@ pub fn evaluate(criteria: Criteria, plots: [Plot]) -> List<Assessment> {
       (one.verdict == :drop(:disease)) == is_diseased(criteria, plots, one.variety)
     }
 
-    invariant every one in assessments { rests_on_real_sites(criteria, plots, one) }
+    invariant every one in assessments {
+      rests_on_real_sites(criteria, plots, one) and explains_retest(one)
+    }
 
     assessments.push(assess(records, criteria, entry.key, entry.value))
   }
@@ -68,12 +77,14 @@ fn assess(records: Records, criteria: Criteria, variety: Name, own: [Plot]) -> A
   claim result.variety == variety
   claim (result.verdict == :drop(:disease)) == is_diseased(criteria, records.plots, variety)
   claim rests_on_real_sites(criteria, records.plots, result)
+  claim explains_retest(result)
 
   compared = comparisons.compare_all(records, criteria, variety, own)
   by_site = Sites(criteria, compared)
   surveys = criteria.diseases.map(disease => diseases.survey(disease, own))
   verdict = decision.decide(criteria, by_site, surveys)
-  Assessment { variety, verdict, sites: by_site, diseases: surveys, comparisons: compared }
+  lacking = gaps.find(criteria, by_site, surveys, compared)
+  Assessment { variety, verdict, lacking, sites: by_site, diseases: surveys, comparisons: compared }
 }
 
 spec fn is_diseased(criteria: Criteria, plots: [Plot], variety: Name) -> Bool {
@@ -96,3 +107,5 @@ spec fn rests_on_real_sites(criteria: Criteria, plots: [Plot], one: Assessment) 
     }
   }
 }
+
+spec fn explains_retest(one: Assessment) -> Bool { one.verdict != :retest or one.lacking.size > 0 }

@@ -52,12 +52,25 @@ pub fn decide(criteria: Criteria, sites: Sites, diseases: [DiseaseResult]) -> Ve
     }
   }
 
+  // More evidence can always end a retest.
+  claim if result is :retest {
+    diseases.any(found => found.sites < criteria.evidence.disease_sites)
+      or any region in criteria.regions { not is_settled_in(criteria, sites, region) }
+  }
+
   if diseases.any(found => found.disqualifies()) { return :drop(:disease) }
   if has_failed(criteria, sites) { return :drop(:performance) }
   if diseases.any(found => found.sites < criteria.evidence.disease_sites) { return :retest }
   if passes_widely(criteria, sites) { return :advance_widely }
   if best_region(criteria, sites) is some(region) { return :advance_for(region.name) }
   :retest
+}
+
+pub spec fn is_settled_in(criteria: Criteria, sites: Sites, region: Region) -> Bool {
+  (passes_in(criteria, sites, region) or is_poor_in(criteria, sites, region))
+    and every bar in criteria.bars {
+      sites.in_region(region, bar.trait).complete_sites >= criteria.evidence.sites_for_region
+    }
 }
 
 // A good mean isn't enough, since it can hide a region where growers would lose by the variety.
