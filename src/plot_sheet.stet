@@ -1,0 +1,114 @@
+// Reads plots from CSV, as a Brazilian or an English spreadsheet saves it.
+import csv
+import unicode
+import ./criteria { Disease }
+import ./plots { Amount, Crop, DiseaseScore, Harvest, Name, Plot, Score, Sugar, Trial, Yield }
+import ./spelling
+
+// `lines` has the line that each plot came from.
+pub data Sheet { plots: List<Plot>, lines: List<Size> }
+
+pub data MissingColumn { column: Text }
+pub data BadCell { line: Size, column: Text, cell: Text, expected: Expected }
+
+pub table Expected | description: Str {
+  a_name           | "a name"
+  a_harvest        | "a whole number, with 1 for the plant cane"
+  a_yield          | "t/ha above 0 and up to 1000, or lost or dead"
+  lost_or_dead     | "lost if the plot gave no result, or dead if its cane died"
+  a_sugar_content  | "kg/t above 0 and up to 1000, or a blank if it wasn't sampled"
+  a_score          | "a score of 0 or more, or a blank if it wasn't scored"
+}
+
+MissingColumn is Shown {
+  fn text(self) -> Text { "there's no column \"{@column}\"" }
+}
+
+BadCell is Shown {
+  fn text(self) -> Text {
+    "line {@line}: {@column} is \"{@cell}\", but should be {@expected.description}"
+  }
+}
+
+const fixed_columns: List<Text> = ["site", "trial", "harvest", "variety", "plot", "yield", "sugar"]
+
+// Each disease needs a column too, so that a misspelled heading can't hide its scores. Other
+// columns are ignored.
+pub fn parse(text: Str, diseases: [Disease]) -> Sheet {
+  var reader = csv.named_reader(text, csv.guess_separator(text))
+  reader.rename_columns(heading => spelling.key(heading))
+  for column in fixed_columns + diseases.map(disease => Text(disease.name)) {
+    if not reader.names.has(spelling.key(column)) { fail MissingColumn { column } }
+  }
+
+  var sheet = Sheet { plots: [], lines: [] }
+  while reader.next() {
+    if reader.row.all(cell => cell.is_blank()) { continue }
+    sheet.plots.push(read_plot(reader, diseases))
+    sheet.lines.push(reader.line)
+  }
+
+  sheet
+}
+
+fn read_plot(row: csv.Reader, diseases: [Disease]) -> Plot {
+  Plot {
+    trial: Trial { site: cell(row, "site").name(), name: cell(row, "trial").name() },
+    harvest: cell(row, "harvest").harvest(),
+    variety: cell(row, "variety").name(),
+    label: cell(row, "plot").name(),
+    crop: cell(row, "yield").crop(),
+    sugar: cell(row, "sugar").sugar(),
+    scores: diseases.filter_map(disease => {
+      DiseaseScore { disease: disease.name, score: try cell(row, disease.name).score() }
+    }),
+  }
+}
+
+type Cell { line: Size, column: Str, text: Str }
+
+fn cell(row: csv.Reader, column: Str) -> Cell {
+  text = row.get(spelling.key(column)) else panic("the columns were checked")
+  Cell { line: row.line, column, text: unicode.trim(text) }
+}
+
+fn Cell.name(self) -> Name { Name.of(@text) else fail @is_not(:a_name) }
+
+fn Cell.harvest(self) -> Harvest {
+  number = @text.to_int() else fail @is_not(:a_harvest)
+  Harvest.of(number) else fail @is_not(:a_harvest)
+}
+
+fn Cell.crop(self) -> Crop {
+  if @is_missing() { return :lost }
+  if @text.equals_no_case_ascii("dead") { return :dead }
+
+  tonnes = @amount(:a_yield)
+  if tonnes == 0 { fail @is_not(:lost_or_dead) }
+  :weighed(Yield.of(tonnes) else fail @is_not(:a_yield))
+}
+
+fn Cell.sugar(self) -> Sugar? {
+  if @is_missing() { return none }
+  Sugar.of(@amount(:a_sugar_content)) else fail @is_not(:a_sugar_content)
+}
+
+fn Cell.score(self) -> Score? {
+  if @is_missing() { return none }
+  Score.of(@amount(:a_score)) else fail @is_not(:a_score)
+}
+
+fn Cell.is_missing(self) -> Bool {
+  @text.is_empty() or @text.equals_no_case_ascii("NA") or @text.equals_no_case_ascii("lost")
+}
+
+// A comma is a decimal mark, since nothing in a sheet runs to thousands. A formula's result may
+// have more places than an Amount, so it's rounded.
+fn Cell.amount(self, expected: Expected) -> Amount {
+  number = @text.replace(",", ".").to_float() else fail @is_not(expected)
+  Amount.from_float(number, :half_up) else fail @is_not(expected)
+}
+
+fn Cell.is_not(self, expected: Expected) -> BadCell {
+  BadCell { line: @line, column: @column, cell: @text, expected }
+}
