@@ -68,3 +68,5 @@ fn check_listed_once(kind: Str, names: [Text]) {
 }
 
 pub fn Criteria.sites(self) -> List<Name> { @regions.flat_map(region => region.sites) }
+
+pub fn Criteria.leading_trait(self) -> Trait { @bars[0].trait }

@@ -92,7 +92,7 @@ fn best_region(criteria: Criteria, sites: Sites) -> Region? {
   criteria.regions
     .filter(region => passes_in(criteria, sites, region))
     .max_by(
-      region => sites.in_region(region, criteria.bars[0].trait).percent else panic("it passed")
+      region => sites.in_region(region, criteria.leading_trait()).percent else panic("it passed")
     )
 }
 
@@ -129,7 +129,7 @@ fn clears(summary: Summary, bar: Bar, sites_needed: Count) -> Bool {
     and percent >= bar.advance_at
 }
 
-fn is_poor(summary: Summary, bar: Bar) -> Bool {
+pub fn is_poor(summary: Summary, bar: Bar) -> Bool {
   summary.percent is some(percent) and percent < bar.drop_below
 }
 

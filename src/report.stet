@@ -1,0 +1,134 @@
+// Words the assessments for a breeder.
+import printf
+import unicode
+import ./advancement { Assessment }
+import ./criteria { Criteria, Percent }
+import ./decision { Verdict }
+import ./gaps { Need, Tally }
+import ./measures { Trait }
+import ./plots { Harvest, Name, Score, Trial }
+
+// A table of verdicts, and then what's lacking for each candidate that's still in the running.
+pub fn summary(criteria: Criteria, assessments: [Assessment]) -> Text {
+  best_first = ranked(criteria, assessments)
+  var rows: List<List<Text>> = [["variety", "verdict", "sites"] + trait_titles() + ["why"]]
+  for one in best_first {
+    start: List<Text> = [
+      one.variety,
+      verdict_text(one.verdict),
+      "{one.sites.overall(criteria.leading_trait()).sites}",
+    ]
+    percents = Trait.all.map(trait => percent_text(one.sites.overall(trait).percent))
+    rows.push(start + percents + [reason(criteria, one)])
+  }
+
+  var text = unicode.format_table(rows, [:left, :left, :right, :right, :right, :right, :right])
+  for one in best_first {
+    if one.verdict is :drop(_) or one.lacking.is_empty() { continue }
+    text.add("\n{printable(one.variety)} still lacks:\n{lacking_text(criteria, one)}")
+  }
+
+  text
+}
+
+// Sorts by verdict, and then by the leading trait.
+pub fn ranked(criteria: Criteria, assessments: [Assessment]) -> List<Assessment> {
+  assessments.sorted_by(one => {
+    percent = one.sites.overall(criteria.leading_trait()).percent
+    (rank(one.verdict), percent is none, -(percent else 0), one.variety)
+  })
+}
+
+table rank(verdict: Verdict) -> Int {
+  :advance_widely => 0
+  :advance_for(_) => 1
+  :retest         => 2
+  :drop(_)        => 3
+}
+
+fn verdict_text(verdict: Verdict) -> Text {
+  match verdict {
+    :advance_widely => "advance widely"
+    :advance_for(region) => "advance for {region}"
+    :retest => "retest"
+    :drop(_) => "drop"
+  }
+}
+
+// Says what decided a verdict, where the overall percentages and the lacking evidence may not.
+fn reason(criteria: Criteria, one: Assessment) -> Text {
+  if one.verdict is :drop(:disease) {
+    return one.diseases
+      .filter(found => found.disqualifies())
+      .filter_map(
+        found => found.worst.map(
+          worst => "{found.disease.name} {score_text(worst.score)} at {worst.trial.site}"
+        )
+      )
+      .join("; ")
+  }
+
+  var notes = List<Text>()
+  for region in criteria.regions {
+    poor =
+      criteria.bars.filter(bar => decision.is_poor(one.sites.in_region(region, bar.trait), bar))
+    if not poor.is_empty() {
+      notes.push("poor {poor.map(bar => bar.trait.title).join(", ")} in {region.name}")
+    } else if one.verdict is not :advance_widely
+        and decision.passes_in(criteria, one.sites, region) {
+      notes.push("passes in {region.name}")
+    }
+  }
+
+  notes.join("; ")
+}
+
+// One line for each need, which names its traits unless it's about all that have a bar.
+fn lacking_text(criteria: Criteria, one: Assessment) -> Text {
+  var text = ""
+  for need, same in one.lacking.group_by(gap => need_text(gap.need)) {
+    traits = same.filter_map(gap => gap.trait?.title)
+    is_general = traits.is_empty() or traits.size == criteria.bars.size
+    suffix: Text = if is_general { "" } else { " ({traits.join(", ")})" }
+    text.add("  - {printable(need)}{suffix}\n")
+  }
+
+  text
+}
+
+fn need_text(need: Need) -> Text {
+  match need {
+    :disease_sites(disease, tally) => "{disease} scores from {more(tally, "site")}"
+    :complete_sites(region, tally) => "{more(tally, "complete site")} {scope_text(region)}"
+    :regions(tally) => "a complete site in {more(tally, "region")} to advance widely"
+    :clearer_result(region, percent, advance_at) =>
+      "a clearer result {scope_text(region)}: {percent}% against a bar of {advance_at}%"
+    :harvests(site, tally) => "{more(tally, "harvest")} at {site}"
+    :candidate_result(trial, harvest) => "its own result at {harvest_text(trial, harvest)}"
+    :reference_results(trial, harvest) =>
+      "references to compare with at {harvest_text(trial, harvest)}"
+  }
+}
+
+fn more(tally: Tally, noun: Str) -> Text {
+  (tally.need - tally.have).with_noun("more {noun}", "more {noun}s")
+}
+
+fn scope_text(region: Name?) -> Text {
+  if region is some(name) { "in {name}" } else { "overall" }
+}
+
+fn harvest_text(trial: Trial, harvest: Harvest) -> Text {
+  "{trial.site}, trial {trial.name}, harvest {harvest}"
+}
+
+fn trait_titles() -> List<Text> { Trait.all.map(trait => Text(trait.title)) }
+
+fn percent_text(percent: Percent?) -> Text {
+  if percent is some(known) { "{known}%" } else { "-" }
+}
+
+fn score_text(score: Score) -> Text { score.text().without_trailing_zeros() }
+
+// Names come from other people's files, so they mustn't control the terminal.
+fn printable(text: Str) -> Text { printf.replace_control_chars(text) }
