@@ -5,9 +5,6 @@ C21-230  retest                    2      111.4%         101.8%       113.3%    
 C21-102  drop                      2      125.3%         102.4%       128.3%     100.4%  smut 6 at Jaú
 C21-155  drop                      2       98.1%          99.2%        97.3%      75.4%  poor ratooning in São Paulo
 
-C21-087 still lacks:
-  - a clearer result overall: 101.7% against a bar of 105.0% (sugar yield)
-
 C21-230 still lacks:
   - 2 more complete sites overall
   - a complete site in 1 more region to advance widely

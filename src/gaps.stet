@@ -47,8 +47,9 @@ fn disease_gaps(criteria: Criteria, found: DiseaseResult) -> List<Gap> {
 
 fn wide_gaps(criteria: Criteria, sites: Sites, bar: Bar) -> List<Gap> {
   var needs = List<Need>()
-  summary = sites.overall(bar.trait)
-  if need_for(none, summary, bar, criteria.evidence.sites_for_wide) is some(need) {
+  is_blocked = criteria.regions.any(region => is_poor_in(criteria, sites, region))
+  if need_for(none, sites.overall(bar.trait), bar, criteria.evidence.sites_for_wide, is_blocked)
+      is some(need) {
     needs.push(need)
   }
 
@@ -64,31 +65,29 @@ fn wide_gaps(criteria: Criteria, sites: Sites, bar: Bar) -> List<Gap> {
 fn region_gaps(criteria: Criteria, sites: Sites, region: Region) -> List<Gap> {
   claim if result.is_empty() { is_settled_in(criteria, sites, region) }
 
+  is_blocked = is_poor_in(criteria, sites, region)
   criteria.bars.filter_map(bar => {
-    need = try need_for(
-      region.name,
-      sites.in_region(region, bar.trait),
-      bar,
-      criteria.evidence.sites_for_region,
-    )
-
-    // Settling a borderline trait is no use where another one is poor.
-    if need is :clearer_result(..) and is_poor_in(criteria, sites, region) { return none }
+    summary = sites.in_region(region, bar.trait)
+    need = try need_for(region.name, summary, bar, criteria.evidence.sites_for_region, is_blocked)
     Gap { need, trait: bar.trait }
   })
 }
 
-// What it would take to tell whether one trait clears its bar.
-fn need_for(region: Name?, summary: Summary, bar: Bar, sites_needed: Count) -> Need? {
+// What it would take to tell whether one trait clears its bar. Settling a borderline result is no
+// use if a poor one blocks advancement anyway.
+fn need_for(
+  region: Name?,
+  summary: Summary,
+  bar: Bar,
+  sites_needed: Count,
+  is_blocked: Bool,
+) -> Need? {
   tally = Tally { have: summary.complete_sites, need: sites_needed }
   if not tally.is_met() { return :complete_sites(region, tally) }
 
   percent = try summary.percent
-  if bar.drop_below <= percent < bar.advance_at {
-    :clearer_result(region, percent, bar.advance_at)
-  } else {
-    none
-  }
+  if is_blocked or percent >= bar.advance_at { return none }
+  :clearer_result(region, percent, bar.advance_at)
 }
 
 fn site_gaps(sites: Sites, comparisons: [Comparison], trait: Trait) -> List<Gap> {

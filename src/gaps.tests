@@ -22,8 +22,12 @@ test "a regional variety lacks what it would take to advance widely" {
 }
 
 test "a borderline result lacks a clearer one" {
-  expect needs(south(100) + coast(90))
-    == [:clearer_result(none, 95, 105), :clearer_result("South", 100, 105)]
+  expect needs(south(96) + coast(110))
+    == [:clearer_result(none, 103, 105), :clearer_result("South", 96, 105)]
+}
+
+test "a clearer mean wouldn't help a candidate that's poor in a region" {
+  expect needs(south(100) + coast(90)) == [:clearer_result("South", 100, 105)]
 }
 
 test "a disease that wasn't scored is lacking" {
