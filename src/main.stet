@@ -1,4 +1,4 @@
-// cane CRITERIA PLOTS
+// cane CRITERIA PLOTS [--variety NAME]
 //
 // The command that drives the library in advancement.stet. Only this module reads or prints.
 import cli
@@ -8,12 +8,19 @@ import ./advancement { Assessment }
 import ./criteria { Criteria }
 import ./plot_sheet
 import ./report
+import ./spelling
 import ./validation { BadPlot }
 
 // Decides which trial sugarcane varieties advance, from criteria in JSON and plots in CSV.
-data Options { criteria: cli.File, plots: cli.File }
+data Options {
+  criteria: cli.File,
+  plots: cli.File,
+  variety: Text?,  // show the working for one candidate
+}
 
-Options is cli.Cli { criteria as "CRITERIA", plots as "PLOTS" }
+Options is cli.Cli {
+  criteria as "CRITERIA", plots as "PLOTS", variety as "--variety NAME"
+}
 
 table Failure | exit_code: u8 {
   bad_input   | 1
@@ -39,11 +46,19 @@ fn assess_sheet(rules: Criteria, text: Str) -> List<Assessment> {
   }
 }
 
+fn render(rules: Criteria, assessments: [Assessment], variety: Text?) -> Text {
+  name = variety else return report.summary(rules, assessments)
+  chosen = assessments.first_where(one => spelling.key(one.variety) == spelling.key(name))
+    else fail bad_input("no candidate is named \"{name}\"")
+  report.detail(rules, chosen)
+}
+
 fn run(options: Options) {
   criteria_text = read_file(options.criteria)
   rules = criteria.parse(criteria_text) catch e { fail bad_input("criteria: {e}") }
   assessments = assess_sheet(rules, read_file(options.plots))
-  io.write_stdout(report.summary(rules, assessments)) catch e {
+  output = render(rules, assessments, options.variety)
+  io.write_stdout(output) catch e {
     fail Stop { failure: :lost_output, message: "the output is incomplete: {e}" }
   }
 }

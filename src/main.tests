@@ -4,6 +4,7 @@ import server/scenarios { CommandResult, run_command, write_file }
 const criteria_file: Str = embed "../example/criteria.json"
 const plots_file: Str = embed "../example/plots.csv"
 const verdicts_file: Str = embed "../example/verdicts.txt"
+const working_file: Str = embed "../example/C21-230.txt"
 
 fn with_example(scene: fn()) {
   scenarios.run(
@@ -21,6 +22,14 @@ fn refused(exit_code: u8, message: Str) -> CommandResult {
 test "the example's verdicts" with scenarios {
   with_example(() => {
     expect run_command("criteria plots") == CommandResult { stdout: verdicts_file }
+  })
+}
+
+test "one candidate's working" with scenarios {
+  with_example(() => {
+    expect run_command("criteria plots --variety c21-230") == CommandResult { stdout: working_file }
+    expect run_command("criteria plots --variety RB867515")
+      == refused(1, `no candidate is named "RB867515"`)
   })
 }
 

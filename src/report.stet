@@ -6,7 +6,8 @@ import ./criteria { Criteria, Percent }
 import ./decision { Verdict }
 import ./gaps { Need, Tally }
 import ./measures { Trait }
-import ./plots { Harvest, Name, Score, Trial }
+import ./plots { Amount, Harvest, Name, Score, Trial }
+import ./sites { Summary, TraitResult }
 
 // A table of verdicts, and then what's lacking for each candidate that's still in the running.
 pub fn summary(criteria: Criteria, assessments: [Assessment]) -> Text {
@@ -31,8 +32,92 @@ pub fn summary(criteria: Criteria, assessments: [Assessment]) -> Text {
   text
 }
 
+// One candidate's working: each region and site, each harvest, its diseases and what it lacks.
+pub fn detail(criteria: Criteria, one: Assessment) -> Text {
+  var sections: List<Text> = [
+    printable("{one.variety}: {verdict_text(one.verdict)}") + "\n",
+    sites_table(criteria, one),
+    harvests_table(one),
+  ]
+  if not one.diseases.is_empty() { sections.push(diseases_table(one)) }
+  if not one.lacking.is_empty() { sections.push("still lacks:\n{lacking_text(criteria, one)}") }
+  sections.join("\n")
+}
+
+fn sites_table(criteria: Criteria, one: Assessment) -> Text {
+  var rows = [
+    row("% of references", trait => trait.title),
+    row("overall", trait => summary_text(one.sites.overall(trait))),
+  ].list()
+  for region in criteria.regions {
+    rows.push(row(region.name, trait => summary_text(one.sites.in_region(region, trait))))
+    for found in one.sites.results {
+      if region.sites.has(found.site) {
+        rows.push(row("  {found.site}", trait => site_text(found.of(trait))))
+      }
+    }
+  }
+
+  format_traits(rows)
+}
+
+fn harvests_table(one: Assessment) -> Text {
+  var rows: List<List<Text>> = [
+    row("candidate / references", trait => "{trait.title}, {trait.unit}"),
+  ]
+  for (trial, harvest), same in one.comparisons.group_by(pair => (pair.trial, pair.harvest)) {
+    rows.push(row(harvest_text(trial, harvest), trait => {
+      pair = same.first_where(pair => pair.trait == trait) else return ""
+      "{amount_text(pair.candidate)} / {amount_text(pair.baseline)}"
+    }))
+  }
+
+  format_traits(rows)
+}
+
+fn diseases_table(one: Assessment) -> Text {
+  var rows: List<List<Text>> = [["disease", "disqualifies at", "sites", "worst score"]]
+  for found in one.diseases {
+    worst = found.worst.map(
+      seen => "{score_text(seen.score)} at {harvest_text(seen.trial, seen.harvest)}"
+    )
+    rows.push([
+      found.disease.name,
+      score_text(found.disease.disqualifying_score),
+      "{found.sites}",
+      worst else "-",
+    ])
+  }
+
+  unicode.format_table(rows, [:left, :right, :right])
+}
+
+fn row(heading: Str, cell: fn(Trait) -> Text) -> List<Text> {
+  var cells: List<Text> = [heading]
+  for trait in Trait.all { cells.push(cell(trait)) }
+  cells
+}
+
+fn format_traits(rows: [List<Text>]) -> Text {
+  unicode.format_table(rows, [:left, :right, :right, :right, :right])
+}
+
+fn summary_text(across: Summary) -> Text {
+  percent = across.percent else return "-"
+  "{percent}% ({across.complete_sites} complete)"
+}
+
+fn site_text(found: TraitResult) -> Text {
+  level = found.level else return "-"
+  "{level.percent}% ({found.harvests.with_noun("harvest", "harvests")})"
+}
+
+fn amount_text(amount: Amount?) -> Text {
+  if amount is some(known) { F64(known).to_fixed(1) } else { "-" }
+}
+
 // Sorts by verdict, and then by the leading trait.
-pub fn ranked(criteria: Criteria, assessments: [Assessment]) -> List<Assessment> {
+fn ranked(criteria: Criteria, assessments: [Assessment]) -> List<Assessment> {
   assessments.sorted_by(one => {
     percent = one.sites.overall(criteria.leading_trait()).percent
     (rank(one.verdict), percent is none, -(percent else 0), one.variety)
