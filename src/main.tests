@@ -70,3 +70,20 @@ test "a name can't control the terminal" with scenarios {
     expect output.contains("C21\u{fffd}[2J still lacks") and not output.contains("\u{1b}")
   })
 }
+
+// Changes one byte of the example's plots, or cuts them off there.
+test "a damaged sheet is assessed or refused, without a panic" (position: u16, new_byte: u8?) {
+  var damaged = copy plots_file.bytes
+  index = Int(position) % damaged.size
+  if new_byte is some(byte) { damaged[index] = byte } else { damaged.truncate(index) }
+
+  rules = criteria.parse(criteria_file)
+  assessments = assess_sheet(rules, damaged.utf8_lossy()) catch stop {
+    expect stop.failure is :bad_input
+    return
+  }
+
+  verdicts = report.summary(rules, assessments)
+  for one in assessments { expect report.detail(rules, one).contains(": ") }
+  expect verdicts.lines().size > assessments.size
+}

@@ -1,0 +1,52 @@
+#!/bin/sh
+# Runs a large program: 1,000 candidates, each at 10 of 40 sites, with 4 plots over 5 harvests. A
+# candidate's number decides how it grows, so its verdict is known.
+set -eu
+
+awk 'BEGIN {
+  print "site,trial,harvest,variety,plot,yield,sugar,smut"
+  split("110 100 80 130", vigor, " ")
+  for (site = 0; site < 40; site++) for (harvest = 1; harvest <= 5; harvest++)
+    for (plot = 1; plot <= 4; plot++) {
+      share = (1 + site / 100) * (1.1 - harvest / 10)
+      for (trial = 0; trial < 10; trial++) for (reference = 1; reference <= 3; reference++)
+        print "S" site ",T" trial "," harvest ",R" reference "," plot "," 100 * share ",140,1"
+      for (n = 0; n < 1000; n++) {
+        if (int(n / 4) % 4 != site % 4) continue
+        kind = n % 4 + 1
+        tonnes = plot == 4 && n % 3 == 0 ? "lost" : vigor[kind] * share
+        smut = kind == 4 && site >= 36 && harvest == 5 && plot == 4 ? 7 : 1
+        print "S" site ",T" int(n / 100) "," harvest ",C" n "," plot "," tonnes ",140," smut
+      }
+    }
+}' > plots.csv
+
+sites() { seq -s , -f '"S%g"' "$1" "$2"; }
+
+cat > criteria.json <<END
+{
+  "references": ["R1", "R2", "R3"],
+  "regions": [
+    {"name": "North", "sites": [$(sites 0 19)]},
+    {"name": "South", "sites": [$(sites 20 39)]}
+  ],
+  "bars": [
+    {"trait": "sugar_yield", "advance_at": 105, "drop_below": 95},
+    {"trait": "ratooning", "advance_at": 100, "drop_below": 90}
+  ],
+  "diseases": [{"name": "smut", "disqualifying_score": 4}],
+  "evidence": {
+    "references": 3, "harvests": 5, "sites_for_region": 5,
+    "sites_for_wide": 10, "regions_for_wide": 2, "disease_sites": 10
+  }
+}
+END
+
+"$PROGRAM" criteria.json plots.csv > out
+for line in 'advance widely .* 110.0%' 'retest .* 100.0%' 'drop .* poor sugar yield' 'drop .* smut 7'; do
+  count=$(grep -c "$line" out || true)
+  [ "$count" = 250 ] || { echo "expected 250 lines like '$line', but got $count"; exit 1; }
+done
+
+"$PROGRAM" criteria.json plots.csv --variety C0 > out
+grep -q '^C0: advance widely$' out
