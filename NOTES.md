@@ -22,3 +22,19 @@ SPEC.md is a short brief. These are the choices that a breeder should confirm.
 5. No candidate advances without the evidence that the breeders asked for, and none is dropped just
    because evidence is missing.
 6. Every candidate gets one verdict, and a retest always says what evidence is lacking.
+
+## Other rules
+- A lost plot's disease scores and sugar sample still count. Only its yield is missing.
+- One mistake in the input refuses the whole run, since a verdict from part of the data could be
+  wrong. That includes a plot listed twice, a site in no region, a disease with no column, and a
+  reference with no plots.
+- A variety, or a trial at one site, that's spelled in two ways is refused. Names count as the same
+  if they differ only in case or spaces.
+- A yield has to be at most 1,000 t/ha, and sugar above 0 and at most 1,000 kg/t. Numbers in a sheet
+  are rounded to four places.
+- A dead reference counts as zero. A site where the references' mean is zero has no result.
+- A variety whose plant cane was lost or died has no ratooning in that trial.
+- A tie between regions goes to the one that the criteria list first.
+- The verdicts are sorted by kind, then by the leading trait, and then by name. Their `sites` column
+  counts the sites with a result for the leading trait.
+- What a dropped candidate lacks is shown only with `--variety`.
