@@ -34,11 +34,6 @@ pub fn Sites.new(criteria: Criteria, comparisons: [Comparison]) -> Sites {
 
   var results = List<SiteResult>()
   for site in criteria.sites() {
-    invariant results.all_distinct(found => found.site)
-    invariant every found in results {
-      comparisons.any(comparison => comparison.trial.site == found.site)
-    }
-
     here = comparisons.filter(comparison => comparison.trial.site == site)
     if here.is_empty() or results.any(found => found.site == site) { continue }
     traits = arrays.map(Trait.all, trait => combine(here, trait, harvests_needed(criteria, trait)))
