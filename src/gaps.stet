@@ -101,8 +101,8 @@ fn site_gaps(sites: Sites, comparisons: [Comparison], trait: Trait) -> List<Gap>
       if one.trait != trait or one.trial.site != found.site { continue }
       if one.candidate is none { needs.push(:candidate_result(one.trial, one.harvest)) }
 
-      // With no level, any references that did have a result had all died.
-      if one.baseline is none or (here.level is none and one.baseline == 0) {
+      // With no percentage, any references that did have a result had all died.
+      if one.baseline is none or (here.percent is none and one.baseline == 0) {
         needs.push(:reference_results(one.trial, one.harvest))
       }
     }

@@ -108,8 +108,8 @@ fn summary_text(across: Summary) -> Text {
 }
 
 fn site_text(found: TraitResult) -> Text {
-  level = found.level else return "-"
-  "{level.percent}% ({found.harvests.with_noun("harvest", "harvests")})"
+  percent = found.percent else return "-"
+  "{percent}% ({found.harvests.with_noun("harvest", "harvests")})"
 }
 
 fn amount_text(amount: Amount?) -> Text {

@@ -1,26 +1,35 @@
 // Combines comparisons into one result for each site, and then sites into a summary.
-import arrays
 import ./arithmetic { mean }
 import ./comparisons { Comparison }
 import ./criteria { Count, Criteria, Percent, Region }
 import ./measures { Trait }
-import ./plots { Amount, Name }
+import ./plots { Name }
 
 // All of a candidate's plots, trials and harvests at one site.
-pub data SiteResult { site: Name, traits: [TraitResult; 4] }
+pub data SiteResult {
+  site: Name,
+  cane_yield: TraitResult,
+  sugar_content: TraitResult,
+  sugar_yield: TraitResult,
+  ratooning: TraitResult,
+}
 
-pub fn SiteResult.of(self, trait: Trait) -> TraitResult { @traits[Int(trait)] }
+pub fn SiteResult.of(self, trait: Trait) -> TraitResult {
+  match trait {
+    :cane_yield => @cane_yield
+    :sugar_content => @sugar_content
+    :sugar_yield => @sugar_yield
+    :ratooning => @ratooning
+  }
+}
 
 pub data TraitResult {
-  level: Level?,   // None if nothing could be compared.
-  harvests: Size,  // How many different harvests were compared.
+  percent: Percent?,  // None if nothing could be compared.
+  harvests: Size,     // How many different harvests were compared.
   harvests_needed: Count,
-} where level is not none or harvests == 0
+} where percent is not none or harvests == 0
 
 pub fn TraitResult.is_complete(self) -> Bool { @harvests >= @harvests_needed }
-
-// The two means are over the same trials and harvests.
-pub data Level { candidate: Amount, baseline: Amount, percent: Percent }
 
 // A candidate's results at the sites where it was grown, in the order of the criteria.
 pub type Sites { pub readonly results: List<SiteResult> }
@@ -36,8 +45,13 @@ pub fn Sites.new(criteria: Criteria, comparisons: [Comparison]) -> Sites {
   for site in criteria.sites() {
     here = comparisons.filter(comparison => comparison.trial.site == site)
     if here.is_empty() or results.any(found => found.site == site) { continue }
-    traits = arrays.map(Trait.all, trait => combine(here, trait, harvests_needed(criteria, trait)))
-    results.push(SiteResult { site, traits })
+    results.push(SiteResult {
+      site,
+      cane_yield: combine(criteria, here, :cane_yield),
+      sugar_content: combine(criteria, here, :sugar_content),
+      sugar_yield: combine(criteria, here, :sugar_yield),
+      ratooning: combine(criteria, here, :ratooning),
+    })
   }
 
   Sites { results }
@@ -52,23 +66,27 @@ fn harvests_needed(criteria: Criteria, trait: Trait) -> Count {
   }
 }
 
-fn combine(comparisons: [Comparison], trait: Trait, harvests_needed: Count) -> TraitResult {
+fn combine(criteria: Criteria, comparisons: [Comparison], trait: Trait) -> TraitResult {
   made = comparisons.filter(comparison => comparison.trait == trait and comparison.is_made())
-  level = level_of(made)
-  harvests = if level is none { 0 } else { Set.of(made.map(comparison => comparison.harvest)).size }
-  TraitResult { level, harvests, harvests_needed }
+  percent = percent_of(made)
+  harvests = if percent is none {
+    0
+  } else {
+    Set.of(made.map(comparison => comparison.harvest)).size
+  }
+
+  TraitResult { percent, harvests, harvests_needed: harvests_needed(criteria, trait) }
 }
 
 // This divides the means, and doesn't average each harvest's percentage, which one harvest with
 // failing references would blow up. If they failed every time, there's nothing to divide by.
-fn level_of(made: [Comparison]) -> Level? {
+fn percent_of(made: [Comparison]) -> Percent? {
   candidate = try mean(made.filter_map(comparison => comparison.candidate))
   baseline = try mean(made.filter_map(comparison => comparison.baseline))
   if baseline == 0 { return none }
 
-  percent = Percent.from_ratio(candidate.units * 100, baseline.units, :half_up)
+  Percent.from_ratio(candidate.units * 100, baseline.units, :half_up)
     else panic("measures are limited")
-  Level { candidate, baseline, percent }
 }
 
 // One trait over several sites.
@@ -89,7 +107,7 @@ fn summarize(results: [SiteResult], trait: Trait) -> Summary {
   claim result.complete_sites == results.count(found => found.of(trait).is_complete())
   claim if result.complete_sites > 0 { result.percent is not none }
 
-  percents = results.filter_map(found => found.of(trait).level?.percent)
+  percents = results.filter_map(found => found.of(trait).percent)
   Summary {
     percent: mean(percents),
     sites: percents.size,

@@ -1,4 +1,4 @@
-import ./plots { Harvest }
+import ./plots { Amount, Harvest }
 import ./samples { sample_criteria, trial_at }
 
 fn compared(
