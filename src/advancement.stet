@@ -79,6 +79,14 @@ fn assess(records: Records, criteria: Criteria, variety: Name, own: [Plot]) -> A
   claim rests_on_real_sites(criteria, records.plots, result)
   claim explains_retest(result)
 
+  // These carry the claims on `compare` and `decide` over to an assessment.
+  claim every one in result.comparisons {
+    one == comparisons.compare(records, criteria, variety, one.trial, one.harvest, one.trait)
+  }
+
+  claim result.diseases.map(found => found.disease) == criteria.diseases
+  claim result.verdict == decision.decide(criteria, result.sites, result.diseases)
+
   compared = comparisons.compare_all(records, criteria, variety, own)
   by_site = Sites(criteria, compared)
   surveys = criteria.diseases.map(disease => diseases.survey(disease, own))
