@@ -1,12 +1,14 @@
 // Checks the library against a slow model of README.md's rules, on random breeding programs. The
-// model shares only the input types with the library, and counts in ten-thousandths and tenths.
+// model shares only types with the library, and counts in ten-thousandths and tenths.
 import random
-import ./advancement { evaluate }
-import ./criteria { Bar, Criteria, Evidence, Region }
+import ./advancement { Assessment, evaluate }
+import ./criteria { Bar, Criteria, Disease, Evidence, Percent, Region }
 import ./decision { Verdict }
+import ./gaps { Gap, Need, Tally }
 import ./measures { Trait }
 import ./plots { Crop, DiseaseScore, Harvest, Name, Plot, Score, Sugar, Trial, Yield }
 import ./samples { sample_criteria }
+import ./sites { Summary }
 
 fn rounded(top: Int, bottom: Int) -> Int { (2 * top + bottom) / (2 * bottom) }
 
@@ -38,36 +40,56 @@ fn Model.value(self, variety: Name, trial: Trial, harvest: Int, trait: Trait) ->
   }
 }
 
-// What a site or a group of sites says about one trait.
-data Finding { percent: Int?, complete: Int }
+fn Model.baseline(self, trial: Trial, harvest: Int, trait: Trait) -> Int? {
+  results = @criteria.references.filter_map(name => @value(name, trial, harvest, trait))
+  if results.size < @criteria.evidence.references { none } else { average(results) }
+}
 
-fn Model.at_site(self, variety: Name, site: Name, trait: Trait) -> Finding {
-  var own = List<Int>(), theirs = List<Int>(), harvests = List<Int>()
-  for name in trial_names {
-    trial = Trial { site, name }
-    for harvest in 1..=last_harvest {
-      mine = @value(variety, trial, harvest, trait) else continue
-      others = @criteria.references.filter_map(other => @value(other, trial, harvest, trait))
-      if others.size < @criteria.evidence.references { continue }
-      own.push(mine)
-      theirs.push(rounded(others.sum(), others.size))
-      harvests.push_unique(harvest)
+// The trials and harvests at a site in which the variety has a plot, even a lost one.
+fn Model.cuts(self, variety: Name, site: Name) -> List<(Trial, Harvest)> {
+  var cuts = List<(Trial, Harvest)>()
+  for plot in @plots {
+    if plot.variety == variety and plot.trial.site == site {
+      cuts.push_unique((plot.trial, plot.harvest))
     }
   }
 
-  if theirs.sum() == 0 { return Finding { percent: none, complete: 0 } }
-  needed = @criteria.evidence.harvests - (if trait is :ratooning { 1 } else { 0 })
-  Finding {
+  cuts
+}
+
+data SiteFinding { percent: Int?, harvests: Size }
+
+fn Model.at_site(self, variety: Name, site: Name, trait: Trait) -> SiteFinding {
+  var own = List<Int>(), theirs = List<Int>(), harvests = List<Int>()
+  for (trial, harvest) in @cuts(variety, site) {
+    mine = @value(variety, trial, harvest, trait) else continue
+    baseline = @baseline(trial, harvest, trait) else continue
+    own.push(mine)
+    theirs.push(baseline)
+    harvests.push_unique(harvest)
+  }
+
+  if theirs.sum() == 0 { return SiteFinding { percent: none, harvests: 0 } }
+  SiteFinding {
     percent: rounded(1000 * rounded(own.sum(), own.size), rounded(theirs.sum(), theirs.size)),
-    complete: if harvests.size >= needed { 1 } else { 0 },
+    harvests: harvests.size,
   }
 }
+
+fn Model.harvests_needed(self, trait: Trait) -> Int {
+  asked = @criteria.evidence.harvests
+  if trait is :ratooning and asked > 1 { asked - 1 } else { asked }
+}
+
+// What a group of sites says about one trait.
+data Finding { percent: Int?, sites: Size, complete: Size }
 
 fn Model.across(self, variety: Name, regions: [Region], trait: Trait) -> Finding {
   found = regions.flat_map(region => region.sites).map(site => @at_site(variety, site, trait))
   Finding {
     percent: average(found.filter_map(one => one.percent)),
-    complete: found.sum(one => one.complete),
+    sites: found.count(one => one.percent is not none),
+    complete: found.count(one => one.harvests >= @harvests_needed(trait)),
   }
 }
 
@@ -130,8 +152,89 @@ fn Model.verdict(self, variety: Name) -> Verdict {
   if is_firm and not has_promise { :drop(:performance) } else { :retest }
 }
 
+fn Model.lacking(self, variety: Name) -> List<Gap> {
+  evidence = @criteria.evidence
+  var lacking = List<Gap>()
+  for disease in @criteria.diseases {
+    have = @criteria.sites().count(site => @plots.any(plot => {
+      plot.variety == variety
+        and plot.trial.site == site
+        and plot.scores.any(scored => scored.disease == disease.name)
+    }))
+
+    if have < evidence.disease_sites {
+      tally = Tally { have, need: evidence.disease_sites }
+      lacking.push(Gap { need: :disease_sites(disease.name, tally) })
+    }
+  }
+
+  poor_regions = @criteria.regions.filter(
+    region => @criteria.bars.any(bar => @across(variety, [region], bar.trait).is_poor(bar))
+  )
+  for bar in @criteria.bars {
+    var needs = List<Need>()
+    all = @across(variety, @criteria.regions, bar.trait)
+    needs.append(all.needs(none, bar, evidence.sites_for_wide, poor_regions.is_empty()))
+
+    var covered = 0
+    for region in @criteria.regions {
+      here = @across(variety, [region], bar.trait)
+      if here.complete > 0 { covered += 1 }
+      could_pass = not poor_regions.has(region)
+      needs.append(here.needs(region.name, bar, evidence.sites_for_region, could_pass))
+      for site in region.sites { needs.append(@needs_at(variety, site, bar.trait)) }
+    }
+
+    if covered < evidence.regions_for_wide {
+      needs.push(:regions(Tally { have: covered, need: evidence.regions_for_wide }))
+    }
+
+    lacking.append(needs.map(need => Gap { need, trait: bar.trait }))
+  }
+
+  lacking
+}
+
+fn Finding.needs(self, region: Name?, bar: Bar, sites: Int, could_pass: Bool) -> List<Need> {
+  if @complete < sites {
+    return [:complete_sites(region, Tally { have: @complete, need: sites })]
+  }
+
+  if @is_good(bar) or not could_pass { return [] }
+
+  percent = @percent else panic("a complete site has a percentage")
+  [:clearer_result(region, Percent.units(percent), bar.advance_at)]
+}
+
+fn Model.needs_at(self, variety: Name, site: Name, trait: Trait) -> List<Need> {
+  cuts = @cuts(variety, site)
+  here = @at_site(variety, site, trait)
+  tally = Tally { have: here.harvests, need: @harvests_needed(trait) }
+  if cuts.is_empty() or tally.have >= tally.need { return [] }
+
+  var needs: List<Need> = [:harvests(site, tally)]
+  for (trial, harvest) in cuts {
+    if trait is :ratooning and harvest == 1 { continue }
+    if @value(variety, trial, harvest, trait) is none {
+      needs.push(:candidate_result(trial, harvest))
+    }
+
+    is_usable = @baseline(trial, harvest, trait) is some(baseline)
+      and (baseline > 0 or here.percent is not none)
+    if not is_usable { needs.push(:reference_results(trial, harvest)) }
+  }
+
+  needs
+}
+
 const trial_names: List<Name> = ["T1", "T2"]
 const candidates: List<Name> = ["A", "B", "C"]
+
+const known_diseases: List<Disease> = [
+  Disease { name: "smut", disqualifying_score: 4 },
+  Disease { name: "rust", disqualifying_score: 6 },
+]
+
 const last_harvest = 3
 
 fn random_criteria(edit rng: random.Rng) -> Criteria {
@@ -140,6 +243,7 @@ fn random_criteria(edit rng: random.Rng) -> Criteria {
   Criteria {
     ..sample_criteria(),
     bars: traits[..1 + rng.below(3)].map(trait => Bar { trait, advance_at: 100, drop_below: 92 }),
+    diseases: known_diseases[..rng.below(3)],
     evidence: Evidence {
       references: 1 + rng.below(2),
       harvests: 1 + rng.below(3),
@@ -156,6 +260,7 @@ fn random_plots(edit rng: random.Rng, criteria: Criteria) -> List<Plot> {
   var plots = List<Plot>()
   for site in criteria.sites() {
     for name in trial_names {
+      trial = Trial { site, name }
       harvests = rng.below(last_harvest + 1)
       for variety in criteria.references + candidates {
         if rng.below(4) == 0 { continue }
@@ -163,7 +268,7 @@ fn random_plots(edit rng: random.Rng, criteria: Criteria) -> List<Plot> {
         for harvest in 1..=harvests {
           for label in 1..=1 + rng.below(2) {
             plots.push(
-              random_plot(edit rng, Trial { site, name }, harvest, variety, "{label}", vigor)
+              random_plot(edit rng, trial, harvest, variety, "{label}", vigor, criteria.diseases)
             )
           }
         }
@@ -189,6 +294,7 @@ fn random_plot(
   variety: Name,
   label: Name,
   vigor: Int,
+  diseases: [Disease],
 ) -> Plot {
   crop: Crop = match rng.below(30) {
     0 => :dead
@@ -198,18 +304,35 @@ fn random_plot(
 
   sugar: Sugar? = if rng.below(4) == 0 { none } else { Sugar(vigor + 30 + rng.below(10)) }
   var scores = List<DiseaseScore>()
-  if rng.below(3) == 0 {
+  for disease in diseases {
+    if rng.below(3) > 0 { continue }
+    margin = if rng.below(50) == 0 { 0 } else { 1 }
     scores.push(DiseaseScore {
-      disease: "smut",
-      score: Score(if rng.below(50) == 0 { 4 } else { 3 }),
+      disease: disease.name,
+      score: disease.disqualifying_score - Score(margin),
     })
   }
 
   Plot { trial, harvest, variety, label, crop, sugar, scores }
 }
 
-// Returns the verdicts, having checked them and their percentages.
-fn check_program(seed: u64) -> List<Verdict> {
+fn finding(summary: Summary) -> Finding {
+  Finding {
+    percent: summary.percent?.units,
+    sites: summary.sites,
+    complete: summary.complete_sites,
+  }
+}
+
+// The model lists gaps in an order of its own, so this compares how often each one comes.
+fn counted(lacking: [Gap]) -> Map<Gap, Int> {
+  var counts = Map<Gap, Int>()
+  for gap in lacking { counts.increment(gap) }
+  counts
+}
+
+// Returns the assessments, having checked their verdicts, percentages and lacking evidence.
+fn check_program(seed: u64) -> List<Assessment> {
   var rng = random.new(seed)
   criteria = random_criteria(edit rng)
   model = Model { criteria, plots: random_plots(edit rng, criteria) }
@@ -220,22 +343,37 @@ fn check_program(seed: u64) -> List<Verdict> {
   assessments = evaluate(criteria, shuffled)
   for one in assessments {
     expect one.verdict == model.verdict(one.variety)
+    expect counted(one.lacking) == counted(model.lacking(one.variety))
     for trait in Trait.all {
-      summary = one.sites.overall(trait)
-      expect Finding { percent: summary.percent?.units, complete: summary.complete_sites }
-        == model.across(one.variety, criteria.regions, trait)
+      expect finding(one.sites.overall(trait)) == model.across(one.variety, criteria.regions, trait)
+      for region in criteria.regions {
+        expect finding(one.sites.in_region(region, trait))
+          == model.across(one.variety, [region], trait)
+      }
     }
   }
 
-  assessments.map(one => one.verdict)
+  assessments
 }
 
 test "the library agrees with the model" (seed: u64) { _ = check_program(seed) }
 
-test "the random programs reach every verdict" {
-  var seen = Set<Verdict>()
-  for seed in 0..60 { seen.extend(check_program(u64(seed))) }
-  expect seen == Set<Verdict>.of([
+table kind_of(need: Need) -> Str {
+  :disease_sites(_, _)        => "disease sites"
+  :complete_sites(none, _)    => "sites overall"
+  :complete_sites(_, _)       => "sites in a region"
+  :regions(_)                 => "regions"
+  :clearer_result(none, _, _) => "clearer overall"
+  :clearer_result(_, _, _)    => "clearer in a region"
+  :harvests(_, _)             => "harvests"
+  :candidate_result(_, _)     => "own result"
+  :reference_results(_, _)    => "references"
+}
+
+test "the random programs reach every verdict and every kind of gap" {
+  var assessments = List<Assessment>()
+  for seed in 0..60 { assessments.append(check_program(u64(seed))) }
+  expect Set.of(assessments.map(one => one.verdict)) == Set<Verdict>.of([
     :advance_widely,
     :advance_for("South"),
     :advance_for("Coast"),
@@ -243,4 +381,7 @@ test "the random programs reach every verdict" {
     :drop(:disease),
     :drop(:performance),
   ])
+
+  lacking = assessments.flat_map(one => one.lacking)
+  expect Set.of(lacking.map(gap => Text(kind_of(gap.need)))).size == 9
 }
