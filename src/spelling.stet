@@ -2,11 +2,13 @@
 // advance in spite of the other's disease scores. This finds such names, so that they're refused.
 import unicode
 
-// Names have the same key if they differ only in case, in spaces or in how an accent was typed.
+// Names have the same key if they differ only in case, in spaces, in how an accent was typed, or in
+// characters that can't be seen, which come along with pasted text.
 pub fn key(name: Str) -> Text {
   var squeezed = ""
   for letter in unicode.name_key(name).chars {
-    if not letter.is_space() { squeezed.push_char(letter) }
+    if letter.is_space() or unicode.is_default_ignorable(letter) { continue }
+    squeezed.push_char(letter)
   }
 
   squeezed

@@ -43,6 +43,14 @@ test "a variety or a trial has one spelling" {
   }
 }
 
+test "a character that can't be seen doesn't make a second variety" {
+  hidden = each("\u{200b}", "\u{ad}", "\u{feff}", "\u{200e}", "\u{a0}")
+  expect check_with(plot("CTC{hidden} 4", :lost)) fails BadPlot {
+    fault: :respelled(_, "CTC 4"),
+    ..,
+  }
+}
+
 test "every reference has to have a plot" {
   expect check_plots(sample_criteria(), [plot("R1", :lost)]) fails UnusedReference { name: "R2" }
 }
