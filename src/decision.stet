@@ -52,6 +52,33 @@ pub fn decide(criteria: Criteria, sites: Sites, diseases: [DiseaseResult]) -> Ve
     }
   }
 
+  // A good mean never hides a poor region, and a poor one never hides a promising region.
+  claim if result is :advance_widely {
+    every region in criteria.regions { not has_poor_trait(criteria, sites, region) }
+  }
+
+  claim if result == :drop(:performance) {
+    every region in criteria.regions {
+      if was_compared_in(criteria, sites, region) { has_poor_trait(criteria, sites, region) }
+    }
+  }
+
+  // A healthy candidate gets the verdict that it has earned, and isn't just sent for a retest.
+  spec is_healthy = not diseases.any(found => found.disqualifies())
+  spec is_screened = every found in diseases { found.sites >= criteria.evidence.disease_sites }
+  claim if is_healthy and deserves_drop(criteria, sites) { result == :drop(:performance) }
+  claim if is_healthy and is_screened and deserves_wide(criteria, sites) {
+    result == :advance_widely
+  }
+
+  claim every region in criteria.regions {
+    if is_healthy and is_screened and deserves_region(criteria, sites, region) { result.advances() }
+  }
+
+  claim if result is :advance_for(name) {
+    any at, region in criteria.regions { region.name == name and is_best(criteria, sites, at) }
+  }
+
   // More evidence can always end a retest.
   claim if result is :retest {
     diseases.any(found => found.sites < criteria.evidence.disease_sites)
@@ -66,6 +93,67 @@ pub fn decide(criteria: Criteria, sites: Sites, diseases: [DiseaseResult]) -> Ve
   :retest
 }
 
+// The lines of README.md's table, written apart from the code that follows them.
+spec fn was_compared_in(criteria: Criteria, sites: Sites, region: Region) -> Bool {
+  any bar in criteria.bars { sites.in_region(region, bar.trait).percent is not none }
+}
+
+spec fn has_poor_trait(criteria: Criteria, sites: Sites, region: Region) -> Bool {
+  any bar in criteria.bars { is_under(sites.in_region(region, bar.trait), bar, 0) }
+}
+
+spec fn deserves_drop(criteria: Criteria, sites: Sites) -> Bool {
+  has_no_promise = every region in criteria.regions {
+    if was_compared_in(criteria, sites, region) { has_poor_trait(criteria, sites, region) }
+  }
+
+  has_no_promise and any bar in criteria.bars {
+    is_under(sites.overall(bar.trait), bar, criteria.evidence.sites_for_wide)
+      or any region in criteria.regions {
+        is_under(sites.in_region(region, bar.trait), bar, criteria.evidence.sites_for_region)
+      }
+  }
+}
+
+spec fn deserves_wide(criteria: Criteria, sites: Sites) -> Bool {
+  meets_every_bar = every bar in criteria.bars {
+    meets(sites.overall(bar.trait), bar, criteria.evidence.sites_for_wide)
+      and criteria.regions.count(region => sites.in_region(region, bar.trait).complete_sites > 0)
+        >= criteria.evidence.regions_for_wide
+  }
+
+  meets_every_bar
+    and every region in criteria.regions { not has_poor_trait(criteria, sites, region) }
+}
+
+spec fn deserves_region(criteria: Criteria, sites: Sites, region: Region) -> Bool {
+  every bar in criteria.bars {
+    meets(sites.in_region(region, bar.trait), bar, criteria.evidence.sites_for_region)
+  }
+}
+
+// The region at `at` passes, and none that passes is ahead of it, or level and listed earlier.
+spec fn is_best(criteria: Criteria, sites: Sites, at: Int) -> Bool {
+  best = criteria.regions.get(at) else return false
+  top = sites.in_region(best, criteria.bars[0].trait).percent else return false
+  deserves_region(criteria, sites, best) and every other_at, other in criteria.regions {
+    if deserves_region(criteria, sites, other)
+        and sites.in_region(other, criteria.bars[0].trait).percent is some(percent) {
+      percent < top or (percent == top and other_at >= at)
+    }
+  }
+}
+
+spec fn meets(summary: Summary, bar: Bar, sites_needed: Int) -> Bool {
+  percent = summary.percent else return false
+  percent >= bar.advance_at and summary.complete_sites >= sites_needed
+}
+
+spec fn is_under(summary: Summary, bar: Bar, sites_needed: Int) -> Bool {
+  percent = summary.percent else return false
+  percent < bar.drop_below and summary.complete_sites >= sites_needed
+}
+
 pub spec fn is_settled_in(criteria: Criteria, sites: Sites, region: Region) -> Bool {
   (passes_in(criteria, sites, region) or is_poor_in(criteria, sites, region))
     and every bar in criteria.bars {
@@ -75,6 +163,8 @@ pub spec fn is_settled_in(criteria: Criteria, sites: Sites, region: Region) -> B
 
 // A good mean isn't enough, since it can hide a region where growers would lose by the variety.
 fn passes_widely(criteria: Criteria, sites: Sites) -> Bool {
+  claim result == deserves_wide(criteria, sites)
+
   passes_overall = criteria.bars.all(bar => {
     clears(sites.overall(bar.trait), bar, criteria.evidence.sites_for_wide)
       and regions_covered(criteria, sites, bar.trait) >= criteria.evidence.regions_for_wide
@@ -89,6 +179,12 @@ pub fn regions_covered(criteria: Criteria, sites: Sites, trait: Trait) -> Size {
 
 // Of the regions that pass, the best on the leading trait. A tie goes to the one listed first.
 fn best_region(criteria: Criteria, sites: Sites) -> Region? {
+  claim (result is none)
+    == every region in criteria.regions { not deserves_region(criteria, sites, region) }
+  claim if result is some(best) {
+    any at, region in criteria.regions { region == best and is_best(criteria, sites, at) }
+  }
+
   criteria.regions
     .filter(region => passes_in(criteria, sites, region))
     .max_by(
@@ -97,6 +193,8 @@ fn best_region(criteria: Criteria, sites: Sites) -> Region? {
 }
 
 pub fn passes_in(criteria: Criteria, sites: Sites, region: Region) -> Bool {
+  claim result == deserves_region(criteria, sites, region)
+
   criteria.bars.all(
     bar => clears(sites.in_region(region, bar.trait), bar, criteria.evidence.sites_for_region)
   )
@@ -104,6 +202,8 @@ pub fn passes_in(criteria: Criteria, sites: Sites, region: Region) -> Bool {
 
 // True if no region still shows promise, and there's enough evidence of a poor result.
 fn has_failed(criteria: Criteria, sites: Sites) -> Bool {
+  claim result == deserves_drop(criteria, sites)
+
   if criteria.regions.any(region => shows_promise_in(criteria, sites, region)) { return false }
 
   criteria.bars.any(bar => {
@@ -120,6 +220,8 @@ fn shows_promise_in(criteria: Criteria, sites: Sites, region: Region) -> Bool {
 }
 
 pub fn is_poor_in(criteria: Criteria, sites: Sites, region: Region) -> Bool {
+  claim result == has_poor_trait(criteria, sites, region)
+
   criteria.bars.any(bar => is_poor(sites.in_region(region, bar.trait), bar))
 }
 
