@@ -1,5 +1,5 @@
 // Sets a candidate beside the references that grew in the same trial, one harvest at a time.
-import ./arithmetic { mean }
+import ./arithmetic { exact_mean, mean }
 import ./criteria { Criteria }
 import ./measures { Trait, at_harvest, measure }
 import ./plots { Amount, Harvest, Name, Plot, Trial, plant_cane }
@@ -48,15 +48,100 @@ pub fn compare(
   harvest: Harvest,
   trait: Trait,
 ) -> Comparison {
+  claim result.trial == trial and result.harvest == harvest and result.trait == trait
+  claim is_fair(criteria, records.plots, variety, result)
+
+  prove every name: Name {
+    measure(records.plots_of(trial, name), harvest, trait)
+      == result_of(records.plots, name, trial, harvest, trait)
+  } by {
+    reads_one_harvest(records.plots, name, trial, harvest, trait)
+  }
+
   candidate = measure(records.plots_of(trial, variety), harvest, trait)
 
   // Each reference has one vote, however many plots it has. For ratooning, one that lacks either
   // harvest has none, so that losing a strong reference doesn't look like a decline.
   results =
     criteria.references.filter_map(name => measure(records.plots_of(trial, name), harvest, trait))
+  prove results
+    == criteria.references.filter_map(name => result_of(records.plots, name, trial, harvest, trait))
   baseline = if results.size >= criteria.evidence.references { mean(results) } else { none }
 
   Comparison { trial, harvest, trait, candidate, baseline }
+}
+
+// One side is the variety's own result, and the other is the mean of the references' and of nobody
+// else's, all from the comparison's trial and harvest.
+pub spec fn is_fair(criteria: Criteria, plots: [Plot], variety: Name, one: Comparison) -> Bool {
+  one.candidate == result_of(plots, variety, one.trial, one.harvest, one.trait)
+    and one.baseline?.units == baseline_of(criteria, plots, one.trial, one.harvest, one.trait)
+}
+
+pub spec fn baseline_of(
+  criteria: Criteria,
+  plots: [Plot],
+  trial: Trial,
+  harvest: Harvest,
+  trait: Trait,
+) -> Int? {
+  results = criteria.references.filter_map(name => result_of(plots, name, trial, harvest, trait))
+  if results.size < criteria.evidence.references { return none }
+  exact_mean(results.map(amount => amount.units))
+}
+
+pub spec fn result_of(
+  plots: [Plot],
+  variety: Name,
+  trial: Trial,
+  harvest: Harvest,
+  trait: Trait,
+) -> Amount? {
+  measure(
+    plots.filter(plot => plot.variety == variety and is_read(plot, trial, harvest, trait)),
+    harvest,
+    trait,
+  )
+}
+
+// Ratooning also reads the trial's plant cane.
+pub spec fn is_read(plot: Plot, trial: Trial, harvest: Harvest, trait: Trait) -> Bool {
+  plot.trial == trial
+    and (plot.harvest == harvest or (trait is :ratooning and plot.harvest == plant_cane))
+}
+
+proof fn reads_one_harvest(
+  plots: [Plot],
+  name: Name,
+  trial: Trial,
+  harvest: Harvest,
+  trait: Trait,
+) {
+  claim measure(plots.filter(plot => plot.trial == trial and plot.variety == name), harvest, trait)
+    == result_of(plots, name, trial, harvest, trait)
+
+  all = plots.filter(plot => plot.trial == trial and plot.variety == name)
+  some_of = plots.filter(plot => plot.variety == name and is_read(plot, trial, harvest, trait))
+  filters_commute(plots, trial, name, harvest)
+  filters_commute(plots, trial, name, plant_cane)
+  read_at(plots, name, trial, harvest, trait, harvest)
+  if trait is :ratooning { read_at(plots, name, trial, harvest, trait, plant_cane) }
+  measures.other_harvests_are_left_out(all, some_of, harvest, trait)
+}
+
+proof fn read_at(
+  plots: [Plot],
+  name: Name,
+  trial: Trial,
+  harvest: Harvest,
+  trait: Trait,
+  wanted: Harvest,
+) {
+  require wanted == harvest or (trait is :ratooning and wanted == plant_cane)
+  claim at_harvest(
+    plots.filter(plot => plot.variety == name and is_read(plot, trial, harvest, trait)),
+    wanted,
+  ) == cut(plots, trial, wanted).filter(plot => plot.variety == name)
 }
 
 // Nothing that's recorded in another trial or harvest can change a comparison. Ratooning also
