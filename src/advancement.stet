@@ -1,5 +1,5 @@
 // The library's entry point. `evaluate` decides which candidate varieties advance.
-import ./comparisons { Comparison }
+import ./comparisons { Comparison, are_all_comparisons }
 import ./criteria { Criteria }
 import ./decision { Verdict }
 import ./diseases { DiseaseResult, is_disqualifying }
@@ -46,6 +46,20 @@ pub fn evaluate(criteria: Criteria, plots: [Plot]) -> List<Assessment> {
     every one in result { explains_retest(one) }
   }
 
+  // A candidate is compared in each of its harvests, and only with the references beside it.
+  claim if succeeds {
+    every one in result {
+      are_all_comparisons(criteria, plots, one.variety, one.comparisons)
+    }
+  }
+
+  // Its verdict is the one that README.md's table gives, as `decide` claims.
+  claim if succeeds {
+    every one in result {
+      one.verdict == decision.decide(criteria, one.sites, one.diseases)
+    }
+  }
+
   criteria.check_names()
   validation.check_plots(criteria, plots)
 
@@ -66,6 +80,14 @@ pub fn evaluate(criteria: Criteria, plots: [Plot]) -> List<Assessment> {
       rests_on_real_sites(criteria, plots, one) and explains_retest(one)
     }
 
+    invariant every one in assessments {
+      are_all_comparisons(criteria, plots, one.variety, one.comparisons)
+    }
+
+    invariant every one in assessments {
+      one.verdict == decision.decide(criteria, one.sites, one.diseases)
+    }
+
     assessments.push(assess(records, criteria, entry.key, entry.value))
   }
 
@@ -84,6 +106,7 @@ fn assess(records: Records, criteria: Criteria, variety: Name, own: [Plot]) -> A
     one == comparisons.compare(records, criteria, variety, one.trial, one.harvest, one.trait)
   }
 
+  claim are_all_comparisons(criteria, records.plots, variety, result.comparisons)
   claim result.diseases.map(found => found.disease) == criteria.diseases
   claim result.verdict == decision.decide(criteria, result.sites, result.diseases)
 

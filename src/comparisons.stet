@@ -22,22 +22,97 @@ pub fn compare_all(
   variety: Name,
   own: [Plot],
 ) -> List<Comparison> {
+  proved require own == records.plots.filter(plot => plot.variety == variety)
   claim every comparison in result {
     comparison
       == compare(records, criteria, variety, comparison.trial, comparison.harvest, comparison.trait)
   }
 
-  claim every comparison in result { own.any(plot => plot.trial == comparison.trial) }
+  claim are_all_comparisons(criteria, records.plots, variety, result)
 
+  cuts = Set.of(own.map(plot => (plot.trial, plot.harvest)))
   var comparisons = List<Comparison>()
-  for (trial, harvest) in Set.of(own.map(plot => (plot.trial, plot.harvest))) {
-    for trait in Trait.all {
+  for (trial, harvest) in cuts {
+    invariant every one in comparisons { is_fair(criteria, records.plots, variety, one) }
+    invariant every one in comparisons {
+      not _rest.has((one.trial, one.harvest))
+        and own.any(plot => is_due(plot, one.trial, one.harvest, one.trait))
+    }
+
+    invariant comparisons.all_distinct(one => (one.trial, one.harvest, one.trait))
+    invariant every plot in own {
+      _rest.has((plot.trial, plot.harvest)) or every trait: Trait {
+        if is_due(plot, plot.trial, plot.harvest, trait) {
+          has_comparison(comparisons, plot.trial, plot.harvest, trait)
+        }
+      }
+    }
+
+    spec earlier = comparisons
+    for at, trait in Trait.all {
+      invariant earlier.is_prefix_of(comparisons)
+      invariant every i in 0..at {
+        (Trait.all[i] is :ratooning and harvest == plant_cane)
+          or has_comparison(comparisons, trial, harvest, Trait.all[i])
+      }
+
       if trait is :ratooning and harvest == plant_cane { continue }
       comparisons.push(compare(records, criteria, variety, trial, harvest, trait))
     }
+
+    prove every trait: Trait {
+      (trait is :ratooning and harvest == plant_cane)
+        or has_comparison(comparisons, trial, harvest, trait)
+    } by {
+      cases trait
+    }
+
+    prove every one in earlier { comparisons.has(one) }
   }
 
   comparisons
+}
+
+// Each is fair, and there's exactly one for each trait of each harvest in which the variety has a
+// plot.
+pub spec fn are_all_comparisons(
+  criteria: Criteria,
+  plots: [Plot],
+  variety: Name,
+  all: [Comparison],
+) -> Bool {
+  are_real = every one in all {
+    is_fair(criteria, plots, variety, one) and any plot in plots {
+      plot.variety == variety and is_due(plot, one.trial, one.harvest, one.trait)
+    }
+  }
+
+  none_is_left_out = every plot in plots {
+    every trait: Trait {
+      if plot.variety == variety and is_due(plot, plot.trial, plot.harvest, trait) {
+        has_comparison(all, plot.trial, plot.harvest, trait)
+      }
+    }
+  }
+
+  are_real and none_is_left_out and all.all_distinct(one => (one.trial, one.harvest, one.trait))
+}
+
+pub spec fn is_due(plot: Plot, trial: Trial, harvest: Harvest, trait: Trait) -> Bool {
+  plot.trial == trial
+    and plot.harvest == harvest
+    and not (trait is :ratooning and harvest == plant_cane)
+}
+
+pub spec fn has_comparison(
+  all: [Comparison],
+  trial: Trial,
+  harvest: Harvest,
+  trait: Trait,
+) -> Bool {
+  any one in all {
+    one.trial == trial and one.harvest == harvest and one.trait == trait
+  }
 }
 
 pub fn compare(
