@@ -2,7 +2,7 @@
 import ./comparisons { Comparison, are_all_comparisons }
 import ./criteria { Criteria }
 import ./decision { Verdict }
-import ./diseases { DiseaseResult, is_disqualifying }
+import ./diseases { DiseaseResult, is_disqualifying, scored_sites }
 import ./gaps { Gap }
 import ./plots { Name, Plot }
 import ./records { Records }
@@ -53,6 +53,11 @@ pub fn evaluate(criteria: Criteria, plots: [Plot]) -> List<Assessment> {
     }
   }
 
+  // Every disease is surveyed, and many scores from one site count as one site.
+  claim if succeeds {
+    every one in result { has_every_survey(criteria, plots, one) }
+  }
+
   // Its verdict is the one that README.md's table gives, as `decide` claims.
   claim if succeeds {
     every one in result {
@@ -88,6 +93,8 @@ pub fn evaluate(criteria: Criteria, plots: [Plot]) -> List<Assessment> {
       one.verdict == decision.decide(criteria, one.sites, one.diseases)
     }
 
+    invariant every one in assessments { has_every_survey(criteria, plots, one) }
+
     assessments.push(assess(records, criteria, entry.key, entry.value))
   }
 
@@ -107,6 +114,7 @@ fn assess(records: Records, criteria: Criteria, variety: Name, own: [Plot]) -> A
   }
 
   claim are_all_comparisons(criteria, records.plots, variety, result.comparisons)
+  claim has_every_survey(criteria, records.plots, result)
   claim result.diseases.map(found => found.disease) == criteria.diseases
   claim result.verdict == decision.decide(criteria, result.sites, result.diseases)
 
@@ -122,6 +130,12 @@ spec fn is_diseased(criteria: Criteria, plots: [Plot], variety: Name) -> Bool {
   any plot in plots {
     plot.variety == variety and any disease in criteria.diseases { is_disqualifying(plot, disease) }
   }
+}
+
+spec fn has_every_survey(criteria: Criteria, plots: [Plot], one: Assessment) -> Bool {
+  own = plots.filter(plot => plot.variety == one.variety)
+  one.diseases.map(found => found.disease) == criteria.diseases
+    and every found in one.diseases { found.sites == scored_sites(own, found.disease).size }
 }
 
 // `Sites` itself claims that its sites are all different.

@@ -1,7 +1,8 @@
 // Finds a candidate's worst score for each disease. Every score counts, even on a lost plot or in a
 // trial with no references, since the disease may be why the plot was lost.
+import ./counting { different }
 import ./criteria { Disease }
-import ./plots { Harvest, Plot, Score, Trial }
+import ./plots { Harvest, Name, Plot, Score, Trial }
 
 pub data Sighting { score: Score, trial: Trial, harvest: Harvest }
 
@@ -21,20 +22,33 @@ pub spec fn is_disqualifying(plot: Plot, disease: Disease) -> Bool {
   }
 }
 
+// The different sites where any of these plots has a score for the disease.
+pub spec fn scored_sites(plots: [Plot], disease: Disease) -> [Name] {
+  different(plots.filter(plot => is_scored(plot, disease)).map(plot => plot.trial.site))
+}
+
+pub spec fn is_scored(plot: Plot, disease: Disease) -> Bool {
+  any scored in plot.scores { scored.disease == disease.name }
+}
+
 // `own` is all of one variety's plots.
 pub fn survey(disease: Disease, own: [Plot]) -> DiseaseResult {
   claim result.disease == disease
   claim result.disqualifies() == any plot in own { is_disqualifying(plot, disease) }
+  claim result.sites == scored_sites(own, disease).size
 
   sightings = own.filter_map(plot => worst_on(plot, disease))
-  DiseaseResult {
-    disease,
-    worst: sightings.max_by(sighting => sighting.score),
-    sites: Set.of(sightings.map(sighting => sighting.trial.site)).size,
-  }
+  sites = Set.of(sightings.map(sighting => sighting.trial.site))
+  proof counting.set_holds_the_different(
+    own.filter(plot => is_scored(plot, disease)).map(plot => plot.trial.site),
+    sites,
+  )
+  DiseaseResult { disease, worst: sightings.max_by(sighting => sighting.score), sites: sites.size }
 }
 
 fn worst_on(plot: Plot, disease: Disease) -> Sighting? {
+  claim (result is not none) == is_scored(plot, disease)
+  claim if result is some(worst) { worst.trial == plot.trial }
   claim is_disqualifying(plot, disease)
     == (result is some(worst) and worst.score >= disease.disqualifying_score)
 

@@ -1,0 +1,20 @@
+// Lets a claim count different things, such as sites or harvests. Nothing here runs.
+
+// Each item once, in the order in which they first appear.
+pub spec fn different<T: Exact>(items: [T]) -> [T] {
+  claim result.all_distinct(item => item)
+  claim every item in items { result.has(item) }
+  claim every item in result { items.has(item) }
+
+  last = items.last() else return []
+  earlier = different(items[..items.size - 1])
+  if earlier.has(last) { earlier } else { earlier + [last] }
+}
+
+pub proof fn set_holds_the_different<T: Key + Copy>(items: [T], set: Set<T>) {
+  require every item: T { set.has(item) == items.has(item) }
+  claim set.size == different(items).size
+
+  pigeonhole(different(items), item => item, set.items().map(entry => entry.key))
+  pigeonhole(set.items(), entry => entry.key, different(items))
+}
