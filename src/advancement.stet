@@ -6,7 +6,7 @@ import ./diseases { DiseaseResult, is_disqualifying, scored_sites }
 import ./gaps { Gap }
 import ./plots { Name, Plot }
 import ./records { Records }
-import ./sites { Sites }
+import ./sites { Sites, are_all_sites }
 import ./validation
 
 // A verdict, and the working behind it.
@@ -53,6 +53,11 @@ pub fn evaluate(criteria: Criteria, plots: [Plot]) -> List<Assessment> {
     }
   }
 
+  // Each site's percentages and harvests come from all of its comparisons, and from no others.
+  claim if succeeds {
+    every one in result { are_all_sites(criteria, one.comparisons, one.sites) }
+  }
+
   // Every disease is surveyed, and many scores from one site count as one site.
   claim if succeeds {
     every one in result { has_every_survey(criteria, plots, one) }
@@ -95,6 +100,8 @@ pub fn evaluate(criteria: Criteria, plots: [Plot]) -> List<Assessment> {
 
     invariant every one in assessments { has_every_survey(criteria, plots, one) }
 
+    invariant every one in assessments { are_all_sites(criteria, one.comparisons, one.sites) }
+
     assessments.push(assess(records, criteria, entry.key, entry.value))
   }
 
@@ -114,6 +121,7 @@ fn assess(records: Records, criteria: Criteria, variety: Name, own: [Plot]) -> A
   }
 
   claim are_all_comparisons(criteria, records.plots, variety, result.comparisons)
+  claim are_all_sites(criteria, result.comparisons, result.sites)
   claim has_every_survey(criteria, records.plots, result)
   claim result.diseases.map(found => found.disease) == criteria.diseases
   claim result.verdict == decision.decide(criteria, result.sites, result.diseases)

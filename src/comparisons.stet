@@ -11,7 +11,7 @@ pub data Comparison {
   trait: Trait,
   candidate: Amount?,  // None if its plots were lost, or this wasn't measured.
   baseline: Amount?,   // The references' mean, or none if too few of them have a result.
-}
+} where (candidate else 0) >= 0, (baseline else 0) >= 0
 
 pub fn Comparison.is_made(self) -> Bool { @candidate is not none and @baseline is not none }
 

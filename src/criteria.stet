@@ -67,6 +67,14 @@ fn check_listed_once(kind: Str, names: [Text]) {
   if spelling.find_alike(names) is some((_, name)) { fail ListedTwice { kind, name } }
 }
 
-pub fn Criteria.sites(self) -> List<Name> { @regions.flat_map(region => region.sites) }
+pub fn Criteria.sites(self) -> List<Name> {
+  claim every site: Name { result.has(site) == @has_site(site) }
+
+  @regions.flat_map(region => region.sites)
+}
+
+pub spec fn Criteria.has_site(self, site: Name) -> Bool {
+  any region in @regions { region.sites.has(site) }
+}
 
 pub fn Criteria.leading_trait(self) -> Trait { @bars[0].trait }

@@ -12,6 +12,7 @@ pub table Trait | title: Str      | unit: Str {
 // Returns none if the plots say nothing about the trait at this harvest.
 pub fn measure(plots: [Plot], harvest: Harvest, trait: Trait) -> Amount? {
   claim never panics
+  claim (result else 0) >= 0
 
   match trait {
     :cane_yield => cane_yield(plots, harvest)

@@ -1,6 +1,7 @@
 // Combines comparisons into one result for each site, and then sites into a summary.
-import ./arithmetic { mean }
+import ./arithmetic { exact_mean, mean, rounded }
 import ./comparisons { Comparison }
+import ./counting { different }
 import ./criteria { Count, Criteria, Percent, Region }
 import ./measures { Trait }
 import ./plots { Name }
@@ -41,10 +42,29 @@ pub fn Sites.new(criteria: Criteria, comparisons: [Comparison]) -> Sites {
     comparisons.any(comparison => comparison.trial.site == found.site)
   }
 
+  claim are_all_sites(criteria, comparisons, result)
+
+  names = criteria.sites()
   var results = List<SiteResult>()
-  for site in criteria.sites() {
+  for at, site in names {
+    invariant every found in results {
+      names.has(found.site) and is_site_result(criteria, comparisons, found)
+    }
+
+    invariant every i in 0..at {
+      if comparisons.any(one => one.trial.site == names[i]) {
+        results.any(found => found.site == names[i])
+      }
+    }
+
     here = comparisons.filter(comparison => comparison.trial.site == site)
     if here.is_empty() or results.any(found => found.site == site) { continue }
+    prove every trait: Trait {
+      here.filter(one => one.trait == trait and one.is_made()) == made_at(comparisons, site, trait)
+    } by {
+      filter_by_site_first(comparisons, site, trait)
+    }
+
     results.push(SiteResult {
       site,
       cane_yield: combine(criteria, here, :cane_yield),
@@ -57,6 +77,65 @@ pub fn Sites.new(criteria: Criteria, comparisons: [Comparison]) -> Sites {
   Sites { results }
 }
 
+// Each result comes from its own site's comparisons, and no site of the criteria is left out.
+pub spec fn are_all_sites(criteria: Criteria, comparisons: [Comparison], sites: Sites) -> Bool {
+  are_real = every found in sites.results {
+    criteria.has_site(found.site) and is_site_result(criteria, comparisons, found)
+  }
+
+  are_real and every one in comparisons {
+    if criteria.has_site(one.trial.site) {
+      sites.results.any(found => found.site == one.trial.site)
+    }
+  }
+}
+
+pub spec fn is_site_result(
+  criteria: Criteria,
+  comparisons: [Comparison],
+  found: SiteResult,
+) -> Bool {
+  every trait: Trait {
+    combines(criteria, made_at(comparisons, found.site, trait), trait, found.of(trait))
+  }
+}
+
+pub spec fn made_at(comparisons: [Comparison], site: Name, trait: Trait) -> [Comparison] {
+  comparisons.filter(one => one.trial.site == site and one.trait == trait and one.is_made())
+}
+
+// The same harvest in two trials counts as one.
+pub spec fn combines(
+  criteria: Criteria,
+  made: [Comparison],
+  trait: Trait,
+  found: TraitResult,
+) -> Bool {
+  found.percent?.units == exact_percent(made)
+    and found.harvests
+      == (if found.percent is none { 0 } else { different(made.map(one => one.harvest)).size })
+    and found.harvests_needed == harvests_asked(criteria, trait)
+}
+
+pub spec fn harvests_asked(criteria: Criteria, trait: Trait) -> Int {
+  asked = criteria.evidence.harvests
+  if trait is :ratooning and asked > 1 { asked - 1 } else { asked }
+}
+
+// In tenths of a percent.
+pub spec fn exact_percent(made: [Comparison]) -> Int? {
+  candidate = try exact_mean(made.filter_map(one => one.candidate).map(amount => amount.units))
+  baseline = try exact_mean(made.filter_map(one => one.baseline).map(amount => amount.units))
+  if baseline == 0 { none } else { rounded(1000 * candidate, baseline) }
+}
+
+proof fn filter_by_site_first(comparisons: [Comparison], site: Name, trait: Trait) {
+  claim comparisons
+      .filter(one => one.trial.site == site)
+      .filter(one => one.trait == trait and one.is_made())
+    == made_at(comparisons, site, trait)
+}
+
 // The plant cane is one of the harvests that the criteria ask for, but it isn't a ratoon.
 fn harvests_needed(criteria: Criteria, trait: Trait) -> Count {
   if trait is :ratooning {
@@ -67,12 +146,21 @@ fn harvests_needed(criteria: Criteria, trait: Trait) -> Count {
 }
 
 fn combine(criteria: Criteria, comparisons: [Comparison], trait: Trait) -> TraitResult {
+  claim combines(
+    criteria,
+    comparisons.filter(one => one.trait == trait and one.is_made()),
+    trait,
+    result,
+  )
+
   made = comparisons.filter(comparison => comparison.trait == trait and comparison.is_made())
   percent = percent_of(made)
   harvests = if percent is none {
     0
   } else {
-    Set.of(made.map(comparison => comparison.harvest)).size
+    compared = Set.of(made.map(comparison => comparison.harvest))
+    proof counting.set_holds_the_different(made.map(comparison => comparison.harvest), compared)
+    compared.size
   }
 
   TraitResult { percent, harvests, harvests_needed: harvests_needed(criteria, trait) }
@@ -81,12 +169,17 @@ fn combine(criteria: Criteria, comparisons: [Comparison], trait: Trait) -> Trait
 // This divides the means, and doesn't average each harvest's percentage, which one harvest with
 // failing references would blow up. If they failed every time, there's nothing to divide by.
 fn percent_of(made: [Comparison]) -> Percent? {
+  claim result?.units == exact_percent(made)
+
   candidate = try mean(made.filter_map(comparison => comparison.candidate))
   baseline = try mean(made.filter_map(comparison => comparison.baseline))
   if baseline == 0 { return none }
 
-  Percent.from_ratio(candidate.units * 100, baseline.units, :half_up)
+  percent = Percent.from_ratio(candidate.units * 100, baseline.units, :half_up)
     else panic("measures are limited")
+  prove candidate >= 0 and baseline > 0
+  proof arithmetic.is_rounded(1000 * candidate.units, baseline.units, percent.units)
+  percent
 }
 
 // One trait over several sites.
@@ -105,6 +198,10 @@ pub fn Sites.in_region(self, region: Region, trait: Trait) -> Summary {
 // Each site has one vote. An incomplete one votes too, or abandoning a poor trial would hide it.
 fn summarize(results: [SiteResult], trait: Trait) -> Summary {
   claim result.complete_sites == results.count(found => found.of(trait).is_complete())
+  claim result.sites == results.count(found => found.of(trait).percent is not none)
+  claim result.percent?.units == exact_mean(
+    results.filter_map(found => found.of(trait).percent).map(percent => percent.units)
+  )
   claim if result.complete_sites > 0 { result.percent is not none }
 
   percents = results.filter_map(found => found.of(trait).percent)
