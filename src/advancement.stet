@@ -22,6 +22,11 @@ pub data Assessment {
 // Assesses every variety that isn't a reference, in the order of their first plots. It fails if
 // the criteria list a name twice, or if validation.stet refuses the plots.
 pub fn evaluate(criteria: Criteria, plots: [Plot]) -> List<Assessment> {
+  // No reference, region, site or plot can count twice, and none of a plot's results goes unjudged.
+  claim if succeeds {
+    criteria.lists_each_once() and validation.are_valid(criteria, plots)
+  }
+
   // Every candidate gets one verdict.
   claim if succeeds {
     result.all_distinct(one => one.variety) and every plot in plots {

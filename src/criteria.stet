@@ -56,6 +56,8 @@ pub fn parse(text: Str) -> Criteria {
 
 // Fails if anything is listed twice, which would let one reference, site or region count as two.
 pub fn Criteria.check_names(self) {
+  claim if succeeds { @lists_each_once() }
+
   check_listed_once("reference", @references.map(name => Text(name)))
   check_listed_once("region", @regions.map(region => Text(region.name)))
   check_listed_once("site", @sites().map(name => Text(name)))
@@ -63,7 +65,15 @@ pub fn Criteria.check_names(self) {
   check_listed_once("disease", @diseases.map(disease => Text(disease.name)))
 }
 
+pub spec fn Criteria.lists_each_once(self) -> Bool {
+  @references.all_distinct(name => name)
+    and @regions.all_distinct(region => region.name)
+    and @regions.flat_map(region => region.sites).all_distinct(site => site)
+}
+
 fn check_listed_once(kind: Str, names: [Text]) {
+  claim if succeeds { names.all_distinct(name => name) }
+
   if spelling.find_alike(names) is some((_, name)) { fail ListedTwice { kind, name } }
 }
 

@@ -16,8 +16,13 @@ pub fn key(name: Str) -> Text {
 
 // Returns the first two names that have the same key, the earlier one first.
 pub fn find_alike(names: [Text]) -> (Text, Text)? {
+  claim if result is none { names.all_distinct(name => name) }
+
   var seen = Map<Text, Text>()
-  for name in names {
+  for at, name in names {
+    invariant every i in 0..at { seen.has(key(names[i])) }
+    invariant names[..at].all_distinct(earlier => earlier)
+
     if seen.get(key(name)) is some(earlier) { return (earlier, name) }
     seen[key(name)] = name
   }

@@ -35,11 +35,19 @@ UnusedReference is Shown {
 }
 
 pub fn check_plots(criteria: Criteria, plots: [Plot]) {
+  claim if succeeds { are_valid(criteria, plots) }
+
   sites = Set.of(criteria.sites())
   var varieties = Spellings.of(criteria.references), trials_by_site = Map<Name, Spellings>()
   var listed = Set<(Trial, Harvest, Name, Name)>()
 
   for position, plot in plots {
+    invariant every i in 0..position {
+      is_known(criteria, plots[i]) and listed.has(identity(plots[i]))
+    }
+
+    invariant plots[..position].all_distinct(earlier => identity(earlier))
+
     {
       if not sites.has(plot.trial.site) { fail Fault.unknown_site(plot.trial.site) }
       check_diseases(criteria, plot)
@@ -51,6 +59,8 @@ pub fn check_plots(criteria: Criteria, plots: [Plot]) {
     } catch fault {
       fail BadPlot { position, fault }
     }
+
+    prove is_known(criteria, plots[position])
   }
 
   for name in criteria.references {
@@ -58,8 +68,29 @@ pub fn check_plots(criteria: Criteria, plots: [Plot]) {
   }
 }
 
+// No plot is listed twice, and no yield or score is at a site or for a disease that isn't judged.
+pub spec fn are_valid(criteria: Criteria, plots: [Plot]) -> Bool {
+  plots.all_distinct(plot => identity(plot)) and every plot in plots { is_known(criteria, plot) }
+}
+
+spec fn identity(plot: Plot) -> (Trial, Harvest, Name, Name) {
+  (plot.trial, plot.harvest, plot.variety, plot.label)
+}
+
+spec fn is_known(criteria: Criteria, plot: Plot) -> Bool {
+  criteria.has_site(plot.trial.site) and has_known_diseases(criteria, plot)
+}
+
+spec fn has_known_diseases(criteria: Criteria, plot: Plot) -> Bool {
+  every scored in plot.scores {
+    any disease in criteria.diseases { disease.name == scored.disease }
+  }
+}
+
 // A score under a misspelled name could otherwise never disqualify.
 fn check_diseases(criteria: Criteria, plot: Plot) {
+  claim succeeds == has_known_diseases(criteria, plot)
+
   for scored in plot.scores {
     if not criteria.diseases.any(disease => disease.name == scored.disease) {
       fail Fault.unknown_disease(scored.disease)
