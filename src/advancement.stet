@@ -3,6 +3,7 @@ import ./comparisons { Comparison, are_all_comparisons }
 import ./criteria { Criteria }
 import ./decision { Verdict }
 import ./diseases { DiseaseResult, is_disqualifying, scored_sites }
+import ./evidence { has_evidence }
 import ./gaps { Gap }
 import ./plots { Name, Plot }
 import ./records { Records }
@@ -44,6 +45,11 @@ pub fn evaluate(criteria: Criteria, plots: [Plot]) -> List<Assessment> {
   // No number of plots makes up for a site where the variety was never grown.
   claim if succeeds {
     every one in result { rests_on_real_sites(criteria, plots, one) }
+  }
+
+  // Nor for a harvest that wasn't recorded, a missing reference, or a site in another region.
+  claim if succeeds {
+    every one in result { has_evidence(criteria, plots, one.variety, one.verdict) }
   }
 
   // A retest always says what's lacking.
@@ -107,6 +113,8 @@ pub fn evaluate(criteria: Criteria, plots: [Plot]) -> List<Assessment> {
 
     invariant every one in assessments { are_all_sites(criteria, one.comparisons, one.sites) }
 
+    invariant every one in assessments { has_evidence(criteria, plots, one.variety, one.verdict) }
+
     assessments.push(assess(records, criteria, entry.key, entry.value))
   }
 
@@ -118,6 +126,7 @@ fn assess(records: Records, criteria: Criteria, variety: Name, own: [Plot]) -> A
   claim result.variety == variety
   claim (result.verdict == :drop(:disease)) == is_diseased(criteria, records.plots, variety)
   claim rests_on_real_sites(criteria, records.plots, result)
+  claim has_evidence(criteria, records.plots, variety, result.verdict)
   claim explains_retest(result)
 
   // These carry the claims on `compare` and `decide` over to an assessment.
@@ -135,6 +144,7 @@ fn assess(records: Records, criteria: Criteria, variety: Name, own: [Plot]) -> A
   by_site = Sites(criteria, compared)
   surveys = criteria.diseases.map(disease => diseases.survey(disease, own))
   verdict = decision.decide(criteria, by_site, surveys)
+  proof evidence.verdict_has_evidence(criteria, records.plots, variety, compared, by_site, surveys)
   lacking = gaps.find(criteria, by_site, surveys, compared)
   Assessment { variety, verdict, lacking, sites: by_site, diseases: surveys, comparisons: compared }
 }

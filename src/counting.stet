@@ -18,3 +18,12 @@ pub proof fn set_holds_the_different<T: Key + Copy>(items: [T], set: Set<T>) {
   pigeonhole(different(items), item => item, set.items().map(entry => entry.key))
   pigeonhole(set.items(), entry => entry.key, different(items))
 }
+
+pub proof fn results_are_at_most<T: Exact, U: Exact>(
+  items: [T],
+  result_for: fn(T) -> U?,
+  is_counted: fn(T) -> Bool,
+) {
+  require every item in items { result_for(item) is none or is_counted(item) }
+  claim items.filter_map(result_for).size <= items.count(is_counted)
+}

@@ -13,12 +13,23 @@ pub table Trait | title: Str      | unit: Str {
 pub fn measure(plots: [Plot], harvest: Harvest, trait: Trait) -> Amount? {
   claim never panics
   claim (result else 0) >= 0
+  claim if result is not none {
+    any plot in plots { plot.harvest == harvest and has_record(plot, trait) }
+  }
 
   match trait {
     :cane_yield => cane_yield(plots, harvest)
     :sugar_content => sugar_content(plots, harvest)
     :sugar_yield => sugar_yield(plots, harvest)
     :ratooning => ratooning(plots, harvest)
+  }
+}
+
+pub spec fn has_record(plot: Plot, trait: Trait) -> Bool {
+  match trait {
+    :cane_yield | :sugar_yield => plot.crop is not :lost
+    :sugar_content => plot.sugar is not none
+    :ratooning => plot.crop is not :lost and plot.harvest != plant_cane
   }
 }
 

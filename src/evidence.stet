@@ -1,0 +1,241 @@
+// What the plots themselves have to show before a candidate advances. It's said without the
+// library's comparisons and counts, so that a slip in those can't satisfy it. Nothing here runs.
+import ./comparisons { Comparison, are_all_comparisons, is_fair, result_of }
+import ./counting { different }
+import ./criteria { Criteria, Region }
+import ./decision { Verdict }
+import ./diseases { DiseaseResult, scored_sites }
+import ./measures { Trait, has_record }
+import ./plots { Harvest, Name, Plot, Trial }
+import ./sites { SiteResult, Sites, are_all_sites, harvests_asked, is_site_result, made_at }
+
+pub spec fn has_evidence(
+  criteria: Criteria,
+  plots: [Plot],
+  variety: Name,
+  verdict: Verdict,
+) -> Bool {
+  match verdict {
+    :advance_widely => is_screened(criteria, plots, variety) and every bar in criteria.bars {
+      tried_sites(criteria, plots, variety, all_sites(criteria), bar.trait)
+          >= criteria.evidence.sites_for_wide
+        and criteria.regions.count(
+          region => tried_sites(criteria, plots, variety, region.sites, bar.trait) > 0
+        ) >= criteria.evidence.regions_for_wide
+    }
+    :advance_for(name) => is_screened(criteria, plots, variety) and any region in criteria.regions {
+      region.name == name and every bar in criteria.bars {
+        tried_sites(criteria, plots, variety, region.sites, bar.trait)
+          >= criteria.evidence.sites_for_region
+      }
+    }
+    :drop(:performance) => any bar in criteria.bars {
+      tried_sites(criteria, plots, variety, all_sites(criteria), bar.trait)
+          >= criteria.evidence.sites_for_wide
+        or any region in criteria.regions {
+          tried_sites(criteria, plots, variety, region.sites, bar.trait)
+            >= criteria.evidence.sites_for_region
+        }
+    }
+    :retest | :drop(:disease) => true
+  }
+}
+
+spec fn is_screened(criteria: Criteria, plots: [Plot], variety: Name) -> Bool {
+  every disease in criteria.diseases {
+    scored_sites(plots.filter(plot => plot.variety == variety), disease).size
+      >= criteria.evidence.disease_sites
+  }
+}
+
+spec fn all_sites(criteria: Criteria) -> [Name] {
+  criteria.regions.flat_map(region => region.sites)
+}
+
+// At how many of these sites the trait was recorded in enough different harvests.
+spec fn tried_sites(
+  criteria: Criteria,
+  plots: [Plot],
+  variety: Name,
+  names: [Name],
+  trait: Trait,
+) -> Int {
+  different(names).count(site => is_tried(criteria, plots, variety, site, trait))
+}
+
+spec fn is_tried(
+  criteria: Criteria,
+  plots: [Plot],
+  variety: Name,
+  site: Name,
+  trait: Trait,
+) -> Bool {
+  tried_harvests(criteria, plots, variety, site, trait).size >= harvests_asked(criteria, trait)
+}
+
+spec fn tried_harvests(
+  criteria: Criteria,
+  plots: [Plot],
+  variety: Name,
+  site: Name,
+  trait: Trait,
+) -> [Harvest] {
+  useful = plots.filter(plot => {
+    plot.variety == variety
+      and plot.trial.site == site
+      and has_record(plot, trait)
+      and has_references(criteria, plots, plot.trial, plot.harvest, trait)
+  })
+
+  different(useful.map(plot => plot.harvest))
+}
+
+spec fn has_references(
+  criteria: Criteria,
+  plots: [Plot],
+  trial: Trial,
+  harvest: Harvest,
+  trait: Trait,
+) -> Bool {
+  criteria.references.count(name => was_recorded(plots, name, trial, harvest, trait))
+    >= criteria.evidence.references
+}
+
+spec fn was_recorded(
+  plots: [Plot],
+  variety: Name,
+  trial: Trial,
+  harvest: Harvest,
+  trait: Trait,
+) -> Bool {
+  any plot in plots {
+    plot.variety == variety
+      and plot.trial == trial
+      and plot.harvest == harvest
+      and has_record(plot, trait)
+  }
+}
+
+pub proof fn verdict_has_evidence(
+  criteria: Criteria,
+  plots: [Plot],
+  variety: Name,
+  all: [Comparison],
+  sites: Sites,
+  surveys: [DiseaseResult],
+) {
+  require every one in all { is_fair(criteria, plots, variety, one) }
+  require are_all_sites(criteria, all, sites)
+  require surveys.map(found => found.disease) == criteria.diseases
+  require every found in surveys {
+    found.sites == scored_sites(plots.filter(plot => plot.variety == variety), found.disease).size
+  }
+
+  claim has_evidence(criteria, plots, variety, decision.decide(criteria, sites, surveys))
+
+  prove every found in sites.results {
+    every trait: Trait {
+      if found.of(trait).is_complete() { is_tried(criteria, plots, variety, found.site, trait) }
+    }
+  } by {
+    complete_site_was_tried(criteria, plots, variety, all, found)
+  }
+
+  prove every bar in criteria.bars {
+    sites.overall(bar.trait).complete_sites
+      <= tried_sites(criteria, plots, variety, all_sites(criteria), bar.trait)
+  } by {
+    count_tried(criteria, plots, variety, sites.results, all_sites(criteria), bar.trait)
+  }
+
+  prove every bar in criteria.bars {
+    every region in criteria.regions {
+      sites.in_region(region, bar.trait).complete_sites
+        <= tried_sites(criteria, plots, variety, region.sites, bar.trait)
+    }
+  } by {
+    count_tried(
+      criteria,
+      plots,
+      variety,
+      sites.results.filter(found => region.sites.has(found.site)),
+      region.sites,
+      bar.trait,
+    )
+  }
+
+  prove every bar in criteria.bars {
+    decision.regions_covered(criteria, sites, bar.trait) <= criteria.regions.count(
+      region => tried_sites(criteria, plots, variety, region.sites, bar.trait) > 0
+    )
+  }
+}
+
+proof fn count_tried(
+  criteria: Criteria,
+  plots: [Plot],
+  variety: Name,
+  results: [SiteResult],
+  names: [Name],
+  trait: Trait,
+) {
+  require results.all_distinct(found => found.site)
+  require every found in results {
+    names.has(found.site)
+      and if found.of(trait).is_complete() { is_tried(criteria, plots, variety, found.site, trait) }
+  }
+
+  claim results.count(found => found.of(trait).is_complete())
+    <= tried_sites(criteria, plots, variety, names, trait)
+
+  pigeonhole(
+    results.filter(found => found.of(trait).is_complete()),
+    found => found.site,
+    different(names).filter(site => is_tried(criteria, plots, variety, site, trait)),
+  )
+}
+
+proof fn complete_site_was_tried(
+  criteria: Criteria,
+  plots: [Plot],
+  variety: Name,
+  all: [Comparison],
+  found: SiteResult,
+) {
+  require every one in all { is_fair(criteria, plots, variety, one) }
+  require is_site_result(criteria, all, found)
+  claim every trait: Trait {
+    if found.of(trait).is_complete() { is_tried(criteria, plots, variety, found.site, trait) }
+  } by {
+    made = made_at(all, found.site, trait)
+    tried = tried_harvests(criteria, plots, variety, found.site, trait)
+    prove every one in made { tried.has(one.harvest) } by {
+      comparison_was_recorded(criteria, plots, variety, one)
+    }
+
+    pigeonhole(different(made.map(one => one.harvest)), harvest => harvest, tried)
+  }
+}
+
+proof fn comparison_was_recorded(
+  criteria: Criteria,
+  plots: [Plot],
+  variety: Name,
+  one: Comparison,
+) {
+  require is_fair(criteria, plots, variety, one), one.is_made()
+  claim tried_harvests(criteria, plots, variety, one.trial.site, one.trait).has(one.harvest)
+
+  prove every name: Name {
+    if result_of(plots, name, one.trial, one.harvest, one.trait) is not none {
+      was_recorded(plots, name, one.trial, one.harvest, one.trait)
+    }
+  }
+
+  counting.results_are_at_most(
+    criteria.references,
+    name => result_of(plots, name, one.trial, one.harvest, one.trait),
+    name => was_recorded(plots, name, one.trial, one.harvest, one.trait),
+  )
+  prove has_references(criteria, plots, one.trial, one.harvest, one.trait)
+}
