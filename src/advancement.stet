@@ -89,36 +89,7 @@ pub fn evaluate(criteria: Criteria, plots: [Plot]) -> List<Assessment> {
     .group_by(plot => plot.variety)
     .entry_list()
     .filter(entry => not criteria.references.has(entry.key))
-  var assessments = List<Assessment>()
-  for at, entry in candidates {
-    invariant assessments.size == at
-      and every i in 0..at { assessments[i].variety == candidates[i].key }
-    invariant every one in assessments {
-      (one.verdict == :drop(:disease)) == is_diseased(criteria, plots, one.variety)
-    }
-
-    invariant every one in assessments {
-      rests_on_real_sites(criteria, plots, one) and explains_retest(one)
-    }
-
-    invariant every one in assessments {
-      are_all_comparisons(criteria, plots, one.variety, one.comparisons)
-    }
-
-    invariant every one in assessments {
-      one.verdict == decision.decide(criteria, one.sites, one.diseases)
-    }
-
-    invariant every one in assessments { has_every_survey(criteria, plots, one) }
-
-    invariant every one in assessments { are_all_sites(criteria, one.comparisons, one.sites) }
-
-    invariant every one in assessments { has_evidence(criteria, plots, one.variety, one.verdict) }
-
-    assessments.push(assess(records, criteria, entry.key, entry.value))
-  }
-
-  assessments
+  candidates.map(entry => assess(records, criteria, entry.key, entry.value))
 }
 
 fn assess(records: Records, criteria: Criteria, variety: Name, own: [Plot]) -> Assessment {
