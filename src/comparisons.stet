@@ -179,6 +179,19 @@ pub spec fn result_of(
   )
 }
 
+// In both lists the variety has the same results, and where it has one, the same baseline.
+pub spec fn agree(criteria: Criteria, a: [Plot], b: [Plot], variety: Name, trait: Trait) -> Bool {
+  every trial: Trial {
+    every harvest: Harvest {
+      own = result_of(a, variety, trial, harvest, trait)
+      own == result_of(b, variety, trial, harvest, trait)
+        and (own is none
+          or baseline_of(criteria, a, trial, harvest, trait)
+            == baseline_of(criteria, b, trial, harvest, trait))
+    }
+  }
+}
+
 // Ratooning also reads the trial's plant cane.
 pub spec fn is_read(plot: Plot, trial: Trial, harvest: Harvest, trait: Trait) -> Bool {
   plot.trial == trial

@@ -27,3 +27,9 @@ pub proof fn results_are_at_most<T: Exact, U: Exact>(
   require every item in items { result_for(item) is none or is_counted(item) }
   claim items.filter_map(result_for).size <= items.count(is_counted)
 }
+
+pub proof fn same_members<T: Exact>(a: [T], b: [T]) {
+  require a.all_distinct(item => item), b.all_distinct(item => item)
+  require every item in a { b.has(item) }, every item in b { a.has(item) }
+  claim is_permutation(a, b)
+}

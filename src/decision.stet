@@ -3,7 +3,9 @@ import ./criteria { Bar, Count, Criteria, Region }
 import ./diseases { DiseaseResult }
 import ./measures { Trait }
 import ./plots { Name }
-import ./sites { Sites, Summary }
+import ./sites { Sites, Summary, same_results }
+
+part proofs/decision
 
 pub type Verdict = advance_widely | advance_for(region: Name) | retest | drop(DropReason)
 

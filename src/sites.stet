@@ -1,10 +1,12 @@
 // Combines comparisons into one result for each site, and then sites into a summary.
 import ./arithmetic { exact_mean, mean, rounded }
-import ./comparisons { Comparison }
+import ./comparisons { Comparison, agree, are_all_comparisons, has_comparison, is_due, is_fair }
 import ./counting { different }
 import ./criteria { Count, Criteria, Percent, Region }
 import ./measures { Trait }
-import ./plots { Name }
+import ./plots { Name, Plot }
+
+part proofs/sites
 
 // All of a candidate's plots, trials and harvests at one site.
 pub data SiteResult {

@@ -1,0 +1,179 @@
+// Shows that a candidate's results depend only on the comparisons that could be made, and not on
+// their order, or on those that lack a side.
+part of sites
+
+// The same percentages and counts, at each site that has a percentage, in any region, and overall.
+pub spec fn same_results(x: Sites, y: Sites, trait: Trait) -> Bool {
+  is_permutation(votes(x.results, trait), votes(y.results, trait))
+    and x.overall(trait) == y.overall(trait)
+    and every region: Region { x.in_region(region, trait) == y.in_region(region, trait) }
+}
+
+spec fn votes(results: [SiteResult], trait: Trait) -> [(Name, TraitResult)] {
+  results
+    .filter(found => found.of(trait).percent is not none)
+    .map(found => (found.site, found.of(trait)))
+}
+
+pub proof fn same_comparisons(
+  criteria: Criteria,
+  a: [Plot],
+  b: [Plot],
+  variety: Name,
+  trait: Trait,
+  x: [Comparison],
+  y: [Comparison],
+) {
+  require agree(criteria, a, b, variety, trait)
+  require are_all_comparisons(criteria, a, variety, x), are_all_comparisons(criteria, b, variety, y)
+  claim every site: Name {
+    is_permutation(made_at(x, site, trait), made_at(y, site, trait))
+  } by {
+    prove every one in made_at(x, site, trait) { y.has(one) } by {
+      is_also_made(criteria, a, b, variety, one, y)
+    }
+
+    prove every one in made_at(y, site, trait) { x.has(one) } by {
+      is_also_made(criteria, b, a, variety, one, x)
+    }
+
+    counting.same_members(made_at(x, site, trait), made_at(y, site, trait))
+  }
+}
+
+proof fn is_also_made(
+  criteria: Criteria,
+  a: [Plot],
+  b: [Plot],
+  variety: Name,
+  one: Comparison,
+  y: [Comparison],
+) {
+  require agree(criteria, a, b, variety, one.trait), one.is_made()
+  require is_fair(criteria, a, variety, one), are_all_comparisons(criteria, b, variety, y)
+  claim y.has(one)
+
+  prove is_fair(criteria, b, variety, one)
+  prove any plot in b {
+    plot.variety == variety and is_due(plot, one.trial, one.harvest, one.trait)
+  }
+
+  prove has_comparison(y, one.trial, one.harvest, one.trait)
+}
+
+pub proof fn same_sites(
+  criteria: Criteria,
+  trait: Trait,
+  xs: [Comparison],
+  ys: [Comparison],
+  x: Sites,
+  y: Sites,
+) {
+  require every site: Name {
+    is_permutation(made_at(xs, site, trait), made_at(ys, site, trait))
+  }
+
+  require are_all_sites(criteria, xs, x), are_all_sites(criteria, ys, y)
+  claim same_results(x, y, trait)
+
+  prove every found in x.results {
+    if found.of(trait).percent is not none {
+      votes(y.results, trait).has((found.site, found.of(trait)))
+    }
+  } by {
+    also_votes(criteria, trait, xs, ys, found, y)
+  }
+
+  prove every found in y.results {
+    if found.of(trait).percent is not none {
+      votes(x.results, trait).has((found.site, found.of(trait)))
+    }
+  } by {
+    also_votes(criteria, trait, ys, xs, found, x)
+  }
+
+  counting.same_members(votes(x.results, trait), votes(y.results, trait))
+  same_summary(x.results, y.results, trait)
+  prove every region: Region { x.in_region(region, trait) == y.in_region(region, trait) } by {
+    votes_in(x.results, region, trait)
+    votes_in(y.results, region, trait)
+    permutation_filter(
+      votes(x.results, trait),
+      votes(y.results, trait),
+      vote => region.sites.has(vote.0),
+    )
+    same_summary(
+      x.results.filter(found => region.sites.has(found.site)),
+      y.results.filter(found => region.sites.has(found.site)),
+      trait,
+    )
+  }
+}
+
+proof fn votes_in(results: [SiteResult], region: Region, trait: Trait) {
+  claim votes(results.filter(found => region.sites.has(found.site)), trait)
+    == votes(results, trait).filter(vote => region.sites.has(vote.0))
+}
+
+proof fn also_votes(
+  criteria: Criteria,
+  trait: Trait,
+  xs: [Comparison],
+  ys: [Comparison],
+  found: SiteResult,
+  y: Sites,
+) {
+  require is_permutation(made_at(xs, found.site, trait), made_at(ys, found.site, trait))
+  require criteria.has_site(found.site),
+    is_site_result(criteria, xs, found),
+    are_all_sites(criteria, ys, y)
+  require found.of(trait).percent is not none
+  claim votes(y.results, trait).has((found.site, found.of(trait)))
+
+  order_is_ignored(made_at(xs, found.site, trait), made_at(ys, found.site, trait))
+  prove made_at(ys, found.site, trait).size > 0
+  prove y.results.any(other => other.site == found.site)
+  prove every other in y.results {
+    if other.site == found.site { other.of(trait) == found.of(trait) }
+  }
+}
+
+proof fn order_is_ignored(x: [Comparison], y: [Comparison]) {
+  require is_permutation(x, y)
+  claim exact_percent(x) == exact_percent(y)
+  claim different(x.map(one => one.harvest)).size == different(y.map(one => one.harvest)).size by {
+    counting.same_members(
+      different(x.map(one => one.harvest)),
+      different(y.map(one => one.harvest)),
+    )
+  }
+
+  totals(x)
+  totals(y)
+}
+
+proof fn totals(made: [Comparison]) {
+  claim made.filter_map(one => one.candidate).size == made.count(one => one.candidate is not none)
+  claim made.filter_map(one => one.baseline).size == made.count(one => one.baseline is not none)
+  claim made.filter_map(one => one.candidate).map(amount => amount.units).sum()
+    == made.sum(one => one.candidate?.units else 0)
+  claim made.filter_map(one => one.baseline).map(amount => amount.units).sum()
+    == made.sum(one => one.baseline?.units else 0)
+}
+
+proof fn same_summary(x: [SiteResult], y: [SiteResult], trait: Trait) {
+  require is_permutation(votes(x, trait), votes(y, trait))
+  claim summarize(x, trait) == summarize(y, trait)
+
+  vote_totals(x, trait)
+  vote_totals(y, trait)
+}
+
+proof fn vote_totals(results: [SiteResult], trait: Trait) {
+  claim results.count(found => found.of(trait).is_complete())
+    == votes(results, trait).count(vote => vote.1.is_complete())
+  claim results.count(found => found.of(trait).percent is not none) == votes(results, trait).size
+  claim results.filter_map(found => found.of(trait).percent).size == votes(results, trait).size
+  claim results.filter_map(found => found.of(trait).percent).map(percent => percent.units).sum()
+    == votes(results, trait).sum(vote => vote.1.percent?.units else 0)
+}
