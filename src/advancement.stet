@@ -1,14 +1,18 @@
 // The library's entry point. `evaluate` decides which candidate varieties advance.
-import ./comparisons { Comparison, are_all_comparisons }
-import ./criteria { Criteria }
+import ./comparisons { Comparison, agree, are_all_comparisons, baseline_of, is_read, result_of }
+import ./counting
+import ./criteria { Criteria, Disease }
 import ./decision { Verdict }
 import ./diseases { DiseaseResult, is_disqualifying, scored_sites }
 import ./evidence { has_evidence }
 import ./gaps { Gap }
-import ./plots { Name, Plot }
+import ./measures { Trait, says_nothing }
+import ./plots { Harvest, Name, Plot, Trial }
 import ./records { Records }
-import ./sites { Sites, are_all_sites }
+import ./sites { Sites, are_all_sites, same_results }
 import ./validation
+
+part laws
 
 // A verdict, and the working behind it.
 pub data Assessment {

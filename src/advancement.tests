@@ -3,6 +3,7 @@
 import ./criteria { Bar }
 import ./plots { DiseaseScore, Yield }
 import ./samples { coast, grown, plot, sample_criteria, south, trial_at }
+import ./sites { Summary }
 
 fn verdict(plots: [Plot], criteria: Criteria = sample_criteria()) -> Verdict {
   evaluate(criteria, plots)[0].verdict
@@ -56,6 +57,22 @@ test "losing every plot of a site is like not planting it" {
   ]
   expect verdict(south(110) + lost) == :advance_for("South")
   expect verdict(south(80) + lost) == :drop(:performance)
+}
+
+// laws.stet proves that such a plot changes nothing. This also shows that it isn't refused.
+test "an empty plot changes no verdict or percentage" {
+  plots = south(110) + coast(100)
+  empty = plot(
+    each("A", "R1"),
+    :lost,
+    each(1, 2, 3),
+    trial: trial_at(each("Araras", "Valparaíso"), each("T1", "T2")),
+    label: "2",
+  )
+  assessed = evaluate(sample_criteria(), [empty] + plots)[0]
+  expect assessed.verdict == :advance_widely
+  expect assessed.sites.overall(:cane_yield)
+    == Summary { percent: 105, sites: 4, complete_sites: 4 }
 }
 
 test "the highest yield doesn't override one disqualifying score" {

@@ -33,3 +33,16 @@ pub proof fn same_members<T: Exact>(a: [T], b: [T]) {
   require every item in a { b.has(item) }, every item in b { a.has(item) }
   claim is_permutation(a, b)
 }
+
+pub proof fn filters_swap<T: Exact>(items: [T], first: fn(T) -> Bool, second: fn(T) -> Bool) {
+  claim identical(items.filter(first).filter(second), items.filter(second).filter(first))
+}
+
+pub proof fn filter_keeps_results<T: Exact, U: Exact>(
+  items: [T],
+  is_kept: fn(T) -> Bool,
+  result_for: fn(T) -> U?,
+) {
+  require every item in items { is_kept(item) or result_for(item) is none }
+  claim identical(items.filter(is_kept).filter_map(result_for), items.filter_map(result_for))
+}

@@ -1,5 +1,6 @@
 // Measures each trait from the plots that one variety has in one trial.
 import ./arithmetic { mean }
+import ./counting
 import ./plots { Amount, Harvest, Plot, plant_cane }
 
 pub table Trait | title: Str      | unit: Str {
@@ -92,6 +93,29 @@ pub proof fn lost_plot_is_left_out(all: [Plot], at: Size, rest: [Plot], harvest:
   }
 
   prove all == all[..at] + [all[at]] + all[at + 1..]
+}
+
+// The same, for any number of lost plots.
+pub proof fn silent_plots_are_left_out(
+  plots: [Plot],
+  harvest: Harvest,
+  trait: Trait,
+  is_kept: fn(Plot) -> Bool,
+) {
+  require every plot in plots { is_kept(plot) or says_nothing(plot, trait) }
+  claim measure(plots, harvest, trait) == measure(plots.filter(is_kept), harvest, trait) by {
+    cases trait
+  }
+
+  counting.filter_keeps_results(plots, is_kept, plot => yield_at(plot, harvest))
+  counting.filter_keeps_results(plots, is_kept, plot => yield_at(plot, plant_cane))
+  if trait is :sugar_content | :sugar_yield {
+    counting.filter_keeps_results(plots, is_kept, plot => sugar_at(plot, harvest))
+  }
+}
+
+pub spec fn says_nothing(plot: Plot, trait: Trait) -> Bool {
+  plot.crop is :lost and (plot.sugar is none or trait is :cane_yield | :ratooning)
 }
 
 // A measure reads no other harvest, except that ratooning reads the plant cane.
