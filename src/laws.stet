@@ -44,6 +44,35 @@ pub proof fn lost_plots_change_no_yield(
   }
 }
 
+// Only a candidate's own plots, and the references' in the same trial and harvest as one of those,
+// can change its outcome. No other candidate can, and no other trial or harvest.
+pub proof fn only_its_references_count(
+  criteria: Criteria,
+  a: [Plot],
+  b: [Plot],
+  x: Assessment,
+  y: Assessment,
+) {
+  require x.variety == y.variety
+  require a.filter(plot => bears_on(criteria, a, x.variety, plot))
+    == b.filter(plot => bears_on(criteria, b, x.variety, plot))
+  claim if evaluate(criteria, a) returns xs
+      and xs.has(x)
+      and evaluate(criteria, b) returns ys
+      and ys.has(y) {
+    same_outcome(x, y)
+  } by {
+    without_other_plots(criteria, a, b, x, y)
+  }
+}
+
+spec fn bears_on(criteria: Criteria, plots: [Plot], variety: Name, plot: Plot) -> Bool {
+  plot.variety == variety
+    or (criteria.references.has(plot.variety) and any own in plots {
+      own.variety == variety and own.trial == plot.trial and own.harvest == plot.harvest
+    })
+}
+
 spec fn is_empty(plot: Plot) -> Bool {
   plot.crop is :lost and plot.sugar is none and plot.scores.size == 0
 }
@@ -88,6 +117,87 @@ proof fn without_empty_plots(
   }
 
   outcomes_agree(criteria, a, b, x, y)
+}
+
+proof fn without_other_plots(
+  criteria: Criteria,
+  a: [Plot],
+  b: [Plot],
+  x: Assessment,
+  y: Assessment,
+) {
+  require a.filter(plot => bears_on(criteria, a, x.variety, plot))
+    == b.filter(plot => bears_on(criteria, b, x.variety, plot))
+  require is_assessed(criteria, a, x), is_assessed(criteria, b, y), x.variety == y.variety
+  require x.verdict == decision.decide(criteria, x.sites, x.diseases),
+    y.verdict == decision.decide(criteria, y.sites, y.diseases)
+  claim same_outcome(x, y)
+
+  prove every trait: Trait { agree(criteria, a, b, x.variety, trait) } by {
+    agree_without_others(criteria, a, x.variety, trait)
+    agree_without_others(criteria, b, x.variety, trait)
+  }
+
+  kept = a.filter(plot => bears_on(criteria, a, x.variety, plot))
+  prove every plot in a {
+    if plot.variety == x.variety { kept.has(plot) }
+  }
+
+  prove every plot in b {
+    if plot.variety == x.variety { kept.has(plot) }
+  }
+
+  outcomes_agree(criteria, a, b, x, y)
+}
+
+proof fn agree_without_others(criteria: Criteria, plots: [Plot], variety: Name, trait: Trait) {
+  claim agree(
+    criteria,
+    plots,
+    plots.filter(plot => bears_on(criteria, plots, variety, plot)),
+    variety,
+    trait,
+  )
+
+  kept = plots.filter(plot => bears_on(criteria, plots, variety, plot))
+  prove every trial: Trial {
+    every harvest: Harvest {
+      result_of(plots, variety, trial, harvest, trait)
+        == result_of(kept, variety, trial, harvest, trait)
+    }
+  } by {
+    result_without(
+      plots,
+      variety,
+      trial,
+      harvest,
+      trait,
+      plot => bears_on(criteria, plots, variety, plot),
+    )
+  }
+
+  prove every trial: Trial {
+    every harvest: Harvest {
+      result_of(plots, variety, trial, harvest, trait) is none
+        or baseline_of(criteria, plots, trial, harvest, trait)
+          == baseline_of(criteria, kept, trial, harvest, trait)
+    }
+  } by {
+    prove every name in criteria.references {
+      result_of(plots, name, trial, harvest, trait) == result_of(kept, name, trial, harvest, trait)
+    } by {
+      result_without(
+        plots,
+        name,
+        trial,
+        harvest,
+        trait,
+        plot => bears_on(criteria, plots, variety, plot),
+      )
+    }
+
+    baselines_agree(criteria, plots, kept, trial, harvest, trait)
+  }
 }
 
 proof fn outcomes_agree(criteria: Criteria, a: [Plot], b: [Plot], x: Assessment, y: Assessment) {

@@ -18,6 +18,10 @@ pub fn measure(plots: [Plot], harvest: Harvest, trait: Trait) -> Amount? {
     any plot in plots { plot.harvest == harvest and has_record(plot, trait) }
   }
 
+  claim if result is not none and trait is :ratooning {
+    plots.any(plot => plot.harvest == plant_cane)
+  }
+
   match trait {
     :cane_yield => cane_yield(plots, harvest)
     :sugar_content => sugar_content(plots, harvest)
