@@ -61,6 +61,11 @@ pub fn evaluate(criteria: Criteria, plots: [Plot]) -> List<Assessment> {
     every one in result { explains_retest(one) }
   }
 
+  // Whatever is listed as lacking really is, with the right counts, place and trait.
+  claim if succeeds {
+    every one in result { lists_real_gaps(criteria, one) }
+  }
+
   // A candidate is compared in each of its harvests, and only with the references beside it.
   claim if succeeds {
     every one in result {
@@ -103,6 +108,7 @@ fn assess(records: Records, criteria: Criteria, variety: Name, own: [Plot]) -> A
   claim rests_on_real_sites(criteria, records.plots, result)
   claim has_evidence(criteria, records.plots, variety, result.verdict)
   claim explains_retest(result)
+  claim lists_real_gaps(criteria, result)
 
   // These carry the claims on `compare` and `decide` over to an assessment.
   claim every one in result.comparisons {
@@ -152,3 +158,9 @@ spec fn rests_on_real_sites(criteria: Criteria, plots: [Plot], one: Assessment) 
 }
 
 spec fn explains_retest(one: Assessment) -> Bool { one.verdict != :retest or one.lacking.size > 0 }
+
+spec fn lists_real_gaps(criteria: Criteria, one: Assessment) -> Bool {
+  every gap in one.lacking {
+    gaps.is_real(criteria, one.sites, one.diseases, one.comparisons, gap)
+  }
+}
