@@ -39,6 +39,10 @@ test "a mistake in the plots gives its line, and no verdicts" with scenarios {
     expect run_command("criteria bad")
       == refused(1, "plots: line 135: this plot is already listed for this harvest")
 
+    write_file("bad", "{plots_file}Araras,FE-2023,4,c21-014,1,99,,9,\n")
+    expect run_command("criteria bad")
+      == refused(1, `plots: line 134: "c21-014" is also spelled "C21-014"`)
+
     write_file("bad", "{plots_file}Araras,FE-2023,4,C21-014,1,0,,,\n")
     expect run_command("criteria bad") == refused(
       1,

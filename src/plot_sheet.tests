@@ -1,3 +1,4 @@
+import random
 import ./samples { plot, sample_criteria }
 
 const header = "site,trial,harvest,variety,plot,yield,sugar,smut\n"
@@ -56,4 +57,77 @@ test "a cell that's out of range is refused" {
 test "every column has to be there, even with no rows" {
   expect read(header.replace("smut", "smutt")) fails MissingColumn { column: "smut" }
   expect read("") fails MissingColumn { column: "site" }
+}
+
+test "a second column for a disease can't hide its scores" {
+  expect read(
+    "{each("smut", "SMUT", "s mut")},{header}9,Araras,T1,1,A,1,90,140,1\n"
+  ) fails csv.ParseError { kind: :duplicate_column, .. }
+}
+
+test "a row whose cells have shifted is refused" {
+  expect read_row(each("Araras,T1,1,A,1,90,5,140,9", "Araras,T1,1,A,1,90,9")) fails csv.ParseError {
+    kind: :wrong_cell_count,
+    ..,
+  }
+}
+
+test "the limits themselves are accepted" {
+  expect read_row("Araras,T1,1,A,1,1000,1000,") == plot("A", :weighed(1000), sugar: 1000)
+  expect read_row("Araras,T1,1,A,1,0.00005,0.0001,") == plot("A", :weighed(0.0001), sugar: 0.0001)
+}
+
+// A cell is read through a float, which holds any score up to this limit to four places.
+type FieldScore = Score where it <= 1_000_000
+
+data Row { harvest: Harvest, crop: Crop, sugar: Sugar?, smut: FieldScore?, rust: FieldScore? }
+
+fn written(amount: Amount?, is_brazilian: Bool) -> Text {
+  known = amount else return ""
+  if is_brazilian { known.text().replace(".", ",") } else { known.text() }
+}
+
+test "any plots read back as they were written" (rows: List<Row>, is_brazilian: Bool, seed: u64) {
+  var headings = fixed_columns + ["smut", "rust"], rng = random.new(seed)
+  rng.shuffle(edit headings)
+  separator = if is_brazilian { ";" } else { "," }
+
+  var text = "{headings.join(separator)}\n", plots = List<Plot>()
+  for at, row in rows {
+    cells = headings.map(heading => match heading {
+      "site" => Text("S{at}")
+      "trial" => "T{at}"
+      "harvest" => "{row.harvest}"
+      "variety" => "V{at}"
+      "plot" => "P{at}"
+      "yield" if row.crop is :weighed(tonnes) => written(tonnes, is_brazilian)
+      "yield" => if row.crop is :dead { "dead" } else { "lost" }
+      "sugar" => written(row.sugar, is_brazilian)
+      "smut" => written(row.smut, is_brazilian)
+      else => written(row.rust, is_brazilian)
+    })
+
+    text.add("{cells.join(separator)}\n")
+
+    var expected = plot(
+      "V{at}",
+      row.crop,
+      row.harvest,
+      row.sugar,
+      Trial { site: "S{at}", name: "T{at}" },
+      "P{at}",
+    )
+    if row.smut is some(score) {
+      expected.scores.push(DiseaseScore { disease: "smut", score })
+    }
+
+    if row.rust is some(score) {
+      expected.scores.push(DiseaseScore { disease: "rust", score })
+    }
+
+    plots.push(expected)
+  }
+
+  diseases = sample_criteria().diseases + [Disease { name: "rust", disqualifying_score: 6 }]
+  expect parse(text, diseases).plots == plots
 }

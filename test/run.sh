@@ -34,5 +34,13 @@ expect_text err 'should be lost if'
 expect_exit 2 "$PROGRAM" "$example/criteria.json" missing
 expect_text err 'no such file or folder'
 
+expect_exit 2 "$PROGRAM" "$example/criteria.json" "$example/plots.csv" --varieties C21-230
+expect_text err --varieties
+
+if [ -e /dev/full ]; then
+  expect_exit 3 sh -c '"$@" > /dev/full' sh "$PROGRAM" "$example/criteria.json" "$example/plots.csv"
+  expect_text err 'the output is incomplete'
+fi
+
 expect_exit 0 "$PROGRAM" --help
 expect_text out usage
