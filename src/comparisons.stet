@@ -211,7 +211,6 @@ proof fn reads_one_harvest(
   all = plots.filter(plot => plot.trial == trial and plot.variety == name)
   some_of = plots.filter(plot => plot.variety == name and is_read(plot, trial, harvest, trait))
   filters_commute(plots, trial, name, harvest)
-  filters_commute(plots, trial, name, plant_cane)
   read_at(plots, name, trial, harvest, trait, harvest)
   if trait is :ratooning { read_at(plots, name, trial, harvest, trait, plant_cane) }
   measures.other_harvests_are_left_out(all, some_of, harvest, trait)

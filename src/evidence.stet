@@ -237,5 +237,4 @@ proof fn comparison_was_recorded(
     name => result_of(plots, name, one.trial, one.harvest, one.trait),
     name => was_recorded(plots, name, one.trial, one.harvest, one.trait),
   )
-  prove has_references(criteria, plots, one.trial, one.harvest, one.trait)
 }

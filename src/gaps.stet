@@ -202,8 +202,6 @@ fn site_gaps(sites: Sites, comparisons: [Comparison], trait: Trait) -> List<Gap>
     needs.push(:harvests(found.site, Tally { have: here.harvests, need: here.harvests_needed }))
 
     for one in comparisons {
-      invariant every need in needs { lacks_at_a_site(sites, comparisons, trait, need) }
-
       if one.trait != trait or one.trial.site != found.site { continue }
       if one.candidate is none { needs.push(:candidate_result(one.trial, one.harvest)) }
 

@@ -108,14 +108,6 @@ proof fn without_empty_plots(
     agree_without(criteria, a, b, x.variety, trait, plot => not is_empty(plot))
   }
 
-  prove every plot in a {
-    if plot.scores.size > 0 { b.filter(other => not is_empty(other)).has(plot) }
-  }
-
-  prove every plot in b {
-    if plot.scores.size > 0 { a.filter(other => not is_empty(other)).has(plot) }
-  }
-
   outcomes_agree(criteria, a, b, x, y)
 }
 
@@ -136,15 +128,6 @@ proof fn without_other_plots(
   prove every trait: Trait { agree(criteria, a, b, x.variety, trait) } by {
     agree_without_others(criteria, a, x.variety, trait)
     agree_without_others(criteria, b, x.variety, trait)
-  }
-
-  kept = a.filter(plot => bears_on(criteria, a, x.variety, plot))
-  prove every plot in a {
-    if plot.variety == x.variety { kept.has(plot) }
-  }
-
-  prove every plot in b {
-    if plot.variety == x.variety { kept.has(plot) }
   }
 
   outcomes_agree(criteria, a, b, x, y)
@@ -195,8 +178,6 @@ proof fn agree_without_others(criteria: Criteria, plots: [Plot], variety: Name, 
         plot => bears_on(criteria, plots, variety, plot),
       )
     }
-
-    baselines_agree(criteria, plots, kept, trial, harvest, trait)
   }
 }
 
@@ -232,7 +213,7 @@ proof fn scored_sites_agree(a: [Plot], b: [Plot], variety: Name, disease: Diseas
     == scored_sites(b.filter(plot => plot.variety == variety), disease).size
 
   has_scored_sites(a, b, variety, disease)
-  has_scored_sites(b, a, variety, disease)
+  has_scored_sites(b, a, variety, disease)  // So they have the same sites.
   counting.same_members(
     scored_sites(a.filter(plot => plot.variety == variety), disease),
     scored_sites(b.filter(plot => plot.variety == variety), disease),
@@ -291,7 +272,7 @@ proof fn agree_without(
     }
   } by {
     result_without(a, name, trial, harvest, trait, is_kept)
-    result_without(b, name, trial, harvest, trait, is_kept)
+    result_without(b, name, trial, harvest, trait, is_kept)  // Both equal what the kept plots give.
   }
 
   prove every trial: Trial {
@@ -318,9 +299,6 @@ proof fn baselines_agree(
 
   claim baseline_of(criteria, a, trial, harvest, trait)
     == baseline_of(criteria, b, trial, harvest, trait)
-
-  prove criteria.references.filter_map(name => result_of(a, name, trial, harvest, trait))
-    == criteria.references.filter_map(name => result_of(b, name, trial, harvest, trait))
 }
 
 proof fn result_without(

@@ -49,10 +49,6 @@ pub fn Sites.new(criteria: Criteria, comparisons: [Comparison]) -> Sites {
   names = criteria.sites()
   var results = List<SiteResult>()
   for at, site in names {
-    invariant every found in results {
-      names.has(found.site) and is_site_result(criteria, comparisons, found)
-    }
-
     invariant every i in 0..at {
       if comparisons.any(one => one.trial.site == names[i]) {
         results.any(found => found.site == names[i])

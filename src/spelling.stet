@@ -21,7 +21,6 @@ pub fn find_alike(names: [Text]) -> (Text, Text)? {
   var seen = Map<Text, Text>()
   for at, name in names {
     invariant every i in 0..at { seen.has(key(names[i])) }
-    invariant names[..at].all_distinct(earlier => earlier)
 
     if seen.get(key(name)) is some(earlier) { return (earlier, name) }
     seen[key(name)] = name

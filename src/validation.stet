@@ -59,8 +59,6 @@ pub fn check_plots(criteria: Criteria, plots: [Plot]) {
     } catch fault {
       fail BadPlot { position, fault }
     }
-
-    prove is_known(criteria, plots[position])
   }
 
   for name in criteria.references {

@@ -57,8 +57,6 @@ proof fn is_also_made(
   prove any plot in b {
     plot.variety == variety and is_due(plot, one.trial, one.harvest, one.trait)
   }
-
-  prove has_comparison(y, one.trial, one.harvest, one.trait)
 }
 
 pub proof fn same_sites(
