@@ -97,6 +97,14 @@ test "a heavy plant cane that doesn't regrow fails a bar on ratooning" {
   expect verdict(plots, criteria) == :drop(:performance)
 }
 
+test Verdict.advances {
+  :advance_widely       => true
+  :advance_for("South") => true
+  :retest               => false
+  :drop(:disease)       => false
+  :drop(:performance)   => false
+}
+
 test "only candidates are assessed" {
   plots = [plot("B", :lost)] + south(110)
   expect evaluate(sample_criteria(), plots).map(one => (one.variety, one.verdict))

@@ -99,7 +99,12 @@ pub spec fn is_site_result(
 }
 
 pub spec fn made_at(comparisons: [Comparison], site: Name, trait: Trait) -> [Comparison] {
-  comparisons.filter(one => one.trial.site == site and one.trait == trait and one.is_made())
+  comparisons.filter(
+    one => one.trial.site == site
+      and one.trait == trait
+      and one.candidate is not none
+      and one.baseline is not none
+  )
 }
 
 // The same harvest in two trials counts as one.
@@ -187,19 +192,30 @@ pub data Summary {
   complete_sites: Size,
 }
 
-pub fn Sites.overall(self, trait: Trait) -> Summary { summarize(@results, trait) }
+pub fn Sites.overall(self, trait: Trait) -> Summary {
+  claim sums_up(@results, trait, result)
+
+  summarize(@results, trait)
+}
 
 pub fn Sites.in_region(self, region: Region, trait: Trait) -> Summary {
+  claim sums_up(@results.filter(found => region.sites.has(found.site)), trait, result)
+
   summarize(@results.filter(found => region.sites.has(found.site)), trait)
+}
+
+spec fn sums_up(results: [SiteResult], trait: Trait, summary: Summary) -> Bool {
+  percents = results.filter_map(found => found.of(trait).percent)
+  summary.percent?.units == exact_mean(percents.map(percent => percent.units))
+    and summary.sites == percents.size
+    and summary.complete_sites
+      == results.count(found => found.of(trait).harvests >= found.of(trait).harvests_needed)
 }
 
 // Each site has one vote. An incomplete one votes too, or abandoning a poor trial would hide it.
 fn summarize(results: [SiteResult], trait: Trait) -> Summary {
   claim result.complete_sites == results.count(found => found.of(trait).is_complete())
-  claim result.sites == results.count(found => found.of(trait).percent is not none)
-  claim result.percent?.units == exact_mean(
-    results.filter_map(found => found.of(trait).percent).map(percent => percent.units)
-  )
+  claim sums_up(results, trait, result)
   claim if result.complete_sites > 0 { result.percent is not none }
 
   percents = results.filter_map(found => found.of(trait).percent)
