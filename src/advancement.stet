@@ -12,7 +12,7 @@ import ./records { Records }
 import ./sites { Sites, are_all_sites, same_results }
 import ./validation
 
-part laws
+part laws, proofs/laws
 
 // A verdict, and the working behind it.
 pub data Assessment {

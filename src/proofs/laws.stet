@@ -1,0 +1,250 @@
+// The lemmas behind laws.stet.
+part of advancement
+
+// What `evaluate` claims of each assessment.
+spec fn is_assessed(criteria: Criteria, plots: [Plot], one: Assessment) -> Bool {
+  are_all_comparisons(criteria, plots, one.variety, one.comparisons)
+    and are_all_sites(criteria, one.comparisons, one.sites)
+    and has_every_survey(criteria, plots, one)
+    and (one.verdict == :drop(:disease)) == is_diseased(criteria, plots, one.variety)
+}
+
+proof fn without_empty_plots(
+  criteria: Criteria,
+  a: [Plot],
+  b: [Plot],
+  x: Assessment,
+  y: Assessment,
+) {
+  require a.filter(plot => not is_empty(plot)) == b.filter(plot => not is_empty(plot))
+  require is_assessed(criteria, a, x), is_assessed(criteria, b, y), x.variety == y.variety
+  require x.verdict == decision.decide(criteria, x.sites, x.diseases),
+    y.verdict == decision.decide(criteria, y.sites, y.diseases)
+  claim same_outcome(x, y)
+
+  prove every trait: Trait { agree(criteria, a, b, x.variety, trait) } by {
+    agree_without(criteria, a, b, x.variety, trait, plot => not is_empty(plot))
+  }
+
+  outcomes_agree(criteria, a, b, x, y)
+}
+
+proof fn without_other_plots(
+  criteria: Criteria,
+  a: [Plot],
+  b: [Plot],
+  x: Assessment,
+  y: Assessment,
+) {
+  require a.filter(plot => bears_on(criteria, a, x.variety, plot))
+    == b.filter(plot => bears_on(criteria, b, x.variety, plot))
+  require is_assessed(criteria, a, x), is_assessed(criteria, b, y), x.variety == y.variety
+  require x.verdict == decision.decide(criteria, x.sites, x.diseases),
+    y.verdict == decision.decide(criteria, y.sites, y.diseases)
+  claim same_outcome(x, y)
+
+  prove every trait: Trait { agree(criteria, a, b, x.variety, trait) } by {
+    agree_without_others(criteria, a, x.variety, trait)
+    agree_without_others(criteria, b, x.variety, trait)
+  }
+
+  outcomes_agree(criteria, a, b, x, y)
+}
+
+proof fn agree_without_others(criteria: Criteria, plots: [Plot], variety: Name, trait: Trait) {
+  claim agree(
+    criteria,
+    plots,
+    plots.filter(plot => bears_on(criteria, plots, variety, plot)),
+    variety,
+    trait,
+  )
+
+  kept = plots.filter(plot => bears_on(criteria, plots, variety, plot))
+  prove every trial: Trial {
+    every harvest: Harvest {
+      result_of(plots, variety, trial, harvest, trait)
+        == result_of(kept, variety, trial, harvest, trait)
+    }
+  } by {
+    result_without(
+      plots,
+      variety,
+      trial,
+      harvest,
+      trait,
+      plot => bears_on(criteria, plots, variety, plot),
+    )
+  }
+
+  prove every trial: Trial {
+    every harvest: Harvest {
+      result_of(plots, variety, trial, harvest, trait) is none
+        or baseline_of(criteria, plots, trial, harvest, trait)
+          == baseline_of(criteria, kept, trial, harvest, trait)
+    }
+  } by {
+    prove every name in criteria.references {
+      result_of(plots, name, trial, harvest, trait) == result_of(kept, name, trial, harvest, trait)
+    } by {
+      result_without(
+        plots,
+        name,
+        trial,
+        harvest,
+        trait,
+        plot => bears_on(criteria, plots, variety, plot),
+      )
+    }
+  }
+}
+
+proof fn outcomes_agree(criteria: Criteria, a: [Plot], b: [Plot], x: Assessment, y: Assessment) {
+  require is_assessed(criteria, a, x), is_assessed(criteria, b, y), x.variety == y.variety
+  require x.verdict == decision.decide(criteria, x.sites, x.diseases),
+    y.verdict == decision.decide(criteria, y.sites, y.diseases)
+  require every trait: Trait { agree(criteria, a, b, x.variety, trait) }
+  require has_scores_of(a, b, x.variety), has_scores_of(b, a, x.variety)
+  claim same_outcome(x, y)
+
+  prove every trait: Trait { same_results(x.sites, y.sites, trait) } by {
+    results_agree(criteria, a, b, x, y, trait)
+  }
+
+  prove is_diseased(criteria, a, x.variety) == is_diseased(criteria, b, x.variety)
+  prove every at in 0..criteria.diseases.size { x.diseases[at].sites == y.diseases[at].sites } by {
+    scored_sites_agree(a, b, x.variety, criteria.diseases[at])
+  }
+
+  decision.same_verdict(criteria, x.sites, y.sites, x.diseases, y.diseases)
+}
+
+spec fn has_scores_of(a: [Plot], b: [Plot], variety: Name) -> Bool {
+  every plot in b {
+    if plot.variety == variety and plot.scores.size > 0 { a.has(plot) }
+  }
+}
+
+proof fn scored_sites_agree(a: [Plot], b: [Plot], variety: Name, disease: Disease) {
+  require has_scores_of(a, b, variety), has_scores_of(b, a, variety)
+  claim scored_sites(a.filter(plot => plot.variety == variety), disease).size
+    == scored_sites(b.filter(plot => plot.variety == variety), disease).size
+
+  has_scored_sites(a, b, variety, disease)
+  has_scored_sites(b, a, variety, disease)  // So they have the same sites.
+  counting.same_members(
+    scored_sites(a.filter(plot => plot.variety == variety), disease),
+    scored_sites(b.filter(plot => plot.variety == variety), disease),
+  )
+}
+
+proof fn has_scored_sites(a: [Plot], b: [Plot], variety: Name, disease: Disease) {
+  require has_scores_of(a, b, variety)
+  claim every site in scored_sites(b.filter(plot => plot.variety == variety), disease) {
+    scored_sites(a.filter(plot => plot.variety == variety), disease).has(site)
+  }
+
+  own = a.filter(plot => plot.variety == variety)
+  prove every plot in b {
+    if plot.variety == variety and diseases.is_scored(plot, disease) { own.has(plot) }
+  }
+
+  prove every plot in own {
+    if diseases.is_scored(plot, disease) { scored_sites(own, disease).has(plot.trial.site) }
+  }
+}
+
+proof fn results_agree(
+  criteria: Criteria,
+  a: [Plot],
+  b: [Plot],
+  x: Assessment,
+  y: Assessment,
+  trait: Trait,
+) {
+  require is_assessed(criteria, a, x), is_assessed(criteria, b, y), x.variety == y.variety
+  require agree(criteria, a, b, x.variety, trait)
+  claim same_results(x.sites, y.sites, trait)
+
+  sites.same_comparisons(criteria, a, b, x.variety, trait, x.comparisons, y.comparisons)
+  sites.same_sites(criteria, trait, x.comparisons, y.comparisons, x.sites, y.sites)
+}
+
+proof fn agree_without(
+  criteria: Criteria,
+  a: [Plot],
+  b: [Plot],
+  variety: Name,
+  trait: Trait,
+  is_kept: fn(Plot) -> Bool,
+) {
+  require a.filter(is_kept) == b.filter(is_kept)
+  require every plot: Plot { is_kept(plot) or says_nothing(plot, trait) }
+  claim agree(criteria, a, b, variety, trait)
+
+  prove every trial: Trial {
+    every harvest: Harvest {
+      every name: Name {
+        result_of(a, name, trial, harvest, trait) == result_of(b, name, trial, harvest, trait)
+      }
+    }
+  } by {
+    result_without(a, name, trial, harvest, trait, is_kept)
+    result_without(b, name, trial, harvest, trait, is_kept)  // Both equal what the kept plots give.
+  }
+
+  prove every trial: Trial {
+    every harvest: Harvest {
+      baseline_of(criteria, a, trial, harvest, trait)
+        == baseline_of(criteria, b, trial, harvest, trait)
+    }
+  } by {
+    baselines_agree(criteria, a, b, trial, harvest, trait)
+  }
+}
+
+proof fn baselines_agree(
+  criteria: Criteria,
+  a: [Plot],
+  b: [Plot],
+  trial: Trial,
+  harvest: Harvest,
+  trait: Trait,
+) {
+  require every name in criteria.references {
+    result_of(a, name, trial, harvest, trait) == result_of(b, name, trial, harvest, trait)
+  }
+
+  claim baseline_of(criteria, a, trial, harvest, trait)
+    == baseline_of(criteria, b, trial, harvest, trait)
+}
+
+proof fn result_without(
+  plots: [Plot],
+  name: Name,
+  trial: Trial,
+  harvest: Harvest,
+  trait: Trait,
+  is_kept: fn(Plot) -> Bool,
+) {
+  require every plot in plots {
+    if plot.variety == name and is_read(plot, trial, harvest, trait) {
+      is_kept(plot) or says_nothing(plot, trait)
+    }
+  }
+
+  claim result_of(plots, name, trial, harvest, trait)
+    == result_of(plots.filter(is_kept), name, trial, harvest, trait)
+
+  counting.filters_swap(
+    plots,
+    is_kept,
+    plot => plot.variety == name and is_read(plot, trial, harvest, trait),
+  )
+  measures.silent_plots_are_left_out(
+    plots.filter(plot => plot.variety == name and is_read(plot, trial, harvest, trait)),
+    harvest,
+    trait,
+    is_kept,
+  )
+}
