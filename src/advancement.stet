@@ -39,6 +39,11 @@ pub fn evaluate(criteria: Criteria, plots: [Plot]) -> List<Assessment> {
     }
   }
 
+  // No other variety gets one.
+  claim if succeeds {
+    every one in result { plots.any(plot => plot.variety == one.variety) }
+  }
+
   // One disqualifying score drops its variety, whatever else is recorded.
   claim if succeeds {
     every one in result {
