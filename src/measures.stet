@@ -1,5 +1,5 @@
 // Measures each trait from the plots that one variety has in one trial.
-import ./arithmetic { mean }
+import ./arithmetic { exact_mean, mean, rounded }
 import ./counting
 import ./plots { Amount, Harvest, Plot, plant_cane }
 
@@ -13,6 +13,7 @@ pub table Trait | title: Str      | unit: Str {
 // Returns none if the plots say nothing about the trait at this harvest.
 pub fn measure(plots: [Plot], harvest: Harvest, trait: Trait) -> Amount? {
   claim never panics
+  claim result?.units == exact_measure(plots, harvest, trait)
   claim (result else 0) >= 0
   claim if result is not none {
     any plot in plots { plot.harvest == harvest and has_record(plot, trait) }
@@ -30,6 +31,32 @@ pub fn measure(plots: [Plot], harvest: Harvest, trait: Trait) -> Amount? {
   }
 }
 
+// In ten-thousandths. A lost plot has no part in a mean yield, and a dead one adds nothing to it.
+spec fn exact_measure(plots: [Plot], harvest: Harvest, trait: Trait) -> Int? {
+  cane = exact_yield(plots, harvest)
+  match trait {
+    :cane_yield => cane
+    :sugar_content => exact_sugar(plots, harvest)
+    :sugar_yield if cane == 0 => 0
+    :sugar_yield => rounded((try cane) * (try exact_sugar(plots, harvest)), 10_000_000)
+    :ratooning => {
+      first = try exact_yield(plots, plant_cane)
+      if harvest == plant_cane or first == 0 { return none }
+      rounded((try cane) * 1_000_000, first)
+    }
+  }
+}
+
+spec fn exact_yield(plots: [Plot], harvest: Harvest) -> Int? {
+  kept = plots.filter(plot => plot.harvest == harvest and plot.crop is not :lost)
+  exact_mean(kept.map(plot => if plot.crop is :weighed(tonnes) { tonnes.units } else { 0 }))
+}
+
+spec fn exact_sugar(plots: [Plot], harvest: Harvest) -> Int? {
+  sampled = plots.filter(plot => plot.harvest == harvest and plot.sugar is not none)
+  exact_mean(sampled.map(plot => plot.sugar?.units else 0))
+}
+
 pub spec fn has_record(plot: Plot, trait: Trait) -> Bool {
   match trait {
     :cane_yield | :sugar_yield => plot.crop is not :lost
@@ -41,7 +68,9 @@ pub spec fn has_record(plot: Plot, trait: Trait) -> Bool {
 fn cane_yield(plots: [Plot], harvest: Harvest) -> Amount? {
   claim (result is none) == every plot in plots { plot.harvest != harvest or plot.crop is :lost }
   claim if result is some(tonnes) { 0 <= tonnes <= 1000 }
+  claim result?.units == exact_yield(plots, harvest)
 
+  proof results_in_units(plots, harvest)
   mean(plots.filter_map(plot => yield_at(plot, harvest)))
 }
 
@@ -56,7 +85,9 @@ fn yield_at(plot: Plot, harvest: Harvest) -> Amount? {
 
 fn sugar_content(plots: [Plot], harvest: Harvest) -> Amount? {
   claim if result is some(sugar) { 0 < sugar <= 1000 }
+  claim result?.units == exact_sugar(plots, harvest)
 
+  proof results_in_units(plots, harvest)
   mean(plots.filter_map(plot => sugar_at(plot, harvest)))
 }
 
@@ -67,6 +98,8 @@ fn sugar_at(plot: Plot, harvest: Harvest) -> Amount? {
 
 // This multiplies the two means, since sugar is often sampled in only some of the plots.
 fn sugar_yield(plots: [Plot], harvest: Harvest) -> Amount? {
+  claim result?.units == exact_measure(plots, harvest, :sugar_yield)
+
   cane = try cane_yield(plots, harvest)
   if cane == 0 { return 0 }  // Dead cane has no sugar to sample, and yields none.
 
@@ -76,12 +109,17 @@ fn sugar_yield(plots: [Plot], harvest: Harvest) -> Amount? {
 
 // The percentage of its plant cane's yield that a ratoon keeps.
 fn ratooning(plots: [Plot], harvest: Harvest) -> Amount? {
+  claim result?.units == exact_measure(plots, harvest, :ratooning)
+
   if harvest == plant_cane { return none }
   first = try cane_yield(plots, plant_cane)
   if first == 0 { return none }
 
   regrown = try cane_yield(plots, harvest)
-  Amount.from_ratio(regrown.units * 100, first.units, :half_up) else panic("yields are limited")
+  kept =
+    Amount.from_ratio(regrown.units * 100, first.units, :half_up) else panic("yields are limited")
+  proof arithmetic.is_rounded(regrown.units * 1_000_000, first.units, kept.units)
+  kept
 }
 
 // A lost plot has no effect on a variety's yields, wherever it's listed. If its sugar was sampled
@@ -144,4 +182,15 @@ proof fn results_come_from_harvest(plots: [Plot], harvest: Harvest) {
     == at_harvest(plots, harvest).filter_map(plot => yield_at(plot, harvest))
   claim plots.filter_map(plot => sugar_at(plot, harvest))
     == at_harvest(plots, harvest).filter_map(plot => sugar_at(plot, harvest))
+}
+
+proof fn results_in_units(plots: [Plot], harvest: Harvest) {
+  claim plots.filter_map(plot => yield_at(plot, harvest)).map(amount => amount.units)
+    == plots
+      .filter(plot => plot.harvest == harvest and plot.crop is not :lost)
+      .map(plot => if plot.crop is :weighed(tonnes) { tonnes.units } else { 0 })
+  claim plots.filter_map(plot => sugar_at(plot, harvest)).map(amount => amount.units)
+    == plots
+      .filter(plot => plot.harvest == harvest and plot.sugar is not none)
+      .map(plot => plot.sugar?.units else 0)
 }

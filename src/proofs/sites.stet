@@ -91,10 +91,12 @@ pub proof fn same_sites(
   }
 
   counting.same_members(votes(x.results, trait), votes(y.results, trait))
-  same_summary(x.results, y.results, trait)
+  same_summary(x.results, y.results, trait)  // The same votes give the same summary overall.
   prove every region: Region { x.in_region(region, trait) == y.in_region(region, trait) } by {
     votes_in(x.results, region, trait)
-    votes_in(y.results, region, trait)
+    votes_in(y.results, region, trait)  // On both sides, a region's votes are a filter of them all.
+
+    // So a region has the same votes too.
     permutation_filter(
       votes(x.results, trait),
       votes(y.results, trait),
