@@ -13,6 +13,10 @@ SPEC.md is a short brief. These are the choices that a breeder should confirm.
   shown as passing.
 - **Should a difference have to be statistically significant?** The spec doesn't say so, and there
   is no such test. The breeders' bars, and the sites and harvests that they ask for, stand in for it.
+- **Should a dead plot count for sugar yield when the living ones weren't sampled?** It does. A
+  dead reference yields no sugar, but a living one with no sample has no result. If that leaves only
+  dead ones, the harvest's baseline is zero, which flatters a candidate that was sampled. Asking for
+  more `evidence.references` leaves such a harvest out.
 
 ## Rules that must always hold
 1. A candidate is compared only with references from the same trial and harvest.
@@ -28,6 +32,7 @@ SPEC.md is a short brief. These are the choices that a breeder should confirm.
 - One mistake in the input refuses the whole run, since a verdict from part of the data could be
   wrong. That includes a plot listed twice, a site in no region, a disease with no column, and a
   reference with no plots.
+- A sheet is refused if two columns have the same name, or a row has too many or too few cells.
 - A variety, or a trial at one site, that's spelled in two ways is refused. Names count as the same
   if they differ only in case, spaces, the kind of dash, or invisible characters.
 - A yield has to be at most 1,000 t/ha, and sugar above 0 and at most 1,000 kg/t. Numbers in a sheet

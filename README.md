@@ -73,29 +73,50 @@ A result is *poor* if it's under `drop_below`. The first of these that fits is t
 | Verdict | When |
 |-|-|
 | drop | Any plot has a disqualifying score |
-| drop | Every region where it was compared has a poor trait, and some poor result, in a region or overall, rests on enough complete sites |
+| drop | Every region where it was compared on a bar has a poor trait, and some poor result, in a region or overall, rests on enough complete sites |
 | retest | A disease was scored at too few sites |
 | advance widely | It meets every bar overall, on enough complete sites and regions, and is poor in no region |
 | advance for one region | It meets every bar there, on enough complete sites |
 | retest | Otherwise |
 
 ## What's proved, and what's tested
-These are proved for every input that the library accepts:
-- **Same trial and harvest.** Nothing recorded in another trial or harvest can change a comparison,
-  except that ratooning also reads the same trial's plant cane.
-- **Lost plots.** A variety's yield and ratooning at a harvest are the same with a lost plot as
-  without it, and it has no yield if all its plots were lost. The same goes for its sugar, unless
-  the lost plot was sampled.
-- **Sites.** No site is listed twice in a candidate's results, and a candidate advances only if it
-  has plots at as many different sites as that verdict needs.
+These are proved of `evaluate`, for every call that returns. Its claims are in src/advancement.stet,
+and the laws that compare two calls are in src/laws.stet.
+- **Same trial and harvest.** A baseline is the mean of the references in that trial and harvest,
+  and of nobody else. Ratooning also reads the same trial's plant cane. Every harvest where the
+  candidate has a plot gets one comparison for each trait, with ratooning only for a ratoon. No
+  other candidate can change its percentages or its verdict, and nor can a trial or a harvest where
+  it has no plot.
+- **Lost plots.** Adding or removing lost plots with no sample or score, a candidate's or a
+  reference's, changes no percentage and no verdict. It may change what's listed as lacking, and a
+  candidate with only such plots is still assessed. A lost plot that was sampled or scored changes
+  no result for cane yield or ratooning.
+- **Percentages.** The traits, and each site's, each region's and the overall percentages, are
+  exactly those of steps 1 to 4 above. No comparison that has both sides is left out.
+- **Counts.** A site has one vote. A site's harvests are different harvests, and a disease's sites
+  are different sites. No reference, region, site or plot is listed twice under the same name.
 - **Disease.** A candidate is dropped for disease exactly when one of its plots has a disqualifying
   score, whatever it yields.
-- **Evidence.** A candidate advances only if its percentages, and its counts of complete sites,
-  regions and scored sites, meet the criteria. A healthy one is dropped only for a poor result on
-  enough complete sites. Working out those percentages and counts is only tested.
-- **Verdicts.** Every candidate gets exactly one, and a retest lists at least one thing that's lacking.
+- **Verdicts.** Every candidate gets exactly one, and it's the one in the table above. So a wide
+  advance is poor in no region, a healthy candidate isn't dropped while a region shows promise, and
+  one that has earned an advance gets it. Of several regions that pass, it gets the best.
+- **Evidence.** Before a candidate advances, or is dropped for performance, the plots themselves
+  show enough different sites, each with enough different harvests recorded beside enough
+  references. For one region, those sites are in that region. For a wide advance, they span enough
+  regions. An advance also needs each disease scored at enough different sites.
+- **What's lacking.** A retest lists at least one thing. Whatever is listed really falls short, and
+  its counts, place and trait are the assessment's own.
 
-Only tested: the arithmetic of the traits and sites, and that a deserving candidate does advance,
-both against a separate model on random programs; and, by examples, which evidence is listed,
-reading and refusing input, and the reports. Ranges, repeated plots and names are checked at run
-time, as they come in.
+The proofs start at `Criteria` and `Plot` records, and end at an `Assessment`. They don't say that
+an input is accepted, or that `evaluate` never panics. They take names exactly as they're spelled,
+so two spellings that get past the check on names are two varieties.
+
+Only tested:
+- That the list of what's lacking has all that it should, and nothing repeated or beside the point.
+  A separate model checks this on random programs, along with the verdicts and percentages, and
+  that the order of the plots makes no difference.
+- Reading a sheet, on generated and damaged sheets and by examples.
+- By examples: reading criteria, that good input is accepted, which spellings count as one name,
+  where a disease's worst score was seen, the reports and the exit codes.
+
+Ranges, repeated plots and names are checked at run time, as they come in.
