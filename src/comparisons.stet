@@ -4,6 +4,7 @@ import ./criteria { Criteria }
 import ./measures { Trait, at_harvest, measure }
 import ./plots { Amount, Harvest, Name, Plot, Trial, plant_cane }
 import ./records { Records }
+import ./counting
 
 pub data Comparison {
   trial: Trial,
@@ -126,22 +127,18 @@ pub fn compare(
   claim result.trial == trial and result.harvest == harvest and result.trait == trait
   claim is_fair(criteria, records.plots, variety, result)
 
-  prove every name: Name {
-    measure(records.plots_of(trial, name), harvest, trait)
-      == result_of(records.plots, name, trial, harvest, trait)
-  } by {
-    reads_one_harvest(records.plots, name, trial, harvest, trait)
-  }
-
+  proof reads_one_harvest(records.plots, variety, trial, harvest, trait)
   candidate = measure(records.plots_of(trial, variety), harvest, trait)
 
   // Each reference has one vote, however many plots it has. For ratooning, one that lacks either
   // harvest has none, so that losing a strong reference doesn't look like a decline.
   results =
     criteria.references.filter_map(name => measure(records.plots_of(trial, name), harvest, trait))
-  prove results
-    == criteria.references.filter_map(name => result_of(records.plots, name, trial, harvest, trait))
+  proof references_read_one_harvest(records, criteria.references, trial, harvest, trait)
   baseline = if results.size >= criteria.evidence.references { mean(results) } else { none }
+
+  // This step makes the proof quicker and steadier.
+  prove baseline?.units == baseline_of(criteria, records.plots, trial, harvest, trait)
 
   Comparison { trial, harvest, trait, candidate, baseline }
 }
@@ -196,6 +193,32 @@ pub spec fn agree(criteria: Criteria, a: [Plot], b: [Plot], variety: Name, trait
 pub spec fn is_read(plot: Plot, trial: Trial, harvest: Harvest, trait: Trait) -> Bool {
   plot.trial == trial
     and (plot.harvest == harvest or (trait is :ratooning and plot.harvest == plant_cane))
+}
+
+proof fn references_read_one_harvest(
+  records: Records,
+  names: [Name],
+  trial: Trial,
+  harvest: Harvest,
+  trait: Trait,
+) {
+  claim identical(
+    names.filter_map(name => measure(records.plots_of(trial, name), harvest, trait)),
+    names.filter_map(name => result_of(records.plots, name, trial, harvest, trait)),
+  )
+
+  prove every name in names {
+    measure(records.plots_of(trial, name), harvest, trait)
+      == result_of(records.plots, name, trial, harvest, trait)
+  } by {
+    reads_one_harvest(records.plots, name, trial, harvest, trait)
+  }
+
+  counting.filter_map_same(
+    names,
+    name => measure(records.plots_of(trial, name), harvest, trait),
+    name => result_of(records.plots, name, trial, harvest, trait),
+  )
 }
 
 proof fn reads_one_harvest(

@@ -1,4 +1,5 @@
-// Lets a claim count different things, such as sites or harvests. Nothing here runs.
+// Lets a claim count different things, such as sites or harvests, and has the lemmas about lists
+// that the proofs share. Nothing here runs.
 
 // Each item once, in the order in which they first appear.
 pub spec fn different<T: Exact>(items: [T]) -> [T] {
@@ -45,4 +46,13 @@ pub proof fn filter_keeps_results<T: Exact, U: Exact>(
 ) {
   require every item in items { is_kept(item) or result_for(item) is none }
   claim identical(items.filter(is_kept).filter_map(result_for), items.filter_map(result_for))
+}
+
+pub proof fn filter_map_same<T: Exact, U: Exact>(
+  items: [T],
+  first: fn(T) -> U?,
+  second: fn(T) -> U?,
+) {
+  require every item in items { identical(first(item), second(item)) }
+  claim identical(items.filter_map(first), items.filter_map(second))
 }
