@@ -75,6 +75,20 @@ test "an empty plot changes no verdict or percentage" {
     == Summary { percent: 105, sites: 4, complete_sites: 4 }
 }
 
+// A yields less than R2 at both harvests.
+test "a living reference that wasn't sampled doesn't yield zero sugar" {
+  var criteria = sample_criteria()
+  criteria.bars = [Bar { trait: :sugar_yield, advance_at: 105, drop_below: 95 }]
+  ratoons = [trial_at("Araras"), trial_at("Jaú")].flat_map(
+    trial => [
+      plot("A", :weighed(45), 2, 140, trial),
+      plot("R1", :dead, 2, trial: trial),
+      plot("R2", :weighed(50), 2, trial: trial),
+    ].list()
+  )
+  expect verdict(grown("Araras", [80]) + grown("Jaú", [80]) + ratoons, criteria) == :retest
+}
+
 test "the highest yield doesn't override one disqualifying score" {
   diseased = Plot {
     ..plot("A", :lost, trial: trial_at("Valparaíso")),

@@ -46,6 +46,21 @@ test "ratooning uses only the references that have both harvests" {
   expect baseline(plots, 2, :ratooning) == 90
 }
 
+test "a reference that regrew after its plant cane was lost doesn't keep zero" {
+  plots = [
+    plot("R1", :weighed(100)),
+    plot("R2", :lost),
+    plot("R1", :dead, harvest: 2),
+    plot("R2", :weighed(90), harvest: 2),
+  ]
+  expect baseline(plots, 2, :ratooning) is none
+}
+
+test "references that all died are a baseline of zero" {
+  plots = [plot("R1", :weighed(100)), plot("R1", :dead, harvest: 2), plot("R2", :dead, harvest: 2)]
+  expect baseline(plots, 2, each(:cane_yield, :sugar_yield, :ratooning)) == 0
+}
+
 test "each harvest is compared once, and only a ratoon for ratooning" {
   own = [plot("A", :weighed(90)), plot("A", :weighed(110)), plot("A", :lost, harvest: 2)]
   all = compare_all(Records(own + [plot("R1", :weighed(80))]), sample_criteria(), "A", own)
