@@ -78,6 +78,11 @@ pub fn evaluate(criteria: Criteria, plots: [Plot]) -> List<Assessment> {
     }
   }
 
+  // A missing sample or plant cane never makes a living reference pass for a dead one.
+  claim if succeeds {
+    every one in result { takes_none_for_dead(criteria, plots, one) }
+  }
+
   // Each site's percentages and harvests come from all of its comparisons, and from no others.
   claim if succeeds {
     every one in result { are_all_sites(criteria, one.comparisons, one.sites) }
@@ -114,6 +119,7 @@ fn assess(records: Records, criteria: Criteria, variety: Name, own: [Plot]) -> A
   claim has_evidence(criteria, records.plots, variety, result.verdict)
   claim explains_retest(result)
   claim lists_real_gaps(criteria, result)
+  claim takes_none_for_dead(criteria, records.plots, result)
 
   // These carry the claims on `compare` and `decide` over to an assessment.
   claim every one in result.comparisons {
@@ -158,6 +164,20 @@ spec fn rests_on_real_sites(criteria: Criteria, plots: [Plot], one: Assessment) 
   one.sites.results.size >= sites_needed and every found in one.sites.results {
     any plot in plots {
       plot.variety == one.variety and plot.trial.site == found.site
+    }
+  }
+}
+
+// Wherever a reference's cane was weighed, no trait has a baseline of zero.
+spec fn takes_none_for_dead(criteria: Criteria, plots: [Plot], one: Assessment) -> Bool {
+  every pair in one.comparisons {
+    every plot in plots {
+      if criteria.references.has(plot.variety)
+          and plot.crop is :weighed(_)
+          and plot.trial == pair.trial
+          and plot.harvest == pair.harvest {
+        pair.baseline != 0
+      }
     }
   }
 }
