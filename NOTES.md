@@ -13,10 +13,10 @@ SPEC.md is a short brief. These are the choices that a breeder should confirm.
   shown as passing.
 - **Should a difference have to be statistically significant?** The spec doesn't say so, and there
   is no such test. The breeders' bars, and the sites and harvests that they ask for, stand in for it.
-- **Should a dead plot count for sugar yield when the living ones weren't sampled?** It does. A
-  dead reference yields no sugar, but a living one with no sample has no result. If that leaves only
-  dead ones, the harvest's baseline is zero, which flatters a candidate that was sampled. Asking for
-  more `evidence.references` leaves such a harvest out.
+- **Should a dead reference count when another one is missing?** It does, as zero. So if one
+  reference died and the other was lost, the harvest's baseline is zero, and a candidate at 96% of
+  the two can show 120% and advance. Asking for more `evidence.references` leaves such a harvest
+  out. The alternative is never to compare with dead references alone.
 
 ## Rules that must always hold
 1. A candidate is compared only with references from the same trial and harvest.

@@ -42,7 +42,11 @@ fn Model.value(self, variety: Name, trial: Trial, harvest: Int, trait: Trait) ->
 
 fn Model.baseline(self, trial: Trial, harvest: Int, trait: Trait) -> Int? {
   results = @criteria.references.filter_map(name => @value(name, trial, harvest, trait))
-  if results.size < @criteria.evidence.references { none } else { average(results) }
+  if results.size < @criteria.evidence.references { return none }
+
+  one_lived =
+    @criteria.references.any(name => (@value(name, trial, harvest, :cane_yield) else 0) > 0)
+  if one_lived and results.sum() == 0 { none } else { average(results) }
 }
 
 // The trials and harvests at a site in which the variety has a plot, even a lost one.

@@ -84,19 +84,40 @@ proof fn agree_without_others(criteria: Criteria, plots: [Plot], variety: Name, 
           == baseline_of(criteria, kept, trial, harvest, trait)
     }
   } by {
-    prove every name in criteria.references {
-      result_of(plots, name, trial, harvest, trait) == result_of(kept, name, trial, harvest, trait)
-    } by {
-      result_without(
-        plots,
-        name,
-        trial,
-        harvest,
-        trait,
-        plot => bears_on(criteria, plots, variety, plot),
-      )
+    if result_of(plots, variety, trial, harvest, trait) is not none {
+      baseline_without_others(criteria, plots, variety, trial, harvest, trait)
     }
   }
+}
+
+proof fn baseline_without_others(
+  criteria: Criteria,
+  plots: [Plot],
+  variety: Name,
+  trial: Trial,
+  harvest: Harvest,
+  trait: Trait,
+) {
+  require result_of(plots, variety, trial, harvest, trait) is not none
+
+  spec kept = plots.filter(plot => bears_on(criteria, plots, variety, plot))
+  claim baseline_of(criteria, plots, trial, harvest, trait)
+    == baseline_of(criteria, kept, trial, harvest, trait)
+
+  prove every name in criteria.references {
+    result_of(plots, name, trial, harvest, trait) == result_of(kept, name, trial, harvest, trait)
+  } by {
+    result_without(
+      plots,
+      name,
+      trial,
+      harvest,
+      trait,
+      plot => bears_on(criteria, plots, variety, plot),
+    )
+  }
+
+  baselines_agree(criteria, plots, kept, trial, harvest, trait)
 }
 
 proof fn outcomes_agree(criteria: Criteria, a: [Plot], b: [Plot], x: Assessment, y: Assessment) {
@@ -199,6 +220,8 @@ proof fn agree_without(
         == baseline_of(criteria, b, trial, harvest, trait)
     }
   } by {
+    prove every plot in a { plot.crop is :lost or b.filter(is_kept).has(plot) }
+    prove every plot in b { plot.crop is :lost or a.filter(is_kept).has(plot) }
     baselines_agree(criteria, a, b, trial, harvest, trait)
   }
 }
@@ -215,6 +238,8 @@ proof fn baselines_agree(
     result_of(a, name, trial, harvest, trait) == result_of(b, name, trial, harvest, trait)
   }
 
+  require comparisons.has_weighed(a, criteria.references, trial, harvest)
+    == comparisons.has_weighed(b, criteria.references, trial, harvest)
   claim baseline_of(criteria, a, trial, harvest, trait)
     == baseline_of(criteria, b, trial, harvest, trait)
 }
