@@ -44,11 +44,26 @@ test "a variety or a trial has one spelling" {
 }
 
 test "a character that can't be seen doesn't make a second variety" {
-  hidden = each("\u{200b}", "\u{ad}", "\u{feff}", "\u{200e}", "\u{a0}")
+  hidden = each("\u{200b}", "\u{ad}", "\u{feff}", "\u{200e}", "\u{a0}", "\u{1f}", "\u{7f}")
   expect check_with(plot("CTC{hidden} 4", :lost)) fails BadPlot {
     fault: :respelled(_, "CTC 4"),
     ..,
   }
+}
+
+test "a wide dash doesn't make a second variety" {
+  plots = [
+    plot("R1", :lost),
+    plot("R2", :lost),
+    plot("C21-014", :lost),
+    plot("C21\u{ff0d}014", :lost),
+  ]
+  expect check_plots(sample_criteria(), plots) fails BadPlot { fault: :respelled(_, "C21-014"), .. }
+}
+
+test "a plot isn't counted again under another spelling of its label" {
+  plots = [plot("R1", :lost), plot("R2", :dead, label: "B1"), plot("R2", :dead, label: "b 1")]
+  expect check_plots(sample_criteria(), plots) fails BadPlot { position: 2, fault: :listed_twice }
 }
 
 test "every reference has to have a plot" {
