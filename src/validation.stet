@@ -71,8 +71,8 @@ pub spec fn are_valid(criteria: Criteria, plots: [Plot]) -> Bool {
   plots.all_distinct(plot => identity(plot)) and every plot in plots { is_known(criteria, plot) }
 }
 
-spec fn identity(plot: Plot) -> (Trial, Harvest, Name, Name) {
-  (plot.trial, plot.harvest, plot.variety, plot.label)
+spec fn identity(plot: Plot) -> (Trial, Harvest, Name, Text) {
+  (plot.trial, plot.harvest, plot.variety, spelling.key(plot.label))
 }
 
 spec fn is_known(criteria: Criteria, plot: Plot) -> Bool {
