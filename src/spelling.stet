@@ -6,13 +6,26 @@ import unicode
 // typed, or in characters that can't be seen, which come along with pasted text.
 pub fn key(name: Str) -> Text {
   var squeezed = ""
-  for letter in unicode.name_key(name).chars {
-    if letter.is_space() or unicode.is_default_ignorable(letter) { continue }
-    is_dash = letter is '\u{2010}'..='\u{2015}' | '\u{2212}'
-    squeezed.push_char(if is_dash { '-' } else { letter })
+  for letter in name.chars {
+    if is_invisible(letter) { continue }
+    squeezed.push_char(if is_dash(letter) { '-' } else { letter })
   }
 
-  squeezed
+  // This comes last, since a character that's dropped may have come between a letter and its
+  // accent.
+  unicode.name_key(squeezed)
+}
+
+fn is_invisible(letter: Char) -> Bool {
+  letter.is_space()
+    or unicode.is_default_ignorable(letter)
+    or unicode.category(letter) is :control | :format
+}
+
+// Unicode files the swung dash and the minus signs under other categories.
+fn is_dash(letter: Char) -> Bool {
+  unicode.category(letter) is :dash_punctuation
+    or letter is '\u{2053}' | '\u{207b}' | '\u{208b}' | '\u{2212}'
 }
 
 // Returns the first two names that have the same key, the earlier one first.

@@ -39,7 +39,7 @@ pub fn check_plots(criteria: Criteria, plots: [Plot]) {
 
   sites = Set.of(criteria.sites())
   var varieties = Spellings.of(criteria.references), trials_by_site = Map<Name, Spellings>()
-  var listed = Set<(Trial, Harvest, Name, Name)>()
+  var listed = Set<(Trial, Harvest, Name, Text)>()
 
   for position, plot in plots {
     invariant every i in 0..position {
@@ -53,7 +53,7 @@ pub fn check_plots(criteria: Criteria, plots: [Plot]) {
       check_diseases(criteria, plot)
       varieties.add(plot.variety)
       trials_by_site.get_or_insert(plot.trial.site, Spellings {}).add(plot.trial.name)
-      if not listed.add((plot.trial, plot.harvest, plot.variety, plot.label)) {
+      if not listed.add((plot.trial, plot.harvest, plot.variety, spelling.key(plot.label))) {
         fail Fault.listed_twice
       }
     } catch fault {
