@@ -61,6 +61,14 @@ test "a mistake in the criteria is refused" with scenarios {
   })
 }
 
+test "a disease can't take its scores from the plot numbers" with scenarios {
+  with_example(() => {
+    write_file("bad", criteria_file.replace("smut", "Plot"))
+    expect run_command("bad plots")
+      == refused(1, `plots: the disease "Plot" needs a column of its own, so it needs another name`)
+  })
+}
+
 test "a file that can't be read" with scenarios {
   with_example(() => {
     expect run_command("criteria missing") == refused(2, `"missing": no such file or folder`)
