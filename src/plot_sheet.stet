@@ -35,6 +35,13 @@ const fixed_columns: List<Text> = ["site", "trial", "harvest", "variety", "plot"
 // Each disease needs a column too, so that a misspelled heading can't hide its scores. Other
 // columns are ignored.
 pub fn parse(text: Str, diseases: [Disease]) -> Sheet {
+  // No disease's scores come from a column that holds something else.
+  claim if succeeds {
+    every disease in diseases {
+      every column in fixed_columns { spelling.key(disease.name) != spelling.key(column) }
+    }
+  }
+
   var reader = csv.named_reader(text, csv.guess_separator(text))
   reader.rename_columns(heading => spelling.key(heading))
   for column in fixed_columns + diseases.map(disease => Text(disease.name)) {
