@@ -32,7 +32,8 @@ SPEC.md is a short brief. These are the choices that a breeder should confirm.
 - One mistake in the input refuses the whole run, since a verdict from part of the data could be
   wrong. That includes a plot listed twice, a site in no region, a disease with no column, and a
   reference with no plots.
-- A sheet is refused if two columns have the same name, or a row has too many or too few cells.
+- A sheet is refused if two columns have the same name, a disease is named like one of the other
+  columns that are read, or a row has too many or too few cells.
 - A variety, or a trial at one site, that's spelled in two ways is refused. Names and plot numbers
   count as the same if they differ only in case, spaces, the kind of dash, or invisible characters.
 - A yield has to be at most 1,000 t/ha, and sugar above 0 and at most 1,000 kg/t. Numbers in a sheet

@@ -9,6 +9,7 @@ import ./spelling
 pub data Sheet { plots: List<Plot>, lines: List<Size> }
 
 pub data MissingColumn { column: Text }
+pub data TakenColumn { disease: Name }
 pub data BadCell { line: Size, column: Text, cell: Text, expected: Expected }
 
 pub table Expected | description: Str {
@@ -22,6 +23,12 @@ pub table Expected | description: Str {
 
 MissingColumn is Shown {
   fn text(self) -> Text { "there's no column \"{@column}\"" }
+}
+
+TakenColumn is Shown {
+  fn text(self) -> Text {
+    "the disease \"{@disease}\" needs a column of its own, so it needs another name"
+  }
 }
 
 BadCell is Shown {
@@ -41,6 +48,11 @@ pub fn parse(text: Str, diseases: [Disease]) -> Sheet {
       every column in fixed_columns { spelling.key(disease.name) != spelling.key(column) }
     }
   }
+
+  clash = diseases.first_where(
+    disease => fixed_columns.any(column => spelling.key(column) == spelling.key(disease.name))
+  )
+  if clash is some(disease) { fail TakenColumn { disease: disease.name } }
 
   var reader = csv.named_reader(text, csv.guess_separator(text))
   reader.rename_columns(heading => spelling.key(heading))
