@@ -220,8 +220,6 @@ proof fn agree_without(
         == baseline_of(criteria, b, trial, harvest, trait)
     }
   } by {
-    prove every plot in a { plot.crop is :lost or b.filter(is_kept).has(plot) }
-    prove every plot in b { plot.crop is :lost or a.filter(is_kept).has(plot) }
     baselines_agree(criteria, a, b, trial, harvest, trait)
   }
 }
