@@ -17,6 +17,25 @@ SPEC.md is a short brief. These are the choices that a breeder should confirm.
   reference died and the other was lost, the harvest's baseline is zero, and a candidate at 96% of
   the two can show 120% and advance. Asking for more `evidence.references` leaves such a harvest
   out. The alternative is never to compare with dead references alone.
+- **Should ratooning use only the plots that have both harvests?** It divides one harvest's mean by
+  the other's, whichever plots they have. If plots of 140 and 110 t/ha both keep as much as the
+  references do, losing the heavier one's ratoons shows 88% for 100%, which can drop the candidate.
+  The alternative is to pair plots by their numbers, which then have to be the same at each harvest.
+- **Does a dead plot stay dead?** Only if the sheet says `dead` at each later harvest. A blank is a
+  lost plot, which flatters the variety: with one of four plots dead in the plant cane and then
+  blank, ratooning shows 111% where the living plots earn 83%. The alternative is to refuse a blank
+  after `dead`.
+- **Should an incomplete site weigh as much as a complete one?** It does, so that abandoning a poor
+  trial can't hide it. But one harvest can then decide: two complete sites at 96% advance beside one
+  harvest at 130%, and two at 110% are dropped beside one at 60%. The alternative is to retest
+  unless the complete sites alone agree.
+- **Is RB86-7515 the same variety as RB867515?** They count as two, as do C21-014, C21 014, C21-14
+  and C21-O14, since ignoring dashes would confuse 1-11 with 11-1. So a disqualifying score under
+  such a slip doesn't stop the real variety, and the only sign is an extra row in the verdicts.
+  Likewise plots 1 and 01 are two plots. The alternative is to list the candidates in the criteria,
+  and refuse any other name.
+- **Who will call the library?** Stet code imports its modules by path. It isn't a package, so
+  `stet add` refuses it, and other languages can't call it. Either needs a public interface chosen.
 
 ## Rules that must always hold
 1. A candidate is compared only with references from the same trial and harvest.
@@ -39,7 +58,8 @@ SPEC.md is a short brief. These are the choices that a breeder should confirm.
 - A yield has to be at most 1,000 t/ha, and sugar above 0 and at most 1,000 kg/t. Numbers in a sheet
   are rounded to four places.
 - A dead reference counts as zero. A site where the references' mean is zero has no result.
-- A variety whose plant cane was lost or died has no ratooning in that trial.
+- A variety whose plant cane was lost or died has no ratooning in that trial. What it lacks then
+  names each ratoon's result, even if that ratoon was weighed.
 - A tie between regions goes to the one that the criteria list first.
 - The verdicts are sorted by kind, then by the leading trait, and then by name. Their `sites` column
   counts the sites with a result for the leading trait.

@@ -41,7 +41,7 @@ too. Other columns are ignored.
 | `site`, `trial`, `variety` | Names. Trials at different sites are different trials, even with one name |
 | `harvest` | 1 for the plant cane, 2 for the first ratoon, and so on |
 | `plot` | A plot or block number |
-| `yield` | Tonnes of cane per hectare. `lost`, `NA` or a blank is left out, and `dead` counts as zero. A plain 0 is refused, since it could mean either |
+| `yield` | Tonnes of cane per hectare. `lost`, `NA` or a blank is left out, and `dead` counts as zero, so repeat it at each later harvest. A plain 0 is refused, since it could mean either |
 | `sugar` | Kilograms per tonne of cane (ATR), or a blank if it wasn't sampled |
 | one for each disease | A score where higher is worse, or a blank if it wasn't scored |
 
@@ -91,7 +91,8 @@ and the laws that compare two calls are in src/laws.stet.
 - **Lost plots.** Adding or removing lost plots with no sample or score, a candidate's or a
   reference's, changes no percentage and no verdict. It may change what's listed as lacking, and a
   candidate with only such plots is still assessed. A lost plot that was sampled or scored changes
-  no result for cane yield or ratooning.
+  no result for cane yield or ratooning. So a lost plot is like one that was never planted, and the
+  result is that of the plots that remain, which may be better or worse than it would have been.
 - **Percentages.** The traits, and each site's, each region's and the overall percentages, are
   exactly those of steps 1 to 4 above. No comparison that has both sides is left out.
 - **Counts.** A site has one vote. A site's harvests are different harvests, and a disease's sites
@@ -110,14 +111,16 @@ and the laws that compare two calls are in src/laws.stet.
 
 The proofs start at `Criteria` and `Plot` records, and end at an `Assessment`. They don't say that
 an input is accepted, or that `evaluate` never panics. They take names exactly as they're spelled,
-so two spellings that get past the check on names are two varieties.
+so two spellings that get past the check on names are two varieties. Of reading a sheet, it's proved
+only that a disease named like a fixed column, such as `plot`, is refused.
 
 Only tested:
 - That the list of what's lacking has all that it should, and nothing repeated or beside the point.
   A separate model checks this on random programs, along with the verdicts and percentages, and
   that the order of the plots makes no difference.
 - Reading a sheet, on generated and damaged sheets and by examples.
-- By examples: reading criteria, that good input is accepted, which spellings count as one name,
-  where a disease's worst score was seen, the reports and the exit codes.
+- Which spellings count as one name, with each of Unicode's dashes, spaces and control characters.
+- By examples: reading criteria, that good input is accepted, where a disease's worst score was
+  seen, the reports and the exit codes.
 
 Ranges, repeated plots and names are checked at run time, as they come in.
