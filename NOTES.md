@@ -32,8 +32,9 @@ SPEC.md is a short brief. These are the choices that a breeder should confirm.
 - **Is RB86-7515 the same variety as RB867515?** They count as two, as do C21-014, C21 014, C21-14
   and C21-O14, since ignoring dashes would confuse 1-11 with 11-1. So a disqualifying score under
   such a slip doesn't stop the real variety, and the only sign is an extra row in the verdicts.
-  Likewise plots 1 and 01 are two plots. The alternative is to list the candidates in the criteria,
-  and refuse any other name.
+  It's the same with a soft hyphen or a hyphen bullet typed for a dash, or a blank Braille cell, and
+  plots 1 and 01 are two plots. The alternative is to list the candidates in the criteria, and
+  refuse any other name.
 - **Who will call the library?** Stet code imports its modules by path. It isn't a package, so
   `stet add` refuses it, and other languages can't call it. Either needs a public interface chosen.
 
