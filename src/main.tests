@@ -99,3 +99,64 @@ test "a damaged sheet is assessed or refused, without a panic" (position: u16, n
   for one in assessments { expect report.detail(rules, one).contains(": ") }
   expect verdicts.lines().size > assessments.size
 }
+
+// The tests from here on each have a small program of their own, with these criteria or ones like
+// them.
+const small_criteria = `
+  {
+    "references": ["R1"],
+    "regions": [{"name": "South", "sites": ["A"]}],
+    "bars": [{"trait": "cane_yield", "advance_at": 105, "drop_below": 97}],
+    "diseases": [],
+    "evidence": {
+      "references": 1, "harvests": 2, "sites_for_region": 1,
+      "sites_for_wide": 1, "regions_for_wide": 1, "disease_sites": 1
+    }
+  }
+  `
+
+fn listing(candidates: Str, rules: Str = small_criteria) -> Text {
+  rules.replace(`"regions":`, `"candidates": ` + candidates + `, "regions":`)
+}
+
+fn expect_run(rules: Str, sheet: Str, expected: CommandResult) {
+  scenarios.run(main, autostart: false, files: [("criteria", rules), ("plots", sheet)], () => {
+    expect run_command("criteria plots") == expected
+  })
+}
+
+test "a mistyped name can't hide a disease" with scenarios {
+  rules = small_criteria.replace("[]", `[{"name": "smut", "disqualifying_score": 4}]`)
+  sheet = """
+    site,trial,harvest,variety,plot,yield,sugar,smut
+    A,T,1,R1,1,100,,1
+    A,T,2,R1,1,100,,1
+    A,T,1,C21-014,1,115,,1
+    A,T,2,C21-014,1,115,,1
+    A,T,2,C21-O14,2,115,,6
+    """
+  expect_run(
+    listing(`["C21-014"]`, rules),
+    sheet,
+    refused(
+      1,
+      `plots: line 6: the variety "C21-O14" isn't a candidate or a reference in the criteria`,
+    ),
+  )
+}
+
+test "a listed candidate has plots, comes once and isn't a reference" with scenarios {
+  sheet = """
+    site,trial,harvest,variety,plot,yield,sugar
+    A,T,1,R1,1,100,
+    A,T,2,R1,1,100,
+    A,T,1,C1,1,110,
+    A,T,2,C1,1,110,
+    """
+  (candidates, message) = each(
+    (`["C1", "C21-087"]`, `the candidate "C21-087" has no plots`),
+    (`["C1", "c 1"]`, `the candidate "c 1" is listed twice`),
+    (`["C1", "r1"]`, `the candidate "r1" is also a reference`),
+  )
+  expect_run(listing(candidates), sheet, refused(1, "criteria: {message}"))
+}
