@@ -44,6 +44,19 @@ pub fn evaluate(criteria: Criteria, plots: [Plot]) -> List<Assessment> {
     every one in result { plots.any(plot => plot.variety == one.variety) }
   }
 
+  // Where the candidates are listed, no yield or score goes to another name, and just those listed
+  // get a verdict.
+  claim if succeeds and criteria.candidates is some(listed) {
+    every plot in plots {
+      listed.has(plot.variety) or criteria.references.has(plot.variety)
+    }
+  }
+
+  claim if succeeds and criteria.candidates is some(listed) {
+    listed.all_distinct(name => name)
+      and every name: Name { listed.has(name) == result.any(one => one.variety == name) }
+  }
+
   // One disqualifying score drops its variety, whatever else is recorded.
   claim if succeeds {
     every one in result {

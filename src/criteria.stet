@@ -1,4 +1,4 @@
-// What breeders ask of a candidate. No criterion has a default, since each is their decision.
+// What breeders ask of a candidate. No threshold has a default, since each is their decision.
 import json { Json }
 import ./measures { Trait }
 import ./plots { Name, Score }
@@ -11,6 +11,7 @@ pub type Count = Int where it >= 1
 
 pub data Criteria {
   references: List<Name>,
+  candidates: List<Name>? = none,  // Without a list, every other variety is a candidate.
   regions: List<Region>,
   bars: List<Bar>,  // The first is the leading trait, which ranks regions and candidates.
   diseases: List<Disease>,
