@@ -29,12 +29,6 @@ SPEC.md is a short brief. These are the choices that a breeder should confirm.
   trial can't hide it. But one harvest can then decide: two complete sites at 96% advance beside one
   harvest at 130%, and two at 110% are dropped beside one at 60%. The alternative is to retest
   unless the complete sites alone agree.
-- **Is RB86-7515 the same variety as RB867515?** They count as two, as do C21-014, C21 014, C21-14
-  and C21-O14, since ignoring dashes would confuse 1-11 with 11-1. So a disqualifying score under
-  such a slip doesn't stop the real variety, and the only sign is an extra row in the verdicts.
-  It's the same with a soft hyphen or a hyphen bullet typed for a dash, or a blank Braille cell, and
-  plots 1 and 01 are two plots. The alternative is to list the candidates in the criteria, and
-  refuse any other name.
 - **Who will call the library?** Stet code imports its modules by path. It isn't a package, so
   `stet add` refuses it, and other languages can't call it. Either needs a public interface chosen.
 
@@ -46,6 +40,7 @@ SPEC.md is a short brief. These are the choices that a breeder should confirm.
 5. No candidate advances without the evidence that the breeders asked for, and none is dropped just
    because evidence is missing.
 6. Every candidate gets one verdict, and a retest always says what evidence is lacking.
+7. With `candidates` given, no score goes to an unlisted variety.
 
 ## Other rules
 - A lost plot's disease scores and sugar sample still count. Only its yield is missing.
@@ -56,6 +51,9 @@ SPEC.md is a short brief. These are the choices that a breeder should confirm.
   columns that are read, or a row has too many or too few cells.
 - A variety, or a trial at one site, that's spelled in two ways is refused. Names and plot numbers
   count as the same if they differ only in case, spaces, the kind of dash, or invisible characters.
+  Plots 1 and 01 are two plots.
+- A listed candidate has to be spelled in the sheet as it is in the list. An empty list allows no
+  candidates, and `null` is the same as no list.
 - A yield has to be at most 1,000 t/ha, and sugar above 0 and at most 1,000 kg/t. Numbers in a sheet
   are rounded to four places.
 - A dead reference counts as zero. A site where the references' mean is zero has no result.

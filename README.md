@@ -46,11 +46,12 @@ too. Other columns are ignored.
 | one for each disease | A score where higher is worse, or a blank if it wasn't scored |
 
 ## The criteria
-A JSON file like [example/criteria.json](example/criteria.json). Every field is required.
+A JSON file like [example/criteria.json](example/criteria.json). Only `candidates` is optional.
 
 | Field | Holds |
 |-|-|
-| `references` | The established varieties. Every other variety is a candidate |
+| `references` | The established varieties |
+| `candidates` | The varieties on trial. With this list, a plot of any other variety that isn't a reference is refused, and so is a candidate that has no plots, is listed twice or is also a reference. Without it, every other variety is a candidate |
 | `regions` | Each region's sites |
 | `bars` | For each trait that matters, the percentage of the references to `advance_at`, and the one to `drop_below`. The traits are `cane_yield`, `sugar_content`, `sugar_yield` and `ratooning`. The first bar is the leading one |
 | `diseases` | Each disease's lowest `disqualifying_score` |
@@ -80,6 +81,11 @@ A result is *poor* if it's under `drop_below`. The first of these that fits is t
 | advance for one region | It meets every bar there, on enough complete sites |
 | retest | Otherwise |
 
+## Limits
+- **Typos without `candidates`.** C21-014, C21-O14 and C21014 are then three varieties, so a
+  disqualifying score under a slip doesn't stop the real one. The only sign is an extra row in the
+  verdicts. Even with the list, a slip that spells another listed name goes unnoticed.
+
 ## What's proved, and what's tested
 These are proved of `evaluate`, for every call that returns. Its claims are in src/advancement.stet,
 and the laws that compare two calls are in src/laws.stet.
@@ -97,6 +103,8 @@ and the laws that compare two calls are in src/laws.stet.
   exactly those of steps 1 to 4 above. No comparison that has both sides is left out.
 - **Counts.** A site has one vote. A site's harvests are different harvests, and a disease's sites
   are different sites. No reference, region, site or plot is listed twice under the same name.
+- **Names.** With `candidates` given, every plot, and so every score, is a listed candidate's or a
+  reference's. Just the listed candidates get a verdict, and none is listed twice or as a reference.
 - **Disease.** A candidate is dropped for disease exactly when one of its plots has a disqualifying
   score, whatever it yields.
 - **Verdicts.** Every candidate gets exactly one, and it's the one in the table above. So a wide

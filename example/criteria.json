@@ -1,5 +1,6 @@
 {
   "references": ["RB867515", "RB966928"],
+  "candidates": ["C21-014", "C21-087", "C21-102", "C21-155", "C21-230"],
   "regions": [
     {"name": "São Paulo", "sites": ["Araras", "Jaú"]},
     {"name": "Nordeste", "sites": ["Carpina", "Rio Largo"]}

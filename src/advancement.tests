@@ -1,6 +1,6 @@
 // The sample criteria advance at 105% and drop below 95%. A site needs two harvests, a region two
 // sites, and wide advancement three sites in two regions.
-import ./criteria { Bar }
+import ./criteria { AlsoAReference, Bar, ListedTwice }
 import ./plots { DiseaseScore, Yield }
 import ./samples { coast, grown, plot, sample_criteria, south, trial_at }
 import ./sites { Summary }
@@ -123,4 +123,24 @@ test "only candidates are assessed" {
   plots = [plot("B", :lost)] + south(110)
   expect evaluate(sample_criteria(), plots).map(one => (one.variety, one.verdict))
     == [("B", :retest), ("A", :advance_for("South"))]
+}
+
+fn listing(names: [Name]) -> Criteria { Criteria { ..sample_criteria(), candidates: names } }
+
+test "a caller's list of candidates is checked" {
+  plots = south(110)
+  expect evaluate(listing(["A"]), plots) == evaluate(sample_criteria(), plots)
+  expect evaluate(listing(each([], ["B"])), plots) fails validation.BadPlot {
+    position: 0,
+    fault: :unknown_variety("A"),
+  }
+
+  expect evaluate(listing(["a"]), plots) fails validation.BadPlot {
+    fault: :respelled("A", "a"),
+    ..,
+  }
+
+  expect evaluate(listing(["A", "B"]), plots) fails validation.UnusedCandidate { name: "B" }
+  expect evaluate(listing(["A", "A"]), plots) fails ListedTwice { kind: "candidate", name: "A" }
+  expect evaluate(listing(["R2", "A"]), plots) fails AlsoAReference { candidate: "R2" }
 }

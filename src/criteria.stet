@@ -48,6 +48,12 @@ ListedTwice is Shown {
   fn text(self) -> Text { "the {@kind} \"{@name}\" is listed twice" }
 }
 
+pub data AlsoAReference { candidate: Text }
+
+AlsoAReference is Shown {
+  fn text(self) -> Text { "the candidate \"{@candidate}\" is also a reference" }
+}
+
 // Reads criteria from JSON. An unknown field is refused, since it may be a misspelled criterion.
 pub fn parse(text: Str) -> Criteria {
   criteria = json.decode_strict<Criteria>(text)
@@ -64,10 +70,17 @@ pub fn Criteria.check_names(self) {
   check_listed_once("site", @sites().map(name => Text(name)))
   check_listed_once("trait", @bars.map(bar => Text(bar.trait.name)))
   check_listed_once("disease", @diseases.map(disease => Text(disease.name)))
+
+  if @candidates is some(listed) {
+    check_listed_once("candidate", listed.map(name => Text(name)))
+    if spelling.find_alike(@listed_varieties().map(name => Text(name))) is some((_, candidate)) {
+      fail AlsoAReference { candidate }
+    }
+  }
 }
 
 pub spec fn Criteria.lists_each_once(self) -> Bool {
-  @references.all_distinct(name => name)
+  (@references + (@candidates else [])).all_distinct(name => name)
     and @regions.all_distinct(region => region.name)
     and @regions.flat_map(region => region.sites).all_distinct(site => site)
 }
@@ -77,6 +90,8 @@ fn check_listed_once(kind: Str, names: [Text]) {
 
   if spelling.find_alike(names) is some((_, name)) { fail ListedTwice { kind, name } }
 }
+
+pub fn Criteria.listed_varieties(self) -> List<Name> { @references + (@candidates else []) }
 
 pub fn Criteria.sites(self) -> List<Name> {
   claim every site: Name { result.has(site) == @has_site(site) }

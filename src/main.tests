@@ -53,7 +53,7 @@ test "a mistake in the plots gives its line, and no verdicts" with scenarios {
 
 test "a mistake in the criteria is refused" with scenarios {
   with_example(() => {
-    write_file("bad", criteria_file.replace("RB966928", "RB966982"))
+    write_file("bad", criteria_file.replace(`"RB966928"`, `"RB966928", "RB966982"`))
     expect run_command("bad plots") == refused(1, `criteria: the reference "RB966982" has no plots`)
 
     write_file("bad", criteria_file.replace("Jaú", "Carpina"))
@@ -78,18 +78,27 @@ test "a file that can't be read" with scenarios {
 test "a name can't control the terminal" with scenarios {
   with_example(() => {
     write_file("odd", plots_file.replace("C21-230", "C21\u{1b}[2J"))
-    output = run_command("criteria odd").stdout
+    refusal = run_command("criteria odd").stderr
+    expect refusal.contains("[2J") and not refusal.contains("\u{1b}")
+
+    write_file("listed", criteria_file.replace("C21-230", `C21\u001b[2J`))
+    output = run_command("listed odd").stdout
     expect output.contains("C21\u{fffd}[2J still lacks") and not output.contains("\u{1b}")
   })
 }
 
 // Changes one byte of the example's plots, or cuts them off there.
-test "a damaged sheet is assessed or refused, without a panic" (position: u16, new_byte: u8?) {
+test "a damaged sheet is assessed or refused, without a panic" (
+  position: u16,
+  new_byte: u8?,
+  lists_candidates: Bool,
+) {
   var damaged = copy plots_file.bytes
   index = Int(position) % damaged.size
   if new_byte is some(byte) { damaged[index] = byte } else { damaged.truncate(index) }
 
-  rules = criteria.parse(criteria_file)
+  var rules = criteria.parse(criteria_file)
+  if not lists_candidates { rules.candidates = none }
   assessments = assess_sheet(rules, damaged.utf8_lossy()) catch stop {
     expect stop.failure is :bad_input
     return

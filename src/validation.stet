@@ -8,6 +8,7 @@ pub data BadPlot { position: Size, fault: Fault }
 
 pub type Fault =
   | unknown_site(Name)
+  | unknown_variety(Name)
   | unknown_disease(Name)
   | listed_twice
   | respelled(name: Text, earlier: Text)
@@ -15,10 +16,15 @@ pub type Fault =
 // A misspelled reference would leave every comparison without it, and be judged as a candidate.
 pub data UnusedReference { name: Name }
 
+// A listed candidate would otherwise get no verdict.
+pub data UnusedCandidate { name: Name }
+
 pub Fault is Shown {
   fn text(self) -> Text {
     match self {
       :unknown_site(site) => "the site \"{site}\" isn't in any region of the criteria"
+      :unknown_variety(variety) =>
+        "the variety \"{variety}\" isn't a candidate or a reference in the criteria"
       :unknown_disease(disease) => "the disease \"{disease}\" isn't in the criteria"
       :listed_twice => "this plot is already listed for this harvest"
       :respelled(name, earlier) => "\"{name}\" is also spelled \"{earlier}\""
@@ -34,11 +40,17 @@ UnusedReference is Shown {
   fn text(self) -> Text { "the reference \"{@name}\" has no plots" }
 }
 
+UnusedCandidate is Shown {
+  fn text(self) -> Text { "the candidate \"{@name}\" has no plots" }
+}
+
 pub fn check_plots(criteria: Criteria, plots: [Plot]) {
   claim if succeeds { are_valid(criteria, plots) }
 
   sites = Set.of(criteria.sites())
-  var varieties = Spellings.of(criteria.references), trials_by_site = Map<Name, Spellings>()
+  names = criteria.listed_varieties()
+  known_varieties = Set.of(names)
+  var varieties = Spellings.of(names), trials_by_site = Map<Name, Spellings>()
   var listed = Set<(Trial, Harvest, Name, Text)>()
 
   for position, plot in plots {
@@ -52,6 +64,10 @@ pub fn check_plots(criteria: Criteria, plots: [Plot]) {
       if not sites.has(plot.trial.site) { fail Fault.unknown_site(plot.trial.site) }
       check_diseases(criteria, plot)
       varieties.add(plot.variety)
+      if criteria.candidates is not none and not known_varieties.has(plot.variety) {
+        fail Fault.unknown_variety(plot.variety)
+      }
+
       trials_by_site.get_or_insert(plot.trial.site, Spellings {}).add(plot.trial.name)
       if not listed.add((plot.trial, plot.harvest, plot.variety, spelling.key(plot.label))) {
         fail Fault.listed_twice
@@ -61,14 +77,22 @@ pub fn check_plots(criteria: Criteria, plots: [Plot]) {
     }
   }
 
-  for name in criteria.references {
-    if not plots.any(plot => plot.variety == name) { fail UnusedReference { name } }
+  grown = Set.of(plots.map(plot => plot.variety))
+  if criteria.references.first_where(name => not grown.has(name)) is some(name) {
+    fail UnusedReference { name }
+  }
+
+  if (criteria.candidates else []).first_where(name => not grown.has(name)) is some(name) {
+    fail UnusedCandidate { name }
   }
 }
 
-// No plot is listed twice, and no yield or score is at a site or for a disease that isn't judged.
+// No plot is listed twice, no yield or score is at a site, of a variety or for a disease that isn't
+// judged, and every listed candidate has a plot.
 pub spec fn are_valid(criteria: Criteria, plots: [Plot]) -> Bool {
-  plots.all_distinct(plot => identity(plot)) and every plot in plots { is_known(criteria, plot) }
+  plots.all_distinct(plot => identity(plot))
+    and every plot in plots { is_known(criteria, plot) }
+    and every name in (criteria.candidates else []) { plots.any(plot => plot.variety == name) }
 }
 
 spec fn identity(plot: Plot) -> (Trial, Harvest, Name, Text) {
@@ -76,7 +100,11 @@ spec fn identity(plot: Plot) -> (Trial, Harvest, Name, Text) {
 }
 
 spec fn is_known(criteria: Criteria, plot: Plot) -> Bool {
-  criteria.has_site(plot.trial.site) and has_known_diseases(criteria, plot)
+  criteria.has_site(plot.trial.site)
+    and has_known_diseases(criteria, plot)
+    and if criteria.candidates is some(listed) {
+      listed.has(plot.variety) or criteria.references.has(plot.variety)
+    }
 }
 
 spec fn has_known_diseases(criteria: Criteria, plot: Plot) -> Bool {
