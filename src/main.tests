@@ -169,3 +169,39 @@ test "a listed candidate has plots, comes once and isn't a reference" with scena
   )
   expect_run(listing(candidates), sheet, refused(1, "criteria: {message}"))
 }
+
+fn with_ratooning_bar() -> Text {
+  small_criteria.replace(
+    `"cane_yield", "advance_at": 105, "drop_below": 97`,
+    `"ratooning", "advance_at": 97, "drop_below": 90`,
+  )
+}
+
+// Both of C1's plots keep 80%, as the reference does. C2's plot was renumbered.
+test "a lost plot doesn't change ratooning" with scenarios {
+  sheet = """
+    site,trial,harvest,variety,plot,yield,sugar
+    A,T,1,R1,1,100,
+    A,T,2,R1,1,80,
+    A,T,1,C1,B1,140,
+    A,T,2,C1,B1,lost,
+    A,T,1,C1,B2,110,
+    A,T,2,C1,b 2,88,
+    A,T,1,C2,1,100,
+    A,T,2,C2,2,90,
+    """
+  stdout = """
+    variety  verdict         sites  cane yield  sugar content  sugar yield  ratooning  why
+    C1       advance widely      1      118.3%              -            -     100.0%
+    C2       retest              0      105.6%              -            -          -
+
+    C2 still lacks:
+      - 1 more complete site overall
+      - a complete site in 1 more region to advance widely
+      - 1 more complete site in South
+      - 1 more harvest at A
+      - its own result at A, trial T, harvest 2
+
+    """
+  expect_run(with_ratooning_bar(), sheet, CommandResult { stdout })
+}
