@@ -2,6 +2,7 @@
 import ./arithmetic { exact_mean, mean, rounded }
 import ./counting
 import ./plots { Amount, Harvest, Plot, plant_cane }
+import ./spelling
 
 pub table Trait | title: Str      | unit: Str {
   cane_yield    | "cane yield"    | "t/ha"
@@ -40,10 +41,23 @@ spec fn exact_measure(plots: [Plot], harvest: Harvest, trait: Trait) -> Int? {
     :sugar_yield if cane == 0 => 0
     :sugar_yield => rounded((try cane) * (try exact_sugar(plots, harvest)), 10_000_000)
     :ratooning => {
-      first = try exact_yield(plots, plant_cane)
+      paired = plots.filter(plot => is_paired(plots, plot, harvest))
+      first = try exact_yield(paired, plant_cane)
       if harvest == plant_cane or first == 0 { return none }
-      rounded((try cane) * 1_000_000, first)
+      rounded((try exact_yield(paired, harvest)) * 1_000_000, first)
     }
+  }
+}
+
+// This goes by the plot's label alone, so a plot's rows are kept or left out together.
+spec fn is_paired(plots: [Plot], plot: Plot, ratoon: Harvest) -> Bool {
+  has_yield(plots, spelling.key(plot.label), plant_cane)
+    and has_yield(plots, spelling.key(plot.label), ratoon)
+}
+
+spec fn has_yield(plots: [Plot], label: Text, harvest: Harvest) -> Bool {
+  any plot in plots {
+    plot.harvest == harvest and plot.crop is not :lost and spelling.key(plot.label) == label
   }
 }
 

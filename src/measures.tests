@@ -1,3 +1,4 @@
+import ./plots { Name, Yield }
 import ./samples { plot }
 
 test "a lost plot is left out of the mean, and a dead one counts as zero" {
@@ -42,4 +43,37 @@ test "the most extreme yields can be measured" {
   plots = [plot("A", :weighed(0.0001)), plot("A", :weighed(1000), harvest: 2, sugar: 1000)]
   expect measure(plots, 2, :ratooning) == 1_000_000_000
   expect measure(plots, 2, :sugar_yield) == 1000
+}
+
+type Tonnes = Int where 1 <= it <= 1000
+type Share = Int where 1 <= it <= 100
+type Fate = weighed | lost | absent
+
+data Field { tonnes: Tonnes, plant_cane: Fate, ratoon: Fate }
+
+fn recorded(fate: Fate, tonnes: Yield, harvest: Harvest, label: Name) -> List<Plot> {
+  match fate {
+    :weighed => [plot("A", :weighed(tonnes), harvest, label: label)]
+    :lost => [plot("A", :lost, harvest, label: label)]
+    :absent => []
+  }
+}
+
+test "plots that all keep one share show it, whichever results are missing" (
+  fields: List<Field>,
+  share: Share,
+) {
+  var plots = List<Plot>()
+  for at, field in fields {
+    plots += recorded(field.plant_cane, Yield(field.tonnes), 1, "B{at}")
+    plots += recorded(field.ratoon, Amount.units(field.tonnes * share * 100), 2, "b {at}")
+  }
+
+  kept = measure(plots, 2, :ratooning)
+  if fields.any(field => field.plant_cane is :weighed and field.ratoon is :weighed) {
+    // Rounding the two means moves it by at most a hundredth of a point.
+    expect kept is some(percent) and (percent.units - share * 10_000).abs() <= 100
+  } else {
+    expect kept is none
+  }
 }
