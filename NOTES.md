@@ -17,10 +17,6 @@ SPEC.md is a short brief. These are the choices that a breeder should confirm.
   reference died and the other was lost, the harvest's baseline is zero, and a candidate at 96% of
   the two can show 120% and advance. Asking for more `evidence.references` leaves such a harvest
   out. The alternative is never to compare with dead references alone.
-- **Should ratooning use only the plots that have both harvests?** It divides one harvest's mean by
-  the other's, whichever plots they have. If plots of 140 and 110 t/ha both keep as much as the
-  references do, losing the heavier one's ratoons shows 88% for 100%, which can drop the candidate.
-  The alternative is to pair plots by their numbers, which then have to be the same at each harvest.
 - **Does a dead plot stay dead?** Only if the sheet says `dead` at each later harvest. A blank is a
   lost plot, which flatters the variety: with one of four plots dead in the plant cane and then
   blank, ratooning shows 111% where the living plots earn 83%. The alternative is to refuse a blank
@@ -41,6 +37,7 @@ SPEC.md is a short brief. These are the choices that a breeder should confirm.
    because evidence is missing.
 6. Every candidate gets one verdict, and a retest always says what evidence is lacking.
 7. With `candidates` given, no score goes to an unlisted variety.
+8. Ratooning compares the same plots at both harvests.
 
 ## Other rules
 - A lost plot's disease scores and sugar sample still count. Only its yield is missing.
@@ -55,10 +52,10 @@ SPEC.md is a short brief. These are the choices that a breeder should confirm.
 - A listed candidate has to be spelled in the sheet as it is in the list. An empty list allows no
   candidates, and `null` is the same as no list.
 - A yield has to be at most 1,000 t/ha, and sugar above 0 and at most 1,000 kg/t. Numbers in a sheet
-  are rounded to four places.
+  are rounded to four places, and so are their means.
 - A dead reference counts as zero. A site where the references' mean is zero has no result.
-- A variety whose plant cane was lost or died has no ratooning in that trial. What it lacks then
-  names each ratoon's result, even if that ratoon was weighed.
+- Where a variety has no ratooning in a trial, because its plant cane was lost or died or its plots
+  were renumbered, what it lacks names each ratoon's result, even if that ratoon was weighed.
 - A tie between regions goes to the one that the criteria list first.
 - The verdicts are sorted by kind, then by the leading trait, and then by name. Their `sites` column
   counts the sites with a result for the leading trait.

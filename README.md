@@ -40,7 +40,7 @@ too. Other columns are ignored.
 |-|-|
 | `site`, `trial`, `variety` | Names. Trials at different sites are different trials, even with one name |
 | `harvest` | 1 for the plant cane, 2 for the first ratoon, and so on |
-| `plot` | A plot or block number |
+| `plot` | A plot or block number, which has to stay the same from one harvest to the next |
 | `yield` | Tonnes of cane per hectare. `lost`, `NA` or a blank is left out, and `dead` counts as zero, so repeat it at each later harvest. A plain 0 is refused, since it could mean either |
 | `sugar` | Kilograms per tonne of cane (ATR), or a blank if it wasn't sampled |
 | one for each disease | A score where higher is worse, or a blank if it wasn't scored |
@@ -63,7 +63,9 @@ A JSON file like [example/criteria.json](example/criteria.json). Only `candidate
 
 ## How it decides
 1. In each trial and harvest, a variety's plots are averaged. Sugar yield is cane yield times sugar
-   content. Ratooning is the share of its own plant cane's yield, in that trial, that a ratoon keeps.
+   content. Ratooning uses only the plots with a result, weighed or dead, at both the plant cane and
+   that ratoon. It's their mean ratoon yield over their mean plant cane yield. There's none if
+   there's no such plot, or if all their plant cane died.
 2. The candidate is set beside the mean of the references that have a result there. If that's zero
    although a reference's cane was weighed, the trait isn't compared at that harvest.
 3. At each site, the candidate's mean over those comparisons becomes a percentage of the references'.
@@ -85,6 +87,9 @@ A result is *poor* if it's under `drop_below`. The first of these that fits is t
 - **Typos without `candidates`.** C21-014, C21-O14 and C21014 are then three varieties, so a
   disqualifying score under a slip doesn't stop the real one. The only sign is an extra row in the
   verdicts. Even with the list, a slip that spells another listed name goes unnoticed.
+- **Plots renumbered between harvests.** A variety's plots in a trial are matched by number,
+  ignoring case, spaces and the kind of dash. A plot with a new number is left out of ratooning, and
+  one that takes another's number is matched with that plot. Neither is refused.
 
 ## What's proved, and what's tested
 These are proved of `evaluate`, for every call that returns. Its claims are in src/advancement.stet,
@@ -101,6 +106,8 @@ and the laws that compare two calls are in src/laws.stet.
   result is that of the plots that remain, which may be better or worse than it would have been.
 - **Percentages.** The traits, and each site's, each region's and the overall percentages, are
   exactly those of steps 1 to 4 above. No comparison that has both sides is left out.
+- **Ratooning.** For candidates and references alike, both of its means are over the same plots:
+  all those with a result at both harvests, and no others.
 - **Counts.** A site has one vote. A site's harvests are different harvests, and a disease's sites
   are different sites. No reference, region, site or plot is listed twice under the same name.
 - **Names.** With `candidates` given, every plot, and so every score, is a listed candidate's or a

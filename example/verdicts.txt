@@ -1,5 +1,5 @@
 variety  verdict               sites  cane yield  sugar content  sugar yield  ratooning  why
-C21-014  advance widely            4      110.1%         101.1%       111.4%     100.9%
+C21-014  advance widely            4      110.1%         101.1%       111.4%     101.0%
 C21-087  advance for Nordeste      4      102.0%          99.8%       101.7%      99.3%  poor sugar yield in São Paulo; passes in Nordeste
 C21-230  retest                    2      111.4%         101.8%       113.3%      97.0%
 C21-102  drop                      2      125.3%         102.4%       128.3%     100.4%  smut 6 at Jaú

@@ -1,7 +1,7 @@
 // Sets a candidate beside the references that grew in the same trial, one harvest at a time.
 import ./arithmetic { exact_mean, mean }
 import ./criteria { Criteria }
-import ./measures { Trait, at_harvest, measure }
+import ./measures { Trait, at_harvest, exact_measure, measure }
 import ./plots { Amount, Harvest, Name, Plot, Trial, plant_cane }
 import ./records { Records }
 import ./counting
@@ -160,7 +160,7 @@ fn any_was_weighed(records: Records, names: [Name], trial: Trial, harvest: Harve
 // One side is the variety's own result, and the other is the mean of the references' and of nobody
 // else's, all from the comparison's trial and harvest.
 pub spec fn is_fair(criteria: Criteria, plots: [Plot], variety: Name, one: Comparison) -> Bool {
-  one.candidate == result_of(plots, variety, one.trial, one.harvest, one.trait)
+  one.candidate?.units == result_of(plots, variety, one.trial, one.harvest, one.trait)
     and one.baseline?.units == baseline_of(criteria, plots, one.trial, one.harvest, one.trait)
 }
 
@@ -173,7 +173,7 @@ pub spec fn baseline_of(
 ) -> Int? {
   results = criteria.references.filter_map(name => result_of(plots, name, trial, harvest, trait))
   if results.size < criteria.evidence.references { return none }
-  middle = exact_mean(results.map(amount => amount.units))
+  middle = exact_mean(results)
   if middle == 0 and has_weighed(plots, criteria.references, trial, harvest) {
     none
   } else {
@@ -196,8 +196,8 @@ pub spec fn result_of(
   trial: Trial,
   harvest: Harvest,
   trait: Trait,
-) -> Amount? {
-  measure(
+) -> Int? {
+  exact_measure(
     plots.filter(plot => plot.variety == variety and is_read(plot, trial, harvest, trait)),
     harvest,
     trait,
@@ -230,13 +230,17 @@ proof fn references_read_one_harvest(
   harvest: Harvest,
   trait: Trait,
 ) {
-  claim identical(
-    names.filter_map(name => measure(records.plots_of(trial, name), harvest, trait)),
-    names.filter_map(name => result_of(records.plots, name, trial, harvest, trait)),
-  )
+  require every name in names {
+    measure(records.plots_of(trial, name), harvest, trait) returns _
+  }
+
+  claim names
+      .filter_map(name => measure(records.plots_of(trial, name), harvest, trait))
+      .map(amount => amount.units)
+    == names.filter_map(name => result_of(records.plots, name, trial, harvest, trait))
 
   prove every name in names {
-    measure(records.plots_of(trial, name), harvest, trait)
+    measure(records.plots_of(trial, name), harvest, trait)?.units
       == result_of(records.plots, name, trial, harvest, trait)
   } by {
     reads_one_harvest(records.plots, name, trial, harvest, trait)
@@ -245,6 +249,7 @@ proof fn references_read_one_harvest(
   counting.filter_map_same(
     names,
     name => measure(records.plots_of(trial, name), harvest, trait),
+    amount => amount.units,
     name => result_of(records.plots, name, trial, harvest, trait),
   )
 }
@@ -256,8 +261,11 @@ proof fn reads_one_harvest(
   harvest: Harvest,
   trait: Trait,
 ) {
-  claim measure(plots.filter(plot => plot.trial == trial and plot.variety == name), harvest, trait)
-    == result_of(plots, name, trial, harvest, trait)
+  claim exact_measure(
+    plots.filter(plot => plot.trial == trial and plot.variety == name),
+    harvest,
+    trait,
+  ) == result_of(plots, name, trial, harvest, trait)
 
   all = plots.filter(plot => plot.trial == trial and plot.variety == name)
   some_of = plots.filter(plot => plot.variety == name and is_read(plot, trial, harvest, trait))
@@ -302,14 +310,14 @@ pub proof fn only_the_same_trial_and_harvest_count(
     == compare(b, criteria, variety, trial, harvest, trait)
 
   prove every name: Name {
-    measure(a.plots_of(trial, name), harvest, trait)
-      == measure(b.plots_of(trial, name), harvest, trait)
+    result_of(a.plots, name, trial, harvest, trait)
+      == result_of(b.plots, name, trial, harvest, trait)
   } by {
     same_for_variety(a, b, trial, name, harvest, trait)
   }
 
-  prove criteria.references.filter_map(name => measure(a.plots_of(trial, name), harvest, trait))
-    == criteria.references.filter_map(name => measure(b.plots_of(trial, name), harvest, trait))
+  prove criteria.references.filter_map(name => result_of(a.plots, name, trial, harvest, trait))
+    == criteria.references.filter_map(name => result_of(b.plots, name, trial, harvest, trait))
 
   weighed_in_cut(a.plots, criteria.references, trial, harvest)
   weighed_in_cut(b.plots, criteria.references, trial, harvest)
@@ -333,9 +341,11 @@ proof fn same_for_variety(
     cut(a.plots, trial, plant_cane) == cut(b.plots, trial, plant_cane)
   }
 
-  claim measure(a.plots_of(trial, name), harvest, trait)
-    == measure(b.plots_of(trial, name), harvest, trait)
+  claim result_of(a.plots, name, trial, harvest, trait)
+    == result_of(b.plots, name, trial, harvest, trait)
 
+  reads_one_harvest(a.plots, name, trial, harvest, trait)
+  reads_one_harvest(b.plots, name, trial, harvest, trait)
   filters_commute(a.plots, trial, name, harvest)
   filters_commute(b.plots, trial, name, harvest)
   filters_commute(a.plots, trial, name, plant_cane)

@@ -39,20 +39,35 @@ pub proof fn filters_swap<T: Exact>(items: [T], first: fn(T) -> Bool, second: fn
   claim identical(items.filter(first).filter(second), items.filter(second).filter(first))
 }
 
-pub proof fn filter_keeps_results<T: Exact, U: Exact>(
-  items: [T],
-  is_kept: fn(T) -> Bool,
-  result_for: fn(T) -> U?,
-) {
-  require every item in items { is_kept(item) or result_for(item) is none }
-  claim identical(items.filter(is_kept).filter_map(result_for), items.filter_map(result_for))
-}
-
-pub proof fn filter_map_same<T: Exact, U: Exact>(
+pub proof fn filter_map_same<T: Exact, U: Exact, V: Exact>(
   items: [T],
   first: fn(T) -> U?,
-  second: fn(T) -> U?,
+  convert: fn(U) -> V,
+  second: fn(T) -> V?,
 ) {
-  require every item in items { identical(first(item), second(item)) }
-  claim identical(items.filter_map(first), items.filter_map(second))
+  require every item in items {
+    identical(if first(item) is some(found) { convert(found) } else { none }, second(item))
+  }
+
+  claim identical(items.filter_map(first).map(convert), items.filter_map(second))
+}
+
+pub proof fn filter_maps_agree<T: Exact, U: Exact, V: Exact>(
+  items: [T],
+  first: fn(T) -> U?,
+  second: fn(U) -> V?,
+  is_kept: fn(T) -> Bool,
+  result_for: fn(T) -> V?,
+) {
+  require every item in items {
+    identical(
+      if first(item) is some(found) { second(found) } else { none },
+      if is_kept(item) { result_for(item) } else { none },
+    )
+  }
+
+  claim identical(
+    items.filter_map(first).filter_map(second),
+    items.filter(is_kept).filter_map(result_for),
+  )
 }

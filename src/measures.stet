@@ -16,13 +16,6 @@ pub fn measure(plots: [Plot], harvest: Harvest, trait: Trait) -> Amount? {
   claim never panics
   claim result?.units == exact_measure(plots, harvest, trait)
   claim (result else 0) >= 0
-  claim if result is not none {
-    any plot in plots { plot.harvest == harvest and has_record(plot, trait) }
-  }
-
-  claim if result is not none and trait is :ratooning {
-    plots.any(plot => plot.harvest == plant_cane)
-  }
 
   match trait {
     :cane_yield => cane_yield(plots, harvest)
@@ -33,42 +26,56 @@ pub fn measure(plots: [Plot], harvest: Harvest, trait: Trait) -> Amount? {
 }
 
 // In ten-thousandths. A lost plot has no part in a mean yield, and a dead one adds nothing to it.
-spec fn exact_measure(plots: [Plot], harvest: Harvest, trait: Trait) -> Int? {
-  cane = exact_yield(plots, harvest)
+pub spec fn exact_measure(plots: [Plot], harvest: Harvest, trait: Trait) -> Int? {
+  claim if result is not none {
+    any plot in plots { plot.harvest == harvest and has_record(plot, trait) }
+  }
+
+  claim if result is not none and trait is :ratooning {
+    plots.any(plot => plot.harvest == plant_cane)
+  }
+
+  cane = exact_yield(harvested(plots, harvest))
+  sugar = exact_sugar(sampled(plots, harvest))
   match trait {
     :cane_yield => cane
-    :sugar_content => exact_sugar(plots, harvest)
+    :sugar_content => sugar
     :sugar_yield if cane == 0 => 0
-    :sugar_yield => rounded((try cane) * (try exact_sugar(plots, harvest)), 10_000_000)
-    :ratooning => {
-      paired = plots.filter(plot => is_paired(plots, plot, harvest))
-      first = try exact_yield(paired, plant_cane)
-      if harvest == plant_cane or first == 0 { return none }
-      rounded((try exact_yield(paired, harvest)) * 1_000_000, first)
-    }
+    :sugar_yield => rounded((try cane) * (try sugar), 10_000_000)
+    :ratooning if harvest == plant_cane => none
+    :ratooning => exact_ratooning(harvested(plots, plant_cane), harvested(plots, harvest))
   }
+}
+
+spec fn harvested(plots: [Plot], harvest: Harvest) -> [Plot] {
+  plots.filter(plot => plot.harvest == harvest and plot.crop is not :lost)
+}
+
+spec fn sampled(plots: [Plot], harvest: Harvest) -> [Plot] {
+  plots.filter(plot => plot.harvest == harvest and plot.sugar is not none)
+}
+
+spec fn exact_yield(plots: [Plot]) -> Int? {
+  exact_mean(plots.map(plot => if plot.crop is :weighed(tonnes) { tonnes.units } else { 0 }))
+}
+
+spec fn exact_sugar(plots: [Plot]) -> Int? {
+  exact_mean(plots.map(plot => plot.sugar?.units else 0))
+}
+
+spec fn exact_ratooning(planted: [Plot], ratoons: [Plot]) -> Int? {
+  first = try exact_yield(planted.filter(plot => is_paired(planted, ratoons, plot)))
+  regrown = try exact_yield(ratoons.filter(plot => is_paired(planted, ratoons, plot)))
+  if first == 0 { none } else { rounded(regrown * 1_000_000, first) }
 }
 
 // This goes by the plot's label alone, so a plot's rows are kept or left out together.
-spec fn is_paired(plots: [Plot], plot: Plot, ratoon: Harvest) -> Bool {
-  has_yield(plots, spelling.key(plot.label), plant_cane)
-    and has_yield(plots, spelling.key(plot.label), ratoon)
+spec fn is_paired(planted: [Plot], ratoons: [Plot], plot: Plot) -> Bool {
+  has_label_of(planted, plot) and has_label_of(ratoons, plot)
 }
 
-spec fn has_yield(plots: [Plot], label: Text, harvest: Harvest) -> Bool {
-  any plot in plots {
-    plot.harvest == harvest and plot.crop is not :lost and spelling.key(plot.label) == label
-  }
-}
-
-spec fn exact_yield(plots: [Plot], harvest: Harvest) -> Int? {
-  kept = plots.filter(plot => plot.harvest == harvest and plot.crop is not :lost)
-  exact_mean(kept.map(plot => if plot.crop is :weighed(tonnes) { tonnes.units } else { 0 }))
-}
-
-spec fn exact_sugar(plots: [Plot], harvest: Harvest) -> Int? {
-  sampled = plots.filter(plot => plot.harvest == harvest and plot.sugar is not none)
-  exact_mean(sampled.map(plot => plot.sugar?.units else 0))
+spec fn has_label_of(plots: [Plot], plot: Plot) -> Bool {
+  any other in plots { spelling.key(other.label) == spelling.key(plot.label) }
 }
 
 pub spec fn has_record(plot: Plot, trait: Trait) -> Bool {
@@ -82,7 +89,7 @@ pub spec fn has_record(plot: Plot, trait: Trait) -> Bool {
 fn cane_yield(plots: [Plot], harvest: Harvest) -> Amount? {
   claim (result is none) == every plot in plots { plot.harvest != harvest or plot.crop is :lost }
   claim if result is some(tonnes) { 0 <= tonnes <= 1000 }
-  claim result?.units == exact_yield(plots, harvest)
+  claim result?.units == exact_yield(harvested(plots, harvest))
 
   proof results_in_units(plots, harvest)
   mean(plots.filter_map(plot => yield_at(plot, harvest)))
@@ -99,7 +106,7 @@ fn yield_at(plot: Plot, harvest: Harvest) -> Amount? {
 
 fn sugar_content(plots: [Plot], harvest: Harvest) -> Amount? {
   claim if result is some(sugar) { 0 < sugar <= 1000 }
-  claim result?.units == exact_sugar(plots, harvest)
+  claim result?.units == exact_sugar(sampled(plots, harvest))
 
   proof results_in_units(plots, harvest)
   mean(plots.filter_map(plot => sugar_at(plot, harvest)))
@@ -121,19 +128,53 @@ fn sugar_yield(plots: [Plot], harvest: Harvest) -> Amount? {
   cane.mul_div_decimal(sugar, 1000, :half_up) else panic("both are at most 1000")
 }
 
-// The percentage of its plant cane's yield that a ratoon keeps.
+// The percentage of their plant cane's yield that the plots with a result at both harvests keep.
 fn ratooning(plots: [Plot], harvest: Harvest) -> Amount? {
   claim result?.units == exact_measure(plots, harvest, :ratooning)
 
   if harvest == plant_cane { return none }
-  first = try cane_yield(plots, plant_cane)
-  if first == 0 { return none }
+  planted = plots.filter_map(plot => plot_yield(plot, plant_cane))
+  ratoons = plots.filter_map(plot => plot_yield(plot, harvest))
+  proof paired_in_units(plots, harvest, plant_cane, harvest)
+  proof paired_in_units(plots, harvest, harvest, plant_cane)
+  share_kept(try mean(yields_also_in(planted, ratoons)), try mean(yields_also_in(ratoons, planted)))
+}
 
-  regrown = try cane_yield(plots, harvest)
+fn share_kept(first: Amount, regrown: Amount) -> Amount? {
+  require 0 <= first <= 1000, 0 <= regrown <= 1000
+  claim never panics
+  claim result?.units
+    == if first == 0 { none } else { rounded(regrown.units * 1_000_000, first.units) }
+
+  if first == 0 { return none }
   kept =
     Amount.from_ratio(regrown.units * 100, first.units, :half_up) else panic("yields are limited")
   proof arithmetic.is_rounded(regrown.units * 1_000_000, first.units, kept.units)
   kept
+}
+
+// A plot's yield at one harvest, under a key that ignores how its label was spelled.
+data PlotYield { key: Text, tonnes: Amount } where 0 <= tonnes <= 1000
+
+fn plot_yield(plot: Plot, harvest: Harvest) -> PlotYield? {
+  tonnes = try yield_at(plot, harvest)
+  PlotYield { key: spelling.key(plot.label), tonnes }
+}
+
+fn yields_also_in(yields: [PlotYield], others: [PlotYield]) -> List<Amount> {
+  claim result == also_in(yields, others)
+  claim every tonnes in result { 0 <= tonnes <= 1000 }
+
+  keys = Set.of(others.map(other => other.key))
+  yields.filter_map(one => if keys.has(one.key) { one.tonnes } else { none })
+}
+
+spec fn also_in(yields: [PlotYield], others: [PlotYield]) -> [Amount] {
+  yields.filter_map(one => if others.any(other => other.key == one.key) {
+    one.tonnes
+  } else {
+    none
+  })
 }
 
 // A lost plot has no effect on a variety's yields, wherever it's listed. If its sugar was sampled
@@ -159,14 +200,16 @@ pub proof fn silent_plots_are_left_out(
   is_kept: fn(Plot) -> Bool,
 ) {
   require every plot in plots { is_kept(plot) or says_nothing(plot, trait) }
-  claim measure(plots, harvest, trait) == measure(plots.filter(is_kept), harvest, trait) by {
+  claim exact_measure(plots, harvest, trait)
+      == exact_measure(plots.filter(is_kept), harvest, trait) by {
     cases trait
   }
 
-  counting.filter_keeps_results(plots, is_kept, plot => yield_at(plot, harvest))
-  counting.filter_keeps_results(plots, is_kept, plot => yield_at(plot, plant_cane))
+  prove harvested(plots.filter(is_kept), harvest) == harvested(plots, harvest)
+  prove harvested(plots.filter(is_kept), plant_cane) == harvested(plots, plant_cane)
+
   if trait is :sugar_content | :sugar_yield {
-    counting.filter_keeps_results(plots, is_kept, plot => sugar_at(plot, harvest))
+    prove sampled(plots.filter(is_kept), harvest) == sampled(plots, harvest)
   }
 }
 
@@ -179,7 +222,7 @@ pub proof fn other_harvests_are_left_out(a: [Plot], b: [Plot], harvest: Harvest,
   require at_harvest(a, harvest) == at_harvest(b, harvest)
   require if trait is :ratooning { at_harvest(a, plant_cane) == at_harvest(b, plant_cane) }
 
-  claim measure(a, harvest, trait) == measure(b, harvest, trait) by { cases trait }
+  claim exact_measure(a, harvest, trait) == exact_measure(b, harvest, trait) by { cases trait }
 
   results_come_from_harvest(a, harvest)
   results_come_from_harvest(b, harvest)
@@ -192,19 +235,50 @@ pub spec fn at_harvest(plots: [Plot], harvest: Harvest) -> [Plot] {
 }
 
 proof fn results_come_from_harvest(plots: [Plot], harvest: Harvest) {
-  claim plots.filter_map(plot => yield_at(plot, harvest))
-    == at_harvest(plots, harvest).filter_map(plot => yield_at(plot, harvest))
-  claim plots.filter_map(plot => sugar_at(plot, harvest))
-    == at_harvest(plots, harvest).filter_map(plot => sugar_at(plot, harvest))
+  claim harvested(plots, harvest) == harvested(at_harvest(plots, harvest), harvest)
+  claim sampled(plots, harvest) == sampled(at_harvest(plots, harvest), harvest)
 }
 
 proof fn results_in_units(plots: [Plot], harvest: Harvest) {
   claim plots.filter_map(plot => yield_at(plot, harvest)).map(amount => amount.units)
-    == plots
-      .filter(plot => plot.harvest == harvest and plot.crop is not :lost)
+    == harvested(plots, harvest)
       .map(plot => if plot.crop is :weighed(tonnes) { tonnes.units } else { 0 })
   claim plots.filter_map(plot => sugar_at(plot, harvest)).map(amount => amount.units)
-    == plots
-      .filter(plot => plot.harvest == harvest and plot.sugar is not none)
-      .map(plot => plot.sugar?.units else 0)
+    == sampled(plots, harvest).map(plot => plot.sugar?.units else 0)
+}
+
+// Matching one harvest's yields against the other's leaves just the paired plots.
+proof fn paired_in_units(plots: [Plot], ratoon: Harvest, harvest: Harvest, other: Harvest) {
+  require (harvest == plant_cane and other == ratoon) or (harvest == ratoon and other == plant_cane)
+  require every plot in plots { plot_yield(plot, harvest) returns _ }
+  require every plot in plots { plot_yield(plot, other) returns _ }
+
+  spec planted = harvested(plots, plant_cane)
+  spec ratoons = harvested(plots, ratoon)
+  spec others = plots.filter_map(plot => plot_yield(plot, other))
+  spec matched = also_in(plots.filter_map(plot => plot_yield(plot, harvest)), others)
+  claim exact_mean(matched.map(amount => amount.units))
+    == exact_yield(harvested(plots, harvest).filter(plot => is_paired(planted, ratoons, plot)))
+
+  prove every plot in plots {
+    if yield_at(plot, harvest) is not none {
+      is_paired(planted, ratoons, plot) == others.any(one => one.key == spelling.key(plot.label))
+    }
+  }
+
+  counting.filter_maps_agree(
+    plots,
+    plot => plot_yield(plot, harvest),
+    one => if others.any(twin => twin.key == one.key) { one.tonnes } else { none },
+    plot => is_paired(planted, ratoons, plot),
+    plot => yield_at(plot, harvest),
+  )
+  paired = plots.filter(plot => is_paired(planted, ratoons, plot))
+  prove matched == paired.filter_map(plot => yield_at(plot, harvest))
+  results_in_units(paired, harvest)
+  counting.filters_swap(
+    plots,
+    plot => is_paired(planted, ratoons, plot),
+    plot => plot.harvest == harvest and plot.crop is not :lost,
+  )
 }

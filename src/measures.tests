@@ -39,6 +39,26 @@ test "ratooning needs a plant cane that yielded something" {
   expect measure(plots, 2, :ratooning) is none
 }
 
+test "a dead plot counts in ratooning at both harvests, but only if it has both" {
+  living = [plot("A", :weighed(100)), plot("A", :weighed(80), 2)]
+  expect measure(
+    living + [plot("A", :weighed(100), label: "2"), plot("A", :dead, 2, label: "2")],
+    2,
+    :ratooning,
+  ) == 40
+  expect measure(
+    living + [plot("A", :dead, label: "2"), plot("A", :weighed(10), 2, label: "2")],
+    2,
+    :ratooning,
+  ) == 90
+  expect measure(living + [plot("A", :dead, each(1, 2), label: "2")], 2, :ratooning) == 80
+}
+
+test "there's no ratooning if the only plots with both harvests had died" {
+  plots = [plot("A", :dead), plot("A", :weighed(80), 2), plot("A", :weighed(100), label: "2")]
+  expect measure(plots, 2, :ratooning) is none
+}
+
 test "the most extreme yields can be measured" {
   plots = [plot("A", :weighed(0.0001)), plot("A", :weighed(1000), harvest: 2, sugar: 1000)]
   expect measure(plots, 2, :ratooning) == 1_000_000_000

@@ -32,12 +32,32 @@ fn Model.value(self, variety: Name, trial: Trial, harvest: Int, trait: Trait) ->
     :sugar_content => average(sugars)
     :sugar_yield if average(yields) == 0 => 0
     :sugar_yield => rounded((try average(yields)) * (try average(sugars)), 10_000_000)
-    :ratooning => {
-      first = try @value(variety, trial, 1, :cane_yield)
-      if harvest == 1 or first == 0 { return none }
-      rounded((try average(yields)) * 1_000_000, first)
+    :ratooning => @ratooning(variety, trial, harvest)
+  }
+}
+
+// The random labels differ only in their number, their case and a space.
+fn number_of(plot: Plot) -> Text { plot.label.replace(" ", "").lower_ascii() }
+
+fn tonnes_of(plot: Plot) -> Int {
+  if plot.crop is :weighed(tonnes) { tonnes.units } else { 0 }
+}
+
+fn Model.ratooning(self, variety: Name, trial: Trial, harvest: Int) -> Int? {
+  own = @plots.filter(
+    plot => plot.variety == variety and plot.trial == trial and plot.crop is not :lost
+  )
+  var before = List<Int>(), after = List<Int>()
+  for planted in own.filter(plot => plot.harvest == 1) {
+    for ratoon in own.filter(plot => plot.harvest == harvest) {
+      if number_of(planted) != number_of(ratoon) { continue }
+      before.push(tonnes_of(planted))
+      after.push(tonnes_of(ratoon))
     }
   }
+
+  if harvest == 1 or before.sum() == 0 { return none }
+  rounded((try average(after)) * 1_000_000, try average(before))
 }
 
 fn Model.baseline(self, trial: Trial, harvest: Int, trait: Trait) -> Int? {
@@ -270,9 +290,10 @@ fn random_plots(edit rng: random.Rng, criteria: Criteria) -> List<Plot> {
         if rng.below(4) == 0 { continue }
         vigor = 80 + rng.below(40)
         for harvest in 1..=harvests {
-          for label in 1..=1 + rng.below(2) {
+          for number in 1..=1 + rng.below(2) {
+            label: Name = if rng.below(2) == 0 { "B{number}" } else { "b {number}" }
             plots.push(
-              random_plot(edit rng, trial, harvest, variety, "{label}", vigor, criteria.diseases)
+              random_plot(edit rng, trial, harvest, variety, label, vigor, criteria.diseases)
             )
           }
         }

@@ -5,6 +5,8 @@ import unicode
 // Names have the same key if they differ only in case, in spaces, in how an accent or a dash was
 // typed, or in characters that can't be seen, which come along with pasted text.
 pub fn key(name: Str) -> Text {
+  claim never panics
+
   var squeezed = ""
   for letter in name.chars {
     if is_invisible(letter) { continue }
