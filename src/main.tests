@@ -205,3 +205,32 @@ test "a lost plot doesn't change ratooning" with scenarios {
     """
   expect_run(with_ratooning_bar(), sheet, CommandResult { stdout })
 }
+
+test "a dead reference beside a lost one isn't a baseline" with scenarios {
+  rules = small_criteria.replace(`"R1"`, `"R1", "R2"`).replace(`"harvests": 2`, `"harvests": 3`)
+  sheet = """
+    site,trial,harvest,variety,plot,yield,sugar
+    A,T,1,R1,1,100,
+    A,T,2,R1,1,100,
+    A,T,3,R1,1,dead,
+    A,T,1,R2,1,100,
+    A,T,2,R2,1,100,
+    A,T,3,R2,1,lost,
+    A,T,1,C1,1,96,
+    A,T,2,C1,1,96,
+    A,T,3,C1,1,48,
+    """
+  stdout = """
+    variety  verdict  sites  cane yield  sugar content  sugar yield  ratooning  why
+    C1       retest       1       96.0%              -            -     100.0%  poor cane yield in South
+
+    C1 still lacks:
+      - 1 more complete site overall
+      - a complete site in 1 more region to advance widely
+      - 1 more complete site in South
+      - 1 more harvest at A
+      - references to compare with at A, trial T, harvest 3
+
+    """
+  expect_run(rules, sheet, CommandResult { stdout })
+}
