@@ -91,9 +91,9 @@ pub fn evaluate(criteria: Criteria, plots: [Plot]) -> List<Assessment> {
     }
   }
 
-  // A missing sample or plant cane never makes a living reference pass for a dead one.
+  // No candidate is measured against nothing, whatever became of the references.
   claim if succeeds {
-    every one in result { takes_none_for_dead(criteria, plots, one) }
+    every one in result { has_no_zero_baseline(one) }
   }
 
   // Each site's percentages and harvests come from all of its comparisons, and from no others.
@@ -132,7 +132,7 @@ fn assess(records: Records, criteria: Criteria, variety: Name, own: [Plot]) -> A
   claim has_evidence(criteria, records.plots, variety, result.verdict)
   claim explains_retest(result)
   claim lists_real_gaps(criteria, result)
-  claim takes_none_for_dead(criteria, records.plots, result)
+  claim has_no_zero_baseline(result)
 
   // These carry the claims on `compare` and `decide` over to an assessment.
   claim every one in result.comparisons {
@@ -181,18 +181,8 @@ spec fn rests_on_real_sites(criteria: Criteria, plots: [Plot], one: Assessment) 
   }
 }
 
-// Wherever a reference's cane was weighed, no trait has a baseline of zero.
-spec fn takes_none_for_dead(criteria: Criteria, plots: [Plot], one: Assessment) -> Bool {
-  every pair in one.comparisons {
-    every plot in plots {
-      if criteria.references.has(plot.variety)
-          and plot.crop is :weighed(_)
-          and plot.trial == pair.trial
-          and plot.harvest == pair.harvest {
-        pair.baseline != 0
-      }
-    }
-  }
+spec fn has_no_zero_baseline(one: Assessment) -> Bool {
+  every pair in one.comparisons { pair.baseline != 0 }
 }
 
 spec fn explains_retest(one: Assessment) -> Bool { one.verdict != :retest or one.lacking.size > 0 }
