@@ -13,10 +13,6 @@ SPEC.md is a short brief. These are the choices that a breeder should confirm.
   shown as passing.
 - **Should a difference have to be statistically significant?** The spec doesn't say so, and there
   is no such test. The breeders' bars, and the sites and harvests that they ask for, stand in for it.
-- **Should a dead reference count when another one is missing?** It does, as zero. So if one
-  reference died and the other was lost, the harvest's baseline is zero, and a candidate at 96% of
-  the two can show 120% and advance. Asking for more `evidence.references` leaves such a harvest
-  out. The alternative is never to compare with dead references alone.
 - **Does a dead plot stay dead?** Only if the sheet says `dead` at each later harvest. A blank is a
   lost plot, which flatters the variety: with one of four plots dead in the plant cane and then
   blank, ratooning shows 111% where the living plots earn 83%. The alternative is to refuse a blank
@@ -37,7 +33,7 @@ SPEC.md is a short brief. These are the choices that a breeder should confirm.
    because evidence is missing.
 6. Every candidate gets one verdict, and a retest always says what evidence is lacking.
 7. With `candidates` given, no score goes to an unlisted variety.
-8. Ratooning compares the same plots at both harvests.
+8. Ratooning compares the same plots at both harvests, and no baseline is zero.
 
 ## Other rules
 - A lost plot's disease scores and sugar sample still count. Only its yield is missing.
@@ -53,7 +49,6 @@ SPEC.md is a short brief. These are the choices that a breeder should confirm.
   candidates, and `null` is the same as no list.
 - A yield has to be at most 1,000 t/ha, and sugar above 0 and at most 1,000 kg/t. Numbers in a sheet
   are rounded to four places, and so are their means.
-- A dead reference counts as zero. A site where the references' mean is zero has no result.
 - Where a variety has no ratooning in a trial, because its plant cane was lost or died or its plots
   were renumbered, what it lacks names each ratoon's result, even if that ratoon was weighed.
 - A tie between regions goes to the one that the criteria list first.

@@ -66,8 +66,9 @@ A JSON file like [example/criteria.json](example/criteria.json). Only `candidate
    content. Ratooning uses only the plots with a result, weighed or dead, at both the plant cane and
    that ratoon. It's their mean ratoon yield over their mean plant cane yield. There's none if
    there's no such plot, or if all their plant cane died.
-2. The candidate is set beside the mean of the references that have a result there. If that's zero
-   although a reference's cane was weighed, the trait isn't compared at that harvest.
+2. The candidate is set beside the mean of the references that have a result there. A dead one
+   counts as zero. If the mean is zero, or the references are too few, the trait isn't compared at
+   that harvest.
 3. At each site, the candidate's mean over those comparisons becomes a percentage of the references'.
 4. A region's result, and the overall one, is the mean of its sites' percentages, complete or not.
    Percentages are rounded to one place, and the number that's shown is the one that's judged.
@@ -90,15 +91,17 @@ A result is *poor* if it's under `drop_below`. The first of these that fits is t
 - **Plots renumbered between harvests.** A variety's plots in a trial are matched by number,
   ignoring case, spaces and the kind of dash. A plot with a new number is left out of ratooning, and
   one that takes another's number is matched with that plot. Neither is refused.
+- **All references dead.** That harvest gives no comparison of yields or ratooning, so a candidate
+  gets no credit for outliving them, and the harvest doesn't help to complete the site.
 
 ## What's proved, and what's tested
 These are proved of `evaluate`, for every call that returns. Its claims are in src/advancement.stet,
 and the laws that compare two calls are in src/laws.stet.
 - **Same trial and harvest.** A baseline is the mean of the references in that trial and harvest,
-  and of nobody else. It's never zero if one of them was weighed there. Ratooning also reads the
-  same trial's plant cane. Every harvest where the candidate has a plot gets one comparison for each
-  trait, with ratooning only for a ratoon. No other candidate can change its percentages or its
-  verdict, and nor can a trial or a harvest where it has no plot.
+  and of nobody else. It's never zero. Ratooning also reads the same trial's plant cane. Every
+  harvest where the candidate has a plot gets one comparison for each trait, with ratooning only for
+  a ratoon. No other candidate can change its percentages or its verdict, and nor can a trial or a
+  harvest where it has no plot.
 - **Lost plots.** Adding or removing lost plots with no sample or score, a candidate's or a
   reference's, changes no percentage and no verdict. It may change what's listed as lacking, and a
   candidate with only such plots is still assessed. A lost plot that was sampled or scored changes

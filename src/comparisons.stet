@@ -11,8 +11,8 @@ pub data Comparison {
   harvest: Harvest,
   trait: Trait,
   candidate: Amount?,  // None if its plots were lost, or this wasn't measured.
-  baseline: Amount?,   // The references' mean, or none if their results aren't enough.
-} where (candidate else 0) >= 0, (baseline else 0) >= 0
+  baseline: Amount?,   // The references' mean, or none if it's zero or their results are too few.
+} where (candidate else 0) >= 0, (baseline else 1) > 0
 
 pub fn Comparison.is_made(self) -> Bool { @candidate is not none and @baseline is not none }
 
@@ -137,24 +137,13 @@ pub fn compare(
   proof references_read_one_harvest(records, criteria.references, trial, harvest, trait)
   middle = if results.size >= criteria.evidence.references { mean(results) } else { none }
 
-  // A dead reference needs no sample to yield zero, so the dead may be the only ones with a result.
-  // They can't stand for one that lived.
-  is_false_zero = middle == 0 and any_was_weighed(records, criteria.references, trial, harvest)
-  baseline = if is_false_zero { none } else { middle }
+  // Beside references that yielded nothing, any candidate would look good.
+  baseline = if middle == 0 { none } else { middle }
 
   // This step makes the proof quicker and steadier.
   prove baseline?.units == baseline_of(criteria, records.plots, trial, harvest, trait)
 
   Comparison { trial, harvest, trait, candidate, baseline }
-}
-
-fn any_was_weighed(records: Records, names: [Name], trial: Trial, harvest: Harvest) -> Bool {
-  claim result == has_weighed(records.plots, names, trial, harvest)
-
-  names.any(
-    name => records.plots_of(trial, name)
-      .any(plot => plot.harvest == harvest and plot.crop is :weighed(_))
-  )
 }
 
 // One side is the variety's own result, and the other is the mean of the references' and of nobody
@@ -174,20 +163,7 @@ pub spec fn baseline_of(
   results = criteria.references.filter_map(name => result_of(plots, name, trial, harvest, trait))
   if results.size < criteria.evidence.references { return none }
   middle = exact_mean(results)
-  if middle == 0 and has_weighed(plots, criteria.references, trial, harvest) {
-    none
-  } else {
-    middle
-  }
-}
-
-pub spec fn has_weighed(plots: [Plot], names: [Name], trial: Trial, harvest: Harvest) -> Bool {
-  any plot in plots {
-    names.has(plot.variety)
-      and plot.trial == trial
-      and plot.harvest == harvest
-      and plot.crop is :weighed(_)
-  }
+  if middle == 0 { none } else { middle }
 }
 
 pub spec fn result_of(
@@ -318,14 +294,6 @@ pub proof fn only_the_same_trial_and_harvest_count(
 
   prove criteria.references.filter_map(name => result_of(a.plots, name, trial, harvest, trait))
     == criteria.references.filter_map(name => result_of(b.plots, name, trial, harvest, trait))
-
-  weighed_in_cut(a.plots, criteria.references, trial, harvest)
-  weighed_in_cut(b.plots, criteria.references, trial, harvest)
-}
-
-proof fn weighed_in_cut(plots: [Plot], names: [Name], trial: Trial, harvest: Harvest) {
-  claim has_weighed(plots, names, trial, harvest)
-    == has_weighed(cut(plots, trial, harvest), names, trial, harvest)
 }
 
 proof fn same_for_variety(

@@ -56,9 +56,20 @@ test "a reference that regrew after its plant cane was lost doesn't keep zero" {
   expect baseline(plots, 2, :ratooning) is none
 }
 
-test "references that all died are a baseline of zero" {
+test "references that all died are no baseline" {
   plots = [plot("R1", :weighed(100)), plot("R1", :dead, harvest: 2), plot("R2", :dead, harvest: 2)]
-  expect baseline(plots, 2, each(:cane_yield, :sugar_yield, :ratooning)) == 0
+  expect baseline(plots, 2, each(:cane_yield, :sugar_yield, :ratooning)) is none
+}
+
+test "a dead reference beside a living one counts as zero" {
+  plots = [
+    plot("R1", :weighed(100)),
+    plot("R2", :weighed(100)),
+    plot("R1", :dead, 2),
+    plot("R2", :weighed(80), 2, 150),
+  ]
+  expect baseline(plots, 2, each(:cane_yield, :ratooning)) == 40
+  expect baseline(plots, 2, :sugar_yield) == 6
 }
 
 test "each harvest is compared once, and only a ratoon for ratooning" {

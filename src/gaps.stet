@@ -111,10 +111,7 @@ spec fn lacks_at_a_site(sites: Sites, comparisons: [Comparison], trait: Trait, n
       one.trial == trial and one.harvest == harvest and one.trait == trait and one.candidate is none
     }
     :reference_results(trial, harvest) => any one in comparisons {
-      one.trial == trial
-        and one.harvest == harvest
-        and one.trait == trait
-        and (one.baseline else 0) == 0
+      one.trial == trial and one.harvest == harvest and one.trait == trait and one.baseline is none
     }
     else => false
   }
@@ -204,11 +201,7 @@ fn site_gaps(sites: Sites, comparisons: [Comparison], trait: Trait) -> List<Gap>
     for one in comparisons {
       if one.trait != trait or one.trial.site != found.site { continue }
       if one.candidate is none { needs.push(:candidate_result(one.trial, one.harvest)) }
-
-      // With no percentage, any references that did have a result had all died.
-      if one.baseline is none or (here.percent is none and one.baseline == 0) {
-        needs.push(:reference_results(one.trial, one.harvest))
-      }
+      if one.baseline is none { needs.push(:reference_results(one.trial, one.harvest)) }
     }
   }
 

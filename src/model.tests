@@ -62,11 +62,8 @@ fn Model.ratooning(self, variety: Name, trial: Trial, harvest: Int) -> Int? {
 
 fn Model.baseline(self, trial: Trial, harvest: Int, trait: Trait) -> Int? {
   results = @criteria.references.filter_map(name => @value(name, trial, harvest, trait))
-  if results.size < @criteria.evidence.references { return none }
-
-  one_lived =
-    @criteria.references.any(name => (@value(name, trial, harvest, :cane_yield) else 0) > 0)
-  if one_lived and results.sum() == 0 { none } else { average(results) }
+  if results.size < @criteria.evidence.references or results.sum() == 0 { return none }
+  average(results)
 }
 
 // The trials and harvests at a site in which the variety has a plot, even a lost one.
@@ -93,7 +90,7 @@ fn Model.at_site(self, variety: Name, site: Name, trait: Trait) -> SiteFinding {
     harvests.push_unique(harvest)
   }
 
-  if theirs.sum() == 0 { return SiteFinding { percent: none, harvests: 0 } }
+  if theirs.is_empty() { return SiteFinding { percent: none, harvests: 0 } }
   SiteFinding {
     percent: rounded(1000 * rounded(own.sum(), own.size), rounded(theirs.sum(), theirs.size)),
     harvests: harvests.size,
@@ -243,9 +240,7 @@ fn Model.needs_at(self, variety: Name, site: Name, trait: Trait) -> List<Need> {
       needs.push(:candidate_result(trial, harvest))
     }
 
-    is_usable = @baseline(trial, harvest, trait) is some(baseline)
-      and (baseline > 0 or here.percent is not none)
-    if not is_usable { needs.push(:reference_results(trial, harvest)) }
+    if @baseline(trial, harvest, trait) is none { needs.push(:reference_results(trial, harvest)) }
   }
 
   needs

@@ -115,8 +115,7 @@ pub spec fn combines(
   found: TraitResult,
 ) -> Bool {
   found.percent?.units == exact_percent(made)
-    and found.harvests
-      == (if found.percent is none { 0 } else { different(made.map(one => one.harvest)).size })
+    and found.harvests == different(made.map(one => one.harvest)).size
     and found.harvests_needed == harvests_asked(criteria, trait)
 }
 
@@ -157,27 +156,22 @@ fn combine(criteria: Criteria, comparisons: [Comparison], trait: Trait) -> Trait
   )
 
   made = comparisons.filter(comparison => comparison.trait == trait and comparison.is_made())
-  percent = percent_of(made)
-  harvests = if percent is none {
-    0
-  } else {
-    compared = Set.of(made.map(comparison => comparison.harvest))
-    proof counting.set_holds_the_different(made.map(comparison => comparison.harvest), compared)
-    compared.size
+  harvests = Set.of(made.map(comparison => comparison.harvest))
+  proof counting.set_holds_the_different(made.map(comparison => comparison.harvest), harvests)
+  TraitResult {
+    percent: percent_of(made),
+    harvests: harvests.size,
+    harvests_needed: harvests_needed(criteria, trait),
   }
-
-  TraitResult { percent, harvests, harvests_needed: harvests_needed(criteria, trait) }
 }
 
 // This divides the means, and doesn't average each harvest's percentage, which one harvest with
-// failing references would blow up. If they failed every time, there's nothing to divide by.
+// failing references would blow up.
 fn percent_of(made: [Comparison]) -> Percent? {
   claim result?.units == exact_percent(made)
 
   candidate = try mean(made.filter_map(comparison => comparison.candidate))
   baseline = try mean(made.filter_map(comparison => comparison.baseline))
-  if baseline == 0 { return none }
-
   percent = Percent.from_ratio(candidate.units * 100, baseline.units, :half_up)
     else panic("measures are limited")
   prove candidate >= 0 and baseline > 0

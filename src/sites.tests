@@ -39,13 +39,6 @@ test "a harvest that lacks either side is left out of both" {
   expect overall(comparisons) == Summary { percent: 110, sites: 1, complete_sites: 0 }
 }
 
-test "references that died count as zero, unless there's nothing else to compare with" {
-  died = compared("Araras", 2, 50, 0)
-  expect overall([compared("Araras", 1, 100, 100), died]).percent == 150
-  expect overall([compared("Araras", 1, 100, 0), died])
-    == Summary { percent: none, sites: 0, complete_sites: 0 }
-}
-
 test "a region has only its own sites" {
   criteria = sample_criteria()
   sites = Sites(criteria, [compared("Carpina", 1, 90, 100), compared("Jaú", 1, 110, 100)])

@@ -236,8 +236,6 @@ proof fn baselines_agree(
     result_of(a, name, trial, harvest, trait) == result_of(b, name, trial, harvest, trait)
   }
 
-  require comparisons.has_weighed(a, criteria.references, trial, harvest)
-    == comparisons.has_weighed(b, criteria.references, trial, harvest)
   claim baseline_of(criteria, a, trial, harvest, trait)
     == baseline_of(criteria, b, trial, harvest, trait)
 }
