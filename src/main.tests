@@ -234,3 +234,41 @@ test "a dead reference beside a lost one isn't a baseline" with scenarios {
     """
   expect_run(rules, sheet, CommandResult { stdout })
 }
+
+fn with_dead_plot(ratoon: Str) -> Text {
+  """
+    site,trial,harvest,variety,plot,yield,sugar
+    A,T,1,R1,1,100,
+    A,T,2,R1,1,90,
+    A,T,1,C1,1,100,
+    A,T,2,C1,1,75,
+    A,T,1,C1,2,100,
+    A,T,2,C1,2,75,
+    A,T,1,C1,3,100,
+    A,T,2,C1,3,75,
+    A,T,1,C1,4,dead,
+    A,T,2,C1,4,{ratoon},
+    """
+}
+
+test "a blank doesn't revive a dead plot" with scenarios {
+  expect_run(
+    with_ratooning_bar(),
+    with_dead_plot(""),
+    refused(
+      1,
+      `plots: line 11: yield is "", but should be dead or lost, since this plot was dead at an earlier harvest`,
+    ),
+  )
+}
+
+test "a dead plot may be written as lost" with scenarios {
+  stdout = """
+    variety  verdict  sites  cane yield  sugar content  sugar yield  ratooning  why
+    C1       drop         1       78.9%              -            -      83.3%  poor ratooning in South
+
+    """
+  expect_run(listing(`["C1"]`, with_ratooning_bar()), with_dead_plot("lost"), CommandResult {
+    stdout,
+  })
+}
