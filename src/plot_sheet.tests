@@ -131,3 +131,47 @@ test "any plots read back as they were written" (rows: List<Row>, is_brazilian: 
   diseases = sample_criteria().diseases + [Disease { name: "rust", disqualifying_score: 6 }]
   expect parse(text, diseases).plots == plots
 }
+
+table Written | cell: Str {
+  blank       | ""
+  spaces      | "  "
+  not_known   | "NA"
+  lower_case  | "na"
+  lost        | "lost"
+  dead        | "Dead"
+  weighed     | "90"
+}
+
+// Four of these are other plots, which differ from the first in one way each.
+table Place     | cells: Str | label: Str | plot: Int {
+  first         | "S,T,A"    | "B1"       | 1
+  respelled     | "S,T,A"    | "b 1"      | 1
+  other_site    | "Z,T,A"    | "B1"       | 2
+  other_trial   | "S,Z,A"    | "B1"       | 3
+  other_variety | "S,T,Z"    | "B1"       | 4
+  other_number  | "S,T,A"    | "B2"       | 5
+}
+
+type EarlyHarvest = Int where 1 <= it <= 4
+
+data Entry { place: Place, harvest: EarlyHarvest, written: Written }
+
+test "a sheet is refused at its first blank after a death, and only then" (entries: List<Entry>) {
+  var text = "site,trial,variety,plot,harvest,yield,sugar,smut\n"
+  for one in entries {
+    text.add("{one.place.cells},{one.place.label},{one.harvest},{one.written.cell},,\n")
+  }
+
+  revived = entries.find_where(one => {
+    one.written is :blank | :spaces | :not_known | :lower_case and entries.any(other => {
+      other.written is :dead and other.place.plot == one.place.plot and other.harvest < one.harvest
+    })
+  })
+
+  sheet = read(text) catch e {
+    expect e is BadCell(bad) and bad.column == "yield" and bad.line - 2 == revived
+    return
+  }
+
+  expect revived is none and sheet.plots.size == entries.size
+}
