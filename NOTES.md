@@ -13,10 +13,6 @@ SPEC.md is a short brief. These are the choices that a breeder should confirm.
   shown as passing.
 - **Should a difference have to be statistically significant?** The spec doesn't say so, and there
   is no such test. The breeders' bars, and the sites and harvests that they ask for, stand in for it.
-- **Does a dead plot stay dead?** Only if the sheet says `dead` at each later harvest. A blank is a
-  lost plot, which flatters the variety: with one of four plots dead in the plant cane and then
-  blank, ratooning shows 111% where the living plots earn 83%. The alternative is to refuse a blank
-  after `dead`.
 - **Should an incomplete site weigh as much as a complete one?** It does, so that abandoning a poor
   trial can't hide it. But one harvest can then decide: two complete sites at 96% advance beside one
   harvest at 130%, and two at 110% are dropped beside one at 60%. The alternative is to retest
@@ -40,6 +36,8 @@ SPEC.md is a short brief. These are the choices that a breeder should confirm.
 - One mistake in the input refuses the whole run, since a verdict from part of the data could be
   wrong. That includes a plot listed twice, a site in no region, a disease with no column, and a
   reference with no plots.
+- A blank after `dead` is refused as the sheet is read. A caller who builds `Plot` records has no
+  blank to give, and its `:lost` counts as a written `lost`.
 - A sheet is refused if two columns have the same name, a disease is named like one of the other
   columns that are read, or a row has too many or too few cells.
 - A variety, or a trial at one site, that's spelled in two ways is refused. Names and plot numbers

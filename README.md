@@ -41,7 +41,7 @@ too. Other columns are ignored.
 | `site`, `trial`, `variety` | Names. Trials at different sites are different trials, even with one name |
 | `harvest` | 1 for the plant cane, 2 for the first ratoon, and so on |
 | `plot` | A plot or block number, which has to stay the same from one harvest to the next |
-| `yield` | Tonnes of cane per hectare. `lost`, `NA` or a blank is left out, and `dead` counts as zero, so repeat it at each later harvest. A plain 0 is refused, since it could mean either |
+| `yield` | Tonnes of cane per hectare. `lost`, `NA` or a blank is left out, and `dead` counts as zero, so repeat it at each later harvest. A plain 0 is refused, since it could mean either. So is a blank or `NA` for a plot that was `dead` at an earlier harvest |
 | `sugar` | Kilograms per tonne of cane (ATR), or a blank if it wasn't sampled |
 | one for each disease | A score where higher is worse, or a blank if it wasn't scored |
 
@@ -93,6 +93,8 @@ A result is *poor* if it's under `drop_below`. The first of these that fits is t
   one that takes another's number is matched with that plot. Neither is refused.
 - **All references dead.** That harvest gives no comparison of yields or ratooning, so a candidate
   gets no credit for outliving them, and the harvest doesn't help to complete the site.
+- **A dead plot's absent rows.** If a dead plot has no row at a later harvest, it's left out there
+  as a lost one is, which flatters the variety's yield. So does a blank under a new plot number.
 
 ## What's proved, and what's tested
 These are proved of `evaluate`, for every call that returns. Its claims are in src/advancement.stet,
@@ -136,7 +138,8 @@ Only tested:
 - That the list of what's lacking has all that it should, and nothing repeated or beside the point.
   A separate model checks this on random programs, along with the verdicts and percentages, and
   that the order of the plots makes no difference.
-- Reading a sheet, on generated and damaged sheets and by examples.
+- Reading a sheet, including the refusal of a blank after `dead`, on generated and damaged sheets
+  and by examples.
 - Which spellings count as one name, with each of Unicode's dashes, spaces and control characters.
 - By examples: reading criteria, that good input is accepted, where a disease's worst score was
   seen, the reports and the exit codes.

@@ -17,6 +17,7 @@ pub table Expected | description: Str {
   a_harvest        | "a whole number, with 1 for the plant cane"
   a_yield          | "t/ha above 0 and up to 1000, or lost or dead"
   lost_or_dead     | "lost if the plot gave no result, or dead if its cane died"
+  still_dead       | "dead or lost, since this plot was dead at an earlier harvest"
   a_sugar_content  | "kg/t above 0 and up to 1000, or a blank if it wasn't sampled"
   a_score          | "a score of 0 or more, or a blank if it wasn't scored"
 }
@@ -60,14 +61,47 @@ pub fn parse(text: Str, diseases: [Disease]) -> Sheet {
     if not reader.names.has(spelling.key(column)) { fail MissingColumn { column } }
   }
 
-  var sheet = Sheet { plots: [], lines: [] }
+  var sheet = Sheet { plots: [], lines: [] }, blanks = List<BlankYield>()
   while reader.next() {
     if reader.row.all(cell => cell.is_blank()) { continue }
+    written = cell(reader, "yield")
+    if written.is_blank() {
+      blanks.push(BlankYield { position: sheet.plots.size, text: written.text })
+    }
+
     sheet.plots.push(read_plot(reader, diseases))
     sheet.lines.push(reader.line)
   }
 
+  check_blanks(sheet, blanks)
   sheet
+}
+
+// `position` is the plot's index in the sheet.
+data BlankYield { position: Size, text: Text }
+
+// A plot that died is often just left blank from then on. Taking it as lost would flatter its
+// variety, so the breeder has to say which it is.
+fn check_blanks(sheet: Sheet, blanks: [BlankYield]) {
+  var first_deaths = Map<(Trial, Name, Text), Harvest>()
+  for plot in sheet.plots {
+    if plot.crop is not :dead { continue }
+    edit first = first_deaths.get_or_insert(ground_of(plot), plot.harvest)
+    first = min(first, plot.harvest)
+  }
+
+  for blank in blanks {
+    plot = sheet.plots[blank.position]
+    if first_deaths.get(ground_of(plot)) is some(death) and death < plot.harvest {
+      line = sheet.lines[blank.position]
+      fail BadCell { line, column: "yield", cell: blank.text, expected: :still_dead }
+    }
+  }
+}
+
+// What a plot's rows have in common from one harvest to the next.
+fn ground_of(plot: Plot) -> (Trial, Name, Text) {
+  (plot.trial, plot.variety, spelling.key(plot.label))
 }
 
 fn read_plot(row: csv.Reader, diseases: [Disease]) -> Plot {
@@ -117,9 +151,9 @@ fn Cell.score(self) -> Score? {
   Score.of(@amount(:a_score)) else fail @is_not(:a_score)
 }
 
-fn Cell.is_missing(self) -> Bool {
-  @text.is_empty() or @text.equals_no_case_ascii("NA") or @text.equals_no_case_ascii("lost")
-}
+fn Cell.is_blank(self) -> Bool { @text.is_empty() or @text.equals_no_case_ascii("NA") }
+
+fn Cell.is_missing(self) -> Bool { @is_blank() or @text.equals_no_case_ascii("lost") }
 
 // A comma is a decimal mark, since nothing in a sheet runs to thousands. A formula's result may
 // have more places than an Amount, so it's rounded.

@@ -175,3 +175,13 @@ test "a sheet is refused at its first blank after a death, and only then" (entri
 
   expect revived is none and sheet.plots.size == entries.size
 }
+
+test "a blank goes by the plot's earliest death, even if it was weighed in between" {
+  rows = ["4,A,1,dead", "3,A,1,NA", "2,A,1,20", "1,A,1,dead"].map(row => "Araras,T1,{row},,\n")
+  expect read(header + rows.join("")) fails BadCell {
+    line: 3,
+    cell: "NA",
+    expected: :still_dead,
+    ..,
+  }
+}
