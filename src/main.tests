@@ -272,3 +272,112 @@ test "a dead plot may be written as lost" with scenarios {
     stdout,
   })
 }
+
+// C has one harvest. C1 and C2 would be overturned by it, and the others wouldn't.
+test "one harvest doesn't overturn complete sites" with scenarios {
+  rules = small_criteria
+    .replace(`["A"]`, `["A", "B", "C"]`)
+    .replace(`"sites_for_region": 1`, `"sites_for_region": 2`)
+    .replace(`"sites_for_wide": 1`, `"sites_for_wide": 2`)
+  sheet = """
+    site,trial,harvest,variety,plot,yield,sugar
+    A,T,1,R1,1,100,
+    A,T,2,R1,1,100,
+    B,T,1,R1,1,100,
+    B,T,2,R1,1,100,
+    C,T,1,R1,1,100,
+    A,T,1,C1,1,96,
+    A,T,2,C1,1,96,
+    B,T,1,C1,1,96,
+    B,T,2,C1,1,96,
+    C,T,1,C1,1,130,
+    A,T,1,C2,1,110,
+    A,T,2,C2,1,110,
+    B,T,1,C2,1,110,
+    B,T,2,C2,1,110,
+    C,T,1,C2,1,60,
+    A,T,1,C3,1,105,
+    A,T,2,C3,1,105,
+    B,T,1,C3,1,105,
+    B,T,2,C3,1,105,
+    C,T,1,C3,1,111,
+    A,T,1,C4,1,90,
+    A,T,2,C4,1,90,
+    B,T,1,C4,1,90,
+    B,T,2,C4,1,90,
+    C,T,1,C4,1,100,
+    A,T,1,C5,1,106,
+    A,T,2,C5,1,106,
+    B,T,1,C5,1,106,
+    B,T,2,C5,1,106,
+    C,T,1,C5,1,90,
+    """
+  stdout = """
+    variety  verdict         sites  cane yield  sugar content  sugar yield  ratooning  why
+    C3       advance widely      3      107.0%              -            -     100.0%
+    C1       retest              3      107.3%              -            -     100.0%
+    C5       retest              3      100.7%              -            -     100.0%
+    C2       retest              3       93.3%              -            -     100.0%  poor cane yield in South
+    C4       drop                3       93.3%              -            -     100.0%  poor cane yield in South
+
+    C3 still lacks:
+      - 1 more harvest at C
+
+    C1 still lacks:
+      - 1 more harvest at C
+
+    C5 still lacks:
+      - a clearer result overall: 100.7% against a bar of 105.0%
+      - a clearer result in South: 100.7% against a bar of 105.0%
+      - 1 more harvest at C
+
+    C2 still lacks:
+      - 1 more harvest at C
+
+    """
+  expect_run(rules, sheet, CommandResult { stdout })
+}
+
+// B and D have one harvest each.
+test "a region passes only if it does so without its incomplete sites too" with scenarios {
+  rules = small_criteria
+    .replace(`["A"]}`, `["A", "B"]}, {"name": "North", "sites": ["C", "D"]}`)
+    .replace(`"sites_for_wide": 1`, `"sites_for_wide": 2`)
+    .replace(`"regions_for_wide": 1`, `"regions_for_wide": 2`)
+  sheet = """
+    site,trial,harvest,variety,plot,yield,sugar
+    A,T,1,R1,1,100,
+    A,T,2,R1,1,100,
+    B,T,1,R1,1,100,
+    C,T,1,R1,1,100,
+    C,T,2,R1,1,100,
+    D,T,1,R1,1,100,
+    A,T,1,C1,1,120,
+    A,T,2,C1,1,120,
+    B,T,1,C1,1,110,
+    C,T,1,C1,1,96,
+    C,T,2,C1,1,96,
+    D,T,1,C1,1,140,
+    A,T,1,C2,1,112,
+    A,T,2,C2,1,112,
+    B,T,1,C2,1,100,
+    C,T,1,C2,1,100,
+    C,T,2,C2,1,100,
+    D,T,1,C2,1,120,
+    """
+  stdout = """
+    variety  verdict            sites  cane yield  sugar content  sugar yield  ratooning  why
+    C2       advance widely         4      108.0%              -            -     100.0%
+    C1       advance for South      4      116.5%              -            -     100.0%  passes in South
+
+    C2 still lacks:
+      - 1 more harvest at B
+      - 1 more harvest at D
+
+    C1 still lacks:
+      - 1 more harvest at B
+      - 1 more harvest at D
+
+    """
+  expect_run(rules, sheet, CommandResult { stdout })
+}
