@@ -65,6 +65,17 @@ pub fn decide(criteria: Criteria, sites: Sites, diseases: [DiseaseResult]) -> Ve
     }
   }
 
+  // Incomplete sites never cause an advance or a drop that the complete ones don't support.
+  claim if result is :advance_widely { deserves_wide(criteria, sites.complete_only()) }
+  claim if result == :drop(:performance) { deserves_drop(criteria, sites.complete_only()) }
+  claim if result is :advance_for(name) {
+    any region in criteria.regions {
+      region.name == name
+        and deserves_region(criteria, sites, region)
+        and deserves_region(criteria, sites.complete_only(), region)
+    }
+  }
+
   // A healthy candidate gets the verdict that it has earned, and isn't just sent for a retest.
   spec is_healthy = not diseases.any(found => found.disqualifies())
   spec is_screened = every found in diseases { found.sites >= criteria.evidence.disease_sites }
@@ -93,6 +104,14 @@ pub fn decide(criteria: Criteria, sites: Sites, diseases: [DiseaseResult]) -> Ve
   if passes_widely(criteria, sites) { return :advance_widely }
   if best_region(criteria, sites) is some(region) { return :advance_for(region.name) }
   :retest
+}
+
+// Whatever advances, or is dropped, would be too on its complete sites alone.
+pub proof fn complete_sites_agree(criteria: Criteria, sites: Sites, diseases: [DiseaseResult]) {
+  spec verdict = decide(criteria, sites, diseases)
+  spec without = decide(criteria, sites.complete_only(), diseases)
+  claim if verdict is :advance_widely | :drop(_) { without == verdict }
+  claim if verdict.advances() { without.advances() }
 }
 
 // The lines of README.md's table, written apart from the code that follows them.

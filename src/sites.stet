@@ -198,6 +198,36 @@ pub fn Sites.in_region(self, region: Region, trait: Trait) -> Summary {
   summarize(@results.filter(found => region.sites.has(found.site)), trait)
 }
 
+// The same sites, as if nothing had been compared wherever a trait is incomplete.
+pub fn Sites.complete_only(self) -> Sites {
+  claim result.results.size == @results.size
+  claim every at, found in @results { keeps_complete(found, result.results[at]) }
+
+  results = @results.map(found => SiteResult {
+    site: found.site,
+    cane_yield: found.cane_yield.if_complete(),
+    sugar_content: found.sugar_content.if_complete(),
+    sugar_yield: found.sugar_yield.if_complete(),
+    ratooning: found.ratooning.if_complete(),
+  })
+
+  Sites { results }
+}
+
+fn TraitResult.if_complete(self) -> TraitResult {
+  if @is_complete() { self } else { TraitResult { ..self, percent: none, harvests: 0 } }
+}
+
+spec fn keeps_complete(found: SiteResult, kept: SiteResult) -> Bool {
+  kept.site == found.site and every trait: Trait {
+    if found.of(trait).harvests >= found.of(trait).harvests_needed {
+      kept.of(trait) == found.of(trait)
+    } else {
+      kept.of(trait).percent is none
+    }
+  }
+}
+
 spec fn sums_up(results: [SiteResult], trait: Trait, summary: Summary) -> Bool {
   percents = results.filter_map(found => found.of(trait).percent)
   summary.percent?.units == exact_mean(percents.map(percent => percent.units))
