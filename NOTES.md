@@ -13,10 +13,6 @@ SPEC.md is a short brief. These are the choices that a breeder should confirm.
   shown as passing.
 - **Should a difference have to be statistically significant?** The spec doesn't say so, and there
   is no such test. The breeders' bars, and the sites and harvests that they ask for, stand in for it.
-- **Should an incomplete site weigh as much as a complete one?** It does, so that abandoning a poor
-  trial can't hide it. But one harvest can then decide: two complete sites at 96% advance beside one
-  harvest at 130%, and two at 110% are dropped beside one at 60%. The alternative is to retest
-  unless the complete sites alone agree.
 - **Who will call the library?** Stet code imports its modules by path. It isn't a package, so
   `stet add` refuses it, and other languages can't call it. Either needs a public interface chosen.
 
@@ -30,6 +26,8 @@ SPEC.md is a short brief. These are the choices that a breeder should confirm.
 6. Every candidate gets one verdict, and a retest always says what evidence is lacking.
 7. With `candidates` given, no score goes to an unlisted variety.
 8. Ratooning compares the same plots at both harvests, and no baseline is zero.
+9. Incomplete sites never cause an advance or a performance drop that the complete ones don't
+   support.
 
 ## Other rules
 - A lost plot's disease scores and sugar sample still count. Only its yield is missing.
@@ -49,6 +47,8 @@ SPEC.md is a short brief. These are the choices that a breeder should confirm.
   are rounded to four places, and so are their means.
 - Where a variety has no ratooning in a trial, because its plant cane was lost or died or its plots
   were renumbered, what it lacks names each ratoon's result, even if that ratoon was weighed.
+- A candidate that's retested because its complete sites disagree with the rest may lack nothing
+  but the harvests at its incomplete sites.
 - A tie between regions goes to the one that the criteria list first.
 - The verdicts are sorted by kind, then by the leading trait, and then by name. Their `sites` column
   counts the sites with a result for the leading trait.

@@ -84,6 +84,11 @@ A result is *poor* if it's under `drop_below`. The first of these that fits is t
 | advance for one region | It meets every bar there, on enough complete sites |
 | retest | Otherwise |
 
+A row that advances, or drops for performance, fits only if it also fits with each trait's
+incomplete sites left out. For one region, the same region has to pass both ways, and only such a
+region is shown as passing. The percentages that are shown, the choice of the best passing region,
+the notes of poor traits and what's lacking all use every site.
+
 ## Limits
 - **Typos without `candidates`.** C21-014, C21-O14 and C21014 are then three varieties, so a
   disqualifying score under a slip doesn't stop the real one. The only sign is an extra row in the
@@ -122,6 +127,8 @@ and the laws that compare two calls are in src/laws.stet.
 - **Verdicts.** Every candidate gets exactly one, and it's the one in the table above. So a wide
   advance is poor in no region, a healthy candidate isn't dropped while a region shows promise, and
   one that has earned an advance gets it. Of several regions that pass, it gets the best.
+- **Incomplete sites.** Whatever advances widely, advances for a region or is dropped for
+  performance also fits that row, in that region, on its complete sites alone.
 - **Evidence.** Before a candidate advances, or is dropped for performance, the plots themselves
   show enough different sites, each with enough different harvests recorded beside enough
   references. For one region, those sites are in that region. For a wide advance, they span enough

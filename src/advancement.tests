@@ -50,6 +50,42 @@ test "an early good result in another region saves a poor candidate for a retest
   expect verdict(south(80) + grown("Carpina", [100])) == :retest
 }
 
+test "an incomplete site can't hide a region that its complete ones show to be poor" {
+  expect verdict(south(90) + grown("Valparaíso", [130]) + coast(130)) == :advance_for("Coast")
+}
+
+test "the same region has to pass with and without its incomplete sites" {
+  var criteria = sample_criteria()
+  criteria.evidence.sites_for_region = 1
+  plots = grown("Araras", [100, 100])
+    + grown("Jaú", [120])
+    + grown("Carpina", [110, 110])
+    + grown("Rio Largo", [90])
+  expect verdict(plots, criteria) == :retest
+}
+
+test "the best of the passing regions is chosen on all of their sites" {
+  var criteria = sample_criteria()
+  criteria.evidence.sites_for_wide = 5
+  expect verdict(south(110) + grown("Valparaíso", [150]) + coast(120), criteria)
+    == :advance_for("South")
+}
+
+test "a site that's complete for one trait is still left out for another" {
+  var criteria = sample_criteria()
+  criteria.bars.push(Bar { trait: :sugar_content, advance_at: 100, drop_below: 90 })
+  sampled_once = grown("Valparaíso", [130, 130]).map(one => Plot {
+    ..one,
+    sugar: if one.harvest == 2 { none } else if one.variety == "A" { 200 } else { 140 },
+  })
+
+  expect verdict(south(100) + sampled_once, criteria) == :advance_for("South")
+
+  less_sweet =
+    south(100).map(one => Plot { ..one, sugar: if one.variety == "A" { 133 } else { 140 } })
+  expect verdict(less_sweet + sampled_once, criteria) == :retest
+}
+
 test "losing every plot of a site is like not planting it" {
   lost = [
     plot("A", :lost, trial: trial_at("Carpina")),

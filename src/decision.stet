@@ -66,26 +66,21 @@ pub fn decide(criteria: Criteria, sites: Sites, diseases: [DiseaseResult]) -> Ve
   }
 
   // Incomplete sites never cause an advance or a drop that the complete ones don't support.
-  claim if result is :advance_widely { deserves_wide(criteria, sites.complete_only()) }
-  claim if result == :drop(:performance) { deserves_drop(criteria, sites.complete_only()) }
+  claim if result is :advance_widely { earns_wide(criteria, sites) }
+  claim if result == :drop(:performance) { earns_drop(criteria, sites) }
   claim if result is :advance_for(name) {
     any region in criteria.regions {
-      region.name == name
-        and deserves_region(criteria, sites, region)
-        and deserves_region(criteria, sites.complete_only(), region)
+      region.name == name and earns_region(criteria, sites, region)
     }
   }
 
   // A healthy candidate gets the verdict that it has earned, and isn't just sent for a retest.
   spec is_healthy = not diseases.any(found => found.disqualifies())
   spec is_screened = every found in diseases { found.sites >= criteria.evidence.disease_sites }
-  claim if is_healthy and deserves_drop(criteria, sites) { result == :drop(:performance) }
-  claim if is_healthy and is_screened and deserves_wide(criteria, sites) {
-    result == :advance_widely
-  }
-
+  claim if is_healthy and earns_drop(criteria, sites) { result == :drop(:performance) }
+  claim if is_healthy and is_screened and earns_wide(criteria, sites) { result == :advance_widely }
   claim every region in criteria.regions {
-    if is_healthy and is_screened and deserves_region(criteria, sites, region) { result.advances() }
+    if is_healthy and is_screened and earns_region(criteria, sites, region) { result.advances() }
   }
 
   claim if result is :advance_for(name) {
@@ -96,13 +91,18 @@ pub fn decide(criteria: Criteria, sites: Sites, diseases: [DiseaseResult]) -> Ve
   claim if result is :retest {
     diseases.any(found => found.sites < criteria.evidence.disease_sites)
       or any region in criteria.regions { not is_settled_in(criteria, sites, region) }
+      or any bar in criteria.bars { not sites.counts_only_complete(bar.trait) }
   }
 
   if diseases.any(found => found.disqualifies()) { return :drop(:disease) }
-  if has_failed(criteria, sites) { return :drop(:performance) }
+
+  // An incomplete site can hold a verdict back, but can't bring one about.
+  complete = sites.complete_only()
+  if has_failed(criteria, sites) and has_failed(criteria, complete) { return :drop(:performance) }
   if diseases.any(found => found.sites < criteria.evidence.disease_sites) { return :retest }
-  if passes_widely(criteria, sites) { return :advance_widely }
+  if passes_widely(criteria, sites) and passes_widely(criteria, complete) { return :advance_widely }
   if best_region(criteria, sites) is some(region) { return :advance_for(region.name) }
+  proof complete_sites_settle(criteria, sites)
   :retest
 }
 
@@ -112,6 +112,8 @@ pub proof fn complete_sites_agree(criteria: Criteria, sites: Sites, diseases: [D
   spec without = decide(criteria, sites.complete_only(), diseases)
   claim if verdict is :advance_widely | :drop(_) { without == verdict }
   claim if verdict.advances() { without.advances() }
+
+  complete_sites_settle(criteria, sites.complete_only())
 }
 
 // The lines of README.md's table, written apart from the code that follows them.
@@ -153,12 +155,26 @@ spec fn deserves_region(criteria: Criteria, sites: Sites, region: Region) -> Boo
   }
 }
 
+// A line fits only if it also fits with each trait's incomplete sites left out.
+spec fn earns_drop(criteria: Criteria, sites: Sites) -> Bool {
+  deserves_drop(criteria, sites) and deserves_drop(criteria, sites.complete_only())
+}
+
+spec fn earns_wide(criteria: Criteria, sites: Sites) -> Bool {
+  deserves_wide(criteria, sites) and deserves_wide(criteria, sites.complete_only())
+}
+
+spec fn earns_region(criteria: Criteria, sites: Sites, region: Region) -> Bool {
+  deserves_region(criteria, sites, region)
+    and deserves_region(criteria, sites.complete_only(), region)
+}
+
 // The region at `at` passes, and none that passes is ahead of it, or level and listed earlier.
 spec fn is_best(criteria: Criteria, sites: Sites, at: Int) -> Bool {
   best = criteria.regions.get(at) else return false
   top = sites.in_region(best, criteria.bars[0].trait).percent else return false
-  deserves_region(criteria, sites, best) and every other_at, other in criteria.regions {
-    if deserves_region(criteria, sites, other)
+  earns_region(criteria, sites, best) and every other_at, other in criteria.regions {
+    if earns_region(criteria, sites, other)
         and sites.in_region(other, criteria.bars[0].trait).percent is some(percent) {
       percent < top or (percent == top and other_at >= at)
     }
@@ -200,20 +216,29 @@ pub fn regions_covered(criteria: Criteria, sites: Sites, trait: Trait) -> Size {
 
 // Of the regions that pass, the best on the leading trait. A tie goes to the one listed first.
 fn best_region(criteria: Criteria, sites: Sites) -> Region? {
+  claim never panics
   claim (result is none)
-    == every region in criteria.regions { not deserves_region(criteria, sites, region) }
+    == every region in criteria.regions { not earns_region(criteria, sites, region) }
   claim if result is some(best) {
     any at, region in criteria.regions { region == best and is_best(criteria, sites, at) }
   }
 
-  criteria.regions
-    .filter(region => passes_in(criteria, sites, region))
-    .max_by(
-      region => sites.in_region(region, criteria.leading_trait()).percent else panic("it passed")
-    )
+  passing_regions(criteria, sites).max_by(
+    region => sites.in_region(region, criteria.leading_trait()).percent else panic("it passed")
+  )
 }
 
-pub fn passes_in(criteria: Criteria, sites: Sites, region: Region) -> Bool {
+// The regions that pass both with their incomplete sites and without them.
+pub fn passing_regions(criteria: Criteria, sites: Sites) -> List<Region> {
+  claim result == criteria.regions.filter(region => earns_region(criteria, sites, region))
+
+  complete = sites.complete_only()
+  criteria.regions.filter(
+    region => passes_in(criteria, sites, region) and passes_in(criteria, complete, region)
+  )
+}
+
+fn passes_in(criteria: Criteria, sites: Sites, region: Region) -> Bool {
   claim result == deserves_region(criteria, sites, region)
 
   criteria.bars.all(

@@ -186,12 +186,17 @@ fn need_for(
 }
 
 fn site_gaps(sites: Sites, comparisons: [Comparison], trait: Trait) -> List<Gap> {
+  claim if result.is_empty() { sites.counts_only_complete(trait) }
   claim every gap in result {
     gap.trait == trait and lacks_at_a_site(sites, comparisons, trait, gap.need)
   }
 
   var needs = List<Need>()
-  for found in sites.results {
+  for at, found in sites.results {
+    invariant if needs.is_empty() {
+      every i in 0..at { sites.results[i].of(trait).is_complete() }
+    }
+
     invariant every need in needs { lacks_at_a_site(sites, comparisons, trait, need) }
 
     here = found.of(trait)

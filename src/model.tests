@@ -105,8 +105,17 @@ fn Model.harvests_needed(self, trait: Trait) -> Int {
 // What a group of sites says about one trait.
 data Finding { percent: Int?, sites: Size, complete: Size }
 
-fn Model.across(self, variety: Name, regions: [Region], trait: Trait) -> Finding {
-  found = regions.flat_map(region => region.sites).map(site => @at_site(variety, site, trait))
+fn Model.across(
+  self,
+  variety: Name,
+  regions: [Region],
+  trait: Trait,
+  only_complete: Bool = false,
+) -> Finding {
+  found = regions
+    .flat_map(region => region.sites)
+    .map(site => @at_site(variety, site, trait))
+    .filter(one => not only_complete or one.harvests >= @harvests_needed(trait))
   Finding {
     percent: average(found.filter_map(one => one.percent)),
     sites: found.count(one => one.percent is not none),
@@ -137,9 +146,30 @@ fn Model.verdict(self, variety: Name) -> Verdict {
     if sites.size < evidence.disease_sites { is_screened = false }
   }
 
-  var is_wide = true, is_firm = false, has_promise = false, best: Name? = none, best_percent = -1
+  all = @rows(variety, only_complete: false)
+  complete = @rows(variety, only_complete: true)
+  var best: Name? = none, best_percent = -1
+  for region in all.passing.filter(region => complete.passing.has(region)) {
+    leading = @across(variety, [region], @criteria.bars[0].trait).percent
+    if leading is some(percent) and percent > best_percent {
+      best = region.name
+      best_percent = percent
+    }
+  }
+
+  if is_screened and all.is_wide and complete.is_wide { return :advance_widely }
+  if is_screened and best is some(name) { return :advance_for(name) }
+  if all.is_dropped and complete.is_dropped { :drop(:performance) } else { :retest }
+}
+
+// Which rows of the verdict table fit, apart from those on disease.
+data Rows { is_dropped: Bool, is_wide: Bool, passing: List<Region> }
+
+fn Model.rows(self, variety: Name, only_complete: Bool) -> Rows {
+  evidence = @criteria.evidence
+  var is_wide = true, is_firm = false, has_promise = false, passing = List<Region>()
   for bar in @criteria.bars {
-    all = @across(variety, @criteria.regions, bar.trait)
+    all = @across(variety, @criteria.regions, bar.trait, only_complete)
     covered = @criteria.regions.count(region => @across(variety, [region], bar.trait).complete > 0)
     has_sites = all.complete >= evidence.sites_for_wide
     if not (all.is_good(bar) and has_sites and covered >= evidence.regions_for_wide) {
@@ -152,7 +182,7 @@ fn Model.verdict(self, variety: Name) -> Verdict {
   for region in @criteria.regions {
     var passes = true, is_poor = false, is_tried = false
     for bar in @criteria.bars {
-      here = @across(variety, [region], bar.trait)
+      here = @across(variety, [region], bar.trait, only_complete)
       has_sites = here.complete >= evidence.sites_for_region
       if here.percent is not none { is_tried = true }
       if not (here.is_good(bar) and has_sites) { passes = false }
@@ -161,16 +191,10 @@ fn Model.verdict(self, variety: Name) -> Verdict {
     }
 
     if is_poor { is_wide = false } else if is_tried { has_promise = true }
-    leading = @across(variety, [region], @criteria.bars[0].trait).percent
-    if passes and leading is some(percent) and percent > best_percent {
-      best = region.name
-      best_percent = percent
-    }
+    if passes { passing.push(region) }
   }
 
-  if is_screened and is_wide { return :advance_widely }
-  if is_screened and best is some(name) { return :advance_for(name) }
-  if is_firm and not has_promise { :drop(:performance) } else { :retest }
+  Rows { is_dropped: is_firm and not has_promise, is_wide, passing }
 }
 
 fn Model.lacking(self, variety: Name) -> List<Gap> {

@@ -153,14 +153,14 @@ fn reason(criteria: Criteria, one: Assessment) -> Text {
       .join("; ")
   }
 
+  passing = decision.passing_regions(criteria, one.sites)
   var notes = List<Text>()
   for region in criteria.regions {
     poor =
       criteria.bars.filter(bar => decision.is_poor(one.sites.in_region(region, bar.trait), bar))
     if not poor.is_empty() {
       notes.push("poor {poor.map(bar => bar.trait.title).join(", ")} in {region.name}")
-    } else if one.verdict is not :advance_widely
-        and decision.passes_in(criteria, one.sites, region) {
+    } else if one.verdict is not :advance_widely and passing.has(region) {
       notes.push("passes in {region.name}")
     }
   }

@@ -200,8 +200,10 @@ pub fn Sites.in_region(self, region: Region, trait: Trait) -> Summary {
 
 // The same sites, as if nothing had been compared wherever a trait is incomplete.
 pub fn Sites.complete_only(self) -> Sites {
+  claim never panics
   claim result.results.size == @results.size
   claim every at, found in @results { keeps_complete(found, result.results[at]) }
+  claim every trait: Trait { result.counts_only_complete(trait) }
 
   results = @results.map(found => SiteResult {
     site: found.site,
@@ -216,6 +218,13 @@ pub fn Sites.complete_only(self) -> Sites {
 
 fn TraitResult.if_complete(self) -> TraitResult {
   if @is_complete() { self } else { TraitResult { ..self, percent: none, harvests: 0 } }
+}
+
+// No incomplete site has a percentage for the trait.
+pub spec fn Sites.counts_only_complete(self, trait: Trait) -> Bool {
+  every found in @results {
+    found.of(trait).is_complete() or found.of(trait).percent is none
+  }
 }
 
 spec fn keeps_complete(found: SiteResult, kept: SiteResult) -> Bool {

@@ -13,19 +13,12 @@ pub proof fn same_verdict(
   require xs.map(found => found.sites) == ys.map(found => found.sites)
   claim decide(criteria, x, xs) == decide(criteria, y, ys)
 
-  prove every region in criteria.regions {
-    deserves_region(criteria, x, region) == deserves_region(criteria, y, region)
-      and has_poor_trait(criteria, x, region) == has_poor_trait(criteria, y, region)
-      and was_compared_in(criteria, x, region) == was_compared_in(criteria, y, region)
+  prove every trait: Trait { same_results(x.complete_only(), y.complete_only(), trait) } by {
+    sites.same_when_complete_only(x, y, trait)
   }
 
-  prove deserves_drop(criteria, x) == deserves_drop(criteria, y)
-  prove every trait: Trait {
-    criteria.regions.count(region => x.in_region(region, trait).complete_sites > 0)
-      == criteria.regions.count(region => y.in_region(region, trait).complete_sites > 0)
-  }
-
-  prove deserves_wide(criteria, x) == deserves_wide(criteria, y)
+  same_lines(criteria, x, y)
+  same_lines(criteria, x.complete_only(), y.complete_only())
   prove every at in 0..criteria.regions.size {
     is_best(criteria, x, at) == is_best(criteria, y, at)
   }
@@ -35,4 +28,44 @@ pub proof fn same_verdict(
   prove best_region(criteria, x) == best_region(criteria, y)
 
   unfold decide
+}
+
+// Where no site is incomplete, leaving those out changes nothing.
+proof fn complete_sites_settle(criteria: Criteria, all: Sites) {
+  claim if every bar in criteria.bars { all.counts_only_complete(bar.trait) } {
+    fit_the_same_lines(criteria, all, all.complete_only())
+  } by {
+    prove every bar in criteria.bars { same_results(all, all.complete_only(), bar.trait) } by {
+      sites.nothing_is_left_out(all, bar.trait)
+    }
+
+    same_lines(criteria, all, all.complete_only())
+  }
+}
+
+spec fn fit_the_same_lines(criteria: Criteria, x: Sites, y: Sites) -> Bool {
+  deserves_drop(criteria, x) == deserves_drop(criteria, y)
+    and deserves_wide(criteria, x) == deserves_wide(criteria, y)
+    and every region in criteria.regions {
+      deserves_region(criteria, x, region) == deserves_region(criteria, y, region)
+    }
+}
+
+proof fn same_lines(criteria: Criteria, x: Sites, y: Sites) {
+  require every bar in criteria.bars { same_results(x, y, bar.trait) }
+  claim fit_the_same_lines(criteria, x, y)
+
+  prove every region in criteria.regions {
+    deserves_region(criteria, x, region) == deserves_region(criteria, y, region)
+      and has_poor_trait(criteria, x, region) == has_poor_trait(criteria, y, region)
+      and was_compared_in(criteria, x, region) == was_compared_in(criteria, y, region)
+  }
+
+  prove deserves_drop(criteria, x) == deserves_drop(criteria, y)
+  prove every bar in criteria.bars {
+    criteria.regions.count(region => x.in_region(region, bar.trait).complete_sites > 0)
+      == criteria.regions.count(region => y.in_region(region, bar.trait).complete_sites > 0)
+  }
+
+  prove deserves_wide(criteria, x) == deserves_wide(criteria, y)
 }

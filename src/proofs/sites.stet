@@ -91,6 +91,43 @@ pub proof fn same_sites(
   }
 
   counting.same_members(votes(x.results, trait), votes(y.results, trait))
+  same_votes(x, y, trait)
+}
+
+pub proof fn same_when_complete_only(x: Sites, y: Sites, trait: Trait) {
+  require same_results(x, y, trait)
+  claim same_results(x.complete_only(), y.complete_only(), trait)
+
+  complete_votes(x.results, x.complete_only().results, trait)
+  complete_votes(y.results, y.complete_only().results, trait)
+  permutation_filter(votes(x.results, trait), votes(y.results, trait), vote => vote.1.is_complete())
+  same_votes(x.complete_only(), y.complete_only(), trait)
+}
+
+pub proof fn nothing_is_left_out(sites: Sites, trait: Trait) {
+  require sites.counts_only_complete(trait)
+  claim same_results(sites, sites.complete_only(), trait)
+
+  complete_votes(sites.results, sites.complete_only().results, trait)
+  prove votes(sites.complete_only().results, trait) == votes(sites.results, trait)
+  same_votes(sites, sites.complete_only(), trait)
+}
+
+proof fn complete_votes(all: [SiteResult], kept: [SiteResult], trait: Trait) {
+  require kept.size == all.size, every at, found in all { keeps_complete(found, kept[at]) }
+  claim votes(kept, trait) == votes(all, trait).filter(vote => vote.1.is_complete())
+
+  if all.size > 0 {
+    last = all.size - 1
+    complete_votes(all[..last], kept[..last], trait)
+    prove all == all[..last] + [all[last]] and kept == kept[..last] + [kept[last]]
+  }
+}
+
+proof fn same_votes(x: Sites, y: Sites, trait: Trait) {
+  require is_permutation(votes(x.results, trait), votes(y.results, trait))
+  claim same_results(x, y, trait)
+
   same_summary(x.results, y.results, trait)  // The same votes give the same summary overall.
   prove every region: Region { x.in_region(region, trait) == y.in_region(region, trait) } by {
     votes_in(x.results, region, trait)
