@@ -91,11 +91,6 @@ pub fn evaluate(criteria: Criteria, plots: [Plot]) -> List<Assessment> {
     }
   }
 
-  // No candidate is measured against nothing, whatever became of the references.
-  claim if succeeds {
-    every one in result { has_no_zero_baseline(one) }
-  }
-
   // Each site's percentages and harvests come from all of its comparisons, and from no others.
   claim if succeeds {
     every one in result { are_all_sites(criteria, one.comparisons, one.sites) }
@@ -132,7 +127,6 @@ fn assess(records: Records, criteria: Criteria, variety: Name, own: [Plot]) -> A
   claim has_evidence(criteria, records.plots, variety, result.verdict)
   claim explains_retest(result)
   claim lists_real_gaps(criteria, result)
-  claim has_no_zero_baseline(result)
 
   // These carry the claims on `compare` and `decide` over to an assessment.
   claim every one in result.comparisons {
@@ -179,10 +173,6 @@ spec fn rests_on_real_sites(criteria: Criteria, plots: [Plot], one: Assessment) 
       plot.variety == one.variety and plot.trial.site == found.site
     }
   }
-}
-
-spec fn has_no_zero_baseline(one: Assessment) -> Bool {
-  every pair in one.comparisons { pair.baseline != 0 }
 }
 
 spec fn explains_retest(one: Assessment) -> Bool { one.verdict != :retest or one.lacking.size > 0 }

@@ -313,7 +313,7 @@ proof fn same_for_variety(
     == result_of(b.plots, name, trial, harvest, trait)
 
   reads_one_harvest(a.plots, name, trial, harvest, trait)
-  reads_one_harvest(b.plots, name, trial, harvest, trait)
+  reads_one_harvest(b.plots, name, trial, harvest, trait)  // Each is its own plots' measure.
   filters_commute(a.plots, trial, name, harvest)
   filters_commute(b.plots, trial, name, harvest)
   filters_commute(a.plots, trial, name, plant_cane)

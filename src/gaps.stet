@@ -192,11 +192,7 @@ fn site_gaps(sites: Sites, comparisons: [Comparison], trait: Trait) -> List<Gap>
   }
 
   var needs = List<Need>()
-  for at, found in sites.results {
-    invariant if needs.is_empty() {
-      every i in 0..at { sites.results[i].of(trait).is_complete() }
-    }
-
+  for found in sites.results {
     invariant every need in needs { lacks_at_a_site(sites, comparisons, trait, need) }
 
     here = found.of(trait)

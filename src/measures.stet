@@ -222,7 +222,7 @@ pub proof fn other_harvests_are_left_out(a: [Plot], b: [Plot], harvest: Harvest,
   require at_harvest(a, harvest) == at_harvest(b, harvest)
   require if trait is :ratooning { at_harvest(a, plant_cane) == at_harvest(b, plant_cane) }
 
-  claim exact_measure(a, harvest, trait) == exact_measure(b, harvest, trait) by { cases trait }
+  claim exact_measure(a, harvest, trait) == exact_measure(b, harvest, trait)
 
   results_come_from_harvest(a, harvest)
   results_come_from_harvest(b, harvest)
@@ -274,7 +274,6 @@ proof fn paired_in_units(plots: [Plot], ratoon: Harvest, harvest: Harvest, other
     plot => yield_at(plot, harvest),
   )
   paired = plots.filter(plot => is_paired(planted, ratoons, plot))
-  prove matched == paired.filter_map(plot => yield_at(plot, harvest))
   results_in_units(paired, harvest)
   counting.filters_swap(
     plots,

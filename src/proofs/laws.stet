@@ -116,8 +116,6 @@ proof fn baseline_without_others(
       plot => bears_on(criteria, plots, variety, plot),
     )
   }
-
-  baselines_agree(criteria, plots, kept, trial, harvest, trait)
 }
 
 proof fn outcomes_agree(criteria: Criteria, a: [Plot], b: [Plot], x: Assessment, y: Assessment) {
@@ -219,25 +217,7 @@ proof fn agree_without(
       baseline_of(criteria, a, trial, harvest, trait)
         == baseline_of(criteria, b, trial, harvest, trait)
     }
-  } by {
-    baselines_agree(criteria, a, b, trial, harvest, trait)
   }
-}
-
-proof fn baselines_agree(
-  criteria: Criteria,
-  a: [Plot],
-  b: [Plot],
-  trial: Trial,
-  harvest: Harvest,
-  trait: Trait,
-) {
-  require every name in criteria.references {
-    result_of(a, name, trial, harvest, trait) == result_of(b, name, trial, harvest, trait)
-  }
-
-  claim baseline_of(criteria, a, trial, harvest, trait)
-    == baseline_of(criteria, b, trial, harvest, trait)
 }
 
 proof fn result_without(

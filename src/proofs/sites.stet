@@ -100,6 +100,8 @@ pub proof fn same_when_complete_only(x: Sites, y: Sites, trait: Trait) {
 
   complete_votes(x.results, x.complete_only().results, trait)
   complete_votes(y.results, y.complete_only().results, trait)
+
+  // The same votes leave the same complete ones.
   permutation_filter(votes(x.results, trait), votes(y.results, trait), vote => vote.1.is_complete())
   same_votes(x.complete_only(), y.complete_only(), trait)
 }
@@ -109,7 +111,6 @@ pub proof fn nothing_is_left_out(sites: Sites, trait: Trait) {
   claim same_results(sites, sites.complete_only(), trait)
 
   complete_votes(sites.results, sites.complete_only().results, trait)
-  prove votes(sites.complete_only().results, trait) == votes(sites.results, trait)
   same_votes(sites, sites.complete_only(), trait)
 }
 
