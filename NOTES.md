@@ -1,20 +1,7 @@
 # Notes
 
 ## Open questions
-SPEC.md is a short brief. These are the choices that a breeder should confirm.
-
-- **What does a yield of 0 mean?** Field sheets use it both for a plot that was lost and for cane
-  that died, and the two pull a result in opposite directions. So a 0 is refused, and the breeder
-  writes `lost`, which is left out, or `dead`, which counts as zero.
-- **Does one bad plot disqualify?** Yes. The worst score counts and not the mean, since a low score
-  may only show that the disease was absent. It drops the candidate in every region.
-- **What if several regions pass, but the candidate can't advance widely?** The spec has only
-  "advance for one region", so it gets the one where it does best on the first bar. The others are
-  shown as passing.
-- **Should a difference have to be statistically significant?** The spec doesn't say so, and there
-  is no such test. The breeders' bars, and the sites and harvests that they ask for, stand in for it.
-- **Who will call the library?** Stet code imports its modules by path. It isn't a package, so
-  `stet add` refuses it, and other languages can't call it. Either needs a public interface chosen.
+None.
 
 ## Rules that must always hold
 1. A candidate is compared only with references from the same trial and harvest.
@@ -49,7 +36,9 @@ SPEC.md is a short brief. These are the choices that a breeder should confirm.
   were renumbered, what it lacks names each ratoon's result, even if that ratoon was weighed.
 - A candidate that's retested because its complete sites disagree with the rest may lack nothing
   but the harvests at its incomplete sites.
-- A tie between regions goes to the one that the criteria list first.
+- If several regions pass, the candidate advances for the one where it does best on the first bar,
+  and the others are shown as passing. A tie goes to the one that the criteria list first.
+- There's no test of significance. The breeders' bars, sites and harvests stand in for it.
 - The verdicts are sorted by kind, then by the leading trait, and then by name. Their `sites` column
   counts the sites with a result for the leading trait.
 - What a dropped candidate lacks is shown only with `--variety`.

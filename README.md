@@ -16,8 +16,8 @@ references'. The second prints [one candidate's working](example/C21-230.txt). T
 made up. The exit code is 1 for a mistake in the input, 2 for a wrong option or a file that can't be
 read, and 3 if output was lost. A sheet of 224,000 plots takes about a second and 340 MB.
 
-To use the library, call `evaluate` in src/advancement.stet. `Criteria` and `Plot` are plain records,
-which you can build yourself or read from text:
+To use the library, import src/advancement.stet by its path and call `evaluate`. `Criteria` and `Plot`
+are plain records, which you can build yourself or read from text:
 
 ```stet
 import ./advancement
@@ -65,7 +65,7 @@ A JSON file like [example/criteria.json](example/criteria.json). Only `candidate
 1. In each trial and harvest, a variety's plots are averaged. Sugar yield is cane yield times sugar
    content. Ratooning uses only the plots with a result, weighed or dead, at both the plant cane and
    that ratoon. It's their mean ratoon yield over their mean plant cane yield. There's none if
-   there's no such plot, or if all their plant cane died.
+   there's no such plot, or if their plant cane's mean is zero, as when it all died.
 2. The candidate is set beside the mean of the references that have a result there. A dead one
    counts as zero. If the mean is zero, or the references are too few, the trait isn't compared at
    that harvest.
@@ -147,7 +147,8 @@ Only tested:
   that the order of the plots makes no difference.
 - Reading a sheet, including the refusal of a blank after `dead`, on generated and damaged sheets
   and by examples.
-- Which spellings count as one name, with each of Unicode's dashes, spaces and control characters.
+- Which spellings count as one name or plot number, with each of Unicode's dashes, spaces and
+  control characters.
 - By examples: reading criteria, that good input is accepted, where a disease's worst score was
   seen, the reports and the exit codes.
 
