@@ -1,7 +1,10 @@
 # Notes
 
 ## Open questions
-None.
+1. In a plan, how many places are free at a site where nothing is planted yet? The ticket's cases fit
+   two readings. For now it's the whole room, as in `0 of 4 places`, and the references take theirs
+   with the first candidate. Counting them from the start would favor filling the trials that are
+   already begun, and so plant the references at fewer sites.
 
 ## Rules that must always hold
 1. A candidate is compared only with references from the same trial and harvest.
@@ -15,6 +18,11 @@ None.
 8. Ratooning compares the same plots at both harvests, and no baseline is zero.
 9. Incomplete sites never cause an advance or a performance drop that the complete ones don't
    support.
+10. In a plan, no site gets more than its room, and nothing is cut or planted without enough
+    references beside it.
+11. If a plan is carried out with nothing lost, and new trials are cut until complete, every
+    candidate that aims has the sites, harvests and disease scores that its goal needs.
+12. A dropped candidate gets no work.
 
 ## Other rules
 - A lost plot's disease scores and sugar sample still count. Only its yield is missing.
@@ -42,3 +50,11 @@ None.
 - The verdicts are sorted by kind, then by the leading trait, and then by name. Their `sites` column
   counts the sites with a result for the leading trait.
 - What a dropped candidate lacks is shown only with `--variety`.
+- The fields have to spell a site as the criteria do, and a trial as the sheet does. They're checked
+  even if there's nobody to serve.
+- A trial's last harvest is the latest with any row, even if every plot there was lost.
+- A harvest that another trial at the site has already given a candidate doesn't count again, so a
+  standing trial may have to be cut past it.
+- A candidate's results fit its goal's row as they would for a verdict: both with and without the
+  incomplete sites, and with each bar on its own complete sites.
+- A candidate can be scored wherever it stands, even with too few references there to cut the trial.
