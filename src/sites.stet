@@ -139,7 +139,7 @@ proof fn filter_by_site_first(comparisons: [Comparison], site: Name, trait: Trai
 }
 
 // The plant cane is one of the harvests that the criteria ask for, but it isn't a ratoon.
-fn harvests_needed(criteria: Criteria, trait: Trait) -> Count {
+pub fn harvests_needed(criteria: Criteria, trait: Trait) -> Count {
   if trait is :ratooning {
     max(criteria.evidence.harvests - 1, 1)
   } else {
