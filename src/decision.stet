@@ -100,7 +100,7 @@ pub fn decide(criteria: Criteria, sites: Sites, diseases: [DiseaseResult]) -> Ve
   complete = sites.complete_only()
   if has_failed(criteria, sites) and has_failed(criteria, complete) { return :drop(:performance) }
   if diseases.any(found => found.sites < criteria.evidence.disease_sites) { return :retest }
-  if passes_widely(criteria, sites) and passes_widely(criteria, complete) { return :advance_widely }
+  if fits_wide_row(criteria, sites) { return :advance_widely }
   if best_region(criteria, sites) is some(region) { return :advance_for(region.name) }
   proof complete_sites_settle(criteria, sites)
   :retest
@@ -196,6 +196,13 @@ pub spec fn is_settled_in(criteria: Criteria, sites: Sites, region: Region) -> B
     and every bar in criteria.bars {
       sites.in_region(region, bar.trait).complete_sites >= criteria.evidence.sites_for_region
     }
+}
+
+// True if it passes widely both with its incomplete sites and without them.
+pub fn fits_wide_row(criteria: Criteria, sites: Sites) -> Bool {
+  claim result == earns_wide(criteria, sites)
+
+  passes_widely(criteria, sites) and passes_widely(criteria, sites.complete_only())
 }
 
 // A good mean isn't enough, since it can hide a region where growers would lose by the variety.

@@ -1,0 +1,58 @@
+// What a candidate's field work may aim for.
+import ./advancement { Assessment }
+import ./criteria { Count, Criteria, Region }
+import ./decision { is_poor_in }
+import ./plots { Name }
+import ./sites { Sites }
+
+pub type Goal = wide | region(Region)
+
+// The candidate's goals, in the order in which they're tried.
+pub fn list(criteria: Criteria, one: Assessment) -> List<Goal> {
+  promising = criteria.regions.filter(region => not is_poor_in(criteria, one.sites, region))
+  is_poor_nowhere = promising.size == criteria.regions.size
+
+  var goals = List<Goal>()
+  if is_poor_nowhere and reaches_every_bar(criteria, one.sites) { goals.push(:wide) }
+  if one.verdict is not :retest { return goals }
+
+  best_first = promising.sorted_by(region => {
+    percent = one.sites.in_region(region, criteria.leading_trait()).percent
+    (percent is none, -(percent else 0))
+  })
+
+  for region in best_first {
+    has_result = one.sites.in_region(region, criteria.leading_trait()).percent is not none
+    if has_result or is_poor_nowhere { goals.push(:region(region)) }
+  }
+
+  goals
+}
+
+fn reaches_every_bar(criteria: Criteria, sites: Sites) -> Bool {
+  criteria.bars.all(
+    bar => sites.overall(bar.trait).percent is some(percent) and percent >= bar.advance_at
+  )
+}
+
+// True if the results already fit the goal's row of the verdict table.
+pub fn Goal.is_met(self, criteria: Criteria, sites: Sites) -> Bool {
+  match self {
+    :wide => decision.fits_wide_row(criteria, sites)
+    :region(region) => decision.passing_regions(criteria, sites).has(region)
+  }
+}
+
+pub fn Goal.sites(self, criteria: Criteria) -> List<Name> {
+  match self {
+    :wide => criteria.sites()
+    :region(region) => region.sites
+  }
+}
+
+pub fn Goal.sites_needed(self, criteria: Criteria) -> Count {
+  match self {
+    :wide => criteria.evidence.sites_for_wide
+    :region(_) => criteria.evidence.sites_for_region
+  }
+}
