@@ -1,0 +1,49 @@
+// What a candidate can count on at each site, before it's planted anywhere.
+import ./advancement { Assessment }
+import ./criteria { Criteria }
+import ./cuts { Cut }
+import ./plots { Name, Plot }
+import ./standing { StandingTrial }
+
+pub data Scoring { site: Name, disease: Name }
+
+pub data Footing {
+  complete: Set<Name>,   // The sites that are complete for every bar.
+  cuts: Map<Name, Cut>,  // By site.
+  standing: Set<Name>,   // The sites where it stands, even with too few references.
+  scored: Set<Scoring>,
+}
+
+// `own` is all of the candidate's plots.
+pub fn Footing.new(
+  criteria: Criteria,
+  trials: [StandingTrial],
+  one: Assessment,
+  own: [Plot],
+) -> Footing {
+  complete =
+    one.sites.results.filter(found => criteria.bars.all(bar => found.of(bar.trait).is_complete()))
+  standing: List<Name> = trials.filter_map(found => if found.varieties.has(one.variety) {
+    found.trial.site
+  } else {
+    none
+  })
+
+  scored = own.flat_map(plot => plot.scores.map(score => Scoring {
+    site: plot.trial.site,
+    disease: score.disease,
+  }))
+
+  Footing {
+    complete: Set.of(complete.map(found => found.site)),
+    cuts: Map.of(cuts.choose(criteria, trials, one), cut => (cut.trial.site, cut)),
+    standing: Set.of(standing),
+    scored: Set.of(scored),
+  }
+}
+
+pub fn Footing.secures(self, site: Name) -> Bool { @complete.has(site) or @cuts.has(site) }
+
+pub fn Footing.has_score(self, site: Name, disease: Name) -> Bool {
+  @scored.has(Scoring { site, disease })
+}
