@@ -148,6 +148,21 @@ fn assess(records: Records, criteria: Criteria, variety: Name, own: [Plot]) -> A
   Assessment { variety, verdict, lacking, sites: by_site, diseases: surveys, comparisons: compared }
 }
 
+// Sorts by verdict, and then by the leading trait.
+pub fn ranked(criteria: Criteria, assessments: [Assessment]) -> List<Assessment> {
+  assessments.sorted_by(one => {
+    percent = one.sites.overall(criteria.leading_trait()).percent
+    (rank(one.verdict), percent is none, -(percent else 0), one.variety)
+  })
+}
+
+table rank(verdict: Verdict) -> Int {
+  :advance_widely => 0
+  :advance_for(_) => 1
+  :retest         => 2
+  :drop(_)        => 3
+}
+
 spec fn is_diseased(criteria: Criteria, plots: [Plot], variety: Name) -> Bool {
   any plot in plots {
     plot.variety == variety and any disease in criteria.diseases { is_disqualifying(plot, disease) }

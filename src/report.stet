@@ -11,7 +11,7 @@ import ./sites { Summary, TraitResult }
 
 // A table of verdicts, and then what's lacking for each candidate that's still in the running.
 pub fn summary(criteria: Criteria, assessments: [Assessment]) -> Text {
-  best_first = ranked(criteria, assessments)
+  best_first = advancement.ranked(criteria, assessments)
   var rows: List<List<Text>> = [["variety", "verdict", "sites"] + trait_titles() + ["why"]]
   for one in best_first {
     start: List<Text> = [
@@ -114,21 +114,6 @@ fn site_text(found: TraitResult) -> Text {
 
 fn amount_text(amount: Amount?) -> Text {
   if amount is some(known) { F64(known).to_fixed(1) } else { "-" }
-}
-
-// Sorts by verdict, and then by the leading trait.
-fn ranked(criteria: Criteria, assessments: [Assessment]) -> List<Assessment> {
-  assessments.sorted_by(one => {
-    percent = one.sites.overall(criteria.leading_trait()).percent
-    (rank(one.verdict), percent is none, -(percent else 0), one.variety)
-  })
-}
-
-table rank(verdict: Verdict) -> Int {
-  :advance_widely => 0
-  :advance_for(_) => 1
-  :retest         => 2
-  :drop(_)        => 3
 }
 
 fn verdict_text(verdict: Verdict) -> Text {

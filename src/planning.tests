@@ -1,0 +1,56 @@
+// The sample criteria have two references. A site needs two harvests, a region two sites, wide
+// advancement three sites in two regions, and smut one site.
+import ./fields { BadField, Field, Room }
+import ./footing { Scoring }
+import ./plots { Name }
+import ./samples { coast, grown, sample_criteria, south }
+
+// A's plots under another name, to go beside references that are already there.
+fn as_variety(variety: Name, plots: [Plot]) -> List<Plot> {
+  plots.filter(plot => plot.variety == "A").map(plot => Plot { ..plot, variety })
+}
+
+fn field(name: Name, room: Room, standing: [Name] = []) -> Field { Field { name, room, standing } }
+
+fn plan_for(plots: [Plot], sites: [Field]) -> Plan {
+  plan(sample_criteria(), plots, Fields { sites })
+}
+
+test "just the regional advances and retests are served, in the order of the verdicts" {
+  plots = south(110)
+    + coast(110)
+    + as_variety("Poor", south(80))
+    + as_variety("Sick", grown("Araras", [150], smut: 9))
+    + as_variety("Fair", south(100))
+    + as_variety("Good", grown("Araras", [130]))
+    + as_variety("Local", south(106))
+  expect plan_for(plots, []).candidates.map(work => work.variety) == ["Local", "Good", "Fair"]
+}
+
+test "a goal that doesn't fit takes no room, and the better candidate is served first" {
+  plots = grown("Araras", [110, 110]) + as_variety("B", grown("Araras", [120, 120]))
+  [first, second] = plan_for(plots, [field("Jaú", 3)]).candidates else panic("both are retests")
+  expect first.variety == "B" and first.aim == :aims(:region(sample_criteria().regions[0]))
+  expect first.planted.keys() == ["Jaú"]
+  expect second.aim == :waits and second.planted.is_empty()
+}
+
+test "cuts and scores need neither room nor a goal" {
+  work = plan_for(grown("Araras", [80], smut: none), [field("Araras", 0, ["T1"])]).candidates[0]
+  expect work.aim == :no_goal
+  expect work.cuts.keys() == ["Araras"]
+  expect work.scorings.keys() == [Scoring { site: "Araras", disease: "smut" }]
+}
+
+test "a disease is scored wherever it can be, but only if it's short of sites" {
+  sites = [field("Araras", 0, ["T1"]), field("Jaú", 3)]
+  unscored = plan_for(grown("Araras", [100], smut: none), sites).candidates[0]
+  expect unscored.scorings.map(scoring => Name(scoring.site)) == ["Araras", "Jaú"]
+  expect plan_for(grown("Araras", [100]), sites).candidates[0].scorings.is_empty()
+}
+
+test "fields that a caller builds are checked too" {
+  expect plan_for(south(100), [field("Jaú", 3), field("Jaú", 9)]) fails BadField.repeated_site(
+    "Jaú"
+  )
+}
