@@ -6,9 +6,11 @@ import ./footing { Footing }
 import ./new_trials { NewTrials }
 import ./plots { Plot }
 import ./serving { CandidateWork }
+import ./site_work { SiteWork }
 import ./standing
 
 pub data Plan {
+  sites: List<SiteWork>,            // Those that have work, in the order of the criteria.
   candidates: List<CandidateWork>,  // In the order of the verdicts.
 }
 
@@ -29,5 +31,5 @@ pub fn plan(criteria: Criteria, plots: [Plot], fields: Fields) -> Plan {
     candidates.push(work)
   }
 
-  Plan { candidates }
+  Plan { sites: site_work.gather(criteria, standing_trials, new_trials, candidates), candidates }
 }

@@ -4,6 +4,7 @@ import ./fields { BadField, Field, Room }
 import ./footing { Scoring }
 import ./plots { Name }
 import ./samples { coast, grown, sample_criteria, south }
+import ./site_work { DiseaseScoring, TrialCut }
 
 // A's plots under another name, to go beside references that are already there.
 fn as_variety(variety: Name, plots: [Plot]) -> List<Plot> {
@@ -53,4 +54,26 @@ test "fields that a caller builds are checked too" {
   expect plan_for(south(100), [field("Jaú", 3), field("Jaú", 9)]) fails BadField.repeated_site(
     "Jaú"
   )
+}
+
+test "the sites that have work come in the order of the criteria" {
+  plots = grown("Araras", [100], smut: none) + as_variety("B", grown("Araras", [101]))
+  fields = [field("Carpina", 9), field("Jaú", 5), field("Araras", 2, ["T1"])]
+  scores: List<DiseaseScoring> = [DiseaseScoring { disease: "smut", candidates: ["A"] }]
+  cut = TrialCut { trial: "T1", through: 2, references: ["R1", "R2"], candidates: ["B", "A"] }
+  expect plan_for(plots, fields).sites == [
+    SiteWork { site: "Araras", room: 2, cuts: [cut], planted: [], scores },
+    SiteWork { site: "Jaú", room: 5, cuts: [], planted: ["R1", "R2", "B", "A"], scores },
+  ]
+}
+
+test "a trial is cut as late as any candidate needs, and not for one that's complete" {
+  var criteria = sample_criteria()
+  criteria.evidence.harvests = 3
+  araras = grown("Araras", [100, 100, 100])
+  plots = araras
+    + as_variety("B", araras.filter(plot => plot.harvest >= 2))
+    + as_variety("C", araras.filter(plot => plot.harvest == 3))
+  expect plan(criteria, plots, Fields { sites: [field("Araras", 0, ["T1"])] }).sites[0].cuts
+    == [TrialCut { trial: "T1", through: 5, references: ["R1", "R2"], candidates: ["B", "C"] }]
 }
