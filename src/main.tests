@@ -5,12 +5,14 @@ const criteria_file: Str = embed "../example/criteria.json"
 const plots_file: Str = embed "../example/plots.csv"
 const verdicts_file: Str = embed "../example/verdicts.txt"
 const working_file: Str = embed "../example/C21-230.txt"
+const fields_file: Str = embed "../example/fields.json"
+const plan_file: Str = embed "../example/plan.txt"
 
 fn with_example(scene: fn()) {
   scenarios.run(
     main,
     autostart: false,
-    files: [("criteria", criteria_file), ("plots", plots_file)],
+    files: [("criteria", criteria_file), ("plots", plots_file), ("fields", fields_file)],
     scene,
   )
 }
@@ -30,6 +32,43 @@ test "one candidate's working" with scenarios {
     expect run_command("criteria plots --variety c21-230") == CommandResult { stdout: working_file }
     expect run_command("criteria plots --variety RB867515")
       == refused(1, `no candidate is named "RB867515"`)
+  })
+}
+
+test "the example's plan" with scenarios {
+  with_example(() => {
+    expect run_command("criteria plots --plan fields") == CommandResult { stdout: plan_file }
+  })
+}
+
+test "a plan can't go with one candidate's working" with scenarios {
+  with_example(() => {
+    result = run_command("criteria plots --plan fields --variety C21-230")
+    expect result.exit_code == 2 and result.stdout == ""
+    expect result.stderr.contains("--plan can't be used with --variety")
+  })
+}
+
+test "a mistake in any of the three files gives no plan" with scenarios {
+  with_example(() => {
+    write_file("bad", fields_file.replace("Jaú", "Jau"))
+    expect run_command("criteria plots --plan bad")
+      == refused(1, `fields: the site "Jau" isn't in any region of the criteria`)
+
+    write_file("bad", fields_file.replace(`"room": 0`, `"room": -1`))
+    expect run_command("criteria plots --plan bad")
+      == refused(1, `fields: "sites[2].room": must be at least 0`)
+
+    write_file("bad", "{plots_file}Araras,FE-2023,1,C21-014,1,99,,,\n")
+    expect run_command("criteria bad --plan fields")
+      == refused(1, "plots: line 134: this plot is already listed for this harvest")
+
+    write_file("bad", criteria_file.replace(`"RB966928"`, `"RB966928", "RB966982"`))
+    expect run_command("bad plots --plan fields")
+      == refused(1, `criteria: the reference "RB966982" has no plots`)
+
+    expect run_command("criteria plots --plan missing")
+      == refused(2, `"missing": no such file or folder`)
   })
 }
 
@@ -84,6 +123,9 @@ test "a name can't control the terminal" with scenarios {
     write_file("listed", criteria_file.replace("C21-230", `C21\u001b[2J`))
     output = run_command("listed odd").stdout
     expect output.contains("C21\u{fffd}[2J still lacks") and not output.contains("\u{1b}")
+
+    plan = run_command("listed odd --plan fields").stdout
+    expect plan.contains("C21\u{fffd}[2J: retest") and not plan.contains("\u{1b}")
   })
 }
 

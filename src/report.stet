@@ -1,4 +1,4 @@
-// Words the assessments for a breeder.
+// Words the assessments and the plan for a breeder.
 import printf
 import unicode
 import ./advancement { Assessment }
@@ -6,7 +6,10 @@ import ./criteria { Criteria, Percent }
 import ./decision { Verdict }
 import ./gaps { Need, Tally }
 import ./measures { Trait }
+import ./planning { Plan }
 import ./plots { Amount, Harvest, Name, Score, Trial }
+import ./serving { Aim }
+import ./site_work { SiteWork }
 import ./sites { Summary, TraitResult }
 
 // A table of verdicts, and then what's lacking for each candidate that's still in the running.
@@ -42,6 +45,41 @@ pub fn detail(criteria: Criteria, one: Assessment) -> Text {
   if not one.diseases.is_empty() { sections.push(diseases_table(one)) }
   if not one.lacking.is_empty() { sections.push("still lacks:\n{lacking_text(criteria, one)}") }
   sections.join("\n")
+}
+
+// Each site that has work, and then each candidate that was served.
+pub fn field_work(plan: Plan) -> Text {
+  if plan.candidates.is_empty() { return "nothing to plan\n" }
+
+  candidates =
+    plan.candidates.map(one => "{one.variety}: {verdict_text(one.verdict)}, {aim_text(one.aim)}")
+  lines = plan.sites.flat_map(site_lines) + candidates
+  lines.map(line => "{printable(line)}\n").join("")
+}
+
+fn site_lines(work: SiteWork) -> List<Text> {
+  var lines: List<Text> = ["{work.site}: {work.planted.size} of {work.room} places"]
+  for cut in work.cuts {
+    varieties = cut.references + cut.candidates
+    lines.push("  cut {cut.trial} through harvest {cut.through}: {varieties.join(", ")}")
+  }
+
+  if not work.planted.is_empty() { lines.push("  plant: {work.planted.join(", ")}") }
+  for scoring in work.scores {
+    lines.push("  score {scoring.disease}: {scoring.candidates.join(", ")}")
+  }
+
+  lines.push("")
+  lines
+}
+
+fn aim_text(aim: Aim) -> Text {
+  match aim {
+    :aims(:wide) => "aims widely"
+    :aims(:region(region)) => "aims for {region.name}"
+    :waits => "waits for a site"
+    :no_goal => "has no goal"
+  }
 }
 
 fn sites_table(criteria: Criteria, one: Assessment) -> Text {

@@ -22,6 +22,9 @@ expect_text() {
 expect_exit 0 "$PROGRAM" "$example/criteria.json" "$example/plots.csv"
 diff "$example/verdicts.txt" out
 
+expect_exit 0 "$PROGRAM" "$example/criteria.json" "$example/plots.csv" --plan "$example/fields.json"
+diff "$example/plan.txt" out
+
 # The same sheet, as a spreadsheet in Brazil saves it.
 tr ',.' ';,' < "$example/plots.csv" > brazilian.csv
 expect_exit 0 "$PROGRAM" "$example/criteria.json" brazilian.csv
