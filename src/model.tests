@@ -16,9 +16,9 @@ fn average(values: [Int]) -> Int? {
   if values.is_empty() { none } else { rounded(values.sum(), values.size) }
 }
 
-data Model { criteria: Criteria, plots: List<Plot> }
+pub data Model { criteria: Criteria, plots: List<Plot> }
 
-fn Model.value(self, variety: Name, trial: Trial, harvest: Int, trait: Trait) -> Int? {
+pub fn Model.value(self, variety: Name, trial: Trial, harvest: Int, trait: Trait) -> Int? {
   var yields = List<Int>(), sugars = List<Int>()
   for plot in @plots {
     if plot.harvest != harvest or plot.variety != variety or plot.trial != trial { continue }
@@ -37,7 +37,7 @@ fn Model.value(self, variety: Name, trial: Trial, harvest: Int, trait: Trait) ->
 }
 
 // The random labels differ only in their number, their case and a space.
-fn number_of(plot: Plot) -> Text { plot.label.replace(" ", "").lower_ascii() }
+pub fn number_of(plot: Plot) -> Text { plot.label.replace(" ", "").lower_ascii() }
 
 fn tonnes_of(plot: Plot) -> Int {
   if plot.crop is :weighed(tonnes) { tonnes.units } else { 0 }
@@ -60,14 +60,14 @@ fn Model.ratooning(self, variety: Name, trial: Trial, harvest: Int) -> Int? {
   rounded((try average(after)) * 1_000_000, try average(before))
 }
 
-fn Model.baseline(self, trial: Trial, harvest: Int, trait: Trait) -> Int? {
+pub fn Model.baseline(self, trial: Trial, harvest: Int, trait: Trait) -> Int? {
   results = @criteria.references.filter_map(name => @value(name, trial, harvest, trait))
   if results.size < @criteria.evidence.references or results.sum() == 0 { return none }
   average(results)
 }
 
 // The trials and harvests at a site in which the variety has a plot, even a lost one.
-fn Model.cuts(self, variety: Name, site: Name) -> List<(Trial, Harvest)> {
+pub fn Model.cuts(self, variety: Name, site: Name) -> List<(Trial, Harvest)> {
   var cuts = List<(Trial, Harvest)>()
   for plot in @plots {
     if plot.variety == variety and plot.trial.site == site {
@@ -97,15 +97,15 @@ fn Model.at_site(self, variety: Name, site: Name, trait: Trait) -> SiteFinding {
   }
 }
 
-fn Model.harvests_needed(self, trait: Trait) -> Int {
+pub fn Model.harvests_needed(self, trait: Trait) -> Int {
   asked = @criteria.evidence.harvests
   if trait is :ratooning and asked > 1 { asked - 1 } else { asked }
 }
 
 // What a group of sites says about one trait.
-data Finding { percent: Int?, sites: Size, complete: Size }
+pub data Finding { percent: Int?, sites: Size, complete: Size }
 
-fn Model.across(
+pub fn Model.across(
   self,
   variety: Name,
   regions: [Region],
@@ -123,15 +123,15 @@ fn Model.across(
   }
 }
 
-fn Finding.is_good(self, bar: Bar) -> Bool {
+pub fn Finding.is_good(self, bar: Bar) -> Bool {
   @percent is some(known) and known >= bar.advance_at.units
 }
 
-fn Finding.is_poor(self, bar: Bar) -> Bool {
+pub fn Finding.is_poor(self, bar: Bar) -> Bool {
   @percent is some(known) and known < bar.drop_below.units
 }
 
-fn Model.verdict(self, variety: Name) -> Verdict {
+pub fn Model.verdict(self, variety: Name) -> Verdict {
   evidence = @criteria.evidence
   var is_screened = true
   for disease in @criteria.diseases {
@@ -163,9 +163,9 @@ fn Model.verdict(self, variety: Name) -> Verdict {
 }
 
 // Which rows of the verdict table fit, apart from those on disease.
-data Rows { is_dropped: Bool, is_wide: Bool, passing: List<Region> }
+pub data Rows { is_dropped: Bool, is_wide: Bool, passing: List<Region> }
 
-fn Model.rows(self, variety: Name, only_complete: Bool) -> Rows {
+pub fn Model.rows(self, variety: Name, only_complete: Bool) -> Rows {
   evidence = @criteria.evidence
   var is_wide = true, is_firm = false, has_promise = false, passing = List<Region>()
   for bar in @criteria.bars {
@@ -280,7 +280,7 @@ const known_diseases: List<Disease> = [
 
 const last_harvest = 3
 
-fn random_criteria(edit rng: random.Rng) -> Criteria {
+pub fn random_criteria(edit rng: random.Rng) -> Criteria {
   var traits = Trait.all.list()
   rng.shuffle(edit traits)
   Criteria {
@@ -299,13 +299,17 @@ fn random_criteria(edit rng: random.Rng) -> Criteria {
 }
 
 // Each variety is in only some trials, where it has a vigor of its own.
-fn random_plots(edit rng: random.Rng, criteria: Criteria) -> List<Plot> {
+pub fn random_plots(
+  edit rng: random.Rng,
+  criteria: Criteria,
+  varieties: [Name] = candidates,
+) -> List<Plot> {
   var plots = List<Plot>()
   for site in criteria.sites() {
     for name in trial_names {
       trial = Trial { site, name }
       harvests = rng.below(last_harvest + 1)
-      for variety in criteria.references + candidates {
+      for variety in criteria.references + varieties {
         if rng.below(4) == 0 { continue }
         vigor = 80 + rng.below(40)
         for harvest in 1..=harvests {
