@@ -42,11 +42,36 @@ cat > criteria.json <<END
 }
 END
 
+expect_lines() {
+  count=$(grep -c "$2" out || true)
+  [ "$count" = "$1" ] || { echo "expected $1 lines like '$2', but got $count"; exit 1; }
+}
+
 "$PROGRAM" criteria.json plots.csv > out
 for line in 'advance widely .* 110.0%' 'retest .* 100.0%' 'drop .* poor sugar yield' 'drop .* smut 7'; do
-  count=$(grep -c "$line" out || true)
-  [ "$count" = 250 ] || { echo "expected 250 lines like '$line', but got $count"; exit 1; }
+  expect_lines 250 "$line"
 done
 
 "$PROGRAM" criteria.json plots.csv --variety C0 > out
 grep -q '^C0: advance widely$' out
+
+# Every trial stands, and each site has room for 10 candidates.
+trials=$(seq -s , -f '"T%g"' 0 9)
+fields=$(seq -s , -f '{"name": "S%g", "room": 13, "standing": ['"$trials"']}' 0 39)
+echo "{\"sites\": [$fields]}" > fields.json
+
+# Each retest needs one more site for a clearer result, and the North fills up first.
+"$PROGRAM" criteria.json plots.csv --plan fields.json > out
+expect_lines 20 '^S1\?[0-9]: 13 of 13 places$'
+expect_lines 200 'retest, aims for North$'
+expect_lines 50 'retest, aims for South$'
+expect_lines 0 ' cut '
+
+# With a sixth harvest asked for, every healthy candidate is a retest, and just needs cutting.
+sed 's/"harvests": 5/"harvests": 6/' criteria.json > longer.json
+"$PROGRAM" longer.json plots.csv --plan fields.json > out
+expect_lines 400 '^  cut T. through harvest 6: R1, R2, R3, C'
+expect_lines 250 'retest, aims widely$'
+expect_lines 250 'retest, aims for North$'
+expect_lines 250 'retest, has no goal$'
+expect_lines 0 ' plant: '
