@@ -37,9 +37,14 @@ pub fn parse(text: Str) -> Fields { json.decode_strict<Fields>(text) }
 
 // Fails on a site or a trial that's unknown or repeated. Another spelling counts as unknown.
 pub fn Fields.check_names(self, criteria: Criteria, plots: [Plot]) {
+  claim if succeeds { @sites.all_distinct(field => field.name) }
+
   known_sites = Set.of(criteria.sites())
   var sites = Set<Name>()
-  for field in @sites {
+  for at, field in @sites {
+    invariant every i in 0..at { sites.has(@sites[i].name) }
+    invariant @sites[..at].all_distinct(earlier => earlier.name)
+
     if not known_sites.has(field.name) { fail BadField.unknown_site(field.name) }
     if not sites.add(field.name) { fail BadField.repeated_site(field.name) }
   }
@@ -53,5 +58,11 @@ pub fn Fields.check_names(self, criteria: Criteria, plots: [Plot]) {
 }
 
 pub fn Fields.standing_trials(self) -> List<Trial> {
+  claim every trial in result { @lists(trial) }
+
   @sites.flat_map(field => field.standing.map(name => Trial { site: field.name, name }))
+}
+
+pub spec fn Fields.lists(self, trial: Trial) -> Bool {
+  any field in @sites { field.name == trial.site and field.standing.has(trial.name) }
 }

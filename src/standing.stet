@@ -13,6 +13,8 @@ pub data StandingTrial {
 
 // The trials come as the fields list them. Each has to have a plot.
 pub fn find(criteria: Criteria, plots: [Plot], fields: Fields) -> List<StandingTrial> {
+  claim every found in result { is_accurate(criteria, plots, fields, found) }
+
   by_trial = plots.group_by(plot => plot.trial)
   fields.standing_trials().map(
     trial => inspect(criteria, trial, by_trial.get(trial) else panic("the fields were checked"))
@@ -21,6 +23,13 @@ pub fn find(criteria: Criteria, plots: [Plot], fields: Fields) -> List<StandingT
 
 // `own` is all of the trial's plots.
 fn inspect(criteria: Criteria, trial: Trial, own: [Plot]) -> StandingTrial {
+  claim result.trial == trial and result.last_harvest == latest(own)
+  claim every name: Name {
+    result.varieties.has(name) == stands_among(criteria, own, name)
+  }
+
+  claim result.references == criteria.references.filter(name => result.varieties.has(name))
+
   last_harvest = own.map(plot => plot.harvest).max() else panic("the trial has a plot")
   var alive = weighed_at(own, last_harvest)
 
@@ -39,7 +48,58 @@ fn inspect(criteria: Criteria, trial: Trial, own: [Plot]) -> StandingTrial {
 data PlotId { variety: Name, key: Text }
 
 fn weighed_at(plots: [Plot], harvest: Harvest) -> List<PlotId> {
+  claim every id in result { was_weighed(plots, harvest, id.variety, id.key) }
+  claim every plot in plots {
+    if is_weighed(plot, harvest) {
+      result.any(id => id.variety == plot.variety and id.key == spelling.key(plot.label))
+    }
+  }
+
   plots
     .filter(plot => plot.harvest == harvest and plot.crop is :weighed(_))
     .map(plot => PlotId { variety: plot.variety, key: spelling.key(plot.label) })
+}
+
+pub spec fn is_accurate(
+  criteria: Criteria,
+  plots: [Plot],
+  fields: Fields,
+  found: StandingTrial,
+) -> Bool {
+  fields.lists(found.trial)
+    and found.last_harvest == last_harvest_of(plots, found.trial)
+    and found.references == criteria.references.filter(name => found.varieties.has(name))
+    and every name: Name {
+      found.varieties.has(name) == stands(criteria, plots, found.trial, name)
+    }
+}
+
+pub spec fn stands(criteria: Criteria, plots: [Plot], trial: Trial, variety: Name) -> Bool {
+  stands_among(criteria, plots.filter(plot => plot.trial == trial), variety)
+}
+
+pub spec fn last_harvest_of(plots: [Plot], trial: Trial) -> Int {
+  latest(plots.filter(plot => plot.trial == trial))
+}
+
+spec fn stands_among(criteria: Criteria, own: [Plot], variety: Name) -> Bool {
+  any plot in own {
+    plot.variety == variety
+      and is_weighed(plot, latest(own))
+      and if criteria.bars.any(bar => bar.trait is :ratooning) {
+        was_weighed(own, plant_cane, variety, spelling.key(plot.label))
+      }
+  }
+}
+
+spec fn latest(own: [Plot]) -> Int { own.map(plot => plot.harvest).max() else 0 }
+
+spec fn was_weighed(own: [Plot], harvest: Int, variety: Name, key: Text) -> Bool {
+  any plot in own {
+    plot.variety == variety and is_weighed(plot, harvest) and spelling.key(plot.label) == key
+  }
+}
+
+spec fn is_weighed(plot: Plot, harvest: Int) -> Bool {
+  plot.harvest == harvest and plot.crop is :weighed(_)
 }
