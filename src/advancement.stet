@@ -150,6 +150,8 @@ fn assess(records: Records, criteria: Criteria, variety: Name, own: [Plot]) -> A
 
 // Sorts by verdict, and then by the leading trait.
 pub fn ranked(criteria: Criteria, assessments: [Assessment]) -> List<Assessment> {
+  claim is_permutation(result, assessments)
+
   assessments.sorted_by(one => {
     percent = one.sites.overall(criteria.leading_trait()).percent
     (rank(one.verdict), percent is none, -(percent else 0), one.variety)

@@ -14,15 +14,21 @@ pub fn Cut.through(self) -> i128 { i128(@last_harvest) + @times }
 
 // At most one cut for each site: the trial that needs the fewest, and then the first listed.
 pub fn choose(criteria: Criteria, trials: [StandingTrial], one: Assessment) -> List<Cut> {
-  trials
-    .filter_map(found => completing_cut(criteria, found, one))
-    .group_by(cut => cut.trial.site)
-    .values()
-    .filter_map(options => options.min_by(cut => cut.times))
+  claim every cut in result { trials.any(found => allows(criteria, found, one, cut)) }
+
+  fewest_at_each_site(trials.filter_map(found => completing_cut(criteria, found, one)))
+}
+
+fn fewest_at_each_site(options: [Cut]) -> List<Cut> {
+  claim every cut in result { options.has(cut) }
+
+  options.group_by(cut => cut.trial.site).values().filter_map(here => here.min_by(cut => cut.times))
 }
 
 // Returns none if the site is already complete, or if this trial can't complete it.
 fn completing_cut(criteria: Criteria, found: StandingTrial, one: Assessment) -> Cut? {
+  claim if result is some(cut) { allows(criteria, found, one, cut) }
+
   if not found.varieties.has(one.variety) { return none }
   if found.references.size < criteria.evidence.references { return none }
 
@@ -51,4 +57,12 @@ fn cuts_needed(compared: Set<Harvest>, last_harvest: Harvest, needed: Count) -> 
     if times >= needed - others { return times }
     times = needed - others
   }
+}
+
+// The candidate stands in the trial, beside enough references.
+pub spec fn allows(criteria: Criteria, found: StandingTrial, one: Assessment, cut: Cut) -> Bool {
+  cut.trial == found.trial
+    and cut.last_harvest == found.last_harvest
+    and found.varieties.has(one.variety)
+    and found.references.size >= criteria.evidence.references
 }

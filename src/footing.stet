@@ -21,6 +21,10 @@ pub fn Footing.new(
   one: Assessment,
   own: [Plot],
 ) -> Footing {
+  claim every site, cut in result.cuts {
+    cut.trial.site == site and trials.any(found => cuts.allows(criteria, found, one, cut))
+  }
+
   complete =
     one.sites.results.filter(found => criteria.bars.all(bar => found.of(bar.trait).is_complete()))
   standing: List<Name> = trials.filter_map(found => if found.varieties.has(one.variety) {

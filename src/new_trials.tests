@@ -9,10 +9,10 @@ test "the references come with the first candidate, and each variety takes one p
   var trials = at_araras(4)
   expect trials.varieties("Araras") == [] and trials.free_places("Araras") == 4
 
-  trials.plant("B", "Araras")
+  trials.plant("B", Set<Name>.of(["Araras"]))
   expect trials.free_places("Araras") == 1 and trials.has_room("Araras")
 
-  trials.plant("A", "Araras")
+  trials.plant("A", Set<Name>.of(["Araras"]))
   expect trials.varieties("Araras") == ["R1", "R2", "B", "A"]
   expect trials.free_places("Araras") == 0 and not trials.has_room("Araras")
 }

@@ -1,13 +1,16 @@
 // The library's entry point for next season's field work.
-import ./advancement
+import ./advancement { Assessment }
 import ./criteria { Criteria }
 import ./fields { Fields }
 import ./footing { Footing }
 import ./new_trials { NewTrials }
-import ./plots { Plot }
+import ./plots { Name, Plot, Trial }
+import ./promises { fits_room, has_references, involves }
 import ./serving { CandidateWork }
 import ./site_work { SiteWork }
-import ./standing
+import ./standing { StandingTrial, standing_references, stands }
+
+part proofs/planning
 
 pub data Plan {
   sites: List<SiteWork>,            // Those that have work, in the order of the criteria.
@@ -17,19 +20,86 @@ pub data Plan {
 // Serves the retests and regional advances, best first. It fails as `evaluate` does, or with a
 // `BadField`.
 pub fn plan(criteria: Criteria, plots: [Plot], fields: Fields) -> Plan {
+  // No site gets more than its room, even by being listed twice.
+  claim if succeeds {
+    fields.sites.all_distinct(field => field.name)
+      and result.sites.all_distinct(work => work.site)
+      and every work in result.sites { fits_room(fields, work) }
+  }
+
+  // Nothing is cut or planted without enough references beside it.
+  claim if succeeds {
+    every work in result.sites { has_references(criteria, plots, fields, work) }
+  }
+
+  // Just the retests and regional advances are served.
+  claim if succeeds and advancement.evaluate(criteria, plots) returns assessments {
+    every one in assessments {
+      result.candidates.any(work => work.variety == one.variety) == is_served(one)
+    }
+  }
+
+  // A dropped candidate gets no work, and nor does one that has advanced widely.
+  claim if succeeds and advancement.evaluate(criteria, plots) returns assessments {
+    every one in assessments {
+      if one.verdict is :drop(_) | :advance_widely {
+        every work in result.sites { not involves(work, one.variety) }
+      }
+    }
+  }
+
   assessments = advancement.evaluate(criteria, plots)
   fields.check_names(criteria, plots)
+
+  served = to_serve(criteria, assessments)
+  prove every one in assessments {
+    served.any(other => other.variety == one.variety) == is_served(one)
+  }
+
+  prove every one in assessments { not criteria.references.has(one.variety) }
+  plan_in_order(criteria, plots, fields, served)
+}
+
+fn to_serve(criteria: Criteria, assessments: [Assessment]) -> List<Assessment> {
+  claim every one in result { assessments.has(one) and is_served(one) }
+  claim every one in assessments { not is_served(one) or result.has(one) }
+
+  advancement.ranked(criteria, assessments).filter(is_served)
+}
+
+fn is_served(one: Assessment) -> Bool { one.verdict is :retest | :advance_for(_) }
+
+fn plan_in_order(criteria: Criteria, plots: [Plot], fields: Fields, served: [Assessment]) -> Plan {
+  claim if criteria.lists_each_once() { result.sites.all_distinct(work => work.site) }
+  claim every work in result.sites { fits_room(fields, work) }
+  claim every work in result.sites { has_references(criteria, plots, fields, work) }
+  claim every name: Name {
+    result.candidates.any(work => work.variety == name) == served.any(one => one.variety == name)
+  }
+
+  claim every work in result.sites { involves_only(criteria, result.candidates, work) }
 
   standing_trials = standing.find(criteria, plots, fields)
   by_variety = plots.group_by(plot => plot.variety)
   var new_trials = NewTrials(criteria, fields), candidates = List<CandidateWork>()
-  for one in advancement.ranked(criteria, assessments) {
-    if one.verdict is not :retest | :advance_for(_) { continue }
+  for at, one in served {
+    invariant new_trials.is_for(criteria, fields) and candidates.size == at
+    invariant every i in 0..at { candidates[i].variety == served[i].variety }
+    invariant every work in candidates { has_real_cuts(criteria, plots, work) }
+    invariant holds_just(new_trials, candidates)
+
     own = by_variety.get(one.variety) else panic("every candidate has a plot")
     work = serving.serve(criteria, new_trials, one, Footing(criteria, standing_trials, one, own))
-    for site in work.planted { new_trials.plant(one.variety, site) }
+    new_trials.plant(one.variety, work.planted)
     candidates.push(work)
   }
 
-  Plan { sites: site_work.gather(criteria, standing_trials, new_trials, candidates), candidates }
+  sites = site_work.gather(criteria, standing_trials, new_trials, candidates)
+  prove every work in sites {
+    has_references(criteria, plots, fields, work) and involves_only(criteria, candidates, work)
+  } by {
+    site_keeps_promises(criteria, plots, fields, standing_trials, new_trials, candidates, work)
+  }
+
+  Plan { sites, candidates }
 }

@@ -2,7 +2,6 @@
 // advancement three sites in two regions, and smut one site.
 import ./fields { BadField, Field, Room }
 import ./footing { Scoring }
-import ./plots { Name }
 import ./samples { coast, grown, sample_criteria, south }
 import ./site_work { DiseaseScoring, TrialCut }
 

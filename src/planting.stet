@@ -14,6 +14,10 @@ pub fn choose(
   goal: Goal,
   is_met: Bool,
 ) -> Set<Name>? {
+  claim if result is some(sites) {
+    every site in sites { trials.has_room(site) }
+  }
+
   var planted = Set<Name>()
   if not is_met {
     if goal is :wide { planted = try span_regions(criteria, trials, footing) }
@@ -28,6 +32,10 @@ pub fn choose(
 }
 
 fn span_regions(criteria: Criteria, trials: NewTrials, footing: Footing) -> Set<Name>? {
+  claim if result is some(sites) {
+    every site in sites { trials.has_room(site) }
+  }
+
   var planted = Set<Name>()
   loop {
     new_regions = criteria.regions.filter(
@@ -48,6 +56,8 @@ fn secure_goal(
   goal: Goal,
   take planted: Set<Name>,
 ) -> Set<Name>? {
+  claim if result is some(more) { adds_to(trials, old planted, more) }
+
   sites = goal.sites(criteria)
   while sites.count(site => is_secured(footing, planted, site)) < goal.sites_needed(criteria) {
     helpful = sites.filter(site => not is_secured(footing, planted, site))
@@ -69,6 +79,8 @@ fn cover_disease(
   disease: Name,
   take planted: Set<Name>,
 ) -> Set<Name>? {
+  claim if result is some(more) { adds_to(trials, old planted, more) }
+
   sites = criteria.sites()
   while sites.count(site => is_covered(footing, planted, site, disease))
       < criteria.evidence.disease_sites {
@@ -89,7 +101,15 @@ fn is_covered(footing: Footing, planted: Set<Name>, site: Name, disease: Name) -
 
 // Of those with room: an unsecured one, then the one with the most free places, then the first.
 fn best_site(trials: NewTrials, footing: Footing, helpful: [Name]) -> Name? {
+  claim if result is some(site) { trials.has_room(site) }
+
   helpful
     .filter(site => trials.has_room(site))
     .min_by(site => (footing.secures(site), -trials.free_places(site)))
+}
+
+// No site was taken away, and each that was added has room.
+spec fn adds_to(trials: NewTrials, before: Set<Name>, after: Set<Name>) -> Bool {
+  every site in before { after.has(site) }
+    and every site in after { before.has(site) or trials.has_room(site) }
 }

@@ -26,6 +26,10 @@ pub fn serve(
   one: Assessment,
   footing: Footing,
 ) -> CandidateWork {
+  claim result.variety == one.variety and result.verdict == one.verdict
+  claim identical(result.cuts, footing.cuts)
+  claim every site in result.planted { trials.has_room(site) }
+
   (aim, planted) = first_that_fits(criteria, trials, one, footing)
   scorings =
     criteria.diseases.flat_map(disease => scorings_for(criteria, footing, planted, disease.name))
@@ -47,6 +51,8 @@ fn first_that_fits(
   one: Assessment,
   footing: Footing,
 ) -> (Aim, Set<Name>) {
+  claim every site in result.1 { trials.has_room(site) }
+
   options = goals.list(criteria, one)
   for goal in options {
     is_met = goal.is_met(criteria, one.sites)

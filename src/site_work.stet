@@ -26,6 +26,9 @@ pub fn gather(
   new_trials: NewTrials,
   served: [CandidateWork],
 ) -> List<SiteWork> {
+  claim if criteria.lists_each_once() { result.all_distinct(work => work.site) }
+  claim every work in result { is_gathered(standing_trials, new_trials, served, work) }
+
   criteria.sites()
     .map(site => SiteWork {
       site,
@@ -41,6 +44,8 @@ pub fn gather(
 
 // The trial is cut through the latest harvest that any candidate needs.
 fn trial_cut(site: Name, found: StandingTrial, served: [CandidateWork]) -> TrialCut? {
+  claim if result is some(cut) { is_asked_for(site, found, served, cut) }
+
   if found.trial.site != site { return none }
 
   needs = served.filter_map(work => {
@@ -63,8 +68,47 @@ fn trial_cut(site: Name, found: StandingTrial, served: [CandidateWork]) -> Trial
 data Need { variety: Name, through: i128 }
 
 fn scoring_at(site: Name, disease: Name, served: [CandidateWork]) -> DiseaseScoring? {
+  claim if result is some(found) {
+    every name in found.candidates { served.any(one => one.variety == name) }
+  }
+
   scoring = Scoring { site, disease }
   candidates: List<Name> =
     served.filter_map(work => if work.scorings.has(scoring) { work.variety } else { none })
   if candidates.is_empty() { none } else { DiseaseScoring { disease, candidates } }
+}
+
+// The site has no work that nobody asked for.
+pub spec fn is_gathered(
+  standing_trials: [StandingTrial],
+  new_trials: NewTrials,
+  served: [CandidateWork],
+  work: SiteWork,
+) -> Bool {
+  work.room == new_trials.room(work.site)
+    and new_trials.is_trial_at(work.site, work.planted)
+    and every cut in work.cuts {
+      standing_trials.any(found => is_asked_for(work.site, found, served, cut))
+    }
+    and every scoring in work.scores {
+      every name in scoring.candidates { served.any(one => one.variety == name) }
+    }
+}
+
+// The cut has the trial's standing references, and only candidates that asked for it.
+pub spec fn is_asked_for(
+  site: Name,
+  found: StandingTrial,
+  served: [CandidateWork],
+  cut: TrialCut,
+) -> Bool {
+  found.trial.site == site
+    and found.trial.name == cut.trial
+    and cut.references == found.references
+    and cut.candidates.size > 0
+    and every name in cut.candidates {
+      any one in served {
+        one.variety == name and one.cuts.get(site)?.trial == found.trial
+      }
+    }
 }

@@ -28,7 +28,7 @@ fn inspect(criteria: Criteria, trial: Trial, own: [Plot]) -> StandingTrial {
     result.varieties.has(name) == stands_among(criteria, own, name)
   }
 
-  claim result.references == criteria.references.filter(name => result.varieties.has(name))
+  claim result.references == references_among(criteria, own)
 
   last_harvest = own.map(plot => plot.harvest).max() else panic("the trial has a plot")
   var alive = weighed_at(own, last_harvest)
@@ -40,6 +40,12 @@ fn inspect(criteria: Criteria, trial: Trial, own: [Plot]) -> StandingTrial {
   }
 
   varieties = Set.of(alive.map(plot => plot.variety))
+  prove every name: Name { varieties.has(name) == stands_among(criteria, own, name) }
+  proof filter_same(
+    criteria.references,
+    name => varieties.has(name),
+    name => stands_among(criteria, own, name),
+  )
   references = criteria.references.filter(name => varieties.has(name))
   StandingTrial { trial, last_harvest, varieties, references }
 }
@@ -68,7 +74,7 @@ pub spec fn is_accurate(
 ) -> Bool {
   fields.lists(found.trial)
     and found.last_harvest == last_harvest_of(plots, found.trial)
-    and found.references == criteria.references.filter(name => found.varieties.has(name))
+    and found.references == standing_references(criteria, plots, found.trial)
     and every name: Name {
       found.varieties.has(name) == stands(criteria, plots, found.trial, name)
     }
@@ -76,6 +82,10 @@ pub spec fn is_accurate(
 
 pub spec fn stands(criteria: Criteria, plots: [Plot], trial: Trial, variety: Name) -> Bool {
   stands_among(criteria, plots.filter(plot => plot.trial == trial), variety)
+}
+
+pub spec fn standing_references(criteria: Criteria, plots: [Plot], trial: Trial) -> [Name] {
+  references_among(criteria, plots.filter(plot => plot.trial == trial))
 }
 
 pub spec fn last_harvest_of(plots: [Plot], trial: Trial) -> Int {
@@ -90,6 +100,10 @@ spec fn stands_among(criteria: Criteria, own: [Plot], variety: Name) -> Bool {
         was_weighed(own, plant_cane, variety, spelling.key(plot.label))
       }
   }
+}
+
+spec fn references_among(criteria: Criteria, own: [Plot]) -> [Name] {
+  criteria.references.filter(name => stands_among(criteria, own, name))
 }
 
 spec fn latest(own: [Plot]) -> Int { own.map(plot => plot.harvest).max() else 0 }
