@@ -29,6 +29,14 @@ pub proof fn results_are_at_most<T: Exact, U: Exact>(
   claim items.filter_map(result_for).size <= items.count(is_counted)
 }
 
+pub proof fn count_grows<T: Exact>(items: [T], fewer: fn(T) -> Bool, more: fn(T) -> Bool) {
+  require every item in items {
+    if fewer(item) { more(item) }
+  }
+
+  claim items.count(fewer) <= items.count(more)
+}
+
 pub proof fn same_members<T: Exact>(a: [T], b: [T]) {
   require a.all_distinct(item => item), b.all_distinct(item => item)
   require every item in a { b.has(item) }, every item in b { a.has(item) }

@@ -48,7 +48,7 @@ spec fn is_screened(criteria: Criteria, plots: [Plot], variety: Name) -> Bool {
   }
 }
 
-spec fn all_sites(criteria: Criteria) -> [Name] {
+pub spec fn all_sites(criteria: Criteria) -> [Name] {
   criteria.regions.flat_map(region => region.sites)
 }
 

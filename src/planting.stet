@@ -1,5 +1,7 @@
 // Chooses the sites where a candidate has to be planted to reach one goal.
+import ./counting
 import ./criteria { Criteria }
+import ./evidence { all_sites }
 import ./footing { Footing }
 import ./goals { Goal }
 import ./new_trials { NewTrials }
@@ -18,14 +20,30 @@ pub fn choose(
     every site in sites { trials.has_room(site) }
   }
 
+  claim if result is some(sites) and not is_met and goal.is_in(criteria) {
+    reaches(criteria, footing, sites, goal)
+  }
+
+  claim if result is some(sites) {
+    every disease in criteria.diseases { covers(criteria, footing, sites, disease.name) }
+  }
+
   var planted = Set<Name>()
   if not is_met {
     if goal is :wide { planted = try span_regions(criteria, trials, footing) }
     planted = try secure_goal(criteria, trials, footing, goal, planted)
   }
 
-  for disease in criteria.diseases {
+  for at, disease in criteria.diseases {
+    invariant every site in planted { trials.has_room(site) }
+    invariant is_met or not goal.is_in(criteria) or reaches(criteria, footing, planted, goal)
+    invariant every i in 0..at {
+      covers(criteria, footing, planted, criteria.diseases[i].name)
+    }
+
+    spec before = planted
     planted = try cover_disease(criteria, trials, footing, disease.name, planted)
+    proof more_sites_lose_nothing(criteria, footing, goal, before, planted)
   }
 
   planted
@@ -35,6 +53,8 @@ fn span_regions(criteria: Criteria, trials: NewTrials, footing: Footing) -> Set<
   claim if result is some(sites) {
     every site in sites { trials.has_room(site) }
   }
+
+  claim if result is some(sites) { spans(criteria, footing, sites) }
 
   var planted = Set<Name>()
   loop {
@@ -56,10 +76,14 @@ fn secure_goal(
   goal: Goal,
   take planted: Set<Name>,
 ) -> Set<Name>? {
+  proved require goal is not :wide or spans(criteria, footing, planted)
   claim if result is some(more) { adds_to(trials, old planted, more) }
+  claim if result is some(more) { reaches(criteria, footing, more, goal) }
 
   sites = goal.sites(criteria)
   while sites.count(site => is_secured(footing, planted, site)) < goal.sites_needed(criteria) {
+    invariant adds_to(trials, old planted, planted)
+
     helpful = sites.filter(site => not is_secured(footing, planted, site))
     planted.add(try best_site(trials, footing, helpful))
   }
@@ -69,6 +93,7 @@ fn secure_goal(
     planted.add(try best_site(trials, footing, sites))
   }
 
+  proof more_sites_lose_nothing(criteria, footing, goal, old planted, planted)
   planted
 }
 
@@ -80,6 +105,7 @@ fn cover_disease(
   take planted: Set<Name>,
 ) -> Set<Name>? {
   claim if result is some(more) { adds_to(trials, old planted, more) }
+  claim if result is some(more) { covers(criteria, footing, more, disease) }
 
   sites = criteria.sites()
   while sites.count(site => is_covered(footing, planted, site, disease))
@@ -91,11 +117,11 @@ fn cover_disease(
   planted
 }
 
-fn is_secured(footing: Footing, planted: Set<Name>, site: Name) -> Bool {
+pub fn is_secured(footing: Footing, planted: Set<Name>, site: Name) -> Bool {
   footing.secures(site) or planted.has(site)
 }
 
-fn is_covered(footing: Footing, planted: Set<Name>, site: Name, disease: Name) -> Bool {
+pub fn is_covered(footing: Footing, planted: Set<Name>, site: Name, disease: Name) -> Bool {
   footing.has_score(site, disease) or footing.standing.has(site) or planted.has(site)
 }
 
@@ -112,4 +138,61 @@ fn best_site(trials: NewTrials, footing: Footing, helpful: [Name]) -> Name? {
 spec fn adds_to(trials: NewTrials, before: Set<Name>, after: Set<Name>) -> Bool {
   every site in before { after.has(site) }
     and every site in after { before.has(site) or trials.has_room(site) }
+}
+
+spec fn spans(criteria: Criteria, footing: Footing, planted: Set<Name>) -> Bool {
+  criteria.regions.count(region => region.sites.any(site => is_secured(footing, planted, site)))
+    >= criteria.evidence.regions_for_wide
+}
+
+pub spec fn covers(
+  criteria: Criteria,
+  footing: Footing,
+  planted: Set<Name>,
+  disease: Name,
+) -> Bool {
+  all_sites(criteria).count(site => is_covered(footing, planted, site, disease))
+    >= criteria.evidence.disease_sites
+}
+
+pub spec fn reaches(criteria: Criteria, footing: Footing, planted: Set<Name>, goal: Goal) -> Bool {
+  goal.has_sites(criteria, site => is_secured(footing, planted, site))
+}
+
+proof fn more_sites_lose_nothing(
+  criteria: Criteria,
+  footing: Footing,
+  goal: Goal,
+  before: Set<Name>,
+  after: Set<Name>,
+) {
+  require every site in before { after.has(site) }
+  claim if spans(criteria, footing, before) { spans(criteria, footing, after) } by {
+    counting.count_grows(
+      criteria.regions,
+      region => region.sites.any(site => is_secured(footing, before, site)),
+      region => region.sites.any(site => is_secured(footing, after, site)),
+    )
+  }
+
+  claim if goal.is_in(criteria) and reaches(criteria, footing, before, goal) {
+    reaches(criteria, footing, after, goal)
+  } by {
+    goals.more_sites_do_too(
+      criteria,
+      goal,
+      site => is_secured(footing, before, site),
+      site => is_secured(footing, after, site),
+    )
+  }
+
+  claim every disease: Name {
+    if covers(criteria, footing, before, disease) { covers(criteria, footing, after, disease) }
+  } by {
+    counting.count_grows(
+      all_sites(criteria),
+      site => is_covered(footing, before, site, disease),
+      site => is_covered(footing, after, site, disease),
+    )
+  }
 }
