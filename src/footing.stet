@@ -2,6 +2,7 @@
 import ./advancement { Assessment }
 import ./criteria { Criteria }
 import ./cuts { Cut }
+import ./goals { is_complete_at }
 import ./plots { Name, Plot }
 import ./standing { StandingTrial }
 
@@ -24,6 +25,14 @@ pub fn Footing.new(
   claim every site, cut in result.cuts {
     cut.trial.site == site and trials.any(found => cuts.allows(criteria, found, one, cut))
   }
+
+  claim every _, cut in result.cuts { cuts.suffices(criteria, one, cut) }
+  claim every site in result.complete {
+    every bar in criteria.bars { is_complete_at(one.sites, site, bar.trait) }
+  }
+
+  claim every site in result.standing { stands_at(trials, one.variety, site) }
+  claim every scoring in result.scored { was_scored(own, scoring.site, scoring.disease) }
 
   complete =
     one.sites.results.filter(found => criteria.bars.all(bar => found.of(bar.trait).is_complete()))
@@ -50,4 +59,14 @@ pub fn Footing.secures(self, site: Name) -> Bool { @complete.has(site) or @cuts.
 
 pub fn Footing.has_score(self, site: Name, disease: Name) -> Bool {
   @scored.has(Scoring { site, disease })
+}
+
+pub spec fn stands_at(trials: [StandingTrial], variety: Name, site: Name) -> Bool {
+  any found in trials { found.trial.site == site and found.varieties.has(variety) }
+}
+
+pub spec fn was_scored(own: [Plot], site: Name, disease: Name) -> Bool {
+  any plot in own {
+    plot.trial.site == site and plot.scores.any(score => score.disease == disease)
+  }
 }

@@ -2,7 +2,6 @@
 import ./advancement { Assessment }
 import ./criteria { Criteria }
 import ./fields { Fields }
-import ./footing { Footing }
 import ./new_trials { NewTrials }
 import ./plots { Name, Plot, Trial }
 import ./promises { fits_room, has_references, involves }
@@ -70,6 +69,10 @@ fn to_serve(criteria: Criteria, assessments: [Assessment]) -> List<Assessment> {
 fn is_served(one: Assessment) -> Bool { one.verdict is :retest | :advance_for(_) }
 
 fn plan_in_order(criteria: Criteria, plots: [Plot], fields: Fields, served: [Assessment]) -> Plan {
+  proved require every one in served {
+    every found in one.sites.results { criteria.has_site(found.site) }
+  }
+
   claim if criteria.lists_each_once() { result.sites.all_distinct(work => work.site) }
   claim every work in result.sites { fits_room(fields, work) }
   claim every work in result.sites { has_references(criteria, plots, fields, work) }
@@ -89,7 +92,7 @@ fn plan_in_order(criteria: Criteria, plots: [Plot], fields: Fields, served: [Ass
     invariant holds_just(new_trials, candidates)
 
     own = by_variety.get(one.variety) else panic("every candidate has a plot")
-    work = serving.serve(criteria, new_trials, one, Footing(criteria, standing_trials, one, own))
+    work = serving.serve(criteria, standing_trials, new_trials, one, own)
     new_trials.plant(one.variety, work.planted)
     candidates.push(work)
   }
