@@ -51,7 +51,7 @@ fn cuts_needed(
   trait: Trait,
   last_harvest: Harvest,
 ) -> Int {
-  claim every through: Int {
+  claim every through: i128 {
     if through >= last_harvest + result {
       completes(criteria, one, site, trait, last_harvest, through)
     }
@@ -66,7 +66,7 @@ fn cuts_needed(
     // A cut that repeats a harvest from another trial adds nothing.
     others = compared.filter(harvest => not (0 < harvest - last_harvest <= times))
     if times >= needed - others.size {
-      prove every through: Int {
+      prove every through: i128 {
         if through >= last_harvest + times {
           completes(criteria, one, site, trait, last_harvest, through)
         }
@@ -102,7 +102,7 @@ pub spec fn allows(criteria: Criteria, found: StandingTrial, one: Assessment, cu
 // The site is complete for every bar after this cut, or after a longer one.
 pub spec fn suffices(criteria: Criteria, one: Assessment, cut: Cut) -> Bool {
   every bar in criteria.bars {
-    every through: Int {
+    every through: i128 {
       if through >= cut.last_harvest + cut.times {
         completes(criteria, one, cut.trial.site, bar.trait, cut.last_harvest, through)
       }

@@ -1,10 +1,16 @@
 // The library's entry point for next season's field work.
 import ./advancement { Assessment }
-import ./criteria { Criteria }
+import ./counting
+import ./criteria { Bar, Criteria }
+import ./cuts
+import ./evidence { all_sites }
 import ./fields { Fields }
+import ./goals
 import ./new_trials { NewTrials }
 import ./plots { Name, Plot, Trial }
-import ./promises { fits_room, has_references, involves }
+import ./promises {
+  fits_room, has_references, involves, scores_only_what_grows, will_have_evidence,
+}
 import ./serving { CandidateWork }
 import ./site_work { SiteWork }
 import ./standing { StandingTrial, standing_references, stands }
@@ -29,6 +35,17 @@ pub fn plan(criteria: Criteria, plots: [Plot], fields: Fields) -> Plan {
   // Nothing is cut or planted without enough references beside it.
   claim if succeeds {
     every work in result.sites { has_references(criteria, plots, fields, work) }
+  }
+
+  claim if succeeds {
+    every work in result.sites { scores_only_what_grows(criteria, plots, fields, work) }
+  }
+
+  // Once the plan is carried out, every candidate that aims has the evidence that its goal needs.
+  claim if succeeds and advancement.evaluate(criteria, plots) returns assessments {
+    every work in result.candidates {
+      any one in assessments { is_planned(criteria, plots, result.sites, one, work) }
+    }
   }
 
   // Just the retests and regional advances are served.
@@ -59,6 +76,18 @@ pub fn plan(criteria: Criteria, plots: [Plot], fields: Fields) -> Plan {
   plan_in_order(criteria, plots, fields, served)
 }
 
+spec fn is_planned(
+  criteria: Criteria,
+  plots: [Plot],
+  all: [SiteWork],
+  one: Assessment,
+  work: CandidateWork,
+) -> Bool {
+  work.variety == one.variety
+    and work.verdict == one.verdict
+    and if work.aim is :aims(goal) { will_have_evidence(criteria, plots, all, one, goal) }
+}
+
 fn to_serve(criteria: Criteria, assessments: [Assessment]) -> List<Assessment> {
   claim every one in result { assessments.has(one) and is_served(one) }
   claim every one in assessments { not is_served(one) or result.has(one) }
@@ -76,6 +105,11 @@ fn plan_in_order(criteria: Criteria, plots: [Plot], fields: Fields, served: [Ass
   claim if criteria.lists_each_once() { result.sites.all_distinct(work => work.site) }
   claim every work in result.sites { fits_room(fields, work) }
   claim every work in result.sites { has_references(criteria, plots, fields, work) }
+  claim every work in result.sites { scores_only_what_grows(criteria, plots, fields, work) }
+  claim every work in result.candidates {
+    any one in served { is_planned(criteria, plots, result.sites, one, work) }
+  }
+
   claim every name: Name {
     result.candidates.any(work => work.variety == name) == served.any(one => one.variety == name)
   }
@@ -87,8 +121,10 @@ fn plan_in_order(criteria: Criteria, plots: [Plot], fields: Fields, served: [Ass
   var new_trials = NewTrials(criteria, fields), candidates = List<CandidateWork>()
   for at, one in served {
     invariant new_trials.is_for(criteria, fields) and candidates.size == at
-    invariant every i in 0..at { candidates[i].variety == served[i].variety }
-    invariant every work in candidates { has_real_cuts(criteria, plots, work) }
+    invariant every i in 0..at {
+      is_work_for(criteria, plots, standing_trials, served[i], candidates[i])
+    }
+
     invariant holds_just(new_trials, candidates)
 
     own = by_variety.get(one.variety) else panic("every candidate has a plot")
@@ -98,8 +134,30 @@ fn plan_in_order(criteria: Criteria, plots: [Plot], fields: Fields, served: [Ass
   }
 
   sites = site_work.gather(criteria, standing_trials, new_trials, candidates)
+  prove every work in candidates { can_be_done(criteria, plots, fields, work) } by {
+    work_can_be_done(criteria, plots, fields, standing_trials, served, candidates)
+  }
+
+  prove every i in 0..served.size {
+    is_planned(criteria, plots, sites, served[i], candidates[i])
+  } by {
+    sites_give_evidence(
+      criteria,
+      plots,
+      fields,
+      standing_trials,
+      new_trials,
+      candidates,
+      sites,
+      served[i],
+      candidates[i],
+    )
+  }
+
   prove every work in sites {
-    has_references(criteria, plots, fields, work) and involves_only(criteria, candidates, work)
+    has_references(criteria, plots, fields, work)
+      and scores_only_what_grows(criteria, plots, fields, work)
+      and involves_only(criteria, candidates, work)
   } by {
     site_keeps_promises(criteria, plots, fields, standing_trials, new_trials, candidates, work)
   }

@@ -1,10 +1,39 @@
 // Carries what's known of each candidate's work over to the sites' work.
 part of planning
 
-spec fn has_real_cuts(criteria: Criteria, plots: [Plot], work: CandidateWork) -> Bool {
-  every _, cut in work.cuts {
+spec fn is_work_for(
+  criteria: Criteria,
+  plots: [Plot],
+  standing_trials: [StandingTrial],
+  one: Assessment,
+  work: CandidateWork,
+) -> Bool {
+  work.variety == one.variety
+    and work.verdict == one.verdict
+    and work.is_possible(criteria, standing_trials, one)
+    and if work.aim is :aims(goal) {
+      work.reaches(criteria, one, goal)
+        and work.screens(criteria, plots.filter(plot => plot.variety == one.variety))
+    }
+}
+
+spec fn can_be_done(
+  criteria: Criteria,
+  plots: [Plot],
+  fields: Fields,
+  work: CandidateWork,
+) -> Bool {
+  can_be_cut = every _, cut in work.cuts {
     stands(criteria, plots, cut.trial, work.variety)
       and standing_references(criteria, plots, cut.trial).size >= criteria.evidence.references
+  }
+
+  can_be_cut and every scoring in work.scorings {
+    work.planted.has(scoring.site) or any trial: Trial {
+      trial.site == scoring.site
+        and fields.lists(trial)
+        and stands(criteria, plots, trial, work.variety)
+    }
   }
 }
 
@@ -36,9 +65,10 @@ proof fn site_keeps_promises(
 ) {
   require every found in standing_trials { standing.is_accurate(criteria, plots, fields, found) }
   require new_trials.is_for(criteria, fields), holds_just(new_trials, candidates)
-  require every one in candidates { has_real_cuts(criteria, plots, one) }
+  require every one in candidates { can_be_done(criteria, plots, fields, one) }
   require site_work.is_gathered(standing_trials, new_trials, candidates, work)
   claim has_references(criteria, plots, fields, work)
+  claim scores_only_what_grows(criteria, plots, fields, work)
   claim involves_only(criteria, candidates, work)
 
   prove every cut in work.cuts {
@@ -65,5 +95,122 @@ proof fn site_keeps_promises(
 
   prove every name in work.planted {
     criteria.references.has(name) or new_trials.holds(work.site, name)
+  }
+}
+
+proof fn work_can_be_done(
+  criteria: Criteria,
+  plots: [Plot],
+  fields: Fields,
+  standing_trials: [StandingTrial],
+  served: [Assessment],
+  candidates: [CandidateWork],
+) {
+  require every found in standing_trials { standing.is_accurate(criteria, plots, fields, found) }
+  require candidates.size == served.size
+  require every i in 0..served.size {
+    is_work_for(criteria, plots, standing_trials, served[i], candidates[i])
+  }
+
+  claim every work in candidates { can_be_done(criteria, plots, fields, work) }
+}
+
+proof fn sites_give_evidence(
+  criteria: Criteria,
+  plots: [Plot],
+  fields: Fields,
+  standing_trials: [StandingTrial],
+  new_trials: NewTrials,
+  candidates: [CandidateWork],
+  all: [SiteWork],
+  one: Assessment,
+  work: CandidateWork,
+) {
+  require every found in standing_trials { standing.is_accurate(criteria, plots, fields, found) }
+  require holds_just(new_trials, candidates), candidates.has(work)
+  require is_work_for(criteria, plots, standing_trials, one, work)
+  require every site in all_sites(criteria) {
+    site_work.includes(criteria, standing_trials, new_trials, all, work, site)
+  }
+
+  claim is_planned(criteria, plots, all, one, work)
+
+  prove every site in work.planted { new_trials.holds(site, work.variety) }
+
+  if work.aim is :aims(goal) {
+    prove every bar in criteria.bars {
+      goal.has_sites(
+        criteria,
+        site => promises.will_be_complete(criteria, plots, all, one, site, bar.trait),
+      )
+    } by {
+      prove every site in all_sites(criteria) {
+        if work.secures(one, site, bar.trait) {
+          promises.will_be_complete(criteria, plots, all, one, site, bar.trait)
+        }
+      } by {
+        secured_site_is_completed(
+          criteria, plots, fields, standing_trials, new_trials, all, one, work, site, bar,
+        )
+      }
+
+      goals.more_sites_do_too(
+        criteria,
+        goal,
+        site => work.secures(one, site, bar.trait),
+        site => promises.will_be_complete(criteria, plots, all, one, site, bar.trait),
+      )
+    }
+
+    own = plots.filter(plot => plot.variety == one.variety)
+    prove every disease in criteria.diseases {
+      all_sites(criteria)
+          .count(site => promises.will_be_scored(plots, all, one.variety, site, disease.name))
+        >= criteria.evidence.disease_sites
+    } by {
+      counting.count_grows(
+        all_sites(criteria),
+        site => work.scores(own, site, disease.name),
+        site => promises.will_be_scored(plots, all, one.variety, site, disease.name),
+      )
+    }
+  }
+}
+
+proof fn secured_site_is_completed(
+  criteria: Criteria,
+  plots: [Plot],
+  fields: Fields,
+  standing_trials: [StandingTrial],
+  new_trials: NewTrials,
+  all: [SiteWork],
+  one: Assessment,
+  work: CandidateWork,
+  site: Name,
+  bar: Bar,
+) {
+  require every found in standing_trials { standing.is_accurate(criteria, plots, fields, found) }
+  require work.variety == one.variety, work.is_possible(criteria, standing_trials, one)
+  require if work.planted.has(site) { new_trials.holds(site, work.variety) }
+  require site_work.includes(criteria, standing_trials, new_trials, all, work, site)
+  require criteria.bars.has(bar)
+  claim if work.secures(one, site, bar.trait) {
+    promises.will_be_complete(criteria, plots, all, one, site, bar.trait)
+  }
+
+  if work.cuts.get(site) is some(own) {
+    prove own.last_harvest == standing.last_harvest_of(plots, own.trial)
+    prove any here in all {
+      here.site == site and here.cuts.any(cut => cut.serves(work, own))
+    }
+
+    prove every here in all {
+      every cut in here.cuts {
+        if cut.serves(work, own) {
+          Trial { site, name: cut.trial } == own.trial
+            and cuts.completes(criteria, one, site, bar.trait, own.last_harvest, cut.through)
+        }
+      }
+    }
   }
 }
