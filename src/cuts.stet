@@ -61,8 +61,6 @@ fn cuts_needed(
   needed = harvests_needed(criteria, trait)
   var times = 0
   loop {
-    invariant times >= 0
-
     // A cut that repeats a harvest from another trial adds nothing.
     others = compared.filter(harvest => not (0 < harvest - last_harvest <= times))
     if times >= needed - others.size {
@@ -134,6 +132,5 @@ proof fn cuts_add_harvests(had: [Int], others: [Int], last: Int, times: Int, thr
 
   fresh = range_list(last + 1, last + times + 1)
   all = range_list(last + 1, through + 1)
-  prove every harvest in fresh { all[harvest - last - 1] == harvest }
   pigeonhole(others + fresh, harvest => harvest, different(had + all))
 }

@@ -103,14 +103,7 @@ pub proof fn more_sites_do_too(
 
   claim goal.has_sites(criteria, more)
 
-  prove every region in criteria.regions {
-    every site in region.sites { all_sites(criteria).has(site) }
-  }
-
-  if goal is :region(region) {
-    counting.count_grows(region.sites, fewer, more)
-  } else {
-    counting.count_grows(all_sites(criteria), fewer, more)
+  if goal is :wide {
     counting.count_grows(
       criteria.regions,
       region => region.sites.any(fewer),

@@ -67,13 +67,7 @@ pub fn plan(criteria: Criteria, plots: [Plot], fields: Fields) -> Plan {
   assessments = advancement.evaluate(criteria, plots)
   fields.check_names(criteria, plots)
 
-  served = to_serve(criteria, assessments)
-  prove every one in assessments {
-    served.any(other => other.variety == one.variety) == is_served(one)
-  }
-
-  prove every one in assessments { not criteria.references.has(one.variety) }
-  plan_in_order(criteria, plots, fields, served)
+  plan_in_order(criteria, plots, fields, to_serve(criteria, assessments))
 }
 
 spec fn is_planned(

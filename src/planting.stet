@@ -35,8 +35,10 @@ pub fn choose(
   }
 
   for at, disease in criteria.diseases {
-    invariant every site in planted { trials.has_room(site) }
+    // Sites are only added, so the goal stays within reach.
     invariant is_met or not goal.is_in(criteria) or reaches(criteria, footing, planted, goal)
+
+    // And the earlier diseases stay covered.
     invariant every i in 0..at {
       covers(criteria, footing, planted, criteria.diseases[i].name)
     }

@@ -197,20 +197,4 @@ proof fn secured_site_is_completed(
   claim if work.secures(one, site, bar.trait) {
     promises.will_be_complete(criteria, plots, all, one, site, bar.trait)
   }
-
-  if work.cuts.get(site) is some(own) {
-    prove own.last_harvest == standing.last_harvest_of(plots, own.trial)
-    prove any here in all {
-      here.site == site and here.cuts.any(cut => cut.serves(work, own))
-    }
-
-    prove every here in all {
-      every cut in here.cuts {
-        if cut.serves(work, own) {
-          Trial { site, name: cut.trial } == own.trial
-            and cuts.completes(criteria, one, site, bar.trait, own.last_harvest, cut.through)
-        }
-      }
-    }
-  }
 }

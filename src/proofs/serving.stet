@@ -78,6 +78,7 @@ proof fn aim_is_reached(
         site => work.secures(one, site, bar.trait),
       )
     } else {
+      // Its complete sites were already enough.
       goals.more_sites_do_too(
         criteria,
         goal,
