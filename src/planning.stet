@@ -51,7 +51,8 @@ pub fn plan(criteria: Criteria, plots: [Plot], fields: Fields) -> Plan {
   // Just the retests and regional advances are served.
   claim if succeeds and advancement.evaluate(criteria, plots) returns assessments {
     every one in assessments {
-      result.candidates.any(work => work.variety == one.variety) == is_served(one)
+      result.candidates.any(work => work.variety == one.variety)
+        == (one.verdict is :retest | :advance_for(_))
     }
   }
 
@@ -128,33 +129,8 @@ fn plan_in_order(criteria: Criteria, plots: [Plot], fields: Fields, served: [Ass
   }
 
   sites = site_work.gather(criteria, standing_trials, new_trials, candidates)
-  prove every work in candidates { can_be_done(criteria, plots, fields, work) } by {
-    work_can_be_done(criteria, plots, fields, standing_trials, served, candidates)
-  }
-
-  prove every i in 0..served.size {
-    is_planned(criteria, plots, sites, served[i], candidates[i])
-  } by {
-    sites_give_evidence(
-      criteria,
-      plots,
-      fields,
-      standing_trials,
-      new_trials,
-      candidates,
-      sites,
-      served[i],
-      candidates[i],
-    )
-  }
-
-  prove every work in sites {
-    has_references(criteria, plots, fields, work)
-      and scores_only_what_grows(criteria, plots, fields, work)
-      and involves_only(criteria, candidates, work)
-  } by {
-    site_keeps_promises(criteria, plots, fields, standing_trials, new_trials, candidates, work)
-  }
-
+  proof sites_keep_promises(
+    criteria, plots, fields, served, standing_trials, new_trials, candidates, sites,
+  )
   Plan { sites, candidates }
 }

@@ -54,6 +54,59 @@ spec fn involves_only(criteria: Criteria, candidates: [CandidateWork], work: Sit
   }
 }
 
+proof fn sites_keep_promises(
+  criteria: Criteria,
+  plots: [Plot],
+  fields: Fields,
+  served: [Assessment],
+  standing_trials: [StandingTrial],
+  new_trials: NewTrials,
+  candidates: [CandidateWork],
+  sites: [SiteWork],
+) {
+  require every found in standing_trials { standing.is_accurate(criteria, plots, fields, found) }
+  require new_trials.is_for(criteria, fields), holds_just(new_trials, candidates)
+  require candidates.size == served.size
+  require every i in 0..served.size {
+    is_work_for(criteria, plots, standing_trials, served[i], candidates[i])
+  }
+
+  require every work in sites {
+    site_work.is_gathered(standing_trials, new_trials, candidates, work)
+  }
+
+  require every site in all_sites(criteria) {
+    every work in candidates {
+      site_work.includes(criteria, standing_trials, new_trials, sites, work, site)
+    }
+  }
+
+  claim every i in 0..served.size {
+    is_planned(criteria, plots, sites, served[i], candidates[i])
+  } by {
+    sites_give_evidence(
+      criteria,
+      plots,
+      fields,
+      standing_trials,
+      new_trials,
+      candidates,
+      sites,
+      served[i],
+      candidates[i],
+    )
+  }
+
+  claim every work in sites {
+    has_references(criteria, plots, fields, work)
+      and scores_only_what_grows(criteria, plots, fields, work)
+      and involves_only(criteria, candidates, work)
+  } by {
+    work_can_be_done(criteria, plots, fields, standing_trials, served, candidates)
+    site_keeps_promises(criteria, plots, fields, standing_trials, new_trials, candidates, work)
+  }
+}
+
 proof fn site_keeps_promises(
   criteria: Criteria,
   plots: [Plot],
