@@ -2,19 +2,21 @@
 
 Decides which trial sugarcane varieties advance, by comparing them with the reference varieties
 grown alongside them, across sites and harvests. Each candidate gets **advance widely**, **advance
-for one region**, **retest** or **drop**, and a list of the evidence it still lacks. It's a library,
-with a small command that drives it.
+for one region**, **retest** or **drop**, and a list of the evidence it still lacks. It also plans
+next season's field work to get that evidence. It's a library, with a small command that drives it.
 
 ## Running it
 
     stet build
     tmp/main example/criteria.json example/plots.csv
     tmp/main example/criteria.json example/plots.csv --variety C21-230
+    tmp/main example/criteria.json example/plots.csv --plan example/fields.json
 
 The first run prints [the verdicts](example/verdicts.txt), with each trait as a percentage of the
-references'. The second prints [one candidate's working](example/C21-230.txt). The example's data is
-made up. The exit code is 1 for a mistake in the input, 2 for a wrong option or a file that can't be
-read, and 3 if output was lost. A sheet of 224,000 plots takes about a second and 340 MB.
+references'. The second prints [one candidate's working](example/C21-230.txt), and the third
+[a plan](example/plan.txt). The example's data is made up. The exit code is 1 for a mistake in the
+input, 2 for a wrong option, `--plan` with `--variety` or a file that can't be read, and 3 if output
+was lost. A sheet of 224,000 plots takes about a second, or a little more with a plan, and 340 MB.
 
 To use the library, import src/advancement.stet by its path and call `evaluate`. `Criteria` and `Plot`
 are plain records, which you can build yourself or read from text:
@@ -31,6 +33,10 @@ fn advancing(criteria_json: Str, plots_csv: Str) -> List<Text> {
   assessments.filter(one => one.verdict.advances()).map(one => Text(one.variety))
 }
 ```
+
+For a plan, import src/planning.stet and call `planning.plan(rules, sheet.plots, available)`, where
+`available` is a `Fields` record or comes from `fields.parse`. It returns the work by site and by
+candidate, and `report.field_work` words it.
 
 ## The plots
 A CSV file in UTF-8, with a row for each plot at each harvest. Semicolons and decimal commas work
@@ -89,6 +95,65 @@ incomplete sites left out. For one region, the same region has to pass both ways
 region is shown as passing. The percentages that are shown, the choice of the best passing region,
 the notes of poor traits and what's lacking all use every site.
 
+## Planning field work
+`--plan FIELDS` prints a plan instead of the verdicts. FIELDS is a JSON file like
+[example/fields.json](example/fields.json), with these for each of its `sites`. A site that isn't
+listed has no room and no standing trial.
+
+| Field | Holds |
+|-|-|
+| `name` | A site of the criteria, listed once |
+| `room` | How many varieties, 0 or more, fit its one new trial. That holds every reference, and each variety takes one place |
+| `standing` | Its trials that can be cut again, each listed once |
+
+A plan has each site with work, and then each candidate that was served, or says `nothing to plan`:
+
+    A: 3 of 3 places
+      plant: R1, R2, C2
+      score smut: C2
+
+    C: 3 of 4 places
+      plant: R1, R2, C2
+      score smut: C2
+
+    D: 0 of 0 places
+      cut T through harvest 2: R1, R2, C1, C2, C4
+      score smut: C2, C4
+
+    C1: advance for South, aims widely
+    C2: retest, aims widely
+    C3: retest, waits for a site
+    C4: retest, has no goal
+
+The retests and regional advances are served one by one, in the verdicts' order. **The plan serves
+the best first, and may not fit the most candidates:** one may take places that two others could
+have shared. Here *complete* means for every bar, and ties follow the criteria.
+
+- **Cut.** A variety *stands* in a standing trial if one of its plots was weighed at the trial's
+  last harvest and, if ratooning has a bar, at the plant cane too. At each incomplete site where the
+  candidate stands beside enough standing references, that trial is cut through the harvest that
+  completes the site. Of several, it's the one that needs the fewest cuts, and then the first
+  listed. Sites that are complete, or to be cut or planted for it, are *secured*.
+- **Goal.** It takes the first of these whose plantings all fit. If none fits, it waits, and is
+  planted nowhere.
+  1. Wide, if it's poor in no region and reaches every `advance_at` overall.
+  2. For a retest, each region where it isn't poor, best first on the leading trait. Regions without
+     that result come last, and only if it's poor nowhere.
+- **Plant.** Steps 1 and 2 are skipped if its results already fit the goal's row of the table above.
+  Each time, of the sites that would help and have room, it prefers an unsecured one, and then the
+  one with the most free places.
+  1. Sites within the goal are added until enough are secured. For wide, sites in new regions come
+     first, until they span enough.
+  2. If nothing is to be cut or planted for it within the goal, one site there is added, for a
+     clearer result.
+  3. For each disease, sites anywhere are added until, at enough sites, it's been scored, stands or
+     is planted.
+- **Score.** Each disease that's short of sites is scored wherever the candidate stands or is
+  planted and has no such score. Cuts and scores need neither room nor a goal.
+
+A plan counts on new trials being cut until they're complete, and on sugar being sampled at each cut
+if a bar needs it.
+
 ## Limits
 - **Typos without `candidates`.** C21-014, C21-O14 and C21014 are then three varieties, so a
   disqualifying score under a slip doesn't stop the real one. The only sign is an extra row in the
@@ -136,20 +201,37 @@ and the laws that compare two calls are in src/laws.stet.
 - **What's lacking.** A retest lists at least one thing. Whatever is listed really falls short, and
   its counts, place and trait are the assessment's own.
 
-The proofs start at `Criteria` and `Plot` records, and end at an `Assessment`. They don't say that
-an input is accepted, or that `evaluate` never panics. They take names exactly as they're spelled,
-so two spellings that get past the check on names are two varieties. Of reading a sheet, it's proved
-only that a disease named like a fixed column, such as `plot`, is refused.
+These are proved of `plan`, for every call that returns. Its claims are in src/planning.stet, and
+their terms in src/promises.stet.
+- **Room.** No site's new trial has more varieties than its room.
+- **References.** A new trial has every reference. A trial is cut only if the fields list it, with
+  all of its standing references, which are enough, and with no candidate that doesn't stand there.
+- **Scores.** A candidate is scored only at a site where it stands or is planted.
+- **Aims.** For a candidate that aims, each bar has as many sites and regions as its goal needs,
+  counting those that are complete, those where it's planted, and those that are cut for it until
+  they have enough different harvests. Each disease has been scored, or is to be, at enough sites.
+- **Who is served.** Just the retests and regional advances are. A candidate that was dropped, or
+  advanced widely, is in no cut, planting or scoring.
+
+The proofs start at `Criteria`, `Plot` and `Fields` records, and end at an `Assessment` or a `Plan`.
+They don't say that an input is accepted, or that `evaluate` and `plan` never panic. They take names
+exactly as they're spelled, so two spellings that get past the check on names are two varieties. Of
+reading a sheet, it's proved only that a disease named like a fixed column, such as `plot`, is
+refused.
 
 Only tested:
 - That the list of what's lacking has all that it should, and nothing repeated or beside the point.
   A separate model checks this on random programs, along with the verdicts and percentages, and
   that the order of the plots makes no difference.
+- A plan's choices: the order of the candidates, their goals, that one waits only if no goal fits,
+  and which trials, harvests and sites are taken. A model checks the printed plan on random programs.
+- That carrying out a plan really gives the evidence that was counted on. Random plans are carried
+  out, and the candidates are assessed again.
 - Reading a sheet, including the refusal of a blank after `dead`, on generated and damaged sheets
   and by examples.
 - Which spellings count as one name or plot number, with each of Unicode's dashes, spaces and
   control characters.
-- By examples: reading criteria, that good input is accepted, where a disease's worst score was
-  seen, the reports and the exit codes.
+- By examples: reading criteria and fields, that good input is accepted, where a disease's worst
+  score was seen, the reports and the exit codes.
 
 Ranges, repeated plots and names are checked at run time, as they come in.
