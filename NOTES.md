@@ -1,16 +1,16 @@
 # Notes
 
 ## Open questions
-1. In a plan, how many places are free at a site where nothing is planted yet? The ticket's cases fit
-   two readings. For now it's the whole room, as in `0 of 4 places`, and the references take theirs
-   with the first candidate. Counting them from the start would favor filling the trials that are
-   already begun, and so plant the references at fewer sites.
+1. Should a disqualifying disease score still drop a candidate if its trial is set aside? The ticket
+   asks for the verdicts as they'd be without those rows, but then a candidate that's known to be
+   diseased could advance on its yield elsewhere, against rule 4, which the ticket doesn't lift. So
+   for now it's still dropped. If the score itself is wrong, it has to be corrected in the sheet.
 
 ## Rules that must always hold
 1. A candidate is compared only with references from the same trial and harvest.
 2. A lost plot never counts as zero yield.
 3. Repeated plots at one site count as one site.
-4. High yield never overrides a disqualifying disease score.
+4. High yield never overrides a disqualifying disease score, even one in a trial that's set aside.
 5. No candidate advances without the evidence that the breeders asked for, and none is dropped just
    because evidence is missing.
 6. Every candidate gets one verdict, and a retest always says what evidence is lacking.
@@ -23,6 +23,8 @@
 11. If a plan is carried out with nothing lost, and new trials are cut until complete, every
     candidate that aims has the sites, harvests and disease scores that its goal needs.
 12. A dropped candidate gets no work.
+13. No percentage, and no complete site, rests on a trial that's set aside.
+14. With nothing set aside, every answer is as it was before trials could be set aside.
 
 ## Other rules
 - A lost plot's disease scores and sugar sample still count. Only its yield is missing.
@@ -58,3 +60,8 @@
 - A candidate's results fit its goal's row as they would for a verdict: both with and without the
   incomplete sites, and with each bar on its own complete sites.
 - A candidate can be scored wherever it stands, even with too few references there to cut the trial.
+- At a site where nothing is planted yet, the whole room is free, as in `0 of 4 places`. The
+  references take their places with the first candidate.
+- A score from a trial that's set aside is shown, as the reason and as the worst score, only if it
+  disqualifies and none in the other trials does. It never counts toward a disease's sites.
+- A trial that's set aside is still checked in the fields, so it can't be listed twice there.
