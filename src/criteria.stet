@@ -1,7 +1,7 @@
 // What breeders ask of a candidate. No threshold has a default, since each is their decision.
 import json { Json }
 import ./measures { Trait }
-import ./plots { Name, Score }
+import ./plots { Name, Score, Trial }
 import ./spelling
 
 // A candidate's result as a percentage of its references', so 100 is a tie.
@@ -16,6 +16,7 @@ pub data Criteria {
   bars: List<Bar>,  // The first is the leading trait, which ranks regions and candidates.
   diseases: List<Disease>,
   evidence: Evidence,
+  set_aside: List<Trial>? = none,  // Spoiled trials, whose plots are left out.
 }
   where references.size >= evidence.references, "has fewer references than a comparison needs",
     not regions.is_empty(), "needs a region",
@@ -54,6 +55,14 @@ AlsoAReference is Shown {
   fn text(self) -> Text { "the candidate \"{@candidate}\" is also a reference" }
 }
 
+pub data SetAsideTwice { trial: Trial }
+
+SetAsideTwice is Shown {
+  fn text(self) -> Text {
+    "the trial \"{@trial.name}\" is set aside twice at \"{@trial.site}\""
+  }
+}
+
 // Reads criteria from JSON. An unknown field is refused, since it may be a misspelled criterion.
 pub fn parse(text: Str) -> Criteria {
   criteria = json.decode_strict<Criteria>(text)
@@ -76,6 +85,11 @@ pub fn Criteria.check_names(self) {
     if spelling.find_alike(@listed_varieties().map(name => Text(name))) is some((_, candidate)) {
       fail AlsoAReference { candidate }
     }
+  }
+
+  var trials = Set<Trial>()
+  for trial in @set_aside else [] {
+    if not trials.add(trial) { fail SetAsideTwice { trial } }
   }
 }
 

@@ -32,3 +32,30 @@ test "criteria that make no sense are refused" {
   expect refusal("diseases", "disease")
     == "line 8: disease isn't allowed here. Did you mean diseases?"
 }
+
+fn setting_aside(list: Str) -> Text {
+  criteria_json.replace(`"bars"`, `"set_aside": ` + list + `, "bars"`)
+}
+
+test "the trials to set aside are read from JSON" {
+  expect parse(
+    setting_aside(`[{"site": "Jaú", "trial": "T"}, {"site": "Araras", "trial": "T"}]`)
+  ).set_aside == [Trial { site: "Jaú", name: "T" }, Trial { site: "Araras", name: "T" }]
+  expect parse(setting_aside("null")) == parse(criteria_json)
+}
+
+fn list_refusal(list: Str) -> Text {
+  _ = parse(setting_aside(list)) catch e { return "{e}" }
+  "accepted"
+}
+
+test "a trial to set aside has just a site and a name, and comes once" {
+  expect list_refusal(`[{"site": "Jaú"}]`) == `"set_aside[0].trial": is needed`
+  expect list_refusal(`[{"trial": "T"}]`) == `"set_aside[0].site": is needed`
+  expect list_refusal(`[{"site": "Jaú", "trial": "T", "harvest": 2}]`)
+    == `"set_aside[0]": line 7: the name at column 47 isn't allowed here`
+  expect list_refusal(`[{"site": "Jaú", "name": "T"}]`)
+    == `"set_aside[0]": line 7: the name at column 33 isn't allowed here`
+  expect list_refusal(`[{"site": "Jaú", "trial": "T"}, {"site": "Jaú", "trial": "T"}]`)
+    == `the trial "T" is set aside twice at "Jaú"`
+}

@@ -1,4 +1,5 @@
 // What breeders record in the field: one Plot for each plot at each harvest.
+import json { Json }
 
 pub type Name = Text where not it.is_blank(), "can't be blank"
 
@@ -26,6 +27,8 @@ pub type Crop =
 
 // Programs often reuse a trial's name at every site, so the site is part of its identity.
 pub data Trial { site: Name, name: Name }
+
+pub Trial is Json { name as "trial" }
 
 pub data DiseaseScore { disease: Name, score: Score }
 

@@ -19,6 +19,9 @@ pub data UnusedReference { name: Name }
 // A listed candidate would otherwise get no verdict.
 pub data UnusedCandidate { name: Name }
 
+// A misspelled entry would leave the spoiled trial in.
+pub data UnusedTrial { trial: Trial }
+
 pub Fault is Shown {
   fn text(self) -> Text {
     match self {
@@ -42,6 +45,12 @@ UnusedReference is Shown {
 
 UnusedCandidate is Shown {
   fn text(self) -> Text { "the candidate \"{@name}\" has no plots" }
+}
+
+UnusedTrial is Shown {
+  fn text(self) -> Text {
+    "the trial \"{@trial.name}\" is set aside, but has no plots at \"{@trial.site}\""
+  }
 }
 
 pub fn check_plots(criteria: Criteria, plots: [Plot]) {
@@ -85,14 +94,22 @@ pub fn check_plots(criteria: Criteria, plots: [Plot]) {
   if (criteria.candidates else []).first_where(name => not grown.has(name)) is some(name) {
     fail UnusedCandidate { name }
   }
+
+  if criteria.set_aside is some(spoiled) {
+    trials = Set.of(plots.map(plot => plot.trial))
+    if spoiled.first_where(trial => not trials.has(trial)) is some(trial) {
+      fail UnusedTrial { trial }
+    }
+  }
 }
 
 // No plot is listed twice, no yield or score is at a site, of a variety or for a disease that isn't
-// judged, and every listed candidate has a plot.
+// judged, and every listed candidate, and every trial that's set aside, has a plot.
 pub spec fn are_valid(criteria: Criteria, plots: [Plot]) -> Bool {
   plots.all_distinct(plot => identity(plot))
     and every plot in plots { is_known(criteria, plot) }
     and every name in (criteria.candidates else []) { plots.any(plot => plot.variety == name) }
+    and every trial in (criteria.set_aside else []) { plots.any(plot => plot.trial == trial) }
 }
 
 spec fn identity(plot: Plot) -> (Trial, Harvest, Name, Text) {

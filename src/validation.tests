@@ -69,3 +69,12 @@ test "a plot isn't counted again under another spelling of its label" {
 test "every reference has to have a plot" {
   expect check_plots(sample_criteria(), [plot("R1", :lost)]) fails UnusedReference { name: "R2" }
 }
+
+test "a trial that's set aside has to have a plot at that site, under that very spelling" {
+  plots = [plot("R1", :lost), plot("R2", :lost, trial: trial_at("Jaú", "T2"))]
+  check_plots(Criteria { ..sample_criteria(), set_aside: [trial_at("Araras", "T1")] }, plots)
+
+  wrong = each(trial_at("Jaú"), trial_at("Araras", "t1"), trial_at("araras"), trial_at("Nowhere"))
+  criteria = Criteria { ..sample_criteria(), set_aside: [wrong] }
+  expect check_plots(criteria, plots) fails UnusedTrial { .. }
+}
