@@ -25,7 +25,8 @@ pub data Assessment {
 }
 
 // Assesses every variety that isn't a reference, in the order of their first plots. It fails if
-// the criteria list a name twice, or if validation.stet refuses the plots.
+// the criteria list a name twice, or if validation.stet refuses the plots. The trials that are set
+// aside are checked like the rest, and then left out, apart from a score that disqualifies.
 pub fn evaluate(criteria: Criteria, plots: [Plot]) -> List<Assessment> {
   // No reference, region, site or plot can count twice, and none of a plot's results goes unjudged.
   claim if succeeds {
@@ -57,21 +58,30 @@ pub fn evaluate(criteria: Criteria, plots: [Plot]) -> List<Assessment> {
       and every name: Name { listed.has(name) == result.any(one => one.variety == name) }
   }
 
-  // One disqualifying score drops its variety, whatever else is recorded.
+  // One disqualifying score drops its variety, whatever else is recorded or set aside.
   claim if succeeds {
     every one in result {
       (one.verdict == :drop(:disease)) == is_diseased(criteria, plots, one.variety)
     }
   }
 
+  // No comparison, and so no percentage or complete site, comes from a trial that's set aside.
+  claim if succeeds {
+    every one in result {
+      every pair in one.comparisons { not criteria.sets_aside(pair.trial) }
+    }
+  }
+
   // No number of plots makes up for a site where the variety was never grown.
   claim if succeeds {
-    every one in result { rests_on_real_sites(criteria, plots, one) }
+    every one in result { rests_on_real_sites(criteria, criteria.counted(plots), one) }
   }
 
   // Nor for a harvest that wasn't recorded, a missing reference, or a site in another region.
   claim if succeeds {
-    every one in result { has_evidence(criteria, plots, one.variety, one.verdict) }
+    every one in result {
+      has_evidence(criteria, criteria.counted(plots), one.variety, one.verdict)
+    }
   }
 
   // A retest always says what's lacking.
@@ -87,7 +97,7 @@ pub fn evaluate(criteria: Criteria, plots: [Plot]) -> List<Assessment> {
   // A candidate is compared in each of its harvests, and only with the references beside it.
   claim if succeeds {
     every one in result {
-      are_all_comparisons(criteria, plots, one.variety, one.comparisons)
+      are_all_comparisons(criteria, criteria.counted(plots), one.variety, one.comparisons)
     }
   }
 
@@ -98,7 +108,7 @@ pub fn evaluate(criteria: Criteria, plots: [Plot]) -> List<Assessment> {
 
   // Every disease is surveyed, and many scores from one site count as one site.
   claim if succeeds {
-    every one in result { has_every_survey(criteria, plots, one) }
+    every one in result { has_every_survey(criteria, criteria.counted(plots), one) }
   }
 
   // Its verdict is the one that README.md's table gives, as `decide` claims.
@@ -111,18 +121,30 @@ pub fn evaluate(criteria: Criteria, plots: [Plot]) -> List<Assessment> {
   criteria.check_names()
   validation.check_plots(criteria, plots)
 
-  records = Records(plots)
-  candidates = plots
-    .group_by(plot => plot.variety)
-    .entry_list()
-    .filter(entry => not criteria.references.has(entry.key))
-  candidates.map(entry => assess(records, criteria, entry.key, entry.value))
+  records = Records(criteria.counted(plots))
+  counted = records.plots.group_by(plot => plot.variety)
+  left_out = criteria.left_out(plots).group_by(plot => plot.variety)
+  varieties = Set.of(plots.map(plot => plot.variety)).keys()
+  varieties
+    .filter(name => not criteria.references.has(name))
+    .map(
+      name => assess(records, criteria, name, counted.get(name) else [], left_out.get(name) else [])
+    )
 }
 
-fn assess(records: Records, criteria: Criteria, variety: Name, own: [Plot]) -> Assessment {
+// `left_out` is the variety's plots in the trials that are set aside.
+fn assess(
+  records: Records,
+  criteria: Criteria,
+  variety: Name,
+  own: [Plot],
+  left_out: [Plot],
+) -> Assessment {
   proved require own == records.plots.filter(plot => plot.variety == variety)
+  proved require every plot in left_out { plot.variety == variety }
   claim result.variety == variety
-  claim (result.verdict == :drop(:disease)) == is_diseased(criteria, records.plots, variety)
+  claim (result.verdict == :drop(:disease))
+    == is_diseased(criteria, records.plots + left_out, variety)
   claim rests_on_real_sites(criteria, records.plots, result)
   claim has_evidence(criteria, records.plots, variety, result.verdict)
   claim explains_retest(result)
@@ -141,7 +163,7 @@ fn assess(records: Records, criteria: Criteria, variety: Name, own: [Plot]) -> A
 
   compared = comparisons.compare_all(records, criteria, variety, own)
   by_site = Sites(criteria, compared)
-  surveys = criteria.diseases.map(disease => diseases.survey(disease, own))
+  surveys = diseases.survey_all(criteria.diseases, own, left_out)
   verdict = decision.decide(criteria, by_site, surveys)
   proof evidence.verdict_has_evidence(criteria, records.plots, variety, compared, by_site, surveys)
   lacking = gaps.find(criteria, by_site, surveys, compared)

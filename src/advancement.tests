@@ -161,6 +161,50 @@ test "only candidates are assessed" {
     == [("B", :retest), ("A", :advance_for("South"))]
 }
 
+fn setting_aside(trials: [Trial]) -> Criteria {
+  Criteria { ..sample_criteria(), set_aside: trials }
+}
+
+test "a trial that's set aside is like one with no rows, and its namesakes and neighbors count" {
+  kept = south(110) + grown("Carpina", [108, 108], name: "T2")
+  spoiled = grown("Carpina", [each(40, 300), 40], smut: 3)
+  expect evaluate(setting_aside([trial_at("Carpina")]), spoiled + kept)
+    == evaluate(sample_criteria(), kept)
+}
+
+test "an empty list sets nothing aside" {
+  plots = south(110) + coast(80)
+  expect evaluate(setting_aside([]), plots) == evaluate(sample_criteria(), plots)
+}
+
+test "with every trial set aside, a candidate is still assessed" {
+  [one] = evaluate(setting_aside([trial_at("Araras"), trial_at("Jaú")]), south(110))
+    else panic("A is the only candidate")
+  expect one.verdict == :retest and one.comparisons.is_empty() and one.sites.results.is_empty()
+  expect one.diseases[0].worst is none and one.diseases[0].sites == 0
+}
+
+test "setting its trial aside doesn't hide a disqualifying score" {
+  plots = south(each(80, 100, 1000)) + grown("Carpina", [100], smut: 4)
+  one = evaluate(setting_aside([trial_at("Carpina")]), plots)[0]
+  expect one.verdict == :drop(:disease)
+  expect one.diseases[0].worst?.trial == trial_at("Carpina") and one.diseases[0].sites == 2
+}
+
+test "a score that's set aside isn't shown if another already disqualifies" {
+  kept = grown("Araras", [100], smut: 4)
+  expect evaluate(setting_aside([trial_at("Carpina")]), kept + grown("Carpina", [100], smut: 9))
+    == evaluate(sample_criteria(), kept)
+}
+
+test "a mistake in a trial that's set aside is refused" {
+  plots = south(110) + [plot("A", :lost)]
+  expect evaluate(setting_aside([trial_at("Araras")]), plots) fails validation.BadPlot {
+    position: 12,
+    fault: :listed_twice,
+  }
+}
+
 fn listing(names: [Name]) -> Criteria { Criteria { ..sample_criteria(), candidates: names } }
 
 test "a caller's list of candidates is checked" {

@@ -1,7 +1,7 @@
 // What breeders ask of a candidate. No threshold has a default, since each is their decision.
 import json { Json }
 import ./measures { Trait }
-import ./plots { Name, Score, Trial }
+import ./plots { Name, Plot, Score, Trial }
 import ./spelling
 
 // A candidate's result as a percentage of its references', so 100 is a tie.
@@ -116,5 +116,23 @@ pub fn Criteria.sites(self) -> List<Name> {
 pub spec fn Criteria.has_site(self, site: Name) -> Bool {
   any region in @regions { region.sites.has(site) }
 }
+
+// The plots that count, which are those of the trials that aren't set aside.
+pub fn Criteria.counted(self, plots: [Plot]) -> List<Plot> {
+  claim result == plots.filter(plot => not @sets_aside(plot.trial))
+  claim if (@set_aside else []).is_empty() { result == plots }
+
+  spoiled = Set.of(@set_aside else [])
+  plots.filter(plot => not spoiled.has(plot.trial))
+}
+
+pub fn Criteria.left_out(self, plots: [Plot]) -> List<Plot> {
+  claim result == plots.filter(plot => @sets_aside(plot.trial))
+
+  spoiled = Set.of(@set_aside else [])
+  plots.filter(plot => spoiled.has(plot.trial))
+}
+
+pub spec fn Criteria.sets_aside(self, trial: Trial) -> Bool { (@set_aside else []).has(trial) }
 
 pub fn Criteria.leading_trait(self) -> Trait { @bars[0].trait }

@@ -31,7 +31,27 @@ pub spec fn is_scored(plot: Plot, disease: Disease) -> Bool {
   any scored in plot.scores { scored.disease == disease.name }
 }
 
-// `own` is all of one variety's plots.
+// `own` is a variety's plots that count, and `left_out` is those in trials that are set aside. A
+// score among the latter is only taken if nothing else would keep a diseased variety from
+// advancing.
+pub fn survey_all(diseases: [Disease], own: [Plot], left_out: [Plot]) -> List<DiseaseResult> {
+  claim result.map(found => found.disease) == diseases
+  claim result.any(found => found.disqualifies()) == any disease in diseases {
+    (own + left_out).any(plot => is_disqualifying(plot, disease))
+  }
+
+  claim every found in result { found.sites == scored_sites(own, found.disease).size }
+
+  surveys = diseases.map(disease => survey(disease, own))
+  if surveys.any(found => found.disqualifies()) { return surveys }
+
+  surveys.map(found => {
+    aside = survey(found.disease, left_out)
+    if aside.disqualifies() { DiseaseResult { ..found, worst: aside.worst } } else { found }
+  })
+}
+
+// `own` is plots of one variety.
 pub fn survey(disease: Disease, own: [Plot]) -> DiseaseResult {
   claim result.disease == disease
   claim result.disqualifies() == any plot in own { is_disqualifying(plot, disease) }

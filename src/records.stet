@@ -1,4 +1,4 @@
-// All of a program's plots, with an index to find those of one variety in one trial.
+// The plots that count, with an index to find those of one variety in one trial.
 import ./plots { Name, Plot, Trial }
 
 data Entry { trial: Trial, variety: Name }
@@ -11,10 +11,11 @@ pub type Records { pub readonly plots: List<Plot>, by_entry: Map<Entry, List<Plo
     identical(group, @plots.filter(plot => entry_of(plot) == entry))
   }
 
-pub fn Records.new(plots: [Plot]) -> Records {
+pub fn Records.new(take plots: List<Plot>) -> Records {
   claim result.plots == plots
 
-  Records { plots, by_entry: plots.group_by(entry_of) }
+  by_entry = plots.group_by(entry_of)
+  Records { plots, by_entry }
 }
 
 pub fn Records.plots_of(self, trial: Trial, variety: Name) -> [Plot] {
