@@ -9,7 +9,7 @@ import ./goals
 import ./new_trials { NewTrials }
 import ./plots { Name, Plot, Trial }
 import ./promises {
-  fits_room, has_references, involves, scores_only_what_grows, will_have_evidence,
+  avoids_set_aside, fits_room, has_references, involves, scores_only_what_grows, will_have_evidence,
 }
 import ./serving { CandidateWork }
 import ./site_work { SiteWork }
@@ -25,6 +25,8 @@ pub data Plan {
 // Serves the retests and regional advances, best first. It fails as `evaluate` does, or with a
 // `BadField`.
 pub fn plan(criteria: Criteria, plots: [Plot], fields: Fields) -> Plan {
+  spec counted = criteria.counted(plots)
+
   // No site gets more than its room, even by being listed twice.
   claim if succeeds {
     fields.sites.all_distinct(field => field.name)
@@ -34,17 +36,22 @@ pub fn plan(criteria: Criteria, plots: [Plot], fields: Fields) -> Plan {
 
   // Nothing is cut or planted without enough references beside it.
   claim if succeeds {
-    every work in result.sites { has_references(criteria, plots, fields, work) }
+    every work in result.sites { has_references(criteria, counted, fields, work) }
   }
 
   claim if succeeds {
-    every work in result.sites { scores_only_what_grows(criteria, plots, fields, work) }
+    every work in result.sites { scores_only_what_grows(criteria, counted, fields, work) }
+  }
+
+  // Nothing is cut or scored in a trial that's set aside.
+  claim if succeeds {
+    every work in result.sites { avoids_set_aside(criteria, fields, work) }
   }
 
   // Once the plan is carried out, every candidate that aims has the evidence that its goal needs.
   claim if succeeds and advancement.evaluate(criteria, plots) returns assessments {
     every work in result.candidates {
-      any one in assessments { is_planned(criteria, plots, result.sites, one, work) }
+      any one in assessments { is_planned(criteria, counted, result.sites, one, work) }
     }
   }
 
@@ -68,7 +75,7 @@ pub fn plan(criteria: Criteria, plots: [Plot], fields: Fields) -> Plan {
   assessments = advancement.evaluate(criteria, plots)
   fields.check_names(criteria, plots)
 
-  plan_in_order(criteria, plots, fields, to_serve(criteria, assessments))
+  plan_in_order(criteria, criteria.counted(plots), fields, to_serve(criteria, assessments))
 }
 
 spec fn is_planned(
@@ -92,6 +99,7 @@ fn to_serve(criteria: Criteria, assessments: [Assessment]) -> List<Assessment> {
 
 fn is_served(one: Assessment) -> Bool { one.verdict is :retest | :advance_for(_) }
 
+// `plots` is those that count, so a candidate may have none.
 fn plan_in_order(criteria: Criteria, plots: [Plot], fields: Fields, served: [Assessment]) -> Plan {
   proved require every one in served {
     every found in one.sites.results { criteria.has_site(found.site) }
@@ -122,7 +130,7 @@ fn plan_in_order(criteria: Criteria, plots: [Plot], fields: Fields, served: [Ass
 
     invariant holds_just(new_trials, candidates)
 
-    own = by_variety.get(one.variety) else panic("every candidate has a plot")
+    own = by_variety.get(one.variety) else []
     work = serving.serve(criteria, standing_trials, new_trials, one, own)
     new_trials.plant(one.variety, work.planted)
     candidates.push(work)

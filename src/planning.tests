@@ -2,7 +2,7 @@
 // advancement three sites in two regions, and smut one site.
 import ./fields { BadField, Field, Room }
 import ./footing { Scoring }
-import ./samples { coast, grown, sample_criteria, south }
+import ./samples { coast, grown, sample_criteria, south, trial_at }
 import ./site_work { DiseaseScoring, TrialCut }
 
 // A's plots under another name, to go beside references that are already there.
@@ -75,4 +75,27 @@ test "a trial is cut as late as any candidate needs, and not for one that's comp
     + as_variety("C", araras.filter(plot => plot.harvest == 3))
   expect plan(criteria, plots, Fields { sites: [field("Araras", 0, ["T1"])] }).sites[0].cuts
     == [TrialCut { trial: "T1", through: 5, references: ["R1", "R2"], candidates: ["B", "C"] }]
+}
+
+fn plan_without(trial: Trial, plots: [Plot], sites: [Field]) -> Plan {
+  plan(Criteria { ..sample_criteria(), set_aside: [trial] }, plots, Fields { sites })
+}
+
+test "a trial that's set aside may be listed as standing, but isn't cut or scored" {
+  kept = grown("Araras", [100], smut: none, name: "T2")
+  plots = grown("Araras", [100], smut: each(none, 1)) + kept
+  expect plan_without(trial_at("Araras"), plots, [field("Araras", 0, ["T1"])]).sites.is_empty()
+  expect plan_without(trial_at("Araras"), plots, [field("Araras", 0, ["T1", "T2"])])
+    == plan_for(kept, [field("Araras", 0, ["T2"])])
+  expect plan_without(trial_at("Araras"), plots, [
+    field("Araras", 0, ["T1", "T1"]),
+  ]) fails BadField.repeated_trial(_)
+}
+
+test "a candidate whose plots are all set aside starts again, unless it's diseased" {
+  sites = [field("Araras", 3, ["T1"]), field("Jaú", 3)]
+  work = plan_without(trial_at("Araras"), grown("Araras", [120]), sites).candidates[0]
+  expect work.cuts.is_empty() and work.planted.keys() == ["Araras", "Jaú"]
+  expect plan_without(trial_at("Araras"), grown("Araras", [120], smut: 4), sites)
+    == Plan { sites: [], candidates: [] }
 }

@@ -65,6 +65,21 @@ pub spec fn scores_only_what_grows(
   }
 }
 
+// A score names only its site, so it has to have a new trial, or a standing one that counts, there.
+pub spec fn avoids_set_aside(criteria: Criteria, fields: Fields, work: SiteWork) -> Bool {
+  cuts_none = every cut in work.cuts {
+    not criteria.sets_aside(Trial { site: work.site, name: cut.trial })
+  }
+
+  cuts_none and every scoring in work.scores {
+    every name in scoring.candidates {
+      work.planted.has(name) or any trial: Trial {
+        trial.site == work.site and fields.lists(trial) and not criteria.sets_aside(trial)
+      }
+    }
+  }
+}
+
 // What the candidate has, and what the work adds if nothing is lost, are all that the goal needs.
 pub spec fn will_have_evidence(
   criteria: Criteria,

@@ -11,14 +11,13 @@ pub data StandingTrial {
   references: List<Name>,  // Those that stand, in the order of the criteria.
 }
 
-// The trials come as the fields list them. Each has to have a plot.
+// The trials come as the fields list them. One that has none of these plots, as when it's set
+// aside, is left out.
 pub fn find(criteria: Criteria, plots: [Plot], fields: Fields) -> List<StandingTrial> {
   claim every found in result { is_accurate(criteria, plots, fields, found) }
 
   by_trial = plots.group_by(plot => plot.trial)
-  fields.standing_trials().map(
-    trial => inspect(criteria, trial, by_trial.get(trial) else panic("the fields were checked"))
-  )
+  fields.standing_trials().filter_map(trial => inspect(criteria, trial, try by_trial.get(trial)))
 }
 
 // `own` is all of the trial's plots.
