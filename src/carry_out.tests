@@ -86,16 +86,16 @@ fn expect_evidence(criteria: Criteria, one: Assessment, goal: Goal) {
 test "a plan can be carried out, gives each aim its evidence, and leaves out what was dropped" (
   seed: u64,
 ) {
-  program = random_program(seed)
+  program = random_program(seed, is_spoiled: each(false, true))
   criteria = program.model.criteria
-  plan = planning.plan(criteria, program.model.plots, program.fields)
+  plan = planning.plan(criteria, program.model.sheet, program.fields)
   rows = plan.sites.flat_map(work => carry_out(program, work))
 
-  for one in evaluate(criteria, program.model.plots) {
+  for one in evaluate(criteria, program.model.sheet) {
     if one.verdict is :drop(_) { expect not rows.any(row => row.variety == one.variety) }
   }
 
-  for one in evaluate(criteria, program.model.plots + rows) {
+  for one in evaluate(criteria, program.model.sheet + rows) {
     served = plan.candidates.first_where(work => work.variety == one.variety) else continue
     if served.aim is :aims(goal) { expect_evidence(criteria, one, goal) }
   }

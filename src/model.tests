@@ -16,7 +16,14 @@ fn average(values: [Int]) -> Int? {
   if values.is_empty() { none } else { rounded(values.sum(), values.size) }
 }
 
-pub data Model { criteria: Criteria, plots: List<Plot> }
+// `plots` is the sheet without the rows of the trials that are set aside.
+pub data Model { criteria: Criteria, sheet: List<Plot>, plots: List<Plot> }
+
+pub fn Model.new(criteria: Criteria, sheet: [Plot]) -> Model {
+  var plots = copy sheet
+  for trial in criteria.set_aside else [] { plots.retain(plot => plot.trial != trial) }
+  Model { criteria, sheet, plots }
+}
 
 pub fn Model.value(self, variety: Name, trial: Trial, harvest: Int, trait: Trait) -> Int? {
   var yields = List<Int>(), sugars = List<Int>()
@@ -136,10 +143,10 @@ pub fn Model.verdict(self, variety: Name) -> Verdict {
   var is_screened = true
   for disease in @criteria.diseases {
     var sites = List<Name>()
-    for plot in @plots.filter(plot => plot.variety == variety) {
+    for plot in @sheet.filter(plot => plot.variety == variety) {
       for scored in plot.scores.filter(scored => scored.disease == disease.name) {
         if scored.score >= disease.disqualifying_score { return :drop(:disease) }
-        sites.push_unique(plot.trial.site)
+        if not (@criteria.set_aside else []).has(plot.trial) { sites.push_unique(plot.trial.site) }
       }
     }
 
@@ -364,6 +371,11 @@ fn random_plot(
   Plot { trial, harvest, variety, label, crop, sugar, scores }
 }
 
+pub fn random_spoiled(edit rng: random.Rng, plots: [Plot]) -> List<Trial> {
+  one_in = 2 + rng.below(4)
+  Set.of(plots.map(plot => plot.trial)).keys().filter(_ => rng.below(one_in) == 0)
+}
+
 fn finding(summary: Summary) -> Finding {
   Finding {
     percent: summary.percent?.units,
@@ -380,15 +392,18 @@ fn counted(lacking: [Gap]) -> Map<Gap, Int> {
 }
 
 // Returns the assessments, having checked their verdicts, percentages and lacking evidence.
-fn check_program(seed: u64) -> List<Assessment> {
+fn check_program(seed: u64, is_spoiled: Bool = false) -> List<Assessment> {
   var rng = random.new(seed)
-  criteria = random_criteria(edit rng)
-  model = Model { criteria, plots: random_plots(edit rng, criteria) }
+  var criteria = random_criteria(edit rng)
+  sheet = random_plots(edit rng, criteria)
+  if is_spoiled { criteria.set_aside = random_spoiled(edit rng, sheet) }
+  model = Model(criteria, sheet)
 
   // The library gets the plots in another order, which must make no difference.
-  var shuffled = copy model.plots
+  var shuffled = copy sheet
   rng.shuffle(edit shuffled)
   assessments = evaluate(criteria, shuffled)
+  expect assessments.size == candidates.count(name => sheet.any(plot => plot.variety == name))
   for one in assessments {
     expect one.verdict == model.verdict(one.variety)
     expect counted(one.lacking) == counted(model.lacking(one.variety))
@@ -405,6 +420,33 @@ fn check_program(seed: u64) -> List<Assessment> {
 }
 
 test "the library agrees with the model" (seed: u64) { _ = check_program(seed) }
+
+test "it also agrees with trials set aside" (seed: u64) {
+  _ = check_program(seed, is_spoiled: true)
+}
+
+test "setting trials aside is like deleting their rows, unless that would hide a disease" (
+  seed: u64,
+) {
+  var rng = random.new(seed)
+  criteria = random_criteria(edit rng)
+  sheet = random_plots(edit rng, criteria)
+
+  // This trial has every reference, so the rest of the sheet can't be refused.
+  spoiled =
+    random_spoiled(edit rng, sheet).filter(trial => trial != Trial { site: "Araras", name: "T1" })
+  assessments = evaluate(Criteria { ..criteria, set_aside: spoiled }, sheet)
+  whole = evaluate(criteria, sheet)
+  for expected in evaluate(criteria, sheet.filter(plot => not spoiled.has(plot.trial))) {
+    at = whole.find_where(one => one.variety == expected.variety) else panic("it has plots")
+    if whole[at].verdict == :drop(:disease) and expected.verdict != :drop(:disease) {
+      expect assessments[at]
+        == Assessment { ..expected, verdict: :drop(:disease), diseases: assessments[at].diseases }
+    } else {
+      expect assessments[at] == expected
+    }
+  }
+}
 
 table kind_of(need: Need) -> Str {
   :disease_sites(_, _)        => "disease sites"

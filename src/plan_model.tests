@@ -3,7 +3,7 @@
 import random
 import ./criteria { Criteria, Region }
 import ./fields { Field, Fields }
-import ./model { Model, number_of, random_criteria, random_plots }
+import ./model { Model, number_of, random_criteria, random_plots, random_spoiled }
 import ./planning
 import ./plots { Name, Plot, Trial }
 import ./report
@@ -16,7 +16,8 @@ fn Program.field(self, site: Name) -> Field {
 }
 
 pub fn Program.standing_at(self, site: Name) -> List<Trial> {
-  @field(site).standing.map(name => Trial { site, name })
+  spoiled = @model.criteria.set_aside else []
+  @field(site).standing.map(name => Trial { site, name }).filter(trial => not spoiled.has(trial))
 }
 
 pub fn Program.last_harvest(self, trial: Trial) -> Int {
@@ -236,7 +237,7 @@ fn Program.site_text(self, site: Name, all: [Spot]) -> Text {
 
 fn Program.plan_text(self) -> Text {
   best_first = candidates
-    .filter(name => @model.plots.any(plot => plot.variety == name))
+    .filter(name => @model.sheet.any(plot => plot.variety == name))
     .sorted_by(name => (@model.verdict(name) == :retest, -@leading(name, @model.criteria.regions)))
   var all = List<Spot>(), aims = ""
   for variety in best_first {
@@ -258,7 +259,7 @@ fn Program.plan_text(self) -> Text {
 const candidates: List<Name> = ["A", "B", "C", "D", "E"]
 
 // Each candidate is at only some sites, and room is scarce. The fields come in any order.
-pub fn random_program(seed: u64) -> Program {
+pub fn random_program(seed: u64, is_spoiled: Bool) -> Program {
   var rng = random.new(seed)
   var criteria = random_criteria(edit rng)
   if rng.below(2) == 0 {
@@ -280,19 +281,22 @@ pub fn random_program(seed: u64) -> Program {
 
   rng.shuffle(edit plots)
   rng.shuffle(edit fields.sites)
-  Program { model: Model { criteria, plots }, fields }
+  if is_spoiled { criteria.set_aside = random_spoiled(edit rng, plots) }
+  Program { model: Model(criteria, plots), fields }
 }
 
 // Returns the plan's text, having checked it.
-fn check_plan(seed: u64) -> Text {
-  program = random_program(seed)
+fn check_plan(seed: u64, is_spoiled: Bool = false) -> Text {
+  program = random_program(seed, is_spoiled)
   text =
-    report.field_work(planning.plan(program.model.criteria, program.model.plots, program.fields))
+    report.field_work(planning.plan(program.model.criteria, program.model.sheet, program.fields))
   expect text == program.plan_text()
   text
 }
 
 test "the plan agrees with the model" (seed: u64) { _ = check_plan(seed) }
+
+test "it also agrees with trials set aside" (seed: u64) { _ = check_plan(seed, is_spoiled: true) }
 
 test "the random programs reach every kind of work and every aim" {
   text = List.filled_by(100, seed => check_plan(u64(seed))).join("")
