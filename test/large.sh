@@ -75,3 +75,15 @@ expect_lines 250 'retest, aims widely$'
 expect_lines 250 'retest, aims for North$'
 expect_lines 250 'retest, has no goal$'
 expect_lines 0 ' plant: '
+
+# T0 has all the plots of the first 100 candidates. Those that showed smut there are still dropped.
+spoiled=$(seq -s , -f '{"site": "S%g", "trial": "T0"}' 0 39)
+sed "s/\"bars\"/\"set_aside\": [$spoiled], &/" longer.json > spoiled.json
+"$PROGRAM" spoiled.json plots.csv > out
+expect_lines 75 '^C[0-9]\{1,2\}  *retest  *0 '
+expect_lines 675 'retest  *10 '
+expect_lines 250 'drop .* smut 7'
+
+"$PROGRAM" spoiled.json plots.csv --plan fields.json > out
+expect_lines 360 '^  cut T[1-9] through harvest 6: R1, R2, R3, C'
+expect_lines 0 ' cut T0 '
