@@ -122,14 +122,39 @@ pub fn evaluate(criteria: Criteria, plots: [Plot]) -> List<Assessment> {
   validation.check_plots(criteria, plots)
 
   records = Records(criteria.counted(plots))
-  counted = records.plots.group_by(plot => plot.variety)
-  left_out = criteria.left_out(plots).group_by(plot => plot.variety)
-  varieties = Set.of(plots.map(plot => plot.variety)).keys()
-  varieties
-    .filter(name => not criteria.references.has(name))
-    .map(
-      name => assess(records, criteria, name, counted.get(name) else [], left_out.get(name) else [])
-    )
+  counted = by_variety(records.plots)
+  left_out = by_variety(criteria.left_out(plots))
+  prove every name: Name {
+    is_diseased(criteria, records.plots + (left_out.get(name) else []), name)
+      == is_diseased(criteria, plots, name)
+  } by {
+    no_score_is_missed(criteria, plots, name)
+  }
+
+  candidates_in(criteria, plots).map(
+    name => assess(records, criteria, name, counted.get(name) else [], left_out.get(name) else [])
+  )
+}
+
+fn candidates_in(criteria: Criteria, plots: [Plot]) -> List<Name> {
+  claim result.all_distinct(name => name)
+  claim every name in result {
+    not criteria.references.has(name) and plots.any(plot => plot.variety == name)
+  }
+
+  claim every plot in plots {
+    result.has(plot.variety) or criteria.references.has(plot.variety)
+  }
+
+  Set.of(plots.map(plot => plot.variety)).keys().filter(name => not criteria.references.has(name))
+}
+
+fn by_variety(plots: [Plot]) -> Map<Name, List<Plot>> {
+  claim every name: Name {
+    (result.get(name) else []) == plots.filter(plot => plot.variety == name)
+  }
+
+  plots.group_by(plot => plot.variety)
 }
 
 // `left_out` is the variety's plots in the trials that are set aside.
@@ -191,6 +216,12 @@ spec fn is_diseased(criteria: Criteria, plots: [Plot], variety: Name) -> Bool {
   any plot in plots {
     plot.variety == variety and any disease in criteria.diseases { is_disqualifying(plot, disease) }
   }
+}
+
+proof fn no_score_is_missed(criteria: Criteria, plots: [Plot], variety: Name) {
+  spec left_out = criteria.left_out(plots).filter(plot => plot.variety == variety)
+  claim is_diseased(criteria, criteria.counted(plots) + left_out, variety)
+    == is_diseased(criteria, plots, variety)
 }
 
 spec fn has_every_survey(criteria: Criteria, plots: [Plot], one: Assessment) -> Bool {

@@ -67,6 +67,30 @@ pub proof fn only_its_references_count(
   }
 }
 
+// Whatever is recorded in the trials that are set aside changes no percentage and no complete site.
+// It changes a verdict only by a score that disqualifies.
+pub proof fn trials_set_aside_change_no_result(
+  criteria: Criteria,
+  a: [Plot],
+  b: [Plot],
+  x: Assessment,
+  y: Assessment,
+) {
+  require a.filter(plot => not criteria.sets_aside(plot.trial))
+    == b.filter(plot => not criteria.sets_aside(plot.trial))
+  require x.variety == y.variety
+  claim if evaluate(criteria, a) returns xs
+      and xs.has(x)
+      and evaluate(criteria, b) returns ys
+      and ys.has(y) {
+    every trait: Trait { same_results(x.sites, y.sites, trait) }
+      and (x.verdict == y.verdict
+        or is_diseased(criteria, a, x.variety) != is_diseased(criteria, b, x.variety))
+  } by {
+    without_trials_set_aside(criteria, a, b, x, y)
+  }
+}
+
 spec fn bears_on(criteria: Criteria, plots: [Plot], variety: Name, plot: Plot) -> Bool {
   plot.variety == variety
     or (criteria.references.has(plot.variety) and any own in plots {

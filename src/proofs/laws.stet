@@ -3,9 +3,9 @@ part of advancement
 
 // What `evaluate` claims of each assessment.
 spec fn is_assessed(criteria: Criteria, plots: [Plot], one: Assessment) -> Bool {
-  are_all_comparisons(criteria, plots, one.variety, one.comparisons)
+  are_all_comparisons(criteria, criteria.counted(plots), one.variety, one.comparisons)
     and are_all_sites(criteria, one.comparisons, one.sites)
-    and has_every_survey(criteria, plots, one)
+    and has_every_survey(criteria, criteria.counted(plots), one)
     and (one.verdict == :drop(:disease)) == is_diseased(criteria, plots, one.variety)
 }
 
@@ -49,6 +49,35 @@ proof fn without_other_plots(
   }
 
   outcomes_agree(criteria, a, b, x, y)
+}
+
+proof fn without_trials_set_aside(
+  criteria: Criteria,
+  a: [Plot],
+  b: [Plot],
+  x: Assessment,
+  y: Assessment,
+) {
+  require criteria.counted(a) == criteria.counted(b)
+  require is_assessed(criteria, a, x), is_assessed(criteria, b, y), x.variety == y.variety
+  require x.verdict == decision.decide(criteria, x.sites, x.diseases),
+    y.verdict == decision.decide(criteria, y.sites, y.diseases)
+  claim every trait: Trait { same_results(x.sites, y.sites, trait) }
+  claim x.verdict == y.verdict
+    or is_diseased(criteria, a, x.variety) != is_diseased(criteria, b, x.variety)
+
+  counted = criteria.counted(a)
+  prove every trait: Trait { same_results(x.sites, y.sites, trait) } by {
+    sites.same_comparisons(
+      criteria, counted, counted, x.variety, trait, x.comparisons, y.comparisons,
+    )
+    sites.same_sites(criteria, trait, x.comparisons, y.comparisons, x.sites, y.sites)
+  }
+
+  if is_diseased(criteria, a, x.variety) == is_diseased(criteria, b, x.variety) {
+    prove every at in 0..criteria.diseases.size { x.diseases[at].sites == y.diseases[at].sites }
+    decision.same_verdict(criteria, x.sites, y.sites, x.diseases, y.diseases)
+  }
 }
 
 proof fn agree_without_others(criteria: Criteria, plots: [Plot], variety: Name, trait: Trait) {
@@ -131,8 +160,11 @@ proof fn outcomes_agree(criteria: Criteria, a: [Plot], b: [Plot], x: Assessment,
   }
 
   prove is_diseased(criteria, a, x.variety) == is_diseased(criteria, b, x.variety)
+
+  counted_scores_agree(criteria, a, b, x.variety)
+  counted_scores_agree(criteria, b, a, x.variety)
   prove every at in 0..criteria.diseases.size { x.diseases[at].sites == y.diseases[at].sites } by {
-    scored_sites_agree(a, b, x.variety, criteria.diseases[at])
+    scored_sites_agree(criteria.counted(a), criteria.counted(b), x.variety, criteria.diseases[at])
   }
 
   decision.same_verdict(criteria, x.sites, y.sites, x.diseases, y.diseases)
@@ -142,6 +174,11 @@ spec fn has_scores_of(a: [Plot], b: [Plot], variety: Name) -> Bool {
   every plot in b {
     if plot.variety == variety and plot.scores.size > 0 { a.has(plot) }
   }
+}
+
+proof fn counted_scores_agree(criteria: Criteria, a: [Plot], b: [Plot], variety: Name) {
+  require has_scores_of(a, b, variety)
+  claim has_scores_of(criteria.counted(a), criteria.counted(b), variety)
 }
 
 proof fn scored_sites_agree(a: [Plot], b: [Plot], variety: Name, disease: Disease) {
@@ -185,8 +222,77 @@ proof fn results_agree(
   require agree(criteria, a, b, x.variety, trait)
   claim same_results(x.sites, y.sites, trait)
 
-  sites.same_comparisons(criteria, a, b, x.variety, trait, x.comparisons, y.comparisons)
+  counted_plots_agree(criteria, a, b, x.variety, trait)
+  sites.same_comparisons(
+    criteria,
+    criteria.counted(a),
+    criteria.counted(b),
+    x.variety,
+    trait,
+    x.comparisons,
+    y.comparisons,
+  )
   sites.same_sites(criteria, trait, x.comparisons, y.comparisons, x.sites, y.sites)
+}
+
+proof fn counted_plots_agree(
+  criteria: Criteria,
+  a: [Plot],
+  b: [Plot],
+  variety: Name,
+  trait: Trait,
+) {
+  require agree(criteria, a, b, variety, trait)
+  claim agree(criteria, criteria.counted(a), criteria.counted(b), variety, trait)
+
+  prove every trial: Trial {
+    every harvest: Harvest {
+      own = result_of(criteria.counted(a), variety, trial, harvest, trait)
+      own == result_of(criteria.counted(b), variety, trial, harvest, trait)
+        and (own is none
+          or baseline_of(criteria, criteria.counted(a), trial, harvest, trait)
+            == baseline_of(criteria, criteria.counted(b), trial, harvest, trait))
+    }
+  } by {
+    counted_results(criteria, a, variety, trial, harvest, trait)
+    counted_results(criteria, b, variety, trial, harvest, trait)
+  }
+}
+
+// A trial that's set aside has no results, and any other has those of the whole sheet.
+proof fn counted_results(
+  criteria: Criteria,
+  plots: [Plot],
+  variety: Name,
+  trial: Trial,
+  harvest: Harvest,
+  trait: Trait,
+) {
+  spec counted = criteria.counted(plots)
+  claim if criteria.sets_aside(trial) {
+    result_of(counted, variety, trial, harvest, trait) is none
+  } else {
+    result_of(counted, variety, trial, harvest, trait)
+        == result_of(plots, variety, trial, harvest, trait)
+      and baseline_of(criteria, counted, trial, harvest, trait)
+        == baseline_of(criteria, plots, trial, harvest, trait)
+  }
+
+  if not criteria.sets_aside(trial) {
+    prove every name: Name {
+      result_of(counted, name, trial, harvest, trait)
+        == result_of(plots, name, trial, harvest, trait)
+    } by {
+      result_without(
+        plots,
+        name,
+        trial,
+        harvest,
+        trait,
+        plot => not criteria.sets_aside(plot.trial),
+      )
+    }
+  }
 }
 
 proof fn agree_without(
