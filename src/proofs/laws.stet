@@ -75,7 +75,6 @@ proof fn without_trials_set_aside(
   }
 
   if is_diseased(criteria, a, x.variety) == is_diseased(criteria, b, x.variety) {
-    prove every at in 0..criteria.diseases.size { x.diseases[at].sites == y.diseases[at].sites }
     decision.same_verdict(criteria, x.sites, y.sites, x.diseases, y.diseases)
   }
 }
@@ -162,7 +161,7 @@ proof fn outcomes_agree(criteria: Criteria, a: [Plot], b: [Plot], x: Assessment,
   prove is_diseased(criteria, a, x.variety) == is_diseased(criteria, b, x.variety)
 
   counted_scores_agree(criteria, a, b, x.variety)
-  counted_scores_agree(criteria, b, a, x.variety)
+  counted_scores_agree(criteria, b, a, x.variety)  // So the scores that count are the same.
   prove every at in 0..criteria.diseases.size { x.diseases[at].sites == y.diseases[at].sites } by {
     scored_sites_agree(criteria.counted(a), criteria.counted(b), x.variety, criteria.diseases[at])
   }
