@@ -16,7 +16,7 @@ The first run prints [the verdicts](example/verdicts.txt), with each trait as a 
 references'. The second prints [one candidate's working](example/C21-230.txt), and the third
 [a plan](example/plan.txt). The example's data is made up. The exit code is 1 for a mistake in the
 input, 2 for a wrong option, `--plan` with `--variety` or a file that can't be read, and 3 if output
-was lost. A sheet of 224,000 plots takes about a second, or a little more with a plan, and 340 MB.
+was lost. A sheet of 224,000 plots takes about a second, or a little more with a plan, and 320 MB.
 
 To use the library, import src/advancement.stet by its path and call `evaluate`. `Criteria` and `Plot`
 are plain records, which you can build yourself or read from text:
@@ -52,7 +52,8 @@ too. Other columns are ignored.
 | one for each disease | A score where higher is worse, or a blank if it wasn't scored |
 
 ## The criteria
-A JSON file like [example/criteria.json](example/criteria.json). Only `candidates` is optional.
+A JSON file like [example/criteria.json](example/criteria.json). Only `candidates` and `set_aside`
+are optional.
 
 | Field | Holds |
 |-|-|
@@ -66,6 +67,28 @@ A JSON file like [example/criteria.json](example/criteria.json). Only `candidate
 | `evidence.sites_for_region` | Complete sites to judge a region |
 | `evidence.sites_for_wide`, `regions_for_wide` | Complete sites to advance widely, and the regions they must span |
 | `evidence.disease_sites` | Sites, in any region, where each disease must be scored |
+| `set_aside` | Spoiled trials to leave out, each by its `site` and `trial` |
+
+## Setting a trial aside
+When a flood, a fire or a faulty scale spoils a trial, keep its rows in the sheet and list it in the
+criteria:
+
+    "set_aside": [{"site": "D", "trial": "T"}]
+
+Its plots are left out at every harvest, for candidates and references alike. The verdicts, the
+working, what's lacking and the plan are what they'd be without those rows, with one exception:
+**a disqualifying disease score there still drops its candidate.** If that score is itself wrong,
+correct it in the sheet. The trial's other scores count for nothing. Other trials at that site, and
+trials of that name at other sites, still count.
+
+- A candidate whose plots are all set aside is still listed, with no results.
+- The fields may list the trial as standing, but nothing is cut or scored in it.
+- The whole sheet is still checked, so a mistake in one of the trial's rows is refused.
+- An entry is refused if it has a missing or unknown field, is listed twice, or has no rows at that
+  site. Names have to be spelled exactly as in the sheet.
+- An empty list, or `null`, is the same as no list.
+
+In the library, `Criteria.set_aside` is an optional list of `Trial { site, name }`.
 
 ## How it decides
 1. In each trial and harvest, a variety's plots are averaged. Sugar yield is cane yield times sugar
@@ -83,7 +106,7 @@ A result is *poor* if it's under `drop_below`. The first of these that fits is t
 
 | Verdict | When |
 |-|-|
-| drop | Any plot has a disqualifying score |
+| drop | Any plot has a disqualifying score, even in a trial that's set aside |
 | drop | Every region where it was compared on a bar has a poor trait, and some poor result, in a region or overall, rests on enough complete sites |
 | retest | A disease was scored at too few sites |
 | advance widely | It meets every bar overall, on enough complete sites and regions, and is poor in no region |
@@ -168,12 +191,16 @@ if a bar needs it.
 
 ## What's proved, and what's tested
 These are proved of `evaluate`, for every call that returns. Its claims are in src/advancement.stet,
-and the laws that compare two calls are in src/laws.stet.
+and the laws that compare two calls are in src/laws.stet. Except under Names, Disease and Set aside,
+"plots" means those of the trials that aren't set aside, which is all of them if none is.
+- **Set aside.** No comparison comes from a trial that's set aside. Whatever its rows hold changes
+  no percentage and no complete site, and changes a verdict only by a disqualifying score. Every
+  listed trial has a plot, and a candidate with no other plots still gets a verdict.
 - **Same trial and harvest.** A baseline is the mean of the references in that trial and harvest,
   and of nobody else. It's never zero. Ratooning also reads the same trial's plant cane. Every
   harvest where the candidate has a plot gets one comparison for each trait, with ratooning only for
   a ratoon. No other candidate can change its percentages or its verdict, and nor can a trial or a
-  harvest where it has no plot.
+  harvest where it has no row.
 - **Lost plots.** Adding or removing lost plots with no sample or score, a candidate's or a
   reference's, changes no percentage and no verdict. It may change what's listed as lacking, and a
   candidate with only such plots is still assessed. A lost plot that was sampled or scored changes
@@ -188,7 +215,7 @@ and the laws that compare two calls are in src/laws.stet.
 - **Names.** With `candidates` given, every plot, and so every score, is a listed candidate's or a
   reference's. Just the listed candidates get a verdict, and none is listed twice or as a reference.
 - **Disease.** A candidate is dropped for disease exactly when one of its plots has a disqualifying
-  score, whatever it yields.
+  score, whatever it yields, and even if that plot is set aside.
 - **Verdicts.** Every candidate gets exactly one, and it's the one in the table above. So a wide
   advance is poor in no region, a healthy candidate isn't dropped while a region shows promise, and
   one that has earned an advance gets it. Of several regions that pass, it gets the best.
@@ -207,6 +234,8 @@ their terms in src/promises.stet.
 - **References.** A new trial has every reference. A trial is cut only if the fields list it, with
   all of its standing references, which are enough, and with no candidate that doesn't stand there.
 - **Scores.** A candidate is scored only at a site where it stands or is planted.
+- **Set aside.** A trial that's set aside is never cut. Nothing counts as standing in it, so it's
+  never the reason for a score, and its scores don't count toward an aim.
 - **Aims.** For a candidate that aims, each bar has as many sites and regions as its goal needs,
   counting those that are complete, those where it's planted, and those that are cut for it until
   they have enough different harvests. Each disease has been scored, or is to be, at enough sites.
@@ -225,6 +254,9 @@ Only tested:
   that the order of the plots makes no difference.
 - A plan's choices: the order of the candidates, their goals, that one waits only if no goal fits,
   and which trials, harvests and sites are taken. A model checks the printed plan on random programs.
+- That the whole of an assessment, with what's lacking and the worst scores, is what it would be with
+  the set-aside rows deleted, unless that would hide a disease. Random programs are assessed both
+  ways, and both models are also run with trials set aside.
 - That carrying out a plan really gives the evidence that was counted on. Random plans are carried
   out, and the candidates are assessed again.
 - Reading a sheet, including the refusal of a blank after `dead`, on generated and damaged sheets
