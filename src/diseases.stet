@@ -32,8 +32,7 @@ pub spec fn is_scored(plot: Plot, disease: Disease) -> Bool {
 }
 
 // `own` is a variety's plots that count, and `left_out` is those in trials that are set aside. A
-// score among the latter is only taken if nothing else would keep a diseased variety from
-// advancing.
+// score among the latter is taken only if it disqualifies, and none among the former does.
 pub fn survey_all(diseases: [Disease], own: [Plot], left_out: [Plot]) -> List<DiseaseResult> {
   claim result.map(found => found.disease) == diseases
   claim result.any(found => found.disqualifies()) == any disease in diseases {
