@@ -191,42 +191,44 @@ if a bar needs it.
 
 ## What's proved, and what's tested
 These are proved of `evaluate`, for every call that returns. Its claims are in src/advancement.stet,
-and the laws that compare two calls are in src/laws.stet. Except under Names, Disease and Set aside,
-"plots" means those of the trials that aren't set aside, which is all of them if none is.
-- **Set aside.** No comparison comes from a trial that's set aside. Whatever its rows hold changes
-  no percentage and no complete site, and changes a verdict only by a disqualifying score. Every
-  listed trial has a plot, and a candidate with no other plots still gets a verdict.
-- **Same trial and harvest.** A baseline is the mean of the references in that trial and harvest,
-  and of nobody else. It's never zero. Ratooning also reads the same trial's plant cane. Every
-  harvest where the candidate has a plot gets one comparison for each trait, with ratooning only for
-  a ratoon. No other candidate can change its percentages or its verdict, and nor can a trial or a
-  harvest where it has no row.
-- **Lost plots.** Adding or removing lost plots with no sample or score, a candidate's or a
-  reference's, changes no percentage and no verdict. It may change what's listed as lacking, and a
-  candidate with only such plots is still assessed. A lost plot that was sampled or scored changes
-  no result for cane yield or ratooning. So a lost plot is like one that was never planted, and the
-  result is that of the plots that remain, which may be better or worse than it would have been.
+and the laws that compare two calls are in src/laws.stet. The rules on names and disease cover the
+whole sheet. The others leave out the trials that are set aside.
+- **Set aside.** Nothing in a trial that's set aside changes a percentage or a complete site. It can
+  change a verdict only by a disqualifying score. A candidate with no other plots still gets a
+  verdict. Setting aside a trial that has no plots is refused.
+- **Same trial and harvest.** A candidate is compared only with the mean of the references that have
+  a result in the same trial and harvest, and never with a mean of zero. Ratooning also reads that
+  trial's plant cane. No other candidate can change its percentages or its verdict, and nor can a
+  trial or a harvest where it has no row.
+- **Lost plots.** A lost plot, a candidate's or a reference's, changes no result for cane yield or
+  ratooning. If it has no sugar sample or disease score, it changes no percentage and no verdict,
+  though it may change what's listed as lacking. If it has one, that still counts, and can change
+  the verdict. The yields are those of the plots that remain, so they may be better or worse than
+  they'd have been without the loss. This rule doesn't cover a plan, where one lost or blank row at
+  a new harvest is enough to leave nothing standing in its trial.
 - **Percentages.** The traits, and each site's, each region's and the overall percentages, are
-  exactly those of steps 1 to 4 above. No comparison that has both sides is left out.
-- **Ratooning.** For candidates and references alike, both of its means are over the same plots:
-  all those with a result at both harvests, and no others.
+  exactly those of steps 1 to 4 under "How it decides". Each trial's harvest that can be compared
+  is counted, and only once.
+- **Ratooning.** For candidates and references alike, the plant cane's mean and the ratoon's are
+  over the same plot numbers: all those with a result at both harvests, and no others.
 - **Counts.** A site has one vote. A site's harvests are different harvests, and a disease's sites
   are different sites. No reference, region, site or plot is listed twice under the same name.
 - **Names.** With `candidates` given, every plot, and so every score, is a listed candidate's or a
   reference's. Just the listed candidates get a verdict, and none is listed twice or as a reference.
 - **Disease.** A candidate is dropped for disease exactly when one of its plots has a disqualifying
-  score, whatever it yields, and even if that plot is set aside.
-- **Verdicts.** Every candidate gets exactly one, and it's the one in the table above. So a wide
-  advance is poor in no region, a healthy candidate isn't dropped while a region shows promise, and
-  one that has earned an advance gets it. Of several regions that pass, it gets the best.
+  score for a disease in the criteria, whatever it yields, and even if that plot is set aside.
+- **Verdicts.** Every candidate gets exactly one, and it's the one in the table under "How it
+  decides". So a wide advance is poor in no region, and a candidate that has earned an advance gets
+  it. A healthy candidate isn't dropped while a region where it was compared has no poor result. Of
+  several regions that pass, it gets the best.
 - **Incomplete sites.** Whatever advances widely, advances for a region or is dropped for
   performance also fits that row, in that region, on its complete sites alone.
 - **Evidence.** Before a candidate advances, or is dropped for performance, the plots themselves
   show enough different sites, each with enough different harvests recorded beside enough
   references. For one region, those sites are in that region. For a wide advance, they span enough
   regions. An advance also needs each disease scored at enough different sites.
-- **What's lacking.** A retest lists at least one thing. Whatever is listed really falls short, and
-  its counts, place and trait are the assessment's own.
+- **What's lacking.** A retest lists at least one thing. Whatever is listed really falls short, at
+  the place, for the trait and by the amount that it says.
 
 These are proved of `plan`, for every call that returns. Its claims are in src/planning.stet, and
 their terms in src/promises.stet.
@@ -234,11 +236,12 @@ their terms in src/promises.stet.
 - **References.** A new trial has every reference. A trial is cut only if the fields list it, with
   all of its standing references, which are enough, and with no candidate that doesn't stand there.
 - **Scores.** A candidate is scored only at a site where it stands or is planted.
-- **Set aside.** A trial that's set aside is never cut. Nothing counts as standing in it, so it's
-  never the reason for a score, and its scores don't count toward an aim.
-- **Aims.** For a candidate that aims, each bar has as many sites and regions as its goal needs,
-  counting those that are complete, those where it's planted, and those that are cut for it until
-  they have enough different harvests. Each disease has been scored, or is to be, at enough sites.
+- **Set aside.** A trial that's set aside is never cut. Nothing counts as standing in it, so no
+  candidate is scored for growing there. Its scores don't count toward an aim.
+- **Aims.** For a candidate that aims, the plan has as many sites and regions as its goal needs, for
+  each bar. That counts the sites that are complete, those where it's planted, and those that are
+  cut for it until they have enough different harvests. Each disease has been scored, or is to be,
+  at enough sites. It doesn't follow that the candidate will advance.
 - **Who is served.** Just the retests and regional advances are. A candidate that was dropped, or
   advanced widely, is in no cut, planting or scoring.
 
