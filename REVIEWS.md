@@ -65,3 +65,65 @@ Others that were seen:
 13. **A retest can stay one for good.** C1 is at 96% at its only site, which is complete. That's too
     few sites to drop it, and the plan says `has no goal` and plants it nowhere, even with room at
     every site.
+
+## 2027-01-09, at 23b1c78 (second review)
+
+**No bug found.** This one looked where the review above didn't.
+
+### What was tried
+- **A separate model,** in exact fractions, of README.md's method and plan. 750 random programs were
+  each followed for four seasons, with every plan's cuts and plantings fed back one harvest at a
+  time. They had up to four bars, two diseases, two trials at a site, losses and trials set aside.
+  All 3,000 plans matched to the letter, as did the verdicts, their order and their percentages. The
+  model didn't cover what's lacking. The 24 given cases pass too.
+- **Sheets and criteria:** stray and unclosed quotes, CR line ends, UTF-16, `sep=`, blank and
+  repeated headings, commas in a semicolon sheet, odd numbers such as `nan`, `4+` and `1e400`, deeply
+  nested JSON, and names with escapes or line breaks. 324 mixes of the least and greatest yields and
+  sugar gave no panic.
+- **Files:** the example cut at every byte, a link, a loop of links, a folder, swapped arguments, a
+  closed output, and a sheet replaced while in use, over 300 runs.
+- **The library:** `plan` from another project, with `Criteria`, `Plot` and `Fields` built by hand.
+- **Other shapes of size:** 300 sites, 8,346 standing trials, 40 harvests, 50 diseases, and 500
+  candidates each at 200 sites. The last was the slowest, at 3.3 s with a plan.
+
+### For the owner to decide
+Each was run, and follows README.md. The numbers go on from the list above. Unless it says otherwise,
+the reference yields 100, the bar is 105% with a drop below 97%, and a site needs two harvests. South
+is A and B, and North is C and D. A region needs two sites, and a wide advance three.
+
+14. **Losing a candidate's good region drops it.** C1 yields 130 in South and 90 in North, and
+    advances for South. It's dropped if South's references are lost, its own plots there are lost,
+    or those trials are set aside. With a bar on sugar yield, so it is if its sugar there is still
+    blank. The verdicts then say only `poor … in North`, and it gets no more work. README.md's table
+    asks only about regions "where it was compared", and the poor result is real, so this isn't
+    counted as a bug. But it strains NOTES.md's rule 5, that none is dropped just because evidence is
+    missing. Should a region where it was grown, but not compared, hold off a drop?
+15. **Not sampling a failed crop hides it,** if sugar yield has a bar and cane yield has none, as in
+    the example. C1 yields 110 at three sites and 20 at D. Sampled there, it's poor in North and
+    advances only for South. Unsampled, it advances widely, with 87.5% cane yield in the same row.
+16. **One harvest of a new trial can decide, at a site that's already complete.** C1 is at 100% at A
+    and B, and the plan plants it at A for a clearer result. That trial's plant cane alone then
+    advances it for South at 130, or drops it at 79. The guard against a single harvest covers
+    incomplete sites, and not incomplete trials, and the plan leads straight here.
+17. **A trial that's planted but not yet cut is planted again.** The plan plants C1 at C. Before the
+    first cut, listing that trial as standing is refused, since it has no plots. With rows of blank
+    yields it's accepted, but the plan still plants C1 at C afresh. The fields can't say that a crop
+    is on its way.
+18. **Scores outside a listed disease's own column are ignored.** C1 advances widely with 9s under a
+    second reading headed `smut.1`, under a blank heading beside `smut`, or under `rust` when the
+    criteria leave rust out. Nothing names the columns that weren't read.
+19. **Years are accepted as harvests.** Two plant-cane trials at each of three sites, entered as 2024
+    and 2025, advance C1 widely with no ratoon ever cut. Entered as harvest 1, they give a retest.
+    With a bar on ratooning, years leave it a retest, and the plan replants trials that still stand.
+20. **A candidate that died everywhere can stay a retest.** With three harvests needed, C1 is `dead`
+    at harvest 2 at all four sites. It lacks "1 more harvest" at each, but no plan cuts it. It's
+    dropped only when someone writes `dead` rows for harvest 3.
+21. **A weight after `dead` inflates ratooning.** Of C1's two plots, one is `dead` at the plant cane
+    and weighed at the ratoon, as after replanting the gaps. Its ratooning goes from 75% to 150%. If
+    that's the only bar, a drop becomes a wide advance.
+22. **With a bar on ratooning, no first-year candidate aims widely.** C1 is at 130% in South's plant
+    cane, and North has room. It has no ratooning yet, so it aims for South and isn't planted in
+    North, which puts that trial off by a season.
+23. **Slips in the criteria or a yield aren't noticed.** Bars written as ratios, 1.1 and 0.9, advance
+    a candidate at 50% widely. With five disease sites asked of four, a candidate `waits for a site`
+    for ever. One yield of 900 for 90 turns a drop into a regional advance.
