@@ -31,8 +31,8 @@
 - One mistake in the input refuses the whole run, since a verdict from part of the data could be
   wrong. That includes a plot listed twice, a site in no region, a disease with no column, and a
   reference with no plots.
-- A blank after `dead` is refused as the sheet is read. A caller who builds `Plot` records has no
-  blank to give, and its `:lost` counts as a written `lost`.
+- A caller who builds `Plot` records gives a blank yield as `:blank`. That's refused after `:dead`,
+  as it is in a sheet.
 - A sheet is refused if two columns have the same name, a disease is named like one of the other
   columns that are read, or a row has too many or too few cells.
 - A variety, or a trial at one site, that's spelled in two ways is refused. Names and plot numbers

@@ -6,7 +6,7 @@ import ./decision { Verdict }
 import ./diseases { DiseaseResult, is_disqualifying, scored_sites }
 import ./evidence { has_evidence }
 import ./gaps { Gap }
-import ./measures { Trait, says_nothing }
+import ./measures { Trait, has_yield, says_nothing }
 import ./plots { Harvest, Name, Plot, Trial }
 import ./records { Records }
 import ./sites { Sites, are_all_sites, same_results }

@@ -100,7 +100,7 @@ test "an empty plot changes no verdict or percentage" {
   plots = south(110) + coast(100)
   empty = plot(
     each("A", "R1"),
-    :lost,
+    each(:lost, :blank),
     each(1, 2, 3),
     trial: trial_at(each("Araras", "Valparaíso"), each("T1", "T2")),
     label: "2",

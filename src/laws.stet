@@ -2,8 +2,8 @@
 // is one candidate's assessment from the plots `a`, and `y` is its assessment from the plots `b`.
 part of advancement
 
-// Lost plots with no sample or score change no percentage and no verdict, however many there are,
-// wherever they're listed, and whether they're a candidate's or a reference's.
+// Lost or blank plots with no sample or score change no percentage and no verdict, however many
+// there are, wherever they're listed, and whether they're a candidate's or a reference's.
 pub proof fn empty_plots_change_nothing(
   criteria: Criteria,
   a: [Plot],
@@ -23,7 +23,7 @@ pub proof fn empty_plots_change_nothing(
   }
 }
 
-// A lost plot that was sampled or scored still changes no result for cane yield or ratooning.
+// One that was sampled or scored still changes no result for cane yield or ratooning.
 pub proof fn lost_plots_change_no_yield(
   criteria: Criteria,
   a: [Plot],
@@ -32,7 +32,7 @@ pub proof fn lost_plots_change_no_yield(
   y: Assessment,
   trait: Trait,
 ) {
-  require a.filter(plot => plot.crop is not :lost) == b.filter(plot => plot.crop is not :lost)
+  require a.filter(plot => has_yield(plot)) == b.filter(plot => has_yield(plot))
   require x.variety == y.variety, trait is :cane_yield | :ratooning
   claim if evaluate(criteria, a) returns xs
       and xs.has(x)
@@ -40,7 +40,7 @@ pub proof fn lost_plots_change_no_yield(
       and ys.has(y) {
     same_results(x.sites, y.sites, trait)
   } by {
-    agree_without(criteria, a, b, x.variety, trait, plot => plot.crop is not :lost)
+    agree_without(criteria, a, b, x.variety, trait, plot => has_yield(plot))
     results_agree(criteria, a, b, x, y, trait)
   }
 }
@@ -99,7 +99,7 @@ spec fn bears_on(criteria: Criteria, plots: [Plot], variety: Name, plot: Plot) -
 }
 
 spec fn is_empty(plot: Plot) -> Bool {
-  plot.crop is :lost and plot.sugar is none and plot.scores.size == 0
+  not has_yield(plot) and plot.sugar is none and plot.scores.size == 0
 }
 
 spec fn same_outcome(x: Assessment, y: Assessment) -> Bool {

@@ -47,8 +47,10 @@ pub spec fn exact_measure(plots: [Plot], harvest: Harvest, trait: Trait) -> Int?
   }
 }
 
+pub spec fn has_yield(plot: Plot) -> Bool { plot.crop is :weighed(_) | :dead }
+
 spec fn harvested(plots: [Plot], harvest: Harvest) -> [Plot] {
-  plots.filter(plot => plot.harvest == harvest and plot.crop is not :lost)
+  plots.filter(plot => plot.harvest == harvest and has_yield(plot))
 }
 
 spec fn sampled(plots: [Plot], harvest: Harvest) -> [Plot] {
@@ -80,14 +82,14 @@ spec fn has_label_of(plots: [Plot], plot: Plot) -> Bool {
 
 pub spec fn has_record(plot: Plot, trait: Trait) -> Bool {
   match trait {
-    :cane_yield | :sugar_yield => plot.crop is not :lost
+    :cane_yield | :sugar_yield => has_yield(plot)
     :sugar_content => plot.sugar is not none
-    :ratooning => plot.crop is not :lost and plot.harvest != plant_cane
+    :ratooning => has_yield(plot) and plot.harvest != plant_cane
   }
 }
 
 fn cane_yield(plots: [Plot], harvest: Harvest) -> Amount? {
-  claim (result is none) == every plot in plots { plot.harvest != harvest or plot.crop is :lost }
+  claim (result is none) == every plot in plots { plot.harvest != harvest or not has_yield(plot) }
   claim if result is some(tonnes) { 0 <= tonnes <= 1000 }
   claim result?.units == exact_yield(harvested(plots, harvest))
 
@@ -100,7 +102,7 @@ fn yield_at(plot: Plot, harvest: Harvest) -> Amount? {
   match plot.crop {
     :weighed(tonnes) => tonnes
     :dead => 0
-    :lost => none
+    :lost | :blank => none
   }
 }
 
@@ -177,10 +179,10 @@ spec fn also_in(yields: [PlotYield], others: [PlotYield]) -> [Amount] {
   })
 }
 
-// A lost plot has no effect on a variety's yields, wherever it's listed. If its sugar was sampled
-// before it was lost, that sample still counts.
+// A lost or blank plot has no effect on a variety's yields, wherever it's listed. If its sugar was
+// sampled, that sample still counts.
 pub proof fn lost_plot_is_left_out(all: [Plot], at: Size, rest: [Plot], harvest: Harvest) {
-  require at < all.size, all[at].crop is :lost, rest == all[..at] + all[at + 1..]
+  require at < all.size, all[at].crop is :lost | :blank, rest == all[..at] + all[at + 1..]
 
   claim measure(all, harvest, :cane_yield) == measure(rest, harvest, :cane_yield)
   claim measure(all, harvest, :ratooning) == measure(rest, harvest, :ratooning)
@@ -214,7 +216,7 @@ pub proof fn silent_plots_are_left_out(
 }
 
 pub spec fn says_nothing(plot: Plot, trait: Trait) -> Bool {
-  plot.crop is :lost and (plot.sugar is none or trait is :cane_yield | :ratooning)
+  not has_yield(plot) and (plot.sugar is none or trait is :cane_yield | :ratooning)
 }
 
 // A measure reads no other harvest, except that ratooning reads the plant cane.
@@ -278,6 +280,6 @@ proof fn paired_in_units(plots: [Plot], ratoon: Harvest, harvest: Harvest, other
   counting.filters_swap(
     plots,
     plot => is_paired(planted, ratoons, plot),
-    plot => plot.harvest == harvest and plot.crop is not :lost,
+    plot => plot.harvest == harvest and has_yield(plot),
   )
 }

@@ -4,7 +4,7 @@ import ./samples { plot }
 test "a lost plot is left out of the mean, and a dead one counts as zero" {
   weighed = [plot("A", :weighed(90)), plot("A", :weighed(120))]
   expect measure(weighed, 1, :cane_yield) == 105
-  expect measure(weighed + [plot("A", :lost)], 1, :cane_yield) == 105
+  expect measure(weighed + [plot("A", each(:lost, :blank))], 1, :cane_yield) == 105
   expect measure(weighed + [plot("A", :dead)], 1, :cane_yield) == 70
 }
 

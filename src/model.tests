@@ -46,13 +46,20 @@ pub fn Model.value(self, variety: Name, trial: Trial, harvest: Int, trait: Trait
 // The random labels differ only in their number, their case and a space.
 pub fn number_of(plot: Plot) -> Text { plot.label.replace(" ", "").lower_ascii() }
 
+pub fn is_later_row(plot: Plot, earlier: Plot) -> Bool {
+  plot.harvest > earlier.harvest
+    and plot.trial == earlier.trial
+    and plot.variety == earlier.variety
+    and number_of(plot) == number_of(earlier)
+}
+
 fn tonnes_of(plot: Plot) -> Int {
   if plot.crop is :weighed(tonnes) { tonnes.units } else { 0 }
 }
 
 fn Model.ratooning(self, variety: Name, trial: Trial, harvest: Int) -> Int? {
   own = @plots.filter(
-    plot => plot.variety == variety and plot.trial == trial and plot.crop is not :lost
+    plot => plot.variety == variety and plot.trial == trial and plot.crop is :weighed(_) | :dead
   )
   var before = List<Int>(), after = List<Int>()
   for planted in own.filter(plot => plot.harvest == 1) {
@@ -331,7 +338,15 @@ pub fn random_plots(
     }
   }
 
-  // A reference without any plot would be refused.
+  // A blank after a death would be refused.
+  dead = plots.filter(plot => plot.crop is :dead)
+  for edit plot in plots {
+    if plot.crop is :blank and dead.any(earlier => is_later_row(plot, earlier)) {
+      plot.crop = :lost
+    }
+  }
+
+  // So would a reference without any plot.
   trial = Trial { site: "Araras", name: "T1" }
   plots + criteria.references.map(variety => Plot {
     trial,
@@ -353,7 +368,8 @@ fn random_plot(
 ) -> Plot {
   crop: Crop = match rng.below(30) {
     0 => :dead
-    1..=4 => :lost
+    1..=2 => :lost
+    3..=4 => :blank
     else => :weighed(Yield(vigor - 10 * harvest + rng.below(10)))
   }
 

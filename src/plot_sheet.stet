@@ -4,6 +4,7 @@ import unicode
 import ./criteria { Disease }
 import ./plots { Amount, Crop, DiseaseScore, Harvest, Name, Plot, Score, Sugar, Trial, Yield }
 import ./spelling
+import ./validation
 
 // `lines` has the line that each plot came from.
 pub data Sheet { plots: List<Plot>, lines: List<Size> }
@@ -61,47 +62,23 @@ pub fn parse(text: Str, diseases: [Disease]) -> Sheet {
     if not reader.names.has(spelling.key(column)) { fail MissingColumn { column } }
   }
 
-  var sheet = Sheet { plots: [], lines: [] }, blanks = List<BlankYield>()
+  var sheet = Sheet { plots: [], lines: [] }, blank_cells = Map<Size, Text>()
   while reader.next() {
     if reader.row.all(cell => cell.is_blank()) { continue }
-    written = cell(reader, "yield")
-    if written.is_blank() {
-      blanks.push(BlankYield { position: sheet.plots.size, text: written.text })
-    }
-
-    sheet.plots.push(read_plot(reader, diseases))
+    plot = read_plot(reader, diseases)
+    if plot.crop is :blank { blank_cells[sheet.plots.size] = cell(reader, "yield").text }
+    sheet.plots.push(plot)
     sheet.lines.push(reader.line)
   }
 
-  check_blanks(sheet, blanks)
+  // `evaluate` would refuse this too, but couldn't quote the cell.
+  if validation.find_blank_after_death(sheet.plots) is some(position) {
+    written = blank_cells.get(position) else panic("its yield is blank")
+    line = sheet.lines[position]
+    fail BadCell { line, column: "yield", cell: written, expected: :still_dead }
+  }
+
   sheet
-}
-
-// `position` is the plot's index in the sheet.
-data BlankYield { position: Size, text: Text }
-
-// A plot that died is often just left blank from then on. Taking it as lost would flatter its
-// variety, so the breeder has to say which it is.
-fn check_blanks(sheet: Sheet, blanks: [BlankYield]) {
-  var first_deaths = Map<(Trial, Name, Text), Harvest>()
-  for plot in sheet.plots {
-    if plot.crop is not :dead { continue }
-    edit first = first_deaths.get_or_insert(ground_of(plot), plot.harvest)
-    first = min(first, plot.harvest)
-  }
-
-  for blank in blanks {
-    plot = sheet.plots[blank.position]
-    if first_deaths.get(ground_of(plot)) is some(death) and death < plot.harvest {
-      line = sheet.lines[blank.position]
-      fail BadCell { line, column: "yield", cell: blank.text, expected: :still_dead }
-    }
-  }
-}
-
-// What a plot's rows have in common from one harvest to the next.
-fn ground_of(plot: Plot) -> (Trial, Name, Text) {
-  (plot.trial, plot.variety, spelling.key(plot.label))
 }
 
 fn read_plot(row: csv.Reader, diseases: [Disease]) -> Plot {
@@ -133,7 +110,8 @@ fn Cell.harvest(self) -> Harvest {
 }
 
 fn Cell.crop(self) -> Crop {
-  if @is_missing() { return :lost }
+  if @is_blank() { return :blank }
+  if @text.equals_no_case_ascii("lost") { return :lost }
   if @text.equals_no_case_ascii("dead") { return :dead }
 
   tonnes = @amount(:a_yield)

@@ -24,10 +24,11 @@ test "a sheet from a Brazilian spreadsheet" {
   }
 }
 
-test "a missing yield is a lost plot, which keeps its scores" {
-  missing = each("", " ", "NA", "lost", "Lost")
+test "a missing yield is blank or lost, and the plot keeps its scores" {
+  (missing, crop) =
+    each(("", Crop.blank), (" ", :blank), ("NA", :blank), ("lost", :lost), ("Lost", :lost))
   expect read_row("Araras,T1,1,A,1,{missing},{missing},9")
-    == Plot { ..plot("A", :lost), scores: smut(9) }
+    == Plot { ..plot("A", crop), scores: smut(9) }
   expect read_row("Araras,T1,1,A,1,dead,,{missing}") == plot("A", :dead)
 }
 
@@ -101,6 +102,7 @@ test "any plots read back as they were written" (rows: List<Row>, is_brazilian: 
       "variety" => "V{at}"
       "plot" => "P{at}"
       "yield" if row.crop is :weighed(tonnes) => written(tonnes, is_brazilian)
+      "yield" if row.crop is :blank => ""
       "yield" => if row.crop is :dead { "dead" } else { "lost" }
       "sugar" => written(row.sugar, is_brazilian)
       "smut" => written(row.smut, is_brazilian)

@@ -22,8 +22,9 @@ pub type Score = Amount where it >= 0
 
 pub type Crop =
   | weighed(Yield)
-  | dead  // The cane itself failed, which is a true yield of zero.
-  | lost  // Fire, cattle or a mistake took the result, which says nothing about the variety.
+  | dead   // The cane itself failed, which is a true yield of zero.
+  | lost   // Fire, cattle or a mistake took the result, which says nothing about the variety.
+  | blank  // No yield was written, as when a plot is scored before it's cut.
 
 // Programs often reuse a trial's name at every site, so the site is part of its identity.
 pub data Trial { site: Name, name: Name }

@@ -11,6 +11,7 @@ pub type Fault =
   | unknown_variety(Name)
   | unknown_disease(Name)
   | listed_twice
+  | blank_after_death
   | respelled(name: Text, earlier: Text)
 
 // A misspelled reference would leave every comparison without it, and be judged as a candidate.
@@ -30,6 +31,7 @@ pub Fault is Shown {
         "the variety \"{variety}\" isn't a candidate or a reference in the criteria"
       :unknown_disease(disease) => "the disease \"{disease}\" isn't in the criteria"
       :listed_twice => "this plot is already listed for this harvest"
+      :blank_after_death => "this plot was dead at an earlier harvest, so its yield can't be blank"
       :respelled(name, earlier) => "\"{name}\" is also spelled \"{earlier}\""
     }
   }
@@ -86,6 +88,10 @@ pub fn check_plots(criteria: Criteria, plots: [Plot]) {
     }
   }
 
+  if find_blank_after_death(plots) is some(position) {
+    fail BadPlot { position, fault: :blank_after_death }
+  }
+
   grown = Set.of(plots.map(plot => plot.variety))
   if criteria.references.first_where(name => not grown.has(name)) is some(name) {
     fail UnusedReference { name }
@@ -139,6 +145,28 @@ fn check_diseases(criteria: Criteria, plot: Plot) {
       fail Fault.unknown_disease(scored.disease)
     }
   }
+}
+
+// A plot that died is often just left blank from then on. Leaving it out would flatter its
+// variety, so the breeder has to say whether it's dead or lost.
+pub fn find_blank_after_death(plots: [Plot]) -> Size? {
+  var first_deaths = Map<(Trial, Name, Text), Harvest>()
+  for plot in plots {
+    if plot.crop is not :dead { continue }
+    edit first = first_deaths.get_or_insert(ground_of(plot), plot.harvest)
+    first = min(first, plot.harvest)
+  }
+
+  plots.find_where(plot => {
+    plot.crop is :blank
+      and first_deaths.get(ground_of(plot)) is some(death)
+      and death < plot.harvest
+  })
+}
+
+// What a plot's rows have in common from one harvest to the next.
+fn ground_of(plot: Plot) -> (Trial, Name, Text) {
+  (plot.trial, plot.variety, spelling.key(plot.label))
 }
 
 // The first spelling of each name so far.

@@ -18,6 +18,15 @@ test "a label may come again in another harvest, trial or site" {
   expect check_with(plot("CTC 4", :lost)) fails BadPlot { position: 3, fault: :listed_twice }
 }
 
+test "a caller's blank after a death is refused, as a sheet's is" {
+  check_with(plot("R2", :lost, harvest: 2))
+  check_with(plot("R2", :blank, harvest: 2, label: "2"))
+  expect check_with(plot("R2", :blank, harvest: 2)) fails BadPlot {
+    position: 3,
+    fault: :blank_after_death,
+  }
+}
+
 test "a site has to be in a region, so that a second spelling isn't a second site" {
   expect check_with(plot("A", :lost, trial: trial_at("araras"))) fails BadPlot {
     fault: :unknown_site("araras"),
