@@ -861,21 +861,21 @@ test "a trial has to be at the site that lists it" with scenarios {
   )
 }
 
-fn setting_aside(trials: Str) -> Text {
-  rules = `
-    {
-      "references": ["R1"],
-      "regions": [{"name": "South", "sites": ["A", "B"]}, {"name": "North", "sites": ["C", "D"]}],
-      "bars": [{"trait": "cane_yield", "advance_at": 105, "drop_below": 97}],
-      "diseases": [{"name": "smut", "disqualifying_score": 4}],
-      "evidence": {
-        "references": 1, "harvests": 2, "sites_for_region": 2,
-        "sites_for_wide": 3, "regions_for_wide": 2, "disease_sites": 2
-      },
-      "set_aside": [TRIALS]
+const two_regions = `
+  {
+    "references": ["R1"],
+    "regions": [{"name": "South", "sites": ["A", "B"]}, {"name": "North", "sites": ["C", "D"]}],
+    "bars": [{"trait": "cane_yield", "advance_at": 105, "drop_below": 97}],
+    "diseases": [{"name": "smut", "disqualifying_score": 4}],
+    "evidence": {
+      "references": 1, "harvests": 2, "sites_for_region": 2,
+      "sites_for_wide": 3, "regions_for_wide": 2, "disease_sites": 2
     }
-    `
-  rules.replace("TRIALS", trials)
+  }
+  `
+
+fn setting_aside(trials: Str) -> Text {
+  two_regions.replace(`"regions":`, `"set_aside": [` + trials + `], "regions":`)
 }
 
 test "a spoiled trial neither holds a candidate back nor carries one" with scenarios {
@@ -1104,4 +1104,96 @@ test "a disease that was seen in a spoiled trial still drops its candidate" with
 
     """
   expect_run(setting_aside(`{"site": "D", "trial": "T"}`), sheet, CommandResult { stdout })
+}
+
+// C2 has only a blank yield in South, so it wasn't grown there.
+test "losing a region's references doesn't drop a candidate that was grown there" with scenarios {
+  sheet = """
+    site,trial,harvest,variety,plot,yield,sugar,smut
+    A,T,1,R1,1,lost,,
+    A,T,2,R1,1,lost,,
+    B,T,1,R1,1,lost,,
+    B,T,2,R1,1,lost,,
+    C,T,1,R1,1,100,,
+    C,T,2,R1,1,100,,
+    D,T,1,R1,1,100,,
+    D,T,2,R1,1,100,,
+    A,T,1,C1,1,130,,1
+    A,T,2,C1,1,130,,
+    B,T,1,C1,1,130,,1
+    B,T,2,C1,1,130,,
+    C,T,1,C1,1,90,,1
+    C,T,2,C1,1,90,,
+    D,T,1,C1,1,90,,1
+    D,T,2,C1,1,90,,
+    C,T,1,C2,1,92,,1
+    C,T,2,C2,1,92,,
+    D,T,1,C2,1,92,,1
+    D,T,2,C2,1,92,,
+    A,N,1,C2,1,,,2
+    """
+  stdout = """
+    variety  verdict  sites  cane yield  sugar content  sugar yield  ratooning  why
+    C1       retest       2       90.0%              -            -     100.0%  poor cane yield in North
+    C2       drop         2       92.0%              -            -     100.0%  poor cane yield in North
+
+    C1 still lacks:
+      - 1 more complete site overall
+      - a complete site in 1 more region to advance widely
+      - 2 more complete sites in South
+      - 2 more harvests at A
+      - references to compare with at A, trial T, harvest 1
+      - references to compare with at A, trial T, harvest 2
+      - 2 more harvests at B
+      - references to compare with at B, trial T, harvest 1
+      - references to compare with at B, trial T, harvest 2
+
+    """
+  expect_run(two_regions, sheet, CommandResult { stdout })
+}
+
+const four_fields = `
+  {"sites": [
+    {"name": "A", "room": 4, "standing": []},
+    {"name": "B", "room": 4, "standing": []},
+    {"name": "C", "room": 4, "standing": []},
+    {"name": "D", "room": 4, "standing": []}
+  ]}
+  `
+
+test "a candidate is planted again in the region where its plots were lost" with scenarios {
+  sheet = """
+    site,trial,harvest,variety,plot,yield,sugar,smut
+    A,T,1,R1,1,100,,
+    A,T,2,R1,1,100,,
+    B,T,1,R1,1,100,,
+    B,T,2,R1,1,100,,
+    C,T,1,R1,1,100,,
+    C,T,2,R1,1,100,,
+    D,T,1,R1,1,100,,
+    D,T,2,R1,1,100,,
+    A,T,1,C1,1,lost,,1
+    A,T,2,C1,1,lost,,
+    B,T,1,C1,1,lost,,1
+    B,T,2,C1,1,lost,,
+    C,T,1,C1,1,90,,1
+    C,T,2,C1,1,90,,
+    D,T,1,C1,1,90,,1
+    D,T,2,C1,1,90,,
+    C,T,1,C2,1,92,,1
+    C,T,2,C2,1,92,,
+    D,T,1,C2,1,92,,1
+    D,T,2,C2,1,92,,
+    """
+  stdout = """
+    A: 2 of 4 places
+      plant: R1, C1
+
+    B: 2 of 4 places
+      plant: R1, C1
+
+    C1: retest, aims for South
+
+    """
+  expect_plan(two_regions, sheet, four_fields, CommandResult { stdout })
 }
