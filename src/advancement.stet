@@ -84,6 +84,15 @@ pub fn evaluate(criteria: Criteria, plots: [Plot]) -> List<Assessment> {
     }
   }
 
+  // Only a candidate that did poorly in every region where it was grown is dropped for performance.
+  claim if succeeds {
+    every one in result {
+      if one.verdict == :drop(:performance) {
+        is_poor_wherever_grown(criteria, criteria.counted(plots), one)
+      }
+    }
+  }
+
   // A retest always says what's lacking.
   claim if succeeds {
     every one in result { explains_retest(one) }
@@ -172,6 +181,10 @@ fn assess(
     == is_diseased(criteria, records.plots + left_out, variety)
   claim rests_on_real_sites(criteria, records.plots, result)
   claim has_evidence(criteria, records.plots, variety, result.verdict)
+  claim if result.verdict == :drop(:performance) {
+    is_poor_wherever_grown(criteria, records.plots, result)
+  }
+
   claim explains_retest(result)
   claim lists_real_gaps(criteria, result)
 
@@ -242,6 +255,22 @@ spec fn rests_on_real_sites(criteria: Criteria, plots: [Plot], one: Assessment) 
     any plot in plots {
       plot.variety == one.variety and plot.trial.site == found.site
     }
+  }
+}
+
+spec fn is_poor_wherever_grown(criteria: Criteria, plots: [Plot], one: Assessment) -> Bool {
+  every region in criteria.regions {
+    if region.sites.any(site => was_grown_at(plots, one.variety, site)) {
+      any bar in criteria.bars {
+        one.sites.in_region(region, bar.trait).percent is some(percent) and percent < bar.drop_below
+      }
+    }
+  }
+}
+
+spec fn was_grown_at(plots: [Plot], variety: Name, site: Name) -> Bool {
+  any plot in plots {
+    plot.variety == variety and plot.trial.site == site and plot.crop is :weighed(_) | :dead | :lost
   }
 }
 
