@@ -25,14 +25,14 @@
 12. A dropped candidate gets no work.
 13. No percentage, and no complete site, rests on a trial that's set aside.
 14. With nothing set aside, every answer is as it was before trials could be set aside.
+15. No candidate is dropped for performance while a region where it was grown has no comparison.
 
 ## Other rules
 - A lost plot's disease scores and sugar sample still count. Only its yield is missing.
 - One mistake in the input refuses the whole run, since a verdict from part of the data could be
   wrong. That includes a plot listed twice, a site in no region, a disease with no column, and a
   reference with no plots.
-- A caller who builds `Plot` records gives a blank yield as `:blank`. That's refused after `:dead`,
-  as it is in a sheet.
+- A caller's `:blank` after `:dead` is refused, as a blank is in a sheet.
 - A sheet is refused if two columns have the same name, a disease is named like one of the other
   columns that are read, or a row has too many or too few cells.
 - A variety, or a trial at one site, that's spelled in two ways is refused. Names and plot numbers

@@ -38,6 +38,8 @@ For a plan, import src/planning.stet and call `planning.plan(rules, sheet.plots,
 `available` is a `Fields` record or comes from `fields.parse`. It returns the work by site and by
 candidate, and `report.field_work` words it.
 
+A `Plot`'s `crop` is `:weighed(tonnes)`, `:dead`, `:lost`, or `:blank` if no yield was written.
+
 ## The plots
 A CSV file in UTF-8, with a row for each plot at each harvest. Semicolons and decimal commas work
 too. Other columns are ignored.
@@ -102,21 +104,26 @@ In the library, `Criteria.set_aside` is an optional list of `Trial { site, name 
 4. A region's result, and the overall one, is the mean of its sites' percentages, complete or not.
    Percentages are rounded to one place, and the number that's shown is the one that's judged.
 
-A result is *poor* if it's under `drop_below`. The first of these that fits is the verdict:
+A result is *poor* if it's under `drop_below`. A candidate was *grown* in a region if it has a
+weight, `dead` or `lost` there, outside the trials that are set aside. A blank or `NA` yield doesn't
+count. The first of these that fits is the verdict:
 
 | Verdict | When |
 |-|-|
 | drop | Any plot has a disqualifying score, even in a trial that's set aside |
-| drop | Every region where it was compared on a bar has a poor trait, and some poor result, in a region or overall, rests on enough complete sites |
+| drop | Every region where it was grown, or compared on a bar, has a poor trait, and some poor result, in a region or overall, rests on enough complete sites |
 | retest | A disease was scored at too few sites |
 | advance widely | It meets every bar overall, on enough complete sites and regions, and is poor in no region |
 | advance for one region | It meets every bar there, on enough complete sites |
 | retest | Otherwise |
 
+So a region where it was grown, but where no bar was compared at any site, turns a drop for
+performance into a retest.
+
 A row that advances, or drops for performance, fits only if it also fits with each trait's
-incomplete sites left out. For one region, the same region has to pass both ways, and only such a
-region is shown as passing. The percentages that are shown, the choice of the best passing region,
-the notes of poor traits and what's lacking all use every site.
+incomplete sites left out, as if it hadn't been grown there. For one region, the same region has to
+pass both ways, and only such a region is shown as passing. The percentages that are shown, the
+choice of the best passing region, the notes of poor traits and what's lacking all use every site.
 
 ## Planning field work
 `--plan FIELDS` prints a plan instead of the verdicts. FIELDS is a JSON file like
@@ -161,7 +168,7 @@ have shared. Here *complete* means for every bar, and ties follow the criteria.
   planted nowhere.
   1. Wide, if it's poor in no region and reaches every `advance_at` overall.
   2. For a retest, each region where it isn't poor, best first on the leading trait. Regions without
-     that result come last, and only if it's poor nowhere.
+     that result come last, and only if it was grown there or is poor nowhere.
 - **Plant.** Steps 1 and 2 are skipped if its results already fit the goal's row of the table above.
   Each time, of the sites that would help and have room, it prefers an unsecured one, and then the
   one with the most free places.

@@ -200,7 +200,7 @@ fn assess(
   claim result.verdict == decision.decide(criteria, result.sites, result.diseases)
 
   compared = comparisons.compare_all(records, criteria, variety, own)
-  by_site = Sites(criteria, compared)
+  by_site = Sites(criteria, compared, own)
   surveys = diseases.survey_all(criteria.diseases, own, left_out)
   verdict = decision.decide(criteria, by_site, surveys)
   proof evidence.verdict_has_evidence(criteria, records.plots, variety, compared, by_site, surveys)

@@ -1,7 +1,7 @@
 // The sample criteria advance at 105% and drop below 95%. A site needs two harvests, a region two
 // sites, and wide advancement three sites in two regions.
 import ./criteria { AlsoAReference, Bar, ListedTwice }
-import ./plots { DiseaseScore, Yield }
+import ./plots { Crop, DiseaseScore, Yield }
 import ./samples { coast, grown, plot, sample_criteria, south, trial_at }
 import ./sites { Summary }
 
@@ -86,17 +86,35 @@ test "a site that's complete for one trait is still left out for another" {
   expect verdict(less_sweet + sampled_once, criteria) == :retest
 }
 
-test "losing every plot of a site is like not planting it" {
-  lost = [
-    plot("A", :lost, trial: trial_at("Carpina")),
-    plot("R1", :weighed(90), trial: trial_at("Carpina")),
-  ]
-  expect verdict(south(110) + lost) == :advance_for("South")
-  expect verdict(south(80) + lost) == :drop(:performance)
+// A has one plot at the site, beside a reference that was weighed.
+fn only_plot_at(site: Name, crop: Crop) -> List<Plot> {
+  [plot("A", crop, trial: trial_at(site)), plot("R1", :weighed(90), trial: trial_at(site))]
 }
 
-// laws.stet proves that such a plot changes nothing. This also shows that it isn't refused.
-test "an empty plot changes no verdict or percentage" {
+test "losing every plot of a site is like not planting it, except that it can hold off a drop" {
+  expect verdict(south(110) + only_plot_at("Carpina", :lost)) == :advance_for("South")
+  expect verdict(south(80) + only_plot_at("Valparaíso", :lost)) == :drop(:performance)
+  expect verdict(south(80) + only_plot_at("Carpina", :lost)) == :retest
+}
+
+test "a region with no comparison holds off a drop only if the candidate was grown there" {
+  alone = plot("A", each(:weighed(50), :dead, :lost), trial: trial_at("Carpina"))
+  expect verdict(south(80) + [alone]) == :retest
+  expect verdict(south(80) + [alone], setting_aside([alone.trial])) == :drop(:performance)
+  expect verdict(south(80) + only_plot_at("Carpina", :blank)) == :drop(:performance)
+}
+
+test "any bar's comparison, even at an incomplete site, lets a region be judged" {
+  var criteria = sample_criteria()
+  criteria.bars = [Bar { trait: :sugar_yield, advance_at: 105, drop_below: 95 }]
+  plots = south(80) + only_plot_at("Carpina", :weighed(50)) + only_plot_at("Rio Largo", :lost)
+  expect verdict(plots, criteria) == :retest
+  criteria.bars.push(Bar { trait: :cane_yield, advance_at: 105, drop_below: 95 })
+  expect verdict(plots, criteria) == :drop(:performance)
+}
+
+// laws.stet proves what such a plot can change. This also shows that it isn't refused.
+test "an empty plot changes no advance or percentage" {
   plots = south(110) + coast(100)
   empty = plot(
     each("A", "R1"),

@@ -61,7 +61,7 @@ pub fn decide(criteria: Criteria, sites: Sites, diseases: [DiseaseResult]) -> Ve
 
   claim if result == :drop(:performance) {
     every region in criteria.regions {
-      if was_compared_in(criteria, sites, region) { has_poor_trait(criteria, sites, region) }
+      if was_tried_in(criteria, sites, region) { has_poor_trait(criteria, sites, region) }
     }
   }
 
@@ -117,7 +117,11 @@ pub proof fn complete_sites_agree(criteria: Criteria, sites: Sites, diseases: [D
 }
 
 // The lines of README.md's table, written apart from the code that follows them.
-spec fn was_compared_in(criteria: Criteria, sites: Sites, region: Region) -> Bool {
+spec fn was_tried_in(criteria: Criteria, sites: Sites, region: Region) -> Bool {
+  sites.was_grown_in(region) or was_compared_in(criteria, sites, region)
+}
+
+pub spec fn was_compared_in(criteria: Criteria, sites: Sites, region: Region) -> Bool {
   any bar in criteria.bars { sites.in_region(region, bar.trait).percent is not none }
 }
 
@@ -127,7 +131,7 @@ spec fn has_poor_trait(criteria: Criteria, sites: Sites, region: Region) -> Bool
 
 spec fn deserves_drop(criteria: Criteria, sites: Sites) -> Bool {
   has_no_promise = every region in criteria.regions {
-    if was_compared_in(criteria, sites, region) { has_poor_trait(criteria, sites, region) }
+    if was_tried_in(criteria, sites, region) { has_poor_trait(criteria, sites, region) }
   }
 
   has_no_promise and any bar in criteria.bars {
@@ -267,9 +271,10 @@ fn has_failed(criteria: Criteria, sites: Sites) -> Bool {
   })
 }
 
+// A region where it was grown may yet prove good, even if nothing there could be compared.
 fn shows_promise_in(criteria: Criteria, sites: Sites, region: Region) -> Bool {
-  criteria.bars.any(bar => sites.in_region(region, bar.trait).percent is not none)
-    and not is_poor_in(criteria, sites, region)
+  was_compared = criteria.bars.any(bar => sites.in_region(region, bar.trait).percent is not none)
+  (was_compared or sites.was_grown_in(region)) and not is_poor_in(criteria, sites, region)
 }
 
 pub fn is_poor_in(criteria: Criteria, sites: Sites, region: Region) -> Bool {

@@ -1,7 +1,7 @@
 // The sample criteria advance at 105% and drop below 95%. South is listed before Coast.
 import ./criteria { Bar }
 import ./plots { Plot, Yield }
-import ./samples { coast, grown, sample_criteria, south }
+import ./samples { coast, grown, plot, sample_criteria, south }
 
 fn goals_for(plots: [Plot], criteria: Criteria = sample_criteria()) -> List<Name> {
   list(criteria, advancement.evaluate(criteria, plots)[0])
@@ -31,6 +31,14 @@ test "regions come best first, and a tie follows the criteria" {
 test "a region with no result comes last, and only if no region is poor" {
   expect goals_for(grown("Carpina", [95])) == ["Coast", "South"]
   expect goals_for(grown("Carpina", [94.9])) == []
+}
+
+test "a region where it was grown needs no result, but still comes last" {
+  var criteria = sample_criteria()
+  criteria.regions.push(Region { name: "West", sites: ["Dourados"] })
+  plots = grown("Carpina", [90]) + grown("Dourados", [100])
+  expect goals_for(plots + [plot("A", :lost)], criteria) == ["West", "South"]
+  expect goals_for(plots + [plot("A", :blank)], criteria) == ["West"]
 }
 
 test "a goal is met only if the complete sites agree" {

@@ -173,7 +173,20 @@ pub fn Model.verdict(self, variety: Name) -> Verdict {
 
   if is_screened and all.is_wide and complete.is_wide { return :advance_widely }
   if is_screened and best is some(name) { return :advance_for(name) }
+
+  has_unjudged_region = @criteria.regions.any(region => {
+    @was_grown(variety, region)
+      and @criteria.bars.all(bar => @across(variety, [region], bar.trait).sites == 0)
+  })
+
+  if has_unjudged_region { return :retest }
   if all.is_dropped and complete.is_dropped { :drop(:performance) } else { :retest }
+}
+
+pub fn Model.was_grown(self, variety: Name, region: Region) -> Bool {
+  @plots.any(
+    plot => plot.variety == variety and region.sites.has(plot.trial.site) and plot.crop != :blank
+  )
 }
 
 // Which rows of the verdict table fit, apart from those on disease.
@@ -335,6 +348,15 @@ pub fn random_plots(
           }
         }
       }
+    }
+  }
+
+  // Now and then, a variety has no yields in a whole region.
+  for variety in varieties {
+    region = criteria.regions.get(rng.below(8)) else continue
+    crop: Crop = if rng.below(3) == 0 { :blank } else { :lost }
+    for edit plot in plots {
+      if plot.variety == variety and region.sites.has(plot.trial.site) { plot.crop = crop }
     }
   }
 

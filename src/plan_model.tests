@@ -116,7 +116,8 @@ fn Program.goals(self, variety: Name) -> List<Region?> {
   if @model.verdict(variety) != :retest { return goals }
   for region in criteria.regions.sorted_by(region => -@leading(variety, [region])) {
     if poor.has(region) { continue }
-    if poor.is_empty() or @leading(variety, [region]) >= 0 { goals.push(region) }
+    was_tried = @leading(variety, [region]) >= 0 or @model.was_grown(variety, region)
+    if poor.is_empty() or was_tried { goals.push(region) }
   }
 
   goals

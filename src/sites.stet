@@ -34,12 +34,20 @@ pub data TraitResult {
 
 pub fn TraitResult.is_complete(self) -> Bool { @harvests >= @harvests_needed }
 
-// A candidate's results at the sites where it was grown, in the order of the criteria.
-pub type Sites { pub readonly results: List<SiteResult> }
+// A candidate's results at the sites where it has a plot, in the order of the criteria.
+pub type Sites {
+  pub readonly results: List<SiteResult>,
+  pub readonly grown: List<Name>,  // The sites where a plot was weighed, died or was lost.
+}
   // No site is counted twice.
   claim @results.all_distinct(found => found.site)
 
-pub fn Sites.new(criteria: Criteria, comparisons: [Comparison]) -> Sites {
+// `own` is all of the candidate's plots.
+pub fn Sites.new(criteria: Criteria, comparisons: [Comparison], own: [Plot]) -> Sites {
+  claim every site: Name {
+    result.grown.has(site) == own.any(plot => plot.trial.site == site and plot.crop is not :blank)
+  }
+
   claim every found in result.results {
     comparisons.any(comparison => comparison.trial.site == found.site)
   }
@@ -72,7 +80,13 @@ pub fn Sites.new(criteria: Criteria, comparisons: [Comparison]) -> Sites {
     })
   }
 
-  Sites { results }
+  grown: List<Name> =
+    own.filter_map(plot => if plot.crop is :blank { none } else { plot.trial.site })
+  Sites { results, grown: Set.of(grown).keys() }
+}
+
+pub fn Sites.was_grown_in(self, region: Region) -> Bool {
+  region.sites.any(site => @grown.has(site))
 }
 
 // Each result comes from its own site's comparisons, and no site of the criteria is left out.
@@ -198,12 +212,14 @@ pub fn Sites.in_region(self, region: Region, trait: Trait) -> Summary {
   summarize(@results.filter(found => region.sites.has(found.site)), trait)
 }
 
-// The same sites, as if nothing had been compared wherever a trait is incomplete.
+// The same results, as if nothing had been compared wherever a trait is incomplete. It doesn't say
+// where the candidate was grown, or a site that's left out would look like one that was lost.
 pub fn Sites.complete_only(self) -> Sites {
   claim never panics
   claim result.results.size == @results.size
   claim every at, found in @results { keeps_complete(found, result.results[at]) }
   claim every trait: Trait { result.counts_only_complete(trait) }
+  claim result.grown.is_empty()
 
   results = @results.map(found => SiteResult {
     site: found.site,
@@ -213,7 +229,7 @@ pub fn Sites.complete_only(self) -> Sites {
     ratooning: found.ratooning.if_complete(),
   })
 
-  Sites { results }
+  Sites { results, grown: [] }
 }
 
 fn TraitResult.if_complete(self) -> TraitResult {
