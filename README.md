@@ -207,12 +207,14 @@ whole sheet. The others leave out the trials that are set aside.
   a result in the same trial and harvest, and never with a mean of zero. Ratooning also reads that
   trial's plant cane. No other candidate can change its percentages or its verdict, and nor can a
   trial or a harvest where it has no row.
-- **Lost plots.** A lost plot, a candidate's or a reference's, changes no result for cane yield or
-  ratooning. If it has no sugar sample or disease score, it changes no percentage and no verdict,
-  though it may change what's listed as lacking. If it has one, that still counts, and can change
-  the verdict. The yields are those of the plots that remain, so they may be better or worse than
-  they'd have been without the loss. This rule doesn't cover a plan, where one lost or blank row at
-  a new harvest is enough to leave nothing standing in its trial.
+- **Lost plots.** A lost or blank plot, a candidate's or a reference's, changes no result for cane
+  yield or ratooning. If it has no sugar sample or disease score, it changes no percentage. Then a
+  blank one changes no verdict, and a lost one can only turn a drop for performance into a retest,
+  by showing that the candidate was grown in a region with no comparison. Either may change what's
+  listed as lacking. A sample or a score still counts, and can change the verdict. The yields are
+  those of the plots that remain, so they may be better or worse than they'd have been without the
+  loss. This rule doesn't cover a plan, where one lost or blank row at a new harvest is enough to
+  leave nothing standing in its trial.
 - **Percentages.** The traits, and each site's, each region's and the overall percentages, are
   exactly those of steps 1 to 4 under "How it decides". Each trial's harvest that can be compared
   is counted, and only once.
@@ -226,8 +228,8 @@ whole sheet. The others leave out the trials that are set aside.
   score for a disease in the criteria, whatever it yields, and even if that plot is set aside.
 - **Verdicts.** Every candidate gets exactly one, and it's the one in the table under "How it
   decides". So a wide advance is poor in no region, and a candidate that has earned an advance gets
-  it. A healthy candidate isn't dropped while a region where it was compared has no poor result. Of
-  several regions that pass, it gets the best.
+  it. A healthy candidate isn't dropped while a region where it was grown or compared has no poor
+  result. Of several regions that pass, it gets the best.
 - **Incomplete sites.** Whatever advances widely, advances for a region or is dropped for
   performance also fits that row, in that region, on its complete sites alone.
 - **Evidence.** Before a candidate advances, or is dropped for performance, the plots themselves

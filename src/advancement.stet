@@ -115,6 +115,11 @@ pub fn evaluate(criteria: Criteria, plots: [Plot]) -> List<Assessment> {
     every one in result { are_all_sites(criteria, one.comparisons, one.sites) }
   }
 
+  // It counts as grown just where it has a weight, a death or a loss.
+  claim if succeeds {
+    every one in result { lists_where_grown(criteria.counted(plots), one) }
+  }
+
   // Every disease is surveyed, and many scores from one site count as one site.
   claim if succeeds {
     every one in result { has_every_survey(criteria, criteria.counted(plots), one) }
@@ -195,6 +200,7 @@ fn assess(
 
   claim are_all_comparisons(criteria, records.plots, variety, result.comparisons)
   claim are_all_sites(criteria, result.comparisons, result.sites)
+  claim lists_where_grown(records.plots, result)
   claim has_every_survey(criteria, records.plots, result)
   claim result.diseases.map(found => found.disease) == criteria.diseases
   claim result.verdict == decision.decide(criteria, result.sites, result.diseases)
@@ -265,6 +271,12 @@ spec fn is_poor_wherever_grown(criteria: Criteria, plots: [Plot], one: Assessmen
         one.sites.in_region(region, bar.trait).percent is some(percent) and percent < bar.drop_below
       }
     }
+  }
+}
+
+spec fn lists_where_grown(plots: [Plot], one: Assessment) -> Bool {
+  every site: Name {
+    one.sites.grown.has(site) == was_grown_at(plots, one.variety, site)
   }
 }
 

@@ -121,7 +121,7 @@ spec fn was_tried_in(criteria: Criteria, sites: Sites, region: Region) -> Bool {
   sites.was_grown_in(region) or was_compared_in(criteria, sites, region)
 }
 
-pub spec fn was_compared_in(criteria: Criteria, sites: Sites, region: Region) -> Bool {
+spec fn was_compared_in(criteria: Criteria, sites: Sites, region: Region) -> Bool {
   any bar in criteria.bars { sites.in_region(region, bar.trait).percent is not none }
 }
 
@@ -193,6 +193,15 @@ spec fn meets(summary: Summary, bar: Bar, sites_needed: Int) -> Bool {
 spec fn is_under(summary: Summary, bar: Bar, sites_needed: Int) -> Bool {
   percent = summary.percent else return false
   percent < bar.drop_below and summary.complete_sites >= sites_needed
+}
+
+// By `x`, but not by `y`, the candidate was grown in some region where no bar was compared.
+pub spec fn has_lost_region(criteria: Criteria, x: Sites, y: Sites) -> Bool {
+  any region in criteria.regions {
+    x.was_grown_in(region)
+      and not y.was_grown_in(region)
+      and not was_compared_in(criteria, x, region)
+  }
 }
 
 pub spec fn is_settled_in(criteria: Criteria, sites: Sites, region: Region) -> Bool {

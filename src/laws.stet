@@ -2,9 +2,30 @@
 // is one candidate's assessment from the plots `a`, and `y` is its assessment from the plots `b`.
 part of advancement
 
-// Lost or blank plots with no sample or score change no percentage and no verdict, however many
-// there are, wherever they're listed, and whether they're a candidate's or a reference's.
-pub proof fn empty_plots_change_nothing(
+// Blank plots with no sample or score change no percentage and no verdict, however many there are,
+// wherever they're listed, and whether they're a candidate's or a reference's.
+pub proof fn blank_plots_change_nothing(
+  criteria: Criteria,
+  a: [Plot],
+  b: [Plot],
+  x: Assessment,
+  y: Assessment,
+) {
+  require a.filter(plot => not is_blank(plot)) == b.filter(plot => not is_blank(plot))
+  require x.variety == y.variety
+  claim if evaluate(criteria, a) returns xs
+      and xs.has(x)
+      and evaluate(criteria, b) returns ys
+      and ys.has(y) {
+    same_outcome(x, y)
+  } by {
+    without_blank_plots(criteria, a, b, x, y)
+  }
+}
+
+// Nor do lost ones, except that they can turn a drop for performance into a retest, by showing that
+// the candidate was grown in a region with no comparison.
+pub proof fn empty_plots_only_hold_off_a_drop(
   criteria: Criteria,
   a: [Plot],
   b: [Plot],
@@ -17,13 +38,14 @@ pub proof fn empty_plots_change_nothing(
       and xs.has(x)
       and evaluate(criteria, b) returns ys
       and ys.has(y) {
-    same_outcome(x, y)
+    same_outcome_unless_spared(criteria, x, y)
   } by {
     without_empty_plots(criteria, a, b, x, y)
   }
 }
 
-// One that was sampled or scored still changes no result for cane yield or ratooning.
+// A lost or blank plot that was sampled or scored still changes no result for cane yield or
+// ratooning.
 pub proof fn lost_plots_change_no_yield(
   criteria: Criteria,
   a: [Plot],
@@ -102,6 +124,19 @@ spec fn is_empty(plot: Plot) -> Bool {
   not has_yield(plot) and plot.sugar is none and plot.scores.size == 0
 }
 
+spec fn is_blank(plot: Plot) -> Bool { is_empty(plot) and plot.crop is :blank }
+
 spec fn same_outcome(x: Assessment, y: Assessment) -> Bool {
   x.verdict == y.verdict and every trait: Trait { same_results(x.sites, y.sites, trait) }
+}
+
+spec fn same_outcome_unless_spared(criteria: Criteria, x: Assessment, y: Assessment) -> Bool {
+  every trait: Trait { same_results(x.sites, y.sites, trait) }
+    and (x.verdict == y.verdict or is_spared(criteria, x, y) or is_spared(criteria, y, x))
+}
+
+spec fn is_spared(criteria: Criteria, x: Assessment, y: Assessment) -> Bool {
+  x.verdict == :retest
+    and y.verdict == :drop(:performance)
+    and decision.has_lost_region(criteria, x.sites, y.sites)
 }

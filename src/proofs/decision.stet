@@ -1,4 +1,5 @@
-// Shows that a verdict depends only on the summaries of the sites and diseases.
+// Shows that a verdict depends only on the summaries of the sites and diseases, and on where the
+// candidate was grown.
 part of decision
 
 pub proof fn same_verdict(
@@ -11,7 +12,12 @@ pub proof fn same_verdict(
   require every trait: Trait { same_results(x, y, trait) }
   require xs.any(found => found.disqualifies()) == ys.any(found => found.disqualifies())
   require xs.map(found => found.sites) == ys.map(found => found.sites)
-  claim decide(criteria, x, xs) == decide(criteria, y, ys)
+
+  spec first = decide(criteria, x, xs)
+  spec second = decide(criteria, y, ys)
+  claim first == second
+    or (first == :retest and second == :drop(:performance) and has_lost_region(criteria, x, y))
+    or (second == :retest and first == :drop(:performance) and has_lost_region(criteria, y, x))
 
   prove every trait: Trait { same_results(x.complete_only(), y.complete_only(), trait) } by {
     sites.same_when_complete_only(x, y, trait)
@@ -44,7 +50,12 @@ proof fn complete_sites_settle(criteria: Criteria, all: Sites) {
 }
 
 spec fn fit_the_same_lines(criteria: Criteria, x: Sites, y: Sites) -> Bool {
-  deserves_drop(criteria, x) == deserves_drop(criteria, y)
+  (if deserves_drop(criteria, x) {
+    deserves_drop(criteria, y) or has_lost_region(criteria, y, x)
+  })
+    and (if deserves_drop(criteria, y) {
+      deserves_drop(criteria, x) or has_lost_region(criteria, x, y)
+    })
     and deserves_wide(criteria, x) == deserves_wide(criteria, y)
     and every region in criteria.regions {
       deserves_region(criteria, x, region) == deserves_region(criteria, y, region)
@@ -61,7 +72,6 @@ proof fn same_lines(criteria: Criteria, x: Sites, y: Sites) {
       and was_compared_in(criteria, x, region) == was_compared_in(criteria, y, region)
   }
 
-  prove deserves_drop(criteria, x) == deserves_drop(criteria, y)
   prove every bar in criteria.bars {
     criteria.regions.count(region => x.in_region(region, bar.trait).complete_sites > 0)
       == criteria.regions.count(region => y.in_region(region, bar.trait).complete_sites > 0)

@@ -5,8 +5,30 @@ part of advancement
 spec fn is_assessed(criteria: Criteria, plots: [Plot], one: Assessment) -> Bool {
   are_all_comparisons(criteria, criteria.counted(plots), one.variety, one.comparisons)
     and are_all_sites(criteria, one.comparisons, one.sites)
+    and lists_where_grown(criteria.counted(plots), one)
     and has_every_survey(criteria, criteria.counted(plots), one)
     and (one.verdict == :drop(:disease)) == is_diseased(criteria, plots, one.variety)
+}
+
+proof fn without_blank_plots(
+  criteria: Criteria,
+  a: [Plot],
+  b: [Plot],
+  x: Assessment,
+  y: Assessment,
+) {
+  require a.filter(plot => not is_blank(plot)) == b.filter(plot => not is_blank(plot))
+  require is_assessed(criteria, a, x), is_assessed(criteria, b, y), x.variety == y.variety
+  require x.verdict == decision.decide(criteria, x.sites, x.diseases),
+    y.verdict == decision.decide(criteria, y.sites, y.diseases)
+  claim same_outcome(x, y)
+
+  prove every trait: Trait { agree(criteria, a, b, x.variety, trait) } by {
+    agree_without(criteria, a, b, x.variety, trait, plot => not is_blank(plot))
+  }
+
+  outcomes_agree(criteria, a, b, x, y)
+  nothing_is_spared(criteria, a, b, x, y)
 }
 
 proof fn without_empty_plots(
@@ -20,7 +42,7 @@ proof fn without_empty_plots(
   require is_assessed(criteria, a, x), is_assessed(criteria, b, y), x.variety == y.variety
   require x.verdict == decision.decide(criteria, x.sites, x.diseases),
     y.verdict == decision.decide(criteria, y.sites, y.diseases)
-  claim same_outcome(x, y)
+  claim same_outcome_unless_spared(criteria, x, y)
 
   prove every trait: Trait { agree(criteria, a, b, x.variety, trait) } by {
     agree_without(criteria, a, b, x.variety, trait, plot => not is_empty(plot))
@@ -49,6 +71,7 @@ proof fn without_other_plots(
   }
 
   outcomes_agree(criteria, a, b, x, y)
+  nothing_is_spared(criteria, a, b, x, y)
 }
 
 proof fn without_trials_set_aside(
@@ -152,7 +175,7 @@ proof fn outcomes_agree(criteria: Criteria, a: [Plot], b: [Plot], x: Assessment,
     y.verdict == decision.decide(criteria, y.sites, y.diseases)
   require every trait: Trait { agree(criteria, a, b, x.variety, trait) }
   require has_scores_of(a, b, x.variety), has_scores_of(b, a, x.variety)
-  claim same_outcome(x, y)
+  claim same_outcome_unless_spared(criteria, x, y)
 
   prove every trait: Trait { same_results(x.sites, y.sites, trait) } by {
     results_agree(criteria, a, b, x, y, trait)
@@ -167,6 +190,22 @@ proof fn outcomes_agree(criteria: Criteria, a: [Plot], b: [Plot], x: Assessment,
   }
 
   decision.same_verdict(criteria, x.sites, y.sites, x.diseases, y.diseases)
+}
+
+proof fn nothing_is_spared(criteria: Criteria, a: [Plot], b: [Plot], x: Assessment, y: Assessment) {
+  require is_assessed(criteria, a, x), is_assessed(criteria, b, y)
+  require x.variety == y.variety, has_crops_of(a, b, x.variety), has_crops_of(b, a, x.variety)
+  claim not is_spared(criteria, x, y) and not is_spared(criteria, y, x)
+
+  prove has_crops_of(criteria.counted(a), criteria.counted(b), x.variety)
+  prove has_crops_of(criteria.counted(b), criteria.counted(a), x.variety)
+  prove every site: Name { x.sites.grown.has(site) == y.sites.grown.has(site) }
+}
+
+spec fn has_crops_of(a: [Plot], b: [Plot], variety: Name) -> Bool {
+  every plot in b {
+    if plot.variety == variety and plot.crop is not :blank { a.has(plot) }
+  }
 }
 
 spec fn has_scores_of(a: [Plot], b: [Plot], variety: Name) -> Bool {
