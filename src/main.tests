@@ -1197,3 +1197,68 @@ test "a candidate is planted again in the region where its plots were lost" with
     """
   expect_plan(two_regions, sheet, four_fields, CommandResult { stdout })
 }
+
+// Nobody was sampled at D. With its cane yield standing in there, C2 is just on the bar overall.
+test "a failed crop that wasn't sampled doesn't advance widely" with scenarios {
+  sheet = """
+    site,trial,harvest,variety,plot,yield,sugar,smut
+    A,T,1,R1,1,100,140,
+    A,T,2,R1,1,100,140,
+    B,T,1,R1,1,100,140,
+    B,T,2,R1,1,100,140,
+    C,T,1,R1,1,100,140,
+    C,T,2,R1,1,100,140,
+    D,T,1,R1,1,100,140,
+    D,T,2,R1,1,100,140,
+    A,T,1,C1,1,110,140,1
+    A,T,2,C1,1,110,140,
+    B,T,1,C1,1,110,140,1
+    B,T,2,C1,1,110,140,
+    C,T,1,C1,1,110,140,1
+    C,T,2,C1,1,110,140,
+    D,T,1,C1,1,20,,1
+    D,T,2,C1,1,20,,
+    A,T,1,C2,1,110,140,1
+    A,T,2,C2,1,110,140,
+    B,T,1,C2,1,110,140,1
+    B,T,2,C2,1,110,140,
+    C,T,1,C2,1,110,140,1
+    C,T,2,C2,1,110,140,
+    D,T,1,C2,1,90,,1
+    D,T,2,C2,1,90,,
+    A,T,1,C3,1,110,140,1
+    A,T,2,C3,1,110,140,
+    B,T,1,C3,1,110,140,1
+    B,T,2,C3,1,110,140,
+    C,T,1,C3,1,110,140,1
+    C,T,2,C3,1,110,140,
+    D,T,1,C3,1,89.6,,1
+    D,T,2,C3,1,89.6,,
+    """
+  stdout = """
+    variety  verdict            sites  cane yield  sugar content  sugar yield  ratooning  why
+    C2       advance widely         3      105.0%         100.0%       110.0%     100.0%
+    C1       advance for South      3       87.5%         100.0%       110.0%     100.0%  passes in South
+    C3       advance for South      3      104.9%         100.0%       110.0%     100.0%  passes in South
+
+    C2 still lacks:
+      - 1 more complete site in North
+      - 2 more harvests at D
+      - its own result at D, trial T, harvest 1
+      - its own result at D, trial T, harvest 2
+
+    C1 still lacks:
+      - 1 more complete site in North
+      - 2 more harvests at D
+      - its own result at D, trial T, harvest 1
+      - its own result at D, trial T, harvest 2
+
+    C3 still lacks:
+      - 1 more complete site in North
+      - 2 more harvests at D
+      - its own result at D, trial T, harvest 1
+      - its own result at D, trial T, harvest 2
+
+    """
+  expect_run(two_regions.replace("cane_yield", "sugar_yield"), sheet, CommandResult { stdout })
+}
