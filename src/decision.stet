@@ -3,7 +3,7 @@ import ./criteria { Bar, Count, Criteria, Region }
 import ./diseases { DiseaseResult }
 import ./measures { Trait }
 import ./plots { Name }
-import ./sites { Sites, Summary, same_results }
+import ./sites { Sites, Summary, same_results, sugar_or_cane }
 
 part proofs/decision
 
@@ -72,6 +72,11 @@ pub fn decide(criteria: Criteria, sites: Sites, diseases: [DiseaseResult]) -> Ve
     any region in criteria.regions {
       region.name == name and earns_region(criteria, sites, region)
     }
+  }
+
+  // Leaving a site's sugar unsampled never hides its cane yield from a bar on sugar yield.
+  claim every bar in criteria.bars {
+    if bar.trait is :sugar_yield { hides_no_crop(criteria, sites, bar, result) }
   }
 
   // A healthy candidate gets the verdict that it has earned, and isn't just sent for a retest.
@@ -171,6 +176,22 @@ spec fn earns_wide(criteria: Criteria, sites: Sites) -> Bool {
 spec fn earns_region(criteria: Criteria, sites: Sites, region: Region) -> Bool {
   deserves_region(criteria, sites, region)
     and deserves_region(criteria, sites.complete_only(), region)
+}
+
+spec fn hides_no_crop(criteria: Criteria, sites: Sites, bar: Bar, verdict: Verdict) -> Bool {
+  match verdict {
+    :advance_widely => sugar_or_cane(sites.results) is some(overall)
+      and overall >= bar.advance_at.units
+      and every region in criteria.regions {
+        if sugar_or_cane(sites.results_in(region)) is some(here) { here >= bar.drop_below.units }
+      }
+    :advance_for(name) => any region in criteria.regions {
+      region.name == name
+        and sugar_or_cane(sites.results_in(region)) is some(here)
+        and here >= bar.advance_at.units
+    }
+    :retest | :drop(_) => true
+  }
 }
 
 // The region at `at` passes, and none that passes is ahead of it, or level and listed earlier.

@@ -253,6 +253,16 @@ spec fn keeps_complete(found: SiteResult, kept: SiteResult) -> Bool {
   }
 }
 
+// The mean of each site's sugar yield, or else its cane yield, in tenths of a percent.
+pub spec fn sugar_or_cane(results: [SiteResult]) -> Int? {
+  percents = results.filter_map(found => found.sugar_yield.percent else found.cane_yield.percent)
+  exact_mean(percents.map(percent => percent.units))
+}
+
+pub spec fn Sites.results_in(self, region: Region) -> [SiteResult] {
+  @results.filter(found => region.sites.has(found.site))
+}
+
 spec fn sums_up(results: [SiteResult], trait: Trait, summary: Summary) -> Bool {
   percents = results.filter_map(found => found.of(trait).percent)
   summary.percent?.units == exact_mean(percents.map(percent => percent.units))
