@@ -26,6 +26,8 @@
 13. No percentage, and no complete site, rests on a trial that's set aside.
 14. With nothing set aside, every answer is as it was before trials could be set aside.
 15. No candidate is dropped for performance while a region where it was grown has no comparison.
+16. No candidate advances unless it also would with cane yield standing in at its sites with no
+    sugar yield.
 
 ## Other rules
 - A lost plot's disease scores and sugar sample still count. Only its yield is missing.
@@ -44,8 +46,8 @@
   are rounded to four places, and so are their means.
 - Where a variety has no ratooning in a trial, because its plant cane was lost or died or its plots
   were renumbered, what it lacks names each ratoon's result, even if that ratoon was weighed.
-- A candidate that's retested because its complete sites disagree with the rest may lack nothing
-  but the harvests at its incomplete sites.
+- A candidate that's retested because its complete sites disagree with the rest, or because of a
+  stand-in, may lack nothing but the harvests at its incomplete sites.
 - If several regions pass, the candidate advances for the one where it does best on the first bar,
   and the others are shown as passing. A tie goes to the one that the criteria list first.
 - There's no test of significance. The breeders' bars, sites and harvests stand in for it.
@@ -57,8 +59,8 @@
 - A trial's last harvest is the latest with any row, even if every plot there was lost.
 - A harvest that another trial at the site has already given a candidate doesn't count again, so a
   standing trial may have to be cut past it.
-- A candidate's results fit its goal's row as they would for a verdict: both with and without the
-  incomplete sites, and with each bar on its own complete sites.
+- A candidate's results fit its goal's row as they would for a verdict, with each bar on its own
+  complete sites. Its list of goals uses no stand-in.
 - A candidate can be scored wherever it stands, even with too few references there to cut the trial.
 - At a site where nothing is planted yet, the whole room is free, as in `0 of 4 places`. The
   references take their places with the first candidate.

@@ -121,9 +121,13 @@ So a region where it was grown, but where no bar was compared at any site, turns
 performance into a retest.
 
 A row that advances, or drops for performance, fits only if it also fits with each trait's
-incomplete sites left out, as if it hadn't been grown there. For one region, the same region has to
-pass both ways, and only such a region is shown as passing. The percentages that are shown, the
-choice of the best passing region, the notes of poor traits and what's lacking all use every site.
+incomplete sites left out, as if it hadn't been grown there. A row that advances has to fit a third
+way too: on all sites, with the cane yield's percentage *standing in* at each site that has one but
+no sugar yield. The stand-in only holds advances back, and completes no site.
+
+For one region, the same region has to pass all three ways, and only such a region is shown as
+passing. The percentages that are shown, the choice of the best passing region, the notes of poor
+traits and what's lacking all use every site, and no stand-in.
 
 ## Planning field work
 `--plan FIELDS` prints a plan instead of the verdicts. FIELDS is a JSON file like
@@ -169,9 +173,9 @@ have shared. Here *complete* means for every bar, and ties follow the criteria.
   1. Wide, if it's poor in no region and reaches every `advance_at` overall.
   2. For a retest, each region where it isn't poor, best first on the leading trait. Regions without
      that result come last, and only if it was grown there or is poor nowhere.
-- **Plant.** Steps 1 and 2 are skipped if its results already fit the goal's row of the table above.
-  Each time, of the sites that would help and have room, it prefers an unsecured one, and then the
-  one with the most free places.
+- **Plant.** Steps 1 and 2 are skipped if its results already fit the goal's row of the table above,
+  in all three ways. Each time, of the sites that would help and have room, it prefers an unsecured
+  one, and then the one with the most free places.
   1. Sites within the goal are added until enough are secured. For wide, sites in new regions come
      first, until they span enough.
   2. If nothing is to be cut or planted for it within the goal, one site there is added, for a
@@ -193,6 +197,8 @@ if a bar needs it.
   one that takes another's number is matched with that plot. Neither is refused.
 - **All references dead.** That harvest gives no comparison of yields or ratooning, so a candidate
   gets no credit for outliving them, and the harvest doesn't help to complete the site.
+- **A site sampled at some harvests.** Its sugar yield is judged on those, with no stand-in. So a
+  ratoon that failed, and wasn't sampled, doesn't count against a bar on sugar yield.
 - **A dead plot's absent rows.** If a dead plot has no row at a later harvest, it's left out there
   as a lost one is, which flatters the variety's yield. So does a blank under a new plot number.
 

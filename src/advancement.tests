@@ -2,7 +2,7 @@
 // sites, and wide advancement three sites in two regions.
 import ./criteria { AlsoAReference, Bar, ListedTwice }
 import ./plots { Crop, DiseaseScore, Yield }
-import ./samples { coast, grown, plot, sample_criteria, south, trial_at }
+import ./samples { coast, grown, plot, sample_criteria, south, sugar_criteria, trial_at, unsampled }
 import ./sites { Summary }
 
 fn verdict(plots: [Plot], criteria: Criteria = sample_criteria()) -> Verdict {
@@ -86,6 +86,37 @@ test "a site that's complete for one trait is still left out for another" {
   expect verdict(less_sweet + sampled_once, criteria) == :retest
 }
 
+test "cane yield stands in at a site with no sugar yield, even after one harvest" {
+  criteria = sugar_criteria()
+  expect verdict(south(110) + unsampled(grown("Valparaíso", [95])), criteria)
+    == :advance_for("South")
+  expect verdict(south(110) + unsampled(grown("Valparaíso", [94.7])), criteria) == :retest
+
+  // The mean is far above the bar, but the Coast would be poor.
+  plots = south(150) + grown("Carpina", [100, 100]) + unsampled(grown("Rio Largo", [80]))
+  expect verdict(plots, criteria) == :advance_for("South")
+}
+
+test "a stand-in completes no site, and brings about no advance or drop" {
+  criteria = sugar_criteria()
+  expect verdict(grown("Araras", [150, 150]) + unsampled(grown("Jaú", [150, 150])), criteria)
+    == :retest
+  expect verdict(south(100) + unsampled(grown("Valparaíso", [each(10, 200)])), criteria) == :retest
+}
+
+test "a stand-in doesn't choose among the regions that pass" {
+  var criteria = sugar_criteria()
+  criteria.evidence.sites_for_wide = 5
+  expect verdict(south(110) + unsampled(grown("Valparaíso", [200])) + coast(120), criteria)
+    == :advance_for("Coast")
+}
+
+test "a site that was sampled at some harvests is judged on those" {
+  failed = grown("Valparaíso", [110, 20])
+    .map(one => Plot { ..one, sugar: if one.harvest == 1 { 140 } else { none } })
+  expect verdict(south(110) + failed, sugar_criteria()) == :advance_for("South")
+}
+
 // A has one plot at the site, beside a reference that was weighed.
 fn only_plot_at(site: Name, crop: Crop) -> List<Plot> {
   [plot("A", crop, trial: trial_at(site)), plot("R1", :weighed(90), trial: trial_at(site))]
@@ -105,8 +136,7 @@ test "a region with no comparison holds off a drop only if the candidate was gro
 }
 
 test "any bar's comparison, even at an incomplete site, lets a region be judged" {
-  var criteria = sample_criteria()
-  criteria.bars = [Bar { trait: :sugar_yield, advance_at: 105, drop_below: 95 }]
+  var criteria = sugar_criteria()
   plots = south(80) + only_plot_at("Carpina", :weighed(50)) + only_plot_at("Rio Largo", :lost)
   expect verdict(plots, criteria) == :retest
   criteria.bars.push(Bar { trait: :cane_yield, advance_at: 105, drop_below: 95 })

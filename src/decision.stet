@@ -97,6 +97,7 @@ pub fn decide(criteria: Criteria, sites: Sites, diseases: [DiseaseResult]) -> Ve
     diseases.any(found => found.sites < criteria.evidence.disease_sites)
       or any region in criteria.regions { not is_settled_in(criteria, sites, region) }
       or any bar in criteria.bars { not sites.counts_only_complete(bar.trait) }
+      or any bar in criteria.bars { sites.needs_stand_in(bar.trait) }
   }
 
   if diseases.any(found => found.disqualifies()) { return :drop(:disease) }
@@ -164,18 +165,22 @@ spec fn deserves_region(criteria: Criteria, sites: Sites, region: Region) -> Boo
   }
 }
 
-// A line fits only if it also fits with each trait's incomplete sites left out.
+// A line fits only if it also fits with each trait's incomplete sites left out. One that advances
+// has to fit with the stand-ins too.
 spec fn earns_drop(criteria: Criteria, sites: Sites) -> Bool {
   deserves_drop(criteria, sites) and deserves_drop(criteria, sites.complete_only())
 }
 
 spec fn earns_wide(criteria: Criteria, sites: Sites) -> Bool {
-  deserves_wide(criteria, sites) and deserves_wide(criteria, sites.complete_only())
+  deserves_wide(criteria, sites)
+    and deserves_wide(criteria, sites.complete_only())
+    and deserves_wide(criteria, sites.with_stand_ins())
 }
 
 spec fn earns_region(criteria: Criteria, sites: Sites, region: Region) -> Bool {
   deserves_region(criteria, sites, region)
     and deserves_region(criteria, sites.complete_only(), region)
+    and deserves_region(criteria, sites.with_stand_ins(), region)
 }
 
 spec fn hides_no_crop(criteria: Criteria, sites: Sites, bar: Bar, verdict: Verdict) -> Bool {
@@ -232,11 +237,13 @@ pub spec fn is_settled_in(criteria: Criteria, sites: Sites, region: Region) -> B
     }
 }
 
-// True if it passes widely both with its incomplete sites and without them.
+// True if it passes widely on all of its sites, on the complete ones, and with the stand-ins.
 pub fn fits_wide_row(criteria: Criteria, sites: Sites) -> Bool {
   claim result == earns_wide(criteria, sites)
 
-  passes_widely(criteria, sites) and passes_widely(criteria, sites.complete_only())
+  passes_widely(criteria, sites)
+    and passes_widely(criteria, sites.complete_only())
+    and passes_widely(criteria, sites.with_stand_ins())
 }
 
 // A good mean isn't enough, since it can hide a region where growers would lose by the variety.
@@ -269,14 +276,17 @@ fn best_region(criteria: Criteria, sites: Sites) -> Region? {
   )
 }
 
-// The regions that pass both with their incomplete sites and without them.
+// The regions that pass on all of their sites, on the complete ones, and with the stand-ins.
 pub fn passing_regions(criteria: Criteria, sites: Sites) -> List<Region> {
   claim result == criteria.regions.filter(region => earns_region(criteria, sites, region))
 
   complete = sites.complete_only()
-  criteria.regions.filter(
-    region => passes_in(criteria, sites, region) and passes_in(criteria, complete, region)
-  )
+  with_stand_ins = sites.with_stand_ins()
+  criteria.regions.filter(region => {
+    passes_in(criteria, sites, region)
+      and passes_in(criteria, complete, region)
+      and passes_in(criteria, with_stand_ins, region)
+  })
 }
 
 fn passes_in(criteria: Criteria, sites: Sites, region: Region) -> Bool {

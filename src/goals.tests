@@ -1,7 +1,7 @@
 // The sample criteria advance at 105% and drop below 95%. South is listed before Coast.
 import ./criteria { Bar }
 import ./plots { Plot, Yield }
-import ./samples { coast, grown, plot, sample_criteria, south }
+import ./samples { coast, grown, plot, sample_criteria, south, sugar_criteria, unsampled }
 
 fn goals_for(plots: [Plot], criteria: Criteria = sample_criteria()) -> List<Name> {
   list(criteria, advancement.evaluate(criteria, plots)[0])
@@ -46,5 +46,13 @@ test "a goal is met only if the complete sites agree" {
   goal = each(Goal.wide, Goal.region(criteria.regions[0]))
   tonnes: Yield = each(104, 105)
   plots = south(tonnes) + coast(tonnes) + grown("Valparaíso", [150])
+  expect goal.is_met(criteria, advancement.evaluate(criteria, plots)[0].sites) == (tonnes == 105)
+}
+
+test "a goal is met only if the stand-ins agree" {
+  criteria = sugar_criteria()
+  goal = each(Goal.wide, Goal.region(criteria.regions[0]))
+  tonnes: Yield = each(100, 105)
+  plots = south(105) + coast(105) + unsampled(grown("Valparaíso", [tonnes]))
   expect goal.is_met(criteria, advancement.evaluate(criteria, plots)[0].sites) == (tonnes == 105)
 }

@@ -116,6 +116,9 @@ pub fn Model.harvests_needed(self, trait: Trait) -> Int {
   if trait is :ratooning and asked > 1 { asked - 1 } else { asked }
 }
 
+// The three ways in which a row of the verdict table may have to fit.
+pub type Way = all_sites | only_complete | with_stand_ins
+
 // What a group of sites says about one trait.
 pub data Finding { percent: Int?, sites: Size, complete: Size }
 
@@ -124,12 +127,19 @@ pub fn Model.across(
   variety: Name,
   regions: [Region],
   trait: Trait,
-  only_complete: Bool = false,
+  way: Way = :all_sites,
 ) -> Finding {
   found = regions
     .flat_map(region => region.sites)
-    .map(site => @at_site(variety, site, trait))
-    .filter(one => not only_complete or one.harvests >= @harvests_needed(trait))
+    .map(site => {
+      var one = @at_site(variety, site, trait)
+      if way is :with_stand_ins and trait is :sugar_yield and one.percent is none {
+        one.percent = @at_site(variety, site, :cane_yield).percent
+      }
+
+      one
+    })
+    .filter(one => way != :only_complete or one.harvests >= @harvests_needed(trait))
   Finding {
     percent: average(found.filter_map(one => one.percent)),
     sites: found.count(one => one.percent is not none),
@@ -160,10 +170,13 @@ pub fn Model.verdict(self, variety: Name) -> Verdict {
     if sites.size < evidence.disease_sites { is_screened = false }
   }
 
-  all = @rows(variety, only_complete: false)
-  complete = @rows(variety, only_complete: true)
+  all = @rows(variety, :all_sites)
+  complete = @rows(variety, :only_complete)
+  stood_in = @rows(variety, :with_stand_ins)
   var best: Name? = none, best_percent = -1
-  for region in all.passing.filter(region => complete.passing.has(region)) {
+  for region in all.passing.filter(
+    region => complete.passing.has(region) and stood_in.passing.has(region)
+  ) {
     leading = @across(variety, [region], @criteria.bars[0].trait).percent
     if leading is some(percent) and percent > best_percent {
       best = region.name
@@ -171,7 +184,10 @@ pub fn Model.verdict(self, variety: Name) -> Verdict {
     }
   }
 
-  if is_screened and all.is_wide and complete.is_wide { return :advance_widely }
+  if is_screened and all.is_wide and complete.is_wide and stood_in.is_wide {
+    return :advance_widely
+  }
+
   if is_screened and best is some(name) { return :advance_for(name) }
 
   has_unjudged_region = @criteria.regions.any(region => {
@@ -192,11 +208,11 @@ pub fn Model.was_grown(self, variety: Name, region: Region) -> Bool {
 // Which rows of the verdict table fit, apart from those on disease.
 pub data Rows { is_dropped: Bool, is_wide: Bool, passing: List<Region> }
 
-pub fn Model.rows(self, variety: Name, only_complete: Bool) -> Rows {
+pub fn Model.rows(self, variety: Name, way: Way) -> Rows {
   evidence = @criteria.evidence
   var is_wide = true, is_firm = false, has_promise = false, passing = List<Region>()
   for bar in @criteria.bars {
-    all = @across(variety, @criteria.regions, bar.trait, only_complete)
+    all = @across(variety, @criteria.regions, bar.trait, way)
     covered = @criteria.regions.count(region => @across(variety, [region], bar.trait).complete > 0)
     has_sites = all.complete >= evidence.sites_for_wide
     if not (all.is_good(bar) and has_sites and covered >= evidence.regions_for_wide) {
@@ -209,7 +225,7 @@ pub fn Model.rows(self, variety: Name, only_complete: Bool) -> Rows {
   for region in @criteria.regions {
     var passes = true, is_poor = false, is_tried = false
     for bar in @criteria.bars {
-      here = @across(variety, [region], bar.trait, only_complete)
+      here = @across(variety, [region], bar.trait, way)
       has_sites = here.complete >= evidence.sites_for_region
       if here.percent is not none { is_tried = true }
       if not (here.is_good(bar) and has_sites) { passes = false }
@@ -357,6 +373,14 @@ pub fn random_plots(
     crop: Crop = if rng.below(3) == 0 { :blank } else { :lost }
     for edit plot in plots {
       if plot.variety == variety and region.sites.has(plot.trial.site) { plot.crop = crop }
+    }
+  }
+
+  // Or nobody samples its sugar at some site.
+  for variety in varieties {
+    site = criteria.sites().get(rng.below(8)) else continue
+    for edit plot in plots {
+      if plot.variety == variety and plot.trial.site == site { plot.sugar = none }
     }
   }
 

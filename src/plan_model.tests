@@ -3,7 +3,7 @@
 import random
 import ./criteria { Criteria, Region }
 import ./fields { Field, Fields }
-import ./model { Model, number_of, random_criteria, random_plots, random_spoiled }
+import ./model { Model, Way, number_of, random_criteria, random_plots, random_spoiled }
 import ./planning
 import ./plots { Name, Plot, Trial }
 import ./report
@@ -159,8 +159,8 @@ fn Program.add(self, edit spots: List<Spot>, earlier: [Spot], helps: fn(Spot) ->
 fn Program.plant(self, variety: Name, goal: Region?, earlier: [Spot]) -> List<Spot> {
   evidence = @model.criteria.evidence
   var spots = @spots(variety)
-  fits = [false, true].all(only_complete => {
-    rows = @model.rows(variety, only_complete)
+  fits = Way.all.all(way => {
+    rows = @model.rows(variety, way)
     if goal is some(region) { rows.passing.has(region) } else { rows.is_wide }
   })
 

@@ -1,7 +1,7 @@
 // The proofs end at an Assessment. These check that the breeder reads what it holds.
 import ./criteria { Bar }
 import ./plots { Plot, Yield }
-import ./samples { coast, grown, plot, sample_criteria, south, trial_at }
+import ./samples { coast, grown, plot, sample_criteria, south, sugar_criteria, trial_at, unsampled }
 
 fn printed(plots: [Plot], criteria: Criteria = sample_criteria()) -> Text {
   summary(criteria, advancement.evaluate(criteria, plots))
@@ -59,14 +59,21 @@ test "a harvest that couldn't be compared says whose result is missing" {
 test "a gap names its traits, unless it's about all of them" {
   var criteria = sample_criteria()
   criteria.bars.push(Bar { trait: :sugar_content, advance_at: 100, drop_below: 90 })
-  unsampled = grown("Valparaíso", [110, 110]).map(one => Plot { ..one, sugar: none })
-  expect lacks(south(110) + grown("Carpina", [110, 110]) + unsampled[..3], criteria) == [
+  one_harvest = unsampled(grown("Valparaíso", [110]))
+  expect lacks(south(110) + grown("Carpina", [110, 110]) + one_harvest, criteria) == [
     "1 more complete site in Coast",
     "1 more harvest at Valparaíso (cane yield)",
     "2 more harvests at Valparaíso (sugar content)",
     "its own result at Valparaíso, trial T1, harvest 1 (sugar content)",
     "references to compare with at Valparaíso, trial T1, harvest 1 (sugar content)",
   ]
+}
+
+test "a region that a stand-in holds back is shown neither as passing nor as poor" {
+  plots = south(110) + unsampled(grown("Valparaíso", [20]))
+  expect printed(plots, sugar_criteria()).lines()[1].words().list().join(" ")
+    == "A retest 2 80.0% 100.0% 110.0% 100.0%"
+  expect lacks(plots, sugar_criteria()).has("2 more harvests at Valparaíso")
 }
 
 test "verdicts are sorted by kind, then by the leading trait, and then by name" {

@@ -1,5 +1,5 @@
 // Builds the values that tests share.
-import ./criteria { Criteria }
+import ./criteria { Bar, Criteria }
 import ./plots { Crop, DiseaseScore, Harvest, Name, Plot, Score, Sugar, Trial, Yield }
 
 pub fn trial_at(site: Name, name: Name = "T1") -> Trial { Trial { site, name } }
@@ -33,6 +33,13 @@ pub const criteria_json = `
 
 pub fn sample_criteria() -> Criteria { criteria.parse(criteria_json) }
 
+pub fn sugar_criteria() -> Criteria {
+  Criteria {
+    ..sample_criteria(),
+    bars: [Bar { trait: :sugar_yield, advance_at: 105, drop_below: 95 }],
+  }
+}
+
 // A trial in which the references yield 100 at each harvest, so that the variety A's yields are
 // also its percentages.
 pub fn grown(site: Name, yields: [Yield], smut: Score? = 1, name: Name = "T1") -> List<Plot> {
@@ -56,3 +63,5 @@ pub fn south(tonnes: Yield) -> List<Plot> {
 pub fn coast(tonnes: Yield) -> List<Plot> {
   grown("Carpina", [tonnes, tonnes]) + grown("Rio Largo", [tonnes, tonnes])
 }
+
+pub fn unsampled(plots: [Plot]) -> List<Plot> { plots.map(one => Plot { ..one, sugar: none }) }

@@ -236,6 +236,26 @@ fn TraitResult.if_complete(self) -> TraitResult {
   if @is_complete() { self } else { TraitResult { ..self, percent: none, harvests: 0 } }
 }
 
+// The same sites, with the cane yield's percentage standing in wherever there's no sugar yield,
+// since a crop that failed is often not worth sampling. That completes no site.
+pub fn Sites.with_stand_ins(self) -> Sites {
+  claim never panics
+  claim result.results == @results.map(found => found.with_stand_in())
+
+  Sites { results: @results.map(found => found.with_stand_in()), grown: @grown }
+}
+
+fn SiteResult.with_stand_in(self) -> SiteResult {
+  if @sugar_yield.percent is not none { return self }
+  SiteResult { ..self, sugar_yield: TraitResult { ..@cane_yield, harvests: 0 } }
+}
+
+pub spec fn Sites.needs_stand_in(self, trait: Trait) -> Bool {
+  trait is :sugar_yield and any found in @results {
+    found.sugar_yield.percent is none and found.cane_yield.percent is not none
+  }
+}
+
 // No incomplete site has a percentage for the trait.
 pub spec fn Sites.counts_only_complete(self, trait: Trait) -> Bool {
   every found in @results {
