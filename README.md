@@ -238,6 +238,8 @@ whole sheet. The others leave out the trials that are set aside.
   result. Of several regions that pass, it gets the best.
 - **Incomplete sites.** Whatever advances widely, advances for a region or is dropped for
   performance also fits that row, in that region, on its complete sites alone.
+- **Unsampled sites.** Whatever advances also fits that row, in that region, with cane yield
+  standing in at its sites with no sugar yield.
 - **Evidence.** Before a candidate advances, or is dropped for performance, the plots themselves
   show enough different sites, each with enough different harvests recorded beside enough
   references. For one region, those sites are in that region. For a wide advance, they span enough

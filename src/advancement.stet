@@ -127,9 +127,7 @@ pub fn evaluate(criteria: Criteria, plots: [Plot]) -> List<Assessment> {
 
   // Its verdict is the one that README.md's table gives, as `decide` claims.
   claim if succeeds {
-    every one in result {
-      one.verdict == decision.decide(criteria, one.sites, one.diseases)
-    }
+    every one in result { follows_table(criteria, one) }
   }
 
   criteria.check_names()
@@ -203,12 +201,13 @@ fn assess(
   claim lists_where_grown(records.plots, result)
   claim has_every_survey(criteria, records.plots, result)
   claim result.diseases.map(found => found.disease) == criteria.diseases
-  claim result.verdict == decision.decide(criteria, result.sites, result.diseases)
+  claim follows_table(criteria, result)
 
   compared = comparisons.compare_all(records, criteria, variety, own)
   by_site = Sites(criteria, compared, own)
   surveys = diseases.survey_all(criteria.diseases, own, left_out)
   verdict = decision.decide(criteria, by_site, surveys)
+  proof decision.advance_has_sites(criteria, by_site, surveys)
   proof evidence.verdict_has_evidence(criteria, records.plots, variety, compared, by_site, surveys)
   lacking = gaps.find(criteria, by_site, surveys, compared)
   Assessment { variety, verdict, lacking, sites: by_site, diseases: surveys, comparisons: compared }
@@ -284,6 +283,12 @@ spec fn was_grown_at(plots: [Plot], variety: Name, site: Name) -> Bool {
   any plot in plots {
     plot.variety == variety and plot.trial.site == site and plot.crop is :weighed(_) | :dead | :lost
   }
+}
+
+spec fn follows_table(criteria: Criteria, one: Assessment) -> Bool {
+  opaque
+  decision.decide(criteria, one.sites, one.diseases) returns _
+    and one.verdict == decision.decide(criteria, one.sites, one.diseases)
 }
 
 spec fn explains_retest(one: Assessment) -> Bool { one.verdict != :retest or one.lacking.size > 0 }

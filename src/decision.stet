@@ -3,7 +3,7 @@ import ./criteria { Bar, Count, Criteria, Region }
 import ./diseases { DiseaseResult }
 import ./measures { Trait }
 import ./plots { Name }
-import ./sites { Sites, Summary, same_results, sugar_or_cane }
+import ./sites { Sites, Summary, same_results, stand_ins_are_counted, sugar_or_cane }
 
 part proofs/decision
 
@@ -106,20 +106,27 @@ pub fn decide(criteria: Criteria, sites: Sites, diseases: [DiseaseResult]) -> Ve
   complete = sites.complete_only()
   if has_failed(criteria, sites) and has_failed(criteria, complete) { return :drop(:performance) }
   if diseases.any(found => found.sites < criteria.evidence.disease_sites) { return :retest }
+  proof stand_ins_are_counted(sites)
   if fits_wide_row(criteria, sites) { return :advance_widely }
   if best_region(criteria, sites) is some(region) { return :advance_for(region.name) }
-  proof complete_sites_settle(criteria, sites)
+  proof full_evidence_settles(criteria, sites)
   :retest
 }
 
-// Whatever advances, or is dropped, would be too on its complete sites alone.
+// Whatever is dropped would be too on its complete sites alone. So would whatever advances, unless
+// those would need a stand-in, which is only ever asked of all the sites.
 pub proof fn complete_sites_agree(criteria: Criteria, sites: Sites, diseases: [DiseaseResult]) {
+  spec complete = sites.complete_only()
   spec verdict = decide(criteria, sites, diseases)
-  spec without = decide(criteria, sites.complete_only(), diseases)
-  claim if verdict is :advance_widely | :drop(_) { without == verdict }
-  claim if verdict.advances() { without.advances() }
+  spec without = decide(criteria, complete, diseases)
+  claim if verdict is :drop(_) { without == verdict }
+  claim if verdict.advances()
+      and every bar in criteria.bars { not complete.needs_stand_in(bar.trait) } {
+    without.advances() and (verdict is not :advance_widely or without == verdict)
+  }
 
-  complete_sites_settle(criteria, sites.complete_only())
+  complete_sites_settle(criteria, complete)
+  sampled_sites_settle(criteria, complete)
 }
 
 // The lines of README.md's table, written apart from the code that follows them.
@@ -168,10 +175,12 @@ spec fn deserves_region(criteria: Criteria, sites: Sites, region: Region) -> Boo
 // A line fits only if it also fits with each trait's incomplete sites left out. One that advances
 // has to fit with the stand-ins too.
 spec fn earns_drop(criteria: Criteria, sites: Sites) -> Bool {
+  opaque
   deserves_drop(criteria, sites) and deserves_drop(criteria, sites.complete_only())
 }
 
 spec fn earns_wide(criteria: Criteria, sites: Sites) -> Bool {
+  opaque
   deserves_wide(criteria, sites)
     and deserves_wide(criteria, sites.complete_only())
     and deserves_wide(criteria, sites.with_stand_ins())
@@ -184,6 +193,7 @@ spec fn earns_region(criteria: Criteria, sites: Sites, region: Region) -> Bool {
 }
 
 spec fn hides_no_crop(criteria: Criteria, sites: Sites, bar: Bar, verdict: Verdict) -> Bool {
+  opaque
   match verdict {
     :advance_widely => sugar_or_cane(sites.results) is some(overall)
       and overall >= bar.advance_at.units
@@ -201,6 +211,7 @@ spec fn hides_no_crop(criteria: Criteria, sites: Sites, bar: Bar, verdict: Verdi
 
 // The region at `at` passes, and none that passes is ahead of it, or level and listed earlier.
 spec fn is_best(criteria: Criteria, sites: Sites, at: Int) -> Bool {
+  opaque
   best = criteria.regions.get(at) else return false
   top = sites.in_region(best, criteria.bars[0].trait).percent else return false
   earns_region(criteria, sites, best) and every other_at, other in criteria.regions {

@@ -186,7 +186,10 @@ fn need_for(
 }
 
 fn site_gaps(sites: Sites, comparisons: [Comparison], trait: Trait) -> List<Gap> {
-  claim if result.is_empty() { sites.counts_only_complete(trait) }
+  claim if result.is_empty() {
+    sites.counts_only_complete(trait) and not sites.needs_stand_in(trait)
+  }
+
   claim every gap in result {
     gap.trait == trait and lacks_at_a_site(sites, comparisons, trait, gap.need)
   }

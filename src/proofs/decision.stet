@@ -23,7 +23,12 @@ pub proof fn same_verdict(
     sites.same_when_complete_only(x, y, trait)
   }
 
+  prove every trait: Trait { same_results(x.with_stand_ins(), y.with_stand_ins(), trait) } by {
+    sites.same_with_stand_ins(x, y, trait)
+  }
+
   same_lines(criteria, x, y)
+  same_lines(criteria, x.with_stand_ins(), y.with_stand_ins())
   same_lines(criteria, x.complete_only(), y.complete_only())
   prove every at in 0..criteria.regions.size {
     is_best(criteria, x, at) == is_best(criteria, y, at)
@@ -36,6 +41,38 @@ pub proof fn same_verdict(
   unfold decide
 }
 
+pub proof fn advance_has_sites(criteria: Criteria, sites: Sites, diseases: [DiseaseResult]) {
+  spec verdict = decide(criteria, sites, diseases)
+  claim if verdict is :advance_widely { sites.results.size >= criteria.evidence.sites_for_wide }
+  claim if verdict is :advance_for(_) { sites.results.size >= criteria.evidence.sites_for_region }
+
+  trait = criteria.bars[0].trait
+  prove sites.overall(trait).complete_sites <= sites.results.size
+  prove every region in criteria.regions {
+    sites.in_region(region, trait).complete_sites <= sites.results.size
+  }
+}
+
+// With no incomplete site and no stand-in, a candidate that's settled in every region has earned a
+// drop or an advance.
+proof fn full_evidence_settles(criteria: Criteria, all: Sites) {
+  claim if every bar in criteria.bars { all.counts_only_complete(bar.trait) }
+      and every bar in criteria.bars { not all.needs_stand_in(bar.trait) }
+      and every region in criteria.regions { is_settled_in(criteria, all, region) } {
+    earns_drop(criteria, all)
+      or any region in criteria.regions { earns_region(criteria, all, region) }
+  } by {
+    complete_sites_settle(criteria, all)
+    sampled_sites_settle(criteria, all)
+    if every region in criteria.regions { not deserves_region(criteria, all, region) } {
+      prove every region in criteria.regions { has_poor_trait(criteria, all, region) }
+      prove is_settled_in(criteria, all, criteria.regions[0])
+      prove deserves_drop(criteria, all)
+      prove deserves_drop(criteria, all.complete_only())
+    }
+  }
+}
+
 // Where no site is incomplete, leaving those out changes nothing.
 proof fn complete_sites_settle(criteria: Criteria, all: Sites) {
   claim if every bar in criteria.bars { all.counts_only_complete(bar.trait) } {
@@ -46,6 +83,19 @@ proof fn complete_sites_settle(criteria: Criteria, all: Sites) {
     }
 
     same_lines(criteria, all, all.complete_only())
+  }
+}
+
+// Where no site needs a stand-in, they change nothing.
+proof fn sampled_sites_settle(criteria: Criteria, all: Sites) {
+  claim if every bar in criteria.bars { not all.needs_stand_in(bar.trait) } {
+    fit_the_same_lines(criteria, all, all.with_stand_ins())
+  } by {
+    prove every bar in criteria.bars { same_results(all, all.with_stand_ins(), bar.trait) } by {
+      sites.nothing_stands_in(all, bar.trait)
+    }
+
+    same_lines(criteria, all, all.with_stand_ins())
   }
 }
 

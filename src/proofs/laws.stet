@@ -19,8 +19,7 @@ proof fn without_blank_plots(
 ) {
   require a.filter(plot => not is_blank(plot)) == b.filter(plot => not is_blank(plot))
   require is_assessed(criteria, a, x), is_assessed(criteria, b, y), x.variety == y.variety
-  require x.verdict == decision.decide(criteria, x.sites, x.diseases),
-    y.verdict == decision.decide(criteria, y.sites, y.diseases)
+  require follows_table(criteria, x), follows_table(criteria, y)
   claim same_outcome(x, y)
 
   prove every trait: Trait { agree(criteria, a, b, x.variety, trait) } by {
@@ -40,8 +39,7 @@ proof fn without_empty_plots(
 ) {
   require a.filter(plot => not is_empty(plot)) == b.filter(plot => not is_empty(plot))
   require is_assessed(criteria, a, x), is_assessed(criteria, b, y), x.variety == y.variety
-  require x.verdict == decision.decide(criteria, x.sites, x.diseases),
-    y.verdict == decision.decide(criteria, y.sites, y.diseases)
+  require follows_table(criteria, x), follows_table(criteria, y)
   claim same_outcome_unless_spared(criteria, x, y)
 
   prove every trait: Trait { agree(criteria, a, b, x.variety, trait) } by {
@@ -61,8 +59,7 @@ proof fn without_other_plots(
   require a.filter(plot => bears_on(criteria, a, x.variety, plot))
     == b.filter(plot => bears_on(criteria, b, x.variety, plot))
   require is_assessed(criteria, a, x), is_assessed(criteria, b, y), x.variety == y.variety
-  require x.verdict == decision.decide(criteria, x.sites, x.diseases),
-    y.verdict == decision.decide(criteria, y.sites, y.diseases)
+  require follows_table(criteria, x), follows_table(criteria, y)
   claim same_outcome(x, y)
 
   prove every trait: Trait { agree(criteria, a, b, x.variety, trait) } by {
@@ -83,8 +80,7 @@ proof fn without_trials_set_aside(
 ) {
   require criteria.counted(a) == criteria.counted(b)
   require is_assessed(criteria, a, x), is_assessed(criteria, b, y), x.variety == y.variety
-  require x.verdict == decision.decide(criteria, x.sites, x.diseases),
-    y.verdict == decision.decide(criteria, y.sites, y.diseases)
+  require follows_table(criteria, x), follows_table(criteria, y)
   claim every trait: Trait { same_results(x.sites, y.sites, trait) }
   claim x.verdict == y.verdict
     or is_diseased(criteria, a, x.variety) != is_diseased(criteria, b, x.variety)
@@ -97,8 +93,10 @@ proof fn without_trials_set_aside(
     sites.same_sites(criteria, trait, x.comparisons, y.comparisons, x.sites, y.sites)
   }
 
+  prove every site: Name { x.sites.grown.has(site) == y.sites.grown.has(site) }
+  prove not is_spared(criteria, x, y) and not is_spared(criteria, y, x)
   if is_diseased(criteria, a, x.variety) == is_diseased(criteria, b, x.variety) {
-    decision.same_verdict(criteria, x.sites, y.sites, x.diseases, y.diseases)
+    verdicts_agree(criteria, x, y)
   }
 }
 
@@ -171,8 +169,7 @@ proof fn baseline_without_others(
 
 proof fn outcomes_agree(criteria: Criteria, a: [Plot], b: [Plot], x: Assessment, y: Assessment) {
   require is_assessed(criteria, a, x), is_assessed(criteria, b, y), x.variety == y.variety
-  require x.verdict == decision.decide(criteria, x.sites, x.diseases),
-    y.verdict == decision.decide(criteria, y.sites, y.diseases)
+  require follows_table(criteria, x), follows_table(criteria, y)
   require every trait: Trait { agree(criteria, a, b, x.variety, trait) }
   require has_scores_of(a, b, x.variety), has_scores_of(b, a, x.variety)
   claim same_outcome_unless_spared(criteria, x, y)
@@ -189,6 +186,19 @@ proof fn outcomes_agree(criteria: Criteria, a: [Plot], b: [Plot], x: Assessment,
     scored_sites_agree(criteria.counted(a), criteria.counted(b), x.variety, criteria.diseases[at])
   }
 
+  verdicts_agree(criteria, x, y)
+}
+
+proof fn verdicts_agree(criteria: Criteria, x: Assessment, y: Assessment) {
+  require follows_table(criteria, x), follows_table(criteria, y)
+  require every trait: Trait { same_results(x.sites, y.sites, trait) }
+  require (x.verdict == :drop(:disease)) == (y.verdict == :drop(:disease))
+  require x.diseases.map(found => found.sites) == y.diseases.map(found => found.sites)
+  claim x.verdict == y.verdict or is_spared(criteria, x, y) or is_spared(criteria, y, x)
+
+  unfold follows_table
+  prove x.verdict == decision.decide(criteria, x.sites, x.diseases)
+  prove y.verdict == decision.decide(criteria, y.sites, y.diseases)
   decision.same_verdict(criteria, x.sites, y.sites, x.diseases, y.diseases)
 }
 

@@ -125,6 +125,135 @@ proof fn complete_votes(all: [SiteResult], kept: [SiteResult], trait: Trait) {
   }
 }
 
+pub proof fn stand_ins_are_counted(sites: Sites) {
+  spec filled = sites.with_stand_ins()
+  claim filled.overall(:sugar_yield).percent?.units == sugar_or_cane(sites.results) by {
+    stand_in_percents(sites.results)
+  }
+
+  claim every region: Region {
+    filled.in_region(region, :sugar_yield).percent?.units == sugar_or_cane(sites.results_in(region))
+  } by {
+    prove filled.results_in(region) == sites.results_in(region).map(found => found.with_stand_in())
+    stand_in_percents(sites.results_in(region))
+  }
+}
+
+proof fn stand_in_percents(results: [SiteResult]) {
+  claim results
+      .map(found => found.with_stand_in())
+      .filter_map(found => found.of(:sugar_yield).percent)
+    == results.filter_map(found => found.sugar_yield.percent else found.cane_yield.percent)
+}
+
+pub proof fn nothing_stands_in(sites: Sites, trait: Trait) {
+  require not sites.needs_stand_in(trait)
+  claim same_results(sites, sites.with_stand_ins(), trait)
+
+  unchanged_votes(sites.results, sites.with_stand_ins().results, trait)
+  same_votes(sites, sites.with_stand_ins(), trait)
+}
+
+proof fn unchanged_votes(all: [SiteResult], filled: [SiteResult], trait: Trait) {
+  require filled.size == all.size,
+    every at, found in all {
+      filled[at].site == found.site
+        and (filled[at].of(trait) == found.of(trait)
+          or (filled[at].of(trait).percent is none and found.of(trait).percent is none))
+    }
+
+  claim votes(filled, trait) == votes(all, trait)
+
+  if all.size > 0 {
+    last = all.size - 1
+    unchanged_votes(all[..last], filled[..last], trait)
+    prove all == all[..last] + [all[last]] and filled == filled[..last] + [filled[last]]
+  }
+}
+
+pub proof fn same_with_stand_ins(x: Sites, y: Sites, trait: Trait) {
+  require same_results(x, y, trait), same_results(x, y, :cane_yield)
+  claim same_results(x.with_stand_ins(), y.with_stand_ins(), trait)
+
+  if trait is :sugar_yield {
+    same_stand_ins(x, y)
+    same_stand_ins(y, x)  // So they have the same votes.
+    counting.same_members(
+      votes(x.with_stand_ins().results, trait),
+      votes(y.with_stand_ins().results, trait),
+    )
+  } else {
+    nothing_stands_in(x, trait)
+    nothing_stands_in(y, trait)
+  }
+
+  same_votes(x.with_stand_ins(), y.with_stand_ins(), trait)
+}
+
+proof fn same_stand_ins(x: Sites, y: Sites) {
+  require is_permutation(votes(x.results, :sugar_yield), votes(y.results, :sugar_yield))
+  require is_permutation(votes(x.results, :cane_yield), votes(y.results, :cane_yield))
+
+  spec ours = x.with_stand_ins().results
+  spec theirs = y.with_stand_ins().results
+  claim every vote in votes(ours, :sugar_yield) { votes(theirs, :sugar_yield).has(vote) }
+
+  prove every at, found in x.results {
+    if ours[at].sugar_yield.percent is not none {
+      votes(theirs, :sugar_yield).has((found.site, ours[at].sugar_yield))
+    }
+  } by {
+    stand_in_also_votes(x, y, found)
+  }
+
+  prove every filled in ours {
+    if filled.of(:sugar_yield).percent is not none {
+      votes(theirs, :sugar_yield).has((filled.site, filled.of(:sugar_yield)))
+    }
+  }
+}
+
+proof fn stand_in_also_votes(x: Sites, y: Sites, found: SiteResult) {
+  require is_permutation(votes(x.results, :sugar_yield), votes(y.results, :sugar_yield))
+  require is_permutation(votes(x.results, :cane_yield), votes(y.results, :cane_yield))
+  require x.results.has(found), found.with_stand_in().sugar_yield.percent is not none
+
+  spec theirs = y.with_stand_ins().results
+  claim votes(theirs, :sugar_yield).has((found.site, found.with_stand_in().sugar_yield))
+
+  has_twin(x, y, found, :sugar_yield)
+  has_twin(x, y, found, :cane_yield)
+  prove every other in y.results {
+    if other.site == found.site and other.sugar_yield.percent is not none {
+      found.sugar_yield == other.sugar_yield
+    }
+  } by {
+    has_twin(y, x, other, :sugar_yield)
+  }
+
+  prove any other in y.results {
+    other.site == found.site
+      and other.with_stand_in().sugar_yield == found.with_stand_in().sugar_yield
+  }
+
+  prove every other in y.results { theirs.has(other.with_stand_in()) }
+  prove any filled in theirs {
+    filled.site == found.site and filled.of(:sugar_yield) == found.with_stand_in().sugar_yield
+  }
+}
+
+proof fn has_twin(x: Sites, y: Sites, found: SiteResult, trait: Trait) {
+  require is_permutation(votes(x.results, trait), votes(y.results, trait)), x.results.has(found)
+  claim if found.of(trait).percent is not none {
+    any other in y.results {
+      other.site == found.site and other.of(trait) == found.of(trait)
+    }
+  } by {
+    prove votes(x.results, trait).has((found.site, found.of(trait)))
+    prove votes(y.results, trait).has((found.site, found.of(trait)))
+  }
+}
+
 proof fn same_votes(x: Sites, y: Sites, trait: Trait) {
   require is_permutation(votes(x.results, trait), votes(y.results, trait))
   claim same_results(x, y, trait)
