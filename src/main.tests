@@ -1152,14 +1152,15 @@ test "losing a region's references doesn't drop a candidate that was grown there
   expect_run(two_regions, sheet, CommandResult { stdout })
 }
 
-const four_fields = `
-  {"sites": [
-    {"name": "A", "room": 4, "standing": []},
-    {"name": "B", "room": 4, "standing": []},
-    {"name": "C", "room": 4, "standing": []},
-    {"name": "D", "room": 4, "standing": []}
-  ]}
-  `
+// Each site has room for four, and the trial T stands at those that are named.
+fn four_fields(standing: [Str]) -> Text {
+  sites = ["A", "B", "C", "D"].map(site => {
+    trials = if standing.has(site) { `["T"]` } else { "[]" }
+    `{"name": "` + site + `", "room": 4, "standing": ` + trials + "}"
+  })
+
+  `{"sites": [` + sites.join(", ") + "]}"
+}
 
 test "a candidate is planted again in the region where its plots were lost" with scenarios {
   sheet = """
@@ -1195,7 +1196,7 @@ test "a candidate is planted again in the region where its plots were lost" with
     C1: retest, aims for South
 
     """
-  expect_plan(two_regions, sheet, four_fields, CommandResult { stdout })
+  expect_plan(two_regions, sheet, four_fields([]), CommandResult { stdout })
 }
 
 // Nobody was sampled at D. With its cane yield standing in there, C2 is just on the bar overall.
@@ -1261,4 +1262,73 @@ test "a failed crop that wasn't sampled doesn't advance widely" with scenarios {
 
     """
   expect_run(two_regions.replace("cane_yield", "sugar_yield"), sheet, CommandResult { stdout })
+}
+
+test "a score that's entered before the cut leaves its trial standing" with scenarios {
+  sheet = """
+    site,trial,harvest,variety,plot,yield,sugar,smut
+    A,T,1,R1,1,100,,
+    A,T,1,C1,1,110,,1
+    A,T,1,C2,1,108,,1
+    A,T,2,C2,1,,,1
+    """
+  stdout = """
+    A: 0 of 4 places
+      cut T through harvest 2: R1, C1, C2
+
+    B: 3 of 4 places
+      plant: R1, C1, C2
+      score smut: C1, C2
+
+    C: 2 of 4 places
+      plant: R1, C1
+      score smut: C1
+
+    D: 2 of 4 places
+      plant: R1, C2
+      score smut: C2
+
+    C1: retest, aims widely
+    C2: retest, aims widely
+
+    """
+  expect_plan(two_regions, sheet, four_fields(["A"]), CommandResult { stdout })
+}
+
+test "a plot that died before the cut doesn't stand, and nor does a trial that was lost"
+    with scenarios {
+  sheet = """
+    site,trial,harvest,variety,plot,yield,sugar,smut
+    A,T,1,R1,1,100,,
+    B,T,1,R1,1,100,,
+    A,T,1,C1,1,110,,1
+    B,T,1,C1,1,110,,1
+    A,T,1,C2,1,108,,1
+    B,T,1,C2,1,108,,1
+    A,T,2,R1,1,,,
+    A,T,2,C1,1,NA,,2
+    A,T,2,C2,1,dead,,
+    B,T,2,R1,1,lost,,
+    B,T,2,C1,1,lost,,
+    B,T,2,C2,1,lost,,
+    """
+  stdout = """
+    A: 2 of 4 places
+      cut T through harvest 2: R1, C1
+      plant: R1, C2
+
+    B: 3 of 4 places
+      plant: R1, C1, C2
+
+    C: 2 of 4 places
+      plant: R1, C1
+
+    D: 2 of 4 places
+      plant: R1, C2
+
+    C1: retest, aims widely
+    C2: retest, aims widely
+
+    """
+  expect_plan(two_regions, sheet, four_fields(["A", "B"]), CommandResult { stdout })
 }
