@@ -49,6 +49,16 @@ fn inspect(criteria: Criteria, trial: Trial, own: [Plot]) -> StandingTrial {
   StandingTrial { trial, last_harvest, varieties, references }
 }
 
+// Rows with blank yields never change what stands, at whatever harvest, and wherever they're
+// listed.
+pub proof fn blank_rows_change_nothing(criteria: Criteria, a: [Plot], b: [Plot], trial: Trial) {
+  require a.filter(plot => plot.crop is not :blank) == b.filter(plot => plot.crop is not :blank)
+  claim last_harvest_of(a, trial) == last_harvest_of(b, trial)
+  claim every name: Name {
+    stands(criteria, a, trial, name) == stands(criteria, b, trial, name)
+  }
+}
+
 // What a plot keeps from one harvest to the next, however its label is spelled.
 data PlotId { variety: Name, key: Text }
 
