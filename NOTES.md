@@ -28,6 +28,7 @@
 15. No candidate is dropped for performance while a region where it was grown has no comparison.
 16. No candidate advances unless it also would with cane yield standing in at its sites with no
     sugar yield.
+17. Rows with blank yields at a later harvest never change what stands in a trial.
 
 ## Other rules
 - A lost plot's disease scores and sugar sample still count. Only its yield is missing.
@@ -56,7 +57,6 @@
 - What a dropped candidate lacks is shown only with `--variety`.
 - The fields have to spell a site as the criteria do, and a trial as the sheet does. They're checked
   even if there's nobody to serve.
-- A trial's last harvest is the latest with any row, even if every plot there was lost.
 - A harvest that another trial at the site has already given a candidate doesn't count again, so a
   standing trial may have to be cut past it.
 - A candidate's results fit its goal's row as they would for a verdict, with each bar on its own

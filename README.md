@@ -163,11 +163,13 @@ The retests and regional advances are served one by one, in the verdicts' order.
 the best first, and may not fit the most candidates:** one may take places that two others could
 have shared. Here *complete* means for every bar, and ties follow the criteria.
 
-- **Cut.** A variety *stands* in a standing trial if one of its plots was weighed at the trial's
-  last harvest and, if ratooning has a bar, at the plant cane too. At each incomplete site where the
-  candidate stands beside enough standing references, that trial is cut through the harvest that
-  completes the site. Of several, it's the one that needs the fewest cuts, and then the first
-  listed. Sites that are complete, or to be cut or planted for it, are *secured*.
+- **Cut.** A trial's *last harvest* is the latest at which a plot was weighed or `lost`. Without
+  one, nothing stands there. A variety *stands* in a standing trial if one of its plots was weighed
+  at that harvest and, if ratooning has a bar, at the plant cane too, and isn't `dead` at a later
+  one. At each incomplete site where the candidate stands beside enough standing references, that
+  trial is cut through the harvest that completes the site. Of several, it's the one that needs the
+  fewest cuts, and then the first listed. Sites that are complete, or to be cut or planted for it,
+  are *secured*.
 - **Goal.** It takes the first of these whose plantings all fit. If none fits, it waits, and is
   planted nowhere.
   1. Wide, if it's poor in no region and reaches every `advance_at` overall.
@@ -219,8 +221,8 @@ whole sheet. The others leave out the trials that are set aside.
   by showing that the candidate was grown in a region with no comparison. Either may change what's
   listed as lacking. A sample or a score still counts, and can change the verdict. The yields are
   those of the plots that remain, so they may be better or worse than they'd have been without the
-  loss. This rule doesn't cover a plan, where one lost or blank row at a new harvest is enough to
-  leave nothing standing in its trial.
+  loss. This rule doesn't cover a plan, where one `lost` at a new harvest is enough to leave nothing
+  standing in its trial.
 - **Percentages.** The traits, and each site's, each region's and the overall percentages, are
   exactly those of steps 1 to 4 under "How it decides". Each trial's harvest that can be compared
   is counted, and only once.
@@ -247,11 +249,12 @@ whole sheet. The others leave out the trials that are set aside.
 - **What's lacking.** A retest lists at least one thing. Whatever is listed really falls short, at
   the place, for the trait and by the amount that it says.
 
-These are proved of `plan`, for every call that returns. Its claims are in src/planning.stet, and
-their terms in src/promises.stet.
+These are proved of `plan`, for every call that returns. Its claims are in src/planning.stet and
+src/standing.stet, and their terms in src/promises.stet.
 - **Room.** No site's new trial has more varieties than its room.
 - **References.** A new trial has every reference. A trial is cut only if the fields list it, with
   all of its standing references, which are enough, and with no candidate that doesn't stand there.
+- **Blank yields.** Rows with blank yields never change a trial's last harvest, or what stands there.
 - **Scores.** A candidate is scored only at a site where it stands or is planted.
 - **Set aside.** A trial that's set aside is never cut. Nothing counts as standing in it, so no
   candidate is scored for growing there. Its scores don't count toward an aim.

@@ -3,6 +3,7 @@
 import ./advancement { Assessment, evaluate }
 import ./criteria { Criteria }
 import ./goals { Goal }
+import ./model { is_same_plot }
 import ./plan_model { Program, random_program }
 import ./planning
 import ./plots { DiseaseScore, Harvest, Name, Plot, Trial }
@@ -10,7 +11,6 @@ import ./samples { plot }
 import ./site_work { SiteWork, TrialCut }
 import ./decision
 
-// Only the plots that were weighed at the last harvest grow again.
 fn cut_again(program: Program, site: Name, cut: TrialCut) -> List<Plot> {
   trial = Trial { site, name: cut.trial }
   last = program.last_harvest(trial)
@@ -19,9 +19,7 @@ fn cut_again(program: Program, site: Name, cut: TrialCut) -> List<Plot> {
   expect cut.references.size >= program.model.criteria.evidence.references
 
   var rows = List<Plot>()
-  for row in program.model.plots {
-    if row.trial != trial or row.harvest != last or row.crop is not :weighed(_) { continue }
-    if not (cut.references + cut.candidates).has(row.variety) { continue }
+  for row in (cut.references + cut.candidates).flat_map(name => program.living(name, trial)) {
     for harvest in last + 1..=Int(cut.through) {
       rows.push(plot(row.variety, :weighed(80), harvest, 140, trial, row.label))
     }
@@ -52,7 +50,7 @@ fn score(program: Program, work: SiteWork, variety: Name, disease: Name) -> Plot
 
   trial = standing else Trial { site: work.site, name: "New" }
   Plot {
-    ..plot(variety, :lost, trial: trial, label: disease),
+    ..plot(variety, :blank, trial: trial, label: disease),
     scores: [DiseaseScore { disease, score: 1 }],
   }
 }
@@ -66,6 +64,22 @@ fn carry_out(program: Program, work: SiteWork) -> List<Plot> {
     + work.scores.flat_map(
       scoring => scoring.candidates.map(variety => score(program, work, variety, scoring.disease))
     )
+}
+
+// A weight goes in the row that was waiting for it, if there is one.
+fn entered(sheet: [Plot], rows: [Plot]) -> List<Plot> {
+  var all = copy sheet
+  for row in rows {
+    if edit all.first_where(one => one.harvest == row.harvest and is_same_plot(one, row))
+        is some(waiting) {
+      expect waiting.crop is :blank
+      waiting = Plot { ..row, scores: waiting.scores }
+    } else {
+      all.push(row)
+    }
+  }
+
+  all
 }
 
 fn expect_evidence(criteria: Criteria, one: Assessment, goal: Goal) {
@@ -95,7 +109,7 @@ test "a plan can be carried out, gives each aim its evidence, and leaves out wha
     if one.verdict is :drop(_) { expect not rows.any(row => row.variety == one.variety) }
   }
 
-  for one in evaluate(criteria, program.model.sheet + rows) {
+  for one in evaluate(criteria, entered(program.model.sheet, rows)) {
     served = plan.candidates.first_where(work => work.variety == one.variety) else continue
     if served.aim is :aims(goal) { expect_evidence(criteria, one, goal) }
   }

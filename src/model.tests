@@ -44,13 +44,10 @@ pub fn Model.value(self, variety: Name, trial: Trial, harvest: Int, trait: Trait
 }
 
 // The random labels differ only in their number, their case and a space.
-pub fn number_of(plot: Plot) -> Text { plot.label.replace(" ", "").lower_ascii() }
+fn number_of(plot: Plot) -> Text { plot.label.replace(" ", "").lower_ascii() }
 
-pub fn is_later_row(plot: Plot, earlier: Plot) -> Bool {
-  plot.harvest > earlier.harvest
-    and plot.trial == earlier.trial
-    and plot.variety == earlier.variety
-    and number_of(plot) == number_of(earlier)
+pub fn is_same_plot(a: Plot, b: Plot) -> Bool {
+  a.trial == b.trial and a.variety == b.variety and number_of(a) == number_of(b)
 }
 
 fn tonnes_of(plot: Plot) -> Int {
@@ -384,12 +381,21 @@ pub fn random_plots(
     }
   }
 
+  // Some trials have rows for a harvest that hasn't been cut yet.
+  for trial, rows in plots.group_by(plot => plot.trial) {
+    if rng.below(4) > 0 { continue }
+    uncut = rows.map(plot => plot.harvest).max()
+    for edit plot in plots {
+      if plot.trial != trial or plot.harvest != uncut { continue }
+      plot.crop = if rng.below(5) == 0 { :dead } else { :blank }
+    }
+  }
+
   // A blank after a death would be refused.
   dead = plots.filter(plot => plot.crop is :dead)
   for edit plot in plots {
-    if plot.crop is :blank and dead.any(earlier => is_later_row(plot, earlier)) {
-      plot.crop = :lost
-    }
+    has_died = dead.any(earlier => earlier.harvest < plot.harvest and is_same_plot(earlier, plot))
+    if plot.crop is :blank and has_died { plot.crop = :dead }
   }
 
   // So would a reference without any plot.

@@ -3,7 +3,7 @@
 import random
 import ./criteria { Criteria, Region }
 import ./fields { Field, Fields }
-import ./model { Model, Way, number_of, random_criteria, random_plots, random_spoiled }
+import ./model { Model, Way, is_same_plot, random_criteria, random_plots, random_spoiled }
 import ./planning
 import ./plots { Name, Plot, Trial }
 import ./report
@@ -20,20 +20,30 @@ pub fn Program.standing_at(self, site: Name) -> List<Trial> {
   @field(site).standing.map(name => Trial { site, name }).filter(trial => not spoiled.has(trial))
 }
 
+// It's 0 if the trial has never been cut.
 pub fn Program.last_harvest(self, trial: Trial) -> Int {
-  @model.plots.filter(plot => plot.trial == trial).map(plot => plot.harvest).max()
-    else panic("a standing trial has plots")
+  cut = @model.plots.filter(plot => plot.trial == trial and plot.crop is :weighed(_) | :lost)
+  cut.map(plot => plot.harvest).max() else 0
+}
+
+// The rows, at the trial's last harvest, of the variety's plots that will grow again.
+pub fn Program.living(self, variety: Name, trial: Trial) -> List<Plot> {
+  last = @last_harvest(trial)
+  own = @model.plots.filter(plot => plot.variety == variety and plot.trial == trial)
+  own.filter(plot => {
+    plot.harvest == last
+      and plot.crop is :weighed(_)
+      and not own.any(
+        later => later.crop is :dead and later.harvest > last and is_same_plot(later, plot)
+      )
+  })
 }
 
 pub fn Program.stands(self, variety: Name, trial: Trial) -> Bool {
-  last = @last_harvest(trial)
-  weighed = @model.plots.filter(
-    plot => plot.variety == variety and plot.trial == trial and plot.crop is :weighed(_)
-  )
-  weighed.any(plot => {
-    plot.harvest == last
-      and (@model.criteria.bars.all(bar => bar.trait != :ratooning)
-        or weighed.any(first => first.harvest == 1 and number_of(first) == number_of(plot)))
+  @living(variety, trial).any(plot => {
+    @model.criteria.bars.all(bar => bar.trait != :ratooning) or @model.plots.any(first => {
+      first.harvest == 1 and first.crop is :weighed(_) and is_same_plot(first, plot)
+    })
   })
 }
 

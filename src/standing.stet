@@ -12,25 +12,33 @@ pub data StandingTrial {
 }
 
 // The trials come as the fields list them. One that has none of these plots, as when it's set
-// aside, is left out.
+// aside, is left out, and so is one that has never been cut.
 pub fn find(criteria: Criteria, plots: [Plot], fields: Fields) -> List<StandingTrial> {
   claim every found in result { is_accurate(criteria, plots, fields, found) }
+  claim every trial in fields.standing_trials() {
+    last_harvest_of(plots, trial) == 0 or result.any(found => found.trial == trial)
+  }
 
   by_trial = plots.group_by(plot => plot.trial)
   fields.standing_trials().filter_map(trial => inspect(criteria, trial, try by_trial.get(trial)))
 }
 
 // `own` is all of the trial's plots.
-fn inspect(criteria: Criteria, trial: Trial, own: [Plot]) -> StandingTrial {
-  claim result.trial == trial and result.last_harvest == latest(own)
-  claim every name: Name {
-    result.varieties.has(name) == stands_among(criteria, own, name)
+fn inspect(criteria: Criteria, trial: Trial, own: [Plot]) -> StandingTrial? {
+  claim (result is none) == (latest(own) == 0)
+  claim if result is some(found) {
+    found.trial == trial
+      and found.last_harvest == latest(own)
+      and found.references == references_among(criteria, own)
+      and every name: Name {
+        found.varieties.has(name) == stands_among(criteria, own, name)
+      }
   }
 
-  claim result.references == references_among(criteria, own)
-
-  last_harvest = own.map(plot => plot.harvest).max() else panic("the trial has a plot")
-  var alive = weighed_at(own, last_harvest)
+  // A score or a death may be written down before the cut, so neither shows that it took place.
+  last_harvest = try own.filter_map(harvest_if_cut).max()
+  died = Set.of(dead_after(own, last_harvest))
+  var alive = weighed_at(own, last_harvest).filter(plot => not died.has(plot))
 
   // Ratooning compares a plot with its own plant cane.
   if criteria.bars.any(bar => bar.trait is :ratooning) {
@@ -59,6 +67,13 @@ pub proof fn blank_rows_change_nothing(criteria: Criteria, a: [Plot], b: [Plot],
   }
 }
 
+fn harvest_if_cut(plot: Plot) -> Harvest? {
+  match plot.crop {
+    :weighed(_) | :lost => plot.harvest
+    :dead | :blank => none
+  }
+}
+
 // What a plot keeps from one harvest to the next, however its label is spelled.
 data PlotId { variety: Name, key: Text }
 
@@ -72,6 +87,16 @@ fn weighed_at(plots: [Plot], harvest: Harvest) -> List<PlotId> {
 
   plots
     .filter(plot => plot.harvest == harvest and plot.crop is :weighed(_))
+    .map(plot => PlotId { variety: plot.variety, key: spelling.key(plot.label) })
+}
+
+fn dead_after(plots: [Plot], harvest: Harvest) -> List<PlotId> {
+  claim every id: PlotId {
+    result.has(id) == died_after(plots, harvest, id.variety, id.key)
+  }
+
+  plots
+    .filter(plot => plot.harvest > harvest and plot.crop is :dead)
     .map(plot => PlotId { variety: plot.variety, key: spelling.key(plot.label) })
 }
 
@@ -105,6 +130,7 @@ spec fn stands_among(criteria: Criteria, own: [Plot], variety: Name) -> Bool {
   any plot in own {
     plot.variety == variety
       and is_weighed(plot, latest(own))
+      and not died_after(own, latest(own), variety, spelling.key(plot.label))
       and if criteria.bars.any(bar => bar.trait is :ratooning) {
         was_weighed(own, plant_cane, variety, spelling.key(plot.label))
       }
@@ -115,7 +141,19 @@ spec fn references_among(criteria: Criteria, own: [Plot]) -> [Name] {
   criteria.references.filter(name => stands_among(criteria, own, name))
 }
 
-spec fn latest(own: [Plot]) -> Int { own.map(plot => plot.harvest).max() else 0 }
+// The last harvest at which a plot was weighed or lost, or 0 if there's none.
+spec fn latest(own: [Plot]) -> Int {
+  own.filter(plot => plot.crop is :weighed(_) | :lost).map(plot => plot.harvest).max() else 0
+}
+
+spec fn died_after(own: [Plot], harvest: Int, variety: Name, key: Text) -> Bool {
+  any plot in own {
+    plot.variety == variety
+      and plot.harvest > harvest
+      and plot.crop is :dead
+      and spelling.key(plot.label) == key
+  }
+}
 
 spec fn was_weighed(own: [Plot], harvest: Int, variety: Name, key: Text) -> Bool {
   any plot in own {

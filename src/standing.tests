@@ -3,13 +3,17 @@ import ./fields { Field }
 import ./plots { Crop }
 import ./samples { plot, sample_criteria, trial_at }
 
+fn araras() -> Fields {
+  Fields { sites: [Field { name: "Araras", room: 0, standing: ["T1"] }] }
+}
+
 fn at_araras(plots: [Plot], has_ratooning_bar: Bool = false) -> StandingTrial {
   var criteria = sample_criteria()
   if has_ratooning_bar {
     criteria.bars.push(Bar { trait: :ratooning, advance_at: 97, drop_below: 90 })
   }
 
-  find(criteria, plots, Fields { sites: [Field { name: "Araras", room: 0, standing: ["T1"] }] })[0]
+  find(criteria, plots, araras())[0]
 }
 
 test "a variety stands if any of its plots was weighed at the trial's last harvest" {
@@ -28,6 +32,24 @@ test "a variety stands if any of its plots was weighed at the trial's last harve
 
 test "nothing stands if the whole of the last harvest was lost" {
   expect at_araras([plot("A", :weighed(90), 1), plot("R1", :lost, 2)]).varieties.is_empty()
+}
+
+test "a later blank or death doesn't move the last harvest, but the dead plot doesn't stand" {
+  found = at_araras([
+    plot("A", :weighed(90)),
+    plot("A", :blank, 2),
+    plot("B", :weighed(90), label: "B1"),
+    plot("B", :dead, each(2, 3), label: "b 1"),
+    plot("C", :weighed(90)),
+    plot("C", :dead, 2),
+    plot("C", :weighed(90), label: "2"),
+  ])
+  expect found.last_harvest == 1
+  expect found.varieties.keys() == ["A", "C"]
+}
+
+test "nothing stands in a trial where no plot was weighed or lost" {
+  expect find(sample_criteria(), [plot("A", each(:blank, :dead))], araras()).is_empty()
 }
 
 test "with a bar for ratooning, the same plot has to be weighed at the plant cane too" {
