@@ -1,4 +1,5 @@
 // Finds the varieties that still stand in each trial that can be cut again.
+import ./counting
 import ./criteria { Criteria }
 import ./fields { Fields }
 import ./plots { Harvest, Name, Plot, Trial, plant_cane }
@@ -37,16 +38,7 @@ fn inspect(criteria: Criteria, trial: Trial, own: [Plot]) -> StandingTrial? {
 
   // A score or a death may be written down before the cut, so neither shows that it took place.
   last_harvest = try own.filter_map(harvest_if_cut).max()
-  died = Set.of(dead_after(own, last_harvest))
-  var alive = weighed_at(own, last_harvest).filter(plot => not died.has(plot))
-
-  // Ratooning compares a plot with its own plant cane.
-  if criteria.bars.any(bar => bar.trait is :ratooning) {
-    planted = Set.of(weighed_at(own, plant_cane))
-    alive = alive.filter(plot => planted.has(plot))
-  }
-
-  varieties = Set.of(alive.map(plot => plot.variety))
+  varieties = Set.of(living_plots(criteria, own, last_harvest).map(plot => plot.variety))
   prove every name: Name { varieties.has(name) == stands_among(criteria, own, name) }
   proof filter_same(
     criteria.references,
@@ -65,6 +57,11 @@ pub proof fn blank_rows_change_nothing(criteria: Criteria, a: [Plot], b: [Plot],
   claim every name: Name {
     stands(criteria, a, trial, name) == stands(criteria, b, trial, name)
   }
+
+  counting.filters_swap(a, plot => plot.trial == trial, plot => plot.crop is not :blank)
+  counting.filters_swap(b, plot => plot.trial == trial, plot => plot.crop is not :blank)
+  blanks_are_left_out(criteria, a.filter(plot => plot.trial == trial))
+  blanks_are_left_out(criteria, b.filter(plot => plot.trial == trial))
 }
 
 fn harvest_if_cut(plot: Plot) -> Harvest? {
@@ -76,6 +73,37 @@ fn harvest_if_cut(plot: Plot) -> Harvest? {
 
 // What a plot keeps from one harvest to the next, however its label is spelled.
 data PlotId { variety: Name, key: Text }
+
+fn living_plots(criteria: Criteria, own: [Plot], last_harvest: Harvest) -> List<PlotId> {
+  proved require last_harvest == latest(own)
+  claim every id in result { stands_among(criteria, own, id.variety) }
+  claim every name: Name {
+    if stands_among(criteria, own, name) { result.any(id => id.variety == name) }
+  }
+
+  died = Set.of(dead_after(own, last_harvest))
+  var alive = weighed_at(own, last_harvest).filter(plot => not died.has(plot))
+
+  // Ratooning compares a plot with its own plant cane.
+  if criteria.bars.any(bar => bar.trait is :ratooning) {
+    planted = Set.of(weighed_at(own, plant_cane))
+    alive = alive.filter(plot => planted.has(plot))
+  }
+
+  prove every id in alive {
+    was_weighed(own, latest(own), id.variety, id.key)
+      and is_alive(criteria, own, id.variety, id.key)
+  }
+
+  prove every plot in own {
+    if is_weighed(plot, latest(own))
+        and is_alive(criteria, own, plot.variety, spelling.key(plot.label)) {
+      alive.has(PlotId { variety: plot.variety, key: spelling.key(plot.label) })
+    }
+  }
+
+  alive
+}
 
 fn weighed_at(plots: [Plot], harvest: Harvest) -> List<PlotId> {
   claim every id in result { was_weighed(plots, harvest, id.variety, id.key) }
@@ -127,14 +155,22 @@ pub spec fn last_harvest_of(plots: [Plot], trial: Trial) -> Int {
 }
 
 spec fn stands_among(criteria: Criteria, own: [Plot], variety: Name) -> Bool {
+  opaque
+
+  claim if result { own.size > 0 }
+
   any plot in own {
     plot.variety == variety
       and is_weighed(plot, latest(own))
-      and not died_after(own, latest(own), variety, spelling.key(plot.label))
-      and if criteria.bars.any(bar => bar.trait is :ratooning) {
-        was_weighed(own, plant_cane, variety, spelling.key(plot.label))
-      }
+      and is_alive(criteria, own, variety, spelling.key(plot.label))
   }
+}
+
+spec fn is_alive(criteria: Criteria, own: [Plot], variety: Name, key: Text) -> Bool {
+  not died_after(own, latest(own), variety, key)
+    and if criteria.bars.any(bar => bar.trait is :ratooning) {
+      was_weighed(own, plant_cane, variety, key)
+    }
 }
 
 spec fn references_among(criteria: Criteria, own: [Plot]) -> [Name] {
@@ -163,4 +199,33 @@ spec fn was_weighed(own: [Plot], harvest: Int, variety: Name, key: Text) -> Bool
 
 spec fn is_weighed(plot: Plot, harvest: Int) -> Bool {
   plot.harvest == harvest and plot.crop is :weighed(_)
+}
+
+proof fn blanks_are_left_out(criteria: Criteria, own: [Plot]) {
+  spec kept = own.filter(plot => plot.crop is not :blank)
+  claim latest(own) == latest(kept)
+  claim every name: Name {
+    stands_among(criteria, own, name) == stands_among(criteria, kept, name)
+  }
+
+  prove kept.filter(plot => plot.crop is :weighed(_) | :lost)
+    == own.filter(plot => plot.crop is :weighed(_) | :lost)
+  prove latest(own) == latest(kept)
+  prove every name: Name {
+    every key: Text {
+      died_after(own, latest(own), name, key) == died_after(kept, latest(own), name, key)
+    }
+  }
+
+  prove every name: Name {
+    every key: Text {
+      was_weighed(own, plant_cane, name, key) == was_weighed(kept, plant_cane, name, key)
+    }
+  }
+
+  prove every name: Name {
+    every key: Text {
+      is_alive(criteria, own, name, key) == is_alive(criteria, kept, name, key)
+    }
+  }
 }
