@@ -1332,3 +1332,49 @@ test "a plot that died before the cut doesn't stand, and nor does a trial that w
     """
   expect_plan(two_regions, sheet, four_fields(["A", "B"]), CommandResult { stdout })
 }
+
+test "ditto marks can't swallow a row with a disease" with scenarios {
+  sheet = """
+    site,trial,harvest,variety,plot,yield,sugar,smut,notes
+    A,T,1,R1,1,100,,,
+    A,T,2,R1,1,100,,,
+    B,T,1,R1,1,100,,,
+    B,T,2,R1,1,100,,,
+    C,T,1,R1,1,100,,,
+    C,T,2,R1,1,100,,,
+    A,T,1,C1,1,110,,1,
+    A,T,2,C1,1,110,,,
+    B,T,1,C1,1,110,,1,
+    B,T,2,C1,1,110,,,lodged
+    C,T,1,C1,1,110,,1,"
+    C,T,2,C1,1,110,,9,"
+    """
+  message = "plots: line 12: a cell runs on into the next rows, so there may be a stray quote (\")"
+  expect_run(two_regions, sheet, refused(1, message))
+}
+
+test "a note of two lines, and sugar of 30 kg/t, are accepted" with scenarios {
+  sheet = """
+    site,trial,harvest,variety,plot,yield,sugar,smut,notes
+    A,T,1,R1,1,100,140,,
+    A,T,2,R1,1,100,140,,
+    B,T,1,R1,1,100,140,,
+    B,T,2,R1,1,100,140,,
+    A,T,1,C1,1,110,140,1,
+    A,T,2,C1,1,110,140,,
+    B,T,1,C1,1,110,140,1,
+    B,T,2,C1,1,110,30,,"cut green, in the rain
+    sampled twice"
+    """
+  stdout = """
+    variety  verdict            sites  cane yield  sugar content  sugar yield  ratooning  why
+    C1       advance for South      2      110.0%          80.4%        88.4%     100.0%  passes in South
+
+    C1 still lacks:
+      - 1 more complete site overall
+      - a complete site in 1 more region to advance widely
+      - 2 more complete sites in North
+
+    """
+  expect_run(two_regions, sheet, CommandResult { stdout })
+}
