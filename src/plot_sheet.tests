@@ -187,3 +187,38 @@ test "a blank goes by the plot's earliest death, even if it was weighed in betwe
     ..,
   }
 }
+
+// What a person might type in a column of notes. A comma stands for the sheet's separator.
+table Note   | cell: Str {
+  empty      | ""
+  ditto      | "\""
+  word       | "lodged"
+  two_lines  | "\"cut green, in the rain\nsampled twice\""
+  long_list  | "\"1,2,3,4,5,6,7,8,9,10\""
+  has_inches | "\"2\"\" of rain\""
+}
+
+type NotesColumn = Int where 0 <= it <= 8
+
+test "no row is lost among a sheet's notes, and only a ditto mark gets it refused" (
+  heading: Note,
+  notes: List<Note>,
+  column: NotesColumn,
+) {
+  separator = each(",", ";", "\t")
+  line_end = each("\n", "\r\n")
+  var text = ""
+  for at, note in [heading].list() + notes {
+    row: Text = if at == 0 { header.trim() } else { "Araras,T1,1,A,{at},90,140,1" }
+    var cells = row.split(',').map(cell => Text(cell))
+    cells.insert(column, note.cell)
+    text.add("{cells.join(",")}\n".replace(",", separator).replace("\n", line_end))
+  }
+
+  sheet = read(text) catch _ {
+    expect heading is :ditto or notes.has(:ditto)
+    return
+  }
+
+  expect sheet.plots.size == notes.size
+}
