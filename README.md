@@ -201,6 +201,10 @@ if a bar needs it.
   gets no credit for outliving them, and the harvest doesn't help to complete the site.
 - **A site sampled at some harvests.** Its sugar yield is judged on those, with no stand-in. So a
   ratoon that failed, and wasn't sampled, doesn't count against a bar on sugar yield.
+- **Stray quotes.** A lone `"`, such as a ditto mark, opens a cell that swallows the rows up to the
+  next one. So a row is refused if one of its cells holds a line break and at least as many
+  separators as lie between the headings. A real note like that is refused too, and has to be
+  reworded. A swallowed row that was itself short of cells can go unnoticed.
 - **A dead plot's absent rows.** If a dead plot has no row at a later harvest, it's left out there
   as a lost one is, which flatters the variety's yield. So does a blank under a new plot number.
 
@@ -282,8 +286,8 @@ Only tested:
   ways, and both models are also run with trials set aside.
 - That carrying out a plan really gives the evidence that was counted on. Random plans are carried
   out, and the candidates are assessed again.
-- Reading a sheet, including the refusal of a blank after `dead`, on generated and damaged sheets
-  and by examples.
+- Reading a sheet, including the refusal of a stray quote or a blank after `dead`, on generated and
+  damaged sheets and by examples.
 - Which spellings count as one name or plot number, with each of Unicode's dashes, spaces and
   control characters.
 - By examples: reading criteria and fields, that good input is accepted, where a disease's worst

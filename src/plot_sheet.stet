@@ -11,6 +11,7 @@ pub data Sheet { plots: List<Plot>, lines: List<Size> }
 
 pub data MissingColumn { column: Text }
 pub data TakenColumn { disease: Name }
+pub data StrayQuote { line: Size }
 pub data BadCell { line: Size, column: Text, cell: Text, expected: Expected }
 
 pub table Expected | description: Str {
@@ -30,6 +31,12 @@ MissingColumn is Shown {
 TakenColumn is Shown {
   fn text(self) -> Text {
     "the disease \"{@disease}\" needs a column of its own, so it needs another name"
+  }
+}
+
+StrayQuote is Shown {
+  fn text(self) -> Text {
+    "line {@line}: a cell runs on into the next rows, so there may be a stray quote (\")"
   }
 }
 
@@ -56,7 +63,10 @@ pub fn parse(text: Str, diseases: [Disease]) -> Sheet {
   )
   if clash is some(disease) { fail TakenColumn { disease: disease.name } }
 
-  var reader = csv.named_reader(text, csv.guess_separator(text))
+  separator = csv.guess_separator(text)
+  if find_swallowing_row(text, separator) is some(line) { fail StrayQuote { line } }
+
+  var reader = csv.named_reader(text, separator)
   reader.rename_columns(heading => spelling.key(heading))
   for column in fixed_columns + diseases.map(disease => Text(disease.name)) {
     if not reader.names.has(spelling.key(column)) { fail MissingColumn { column } }
@@ -79,6 +89,28 @@ pub fn parse(text: Str, diseases: [Disease]) -> Sheet {
   }
 
   sheet
+}
+
+// A lone quote, such as a ditto mark, opens a cell that runs on to the next one and takes in the
+// rows between. Returns the line where such a row starts. This reads the sheet without its column
+// names, since the row may be the headings, or be left with the wrong number of cells.
+fn find_swallowing_row(text: Str, separator: csv.Separator) -> Size? {
+  if not text.has('"') { return none }
+
+  var reader = csv.reader(text, separator), headings: Size? = none
+
+  // `parse` reports invalid CSV when it gets there.
+  while (reader.next() catch _ { false }) {
+    columns = headings else reader.row.size
+    headings = columns
+    if reader.row.any(cell => holds_a_row(cell, separator, columns)) { return reader.line }
+  }
+
+  none
+}
+
+fn holds_a_row(cell: Str, separator: csv.Separator, columns: Size) -> Bool {
+  (cell.has('\n') or cell.has('\r')) and cell.bytes.count(byte => byte == separator) >= columns - 1
 }
 
 fn read_plot(row: csv.Reader, diseases: [Disease]) -> Plot {

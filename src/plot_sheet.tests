@@ -188,6 +188,25 @@ test "a blank goes by the plot's earliest death, even if it was weighed in betwe
   }
 }
 
+fn with_notes(rows: Str) -> Sheet { read("{header.trim()},notes\n{rows}\n") }
+
+test "a note of several lines is refused once it has as many separators as the headings" {
+  first = "Araras,T1,1,A,1,90,,,\"wet\nlate\"\n\n"
+  expect with_notes("{first}Araras,T1,2,A,1,90,,,\"a,b,c,d\ne,f,g,h,i;j\"").lines == [2, 5]
+  expect with_notes("{first}Araras,T1,2,A,1,90,,,\"a,b,c,d\ne,f,g,h,i,j\"") fails StrayQuote {
+    line: 5,
+  }
+}
+
+test "ditto marks are named even if they leave too few cells, or an open quote" {
+  expect with_notes(
+    each(
+      "Araras,T1,1,A,1,90,,\",\nAraras,T1,2,A,1,90,,9,\"",
+      "Araras,T1,1,A,1,90,,,\"\nAraras,T1,2,A,1,90,,9,\"\nAraras,T1,3,A,1,90,,,\"",
+    )
+  ) fails StrayQuote { line: 2 }
+}
+
 // What a person might type in a column of notes. A comma stands for the sheet's separator.
 table Note   | cell: Str {
   empty      | ""
