@@ -1378,3 +1378,25 @@ test "a note of two lines, and sugar of 30 kg/t, are accepted" with scenarios {
     """
   expect_run(two_regions, sheet, CommandResult { stdout })
 }
+
+test "sugar that's given as a percentage is refused" with scenarios {
+  sheet = """
+    site,trial,harvest,variety,plot,yield,sugar,smut
+    B,T,1,R1,1,100,140,
+    B,T,2,R1,1,100,140,
+    A,T,1,R1,1,100,14,
+    A,T,2,R1,1,100,14,
+    A,T,1,C1,1,100,140,1
+    A,T,2,C1,1,100,140,
+    B,T,1,C1,1,100,140,1
+    B,T,2,C1,1,100,140,
+    """
+  expect_run(
+    two_regions.replace("cane_yield", "sugar_yield"),
+    sheet,
+    refused(
+      1,
+      `plots: line 4: sugar is "14", but should be kg/t from 30 to 1000, not a percentage, or a blank if it wasn't sampled`,
+    ),
+  )
+}
