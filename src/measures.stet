@@ -107,7 +107,8 @@ fn yield_at(plot: Plot, harvest: Harvest) -> Amount? {
 }
 
 fn sugar_content(plots: [Plot], harvest: Harvest) -> Amount? {
-  claim if result is some(sugar) { 0 < sugar <= 1000 }
+  // Whoever built the plots, no result rests on a percentage that was taken for kg/t.
+  claim if result is some(sugar) { 30 <= sugar <= 1000 }
   claim result?.units == exact_sugar(sampled(plots, harvest))
 
   proof results_in_units(plots, harvest)
