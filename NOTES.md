@@ -45,8 +45,8 @@
   Plots 1 and 01 are two plots.
 - A listed candidate has to be spelled in the sheet as it is in the list. An empty list allows no
   candidates, and `null` is the same as no list.
-- A yield has to be at most 1,000 t/ha, and sugar above 0 and at most 1,000 kg/t. Numbers in a sheet
-  are rounded to four places, and so are their means.
+- A yield has to be at most 1,000 t/ha, and sugar from 30 to 1,000 kg/t. Numbers in a sheet are
+  rounded to four places before they're checked, and their means are rounded to four too.
 - Where a variety has no ratooning in a trial, because its plant cane was lost or died or its plots
   were renumbered, what it lacks names each ratoon's result, even if that ratoon was weighed.
 - A candidate that's retested because its complete sites disagree with the rest, or because of a

@@ -39,6 +39,7 @@ For a plan, import src/planning.stet and call `planning.plan(rules, sheet.plots,
 candidate, and `report.field_work` words it.
 
 A `Plot`'s `crop` is `:weighed(tonnes)`, `:dead`, `:lost`, or `:blank` if no yield was written.
+Its `sugar` has the same range as a sheet's, and `Sugar.of` returns none for a number outside it.
 
 ## The plots
 A CSV file in UTF-8, with a row for each plot at each harvest. Semicolons and decimal commas work
@@ -50,7 +51,7 @@ too. Other columns are ignored.
 | `harvest` | 1 for the plant cane, 2 for the first ratoon, and so on |
 | `plot` | A plot or block number, which has to stay the same from one harvest to the next |
 | `yield` | Tonnes of cane per hectare. `lost`, `NA` or a blank is left out, and `dead` counts as zero, so repeat it at each later harvest. A plain 0 is refused, since it could mean either. So is a blank or `NA` for a plot that was `dead` at an earlier harvest |
-| `sugar` | Kilograms per tonne of cane (ATR), or a blank if it wasn't sampled |
+| `sugar` | Kilograms per tonne of cane (ATR), or a blank if it wasn't sampled. Under 30 is refused, since it's most likely a percentage |
 | one for each disease | A score where higher is worse, or a blank if it wasn't scored |
 
 ## The criteria

@@ -20,7 +20,7 @@ pub table Expected | description: Str {
   a_yield          | "t/ha above 0 and up to 1000, or lost or dead"
   lost_or_dead     | "lost if the plot gave no result, or dead if its cane died"
   still_dead       | "dead or lost, since this plot was dead at an earlier harvest"
-  a_sugar_content  | "kg/t above 0 and up to 1000, or a blank if it wasn't sampled"
+  a_sugar_content  | "kg/t from 30 to 1000, not a percentage, or a blank if it wasn't sampled"
   a_score          | "a score of 0 or more, or a blank if it wasn't scored"
 }
 

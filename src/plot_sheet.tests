@@ -41,7 +41,11 @@ test "a cell that's out of range is refused" {
   bad = each("-1", "1000.1", "1e400", "nan", "inf", "12 t", "1.2.3")
   expect read_row("Araras,T1,1,A,1,{bad},,") fails BadCell { expected: :a_yield, .. }
   expect read_row("Araras,T1,1,A,1,90,{bad},") fails BadCell { expected: :a_sugar_content, .. }
-  expect read_row("Araras,T1,1,A,1,90,0,") fails BadCell { expected: :a_sugar_content, .. }
+  expect read_row("Araras,T1,1,A,1,90,{each("0", "0.0001", "29.9999")},") fails BadCell {
+    expected: :a_sugar_content,
+    ..,
+  }
+
   expect read_row("Araras,T1,1,A,1,90,,{each("-1", "S", "nan")}") fails BadCell {
     expected: :a_score,
     ..,
@@ -75,7 +79,7 @@ test "a row whose cells have shifted is refused" {
 
 test "the limits themselves are accepted" {
   expect read_row("Araras,T1,1,A,1,1000,1000,") == plot("A", :weighed(1000), sugar: 1000)
-  expect read_row("Araras,T1,1,A,1,0.00005,0.0001,") == plot("A", :weighed(0.0001), sugar: 0.0001)
+  expect read_row("Araras,T1,1,A,1,0.00005,30,") == plot("A", :weighed(0.0001), sugar: 30)
 }
 
 // A cell is read through a float, which holds any score up to this limit to four places.

@@ -14,8 +14,8 @@ pub type Amount = Decimal(4)
 // It's never 0, which sheets write both for a lost plot and for a dead one.
 pub type Yield = Amount where 0 < it <= 1000
 
-// Kilograms of sugar in a tonne of cane (ATR).
-pub type Sugar = Amount where 0 < it <= 1000
+// Kilograms of sugar in a tonne of cane (ATR). A number under 30 is most likely a percentage.
+pub type Sugar = Amount where 30 <= it <= 1000
 
 // A disease score, on any scale where higher is worse.
 pub type Score = Amount where it >= 0
