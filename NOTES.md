@@ -1,10 +1,7 @@
 # Notes
 
 ## Open questions
-1. Should a disqualifying disease score still drop a candidate if its trial is set aside? The ticket
-   asks for the verdicts as they'd be without those rows, but then a candidate that's known to be
-   diseased could advance on its yield elsewhere, against rule 4, which the ticket doesn't lift. So
-   for now it's still dropped. If the score itself is wrong, it has to be corrected in the sheet.
+None.
 
 ## Rules that must always hold
 1. A candidate is compared only with references from the same trial and harvest.
@@ -24,7 +21,7 @@
     candidate that aims has the sites, harvests and disease scores that its goal needs.
 12. A dropped candidate gets no work.
 13. No percentage, and no complete site, rests on a trial that's set aside.
-14. With nothing set aside, every answer is as it was before trials could be set aside.
+14. With nothing set aside, every answer rests on the whole sheet.
 15. No candidate is dropped for performance while a region where it was grown has no comparison.
 16. No candidate advances unless it also would with cane yield standing in at its sites with no
     sugar yield.
