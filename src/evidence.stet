@@ -226,12 +226,6 @@ proof fn comparison_was_recorded(
   require is_fair(criteria, plots, variety, one), one.is_made()
   claim tried_harvests(criteria, plots, variety, one.trial.site, one.trait).has(one.harvest)
 
-  prove every name: Name {
-    if result_of(plots, name, one.trial, one.harvest, one.trait) is not none {
-      was_recorded(plots, name, one.trial, one.harvest, one.trait)
-    }
-  }
-
   counting.results_are_at_most(
     criteria.references,
     name => result_of(plots, name, one.trial, one.harvest, one.trait),

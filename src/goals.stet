@@ -104,14 +104,6 @@ pub proof fn more_sites_do_too(
   }
 
   claim goal.has_sites(criteria, more)
-
-  if goal is :wide {
-    counting.count_grows(
-      criteria.regions,
-      region => region.sites.any(fewer),
-      region => region.sites.any(more),
-    )
-  }
 }
 
 // A summary's complete sites are different ones of the criteria's.

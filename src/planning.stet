@@ -46,6 +46,9 @@ pub fn plan(criteria: Criteria, plots: [Plot], fields: Fields) -> Plan {
   // Nothing is cut or scored in a trial that's set aside.
   claim if succeeds {
     every work in result.sites { avoids_set_aside(criteria, fields, work) }
+  } by {
+    // This step makes the proof quicker and steadier.
+    nothing_set_aside_stands(criteria, counted, fields, work)
   }
 
   // Once the plan is carried out, every candidate that aims has the evidence that its goal needs.

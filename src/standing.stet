@@ -5,6 +5,8 @@ import ./fields { Fields }
 import ./plots { Harvest, Name, Plot, Trial, plant_cane }
 import ./spelling
 
+part proofs/standing
+
 pub data StandingTrial {
   trial: Trial,
   last_harvest: Harvest,
@@ -40,11 +42,6 @@ fn inspect(criteria: Criteria, trial: Trial, own: [Plot]) -> StandingTrial? {
   last_harvest = try own.filter_map(harvest_if_cut).max()
   varieties = Set.of(living_plots(criteria, own, last_harvest).map(plot => plot.variety))
   prove every name: Name { varieties.has(name) == stands_among(criteria, own, name) }
-  proof filter_same(
-    criteria.references,
-    name => varieties.has(name),
-    name => stands_among(criteria, own, name),
-  )
   references = criteria.references.filter(name => varieties.has(name))
   StandingTrial { trial, last_harvest, varieties, references }
 }
@@ -58,10 +55,12 @@ pub proof fn blank_rows_change_nothing(criteria: Criteria, a: [Plot], b: [Plot],
     stands(criteria, a, trial, name) == stands(criteria, b, trial, name)
   }
 
-  counting.filters_swap(a, plot => plot.trial == trial, plot => plot.crop is not :blank)
-  counting.filters_swap(b, plot => plot.trial == trial, plot => plot.crop is not :blank)
   blanks_are_left_out(criteria, a.filter(plot => plot.trial == trial))
   blanks_are_left_out(criteria, b.filter(plot => plot.trial == trial))
+
+  // Without their blanks, the trial has the same rows in both.
+  counting.filters_swap(a, plot => plot.trial == trial, plot => plot.crop is not :blank)
+  counting.filters_swap(b, plot => plot.trial == trial, plot => plot.crop is not :blank)
 }
 
 fn harvest_if_cut(plot: Plot) -> Harvest? {
@@ -199,33 +198,4 @@ spec fn was_weighed(own: [Plot], harvest: Int, variety: Name, key: Text) -> Bool
 
 spec fn is_weighed(plot: Plot, harvest: Int) -> Bool {
   plot.harvest == harvest and plot.crop is :weighed(_)
-}
-
-proof fn blanks_are_left_out(criteria: Criteria, own: [Plot]) {
-  spec kept = own.filter(plot => plot.crop is not :blank)
-  claim latest(own) == latest(kept)
-  claim every name: Name {
-    stands_among(criteria, own, name) == stands_among(criteria, kept, name)
-  }
-
-  prove kept.filter(plot => plot.crop is :weighed(_) | :lost)
-    == own.filter(plot => plot.crop is :weighed(_) | :lost)
-  prove latest(own) == latest(kept)
-  prove every name: Name {
-    every key: Text {
-      died_after(own, latest(own), name, key) == died_after(kept, latest(own), name, key)
-    }
-  }
-
-  prove every name: Name {
-    every key: Text {
-      was_weighed(own, plant_cane, name, key) == was_weighed(kept, plant_cane, name, key)
-    }
-  }
-
-  prove every name: Name {
-    every key: Text {
-      is_alive(criteria, own, name, key) == is_alive(criteria, kept, name, key)
-    }
-  }
 }

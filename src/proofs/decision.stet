@@ -48,9 +48,6 @@ pub proof fn advance_has_sites(criteria: Criteria, sites: Sites, diseases: [Dise
 
   trait = criteria.bars[0].trait
   prove sites.overall(trait).complete_sites <= sites.results.size
-  prove every region in criteria.regions {
-    sites.in_region(region, trait).complete_sites <= sites.results.size
-  }
 }
 
 // With no incomplete site and no stand-in, a candidate that's settled in every region has earned a
@@ -66,7 +63,6 @@ proof fn full_evidence_settles(criteria: Criteria, all: Sites) {
     sampled_sites_settle(criteria, all)
     if every region in criteria.regions { not deserves_region(criteria, all, region) } {
       prove every region in criteria.regions { has_poor_trait(criteria, all, region) }
-      prove is_settled_in(criteria, all, criteria.regions[0])
       prove deserves_drop(criteria, all)
       prove deserves_drop(criteria, all.complete_only())
     }
@@ -120,11 +116,6 @@ proof fn same_lines(criteria: Criteria, x: Sites, y: Sites) {
     deserves_region(criteria, x, region) == deserves_region(criteria, y, region)
       and has_poor_trait(criteria, x, region) == has_poor_trait(criteria, y, region)
       and was_compared_in(criteria, x, region) == was_compared_in(criteria, y, region)
-  }
-
-  prove every bar in criteria.bars {
-    criteria.regions.count(region => x.in_region(region, bar.trait).complete_sites > 0)
-      == criteria.regions.count(region => y.in_region(region, bar.trait).complete_sites > 0)
   }
 
   prove deserves_wide(criteria, x) == deserves_wide(criteria, y)

@@ -93,7 +93,6 @@ proof fn without_trials_set_aside(
     sites.same_sites(criteria, trait, x.comparisons, y.comparisons, x.sites, y.sites)
   }
 
-  prove every site: Name { x.sites.grown.has(site) == y.sites.grown.has(site) }
   prove not is_spared(criteria, x, y) and not is_spared(criteria, y, x)
   if is_diseased(criteria, a, x.variety) == is_diseased(criteria, b, x.variety) {
     verdicts_agree(criteria, x, y)
@@ -178,8 +177,6 @@ proof fn outcomes_agree(criteria: Criteria, a: [Plot], b: [Plot], x: Assessment,
     results_agree(criteria, a, b, x, y, trait)
   }
 
-  prove is_diseased(criteria, a, x.variety) == is_diseased(criteria, b, x.variety)
-
   counted_scores_agree(criteria, a, b, x.variety)
   counted_scores_agree(criteria, b, a, x.variety)  // So the scores that count are the same.
   prove every at in 0..criteria.diseases.size { x.diseases[at].sites == y.diseases[at].sites } by {
@@ -196,9 +193,6 @@ proof fn verdicts_agree(criteria: Criteria, x: Assessment, y: Assessment) {
   require x.diseases.map(found => found.sites) == y.diseases.map(found => found.sites)
   claim x.verdict == y.verdict or is_spared(criteria, x, y) or is_spared(criteria, y, x)
 
-  unfold follows_table
-  prove x.verdict == decision.decide(criteria, x.sites, x.diseases)
-  prove y.verdict == decision.decide(criteria, y.sites, y.diseases)
   decision.same_verdict(criteria, x.sites, y.sites, x.diseases, y.diseases)
 }
 
@@ -209,7 +203,6 @@ proof fn nothing_is_spared(criteria: Criteria, a: [Plot], b: [Plot], x: Assessme
 
   prove has_crops_of(criteria.counted(a), criteria.counted(b), x.variety)
   prove has_crops_of(criteria.counted(b), criteria.counted(a), x.variety)
-  prove every site: Name { x.sites.grown.has(site) == y.sites.grown.has(site) }
 }
 
 spec fn has_crops_of(a: [Plot], b: [Plot], variety: Name) -> Bool {

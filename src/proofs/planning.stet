@@ -102,7 +102,6 @@ proof fn sites_keep_promises(
       and scores_only_what_grows(criteria, plots, fields, work)
       and involves_only(criteria, candidates, work)
   } by {
-    work_can_be_done(criteria, plots, fields, standing_trials, served, candidates)
     site_keeps_promises(criteria, plots, fields, standing_trials, new_trials, candidates, work)
   }
 }
@@ -141,31 +140,6 @@ proof fn site_keeps_promises(
       cut.candidates.has(cut.candidates[0])
     }
   }
-
-  prove every cut in work.cuts {
-    every name in cut.references { criteria.references.has(name) }
-  }
-
-  prove every name in work.planted {
-    criteria.references.has(name) or new_trials.holds(work.site, name)
-  }
-}
-
-proof fn work_can_be_done(
-  criteria: Criteria,
-  plots: [Plot],
-  fields: Fields,
-  standing_trials: [StandingTrial],
-  served: [Assessment],
-  candidates: [CandidateWork],
-) {
-  require every found in standing_trials { standing.is_accurate(criteria, plots, fields, found) }
-  require candidates.size == served.size
-  require every i in 0..served.size {
-    is_work_for(criteria, plots, standing_trials, served[i], candidates[i])
-  }
-
-  claim every work in candidates { can_be_done(criteria, plots, fields, work) }
 }
 
 proof fn sites_give_evidence(
@@ -249,5 +223,23 @@ proof fn secured_site_is_completed(
   require criteria.bars.has(bar)
   claim if work.secures(one, site, bar.trait) {
     promises.will_be_complete(criteria, plots, all, one, site, bar.trait)
+  }
+}
+
+proof fn nothing_set_aside_stands(
+  criteria: Criteria,
+  counted: [Plot],
+  fields: Fields,
+  work: SiteWork,
+) {
+  require every plot in counted { not criteria.sets_aside(plot.trial) }
+  require has_references(criteria, counted, fields, work),
+    scores_only_what_grows(criteria, counted, fields, work)
+  claim avoids_set_aside(criteria, fields, work)
+
+  prove every trial: Trial {
+    every name: Name {
+      if stands(criteria, counted, trial, name) { not criteria.sets_aside(trial) }
+    }
   }
 }

@@ -71,6 +71,7 @@ proof fn aim_is_reached(
     goal.has_sites(criteria, site => work.secures(one, site, bar.trait))
   } by {
     if planting.reaches(criteria, footing, work.planted, goal) {
+      // Its secured sites are enough.
       goals.more_sites_do_too(
         criteria,
         goal,

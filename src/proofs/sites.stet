@@ -167,7 +167,6 @@ proof fn unchanged_votes(all: [SiteResult], filled: [SiteResult], trait: Trait) 
   if all.size > 0 {
     last = all.size - 1
     unchanged_votes(all[..last], filled[..last], trait)
-    prove all == all[..last] + [all[last]] and filled == filled[..last] + [filled[last]]
   }
 }
 
@@ -230,16 +229,6 @@ proof fn stand_in_also_votes(x: Sites, y: Sites, found: SiteResult) {
   } by {
     has_twin(y, x, other, :sugar_yield)
   }
-
-  prove any other in y.results {
-    other.site == found.site
-      and other.with_stand_in().sugar_yield == found.with_stand_in().sugar_yield
-  }
-
-  prove every other in y.results { theirs.has(other.with_stand_in()) }
-  prove any filled in theirs {
-    filled.site == found.site and filled.of(:sugar_yield) == found.with_stand_in().sugar_yield
-  }
 }
 
 proof fn has_twin(x: Sites, y: Sites, found: SiteResult, trait: Trait) {
@@ -250,7 +239,6 @@ proof fn has_twin(x: Sites, y: Sites, found: SiteResult, trait: Trait) {
     }
   } by {
     prove votes(x.results, trait).has((found.site, found.of(trait)))
-    prove votes(y.results, trait).has((found.site, found.of(trait)))
   }
 }
 
