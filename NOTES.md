@@ -35,8 +35,8 @@ None.
 - A caller's `:blank` after `:dead` is refused, as a blank is in a sheet.
 - A sheet is refused if two columns have the same name, a disease is named like one of the other
   columns that are read, or a row has too many or too few cells.
-- The headings are checked for a stray quote like any other row, and a stray quote is reported before
-  any other mistake in the rows.
+- The headings are checked for a stray quote like any other row. A cell that has swallowed rows is
+  reported even if an earlier row has a wrong value.
 - A variety, or a trial at one site, that's spelled in two ways is refused. Names and plot numbers
   count as the same if they differ only in case, spaces, the kind of dash, or invisible characters.
   Plots 1 and 01 are two plots.

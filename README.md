@@ -259,7 +259,7 @@ src/standing.stet, and their terms in src/promises.stet.
 - **Room.** No site's new trial has more varieties than its room.
 - **References.** A new trial has every reference. A trial is cut only if the fields list it, with
   all of its standing references, which are enough, and with no candidate that doesn't stand there.
-- **Blank yields.** Rows with blank yields never change a trial's last harvest, or what stands there.
+- **Blank yields.** Rows with blank yields never change a trial's last harvest, or what stands.
 - **Scores.** A candidate is scored only at a site where it stands or is planted.
 - **Set aside.** A trial that's set aside is never cut. Nothing counts as standing in it, so no
   candidate is scored for growing there. Its scores don't count toward an aim.

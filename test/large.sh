@@ -76,6 +76,14 @@ expect_lines 250 'retest, aims for North$'
 expect_lines 250 'retest, has no goal$'
 expect_lines 0 ' plant: '
 
+# Rows for the sixth harvest, with blank yields, change nothing. Nor do notes of two lines.
+awk -F , -v OFS=, '
+  NR == 1 { print $0, "notes"; next }
+  { print $0, "\"wet, late\nlodged\"" }
+  $3 == 5 { $3 = 6; $6 = $7 = ""; print $0, "" }
+' plots.csv > early.csv
+"$PROGRAM" longer.json early.csv --plan fields.json | diff out -
+
 # T0 has all the plots of the first 100 candidates. Those that showed smut there are still dropped.
 spoiled=$(seq -s , -f '{"site": "S%g", "trial": "T0"}' 0 39)
 sed "s/\"bars\"/\"set_aside\": [$spoiled], &/" longer.json > spoiled.json
