@@ -373,14 +373,6 @@ pub fn random_plots(
     }
   }
 
-  // Or nobody samples its sugar at some site.
-  for variety in varieties {
-    site = criteria.sites().get(rng.below(8)) else continue
-    for edit plot in plots {
-      if plot.variety == variety and plot.trial.site == site { plot.sugar = none }
-    }
-  }
-
   // Some trials have rows for a harvest that hasn't been cut yet.
   for trial, rows in plots.group_by(plot => plot.trial) {
     if rng.below(4) > 0 { continue }
@@ -459,12 +451,16 @@ fn counted(lacking: [Gap]) -> Map<Gap, Int> {
   counts
 }
 
-// Returns the assessments, having checked their verdicts, percentages and lacking evidence.
 fn check_program(seed: u64, is_spoiled: Bool = false) -> List<Assessment> {
   var rng = random.new(seed)
   var criteria = random_criteria(edit rng)
   sheet = random_plots(edit rng, criteria)
   if is_spoiled { criteria.set_aside = random_spoiled(edit rng, sheet) }
+  check_sheet(edit rng, criteria, sheet)
+}
+
+// Returns the assessments, having checked their verdicts, percentages and lacking evidence.
+fn check_sheet(edit rng: random.Rng, criteria: Criteria, sheet: [Plot]) -> List<Assessment> {
   model = Model(criteria, sheet)
 
   // The library gets the plots in another order, which must make no difference.
@@ -491,6 +487,25 @@ test "the library agrees with the model" (seed: u64) { _ = check_program(seed) }
 
 test "it also agrees with trials set aside" (seed: u64) {
   _ = check_program(seed, is_spoiled: true)
+}
+
+// The bar is low enough that most candidates would advance on the sites that were sampled.
+test "it also agrees where crops failed and weren't sampled" (seed: u64) {
+  var rng = random.new(seed)
+  var criteria = random_criteria(edit rng)
+  criteria.bars = [Bar { trait: :sugar_yield, advance_at: 85, drop_below: 75 }]
+  var sheet = random_plots(edit rng, criteria)
+  for variety in candidates {
+    failed = criteria.sites().filter(_ => rng.below(4) == 0)
+    tonnes = Yield(10 + rng.below(80))
+    for edit plot in sheet {
+      if plot.variety != variety or not failed.has(plot.trial.site) { continue }
+      plot.sugar = none
+      if plot.crop is :weighed(_) { plot.crop = :weighed(tonnes) }
+    }
+  }
+
+  _ = check_sheet(edit rng, criteria, sheet)
 }
 
 test "setting trials aside is like deleting their rows, unless that would hide a disease" (
