@@ -8,24 +8,19 @@ None.
 2. A lost plot never counts as zero yield.
 3. Repeated plots at one site count as one site.
 4. High yield never overrides a disqualifying disease score, even one in a trial that's set aside.
-5. No candidate advances without the evidence that the breeders asked for, and none is dropped just
-   because evidence is missing.
+   But no percentage, and no complete site, rests on such a trial.
+5. Missing evidence never brings about an advance or a drop. An advance needs all the evidence that
+   the breeders asked for, and has to hold on the complete sites alone, and with cane yield standing
+   in at sites with no sugar yield. A drop for performance has to hold on the complete sites alone,
+   and waits while a region where the candidate was grown has no comparison.
 6. Every candidate gets one verdict, and a retest always says what evidence is lacking.
 7. With `candidates` given, no score goes to an unlisted variety.
 8. Ratooning compares the same plots at both harvests, and no baseline is zero.
-9. Incomplete sites never cause an advance or a performance drop that the complete ones don't
-   support.
-10. In a plan, no site gets more than its room, and nothing is cut or planted without enough
-    references beside it.
-11. If a plan is carried out with nothing lost, and new trials are cut until complete, every
+9. In a plan, no site gets more than its room, nothing is cut or planted without enough references
+   beside it, and a dropped candidate gets no work.
+10. If a plan is carried out with nothing lost, and new trials are cut until complete, every
     candidate that aims has the sites, harvests and disease scores that its goal needs.
-12. A dropped candidate gets no work.
-13. No percentage, and no complete site, rests on a trial that's set aside.
-14. With nothing set aside, every answer rests on the whole sheet.
-15. No candidate is dropped for performance while a region where it was grown has no comparison.
-16. No candidate advances unless it also would with cane yield standing in at its sites with no
-    sugar yield.
-17. Rows with blank yields at a later harvest never change what stands in a trial.
+11. Rows with blank yields at a later harvest never change what stands in a trial.
 
 ## Other rules
 - A lost plot's disease scores and sugar sample still count. Only its yield is missing.
