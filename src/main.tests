@@ -1,5 +1,6 @@
 // These tests run the real main on a simulated machine.
 import server/scenarios { CommandResult, run_command, write_file }
+import ./end_to_end/command { expect_plan, expect_verdicts, expect_working, refused }
 
 const criteria_file: Str = embed "../example/criteria.json"
 const plots_file: Str = embed "../example/plots.csv"
@@ -8,18 +9,13 @@ const working_file: Str = embed "../example/C21-230.txt"
 const fields_file: Str = embed "../example/fields.json"
 const plan_file: Str = embed "../example/plan.txt"
 
-fn with_example(scene: fn()) {
-  scenarios.run(
-    main,
-    autostart: false,
-    files: [("criteria", criteria_file), ("plots", plots_file), ("fields", fields_file)],
-    scene,
-  )
+// Runs `scene` on a machine that has the command, and the files criteria, plots and fields.
+pub fn with_files(rules: Str, sheet: Str, available: Str, scene: fn()) {
+  files = [("criteria", rules.bytes), ("plots", sheet.bytes), ("fields", available.bytes)]
+  scenarios.run(main, autostart: false, files: files, scene)
 }
 
-fn refused(exit_code: u8, message: Str) -> CommandResult {
-  CommandResult { exit_code, stderr: "cane: {message}\n" }
-}
+fn with_example(scene: fn()) { with_files(criteria_file, plots_file, fields_file, scene) }
 
 test "the example's verdicts" with scenarios {
   with_example(() => {
@@ -170,12 +166,6 @@ fn listing(candidates: Str, rules: Str = small_criteria) -> Text {
   rules.replace(`"regions":`, `"candidates": ` + candidates + `, "regions":`)
 }
 
-fn expect_run(rules: Str, sheet: Str, expected: CommandResult) {
-  scenarios.run(main, autostart: false, files: [("criteria", rules), ("plots", sheet)], () => {
-    expect run_command("criteria plots") == expected
-  })
-}
-
 test "a mistyped name can't hide a disease" with scenarios {
   rules = small_criteria.replace("[]", `[{"name": "smut", "disqualifying_score": 4}]`)
   sheet = """
@@ -186,7 +176,7 @@ test "a mistyped name can't hide a disease" with scenarios {
     A,T,2,C21-014,1,115,,1
     A,T,2,C21-O14,2,115,,6
     """
-  expect_run(
+  expect_verdicts(
     listing(`["C21-014"]`, rules),
     sheet,
     refused(
@@ -209,7 +199,7 @@ test "a listed candidate has plots, comes once and isn't a reference" with scena
     (`["C1", "c 1"]`, `the candidate "c 1" is listed twice`),
     (`["C1", "r1"]`, `the candidate "r1" is also a reference`),
   )
-  expect_run(listing(candidates), sheet, refused(1, "criteria: {message}"))
+  expect_verdicts(listing(candidates), sheet, refused(1, "criteria: {message}"))
 }
 
 fn with_ratooning_bar() -> Text {
@@ -245,7 +235,7 @@ test "a lost plot doesn't change ratooning" with scenarios {
       - its own result at A, trial T, harvest 2
 
     """
-  expect_run(with_ratooning_bar(), sheet, CommandResult { stdout })
+  expect_verdicts(with_ratooning_bar(), sheet, CommandResult { stdout })
 }
 
 test "a dead reference beside a lost one isn't a baseline" with scenarios {
@@ -274,7 +264,7 @@ test "a dead reference beside a lost one isn't a baseline" with scenarios {
       - references to compare with at A, trial T, harvest 3
 
     """
-  expect_run(rules, sheet, CommandResult { stdout })
+  expect_verdicts(rules, sheet, CommandResult { stdout })
 }
 
 fn with_dead_plot(ratoon: Str) -> Text {
@@ -294,7 +284,7 @@ fn with_dead_plot(ratoon: Str) -> Text {
 }
 
 test "a blank doesn't revive a dead plot" with scenarios {
-  expect_run(
+  expect_verdicts(
     with_ratooning_bar(),
     with_dead_plot(""),
     refused(
@@ -310,7 +300,7 @@ test "a dead plot may be written as lost" with scenarios {
     C1       drop         1       78.9%              -            -      83.3%  poor ratooning in South
 
     """
-  expect_run(listing(`["C1"]`, with_ratooning_bar()), with_dead_plot("lost"), CommandResult {
+  expect_verdicts(listing(`["C1"]`, with_ratooning_bar()), with_dead_plot("lost"), CommandResult {
     stdout,
   })
 }
@@ -377,7 +367,7 @@ test "one harvest doesn't overturn complete sites" with scenarios {
       - 1 more harvest at C
 
     """
-  expect_run(rules, sheet, CommandResult { stdout })
+  expect_verdicts(rules, sheet, CommandResult { stdout })
 }
 
 // B and D have one harvest each.
@@ -421,14 +411,7 @@ test "a region passes only if it does so without its incomplete sites too" with 
       - 1 more harvest at D
 
     """
-  expect_run(rules, sheet, CommandResult { stdout })
-}
-
-fn expect_plan(rules: Str, sheet: Str, available: Str, expected: CommandResult) {
-  files = [("criteria", rules), ("plots", sheet), ("fields", available)]
-  scenarios.run(main, autostart: false, files: files.map(x => (x.0, x.1.bytes)), () => {
-    expect run_command("criteria plots --plan fields") == expected
-  })
+  expect_verdicts(rules, sheet, CommandResult { stdout })
 }
 
 test "a plan cuts, plants and scores, and says who aims, waits or has no goal" with scenarios {
@@ -915,7 +898,7 @@ test "a spoiled trial neither holds a candidate back nor carries one" with scena
       - 1 more complete site in North
 
     """
-  expect_run(setting_aside(`{"site": "D", "trial": "T"}`), sheet, CommandResult { stdout })
+  expect_verdicts(setting_aside(`{"site": "D", "trial": "T"}`), sheet, CommandResult { stdout })
 }
 
 test "the other trials at a spoiled trial's site still count" with scenarios {
@@ -971,10 +954,8 @@ test "the other trials at a spoiled trial's site still count" with scenarios {
       - 1 more harvest at B
 
     """
-  scenarios.run(main, autostart: false, files: [("criteria", rules[..]), ("plots", sheet)], () => {
-    expect run_command("criteria plots") == CommandResult { stdout: verdicts }
-    expect run_command("criteria plots --variety C1") == CommandResult { stdout: working }
-  })
+  expect_verdicts(rules, sheet, CommandResult { stdout: verdicts })
+  expect_working(rules, sheet, "C1", CommandResult { stdout: working })
 }
 
 test "a variety whose plots are all set aside isn't refused" with scenarios {
@@ -1017,7 +998,7 @@ test "a variety whose plots are all set aside isn't refused" with scenarios {
       - 2 more complete sites in North
 
     """
-  expect_run(listing(`["C1", "C2"]`, rules), sheet, CommandResult { stdout })
+  expect_verdicts(listing(`["C1", "C2"]`, rules), sheet, CommandResult { stdout })
 }
 
 test "a plan gives a spoiled trial no work" with scenarios {
@@ -1067,17 +1048,17 @@ test "a mistake in the list, or in a row that's set aside, is refused" with scen
     B,FE-2025,1,C1,1,110,,1
     B,FE-2025,2,C1,1,110,,
     """
-  expect_run(
+  expect_verdicts(
     setting_aside(`{"site": "A", "trial": "FE-2025"}`),
     sheet,
     refused(1, `criteria: the trial "FE-2025" is set aside, but has no plots at "A"`),
   )
-  expect_run(
+  expect_verdicts(
     setting_aside(`{"site": "A", "trial": "FE-2024"}, {"site": "A", "trial": "FE-2024"}`),
     sheet,
     refused(1, `criteria: the trial "FE-2024" is set aside twice at "A"`),
   )
-  expect_run(
+  expect_verdicts(
     listing(`["C1"]`, setting_aside(`{"site": "B", "trial": "FE-2025"}`)),
     "{sheet}\nB,FE-2025,1,C7,1,90,,",
     refused(1, `plots: line 10: the variety "C7" isn't a candidate or a reference in the criteria`),
@@ -1103,7 +1084,7 @@ test "a disease that was seen in a spoiled trial still drops its candidate" with
     C1       drop         2      130.0%              -            -     100.0%  smut 7 at D
 
     """
-  expect_run(setting_aside(`{"site": "D", "trial": "T"}`), sheet, CommandResult { stdout })
+  expect_verdicts(setting_aside(`{"site": "D", "trial": "T"}`), sheet, CommandResult { stdout })
 }
 
 // C2 has only a blank yield in South, so it wasn't grown there.
@@ -1149,7 +1130,7 @@ test "losing a region's references doesn't drop a candidate that was grown there
       - references to compare with at B, trial T, harvest 2
 
     """
-  expect_run(two_regions, sheet, CommandResult { stdout })
+  expect_verdicts(two_regions, sheet, CommandResult { stdout })
 }
 
 // Each site has room for four, and the trial T stands at those that are named.
@@ -1261,7 +1242,7 @@ test "a failed crop that wasn't sampled doesn't advance widely" with scenarios {
       - its own result at D, trial T, harvest 2
 
     """
-  expect_run(two_regions.replace("cane_yield", "sugar_yield"), sheet, CommandResult { stdout })
+  expect_verdicts(two_regions.replace("cane_yield", "sugar_yield"), sheet, CommandResult { stdout })
 }
 
 test "a score that's entered before the cut leaves its trial standing" with scenarios {
@@ -1350,7 +1331,7 @@ test "ditto marks can't swallow a row with a disease" with scenarios {
     C,T,2,C1,1,110,,9,"
     """
   message = "plots: line 12: a cell runs on into the next rows, so there may be a stray quote (\")"
-  expect_run(two_regions, sheet, refused(1, message))
+  expect_verdicts(two_regions, sheet, refused(1, message))
 }
 
 test "a note of two lines, and sugar of 30 kg/t, are accepted" with scenarios {
@@ -1376,7 +1357,7 @@ test "a note of two lines, and sugar of 30 kg/t, are accepted" with scenarios {
       - 2 more complete sites in North
 
     """
-  expect_run(two_regions, sheet, CommandResult { stdout })
+  expect_verdicts(two_regions, sheet, CommandResult { stdout })
 }
 
 test "sugar that's given as a percentage is refused" with scenarios {
@@ -1391,7 +1372,7 @@ test "sugar that's given as a percentage is refused" with scenarios {
     B,T,1,C1,1,100,140,1
     B,T,2,C1,1,100,140,
     """
-  expect_run(
+  expect_verdicts(
     two_regions.replace("cane_yield", "sugar_yield"),
     sheet,
     refused(
