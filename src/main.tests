@@ -1,6 +1,7 @@
 // These tests run the real main on a simulated machine.
 import server/scenarios { CommandResult, run_command, write_file }
 import ./end_to_end/command { expect_plan, expect_verdicts, expect_working, refused }
+import ./end_to_end/rules { Rules, cane_yield_bar, ratooning_bar, sugar_yield_bar, two_regions }
 
 const criteria_file: Str = embed "../example/criteria.json"
 const plots_file: Str = embed "../example/plots.csv"
@@ -147,27 +148,8 @@ test "a damaged sheet is assessed or refused, without a panic" (
   expect verdicts.lines().size > assessments.size
 }
 
-// The tests from here on each have a small program of their own, with these criteria or ones like
-// them.
-const small_criteria = `
-  {
-    "references": ["R1"],
-    "regions": [{"name": "South", "sites": ["A"]}],
-    "bars": [{"trait": "cane_yield", "advance_at": 105, "drop_below": 97}],
-    "diseases": [],
-    "evidence": {
-      "references": 1, "harvests": 2, "sites_for_region": 1,
-      "sites_for_wide": 1, "regions_for_wide": 1, "disease_sites": 1
-    }
-  }
-  `
-
-fn listing(candidates: Str, rules: Str = small_criteria) -> Text {
-  rules.replace(`"regions":`, `"candidates": ` + candidates + `, "regions":`)
-}
-
 test "a mistyped name can't hide a disease" with scenarios {
-  rules = small_criteria.replace("[]", `[{"name": "smut", "disqualifying_score": 4}]`)
+  rules = Rules { candidates: ["C21-014"], diseases: ["smut"] }
   sheet = """
     site,trial,harvest,variety,plot,yield,sugar,smut
     A,T,1,R1,1,100,,1
@@ -177,7 +159,7 @@ test "a mistyped name can't hide a disease" with scenarios {
     A,T,2,C21-O14,2,115,,6
     """
   expect_verdicts(
-    listing(`["C21-014"]`, rules),
+    rules,
     sheet,
     refused(
       1,
@@ -194,23 +176,17 @@ test "a listed candidate has plots, comes once and isn't a reference" with scena
     A,T,1,C1,1,110,
     A,T,2,C1,1,110,
     """
-  (candidates, message) = each(
-    (`["C1", "C21-087"]`, `the candidate "C21-087" has no plots`),
-    (`["C1", "c 1"]`, `the candidate "c 1" is listed twice`),
-    (`["C1", "r1"]`, `the candidate "r1" is also a reference`),
+  (second, message) = each(
+    ("C21-087", `the candidate "C21-087" has no plots`),
+    ("c 1", `the candidate "c 1" is listed twice`),
+    ("r1", `the candidate "r1" is also a reference`),
   )
-  expect_verdicts(listing(candidates), sheet, refused(1, "criteria: {message}"))
-}
-
-fn with_ratooning_bar() -> Text {
-  small_criteria.replace(
-    `"cane_yield", "advance_at": 105, "drop_below": 97`,
-    `"ratooning", "advance_at": 97, "drop_below": 90`,
-  )
+  expect_verdicts(Rules { candidates: ["C1", second] }, sheet, refused(1, "criteria: {message}"))
 }
 
 // Both of C1's plots keep 80%, as the reference does. C2's plot was renumbered.
 test "a lost plot doesn't change ratooning" with scenarios {
+  rules = Rules { bars: [ratooning_bar] }
   sheet = """
     site,trial,harvest,variety,plot,yield,sugar
     A,T,1,R1,1,100,
@@ -235,11 +211,11 @@ test "a lost plot doesn't change ratooning" with scenarios {
       - its own result at A, trial T, harvest 2
 
     """
-  expect_verdicts(with_ratooning_bar(), sheet, CommandResult { stdout })
+  expect_verdicts(rules, sheet, CommandResult { stdout })
 }
 
 test "a dead reference beside a lost one isn't a baseline" with scenarios {
-  rules = small_criteria.replace(`"R1"`, `"R1", "R2"`).replace(`"harvests": 2`, `"harvests": 3`)
+  rules = Rules { references: ["R1", "R2"], harvests: 3 }
   sheet = """
     site,trial,harvest,variety,plot,yield,sugar
     A,T,1,R1,1,100,
@@ -284,8 +260,9 @@ fn with_dead_plot(ratoon: Str) -> Text {
 }
 
 test "a blank doesn't revive a dead plot" with scenarios {
+  rules = Rules { bars: [ratooning_bar] }
   expect_verdicts(
-    with_ratooning_bar(),
+    rules,
     with_dead_plot(""),
     refused(
       1,
@@ -295,22 +272,18 @@ test "a blank doesn't revive a dead plot" with scenarios {
 }
 
 test "a dead plot may be written as lost" with scenarios {
+  rules = Rules { candidates: ["C1"], bars: [ratooning_bar] }
   stdout = """
     variety  verdict  sites  cane yield  sugar content  sugar yield  ratooning  why
     C1       drop         1       78.9%              -            -      83.3%  poor ratooning in South
 
     """
-  expect_verdicts(listing(`["C1"]`, with_ratooning_bar()), with_dead_plot("lost"), CommandResult {
-    stdout,
-  })
+  expect_verdicts(rules, with_dead_plot("lost"), CommandResult { stdout })
 }
 
 // C has one harvest. C1 and C2 would be overturned by it, and the others wouldn't.
 test "one harvest doesn't overturn complete sites" with scenarios {
-  rules = small_criteria
-    .replace(`["A"]`, `["A", "B", "C"]`)
-    .replace(`"sites_for_region": 1`, `"sites_for_region": 2`)
-    .replace(`"sites_for_wide": 1`, `"sites_for_wide": 2`)
+  rules = Rules { south: ["A", "B", "C"], sites_for_region: 2, sites_for_wide: 2 }
   sheet = """
     site,trial,harvest,variety,plot,yield,sugar
     A,T,1,R1,1,100,
@@ -372,10 +345,7 @@ test "one harvest doesn't overturn complete sites" with scenarios {
 
 // B and D have one harvest each.
 test "a region passes only if it does so without its incomplete sites too" with scenarios {
-  rules = small_criteria
-    .replace(`["A"]}`, `["A", "B"]}, {"name": "North", "sites": ["C", "D"]}`)
-    .replace(`"sites_for_wide": 1`, `"sites_for_wide": 2`)
-    .replace(`"regions_for_wide": 1`, `"regions_for_wide": 2`)
+  rules = Rules { south: ["A", "B"], north: ["C", "D"], sites_for_wide: 2, regions_for_wide: 2 }
   sheet = """
     site,trial,harvest,variety,plot,yield,sugar
     A,T,1,R1,1,100,
@@ -415,21 +385,7 @@ test "a region passes only if it does so without its incomplete sites too" with 
 }
 
 test "a plan cuts, plants and scores, and says who aims, waits or has no goal" with scenarios {
-  rules = `
-    {
-      "references": ["R1", "R2"],
-      "regions": [
-        {"name": "South", "sites": ["A", "B"]},
-        {"name": "North", "sites": ["C", "D"]}
-      ],
-      "bars": [{"trait": "cane_yield", "advance_at": 105, "drop_below": 97}],
-      "diseases": [{"name": "smut", "disqualifying_score": 4}],
-      "evidence": {
-        "references": 1, "harvests": 2, "sites_for_region": 2,
-        "sites_for_wide": 3, "regions_for_wide": 2, "disease_sites": 2
-      }
-    }
-    `
+  rules = Rules { ..two_regions, references: ["R1", "R2"] }
   sheet = """
     site,trial,harvest,variety,plot,yield,sugar,smut
     A,T,1,R1,1,100,,
@@ -494,21 +450,14 @@ test "a plan cuts, plants and scores, and says who aims, waits or has no goal" w
 }
 
 test "with a bar for ratooning, a plot stands only if it was weighed at both ends" with scenarios {
-  rules = `
-    {
-      "references": ["R1", "R2"],
-      "regions": [{"name": "South", "sites": ["A", "B"]}],
-      "bars": [
-        {"trait": "cane_yield", "advance_at": 105, "drop_below": 97},
-        {"trait": "ratooning", "advance_at": 97, "drop_below": 90}
-      ],
-      "diseases": [],
-      "evidence": {
-        "references": 1, "harvests": 3, "sites_for_region": 1,
-        "sites_for_wide": 2, "regions_for_wide": 1, "disease_sites": 1
-      }
-    }
-    `
+  rules = Rules {
+    references: ["R1", "R2"],
+    south: ["A", "B"],
+    bars: [cane_yield_bar, ratooning_bar],
+    harvests: 3,
+    sites_for_wide: 2,
+  }
+
   sheet = """
     site,trial,harvest,variety,plot,yield,sugar
     A,T,1,R1,1,100,
@@ -551,18 +500,7 @@ test "with a bar for ratooning, a plot stands only if it was weighed at both end
 }
 
 test "each candidate takes the trial that needs the fewest cuts" with scenarios {
-  rules = `
-    {
-      "references": ["R1"],
-      "regions": [{"name": "South", "sites": ["A"]}],
-      "bars": [{"trait": "cane_yield", "advance_at": 105, "drop_below": 97}],
-      "diseases": [],
-      "evidence": {
-        "references": 1, "harvests": 3, "sites_for_region": 1,
-        "sites_for_wide": 2, "regions_for_wide": 1, "disease_sites": 1
-      }
-    }
-    `
+  rules = Rules { harvests: 3, sites_for_wide: 2 }
   sheet = """
     site,trial,harvest,variety,plot,yield,sugar
     A,Old,1,R1,1,100,
@@ -606,21 +544,15 @@ test "each candidate takes the trial that needs the fewest cuts" with scenarios 
 }
 
 test "a candidate falls back to a region, or waits and takes no room" with scenarios {
-  rules = `
-    {
-      "references": ["R1", "R2"],
-      "regions": [
-        {"name": "South", "sites": ["A", "B"]},
-        {"name": "North", "sites": ["C", "D"]}
-      ],
-      "bars": [{"trait": "cane_yield", "advance_at": 105, "drop_below": 97}],
-      "diseases": [],
-      "evidence": {
-        "references": 1, "harvests": 1, "sites_for_region": 2,
-        "sites_for_wide": 4, "regions_for_wide": 2, "disease_sites": 1
-      }
-    }
-    `
+  rules = Rules {
+    ..two_regions,
+    references: ["R1", "R2"],
+    diseases: [],
+    harvests: 1,
+    sites_for_wide: 4,
+    disease_sites: 1,
+  }
+
   sheet = """
     site,trial,harvest,variety,plot,yield,sugar
     A,T,1,R1,1,100,
@@ -660,21 +592,15 @@ test "a candidate falls back to a region, or waits and takes no room" with scena
 }
 
 test "sites are chosen by region, by being unsecured and by free places" with scenarios {
-  rules = `
-    {
-      "references": ["R1"],
-      "regions": [
-        {"name": "South", "sites": ["A", "B", "C"]},
-        {"name": "North", "sites": ["D", "E"]}
-      ],
-      "bars": [{"trait": "cane_yield", "advance_at": 105, "drop_below": 97}],
-      "diseases": [],
-      "evidence": {
-        "references": 1, "harvests": 1, "sites_for_region": 2,
-        "sites_for_wide": 3, "regions_for_wide": 2, "disease_sites": 1
-      }
-    }
-    `
+  rules = Rules {
+    ..two_regions,
+    south: ["A", "B", "C"],
+    north: ["D", "E"],
+    diseases: [],
+    harvests: 1,
+    disease_sites: 1,
+  }
+
   sheet = """
     site,trial,harvest,variety,plot,yield,sugar
     A,T,1,R1,1,100,
@@ -725,21 +651,15 @@ test "sites are chosen by region, by being unsecured and by free places" with sc
 }
 
 test "results that fit their goal are planted only for disease" with scenarios {
-  rules = `
-    {
-      "references": ["R1"],
-      "regions": [{"name": "South", "sites": ["A", "B", "C"]}],
-      "bars": [{"trait": "cane_yield", "advance_at": 105, "drop_below": 97}],
-      "diseases": [
-        {"name": "smut", "disqualifying_score": 4},
-        {"name": "rust", "disqualifying_score": 4}
-      ],
-      "evidence": {
-        "references": 1, "harvests": 1, "sites_for_region": 2,
-        "sites_for_wide": 2, "regions_for_wide": 1, "disease_sites": 2
-      }
-    }
-    `
+  rules = Rules {
+    south: ["A", "B", "C"],
+    diseases: ["smut", "rust"],
+    harvests: 1,
+    sites_for_region: 2,
+    sites_for_wide: 2,
+    disease_sites: 2,
+  }
+
   sheet = """
     site,trial,harvest,variety,plot,yield,sugar,smut,rust
     A,T,1,R1,1,100,,,
@@ -778,18 +698,7 @@ test "results that fit their goal are planted only for disease" with scenarios {
 }
 
 test "wide advances and drops leave nothing to plan" with scenarios {
-  rules = `
-    {
-      "references": ["R1"],
-      "regions": [{"name": "South", "sites": ["A", "B"]}],
-      "bars": [{"trait": "cane_yield", "advance_at": 105, "drop_below": 97}],
-      "diseases": [{"name": "smut", "disqualifying_score": 4}],
-      "evidence": {
-        "references": 1, "harvests": 1, "sites_for_region": 1,
-        "sites_for_wide": 1, "regions_for_wide": 1, "disease_sites": 1
-      }
-    }
-    `
+  rules = Rules { south: ["A", "B"], diseases: ["smut"], harvests: 1 }
   sheet = """
     site,trial,harvest,variety,plot,yield,sugar,smut
     A,FE-2025,1,R1,1,100,,
@@ -811,18 +720,7 @@ test "wide advances and drops leave nothing to plan" with scenarios {
 }
 
 test "a trial has to be at the site that lists it" with scenarios {
-  rules = `
-    {
-      "references": ["R1"],
-      "regions": [{"name": "South", "sites": ["A", "B"]}],
-      "bars": [{"trait": "cane_yield", "advance_at": 105, "drop_below": 97}],
-      "diseases": [{"name": "smut", "disqualifying_score": 4}],
-      "evidence": {
-        "references": 1, "harvests": 1, "sites_for_region": 1,
-        "sites_for_wide": 1, "regions_for_wide": 1, "disease_sites": 1
-      }
-    }
-    `
+  rules = Rules { south: ["A", "B"], diseases: ["smut"], harvests: 1 }
   sheet = """
     site,trial,harvest,variety,plot,yield,sugar,smut
     A,FE-2025,1,R1,1,100,,
@@ -844,24 +742,8 @@ test "a trial has to be at the site that lists it" with scenarios {
   )
 }
 
-const two_regions = `
-  {
-    "references": ["R1"],
-    "regions": [{"name": "South", "sites": ["A", "B"]}, {"name": "North", "sites": ["C", "D"]}],
-    "bars": [{"trait": "cane_yield", "advance_at": 105, "drop_below": 97}],
-    "diseases": [{"name": "smut", "disqualifying_score": 4}],
-    "evidence": {
-      "references": 1, "harvests": 2, "sites_for_region": 2,
-      "sites_for_wide": 3, "regions_for_wide": 2, "disease_sites": 2
-    }
-  }
-  `
-
-fn setting_aside(trials: Str) -> Text {
-  two_regions.replace(`"regions":`, `"set_aside": [` + trials + `], "regions":`)
-}
-
 test "a spoiled trial neither holds a candidate back nor carries one" with scenarios {
+  rules = Rules { ..two_regions, set_aside: [("D", "T")] }
   sheet = """
     site,trial,harvest,variety,plot,yield,sugar,smut
     A,T,1,R1,1,100,,
@@ -898,11 +780,11 @@ test "a spoiled trial neither holds a candidate back nor carries one" with scena
       - 1 more complete site in North
 
     """
-  expect_verdicts(setting_aside(`{"site": "D", "trial": "T"}`), sheet, CommandResult { stdout })
+  expect_verdicts(rules, sheet, CommandResult { stdout })
 }
 
 test "the other trials at a spoiled trial's site still count" with scenarios {
-  rules = setting_aside(`{"site": "B", "trial": "T"}`)
+  rules = Rules { ..two_regions, set_aside: [("B", "T")] }
   sheet = """
     site,trial,harvest,variety,plot,yield,sugar,smut
     A,T,1,R1,1,100,,
@@ -959,7 +841,13 @@ test "the other trials at a spoiled trial's site still count" with scenarios {
 }
 
 test "a variety whose plots are all set aside isn't refused" with scenarios {
-  rules = setting_aside(`{"site": "C", "trial": "T"}`).replace(`["R1"]`, `["R1", "R2"]`)
+  rules = Rules {
+    ..two_regions,
+    references: ["R1", "R2"],
+    candidates: ["C1", "C2"],
+    set_aside: [("C", "T")],
+  }
+
   sheet = """
     site,trial,harvest,variety,plot,yield,sugar,smut
     A,T,1,R1,1,100,,
@@ -998,11 +886,11 @@ test "a variety whose plots are all set aside isn't refused" with scenarios {
       - 2 more complete sites in North
 
     """
-  expect_verdicts(listing(`["C1", "C2"]`, rules), sheet, CommandResult { stdout })
+  expect_verdicts(rules, sheet, CommandResult { stdout })
 }
 
 test "a plan gives a spoiled trial no work" with scenarios {
-  rules = setting_aside(`{"site": "C", "trial": "T"}`)
+  rules = Rules { ..two_regions, set_aside: [("C", "T")] }
   sheet = """
     site,trial,harvest,variety,plot,yield,sugar,smut
     A,T,1,R1,1,100,,
@@ -1049,23 +937,24 @@ test "a mistake in the list, or in a row that's set aside, is refused" with scen
     B,FE-2025,2,C1,1,110,,
     """
   expect_verdicts(
-    setting_aside(`{"site": "A", "trial": "FE-2025"}`),
+    Rules { ..two_regions, set_aside: [("A", "FE-2025")] },
     sheet,
     refused(1, `criteria: the trial "FE-2025" is set aside, but has no plots at "A"`),
   )
   expect_verdicts(
-    setting_aside(`{"site": "A", "trial": "FE-2024"}, {"site": "A", "trial": "FE-2024"}`),
+    Rules { ..two_regions, set_aside: [("A", "FE-2024"), ("A", "FE-2024")] },
     sheet,
     refused(1, `criteria: the trial "FE-2024" is set aside twice at "A"`),
   )
   expect_verdicts(
-    listing(`["C1"]`, setting_aside(`{"site": "B", "trial": "FE-2025"}`)),
+    Rules { ..two_regions, candidates: ["C1"], set_aside: [("B", "FE-2025")] },
     "{sheet}\nB,FE-2025,1,C7,1,90,,",
     refused(1, `plots: line 10: the variety "C7" isn't a candidate or a reference in the criteria`),
   )
 }
 
 test "a disease that was seen in a spoiled trial still drops its candidate" with scenarios {
+  rules = Rules { ..two_regions, set_aside: [("D", "T")] }
   sheet = """
     site,trial,harvest,variety,plot,yield,sugar,smut
     A,T,1,R1,1,100,,
@@ -1084,7 +973,7 @@ test "a disease that was seen in a spoiled trial still drops its candidate" with
     C1       drop         2      130.0%              -            -     100.0%  smut 7 at D
 
     """
-  expect_verdicts(setting_aside(`{"site": "D", "trial": "T"}`), sheet, CommandResult { stdout })
+  expect_verdicts(rules, sheet, CommandResult { stdout })
 }
 
 // C2 has only a blank yield in South, so it wasn't grown there.
@@ -1182,6 +1071,7 @@ test "a candidate is planted again in the region where its plots were lost" with
 
 // Nobody was sampled at D. With its cane yield standing in there, C2 is just on the bar overall.
 test "a failed crop that wasn't sampled doesn't advance widely" with scenarios {
+  rules = Rules { ..two_regions, bars: [sugar_yield_bar] }
   sheet = """
     site,trial,harvest,variety,plot,yield,sugar,smut
     A,T,1,R1,1,100,140,
@@ -1242,7 +1132,7 @@ test "a failed crop that wasn't sampled doesn't advance widely" with scenarios {
       - its own result at D, trial T, harvest 2
 
     """
-  expect_verdicts(two_regions.replace("cane_yield", "sugar_yield"), sheet, CommandResult { stdout })
+  expect_verdicts(rules, sheet, CommandResult { stdout })
 }
 
 test "a score that's entered before the cut leaves its trial standing" with scenarios {
@@ -1361,6 +1251,7 @@ test "a note of two lines, and sugar of 30 kg/t, are accepted" with scenarios {
 }
 
 test "sugar that's given as a percentage is refused" with scenarios {
+  rules = Rules { ..two_regions, bars: [sugar_yield_bar] }
   sheet = """
     site,trial,harvest,variety,plot,yield,sugar,smut
     B,T,1,R1,1,100,140,
@@ -1373,7 +1264,7 @@ test "sugar that's given as a percentage is refused" with scenarios {
     B,T,2,C1,1,100,140,
     """
   expect_verdicts(
-    two_regions.replace("cane_yield", "sugar_yield"),
+    rules,
     sheet,
     refused(
       1,

@@ -1,16 +1,17 @@
 // Runs the real main on a simulated machine, for the tests in this folder.
 import server/scenarios { CommandResult, run_command }
 import ../main
+import ./rules { Rules }
 
-pub fn expect_verdicts(rules: Str, sheet: Str, expected: CommandResult) {
+pub fn expect_verdicts(rules: Rules, sheet: Str, expected: CommandResult) {
   expect_command("criteria plots", rules, sheet, expected)
 }
 
-pub fn expect_working(rules: Str, sheet: Str, variety: Str, expected: CommandResult) {
+pub fn expect_working(rules: Rules, sheet: Str, variety: Str, expected: CommandResult) {
   expect_command("criteria plots --variety {variety}", rules, sheet, expected)
 }
 
-pub fn expect_plan(rules: Str, sheet: Str, available: Str, expected: CommandResult) {
+pub fn expect_plan(rules: Rules, sheet: Str, available: Str, expected: CommandResult) {
   expect_command("criteria plots --plan fields", rules, sheet, expected, available)
 }
 
@@ -20,10 +21,12 @@ pub fn refused(exit_code: u8, message: Str) -> CommandResult {
 
 fn expect_command(
   arguments: Str,
-  rules: Str,
+  rules: Rules,
   sheet: Str,
   expected: CommandResult,
   available: Str = "",
 ) {
-  main.with_files(rules, sheet, available, () => { expect run_command(arguments) == expected })
+  main.with_files(rules.to_json(), sheet, available, () => {
+    expect run_command(arguments) == expected
+  })
 }
