@@ -1,6 +1,6 @@
 // What the command refuses in a sheet or a list of candidates, and what it accepts.
 import server/scenarios { CommandResult }
-import ./command { expect_verdicts, refused }
+import ./command { expect_plan, expect_verdicts, refused }
 import ./rules { Rules, ratooning_bar, sugar_yield_bar, two_regions }
 
 fn with_dead_plot(ratoon: Str) -> Text {
@@ -144,4 +144,22 @@ test "sugar that's given as a percentage is refused" with scenarios {
       `plots: line 4: sugar is "14", but should be kg/t from 30 to 1000, not a percentage, or a blank if it wasn't sampled`,
     ),
   )
+}
+
+test "a name with two kinds of dash gives no plan" with scenarios {
+  rules = Rules { ..two_regions, diseases: [], disease_sites: 1 }
+  sheet = """
+    site,trial,harvest,variety,plot,yield,sugar
+    A,T,1,R1,1,100,
+    A,T,1,C21-014,1,110,
+    B,T,1,C21\u{2013}014,1,110,
+    """
+  available = `
+    {"sites": [
+      {"name": "A", "room": 2, "standing": ["T"]},
+      {"name": "B", "room": 3, "standing": []}
+    ]}
+    `
+  message = "plots: line 4: \"C21\u{2013}014\" is also spelled \"C21-014\""
+  expect_plan(rules, sheet, available, refused(1, message))
 }

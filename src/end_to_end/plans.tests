@@ -241,6 +241,38 @@ test "a plot that died before the cut doesn't stand, and nor does a trial that w
   expect_plan(two_regions, sheet, four_fields(["A", "B"]), CommandResult { stdout })
 }
 
+test "a death ends just its own plot, however the label is spelled" with scenarios {
+  rules = Rules { ..two_regions, diseases: [], disease_sites: 1 }
+  sheet = """
+    site,trial,harvest,variety,plot,yield,sugar
+    A,T,1,R1,B1,100,
+    A,T,1,C1,B1,104,
+    A,T,1,C2,B1,103,
+    A,T,1,C2,B2,103,
+    A,T,2,C1,b 1,dead,
+    A,T,2,C2,b 1,dead,
+    """
+  available = `
+    {"sites": [
+      {"name": "A", "room": 2, "standing": ["T"]},
+      {"name": "B", "room": 3, "standing": []}
+    ]}
+    `
+  stdout = """
+    A: 2 of 2 places
+      cut T through harvest 2: R1, C2
+      plant: R1, C1
+
+    B: 3 of 3 places
+      plant: R1, C1, C2
+
+    C1: retest, aims for South
+    C2: retest, aims for South
+
+    """
+  expect_plan(rules, sheet, available, CommandResult { stdout })
+}
+
 test "a candidate falls back to a region, or waits and takes no room" with scenarios {
   rules = Rules {
     ..two_regions,

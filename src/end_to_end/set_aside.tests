@@ -236,3 +236,59 @@ test "a mistake in the list, or in a row that's set aside, is refused" with scen
     refused(1, `plots: line 10: the variety "C7" isn't a candidate or a reference in the criteria`),
   )
 }
+
+test "a score that's set aside counts only if it alone disqualifies" with scenarios {
+  rules = Rules { ..two_regions, disease_sites: 1, set_aside: [("D", "T")] }
+  sheet = """
+    site,trial,harvest,variety,plot,yield,sugar,smut
+    A,T,1,R1,1,100,,
+    A,T,2,R1,1,100,,
+    B,T,1,R1,1,100,,
+    B,T,2,R1,1,100,,
+    D,T,1,R1,1,100,,
+    A,T,1,C1,1,130,,1
+    A,T,2,C1,1,130,,
+    B,T,1,C1,1,130,,
+    B,T,2,C1,1,130,,
+    D,T,1,C1,1,60,,4
+    A,T,1,C2,1,120,,5
+    A,T,2,C2,1,120,,
+    B,T,1,C2,1,120,,
+    B,T,2,C2,1,120,,
+    D,T,1,C2,1,60,,9
+    A,T,1,C3,1,110,,
+    A,T,2,C3,1,110,,
+    B,T,1,C3,1,110,,
+    B,T,2,C3,1,110,,
+    D,T,1,C3,1,60,,3
+    """
+  stdout = """
+    variety  verdict  sites  cane yield  sugar content  sugar yield  ratooning  why
+    C3       retest       2      110.0%              -            -     100.0%  passes in South
+    C1       drop         2      130.0%              -            -     100.0%  smut 4 at D
+    C2       drop         2      120.0%              -            -     100.0%  smut 5 at A
+
+    C3 still lacks:
+      - smut scores from 1 more site
+      - 1 more complete site overall
+      - a complete site in 1 more region to advance widely
+      - 2 more complete sites in North
+
+    """
+  expect_verdicts(rules, sheet, CommandResult { stdout })
+}
+
+test "a blank after a death is refused even in a trial that's set aside" with scenarios {
+  rules = Rules { ..two_regions, diseases: [], disease_sites: 1, set_aside: [("B", "T")] }
+  sheet = """
+    site,trial,harvest,variety,plot,yield,sugar
+    A,T,1,R1,1,100,
+    A,T,2,R1,1,100,
+    A,T,1,C1,1,110,
+    A,T,2,C1,1,110,
+    B,T,3,C1,b 1,NA,
+    B,T,1,C1,B1,dead,
+    """
+  message = `plots: line 6: yield is "NA", but should be dead or lost, since this plot was dead at an earlier harvest`
+  expect_verdicts(rules, sheet, refused(1, message))
+}

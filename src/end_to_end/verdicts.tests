@@ -1,6 +1,6 @@
-// The verdicts that the command prints where plots were lost, or sites are incomplete or unsampled.
+// The verdicts that the command prints, mostly where evidence was lost or is incomplete.
 import server/scenarios { CommandResult }
-import ./command { expect_verdicts }
+import ./command { expect_verdicts, expect_working }
 import ./rules { Rules, ratooning_bar, sugar_yield_bar, two_regions }
 
 // Both of C1's plots keep 80%, as the reference does. C2's plot was renumbered.
@@ -275,4 +275,129 @@ test "a failed crop that wasn't sampled doesn't advance widely" with scenarios {
 
     """
   expect_verdicts(rules, sheet, CommandResult { stdout })
+}
+
+// C1 does better in North, and C2's tie goes to the region that's listed first.
+test "a Brazilian sheet's candidates each advance for their best region" with scenarios {
+  rules = Rules { ..two_regions, harvests: 1, sites_for_region: 1, disease_sites: 1 }
+  rows = """
+    site;trial;harvest;variety;plot;yield;sugar;smut
+    C;T;1;R1;1;80;;
+    A;T;1;R1;1;90;;
+    C;T;1;C2;1;88;;1
+    A;T;1;C2;1;99;;
+    C;T;1;C1;1;89,6;;1,5
+    A;T;1;C1;1;97,2;;
+    """
+  sheet = "\u{feff}{rows}\n".replace("\n", "\r\n")
+  stdout = """
+    variety  verdict            sites  cane yield  sugar content  sugar yield  ratooning  why
+    C1       advance for North      2      110.0%              -            -          -  passes in South; passes in North
+    C2       advance for South      2      110.0%              -            -          -  passes in South; passes in North
+
+    C1 still lacks:
+      - 1 more complete site overall
+
+    C2 still lacks:
+      - 1 more complete site overall
+
+    """
+  expect_verdicts(rules, sheet, CommandResult { stdout })
+}
+
+// C1 was never sampled at E, and C2 was at its plant cane.
+test "cane yield stands in only at a site that was never sampled" with scenarios {
+  rules = Rules {
+    ..two_regions,
+    south: ["A", "B", "E"],
+    north: ["C"],
+    bars: [sugar_yield_bar],
+    diseases: [],
+    disease_sites: 1,
+  }
+
+  sheet = """
+    site,trial,harvest,variety,plot,yield,sugar
+    A,T,1,R1,1,100,140
+    A,T,2,R1,1,100,140
+    B,T,1,R1,1,100,140
+    B,T,2,R1,1,100,140
+    E,T,1,R1,1,100,140
+    E,T,2,R1,1,100,140
+    A,T,1,C1,1,110,140
+    A,T,2,C1,1,110,140
+    B,T,1,C1,1,110,140
+    B,T,2,C1,1,110,140
+    E,T,1,C1,1,110,
+    E,T,2,C1,1,20,
+    A,T,1,C2,1,110,140
+    A,T,2,C2,1,110,140
+    B,T,1,C2,1,110,140
+    B,T,2,C2,1,110,140
+    E,T,1,C2,1,110,140
+    E,T,2,C2,1,20,
+    """
+  stdout = """
+    variety  verdict            sites  cane yield  sugar content  sugar yield  ratooning  why
+    C2       advance for South      3       95.0%         100.0%       110.0%      72.7%  passes in South
+    C1       retest                 2       95.0%         100.0%       110.0%      72.7%
+
+    C2 still lacks:
+      - 1 more complete site overall
+      - a complete site in 1 more region to advance widely
+      - 2 more complete sites in North
+      - 1 more harvest at E
+      - its own result at E, trial T, harvest 2
+
+    C1 still lacks:
+      - 1 more complete site overall
+      - a complete site in 1 more region to advance widely
+      - 2 more complete sites in North
+      - 2 more harvests at E
+      - its own result at E, trial T, harvest 1
+      - its own result at E, trial T, harvest 2
+
+    """
+  expect_verdicts(rules, sheet, CommandResult { stdout })
+}
+
+test "a dropped candidate's working says what it lacks" with scenarios {
+  rules = Rules { ..two_regions, disease_sites: 1 }
+  sheet = """
+    site,trial,harvest,variety,plot,yield,sugar,smut
+    A,T,1,R1,1,100,150,
+    A,T,2,R1,1,80,150,
+    B,T,1,R1,1,100,150,
+    B,T,2,R1,1,80,150,
+    A,T,1,C21-014,1,90,150,2
+    A,T,2,C21-014,1,72,150,
+    B,T,1,C21-014,1,96,150,3
+    B,T,2,C21-014,1,48,150,
+    """
+  stdout = """
+    C21-014: drop
+
+    % of references          cane yield        sugar content         sugar yield           ratooning
+    overall          85.0% (2 complete)  100.0% (2 complete)  85.0% (2 complete)  81.3% (2 complete)
+    South            85.0% (2 complete)  100.0% (2 complete)  85.0% (2 complete)  81.3% (2 complete)
+      A              90.0% (2 harvests)  100.0% (2 harvests)  90.0% (2 harvests)  100.0% (1 harvest)
+      B              80.0% (2 harvests)  100.0% (2 harvests)  80.0% (2 harvests)   62.5% (1 harvest)
+    North                             -                    -                   -                   -
+
+    candidate / references  cane yield, t/ha  sugar content, kg/t  sugar yield, t/ha  ratooning, % kept
+    A, trial T, harvest 1       90.0 / 100.0        150.0 / 150.0        13.5 / 15.0
+    A, trial T, harvest 2        72.0 / 80.0        150.0 / 150.0        10.8 / 12.0        80.0 / 80.0
+    B, trial T, harvest 1       96.0 / 100.0        150.0 / 150.0        14.4 / 15.0
+    B, trial T, harvest 2        48.0 / 80.0        150.0 / 150.0         7.2 / 12.0        50.0 / 80.0
+
+    disease  disqualifies at  sites  worst score
+    smut                   4      2  3 at B, trial T, harvest 1
+
+    still lacks:
+      - 1 more complete site overall
+      - a complete site in 1 more region to advance widely
+      - 2 more complete sites in North
+
+    """
+  expect_working(rules, sheet, "c21-014", CommandResult { stdout })
 }
