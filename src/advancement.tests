@@ -2,7 +2,9 @@
 // sites, and wide advancement three sites in two regions.
 import ./criteria { AlsoAReference, Bar, ListedTwice }
 import ./plots { Crop, DiseaseScore, Yield }
-import ./samples { coast, grown, plot, sample_criteria, south, sugar_criteria, trial_at, unsampled }
+import ./samples {
+  coast, grown, plot, ratooning_bar, sample_criteria, south, sugar_criteria, trial_at, unsampled,
+}
 import ./sites { Summary }
 
 fn verdict(plots: [Plot], criteria: Criteria = sample_criteria()) -> Verdict {
@@ -191,7 +193,7 @@ test "a heavy plant cane that doesn't regrow fails a bar on ratooning" {
   plots = grown("Araras", [140, 100]) + grown("Jaú", [140, 100])
   var criteria = sample_criteria()
   expect verdict(plots, criteria) == :advance_for("South")
-  criteria.bars.push(Bar { trait: :ratooning, advance_at: 100, drop_below: 90 })
+  criteria.bars.push(ratooning_bar)
   expect verdict(plots, criteria) == :drop(:performance)
 }
 

@@ -2,7 +2,7 @@
 import ./criteria { Bar }
 import ./fields { Field, Fields }
 import ./plots { Plot }
-import ./samples { grown, sample_criteria }
+import ./samples { grown, ratooning_bar, sample_criteria }
 
 // The variety A's cuts, if these trials stand at Araras.
 fn cuts_for(plots: [Plot], names: [Name], criteria: Criteria = sample_criteria()) -> List<Text> {
@@ -62,7 +62,7 @@ test "the trial that needs the fewest cuts is taken, and then the first listed" 
 
 test "the bar that lacks the most harvests decides" {
   var criteria = needing(1)
-  criteria.bars.push(Bar { trait: :ratooning, advance_at: 97, drop_below: 90 })
+  criteria.bars.push(ratooning_bar)
   plots = grown("Araras", [100])
   expect cuts_for(plots, ["T1"], criteria) == ["T1 through 2"]
 

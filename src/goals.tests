@@ -1,7 +1,8 @@
 // The sample criteria advance at 105% and drop below 95%. South is listed before Coast.
-import ./criteria { Bar }
 import ./plots { Plot, Yield }
-import ./samples { coast, grown, plot, sample_criteria, south, sugar_criteria, unsampled }
+import ./samples {
+  coast, grown, plot, ratooning_bar, sample_criteria, south, sugar_criteria, unsampled,
+}
 
 fn goals_for(plots: [Plot], criteria: Criteria = sample_criteria()) -> List<Name> {
   list(criteria, advancement.evaluate(criteria, plots)[0])
@@ -14,7 +15,7 @@ test "wide comes first, if every bar is reached overall and no region is poor" {
   expect goals_for(grown("Araras", [150]) + grown("Carpina", [94.9])) == ["South"]
 
   var criteria = sample_criteria()
-  criteria.bars.push(Bar { trait: :ratooning, advance_at: 97, drop_below: 90 })
+  criteria.bars.push(ratooning_bar)
   expect goals_for(grown("Araras", [105]), criteria) == ["South", "Coast"]
 }
 

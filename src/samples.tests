@@ -33,6 +33,8 @@ pub const criteria_json = `
 
 pub fn sample_criteria() -> Criteria { criteria.parse(criteria_json) }
 
+pub const ratooning_bar = Bar { trait: :ratooning, advance_at: 97, drop_below: 90 }
+
 pub fn sugar_criteria() -> Criteria {
   Criteria {
     ..sample_criteria(),

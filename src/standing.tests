@@ -1,7 +1,6 @@
-import ./criteria { Bar }
 import ./fields { Field }
 import ./plots { Crop }
-import ./samples { plot, sample_criteria, trial_at }
+import ./samples { plot, ratooning_bar, sample_criteria, trial_at }
 
 fn araras() -> Fields {
   Fields { sites: [Field { name: "Araras", room: 0, standing: ["T1"] }] }
@@ -9,9 +8,7 @@ fn araras() -> Fields {
 
 fn at_araras(plots: [Plot], has_ratooning_bar: Bool = false) -> StandingTrial {
   var criteria = sample_criteria()
-  if has_ratooning_bar {
-    criteria.bars.push(Bar { trait: :ratooning, advance_at: 97, drop_below: 90 })
-  }
+  if has_ratooning_bar { criteria.bars.push(ratooning_bar) }
 
   find(criteria, plots, araras())[0]
 }
