@@ -1,14 +1,10 @@
-// Checks the library against a slow model of README.md's rules, on random breeding programs. The
-// model shares only types with the library, and counts in ten-thousandths and tenths.
-import random
-import ./advancement { Assessment, evaluate }
-import ./criteria { Bar, Criteria, Disease, Evidence, Percent, Region }
-import ./decision { Verdict }
-import ./gaps { Gap, Need, Tally }
-import ./measures { Trait }
-import ./plots { Crop, DiseaseScore, Harvest, Name, Plot, Score, Sugar, Trial, Yield }
-import ./samples { sample_criteria }
-import ./sites { Summary }
+// A slow model of README.md's rules for verdicts. It shares only types with the library, and counts
+// in ten-thousandths and tenths.
+import ../criteria { Bar, Criteria, Percent, Region }
+import ../decision { Verdict }
+import ../gaps { Gap, Need, Tally }
+import ../measures { Trait }
+import ../plots { Harvest, Name, Plot, Trial }
 
 fn rounded(top: Int, bottom: Int) -> Int { (2 * top + bottom) / (2 * bottom) }
 
@@ -237,7 +233,7 @@ pub fn Model.rows(self, variety: Name, way: Way) -> Rows {
   Rows { is_dropped: is_firm and not has_promise, is_wide, passing }
 }
 
-fn Model.lacking(self, variety: Name) -> List<Gap> {
+pub fn Model.lacking(self, variety: Name) -> List<Gap> {
   evidence = @criteria.evidence
   var lacking = List<Gap>()
   for disease in @criteria.diseases {
@@ -308,253 +304,4 @@ fn Model.needs_at(self, variety: Name, site: Name, trait: Trait) -> List<Need> {
   }
 
   needs
-}
-
-const trial_names: List<Name> = ["T1", "T2"]
-const candidates: List<Name> = ["A", "B", "C"]
-
-const known_diseases: List<Disease> = [
-  Disease { name: "smut", disqualifying_score: 4 },
-  Disease { name: "rust", disqualifying_score: 6 },
-]
-
-const last_harvest = 3
-
-pub fn random_criteria(edit rng: random.Rng) -> Criteria {
-  var traits = Trait.all.list()
-  rng.shuffle(edit traits)
-  Criteria {
-    ..sample_criteria(),
-    bars: traits[..1 + rng.below(3)].map(trait => Bar { trait, advance_at: 100, drop_below: 92 }),
-    diseases: known_diseases[..rng.below(3)],
-    evidence: Evidence {
-      references: 1 + rng.below(2),
-      harvests: 1 + rng.below(3),
-      sites_for_region: 1 + rng.below(2),
-      sites_for_wide: 1 + rng.below(4),
-      regions_for_wide: 1 + rng.below(2),
-      disease_sites: 1 + rng.below(3),
-    },
-  }
-}
-
-// Each variety is in only some trials, where it has a vigor of its own.
-pub fn random_plots(
-  edit rng: random.Rng,
-  criteria: Criteria,
-  varieties: [Name] = candidates,
-) -> List<Plot> {
-  var plots = List<Plot>()
-  for site in criteria.sites() {
-    for name in trial_names {
-      trial = Trial { site, name }
-      harvests = rng.below(last_harvest + 1)
-      for variety in criteria.references + varieties {
-        if rng.below(4) == 0 { continue }
-        vigor = 80 + rng.below(40)
-        for harvest in 1..=harvests {
-          for number in 1..=1 + rng.below(2) {
-            label: Name = if rng.below(2) == 0 { "B{number}" } else { "b {number}" }
-            plots.push(
-              random_plot(edit rng, trial, harvest, variety, label, vigor, criteria.diseases)
-            )
-          }
-        }
-      }
-    }
-  }
-
-  // Now and then, a variety has no yields in a whole region.
-  for variety in varieties {
-    region = criteria.regions.get(rng.below(8)) else continue
-    crop: Crop = if rng.below(3) == 0 { :blank } else { :lost }
-    for edit plot in plots {
-      if plot.variety == variety and region.sites.has(plot.trial.site) { plot.crop = crop }
-    }
-  }
-
-  // Some trials have rows for a harvest that hasn't been cut yet.
-  for trial, rows in plots.group_by(plot => plot.trial) {
-    if rng.below(4) > 0 { continue }
-    uncut = rows.map(plot => plot.harvest).max()
-    for edit plot in plots {
-      if plot.trial != trial or plot.harvest != uncut { continue }
-      plot.crop = if rng.below(5) == 0 { :dead } else { :blank }
-    }
-  }
-
-  // A blank after a death would be refused.
-  dead = plots.filter(plot => plot.crop is :dead)
-  for edit plot in plots {
-    has_died = dead.any(earlier => earlier.harvest < plot.harvest and is_same_plot(earlier, plot))
-    if plot.crop is :blank and has_died { plot.crop = :dead }
-  }
-
-  // So would a reference without any plot.
-  trial = Trial { site: "Araras", name: "T1" }
-  plots + criteria.references.map(variety => Plot {
-    trial,
-    harvest: 1,
-    variety,
-    label: "0",
-    crop: :lost,
-  })
-}
-
-fn random_plot(
-  edit rng: random.Rng,
-  trial: Trial,
-  harvest: Harvest,
-  variety: Name,
-  label: Name,
-  vigor: Int,
-  diseases: [Disease],
-) -> Plot {
-  crop: Crop = match rng.below(30) {
-    0 => :dead
-    1..=2 => :lost
-    3..=4 => :blank
-    else => :weighed(Yield(vigor - 10 * harvest + rng.below(10)))
-  }
-
-  sugar: Sugar? = if rng.below(4) == 0 { none } else { Sugar(vigor + 30 + rng.below(10)) }
-  var scores = List<DiseaseScore>()
-  for disease in diseases {
-    if rng.below(3) > 0 { continue }
-    margin = if rng.below(50) == 0 { 0 } else { 1 }
-    scores.push(DiseaseScore {
-      disease: disease.name,
-      score: disease.disqualifying_score - Score(margin),
-    })
-  }
-
-  Plot { trial, harvest, variety, label, crop, sugar, scores }
-}
-
-pub fn random_spoiled(edit rng: random.Rng, plots: [Plot]) -> List<Trial> {
-  one_in = 2 + rng.below(4)
-  Set.of(plots.map(plot => plot.trial)).keys().filter(_ => rng.below(one_in) == 0)
-}
-
-fn finding(summary: Summary) -> Finding {
-  Finding {
-    percent: summary.percent?.units,
-    sites: summary.sites,
-    complete: summary.complete_sites,
-  }
-}
-
-// The model lists gaps in an order of its own, so this compares how often each one comes.
-fn counted(lacking: [Gap]) -> Map<Gap, Int> {
-  var counts = Map<Gap, Int>()
-  for gap in lacking { counts.increment(gap) }
-  counts
-}
-
-fn check_program(seed: u64, is_spoiled: Bool = false) -> List<Assessment> {
-  var rng = random.new(seed)
-  var criteria = random_criteria(edit rng)
-  sheet = random_plots(edit rng, criteria)
-  if is_spoiled { criteria.set_aside = random_spoiled(edit rng, sheet) }
-  check_sheet(edit rng, criteria, sheet)
-}
-
-// Returns the assessments, having checked their verdicts, percentages and lacking evidence.
-fn check_sheet(edit rng: random.Rng, criteria: Criteria, sheet: [Plot]) -> List<Assessment> {
-  model = Model(criteria, sheet)
-
-  // The library gets the plots in another order, which must make no difference.
-  var shuffled = copy sheet
-  rng.shuffle(edit shuffled)
-  assessments = evaluate(criteria, shuffled)
-  expect assessments.size == candidates.count(name => sheet.any(plot => plot.variety == name))
-  for one in assessments {
-    expect one.verdict == model.verdict(one.variety)
-    expect counted(one.lacking) == counted(model.lacking(one.variety))
-    for trait in Trait.all {
-      expect finding(one.sites.overall(trait)) == model.across(one.variety, criteria.regions, trait)
-      for region in criteria.regions {
-        expect finding(one.sites.in_region(region, trait))
-          == model.across(one.variety, [region], trait)
-      }
-    }
-  }
-
-  assessments
-}
-
-test "the library agrees with the model" (seed: u64) { _ = check_program(seed) }
-
-test "it also agrees with trials set aside" (seed: u64) {
-  _ = check_program(seed, is_spoiled: true)
-}
-
-// The bar is low enough that most candidates would advance on the sites that were sampled.
-test "it also agrees where crops failed and weren't sampled" (seed: u64) {
-  var rng = random.new(seed)
-  var criteria = random_criteria(edit rng)
-  criteria.bars = [Bar { trait: :sugar_yield, advance_at: 85, drop_below: 75 }]
-  var sheet = random_plots(edit rng, criteria)
-  for variety in candidates {
-    failed = criteria.sites().filter(_ => rng.below(4) == 0)
-    tonnes = Yield(10 + rng.below(80))
-    for edit plot in sheet {
-      if plot.variety != variety or not failed.has(plot.trial.site) { continue }
-      plot.sugar = none
-      if plot.crop is :weighed(_) { plot.crop = :weighed(tonnes) }
-    }
-  }
-
-  _ = check_sheet(edit rng, criteria, sheet)
-}
-
-test "setting trials aside is like deleting their rows, unless that would hide a disease" (
-  seed: u64,
-) {
-  var rng = random.new(seed)
-  criteria = random_criteria(edit rng)
-  sheet = random_plots(edit rng, criteria)
-
-  // This trial has every reference, so the rest of the sheet can't be refused.
-  spoiled =
-    random_spoiled(edit rng, sheet).filter(trial => trial != Trial { site: "Araras", name: "T1" })
-  assessments = evaluate(Criteria { ..criteria, set_aside: spoiled }, sheet)
-  whole = evaluate(criteria, sheet)
-  for expected in evaluate(criteria, sheet.filter(plot => not spoiled.has(plot.trial))) {
-    at = whole.find_where(one => one.variety == expected.variety) else panic("it has plots")
-    if whole[at].verdict == :drop(:disease) and expected.verdict != :drop(:disease) {
-      expect assessments[at]
-        == Assessment { ..expected, verdict: :drop(:disease), diseases: assessments[at].diseases }
-    } else {
-      expect assessments[at] == expected
-    }
-  }
-}
-
-table kind_of(need: Need) -> Str {
-  :disease_sites(_, _)        => "disease sites"
-  :complete_sites(none, _)    => "sites overall"
-  :complete_sites(_, _)       => "sites in a region"
-  :regions(_)                 => "regions"
-  :clearer_result(none, _, _) => "clearer overall"
-  :clearer_result(_, _, _)    => "clearer in a region"
-  :harvests(_, _)             => "harvests"
-  :candidate_result(_, _)     => "own result"
-  :reference_results(_, _)    => "references"
-}
-
-test "the random programs reach every verdict and every kind of gap" {
-  var assessments = List<Assessment>()
-  for seed in 0..60 { assessments.append(check_program(u64(seed))) }
-  expect Set.of(assessments.map(one => one.verdict)) == Set<Verdict>.of([
-    :advance_widely,
-    :advance_for("South"),
-    :advance_for("Coast"),
-    :retest,
-    :drop(:disease),
-    :drop(:performance),
-  ])
-
-  lacking = assessments.flat_map(one => one.lacking)
-  expect Set.of(lacking.map(gap => Text(kind_of(gap.need)))).size == 9
 }

@@ -1,12 +1,9 @@
-// Checks the plan against a slow model of README.md's rules, on random breeding programs. The model
-// builds on the one for verdicts, and shares only types with the library.
-import random
-import ./criteria { Criteria, Region }
-import ./fields { Field, Fields }
-import ./model { Model, Way, is_same_plot, random_criteria, random_plots, random_spoiled }
-import ./planning
-import ./plots { Name, Plot, Trial }
-import ./report
+// A slow model of README.md's rules for plans. It builds on the model for verdicts, and shares only
+// types with the library.
+import ../criteria { Region }
+import ../fields { Field, Fields }
+import ../plots { Name, Plot, Trial }
+import ./verdict_model { Model, Way, is_same_plot }
 
 pub data Program { model: Model, fields: Fields }
 
@@ -246,7 +243,7 @@ fn Program.site_text(self, site: Name, all: [Spot]) -> Text {
   }
 }
 
-fn Program.plan_text(self) -> Text {
+pub fn Program.plan_text(self, candidates: [Name]) -> Text {
   best_first = candidates
     .filter(name => @model.sheet.any(plot => plot.variety == name))
     .sorted_by(name => (@model.verdict(name) == :retest, -@leading(name, @model.criteria.regions)))
@@ -265,64 +262,4 @@ fn Program.plan_text(self) -> Text {
 
   if aims == "" { return "nothing to plan\n" }
   @model.criteria.sites().map(site => @site_text(site, all)).join("") + aims
-}
-
-const candidates: List<Name> = ["A", "B", "C", "D", "E"]
-
-// Each candidate is at only some sites, and room is scarce. The fields come in any order.
-pub fn random_program(seed: u64, is_spoiled: Bool) -> Program {
-  var rng = random.new(seed)
-  var criteria = random_criteria(edit rng)
-  if rng.below(2) == 0 {
-    criteria.regions.push(Region { name: "West", sites: ["Dourados"] })
-  }
-
-  var plots = random_plots(edit rng, criteria, candidates), fields = Fields { sites: [] }
-  for site in criteria.sites() {
-    absent = candidates.filter(_ => rng.below(2) == 0)
-    plots.retain(plot => plot.trial.site != site or not absent.has(plot.variety))
-
-    here = Set.of(plots.filter(plot => plot.trial.site == site).map(plot => plot.trial.name))
-    var standing = here.keys().filter(_ => rng.below(2) == 0)
-    rng.shuffle(edit standing)
-    if rng.below(8) > 0 {
-      fields.sites.push(Field { name: site, room: rng.below(7), standing })
-    }
-  }
-
-  rng.shuffle(edit plots)
-  rng.shuffle(edit fields.sites)
-  if is_spoiled { criteria.set_aside = random_spoiled(edit rng, plots) }
-  Program { model: Model(criteria, plots), fields }
-}
-
-// Returns the plan's text, having checked it.
-fn check_plan(seed: u64, is_spoiled: Bool = false) -> Text {
-  program = random_program(seed, is_spoiled)
-  text =
-    report.field_work(planning.plan(program.model.criteria, program.model.sheet, program.fields))
-  expect text == program.plan_text()
-  text
-}
-
-test "the plan agrees with the model" (seed: u64) { _ = check_plan(seed) }
-
-test "it also agrees with trials set aside" (seed: u64) { _ = check_plan(seed, is_spoiled: true) }
-
-test "the random programs reach every kind of work and every aim" {
-  text = List.filled_by(100, seed => check_plan(u64(seed))).join("")
-  for words in [
-    "cut T2 through harvest 5",
-    "plant:",
-    "score rust",
-    "retest, aims widely",
-    "advance for South, aims widely",
-    "advance for South, waits for a site",
-    "advance for South, has no goal",
-    "aims for West",
-    "retest, waits for a site",
-    "retest, has no goal",
-  ] {
-    expect text.contains(words)
-  }
 }

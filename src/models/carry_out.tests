@@ -1,15 +1,16 @@
 // Carries out the plans for random programs as a field crew would, from the sites' work alone, and
 // then assesses the candidates again.
-import ./advancement { Assessment, evaluate }
-import ./criteria { Criteria }
-import ./goals { Goal }
-import ./model { is_same_plot }
-import ./plan_model { Program, random_program }
-import ./planning
-import ./plots { DiseaseScore, Harvest, Name, Plot, Trial }
-import ./samples { plot }
-import ./site_work { SiteWork, TrialCut }
-import ./decision
+import ../advancement { Assessment, evaluate }
+import ../criteria { Criteria }
+import ../decision
+import ../goals { Goal }
+import ../planning
+import ../plots { DiseaseScore, Harvest, Name, Plot, Trial }
+import ../samples { plot }
+import ../site_work { SiteWork, TrialCut }
+import ./plan_model { Program }
+import ./random_programs { random_program }
+import ./verdict_model { is_same_plot }
 
 fn cut_again(program: Program, site: Name, cut: TrialCut) -> List<Plot> {
   trial = Trial { site, name: cut.trial }
