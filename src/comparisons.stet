@@ -266,66 +266,6 @@ proof fn read_at(
   ) == cut(plots, trial, wanted).filter(plot => plot.variety == name)
 }
 
-// Nothing that's recorded in another trial or harvest can change a comparison. Ratooning also
-// reads the trial's plant cane, which is what each variety's ratoon is measured against.
-pub proof fn only_the_same_trial_and_harvest_count(
-  a: Records,
-  b: Records,
-  criteria: Criteria,
-  variety: Name,
-  trial: Trial,
-  harvest: Harvest,
-  trait: Trait,
-) {
-  require cut(a.plots, trial, harvest) == cut(b.plots, trial, harvest)
-  require if trait is :ratooning {
-    cut(a.plots, trial, plant_cane) == cut(b.plots, trial, plant_cane)
-  }
-
-  claim compare(a, criteria, variety, trial, harvest, trait)
-    == compare(b, criteria, variety, trial, harvest, trait)
-
-  prove every name: Name {
-    result_of(a.plots, name, trial, harvest, trait)
-      == result_of(b.plots, name, trial, harvest, trait)
-  } by {
-    same_for_variety(a, b, trial, name, harvest, trait)
-  }
-
-  prove criteria.references.filter_map(name => result_of(a.plots, name, trial, harvest, trait))
-    == criteria.references.filter_map(name => result_of(b.plots, name, trial, harvest, trait))
-}
-
-proof fn same_for_variety(
-  a: Records,
-  b: Records,
-  trial: Trial,
-  name: Name,
-  harvest: Harvest,
-  trait: Trait,
-) {
-  require cut(a.plots, trial, harvest) == cut(b.plots, trial, harvest)
-  require if trait is :ratooning {
-    cut(a.plots, trial, plant_cane) == cut(b.plots, trial, plant_cane)
-  }
-
-  claim result_of(a.plots, name, trial, harvest, trait)
-    == result_of(b.plots, name, trial, harvest, trait)
-
-  reads_one_harvest(a.plots, name, trial, harvest, trait)
-  reads_one_harvest(b.plots, name, trial, harvest, trait)  // Each is its own plots' measure.
-  filters_commute(a.plots, trial, name, harvest)
-  filters_commute(b.plots, trial, name, harvest)
-  filters_commute(a.plots, trial, name, plant_cane)
-  filters_commute(b.plots, trial, name, plant_cane)
-  measures.other_harvests_are_left_out(
-    a.plots_of(trial, name),
-    b.plots_of(trial, name),
-    harvest,
-    trait,
-  )
-}
-
 proof fn filters_commute(plots: [Plot], trial: Trial, name: Name, harvest: Harvest) {
   claim at_harvest(plots.filter(plot => plot.trial == trial and plot.variety == name), harvest)
     == cut(plots, trial, harvest).filter(plot => plot.variety == name)

@@ -180,22 +180,8 @@ spec fn also_in(yields: [PlotYield], others: [PlotYield]) -> [Amount] {
   })
 }
 
-// A lost or blank plot has no effect on a variety's yields, wherever it's listed. If its sugar was
-// sampled, that sample still counts.
-pub proof fn lost_plot_is_left_out(all: [Plot], at: Size, rest: [Plot], harvest: Harvest) {
-  require at < all.size, all[at].crop is :lost | :blank, rest == all[..at] + all[at + 1..]
-
-  claim measure(all, harvest, :cane_yield) == measure(rest, harvest, :cane_yield)
-  claim measure(all, harvest, :ratooning) == measure(rest, harvest, :ratooning)
-  claim if all[at].sugar is none {
-    measure(all, harvest, :sugar_content) == measure(rest, harvest, :sugar_content)
-      and measure(all, harvest, :sugar_yield) == measure(rest, harvest, :sugar_yield)
-  }
-
-  prove all == all[..at] + [all[at]] + all[at + 1..]
-}
-
-// The same, for any number of lost plots.
+// Lost and blank plots have no effect on a variety's yields, wherever they're listed. If one's
+// sugar was sampled, that sample still counts.
 pub proof fn silent_plots_are_left_out(
   plots: [Plot],
   harvest: Harvest,
