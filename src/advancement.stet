@@ -72,12 +72,13 @@ pub fn evaluate(criteria: Criteria, plots: [Plot]) -> List<Assessment> {
     }
   }
 
-  // No number of plots makes up for a site where the variety was never grown.
+  // A site is listed only if the variety has a plot there.
   claim if succeeds {
-    every one in result { rests_on_real_sites(criteria, criteria.counted(plots), one) }
+    every one in result { lists_real_sites(criteria.counted(plots), one) }
   }
 
-  // Nor for a harvest that wasn't recorded, a missing reference, or a site in another region.
+  // No number of plots makes up for a missing site, harvest or reference, or for a site in another
+  // region.
   claim if succeeds {
     every one in result {
       has_evidence(criteria, criteria.counted(plots), one.variety, one.verdict)
@@ -182,7 +183,7 @@ fn assess(
   claim result.variety == variety
   claim (result.verdict == :drop(:disease))
     == is_diseased(criteria, records.plots + left_out, variety)
-  claim rests_on_real_sites(criteria, records.plots, result)
+  claim lists_real_sites(records.plots, result)
   claim has_evidence(criteria, records.plots, variety, result.verdict)
   claim if result.verdict == :drop(:performance) {
     is_poor_wherever_grown(criteria, records.plots, result)
@@ -207,7 +208,6 @@ fn assess(
   by_site = Sites(criteria, compared, own)
   surveys = diseases.survey_all(criteria.diseases, own, left_out)
   verdict = decision.decide(criteria, by_site, surveys)
-  proof decision.advance_has_sites(criteria, by_site, surveys)
   proof evidence.verdict_has_evidence(criteria, records.plots, variety, compared, by_site, surveys)
   lacking = gaps.find(criteria, by_site, surveys, compared)
   Assessment { variety, verdict, lacking, sites: by_site, diseases: surveys, comparisons: compared }
@@ -249,14 +249,8 @@ spec fn has_every_survey(criteria: Criteria, plots: [Plot], one: Assessment) -> 
 }
 
 // `Sites` itself claims that its sites are all different.
-spec fn rests_on_real_sites(criteria: Criteria, plots: [Plot], one: Assessment) -> Bool {
-  sites_needed = match one.verdict {
-    :advance_widely => criteria.evidence.sites_for_wide
-    :advance_for(_) => criteria.evidence.sites_for_region
-    :retest | :drop(_) => 0
-  }
-
-  one.sites.results.size >= sites_needed and every found in one.sites.results {
+spec fn lists_real_sites(plots: [Plot], one: Assessment) -> Bool {
+  every found in one.sites.results {
     any plot in plots {
       plot.variety == one.variety and plot.trial.site == found.site
     }

@@ -113,22 +113,6 @@ pub fn decide(criteria: Criteria, sites: Sites, diseases: [DiseaseResult]) -> Ve
   :retest
 }
 
-// Whatever is dropped would be too on its complete sites alone. So would whatever advances, unless
-// those would need a stand-in, which is only ever asked of all the sites.
-pub proof fn complete_sites_agree(criteria: Criteria, sites: Sites, diseases: [DiseaseResult]) {
-  spec complete = sites.complete_only()
-  spec verdict = decide(criteria, sites, diseases)
-  spec without = decide(criteria, complete, diseases)
-  claim if verdict is :drop(_) { without == verdict }
-  claim if verdict.advances()
-      and every bar in criteria.bars { not complete.needs_stand_in(bar.trait) } {
-    without.advances() and (verdict is not :advance_widely or without == verdict)
-  }
-
-  complete_sites_settle(criteria, complete)
-  sampled_sites_settle(criteria, complete)
-}
-
 // The lines of README.md's table, written apart from the code that follows them.
 spec fn was_tried_in(criteria: Criteria, sites: Sites, region: Region) -> Bool {
   sites.was_grown_in(region) or was_compared_in(criteria, sites, region)

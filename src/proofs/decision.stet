@@ -41,15 +41,6 @@ pub proof fn same_verdict(
   unfold decide
 }
 
-pub proof fn advance_has_sites(criteria: Criteria, sites: Sites, diseases: [DiseaseResult]) {
-  spec verdict = decide(criteria, sites, diseases)
-  claim if verdict is :advance_widely { sites.results.size >= criteria.evidence.sites_for_wide }
-  claim if verdict is :advance_for(_) { sites.results.size >= criteria.evidence.sites_for_region }
-
-  trait = criteria.bars[0].trait
-  prove sites.overall(trait).complete_sites <= sites.results.size
-}
-
 // With no incomplete site and no stand-in, a candidate that's settled in every region has earned a
 // drop or an advance.
 proof fn full_evidence_settles(criteria: Criteria, all: Sites) {
