@@ -7,6 +7,8 @@ import ./plots { Harvest, Name, Trial }
 import ./sites { harvests_asked, harvests_needed, made_at }
 import ./standing { StandingTrial }
 
+part proofs/cuts
+
 // The trial is to be cut this many times after its last harvest.
 pub data Cut { trial: Trial, last_harvest: Harvest, times: Count }
 
@@ -123,14 +125,4 @@ pub spec fn completes(
 
 spec fn harvests_at(one: Assessment, site: Name, trait: Trait) -> [Int] {
   made_at(one.comparisons, site, trait).map(pair => Int(pair.harvest))
-}
-
-proof fn cuts_add_harvests(had: [Int], others: [Int], last: Int, times: Int, through: Int) {
-  require times >= 0, through >= last + times, others.all_distinct(harvest => harvest)
-  require every harvest in others { had.has(harvest) and not (last < harvest <= last + times) }
-  claim different(had + range_list(last + 1, through + 1)).size >= others.size + times
-
-  fresh = range_list(last + 1, last + times + 1)
-  all = range_list(last + 1, through + 1)
-  pigeonhole(others + fresh, harvest => harvest, different(had + all))
 }

@@ -7,6 +7,8 @@ import ./goals { Goal }
 import ./new_trials { NewTrials }
 import ./plots { Name }
 
+part proofs/planting
+
 // Returns none if they don't all fit. `is_met` says that its results already fit the goal's row of
 // the verdict table, so that it only lacks disease scores.
 pub fn choose(
@@ -159,42 +161,4 @@ pub spec fn covers(
 
 pub spec fn reaches(criteria: Criteria, footing: Footing, planted: Set<Name>, goal: Goal) -> Bool {
   goal.has_sites(criteria, site => is_secured(footing, planted, site))
-}
-
-proof fn more_sites_lose_nothing(
-  criteria: Criteria,
-  footing: Footing,
-  goal: Goal,
-  before: Set<Name>,
-  after: Set<Name>,
-) {
-  require every site in before { after.has(site) }
-  claim if spans(criteria, footing, before) { spans(criteria, footing, after) } by {
-    counting.count_grows(
-      criteria.regions,
-      region => region.sites.any(site => is_secured(footing, before, site)),
-      region => region.sites.any(site => is_secured(footing, after, site)),
-    )
-  }
-
-  claim if goal.is_in(criteria) and reaches(criteria, footing, before, goal) {
-    reaches(criteria, footing, after, goal)
-  } by {
-    goals.more_sites_do_too(
-      criteria,
-      goal,
-      site => is_secured(footing, before, site),
-      site => is_secured(footing, after, site),
-    )
-  }
-
-  claim every disease: Name {
-    if covers(criteria, footing, before, disease) { covers(criteria, footing, after, disease) }
-  } by {
-    counting.count_grows(
-      all_sites(criteria),
-      site => is_covered(footing, before, site, disease),
-      site => is_covered(footing, after, site, disease),
-    )
-  }
 }

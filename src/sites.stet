@@ -145,13 +145,6 @@ pub spec fn exact_percent(made: [Comparison]) -> Int? {
   if baseline == 0 { none } else { rounded(1000 * candidate, baseline) }
 }
 
-proof fn filter_by_site_first(comparisons: [Comparison], site: Name, trait: Trait) {
-  claim comparisons
-      .filter(one => one.trial.site == site)
-      .filter(one => one.trait == trait and one.is_made())
-    == made_at(comparisons, site, trait)
-}
-
 // The plant cane is one of the harvests that the criteria ask for, but it isn't a ratoon.
 pub fn harvests_needed(criteria: Criteria, trait: Trait) -> Count {
   if trait is :ratooning {

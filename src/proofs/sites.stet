@@ -332,3 +332,10 @@ proof fn vote_totals(results: [SiteResult], trait: Trait) {
   claim results.filter_map(found => found.of(trait).percent).map(percent => percent.units).sum()
     == votes(results, trait).sum(vote => vote.1.percent?.units else 0)
 }
+
+proof fn filter_by_site_first(comparisons: [Comparison], site: Name, trait: Trait) {
+  claim comparisons
+      .filter(one => one.trial.site == site)
+      .filter(one => one.trait == trait and one.is_made())
+    == made_at(comparisons, site, trait)
+}
