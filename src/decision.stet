@@ -5,7 +5,7 @@ import ./measures { Trait }
 import ./plots { Name }
 import ./sites { Sites, Summary, same_results, stand_ins_are_counted, sugar_or_cane }
 
-part proofs/decision
+part verdict_table, proofs/decision
 
 pub type Verdict = advance_widely | advance_for(region: Name) | retest | drop(DropReason)
 
@@ -66,11 +66,11 @@ pub fn decide(criteria: Criteria, sites: Sites, diseases: [DiseaseResult]) -> Ve
   }
 
   // Incomplete sites never cause an advance or a drop that the complete ones don't support.
-  claim if result is :advance_widely { earns_wide(criteria, sites) }
-  claim if result == :drop(:performance) { earns_drop(criteria, sites) }
+  claim if result is :advance_widely { wide_row_fits_every_way(criteria, sites) }
+  claim if result == :drop(:performance) { drop_row_fits_every_way(criteria, sites) }
   claim if result is :advance_for(name) {
     any region in criteria.regions {
-      region.name == name and earns_region(criteria, sites, region)
+      region.name == name and region_row_fits_every_way(criteria, sites, region)
     }
   }
 
@@ -82,10 +82,15 @@ pub fn decide(criteria: Criteria, sites: Sites, diseases: [DiseaseResult]) -> Ve
   // A healthy candidate gets the verdict that it has earned, and isn't just sent for a retest.
   spec is_healthy = not diseases.any(found => found.disqualifies())
   spec is_screened = every found in diseases { found.sites >= criteria.evidence.disease_sites }
-  claim if is_healthy and earns_drop(criteria, sites) { result == :drop(:performance) }
-  claim if is_healthy and is_screened and earns_wide(criteria, sites) { result == :advance_widely }
+  claim if is_healthy and drop_row_fits_every_way(criteria, sites) { result == :drop(:performance) }
+  claim if is_healthy and is_screened and wide_row_fits_every_way(criteria, sites) {
+    result == :advance_widely
+  }
+
   claim every region in criteria.regions {
-    if is_healthy and is_screened and earns_region(criteria, sites, region) { result.advances() }
+    if is_healthy and is_screened and region_row_fits_every_way(criteria, sites, region) {
+      result.advances()
+    }
   }
 
   claim if result is :advance_for(name) {
@@ -107,134 +112,15 @@ pub fn decide(criteria: Criteria, sites: Sites, diseases: [DiseaseResult]) -> Ve
   if has_failed(criteria, sites) and has_failed(criteria, complete) { return :drop(:performance) }
   if diseases.any(found => found.sites < criteria.evidence.disease_sites) { return :retest }
   proof stand_ins_are_counted(sites)
-  if fits_wide_row(criteria, sites) { return :advance_widely }
+  if passes_widely_every_way(criteria, sites) { return :advance_widely }
   if best_region(criteria, sites) is some(region) { return :advance_for(region.name) }
   proof full_evidence_settles(criteria, sites)
   :retest
 }
 
-// The lines of README.md's table, written apart from the code that follows them.
-spec fn was_tried_in(criteria: Criteria, sites: Sites, region: Region) -> Bool {
-  sites.was_grown_in(region) or was_compared_in(criteria, sites, region)
-}
-
-spec fn was_compared_in(criteria: Criteria, sites: Sites, region: Region) -> Bool {
-  any bar in criteria.bars { sites.in_region(region, bar.trait).percent is not none }
-}
-
-spec fn has_poor_trait(criteria: Criteria, sites: Sites, region: Region) -> Bool {
-  any bar in criteria.bars { is_under(sites.in_region(region, bar.trait), bar, 0) }
-}
-
-spec fn deserves_drop(criteria: Criteria, sites: Sites) -> Bool {
-  has_no_promise = every region in criteria.regions {
-    if was_tried_in(criteria, sites, region) { has_poor_trait(criteria, sites, region) }
-  }
-
-  has_no_promise and any bar in criteria.bars {
-    is_under(sites.overall(bar.trait), bar, criteria.evidence.sites_for_wide)
-      or any region in criteria.regions {
-        is_under(sites.in_region(region, bar.trait), bar, criteria.evidence.sites_for_region)
-      }
-  }
-}
-
-spec fn deserves_wide(criteria: Criteria, sites: Sites) -> Bool {
-  meets_every_bar = every bar in criteria.bars {
-    meets(sites.overall(bar.trait), bar, criteria.evidence.sites_for_wide)
-      and criteria.regions.count(region => sites.in_region(region, bar.trait).complete_sites > 0)
-        >= criteria.evidence.regions_for_wide
-  }
-
-  meets_every_bar
-    and every region in criteria.regions { not has_poor_trait(criteria, sites, region) }
-}
-
-spec fn deserves_region(criteria: Criteria, sites: Sites, region: Region) -> Bool {
-  every bar in criteria.bars {
-    meets(sites.in_region(region, bar.trait), bar, criteria.evidence.sites_for_region)
-  }
-}
-
-// A line fits only if it also fits with each trait's incomplete sites left out. One that advances
-// has to fit with the stand-ins too.
-spec fn earns_drop(criteria: Criteria, sites: Sites) -> Bool {
-  opaque
-  deserves_drop(criteria, sites) and deserves_drop(criteria, sites.complete_only())
-}
-
-spec fn earns_wide(criteria: Criteria, sites: Sites) -> Bool {
-  opaque
-  deserves_wide(criteria, sites)
-    and deserves_wide(criteria, sites.complete_only())
-    and deserves_wide(criteria, sites.with_stand_ins())
-}
-
-spec fn earns_region(criteria: Criteria, sites: Sites, region: Region) -> Bool {
-  deserves_region(criteria, sites, region)
-    and deserves_region(criteria, sites.complete_only(), region)
-    and deserves_region(criteria, sites.with_stand_ins(), region)
-}
-
-spec fn hides_no_crop(criteria: Criteria, sites: Sites, bar: Bar, verdict: Verdict) -> Bool {
-  opaque
-  match verdict {
-    :advance_widely => sugar_or_cane(sites.results) is some(overall)
-      and overall >= bar.advance_at.units
-      and every region in criteria.regions {
-        if sugar_or_cane(sites.results_in(region)) is some(here) { here >= bar.drop_below.units }
-      }
-    :advance_for(name) => any region in criteria.regions {
-      region.name == name
-        and sugar_or_cane(sites.results_in(region)) is some(here)
-        and here >= bar.advance_at.units
-    }
-    :retest | :drop(_) => true
-  }
-}
-
-// The region at `at` passes, and none that passes is ahead of it, or level and listed earlier.
-spec fn is_best(criteria: Criteria, sites: Sites, at: Int) -> Bool {
-  opaque
-  best = criteria.regions.get(at) else return false
-  top = sites.in_region(best, criteria.bars[0].trait).percent else return false
-  earns_region(criteria, sites, best) and every other_at, other in criteria.regions {
-    if earns_region(criteria, sites, other)
-        and sites.in_region(other, criteria.bars[0].trait).percent is some(percent) {
-      percent < top or (percent == top and other_at >= at)
-    }
-  }
-}
-
-spec fn meets(summary: Summary, bar: Bar, sites_needed: Int) -> Bool {
-  percent = summary.percent else return false
-  percent >= bar.advance_at and summary.complete_sites >= sites_needed
-}
-
-spec fn is_under(summary: Summary, bar: Bar, sites_needed: Int) -> Bool {
-  percent = summary.percent else return false
-  percent < bar.drop_below and summary.complete_sites >= sites_needed
-}
-
-// By `x`, but not by `y`, the candidate was grown in some region where no bar was compared.
-pub spec fn has_lost_region(criteria: Criteria, x: Sites, y: Sites) -> Bool {
-  any region in criteria.regions {
-    x.was_grown_in(region)
-      and not y.was_grown_in(region)
-      and not was_compared_in(criteria, x, region)
-  }
-}
-
-pub spec fn is_settled_in(criteria: Criteria, sites: Sites, region: Region) -> Bool {
-  (passes_in(criteria, sites, region) or is_poor_in(criteria, sites, region))
-    and every bar in criteria.bars {
-      sites.in_region(region, bar.trait).complete_sites >= criteria.evidence.sites_for_region
-    }
-}
-
 // True if it passes widely on all of its sites, on the complete ones, and with the stand-ins.
-pub fn fits_wide_row(criteria: Criteria, sites: Sites) -> Bool {
-  claim result == earns_wide(criteria, sites)
+pub fn passes_widely_every_way(criteria: Criteria, sites: Sites) -> Bool {
+  claim result == wide_row_fits_every_way(criteria, sites)
 
   passes_widely(criteria, sites)
     and passes_widely(criteria, sites.complete_only())
@@ -243,7 +129,7 @@ pub fn fits_wide_row(criteria: Criteria, sites: Sites) -> Bool {
 
 // A good mean isn't enough, since it can hide a region where growers would lose by the variety.
 fn passes_widely(criteria: Criteria, sites: Sites) -> Bool {
-  claim result == deserves_wide(criteria, sites)
+  claim result == wide_row_fits(criteria, sites)
 
   passes_overall = criteria.bars.all(bar => {
     clears(sites.overall(bar.trait), bar, criteria.evidence.sites_for_wide)
@@ -261,7 +147,7 @@ pub fn regions_covered(criteria: Criteria, sites: Sites, trait: Trait) -> Size {
 fn best_region(criteria: Criteria, sites: Sites) -> Region? {
   claim never panics
   claim (result is none)
-    == every region in criteria.regions { not earns_region(criteria, sites, region) }
+    == every region in criteria.regions { not region_row_fits_every_way(criteria, sites, region) }
   claim if result is some(best) {
     any at, region in criteria.regions { region == best and is_best(criteria, sites, at) }
   }
@@ -273,7 +159,8 @@ fn best_region(criteria: Criteria, sites: Sites) -> Region? {
 
 // The regions that pass on all of their sites, on the complete ones, and with the stand-ins.
 pub fn passing_regions(criteria: Criteria, sites: Sites) -> List<Region> {
-  claim result == criteria.regions.filter(region => earns_region(criteria, sites, region))
+  claim result
+    == criteria.regions.filter(region => region_row_fits_every_way(criteria, sites, region))
 
   complete = sites.complete_only()
   with_stand_ins = sites.with_stand_ins()
@@ -285,7 +172,7 @@ pub fn passing_regions(criteria: Criteria, sites: Sites) -> List<Region> {
 }
 
 fn passes_in(criteria: Criteria, sites: Sites, region: Region) -> Bool {
-  claim result == deserves_region(criteria, sites, region)
+  claim result == region_row_fits(criteria, sites, region)
 
   criteria.bars.all(
     bar => clears(sites.in_region(region, bar.trait), bar, criteria.evidence.sites_for_region)
@@ -294,7 +181,7 @@ fn passes_in(criteria: Criteria, sites: Sites, region: Region) -> Bool {
 
 // True if no region still shows promise, and there's enough evidence of a poor result.
 fn has_failed(criteria: Criteria, sites: Sites) -> Bool {
-  claim result == deserves_drop(criteria, sites)
+  claim result == drop_row_fits(criteria, sites)
 
   if criteria.regions.any(region => shows_promise_in(criteria, sites, region)) { return false }
 

@@ -57,7 +57,7 @@ pub fn Goal.is_met(self, criteria: Criteria, sites: Sites) -> Bool {
   }
 
   match self {
-    :wide => decision.fits_wide_row(criteria, sites)
+    :wide => decision.passes_widely_every_way(criteria, sites)
     :region(region) => decision.passing_regions(criteria, sites).has(region)
   }
 }

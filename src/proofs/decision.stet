@@ -27,9 +27,9 @@ pub proof fn same_verdict(
     sites.same_with_stand_ins(x, y, trait)
   }
 
-  same_lines(criteria, x, y)
-  same_lines(criteria, x.with_stand_ins(), y.with_stand_ins())
-  same_lines(criteria, x.complete_only(), y.complete_only())
+  same_rows(criteria, x, y)
+  same_rows(criteria, x.with_stand_ins(), y.with_stand_ins())
+  same_rows(criteria, x.complete_only(), y.complete_only())
   prove every at in 0..criteria.regions.size {
     is_best(criteria, x, at) == is_best(criteria, y, at)
   }
@@ -47,15 +47,15 @@ proof fn full_evidence_settles(criteria: Criteria, all: Sites) {
   claim if every bar in criteria.bars { all.counts_only_complete(bar.trait) }
       and every bar in criteria.bars { not all.needs_stand_in(bar.trait) }
       and every region in criteria.regions { is_settled_in(criteria, all, region) } {
-    earns_drop(criteria, all)
-      or any region in criteria.regions { earns_region(criteria, all, region) }
+    drop_row_fits_every_way(criteria, all)
+      or any region in criteria.regions { region_row_fits_every_way(criteria, all, region) }
   } by {
     complete_sites_settle(criteria, all)
     sampled_sites_settle(criteria, all)
-    if every region in criteria.regions { not deserves_region(criteria, all, region) } {
+    if every region in criteria.regions { not region_row_fits(criteria, all, region) } {
       prove every region in criteria.regions { has_poor_trait(criteria, all, region) }
-      prove deserves_drop(criteria, all)
-      prove deserves_drop(criteria, all.complete_only())
+      prove drop_row_fits(criteria, all)
+      prove drop_row_fits(criteria, all.complete_only())
     }
   }
 }
@@ -63,51 +63,51 @@ proof fn full_evidence_settles(criteria: Criteria, all: Sites) {
 // Where no site is incomplete, leaving those out changes nothing.
 proof fn complete_sites_settle(criteria: Criteria, all: Sites) {
   claim if every bar in criteria.bars { all.counts_only_complete(bar.trait) } {
-    fit_the_same_lines(criteria, all, all.complete_only())
+    fit_the_same_rows(criteria, all, all.complete_only())
   } by {
     prove every bar in criteria.bars { same_results(all, all.complete_only(), bar.trait) } by {
       sites.nothing_is_left_out(all, bar.trait)
     }
 
-    same_lines(criteria, all, all.complete_only())
+    same_rows(criteria, all, all.complete_only())
   }
 }
 
 // Where no site needs a stand-in, they change nothing.
 proof fn sampled_sites_settle(criteria: Criteria, all: Sites) {
   claim if every bar in criteria.bars { not all.needs_stand_in(bar.trait) } {
-    fit_the_same_lines(criteria, all, all.with_stand_ins())
+    fit_the_same_rows(criteria, all, all.with_stand_ins())
   } by {
     prove every bar in criteria.bars { same_results(all, all.with_stand_ins(), bar.trait) } by {
       sites.nothing_stands_in(all, bar.trait)
     }
 
-    same_lines(criteria, all, all.with_stand_ins())
+    same_rows(criteria, all, all.with_stand_ins())
   }
 }
 
-spec fn fit_the_same_lines(criteria: Criteria, x: Sites, y: Sites) -> Bool {
-  (if deserves_drop(criteria, x) {
-    deserves_drop(criteria, y) or has_lost_region(criteria, y, x)
+spec fn fit_the_same_rows(criteria: Criteria, x: Sites, y: Sites) -> Bool {
+  (if drop_row_fits(criteria, x) {
+    drop_row_fits(criteria, y) or has_lost_region(criteria, y, x)
   })
-    and (if deserves_drop(criteria, y) {
-      deserves_drop(criteria, x) or has_lost_region(criteria, x, y)
+    and (if drop_row_fits(criteria, y) {
+      drop_row_fits(criteria, x) or has_lost_region(criteria, x, y)
     })
-    and deserves_wide(criteria, x) == deserves_wide(criteria, y)
+    and wide_row_fits(criteria, x) == wide_row_fits(criteria, y)
     and every region in criteria.regions {
-      deserves_region(criteria, x, region) == deserves_region(criteria, y, region)
+      region_row_fits(criteria, x, region) == region_row_fits(criteria, y, region)
     }
 }
 
-proof fn same_lines(criteria: Criteria, x: Sites, y: Sites) {
+proof fn same_rows(criteria: Criteria, x: Sites, y: Sites) {
   require every bar in criteria.bars { same_results(x, y, bar.trait) }
-  claim fit_the_same_lines(criteria, x, y)
+  claim fit_the_same_rows(criteria, x, y)
 
   prove every region in criteria.regions {
-    deserves_region(criteria, x, region) == deserves_region(criteria, y, region)
+    region_row_fits(criteria, x, region) == region_row_fits(criteria, y, region)
       and has_poor_trait(criteria, x, region) == has_poor_trait(criteria, y, region)
       and was_compared_in(criteria, x, region) == was_compared_in(criteria, y, region)
   }
 
-  prove deserves_wide(criteria, x) == deserves_wide(criteria, y)
+  prove wide_row_fits(criteria, x) == wide_row_fits(criteria, y)
 }
