@@ -20,6 +20,7 @@ pub data Assessment {
   verdict: Verdict,
   lacking: List<Gap>,
   sites: Sites,
+  grown_at: List<Name>,  // The sites where a plot was weighed, died or was lost.
   diseases: List<DiseaseResult>,
   comparisons: List<Comparison>,
 }
@@ -205,12 +206,23 @@ fn assess(
   claim follows_table(criteria, result)
 
   compared = comparisons.compare_all(records, criteria, variety, own)
-  by_site = Sites(criteria, compared, own)
+  by_site = Sites(criteria, compared)
+  grown_at = sites.where_grown(own)
   surveys = diseases.survey_all(criteria.diseases, own, left_out)
-  verdict = decision.decide(criteria, by_site, surveys)
-  proof evidence.verdict_has_evidence(criteria, records.plots, variety, compared, by_site, surveys)
+  verdict = decision.decide(criteria, by_site, grown_at, surveys)
+  proof evidence.verdict_has_evidence(
+    criteria, records.plots, variety, compared, by_site, grown_at, surveys,
+  )
   lacking = gaps.find(criteria, by_site, surveys, compared)
-  Assessment { variety, verdict, lacking, sites: by_site, diseases: surveys, comparisons: compared }
+  Assessment {
+    variety,
+    verdict,
+    lacking,
+    sites: by_site,
+    grown_at,
+    diseases: surveys,
+    comparisons: compared,
+  }
 }
 
 // Sorts by verdict, and then by the leading trait.
@@ -269,7 +281,7 @@ spec fn is_poor_wherever_grown(criteria: Criteria, plots: [Plot], one: Assessmen
 
 spec fn lists_where_grown(plots: [Plot], one: Assessment) -> Bool {
   every site: Name {
-    one.sites.grown.has(site) == was_grown_at(plots, one.variety, site)
+    one.grown_at.has(site) == was_grown_at(plots, one.variety, site)
   }
 }
 
@@ -281,8 +293,8 @@ spec fn was_grown_at(plots: [Plot], variety: Name, site: Name) -> Bool {
 
 spec fn follows_table(criteria: Criteria, one: Assessment) -> Bool {
   opaque
-  decision.decide(criteria, one.sites, one.diseases) returns _
-    and one.verdict == decision.decide(criteria, one.sites, one.diseases)
+  decision.decide(criteria, one.sites, one.grown_at, one.diseases) returns _
+    and one.verdict == decision.decide(criteria, one.sites, one.grown_at, one.diseases)
 }
 
 spec fn explains_retest(one: Assessment) -> Bool { one.verdict != :retest or one.lacking.size > 0 }

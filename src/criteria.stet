@@ -24,6 +24,8 @@ pub data Criteria {
 
 pub data Region { name: Name, sites: List<Name> } where not sites.is_empty(), "needs a site"
 
+pub fn Region.has_any(self, sites: [Name]) -> Bool { @sites.any(site => sites.has(site)) }
+
 // A result between the two limits is borderline, and calls for a retest.
 pub data Bar { trait: Trait, advance_at: Percent, drop_below: Percent }
   where 0 <= drop_below <= advance_at, "drop_below must be from 0 to advance_at"

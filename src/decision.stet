@@ -13,7 +13,13 @@ pub type DropReason = disease | performance
 
 pub fn Verdict.advances(self) -> Bool { self is :advance_widely | :advance_for(_) }
 
-pub fn decide(criteria: Criteria, sites: Sites, diseases: [DiseaseResult]) -> Verdict {
+// `grown_at` is the sites where the candidate was grown, even if nothing there could be compared.
+pub fn decide(
+  criteria: Criteria,
+  sites: Sites,
+  grown_at: [Name],
+  diseases: [DiseaseResult],
+) -> Verdict {
   claim (result == :drop(:disease)) == diseases.any(found => found.disqualifies())
 
   // Nothing advances on less evidence, or a lower result, than the breeders asked for.
@@ -61,13 +67,15 @@ pub fn decide(criteria: Criteria, sites: Sites, diseases: [DiseaseResult]) -> Ve
 
   claim if result == :drop(:performance) {
     every region in criteria.regions {
-      if was_tried_in(criteria, sites, region) { has_poor_trait(criteria, sites, region) }
+      if region.has_any(grown_at) or was_compared_in(criteria, sites, region) {
+        has_poor_trait(criteria, sites, region)
+      }
     }
   }
 
   // Incomplete sites never cause an advance or a drop that the complete ones don't support.
   claim if result is :advance_widely { wide_row_fits_every_way(criteria, sites) }
-  claim if result == :drop(:performance) { drop_row_fits_every_way(criteria, sites) }
+  claim if result == :drop(:performance) { drop_row_fits_every_way(criteria, sites, grown_at) }
   claim if result is :advance_for(name) {
     any region in criteria.regions {
       region.name == name and region_row_fits_every_way(criteria, sites, region)
@@ -82,7 +90,10 @@ pub fn decide(criteria: Criteria, sites: Sites, diseases: [DiseaseResult]) -> Ve
   // A healthy candidate gets the verdict that it has earned, and isn't just sent for a retest.
   spec is_healthy = not diseases.any(found => found.disqualifies())
   spec is_screened = every found in diseases { found.sites >= criteria.evidence.disease_sites }
-  claim if is_healthy and drop_row_fits_every_way(criteria, sites) { result == :drop(:performance) }
+  claim if is_healthy and drop_row_fits_every_way(criteria, sites, grown_at) {
+    result == :drop(:performance)
+  }
+
   claim if is_healthy and is_screened and wide_row_fits_every_way(criteria, sites) {
     result == :advance_widely
   }
@@ -98,23 +109,23 @@ pub fn decide(criteria: Criteria, sites: Sites, diseases: [DiseaseResult]) -> Ve
   }
 
   // More evidence can always end a retest.
-  claim if result is :retest {
-    diseases.any(found => found.sites < criteria.evidence.disease_sites)
-      or any region in criteria.regions { not is_settled_in(criteria, sites, region) }
-      or any bar in criteria.bars { not sites.counts_only_complete(bar.trait) }
-      or any bar in criteria.bars { sites.needs_stand_in(bar.trait) }
-  }
+  claim if result is :retest { lacks_evidence(criteria, sites, diseases) }
 
   if diseases.any(found => found.disqualifies()) { return :drop(:disease) }
 
   // An incomplete site can hold a verdict back, but can't bring one about.
   complete = sites.complete_only()
-  if has_failed(criteria, sites) and has_failed(criteria, complete) { return :drop(:performance) }
+  if has_failed(criteria, sites)
+      and has_failed(criteria, complete)
+      and not has_unjudged_region(criteria, sites, grown_at) {
+    return :drop(:performance)
+  }
+
   if diseases.any(found => found.sites < criteria.evidence.disease_sites) { return :retest }
   proof stand_ins_are_counted(sites)
   if passes_widely_every_way(criteria, sites) { return :advance_widely }
   if best_region(criteria, sites) is some(region) { return :advance_for(region.name) }
-  proof full_evidence_settles(criteria, sites)
+  proof full_evidence_settles(criteria, sites, grown_at)
   :retest
 }
 
@@ -179,7 +190,7 @@ fn passes_in(criteria: Criteria, sites: Sites, region: Region) -> Bool {
   )
 }
 
-// True if no region still shows promise, and there's enough evidence of a poor result.
+// True if it's poor wherever it was compared, and there's enough evidence of a poor result.
 fn has_failed(criteria: Criteria, sites: Sites) -> Bool {
   claim result == drop_row_fits(criteria, sites)
 
@@ -193,10 +204,21 @@ fn has_failed(criteria: Criteria, sites: Sites) -> Bool {
   })
 }
 
-// A region where it was grown may yet prove good, even if nothing there could be compared.
 fn shows_promise_in(criteria: Criteria, sites: Sites, region: Region) -> Bool {
-  was_compared = criteria.bars.any(bar => sites.in_region(region, bar.trait).percent is not none)
-  (was_compared or sites.was_grown_in(region)) and not is_poor_in(criteria, sites, region)
+  has_result_in(criteria, sites, region) and not is_poor_in(criteria, sites, region)
+}
+
+// A region where it was grown may yet prove good, even if nothing there could be compared.
+fn has_unjudged_region(criteria: Criteria, sites: Sites, grown_at: [Name]) -> Bool {
+  claim result == not was_compared_wherever_grown(criteria, sites, grown_at)
+
+  criteria.regions.any(
+    region => region.has_any(grown_at) and not has_result_in(criteria, sites, region)
+  )
+}
+
+fn has_result_in(criteria: Criteria, sites: Sites, region: Region) -> Bool {
+  criteria.bars.any(bar => sites.in_region(region, bar.trait).percent is not none)
 }
 
 pub fn is_poor_in(criteria: Criteria, sites: Sites, region: Region) -> Bool {

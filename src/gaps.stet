@@ -29,8 +29,8 @@ pub fn find(
   diseases: [DiseaseResult],
   comparisons: [Comparison],
 ) -> List<Gap> {
-  // A retest always says what's lacking.
-  claim if decision.decide(criteria, sites, diseases) is :retest { not result.is_empty() }
+  // `decide` claims that a retest lacks evidence, so a retest always says what's lacking.
+  claim if decision.lacks_evidence(criteria, sites, diseases) { not result.is_empty() }
   claim every gap in result { is_real(criteria, sites, diseases, comparisons, gap) }
 
   diseases.flat_map(found => disease_gaps(criteria, found))

@@ -30,9 +30,7 @@ pub fn list(criteria: Criteria, one: Assessment) -> List<Goal> {
 
   for region in best_first {
     has_result = one.sites.in_region(region, criteria.leading_trait()).percent is not none
-    if has_result or is_poor_nowhere or one.sites.was_grown_in(region) {
-      goals.push(:region(region))
-    }
+    if has_result or is_poor_nowhere or region.has_any(one.grown_at) { goals.push(:region(region)) }
   }
 
   goals

@@ -138,5 +138,5 @@ spec fn same_outcome_unless_spared(criteria: Criteria, x: Assessment, y: Assessm
 spec fn is_spared(criteria: Criteria, x: Assessment, y: Assessment) -> Bool {
   x.verdict == :retest
     and y.verdict == :drop(:performance)
-    and decision.has_lost_region(criteria, x.sites, y.sites)
+    and decision.has_lost_region(criteria, x.sites, x.grown_at, y.grown_at)
 }

@@ -35,19 +35,11 @@ pub data TraitResult {
 pub fn TraitResult.is_complete(self) -> Bool { @harvests >= @harvests_needed }
 
 // A candidate's results at the sites where it has a plot, in the order of the criteria.
-pub type Sites {
-  pub readonly results: List<SiteResult>,
-  pub readonly grown: List<Name>,  // The sites where a plot was weighed, died or was lost.
-}
+pub type Sites { pub readonly results: List<SiteResult> }
   // No site is counted twice.
   claim @results.all_distinct(found => found.site)
 
-// `own` is all of the candidate's plots.
-pub fn Sites.new(criteria: Criteria, comparisons: [Comparison], own: [Plot]) -> Sites {
-  claim every site: Name {
-    result.grown.has(site) == own.any(plot => plot.trial.site == site and plot.crop is not :blank)
-  }
-
+pub fn Sites.new(criteria: Criteria, comparisons: [Comparison]) -> Sites {
   claim every found in result.results {
     comparisons.any(comparison => comparison.trial.site == found.site)
   }
@@ -80,13 +72,18 @@ pub fn Sites.new(criteria: Criteria, comparisons: [Comparison], own: [Plot]) -> 
     })
   }
 
-  grown: List<Name> =
-    own.filter_map(plot => if plot.crop is :blank { none } else { plot.trial.site })
-  Sites { results, grown: Set.of(grown).keys() }
+  Sites { results }
 }
 
-pub fn Sites.was_grown_in(self, region: Region) -> Bool {
-  region.sites.any(site => @grown.has(site))
+// The sites where one of a candidate's plots was weighed, died or was lost.
+pub fn where_grown(own: [Plot]) -> List<Name> {
+  claim every site: Name {
+    result.has(site) == own.any(plot => plot.trial.site == site and plot.crop is not :blank)
+  }
+
+  grown: List<Name> =
+    own.filter_map(plot => if plot.crop is :blank { none } else { plot.trial.site })
+  Set.of(grown).keys()
 }
 
 // Each result comes from its own site's comparisons, and no site of the criteria is left out.
@@ -205,14 +202,12 @@ pub fn Sites.in_region(self, region: Region, trait: Trait) -> Summary {
   summarize(@results.filter(found => region.sites.has(found.site)), trait)
 }
 
-// The same results, as if nothing had been compared wherever a trait is incomplete. It doesn't say
-// where the candidate was grown, or a site that's left out would look like one that was lost.
+// The same results, as if nothing had been compared wherever a trait is incomplete.
 pub fn Sites.complete_only(self) -> Sites {
   claim never panics
   claim result.results.size == @results.size
   claim every at, found in @results { keeps_complete(found, result.results[at]) }
   claim every trait: Trait { result.counts_only_complete(trait) }
-  claim result.grown.is_empty()
 
   results = @results.map(found => SiteResult {
     site: found.site,
@@ -222,7 +217,7 @@ pub fn Sites.complete_only(self) -> Sites {
     ratooning: found.ratooning.if_complete(),
   })
 
-  Sites { results, grown: [] }
+  Sites { results }
 }
 
 fn TraitResult.if_complete(self) -> TraitResult {
@@ -235,7 +230,7 @@ pub fn Sites.with_stand_ins(self) -> Sites {
   claim never panics
   claim result.results == @results.map(found => found.with_stand_in())
 
-  Sites { results: @results.map(found => found.with_stand_in()), grown: @grown }
+  Sites { results: @results.map(found => found.with_stand_in()) }
 }
 
 fn SiteResult.with_stand_in(self) -> SiteResult {

@@ -12,7 +12,7 @@ fn compared(
 }
 
 fn overall(comparisons: [Comparison]) -> Summary {
-  Sites(sample_criteria(), comparisons, []).overall(:cane_yield)
+  Sites(sample_criteria(), comparisons).overall(:cane_yield)
 }
 
 test "many trials at one site have one vote" {
@@ -41,7 +41,7 @@ test "a harvest that lacks either side is left out of both" {
 
 test "a region has only its own sites" {
   criteria = sample_criteria()
-  sites = Sites(criteria, [compared("Carpina", 1, 90, 100), compared("Jaú", 1, 110, 100)], [])
+  sites = Sites(criteria, [compared("Carpina", 1, 90, 100), compared("Jaú", 1, 110, 100)])
   expect sites.results.map(found => found.site) == ["Jaú", "Carpina"]
   expect criteria.regions.map(region => sites.in_region(region, :cane_yield).percent) == [110, 90]
 }

@@ -7,7 +7,7 @@ part of decision
 
 spec fn drop_row_fits(criteria: Criteria, sites: Sites) -> Bool {
   has_no_promise = every region in criteria.regions {
-    if was_tried_in(criteria, sites, region) { has_poor_trait(criteria, sites, region) }
+    if was_compared_in(criteria, sites, region) { has_poor_trait(criteria, sites, region) }
   }
 
   has_no_promise and any bar in criteria.bars {
@@ -36,10 +36,12 @@ spec fn region_row_fits(criteria: Criteria, sites: Sites, region: Region) -> Boo
 }
 
 // A row fits only if it also fits with each trait's incomplete sites left out. One that advances
-// has to fit with the stand-ins too.
-spec fn drop_row_fits_every_way(criteria: Criteria, sites: Sites) -> Bool {
+// has to fit with the stand-ins too, and a drop waits for every region where it was grown.
+spec fn drop_row_fits_every_way(criteria: Criteria, sites: Sites, grown_at: [Name]) -> Bool {
   opaque
-  drop_row_fits(criteria, sites) and drop_row_fits(criteria, sites.complete_only())
+  drop_row_fits(criteria, sites)
+    and drop_row_fits(criteria, sites.complete_only())
+    and was_compared_wherever_grown(criteria, sites, grown_at)
 }
 
 spec fn wide_row_fits_every_way(criteria: Criteria, sites: Sites) -> Bool {
@@ -85,6 +87,13 @@ spec fn hides_no_crop(criteria: Criteria, sites: Sites, bar: Bar, verdict: Verdi
   }
 }
 
+pub spec fn lacks_evidence(criteria: Criteria, sites: Sites, diseases: [DiseaseResult]) -> Bool {
+  diseases.any(found => found.sites < criteria.evidence.disease_sites)
+    or any region in criteria.regions { not is_settled_in(criteria, sites, region) }
+    or any bar in criteria.bars { not sites.counts_only_complete(bar.trait) }
+    or any bar in criteria.bars { sites.needs_stand_in(bar.trait) }
+}
+
 pub spec fn is_settled_in(criteria: Criteria, sites: Sites, region: Region) -> Bool {
   (passes_in(criteria, sites, region) or is_poor_in(criteria, sites, region))
     and every bar in criteria.bars {
@@ -92,17 +101,24 @@ pub spec fn is_settled_in(criteria: Criteria, sites: Sites, region: Region) -> B
     }
 }
 
-// By `x`, but not by `y`, the candidate was grown in some region where no bar was compared.
-pub spec fn has_lost_region(criteria: Criteria, x: Sites, y: Sites) -> Bool {
+// Some region where no bar was compared has one of the sites `grown_at`, and none of `others`.
+pub spec fn has_lost_region(
+  criteria: Criteria,
+  sites: Sites,
+  grown_at: [Name],
+  others: [Name],
+) -> Bool {
   any region in criteria.regions {
-    x.was_grown_in(region)
-      and not y.was_grown_in(region)
-      and not was_compared_in(criteria, x, region)
+    region.has_any(grown_at)
+      and not region.has_any(others)
+      and not was_compared_in(criteria, sites, region)
   }
 }
 
-spec fn was_tried_in(criteria: Criteria, sites: Sites, region: Region) -> Bool {
-  sites.was_grown_in(region) or was_compared_in(criteria, sites, region)
+spec fn was_compared_wherever_grown(criteria: Criteria, sites: Sites, grown_at: [Name]) -> Bool {
+  every region in criteria.regions {
+    if region.has_any(grown_at) { was_compared_in(criteria, sites, region) }
+  }
 }
 
 spec fn was_compared_in(criteria: Criteria, sites: Sites, region: Region) -> Bool {

@@ -6,6 +6,8 @@ pub proof fn same_verdict(
   criteria: Criteria,
   x: Sites,
   y: Sites,
+  x_grown: [Name],
+  y_grown: [Name],
   xs: [DiseaseResult],
   ys: [DiseaseResult],
 ) {
@@ -13,11 +15,15 @@ pub proof fn same_verdict(
   require xs.any(found => found.disqualifies()) == ys.any(found => found.disqualifies())
   require xs.map(found => found.sites) == ys.map(found => found.sites)
 
-  spec first = decide(criteria, x, xs)
-  spec second = decide(criteria, y, ys)
+  spec first = decide(criteria, x, x_grown, xs)
+  spec second = decide(criteria, y, y_grown, ys)
   claim first == second
-    or (first == :retest and second == :drop(:performance) and has_lost_region(criteria, x, y))
-    or (second == :retest and first == :drop(:performance) and has_lost_region(criteria, y, x))
+    or (first == :retest
+      and second == :drop(:performance)
+      and has_lost_region(criteria, x, x_grown, y_grown))
+    or (second == :retest
+      and first == :drop(:performance)
+      and has_lost_region(criteria, y, y_grown, x_grown))
 
   prove every trait: Trait { same_results(x.complete_only(), y.complete_only(), trait) } by {
     sites.same_when_complete_only(x, y, trait)
@@ -43,11 +49,11 @@ pub proof fn same_verdict(
 
 // With no incomplete site and no stand-in, a candidate that's settled in every region has earned a
 // drop or an advance.
-proof fn full_evidence_settles(criteria: Criteria, all: Sites) {
+proof fn full_evidence_settles(criteria: Criteria, all: Sites, grown_at: [Name]) {
   claim if every bar in criteria.bars { all.counts_only_complete(bar.trait) }
       and every bar in criteria.bars { not all.needs_stand_in(bar.trait) }
       and every region in criteria.regions { is_settled_in(criteria, all, region) } {
-    drop_row_fits_every_way(criteria, all)
+    drop_row_fits_every_way(criteria, all, grown_at)
       or any region in criteria.regions { region_row_fits_every_way(criteria, all, region) }
   } by {
     complete_sites_settle(criteria, all)
@@ -87,15 +93,11 @@ proof fn sampled_sites_settle(criteria: Criteria, all: Sites) {
 }
 
 spec fn fit_the_same_rows(criteria: Criteria, x: Sites, y: Sites) -> Bool {
-  (if drop_row_fits(criteria, x) {
-    drop_row_fits(criteria, y) or has_lost_region(criteria, y, x)
-  })
-    and (if drop_row_fits(criteria, y) {
-      drop_row_fits(criteria, x) or has_lost_region(criteria, x, y)
-    })
+  drop_row_fits(criteria, x) == drop_row_fits(criteria, y)
     and wide_row_fits(criteria, x) == wide_row_fits(criteria, y)
     and every region in criteria.regions {
       region_row_fits(criteria, x, region) == region_row_fits(criteria, y, region)
+        and was_compared_in(criteria, x, region) == was_compared_in(criteria, y, region)
     }
 }
 

@@ -7,6 +7,7 @@ pub proof fn verdict_has_evidence(
   variety: Name,
   all: [Comparison],
   sites: Sites,
+  grown_at: [Name],
   surveys: [DiseaseResult],
 ) {
   require every one in all { is_fair(criteria, plots, variety, one) }
@@ -16,7 +17,7 @@ pub proof fn verdict_has_evidence(
     found.sites == scored_sites(plots.filter(plot => plot.variety == variety), found.disease).size
   }
 
-  claim has_evidence(criteria, plots, variety, decision.decide(criteria, sites, surveys))
+  claim has_evidence(criteria, plots, variety, decision.decide(criteria, sites, grown_at, surveys))
 
   prove every found in sites.results {
     every trait: Trait {

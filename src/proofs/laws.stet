@@ -193,7 +193,7 @@ proof fn verdicts_agree(criteria: Criteria, x: Assessment, y: Assessment) {
   require x.diseases.map(found => found.sites) == y.diseases.map(found => found.sites)
   claim x.verdict == y.verdict or is_spared(criteria, x, y) or is_spared(criteria, y, x)
 
-  decision.same_verdict(criteria, x.sites, y.sites, x.diseases, y.diseases)
+  decision.same_verdict(criteria, x.sites, y.sites, x.grown_at, y.grown_at, x.diseases, y.diseases)
 }
 
 proof fn nothing_is_spared(criteria: Criteria, a: [Plot], b: [Plot], x: Assessment, y: Assessment) {
