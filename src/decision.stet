@@ -1,9 +1,10 @@
-// Turns what's known about a candidate into a verdict.
+// Turns what's known about a candidate into a verdict. Its claims' terms are in verdict_table.stet.
 import ./criteria { Bar, Count, Criteria, Region }
 import ./diseases { DiseaseResult }
 import ./measures { Trait }
 import ./plots { Name }
 import ./sites { Sites, Summary, same_results, stand_ins_are_counted, sugar_or_cane }
+import ./ways { Ways }
 
 part verdict_table, proofs/decision
 
@@ -113,29 +114,53 @@ pub fn decide(
 
   if diseases.any(found => found.disqualifies()) { return :drop(:disease) }
 
-  // An incomplete site can hold a verdict back, but can't bring one about.
-  complete = sites.complete_only()
-  if has_failed(criteria, sites)
-      and has_failed(criteria, complete)
-      and not has_unjudged_region(criteria, sites, grown_at) {
-    return :drop(:performance)
-  }
-
+  ways = Ways(sites)
+  if fails_every_way(criteria, ways, grown_at) { return :drop(:performance) }
   if diseases.any(found => found.sites < criteria.evidence.disease_sites) { return :retest }
   proof stand_ins_are_counted(sites)
-  if passes_widely_every_way(criteria, sites) { return :advance_widely }
-  if best_region(criteria, sites) is some(region) { return :advance_for(region.name) }
+  if passes_widely_every_way(criteria, ways) { return :advance_widely }
+  if best_region(criteria, ways) is some(region) { return :advance_for(region.name) }
   proof full_evidence_settles(criteria, sites, grown_at)
   :retest
 }
 
-// True if it passes widely on all of its sites, on the complete ones, and with the stand-ins.
-pub fn passes_widely_every_way(criteria: Criteria, sites: Sites) -> Bool {
-  claim result == wide_row_fits_every_way(criteria, sites)
+fn fails_every_way(criteria: Criteria, ways: Ways, grown_at: [Name]) -> Bool {
+  claim result == drop_row_fits_every_way(criteria, ways.all, grown_at)
 
-  passes_widely(criteria, sites)
-    and passes_widely(criteria, sites.complete_only())
-    and passes_widely(criteria, sites.with_stand_ins())
+  ways.support_drop(sites => has_failed(criteria, sites))
+    and not has_unjudged_region(criteria, ways.all, grown_at)
+}
+
+pub fn passes_widely_every_way(criteria: Criteria, ways: Ways) -> Bool {
+  claim result == wide_row_fits_every_way(criteria, ways.all)
+
+  ways.support_advance(sites => passes_widely(criteria, sites))
+}
+
+// The regions that pass in every way.
+pub fn passing_regions(criteria: Criteria, ways: Ways) -> List<Region> {
+  claim result
+    == criteria.regions.filter(region => region_row_fits_every_way(criteria, ways.all, region))
+
+  criteria.regions.filter(
+    region => ways.support_advance(sites => passes_in(criteria, sites, region))
+  )
+}
+
+// Of the regions that pass, the best on the leading trait. A tie goes to the one listed first.
+fn best_region(criteria: Criteria, ways: Ways) -> Region? {
+  claim never panics
+  claim (result is none) == every region in criteria.regions {
+    not region_row_fits_every_way(criteria, ways.all, region)
+  }
+
+  claim if result is some(best) {
+    any at, region in criteria.regions { region == best and is_best(criteria, ways.all, at) }
+  }
+
+  passing_regions(criteria, ways).max_by(
+    region => ways.all.in_region(region, criteria.leading_trait()).percent else panic("it passed")
+  )
 }
 
 // A good mean isn't enough, since it can hide a region where growers would lose by the variety.
@@ -152,34 +177,6 @@ fn passes_widely(criteria: Criteria, sites: Sites) -> Bool {
 
 pub fn regions_covered(criteria: Criteria, sites: Sites, trait: Trait) -> Size {
   criteria.regions.count(region => sites.in_region(region, trait).complete_sites > 0)
-}
-
-// Of the regions that pass, the best on the leading trait. A tie goes to the one listed first.
-fn best_region(criteria: Criteria, sites: Sites) -> Region? {
-  claim never panics
-  claim (result is none)
-    == every region in criteria.regions { not region_row_fits_every_way(criteria, sites, region) }
-  claim if result is some(best) {
-    any at, region in criteria.regions { region == best and is_best(criteria, sites, at) }
-  }
-
-  passing_regions(criteria, sites).max_by(
-    region => sites.in_region(region, criteria.leading_trait()).percent else panic("it passed")
-  )
-}
-
-// The regions that pass on all of their sites, on the complete ones, and with the stand-ins.
-pub fn passing_regions(criteria: Criteria, sites: Sites) -> List<Region> {
-  claim result
-    == criteria.regions.filter(region => region_row_fits_every_way(criteria, sites, region))
-
-  complete = sites.complete_only()
-  with_stand_ins = sites.with_stand_ins()
-  criteria.regions.filter(region => {
-    passes_in(criteria, sites, region)
-      and passes_in(criteria, complete, region)
-      and passes_in(criteria, with_stand_ins, region)
-  })
 }
 
 fn passes_in(criteria: Criteria, sites: Sites, region: Region) -> Bool {

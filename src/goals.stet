@@ -7,6 +7,7 @@ import ./evidence { all_sites }
 import ./measures { Trait }
 import ./plots { Name }
 import ./sites { SiteResult, Sites }
+import ./ways { Ways }
 
 part proofs/goals
 
@@ -55,8 +56,8 @@ pub fn Goal.is_met(self, criteria: Criteria, sites: Sites) -> Bool {
   }
 
   match self {
-    :wide => decision.passes_widely_every_way(criteria, sites)
-    :region(region) => decision.passing_regions(criteria, sites).has(region)
+    :wide => decision.passes_widely_every_way(criteria, Ways(sites))
+    :region(region) => decision.passing_regions(criteria, Ways(sites)).has(region)
   }
 }
 

@@ -11,6 +11,7 @@ import ./plots { Amount, Harvest, Name, Score, Trial }
 import ./serving { Aim }
 import ./site_work { SiteWork }
 import ./sites { Summary, TraitResult }
+import ./ways { Ways }
 
 // A table of verdicts, and then what's lacking for each candidate that's still in the running.
 pub fn summary(criteria: Criteria, assessments: [Assessment]) -> Text {
@@ -176,7 +177,7 @@ fn reason(criteria: Criteria, one: Assessment) -> Text {
       .join("; ")
   }
 
-  passing = decision.passing_regions(criteria, one.sites)
+  passing = decision.passing_regions(criteria, Ways(one.sites))
   var notes = List<Text>()
   for region in criteria.regions {
     poor =

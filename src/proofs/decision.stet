@@ -42,7 +42,7 @@ pub proof fn same_verdict(
 
   prove xs.any(found => found.sites < criteria.evidence.disease_sites)
     == ys.any(found => found.sites < criteria.evidence.disease_sites)
-  prove best_region(criteria, x) == best_region(criteria, y)
+  prove best_region(criteria, Ways(x)) == best_region(criteria, Ways(y))
 
   unfold decide
 }
