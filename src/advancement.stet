@@ -292,7 +292,6 @@ spec fn was_grown_at(plots: [Plot], variety: Name, site: Name) -> Bool {
 }
 
 spec fn follows_table(criteria: Criteria, one: Assessment) -> Bool {
-  opaque
   decision.decide(criteria, one.sites, one.grown_at, one.diseases) returns _
     and one.verdict == decision.decide(criteria, one.sites, one.grown_at, one.diseases)
 }

@@ -154,7 +154,7 @@ pub spec fn last_harvest_of(plots: [Plot], trial: Trial) -> Int {
 }
 
 spec fn stands_among(criteria: Criteria, own: [Plot], variety: Name) -> Bool {
-  opaque
+  opaque  // The plan's proofs only pass this on, and run out of time if they look inside it.
 
   claim if result { own.size > 0 }
 

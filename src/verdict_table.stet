@@ -38,14 +38,12 @@ spec fn region_row_fits(criteria: Criteria, sites: Sites, region: Region) -> Boo
 // A row fits only if it also fits with each trait's incomplete sites left out. One that advances
 // has to fit with the stand-ins too, and a drop waits for every region where it was grown.
 spec fn drop_row_fits_every_way(criteria: Criteria, sites: Sites, grown_at: [Name]) -> Bool {
-  opaque
   drop_row_fits(criteria, sites)
     and drop_row_fits(criteria, sites.complete_only())
     and was_compared_wherever_grown(criteria, sites, grown_at)
 }
 
 spec fn wide_row_fits_every_way(criteria: Criteria, sites: Sites) -> Bool {
-  opaque
   wide_row_fits(criteria, sites)
     and wide_row_fits(criteria, sites.complete_only())
     and wide_row_fits(criteria, sites.with_stand_ins())
@@ -59,7 +57,6 @@ spec fn region_row_fits_every_way(criteria: Criteria, sites: Sites, region: Regi
 
 // The region at `at` passes, and none that passes is ahead of it, or level and listed earlier.
 spec fn is_best(criteria: Criteria, sites: Sites, at: Int) -> Bool {
-  opaque
   best = criteria.regions.get(at) else return false
   top = sites.in_region(best, criteria.bars[0].trait).percent else return false
   region_row_fits_every_way(criteria, sites, best) and every other_at, other in criteria.regions {
@@ -71,7 +68,6 @@ spec fn is_best(criteria: Criteria, sites: Sites, at: Int) -> Bool {
 }
 
 spec fn hides_no_crop(criteria: Criteria, sites: Sites, bar: Bar, verdict: Verdict) -> Bool {
-  opaque
   match verdict {
     :advance_widely => sugar_or_cane(sites.results) is some(overall)
       and overall >= bar.advance_at.units

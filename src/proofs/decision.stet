@@ -44,7 +44,28 @@ pub proof fn same_verdict(
     == ys.any(found => found.sites < criteria.evidence.disease_sites)
   prove best_region(criteria, Ways(x)) == best_region(criteria, Ways(y))
 
+  // These steps make the proof quicker and steadier.
+  drop_rules_out_advance(criteria, x)
+  drop_rules_out_advance(criteria, y)
+  prove wide_row_fits_every_way(criteria, x) == wide_row_fits_every_way(criteria, y)
+  prove if drop_row_fits_every_way(criteria, x, x_grown)
+      and not drop_row_fits_every_way(criteria, y, y_grown) {
+    has_lost_region(criteria, y, y_grown, x_grown)
+  }
+
+  prove if drop_row_fits_every_way(criteria, y, y_grown)
+      and not drop_row_fits_every_way(criteria, x, x_grown) {
+    has_lost_region(criteria, x, x_grown, y_grown)
+  }
+
   unfold decide
+}
+
+proof fn drop_rules_out_advance(criteria: Criteria, all: Sites) {
+  claim if drop_row_fits(criteria, all) { not wide_row_fits(criteria, all) }
+  claim every region in criteria.regions {
+    if drop_row_fits(criteria, all) { not region_row_fits(criteria, all, region) }
+  }
 }
 
 // With no incomplete site and no stand-in, a candidate that's settled in every region has earned a
