@@ -158,24 +158,25 @@ fn share_kept(first: Amount, regrown: Amount) -> Amount? {
   kept
 }
 
-// A plot's yield at one harvest, under a key that ignores how its label was spelled.
-data PlotYield { key: Text, tonnes: Amount } where 0 <= tonnes <= 1000
+// A plot's yield at one harvest. The rest of its PlotId is the same for all of these plots, and
+// comparing that too would slow the whole run.
+data PlotYield { label_key: Text, tonnes: Amount } where 0 <= tonnes <= 1000
 
 fn plot_yield(plot: Plot, harvest: Harvest) -> PlotYield? {
   tonnes = try yield_at(plot, harvest)
-  PlotYield { key: spelling.key(plot.label), tonnes }
+  PlotYield { label_key: plot.label_key(), tonnes }
 }
 
 fn yields_also_in(yields: [PlotYield], others: [PlotYield]) -> List<Amount> {
   claim result == also_in(yields, others)
   claim every tonnes in result { 0 <= tonnes <= 1000 }
 
-  keys = Set.of(others.map(other => other.key))
-  yields.filter_map(one => if keys.has(one.key) { one.tonnes } else { none })
+  keys = Set.of(others.map(other => other.label_key))
+  yields.filter_map(one => if keys.has(one.label_key) { one.tonnes } else { none })
 }
 
 spec fn also_in(yields: [PlotYield], others: [PlotYield]) -> [Amount] {
-  yields.filter_map(one => if others.any(other => other.key == one.key) {
+  yields.filter_map(one => if others.any(other => other.label_key == one.label_key) {
     one.tonnes
   } else {
     none

@@ -1,5 +1,6 @@
 // What breeders record in the field: one Plot for each plot at each harvest.
 import json { Json }
+import ./spelling
 
 pub type Name = Text where not it.is_blank(), "can't be blank"
 
@@ -42,3 +43,13 @@ pub data Plot {
   sugar: Sugar? = none,
   scores: List<DiseaseScore> = [],
 }
+
+// Which plot a row belongs to. It's the same at every harvest, however the label is spelled.
+pub data PlotId { trial: read Trial, variety: read Name, label_key: Text }
+
+pub fn Plot.id(self) -> PlotId {
+  PlotId { trial: @trial, variety: @variety, label_key: @label_key() }
+}
+
+// The part of a PlotId that tells one variety's plots in one trial apart.
+pub fn Plot.label_key(self) -> Text { spelling.key(@label) }

@@ -2,7 +2,7 @@
 import ./counting
 import ./criteria { Criteria }
 import ./fields { Fields }
-import ./plots { Harvest, Name, Plot, Trial, plant_cane }
+import ./plots { Harvest, Name, Plot, PlotId, Trial, plant_cane }
 import ./spelling
 
 part proofs/standing
@@ -26,8 +26,8 @@ pub fn find(criteria: Criteria, plots: [Plot], fields: Fields) -> List<StandingT
   fields.standing_trials().filter_map(trial => inspect(criteria, trial, try by_trial.get(trial)))
 }
 
-// `own` is all of the trial's plots.
 fn inspect(criteria: Criteria, trial: Trial, own: [Plot]) -> StandingTrial? {
+  proved require every plot in own { plot.trial == trial }
   claim (result is none) == (latest(own) == 0)
   claim if result is some(found) {
     found.trial == trial
@@ -40,7 +40,7 @@ fn inspect(criteria: Criteria, trial: Trial, own: [Plot]) -> StandingTrial? {
 
   // A score or a death may be written down before the cut, so neither shows that it took place.
   last_harvest = try own.filter_map(harvest_if_cut).max()
-  varieties = Set.of(living_plots(criteria, own, last_harvest).map(plot => plot.variety))
+  varieties = Set.of(living_plots(criteria, own, last_harvest).map(id => Name(id.variety)))
   prove every name: Name { varieties.has(name) == stands_among(criteria, own, name) }
   references = criteria.references.filter(name => varieties.has(name))
   StandingTrial { trial, last_harvest, varieties, references }
@@ -70,61 +70,75 @@ fn harvest_if_cut(plot: Plot) -> Harvest? {
   }
 }
 
-// What a plot keeps from one harvest to the next, however its label is spelled.
-data PlotId { variety: Name, key: Text }
-
 fn living_plots(criteria: Criteria, own: [Plot], last_harvest: Harvest) -> List<PlotId> {
-  proved require last_harvest == latest(own)
+  proved require last_harvest == latest(own), own.size > 0
+  proved require every plot in own { plot.trial == own[0].trial }
   claim every id in result { stands_among(criteria, own, id.variety) }
   claim every name: Name {
     if stands_among(criteria, own, name) { result.any(id => id.variety == name) }
   }
 
   died = Set.of(dead_after(own, last_harvest))
-  var alive = weighed_at(own, last_harvest).filter(plot => not died.has(plot))
+  var alive = weighed_at(own, last_harvest).filter(id => not died.has(id))
 
   // Ratooning compares a plot with its own plant cane.
   if criteria.bars.any(bar => bar.trait is :ratooning) {
     planted = Set.of(weighed_at(own, plant_cane))
-    alive = alive.filter(plot => planted.has(plot))
+    alive = alive.filter(id => planted.has(id))
+  }
+
+  prove every id: PlotId {
+    alive.has(id)
+      == (id.trial == own[0].trial
+        and was_weighed(own, last_harvest, id.variety, id.label_key)
+        and is_alive(criteria, own, id.variety, id.label_key))
   }
 
   prove every id in alive {
-    was_weighed(own, latest(own), id.variety, id.key)
-      and is_alive(criteria, own, id.variety, id.key)
+    was_weighed(own, latest(own), id.variety, id.label_key)
+      and is_alive(criteria, own, id.variety, id.label_key)
   }
 
   prove every plot in own {
     if is_weighed(plot, latest(own))
         and is_alive(criteria, own, plot.variety, spelling.key(plot.label)) {
-      alive.has(PlotId { variety: plot.variety, key: spelling.key(plot.label) })
+      alive.has(PlotId {
+        trial: plot.trial,
+        variety: plot.variety,
+        label_key: spelling.key(plot.label),
+      })
     }
   }
 
   alive
 }
 
-fn weighed_at(plots: [Plot], harvest: Harvest) -> List<PlotId> {
-  claim every id in result { was_weighed(plots, harvest, id.variety, id.key) }
-  claim every plot in plots {
-    if is_weighed(plot, harvest) {
-      result.any(id => id.variety == plot.variety and id.key == spelling.key(plot.label))
-    }
+fn weighed_at(own: [Plot], harvest: Harvest) -> List<PlotId> {
+  proved require own.size > 0, every plot in own { plot.trial == own[0].trial }
+  claim every id: PlotId {
+    result.has(id)
+      == (id.trial == own[0].trial and was_weighed(own, harvest, id.variety, id.label_key))
   }
 
-  plots
-    .filter(plot => plot.harvest == harvest and plot.crop is :weighed(_))
-    .map(plot => PlotId { variety: plot.variety, key: spelling.key(plot.label) })
+  own.filter_map(plot => if plot.harvest == harvest and plot.crop is :weighed(_) {
+    plot.id()
+  } else {
+    none
+  })
 }
 
-fn dead_after(plots: [Plot], harvest: Harvest) -> List<PlotId> {
+fn dead_after(own: [Plot], harvest: Harvest) -> List<PlotId> {
+  proved require own.size > 0, every plot in own { plot.trial == own[0].trial }
   claim every id: PlotId {
-    result.has(id) == died_after(plots, harvest, id.variety, id.key)
+    result.has(id)
+      == (id.trial == own[0].trial and died_after(own, harvest, id.variety, id.label_key))
   }
 
-  plots
-    .filter(plot => plot.harvest > harvest and plot.crop is :dead)
-    .map(plot => PlotId { variety: plot.variety, key: spelling.key(plot.label) })
+  own.filter_map(plot => if plot.harvest > harvest and plot.crop is :dead {
+    plot.id()
+  } else {
+    none
+  })
 }
 
 pub spec fn is_accurate(

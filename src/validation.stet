@@ -1,6 +1,6 @@
 // Refuses plots that would otherwise give a wrong verdict without anyone noticing.
 import ./criteria { Criteria }
-import ./plots { Harvest, Name, Plot, Trial }
+import ./plots { Harvest, Name, Plot, PlotId, Trial }
 import ./spelling
 
 // `position` is the plot's index in the list that was given.
@@ -62,7 +62,7 @@ pub fn check_plots(criteria: Criteria, plots: [Plot]) {
   names = criteria.listed_varieties()
   known_varieties = Set.of(names)
   var varieties = Spellings.of(names), trials_by_site = Map<Name, Spellings>()
-  var listed = Set<(Trial, Harvest, Name, Text)>()
+  var listed = Set<(PlotId, Harvest)>()
 
   for position, plot in plots {
     invariant every i in 0..position {
@@ -80,9 +80,7 @@ pub fn check_plots(criteria: Criteria, plots: [Plot]) {
       }
 
       trials_by_site.get_or_insert(plot.trial.site, Spellings {}).add(plot.trial.name)
-      if not listed.add((plot.trial, plot.harvest, plot.variety, spelling.key(plot.label))) {
-        fail Fault.listed_twice
-      }
+      if not listed.add((plot.id(), plot.harvest)) { fail Fault.listed_twice }
     } catch fault {
       fail BadPlot { position, fault }
     }
@@ -118,8 +116,9 @@ pub spec fn are_valid(criteria: Criteria, plots: [Plot]) -> Bool {
     and every trial in (criteria.set_aside else []) { plots.any(plot => plot.trial == trial) }
 }
 
-spec fn identity(plot: Plot) -> (Trial, Harvest, Name, Text) {
-  (plot.trial, plot.harvest, plot.variety, spelling.key(plot.label))
+spec fn identity(plot: Plot) -> (PlotId, Harvest) {
+  label_key = spelling.key(plot.label)
+  (PlotId { trial: plot.trial, variety: plot.variety, label_key }, plot.harvest)
 }
 
 spec fn is_known(criteria: Criteria, plot: Plot) -> Bool {
@@ -150,23 +149,16 @@ fn check_diseases(criteria: Criteria, plot: Plot) {
 // A plot that died is often just left blank from then on. Leaving it out would flatter its
 // variety, so the breeder has to say whether it's dead or lost.
 pub fn find_blank_after_death(plots: [Plot]) -> Size? {
-  var first_deaths = Map<(Trial, Name, Text), Harvest>()
+  var first_deaths = Map<PlotId, Harvest>()
   for plot in plots {
     if plot.crop is not :dead { continue }
-    edit first = first_deaths.get_or_insert(ground_of(plot), plot.harvest)
+    edit first = first_deaths.get_or_insert(plot.id(), plot.harvest)
     first = min(first, plot.harvest)
   }
 
   plots.find_where(plot => {
-    plot.crop is :blank
-      and first_deaths.get(ground_of(plot)) is some(death)
-      and death < plot.harvest
+    plot.crop is :blank and first_deaths.get(plot.id()) is some(death) and death < plot.harvest
   })
-}
-
-// What a plot's rows have in common from one harvest to the next.
-fn ground_of(plot: Plot) -> (Trial, Name, Text) {
-  (plot.trial, plot.variety, spelling.key(plot.label))
 }
 
 // The first spelling of each name so far.

@@ -68,14 +68,15 @@ proof fn paired_in_units(plots: [Plot], ratoon: Harvest, harvest: Harvest, other
 
   prove every plot in plots {
     if yield_at(plot, harvest) is not none {
-      is_paired(planted, ratoons, plot) == others.any(one => one.key == spelling.key(plot.label))
+      is_paired(planted, ratoons, plot)
+        == others.any(one => one.label_key == spelling.key(plot.label))
     }
   }
 
   counting.filter_maps_agree(
     plots,
     plot => plot_yield(plot, harvest),
-    one => if others.any(twin => twin.key == one.key) { one.tonnes } else { none },
+    one => if others.any(twin => twin.label_key == one.label_key) { one.tonnes } else { none },
     plot => is_paired(planted, ratoons, plot),
     plot => yield_at(plot, harvest),
   )
