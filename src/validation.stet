@@ -55,8 +55,24 @@ UnusedTrial is Shown {
   }
 }
 
+// Of several mistakes, the first in this order is the one that's reported.
 pub fn check_plots(criteria: Criteria, plots: [Plot]) {
   claim if succeeds { are_valid(criteria, plots) }
+
+  check_rows(criteria, plots)
+  if find_blank_after_death(plots) is some(position) {
+    fail BadPlot { position, fault: :blank_after_death }
+  }
+
+  check_varieties_have_plots(criteria, plots)
+  check_set_aside_has_plots(criteria, plots)
+}
+
+// Checks each row against the criteria, and against the rows before it.
+fn check_rows(criteria: Criteria, plots: [Plot]) {
+  claim if succeeds {
+    plots.all_distinct(plot => identity(plot)) and every plot in plots { is_known(criteria, plot) }
+  }
 
   sites = Set.of(criteria.sites())
   names = criteria.listed_varieties()
@@ -85,9 +101,37 @@ pub fn check_plots(criteria: Criteria, plots: [Plot]) {
       fail BadPlot { position, fault }
     }
   }
+}
 
-  if find_blank_after_death(plots) is some(position) {
-    fail BadPlot { position, fault: :blank_after_death }
+// A score under a misspelled name could otherwise never disqualify.
+fn check_diseases(criteria: Criteria, plot: Plot) {
+  claim succeeds == has_known_diseases(criteria, plot)
+
+  for scored in plot.scores {
+    if not criteria.diseases.any(disease => disease.name == scored.disease) {
+      fail Fault.unknown_disease(scored.disease)
+    }
+  }
+}
+
+// A plot that died is often just left blank from then on. Leaving it out would flatter its
+// variety, so the breeder has to say whether it's dead or lost.
+pub fn find_blank_after_death(plots: [Plot]) -> Size? {
+  var first_deaths = Map<PlotId, Harvest>()
+  for plot in plots {
+    if plot.crop is not :dead { continue }
+    edit first = first_deaths.get_or_insert(plot.id(), plot.harvest)
+    first = min(first, plot.harvest)
+  }
+
+  plots.find_where(plot => {
+    plot.crop is :blank and first_deaths.get(plot.id()) is some(death) and death < plot.harvest
+  })
+}
+
+fn check_varieties_have_plots(criteria: Criteria, plots: [Plot]) {
+  claim if succeeds {
+    every name in (criteria.candidates else []) { plots.any(plot => plot.variety == name) }
   }
 
   grown = Set.of(plots.map(plot => plot.variety))
@@ -98,12 +142,17 @@ pub fn check_plots(criteria: Criteria, plots: [Plot]) {
   if (criteria.candidates else []).first_where(name => not grown.has(name)) is some(name) {
     fail UnusedCandidate { name }
   }
+}
 
-  if criteria.set_aside is some(spoiled) {
-    trials = Set.of(plots.map(plot => plot.trial))
-    if spoiled.first_where(trial => not trials.has(trial)) is some(trial) {
-      fail UnusedTrial { trial }
-    }
+fn check_set_aside_has_plots(criteria: Criteria, plots: [Plot]) {
+  claim if succeeds {
+    every trial in (criteria.set_aside else []) { plots.any(plot => plot.trial == trial) }
+  }
+
+  spoiled = criteria.set_aside else return
+  trials = Set.of(plots.map(plot => plot.trial))
+  if spoiled.first_where(trial => not trials.has(trial)) is some(trial) {
+    fail UnusedTrial { trial }
   }
 }
 
@@ -133,32 +182,6 @@ spec fn has_known_diseases(criteria: Criteria, plot: Plot) -> Bool {
   every scored in plot.scores {
     any disease in criteria.diseases { disease.name == scored.disease }
   }
-}
-
-// A score under a misspelled name could otherwise never disqualify.
-fn check_diseases(criteria: Criteria, plot: Plot) {
-  claim succeeds == has_known_diseases(criteria, plot)
-
-  for scored in plot.scores {
-    if not criteria.diseases.any(disease => disease.name == scored.disease) {
-      fail Fault.unknown_disease(scored.disease)
-    }
-  }
-}
-
-// A plot that died is often just left blank from then on. Leaving it out would flatter its
-// variety, so the breeder has to say whether it's dead or lost.
-pub fn find_blank_after_death(plots: [Plot]) -> Size? {
-  var first_deaths = Map<PlotId, Harvest>()
-  for plot in plots {
-    if plot.crop is not :dead { continue }
-    edit first = first_deaths.get_or_insert(plot.id(), plot.harvest)
-    first = min(first, plot.harvest)
-  }
-
-  plots.find_where(plot => {
-    plot.crop is :blank and first_deaths.get(plot.id()) is some(death) and death < plot.harvest
-  })
 }
 
 // The first spelling of each name so far.
