@@ -66,29 +66,41 @@ pub fn parse(text: Str, diseases: [Disease]) -> Sheet {
   separator = csv.guess_separator(text)
   if find_swallowing_row(text, separator) is some(line) { fail StrayQuote { line } }
 
-  var reader = csv.named_reader(text, separator)
-  reader.rename_columns(heading => spelling.key(heading))
+  var reader = open_rows(text, separator)
   for column in fixed_columns + diseases.map(disease => Text(disease.name)) {
     if not reader.names.has(spelling.key(column)) { fail MissingColumn { column } }
   }
 
-  var sheet = Sheet { plots: [], lines: [] }, blank_cells = Map<Size, Text>()
+  var sheet = Sheet { plots: [], lines: [] }
   while reader.next() {
     if reader.row.all(cell => cell.is_blank()) { continue }
-    plot = read_plot(reader, diseases)
-    if plot.crop is :blank { blank_cells[sheet.plots.size] = cell(reader, "yield").text }
-    sheet.plots.push(plot)
+    sheet.plots.push(read_plot(reader, diseases))
     sheet.lines.push(reader.line)
   }
 
-  // `evaluate` would refuse this too, but couldn't quote the cell.
+  // `evaluate` asks this too, since its callers may build their own plots. Here it's a mistake in a
+  // cell, so it's reported like the others, before any mistake in the names.
   if validation.find_blank_after_death(sheet.plots) is some(position) {
-    written = blank_cells.get(position) else panic("its yield is blank")
-    line = sheet.lines[position]
-    fail BadCell { line, column: "yield", cell: written, expected: :still_dead }
+    fail bad_yield(text, separator, sheet.lines[position], :still_dead)
   }
 
   sheet
+}
+
+fn open_rows(text: Str, separator: csv.Separator) -> csv.Reader {
+  var reader = csv.named_reader(text, separator)
+  reader.rename_columns(heading => spelling.key(heading))
+  reader
+}
+
+// Goes back to a row to quote its yield, since a Plot doesn't keep how that was written.
+fn bad_yield(text: Str, separator: csv.Separator, line: Size, expected: Expected) -> BadCell {
+  var reader = open_rows(text, separator)
+  while reader.next() {
+    if reader.line == line { return cell(reader, "yield").is_not(expected) }
+  }
+
+  panic("that line was read before")
 }
 
 // A lone quote, such as a ditto mark, opens a cell that runs on to the next one and takes in the
@@ -122,15 +134,24 @@ fn read_plot(row: csv.Reader, diseases: [Disease]) -> Plot {
     crop: cell(row, "yield").crop(),
     sugar: cell(row, "sugar").sugar(),
     scores: diseases.filter_map(disease => {
-      DiseaseScore { disease: disease.name, score: try cell(row, disease.name).score() }
+      DiseaseScore { disease: disease.name, score: try score_cell(row, disease).score() }
     }),
   }
 }
 
 type Cell { line: Size, column: Str, text: Str }
 
-fn cell(row: csv.Reader, column: Str) -> Cell {
-  text = row.get(spelling.key(column)) else panic("the columns were checked")
+// Each fixed column's name is already its key.
+fn cell(row: csv.Reader, column: Str) -> Cell { cell_under(row, column, column) }
+
+fn score_cell(row: csv.Reader, disease: Disease) -> Cell {
+  cell_under(row, spelling.key(disease.name), disease.name)
+}
+
+fn cell_under(row: csv.Reader, key: Str, column: Str) -> Cell {
+  from row, column
+
+  text = row.get(key) else panic("the columns were checked")
   Cell { line: row.line, column, text: unicode.trim(text) }
 }
 
