@@ -146,16 +146,16 @@ test "any bar's comparison, even at an incomplete site, lets a region be judged"
 }
 
 // laws.stet proves what such a plot can change. This also shows that it isn't refused.
-test "an empty plot changes no advance or percentage" {
+test "a plot with no data changes no advance or percentage" {
   plots = south(110) + coast(100)
-  empty = plot(
+  no_data = plot(
     each("A", "R1"),
     each(:lost, :blank),
     each(1, 2, 3),
     trial: trial_at(each("Araras", "Valparaíso"), each("T1", "T2")),
     label: "2",
   )
-  assessed = evaluate(sample_criteria(), [empty] + plots)[0]
+  assessed = evaluate(sample_criteria(), [no_data] + plots)[0]
   expect assessed.verdict == :advance_widely
   expect assessed.sites.overall(:cane_yield)
     == Summary { percent: 105, sites: 4, complete_sites: 4 }

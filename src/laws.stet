@@ -4,14 +4,15 @@ part of advancement
 
 // Blank plots with no sample or score change no percentage and no verdict, however many there are,
 // wherever they're listed, and whether they're a candidate's or a reference's.
-pub proof fn blank_plots_change_nothing(
+pub proof fn blank_plots_with_no_data_change_nothing(
   criteria: Criteria,
   a: [Plot],
   b: [Plot],
   x: Assessment,
   y: Assessment,
 ) {
-  require a.filter(plot => not is_blank(plot)) == b.filter(plot => not is_blank(plot))
+  require a.filter(plot => not is_blank_with_no_data(plot))
+    == b.filter(plot => not is_blank_with_no_data(plot))
   require x.variety == y.variety
   claim if evaluate(criteria, a) returns xs
       and xs.has(x)
@@ -19,20 +20,20 @@ pub proof fn blank_plots_change_nothing(
       and ys.has(y) {
     same_outcome(x, y)
   } by {
-    without_blank_plots(criteria, a, b, x, y)
+    without_blank_plots_with_no_data(criteria, a, b, x, y)
   }
 }
 
 // Nor do lost ones, except that they can turn a drop for performance into a retest, by showing that
 // the candidate was grown in a region with no comparison.
-pub proof fn empty_plots_only_hold_off_a_drop(
+pub proof fn plots_with_no_data_only_hold_off_a_drop(
   criteria: Criteria,
   a: [Plot],
   b: [Plot],
   x: Assessment,
   y: Assessment,
 ) {
-  require a.filter(plot => not is_empty(plot)) == b.filter(plot => not is_empty(plot))
+  require a.filter(plot => not has_no_data(plot)) == b.filter(plot => not has_no_data(plot))
   require x.variety == y.variety
   claim if evaluate(criteria, a) returns xs
       and xs.has(x)
@@ -40,13 +41,13 @@ pub proof fn empty_plots_only_hold_off_a_drop(
       and ys.has(y) {
     same_outcome_unless_spared(criteria, x, y)
   } by {
-    without_empty_plots(criteria, a, b, x, y)
+    without_plots_with_no_data(criteria, a, b, x, y)
   }
 }
 
 // A lost or blank plot that was sampled or scored still changes no result for cane yield or
 // ratooning.
-pub proof fn lost_plots_change_no_yield(
+pub proof fn lost_or_blank_plots_change_no_yield(
   criteria: Criteria,
   a: [Plot],
   b: [Plot],
@@ -120,11 +121,12 @@ spec fn bears_on(criteria: Criteria, plots: [Plot], variety: Name, plot: Plot) -
     })
 }
 
-spec fn is_empty(plot: Plot) -> Bool {
+// Its yield is lost or blank, and it has no sample or score.
+spec fn has_no_data(plot: Plot) -> Bool {
   not has_yield(plot) and plot.sugar is none and plot.scores.size == 0
 }
 
-spec fn is_blank(plot: Plot) -> Bool { is_empty(plot) and plot.crop is :blank }
+spec fn is_blank_with_no_data(plot: Plot) -> Bool { has_no_data(plot) and plot.crop is :blank }
 
 spec fn same_outcome(x: Assessment, y: Assessment) -> Bool {
   x.verdict == y.verdict and every trait: Trait { same_results(x.sites, y.sites, trait) }

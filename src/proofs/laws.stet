@@ -10,40 +10,41 @@ spec fn is_assessed(criteria: Criteria, plots: [Plot], one: Assessment) -> Bool 
     and (one.verdict == :drop(:disease)) == is_diseased(criteria, plots, one.variety)
 }
 
-proof fn without_blank_plots(
+proof fn without_blank_plots_with_no_data(
   criteria: Criteria,
   a: [Plot],
   b: [Plot],
   x: Assessment,
   y: Assessment,
 ) {
-  require a.filter(plot => not is_blank(plot)) == b.filter(plot => not is_blank(plot))
+  require a.filter(plot => not is_blank_with_no_data(plot))
+    == b.filter(plot => not is_blank_with_no_data(plot))
   require is_assessed(criteria, a, x), is_assessed(criteria, b, y), x.variety == y.variety
   require follows_table(criteria, x), follows_table(criteria, y)
   claim same_outcome(x, y)
 
   prove every trait: Trait { agree(criteria, a, b, x.variety, trait) } by {
-    agree_without(criteria, a, b, x.variety, trait, plot => not is_blank(plot))
+    agree_without(criteria, a, b, x.variety, trait, plot => not is_blank_with_no_data(plot))
   }
 
   outcomes_agree(criteria, a, b, x, y)
   nothing_is_spared(criteria, a, b, x, y)
 }
 
-proof fn without_empty_plots(
+proof fn without_plots_with_no_data(
   criteria: Criteria,
   a: [Plot],
   b: [Plot],
   x: Assessment,
   y: Assessment,
 ) {
-  require a.filter(plot => not is_empty(plot)) == b.filter(plot => not is_empty(plot))
+  require a.filter(plot => not has_no_data(plot)) == b.filter(plot => not has_no_data(plot))
   require is_assessed(criteria, a, x), is_assessed(criteria, b, y), x.variety == y.variety
   require follows_table(criteria, x), follows_table(criteria, y)
   claim same_outcome_unless_spared(criteria, x, y)
 
   prove every trait: Trait { agree(criteria, a, b, x.variety, trait) } by {
-    agree_without(criteria, a, b, x.variety, trait, plot => not is_empty(plot))
+    agree_without(criteria, a, b, x.variety, trait, plot => not has_no_data(plot))
   }
 
   outcomes_agree(criteria, a, b, x, y)
