@@ -1,7 +1,7 @@
 // The library's entry point. `evaluate` decides which candidate varieties advance.
 import ./comparisons { Comparison, agree, are_all_comparisons, baseline_of, is_read, result_of }
 import ./counting
-import ./criteria { Criteria, Disease }
+import ./criteria { Criteria, Disease, Split }
 import ./decision { Verdict }
 import ./diseases { DiseaseResult, is_disqualifying, scored_sites }
 import ./evidence { has_evidence }
@@ -12,7 +12,7 @@ import ./records { Records }
 import ./sites { Sites, are_all_sites, same_results }
 import ./validation
 
-part laws, proofs/laws
+part laws, proofs/advancement, proofs/laws
 
 // A verdict, and the working behind it.
 pub data Assessment {
@@ -135,19 +135,22 @@ pub fn evaluate(criteria: Criteria, plots: [Plot]) -> List<Assessment> {
   criteria.check_names()
   validation.check_plots(criteria, plots)
 
-  records = Records(criteria.counted(plots))
-  counted = by_variety(records.plots)
-  left_out = by_variety(criteria.left_out(plots))
+  Split { counted, set_aside } = take criteria.split(plots)
+  records = Records(counted)
+  own = by_variety(records.plots)
+  own_set_aside = by_variety(set_aside)
   prove every name: Name {
-    is_diseased(criteria, records.plots + (left_out.get(name) else []), name)
-      == is_diseased(criteria, plots, name)
+    is_diseased(criteria, plots, name)
+      == (is_diseased(criteria, records.plots, name)
+        or is_diseased(criteria, own_set_aside.get(name) else [], name))
   } by {
     no_score_is_missed(criteria, plots, name)
   }
 
-  candidates_in(criteria, plots).map(
-    name => assess(records, criteria, name, counted.get(name) else [], left_out.get(name) else [])
-  )
+  candidates_in(criteria, plots).map(name => {
+    one = assess(records, criteria, name, own.get(name) else [])
+    drop_if_diseased(criteria, one, own_set_aside.get(name) else [])
+  })
 }
 
 fn candidates_in(criteria: Criteria, plots: [Plot]) -> List<Name> {
@@ -171,19 +174,11 @@ fn by_variety(plots: [Plot]) -> Map<Name, List<Plot>> {
   plots.group_by(plot => plot.variety)
 }
 
-// `left_out` is the variety's plots in the trials that are set aside.
-fn assess(
-  records: Records,
-  criteria: Criteria,
-  variety: Name,
-  own: [Plot],
-  left_out: [Plot],
-) -> Assessment {
+// Assesses a variety on the plots that count. `own` is its share of them.
+fn assess(records: Records, criteria: Criteria, variety: Name, own: [Plot]) -> Assessment {
   proved require own == records.plots.filter(plot => plot.variety == variety)
-  proved require every plot in left_out { plot.variety == variety }
   claim result.variety == variety
-  claim (result.verdict == :drop(:disease))
-    == is_diseased(criteria, records.plots + left_out, variety)
+  claim (result.verdict == :drop(:disease)) == is_diseased(criteria, records.plots, variety)
   claim lists_real_sites(records.plots, result)
   claim has_evidence(criteria, records.plots, variety, result.verdict)
   claim if result.verdict == :drop(:performance) {
@@ -208,7 +203,7 @@ fn assess(
   compared = comparisons.compare_all(records, criteria, variety, own)
   by_site = Sites(criteria, compared)
   grown_at = sites.where_grown(own)
-  surveys = diseases.survey_all(criteria.diseases, own, left_out)
+  surveys = diseases.survey_all(criteria.diseases, own)
   verdict = decision.decide(criteria, by_site, grown_at, surveys)
   proof evidence.verdict_has_evidence(
     criteria, records.plots, variety, compared, by_site, grown_at, surveys,
@@ -223,6 +218,32 @@ fn assess(
     diseases: surveys,
     comparisons: compared,
   }
+}
+
+// This is all that the trials that are set aside can change. `set_aside` is the candidate's plots
+// in them. If it's already dropped for disease, the score that's shown stays one that counts.
+fn drop_if_diseased(criteria: Criteria, take one: Assessment, set_aside: [Plot]) -> Assessment {
+  proved require every plot in set_aside { plot.variety == one.variety }
+  proved require one.diseases.map(found => found.disease) == criteria.diseases
+  proved require follows_table(criteria, one), lists_real_gaps(criteria, one)
+  spec before = old one
+  claim result == Assessment { ..before, verdict: result.verdict, diseases: result.diseases }
+  claim if is_diseased(criteria, set_aside, before.variety) {
+    result.verdict == :drop(:disease)
+  } else {
+    result == before
+  }
+
+  claim result.diseases.map(found => found.disease) == criteria.diseases
+  claim every at, found in before.diseases { result.diseases[at].sites == found.sites }
+  claim follows_table(criteria, result) and lists_real_gaps(criteria, result)
+
+  if one.verdict is :drop(:disease) { return one }
+  surveys = one.diseases.map(found => found.or_disqualified_by(set_aside))
+  if not surveys.any(found => found.disqualifies()) { return one }
+
+  verdict = decision.decide(criteria, one.sites, one.grown_at, surveys)
+  Assessment { ..one, verdict, diseases: surveys }
 }
 
 // Sorts by verdict, and then by the leading trait.
@@ -246,12 +267,6 @@ spec fn is_diseased(criteria: Criteria, plots: [Plot], variety: Name) -> Bool {
   any plot in plots {
     plot.variety == variety and any disease in criteria.diseases { is_disqualifying(plot, disease) }
   }
-}
-
-proof fn no_score_is_missed(criteria: Criteria, plots: [Plot], variety: Name) {
-  spec left_out = criteria.left_out(plots).filter(plot => plot.variety == variety)
-  claim is_diseased(criteria, criteria.counted(plots) + left_out, variety)
-    == is_diseased(criteria, plots, variety)
 }
 
 spec fn has_every_survey(criteria: Criteria, plots: [Plot], one: Assessment) -> Bool {

@@ -119,20 +119,28 @@ pub spec fn Criteria.has_site(self, site: Name) -> Bool {
   any region in @regions { region.sites.has(site) }
 }
 
-// The plots that count, which are those of the trials that aren't set aside.
-pub fn Criteria.counted(self, plots: [Plot]) -> List<Plot> {
-  claim result == plots.filter(plot => not @sets_aside(plot.trial))
-  claim if (@set_aside else []).is_empty() { result == plots }
+// A sheet's plots, by whether their trial is set aside.
+pub data Split { counted: List<Plot> = [], set_aside: List<Plot> = [] }
+
+pub fn Criteria.split(self, plots: [Plot]) -> Split {
+  claim result.counted == @counted(plots)
+  claim result.set_aside == plots.filter(plot => @sets_aside(plot.trial))
+  claim if (@set_aside else []).is_empty() { result.counted == plots }
 
   spoiled = Set.of(@set_aside else [])
-  plots.filter(plot => not spoiled.has(plot.trial))
+  var parts = Split {}
+  for at, plot in plots {
+    invariant parts.counted == @counted(plots[..at])
+    invariant parts.set_aside == plots[..at].filter(earlier => @sets_aside(earlier.trial))
+
+    if spoiled.has(plot.trial) { parts.set_aside.push(plot) } else { parts.counted.push(plot) }
+  }
+
+  parts
 }
 
-pub fn Criteria.left_out(self, plots: [Plot]) -> List<Plot> {
-  claim result == plots.filter(plot => @sets_aside(plot.trial))
-
-  spoiled = Set.of(@set_aside else [])
-  plots.filter(plot => spoiled.has(plot.trial))
+pub spec fn Criteria.counted(self, plots: [Plot]) -> [Plot] {
+  plots.filter(plot => not @sets_aside(plot.trial))
 }
 
 pub spec fn Criteria.sets_aside(self, trial: Trial) -> Bool { (@set_aside else []).has(trial) }

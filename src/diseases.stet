@@ -1,5 +1,6 @@
-// Finds a candidate's worst score for each disease. Every score counts, even on a lost plot or in a
-// trial with no references, since the disease may be why the plot was lost.
+// Finds a candidate's worst score for each disease. A score counts even on a lost plot or in a
+// trial with no references, since the disease may be why the plot was lost. In a trial that's set
+// aside, it counts only if it disqualifies.
 import ./counting { different }
 import ./criteria { Disease }
 import ./plots { Harvest, Name, Plot, Score, Trial }
@@ -31,23 +32,26 @@ pub spec fn is_scored(plot: Plot, disease: Disease) -> Bool {
   any scored in plot.scores { scored.disease == disease.name }
 }
 
-// `own` is a variety's plots that count, and `left_out` is those in trials that are set aside. A
-// score among the latter is taken only if it disqualifies, and none among the former does.
-pub fn survey_all(diseases: [Disease], own: [Plot], left_out: [Plot]) -> List<DiseaseResult> {
+// Takes the worst score on plots that are set aside, if it disqualifies. They never add a site.
+pub fn DiseaseResult.or_disqualified_by(self, set_aside: [Plot]) -> DiseaseResult {
+  claim result.disease == @disease and result.sites == @sites
+  claim result.disqualifies()
+    == (@disqualifies() or set_aside.any(plot => is_disqualifying(plot, @disease)))
+  claim result.disqualifies() or result == self
+
+  aside = survey(@disease, set_aside)
+  if aside.disqualifies() { DiseaseResult { ..self, worst: aside.worst } } else { self }
+}
+
+// `own` is a variety's plots that count.
+pub fn survey_all(diseases: [Disease], own: [Plot]) -> List<DiseaseResult> {
   claim result.map(found => found.disease) == diseases
-  claim result.any(found => found.disqualifies()) == any disease in diseases {
-    (own + left_out).any(plot => is_disqualifying(plot, disease))
-  }
+  claim result.any(found => found.disqualifies())
+    == any disease in diseases { own.any(plot => is_disqualifying(plot, disease)) }
 
   claim every found in result { found.sites == scored_sites(own, found.disease).size }
 
-  surveys = diseases.map(disease => survey(disease, own))
-  if surveys.any(found => found.disqualifies()) { return surveys }
-
-  surveys.map(found => {
-    aside = survey(found.disease, left_out)
-    if aside.disqualifies() { DiseaseResult { ..found, worst: aside.worst } } else { found }
-  })
+  diseases.map(disease => survey(disease, own))
 }
 
 // `own` is plots of one variety.

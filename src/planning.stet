@@ -78,7 +78,7 @@ pub fn plan(criteria: Criteria, plots: [Plot], fields: Fields) -> Plan {
   assessments = advancement.evaluate(criteria, plots)
   fields.check_names(criteria, plots)
 
-  plan_in_order(criteria, criteria.counted(plots), fields, to_serve(criteria, assessments))
+  plan_in_order(criteria, criteria.split(plots).counted, fields, to_serve(criteria, assessments))
 }
 
 spec fn is_planned(
