@@ -4,12 +4,14 @@
 // reads or prints.
 import cli
 import io
+import json
 import system
-import ./advancement { Assessment }
+import ./advancement
 import ./criteria { Criteria }
 import ./fields { BadField }
-import ./planning { Plan }
-import ./plot_sheet { Sheet }
+import ./planning
+import ./plot_sheet
+import ./plots { Plot }
 import ./report
 import ./spelling
 import ./validation { BadPlot }
@@ -41,52 +43,47 @@ fn read_file(file: cli.File) -> Text {
 
 fn bad_input(message: Str) -> Stop { Stop { failure: :bad_input, message } }
 
-fn bad_plot(sheet: Sheet, bad: BadPlot) -> Stop {
-  bad_input("plots: line {sheet.lines[bad.position]}: {bad.fault}")
+// What to print. A plan comes with the text of its fields.
+type Request = verdicts | working(variety: Text) | plan(fields: Text)
+
+data UnknownCandidate { name: Text }
+
+fn read_request(options: Options) -> Request {
+  if options.plan is some(file) { return :plan(read_file(file)) }
+  if options.variety is some(name) { :working(name) } else { :verdicts }
 }
 
-fn parse_sheet(rules: Criteria, text: Str) -> Sheet {
-  plot_sheet.parse(text, rules.diseases) catch e { fail bad_input("plots: {e}") }
-}
-
-fn assess_sheet(rules: Criteria, text: Str) -> List<Assessment> {
-  sheet = parse_sheet(rules, text)
-  advancement.evaluate(rules, sheet.plots) catch e {
-    fail match e {
-      BadPlot(bad) => bad_plot(sheet, bad)
-      else => bad_input("criteria: {e}")
+fn answer(rules: Criteria, plots: [Plot], request: Request) -> Text {
+  match request {
+    :verdicts => report.summary(rules, advancement.evaluate(rules, plots))
+    :working(name) => {
+      assessments = advancement.evaluate(rules, plots)
+      chosen = assessments.first_where(one => spelling.key(one.variety) == spelling.key(name))
+        else fail UnknownCandidate { name }
+      report.detail(rules, chosen)
     }
+    :plan(text) => report.field_work(planning.plan(rules, plots, fields.parse(text)))
   }
 }
 
-fn plan_sheet(rules: Criteria, text: Str, fields_text: Str) -> Plan {
-  sheet = parse_sheet(rules, text)
-  available = fields.parse(fields_text) catch e { fail bad_input("fields: {e}") }
-  planning.plan(rules, sheet.plots, available) catch e {
+// Reads the sheet and answers the request, or else says which file has the mistake.
+fn respond(rules: Criteria, plots_text: Str, request: Request) -> Text {
+  sheet = plot_sheet.parse(plots_text, rules.diseases) catch e { fail bad_input("plots: {e}") }
+  answer(rules, sheet.plots, request) catch e {
     fail match e {
-      BadPlot(bad) => bad_plot(sheet, bad)
+      BadPlot(bad) => bad_input("plots: line {sheet.lines[bad.position]}: {bad.fault}")
+      json.Error(bad) => bad_input("fields: {bad}")
       BadField(bad) => bad_input("fields: {bad}")
+      UnknownCandidate(unknown) => bad_input("no candidate is named \"{unknown.name}\"")
       else => bad_input("criteria: {e}")
     }
   }
-}
-
-fn render(rules: Criteria, assessments: [Assessment], variety: Text?) -> Text {
-  name = variety else return report.summary(rules, assessments)
-  chosen = assessments.first_where(one => spelling.key(one.variety) == spelling.key(name))
-    else fail bad_input("no candidate is named \"{name}\"")
-  report.detail(rules, chosen)
 }
 
 fn run(options: Options) {
   criteria_text = read_file(options.criteria)
   rules = criteria.parse(criteria_text) catch e { fail bad_input("criteria: {e}") }
-  output = if options.plan is some(file) {
-    report.field_work(plan_sheet(rules, read_file(options.plots), read_file(file)))
-  } else {
-    render(rules, assess_sheet(rules, read_file(options.plots)), options.variety)
-  }
-
+  output = respond(rules, read_file(options.plots), read_request(options))
   io.write_stdout(output) catch e {
     fail Stop { failure: :lost_output, message: "the output is incomplete: {e}" }
   }

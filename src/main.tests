@@ -138,12 +138,13 @@ test "a damaged sheet is assessed or refused, without a panic" (
 
   var rules = criteria.parse(criteria_file)
   if not lists_candidates { rules.candidates = none }
-  assessments = assess_sheet(rules, damaged.utf8_lossy()) catch stop {
+  text = damaged.utf8_lossy()
+  verdicts = respond(rules, text, :verdicts) catch stop {
     expect stop.failure is :bad_input
     return
   }
 
-  verdicts = report.summary(rules, assessments)
+  assessments = advancement.evaluate(rules, plot_sheet.parse(text, rules.diseases).plots)
   for one in assessments { expect report.detail(rules, one).contains(": ") }
   expect verdicts.lines().size > assessments.size
 }
