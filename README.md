@@ -255,7 +255,7 @@ whole sheet. The others leave out the trials that are set aside.
   the place, for the trait and by the amount that it says.
 
 These are proved of `plan`, for every call that returns. Its claims are in src/planning.stet and
-src/standing.stet, and their terms in src/promises.stet.
+src/plan/standing.stet, and their terms in src/plan/promises.stet.
 - **Room.** No site's new trial has more varieties than its room.
 - **References.** A new trial has every reference. A trial is cut only if the fields list it, with
   all of its standing references, which are enough, and with no candidate that doesn't stand there.

@@ -1,10 +1,10 @@
 // Sets a candidate beside the references that grew in the same trial, one harvest at a time.
 import ./arithmetic { exact_mean, mean }
+import ./counting
 import ./criteria { Criteria }
 import ./measures { Trait, at_harvest, exact_measure, measure }
 import ./plots { Amount, Harvest, Name, Plot, Trial, plant_cane }
 import ./records { Records }
-import ./counting
 
 part proofs/comparisons
 

@@ -1,19 +1,32 @@
-// The library's entry point for next season's field work.
+// The library's entry point for next season's field work. The steps are in plan/.
+//
+// Once for the whole plan:
+//   standing        finds the varieties that are still alive in the trials that can be cut again
+//   new_trials      keeps track of each site's room, as candidates are planted
+// Then for each candidate, best first, candidate_work puts these together:
+//   cuts            chooses the standing trials to cut again for it
+//   head_start      is what it has without any planting: complete sites, those cuts, and scores
+//   goals           lists what it may aim for
+//   site_choice     chooses where to plant it for one goal
+// At the end:
+//   site_work       gathers the candidates' work into each site's
+//
+// promises has the terms of this module's claims.
 import ./advancement { Assessment }
 import ./counting
 import ./criteria { Bar, Criteria }
-import ./cuts
 import ./evidence { all_sites }
 import ./fields { Fields }
-import ./goals
-import ./new_trials { NewTrials }
-import ./plots { Name, Plot, Trial }
-import ./promises {
+import ./plan/candidate_work { CandidateWork }
+import ./plan/cuts
+import ./plan/goals
+import ./plan/new_trials { NewTrials }
+import ./plan/promises {
   avoids_set_aside, fits_room, has_references, involves, scores_only_what_grows, will_have_evidence,
 }
-import ./serving { CandidateWork }
-import ./site_work { SiteWork }
-import ./standing { StandingTrial, standing_references, stands }
+import ./plan/site_work { SiteWork }
+import ./plan/standing { StandingTrial, standing_references, stands }
+import ./plots { Name, Plot, Trial }
 
 part proofs/planning
 
@@ -134,7 +147,7 @@ fn plan_in_order(criteria: Criteria, plots: [Plot], fields: Fields, served: [Ass
     invariant holds_just(new_trials, candidates)
 
     own = by_variety.get(one.variety) else []
-    work = serving.serve(criteria, standing_trials, new_trials, one, own)
+    work = candidate_work.serve(criteria, standing_trials, new_trials, one, own)
     new_trials.plant(one.variety, work.planted)
     candidates.push(work)
   }

@@ -1,9 +1,9 @@
 // The sample criteria have two references. A site needs two harvests, a region two sites, wide
 // advancement three sites in two regions, and smut one site.
 import ./fields { BadField, Field, Room }
-import ./footing { Scoring }
+import ./plan/head_start { Scoring }
+import ./plan/site_work { DiseaseScoring, TrialCut }
 import ./samples { coast, grown, sample_criteria, south, trial_at }
-import ./site_work { DiseaseScoring, TrialCut }
 
 // A's plots under another name, to go beside references that are already there.
 fn as_variety(variety: Name, plots: [Plot]) -> List<Plot> {

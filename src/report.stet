@@ -6,10 +6,10 @@ import ./criteria { Criteria, Percent }
 import ./decision { Verdict }
 import ./gaps { Need, Tally }
 import ./measures { Trait }
+import ./plan/candidate_work { Aim }
+import ./plan/site_work { SiteWork }
 import ./planning { Plan }
 import ./plots { Amount, Harvest, Name, Score, Trial }
-import ./serving { Aim }
-import ./site_work { SiteWork }
 import ./sites { Summary, TraitResult }
 import ./ways { Ways }
 

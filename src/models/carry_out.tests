@@ -3,11 +3,11 @@
 import ../advancement { Assessment, evaluate }
 import ../criteria { Criteria }
 import ../decision
-import ../goals { Goal }
+import ../plan/goals { Goal }
+import ../plan/site_work { SiteWork, TrialCut }
 import ../planning
 import ../plots { DiseaseScore, Harvest, Name, Plot, Trial }
 import ../samples { plot }
-import ../site_work { SiteWork, TrialCut }
 import ./plan_model { Program }
 import ./random_programs { random_program }
 import ./verdict_model { is_same_plot }

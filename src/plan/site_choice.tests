@@ -1,9 +1,9 @@
 // The sample criteria have two references. A site needs two harvests, a region two sites, wide
 // advancement three sites in two regions, and smut one site.
-import ./fields { Field, Fields, Room }
-import ./plots { Plot }
-import ./samples { grown, sample_criteria, south }
-import ./advancement
+import ../advancement
+import ../fields { Field, Fields, Room }
+import ../plots { Plot }
+import ../samples { grown, sample_criteria, south }
 import ./standing
 
 fn in_south() -> Goal { :region(sample_criteria().regions[0]) }
@@ -25,9 +25,9 @@ fn planted(
 
   one = advancement.evaluate(criteria, plots)[0]
   own = plots.filter(plot => plot.variety == "A")
-  footing = Footing(criteria, standing.find(criteria, plots, fields), one, own)
+  head_start = HeadStart(criteria, standing.find(criteria, plots, fields), one, own)
   is_met = goal.is_met(criteria, one.sites)
-  choose(criteria, NewTrials(criteria, fields), footing, goal, is_met)?.keys()
+  choose(criteria, NewTrials(criteria, fields), head_start, goal, is_met)?.keys()
 }
 
 test "sites are added within the goal, by the most free places and then by the criteria" {

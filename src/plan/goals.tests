@@ -1,6 +1,6 @@
 // The sample criteria advance at 105% and drop below 95%. South is listed before Coast.
-import ./plots { Plot, Yield }
-import ./samples {
+import ../plots { Plot, Yield }
+import ../samples {
   coast, grown, plot, ratooning_bar, sample_criteria, south, sugar_criteria, unsampled,
 }
 

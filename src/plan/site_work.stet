@@ -1,12 +1,12 @@
 // Gathers the candidates' work into what each site has to do.
-import ./criteria { Criteria }
+import ../criteria { Criteria }
+import ../evidence { all_sites }
+import ../fields { Room }
+import ../plots { Name }
+import ./candidate_work { CandidateWork }
 import ./cuts { Cut }
-import ./evidence { all_sites }
-import ./fields { Room }
-import ./footing { Scoring }
+import ./head_start { Scoring }
 import ./new_trials { NewTrials }
-import ./plots { Name }
-import ./serving { CandidateWork }
 import ./standing { StandingTrial }
 
 pub data SiteWork {

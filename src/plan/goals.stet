@@ -1,13 +1,13 @@
 // What a candidate's field work may aim for.
-import ./advancement { Assessment }
-import ./counting
-import ./criteria { Count, Criteria, Region }
-import ./decision { is_poor_in }
-import ./evidence { all_sites }
-import ./measures { Trait }
-import ./plots { Name }
-import ./sites { SiteResult, Sites }
-import ./ways { Ways }
+import ../advancement { Assessment }
+import ../counting
+import ../criteria { Count, Criteria, Region }
+import ../decision { is_poor_in }
+import ../evidence { all_sites }
+import ../measures { Trait }
+import ../plots { Name }
+import ../sites { SiteResult, Sites }
+import ../ways { Ways }
 
 part proofs/goals
 

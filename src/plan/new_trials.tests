@@ -1,5 +1,5 @@
-import ./fields { Field }
-import ./samples { sample_criteria }
+import ../fields { Field }
+import ../samples { sample_criteria }
 
 fn at_araras(room: Room) -> NewTrials {
   NewTrials(sample_criteria(), Fields { sites: [Field { name: "Araras", room, standing: [] }] })

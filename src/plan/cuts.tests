@@ -1,8 +1,8 @@
 // The sample criteria need two harvests at a site, and one reference.
-import ./criteria { Bar }
-import ./fields { Field, Fields }
-import ./plots { Plot }
-import ./samples { grown, ratooning_bar, sample_criteria }
+import ../criteria { Bar }
+import ../fields { Field, Fields }
+import ../plots { Plot }
+import ../samples { grown, ratooning_bar, sample_criteria }
 
 // The variety A's cuts, if these trials stand at Araras.
 fn cuts_for(plots: [Plot], names: [Name], criteria: Criteria = sample_criteria()) -> List<Text> {

@@ -1,6 +1,6 @@
-import ./fields { Field }
-import ./plots { Crop }
-import ./samples { plot, ratooning_bar, sample_criteria, trial_at }
+import ../fields { Field }
+import ../plots { Crop }
+import ../samples { plot, ratooning_bar, sample_criteria, trial_at }
 
 fn araras() -> Fields {
   Fields { sites: [Field { name: "Araras", room: 0, standing: ["T1"] }] }

@@ -1,19 +1,19 @@
 // Plans the work for one candidate, in the room that those before it have left.
-import ./advancement { Assessment }
-import ./counting
-import ./criteria { Criteria }
+import ../advancement { Assessment }
+import ../counting
+import ../criteria { Criteria }
+import ../decision { Verdict }
+import ../evidence { all_sites }
+import ../measures { Trait }
+import ../plots { Name, Plot }
 import ./cuts { Cut }
-import ./decision { Verdict }
-import ./evidence { all_sites }
-import ./footing { Footing, Scoring, stands_at, was_scored }
 import ./goals { Goal, is_complete_at }
-import ./measures { Trait }
+import ./head_start { HeadStart, Scoring, stands_at, was_scored }
 import ./new_trials { NewTrials }
-import ./planting
-import ./plots { Name, Plot }
+import ./site_choice
 import ./standing { StandingTrial }
 
-part proofs/serving
+part proofs/candidate_work
 
 pub type Aim = aims(Goal) | waits | no_goal
 
@@ -41,16 +41,16 @@ pub fn serve(
   claim if result.aim is :aims(goal) { result.reaches(criteria, one, goal) }
   claim if result.aim is :aims(_) { result.screens(criteria, own) }
 
-  footing = Footing(criteria, standing_trials, one, own)
-  (aim, planted) = first_that_fits(criteria, new_trials, one, footing)
-  spec before = footing
+  head_start = HeadStart(criteria, standing_trials, one, own)
+  (aim, planted) = first_that_fits(criteria, new_trials, one, head_start)
+  spec before = head_start
   work = CandidateWork {
     variety: one.variety,
     verdict: one.verdict,
     aim,
-    cuts: footing.cuts,
+    cuts: head_start.cuts,
     planted,
-    scorings: scorings_for(criteria, footing, planted),
+    scorings: scorings_for(criteria, head_start, planted),
   }
 
   proof if work.aim is :aims(goal) { aim_is_reached(criteria, one, before, work, goal) }
@@ -63,16 +63,16 @@ fn first_that_fits(
   criteria: Criteria,
   trials: NewTrials,
   one: Assessment,
-  footing: Footing,
+  head_start: HeadStart,
 ) -> (Aim, Set<Name>) {
   proved require every found in one.sites.results { criteria.has_site(found.site) }
   claim every site in result.1 { trials.has_room(site) }
-  claim if result.0 is :aims(goal) { fits(criteria, one, footing, result.1, goal) }
+  claim if result.0 is :aims(goal) { fits(criteria, one, head_start, result.1, goal) }
 
   options = goals.list(criteria, one)
   for goal in options {
     is_met = goal.is_met(criteria, one.sites)
-    if planting.choose(criteria, trials, footing, goal, is_met) is some(planted) {
+    if site_choice.choose(criteria, trials, head_start, goal, is_met) is some(planted) {
       return (:aims(goal), planted)
     }
   }
@@ -80,27 +80,27 @@ fn first_that_fits(
   (if options.is_empty() { :no_goal } else { :waits }, Set())
 }
 
-fn scorings_for(criteria: Criteria, footing: Footing, planted: Set<Name>) -> Set<Scoring> {
+fn scorings_for(criteria: Criteria, head_start: HeadStart, planted: Set<Name>) -> Set<Scoring> {
   claim every scoring in result {
-    footing.standing.has(scoring.site) or planted.has(scoring.site)
+    head_start.standing.has(scoring.site) or planted.has(scoring.site)
   }
 
-  claim scores_what_is_short(criteria, footing, planted, result)
+  claim scores_what_is_short(criteria, head_start, planted, result)
 
-  growing = criteria.sites().filter(site => footing.standing.has(site) or planted.has(site))
+  growing = criteria.sites().filter(site => head_start.standing.has(site) or planted.has(site))
   var scorings = Set<Scoring>()
   for at, disease in criteria.diseases {
     invariant every i in 0..at {
-      scores_all(criteria, footing, growing, criteria.diseases[i].name, scorings)
+      scores_all(criteria, head_start, growing, criteria.diseases[i].name, scorings)
     }
 
-    if not is_short(criteria, footing, disease.name) { continue }
+    if not is_short(criteria, head_start, disease.name) { continue }
     spec earlier = scorings
     for done, site in growing {
       invariant every scoring in earlier { scorings.has(scoring) }
-      invariant scores_all(criteria, footing, growing[..done], disease.name, scorings)
+      invariant scores_all(criteria, head_start, growing[..done], disease.name, scorings)
 
-      if not footing.has_score(site, disease.name) {
+      if not head_start.has_score(site, disease.name) {
         scorings.add(Scoring { site, disease: disease.name })
       }
     }
@@ -109,10 +109,11 @@ fn scorings_for(criteria: Criteria, footing: Footing, planted: Set<Name>) -> Set
   scorings
 }
 
-fn is_short(criteria: Criteria, footing: Footing, disease: Name) -> Bool {
-  claim result == lacks_scores(criteria, footing, disease)
+fn is_short(criteria: Criteria, head_start: HeadStart, disease: Name) -> Bool {
+  claim result == lacks_scores(criteria, head_start, disease)
 
-  criteria.sites().count(site => footing.has_score(site, disease)) < criteria.evidence.disease_sites
+  criteria.sites().count(site => head_start.has_score(site, disease))
+    < criteria.evidence.disease_sites
 }
 
 // Each cut is of a trial where it stands beside enough references, and completes that site. It's

@@ -1,7 +1,7 @@
 // Each site's one new trial, as it fills up.
-import ./criteria { Criteria }
-import ./fields { Fields, Room }
-import ./plots { Name }
+import ../criteria { Criteria }
+import ../fields { Fields, Room }
+import ../plots { Name }
 
 pub type NewTrials {
   references: List<Name>,

@@ -1,10 +1,10 @@
 // Chooses the standing trials to cut again, so that a candidate's incomplete sites become complete.
-import ./advancement { Assessment }
-import ./counting { different }
-import ./criteria { Count, Criteria }
-import ./measures { Trait }
-import ./plots { Harvest, Name, Trial }
-import ./sites { harvests_asked, harvests_needed, made_at }
+import ../advancement { Assessment }
+import ../counting { different }
+import ../criteria { Count, Criteria }
+import ../measures { Trait }
+import ../plots { Harvest, Name, Trial }
+import ../sites { harvests_asked, harvests_needed, made_at }
 import ./standing { StandingTrial }
 
 part proofs/cuts

@@ -1,14 +1,14 @@
 // What a plan has to keep to. It's said of the sites' work, which is what a field crew gets, and
 // without the steps that made it. Nothing here runs.
-import ./advancement { Assessment }
-import ./criteria { Criteria }
+import ../advancement { Assessment }
+import ../criteria { Criteria }
+import ../evidence { all_sites }
+import ../fields { Fields }
+import ../measures { Trait }
+import ../plots { Name, Plot, Trial }
 import ./cuts { completes }
-import ./evidence { all_sites }
-import ./fields { Fields }
-import ./footing { was_scored }
 import ./goals { Goal, is_complete_at }
-import ./measures { Trait }
-import ./plots { Name, Plot, Trial }
+import ./head_start { was_scored }
 import ./site_work { SiteWork, TrialCut }
 import ./standing { last_harvest_of, standing_references, stands }
 

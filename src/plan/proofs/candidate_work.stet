@@ -1,10 +1,10 @@
-// Carries what's known of a candidate's footing and plantings over to its work.
-part of serving
+// Carries what's known of a candidate's head start and plantings over to its work.
+part of candidate_work
 
 spec fn fits(
   criteria: Criteria,
   one: Assessment,
-  footing: Footing,
+  head_start: HeadStart,
   planted: Set<Name>,
   goal: Goal,
 ) -> Bool {
@@ -13,28 +13,28 @@ spec fn fits(
   }
 
   goal.is_in(criteria)
-    and (is_met or planting.reaches(criteria, footing, planted, goal))
+    and (is_met or site_choice.reaches(criteria, head_start, planted, goal))
     and every disease in criteria.diseases {
-      planting.covers(criteria, footing, planted, disease.name)
+      site_choice.covers(criteria, head_start, planted, disease.name)
     }
 }
 
-spec fn lacks_scores(criteria: Criteria, footing: Footing, disease: Name) -> Bool {
-  all_sites(criteria).count(site => footing.has_score(site, disease))
+spec fn lacks_scores(criteria: Criteria, head_start: HeadStart, disease: Name) -> Bool {
+  all_sites(criteria).count(site => head_start.has_score(site, disease))
     < criteria.evidence.disease_sites
 }
 
 spec fn scores_what_is_short(
   criteria: Criteria,
-  footing: Footing,
+  head_start: HeadStart,
   planted: Set<Name>,
   scorings: Set<Scoring>,
 ) -> Bool {
   every disease in criteria.diseases {
     every site in all_sites(criteria) {
-      if lacks_scores(criteria, footing, disease.name)
-          and planting.is_covered(footing, planted, site, disease.name) {
-        footing.has_score(site, disease.name)
+      if lacks_scores(criteria, head_start, disease.name)
+          and site_choice.is_covered(head_start, planted, site, disease.name) {
+        head_start.has_score(site, disease.name)
           or scorings.has(Scoring { site, disease: disease.name })
       }
     }
@@ -43,25 +43,25 @@ spec fn scores_what_is_short(
 
 spec fn scores_all(
   criteria: Criteria,
-  footing: Footing,
+  head_start: HeadStart,
   sites: [Name],
   disease: Name,
   scorings: Set<Scoring>,
 ) -> Bool {
-  not lacks_scores(criteria, footing, disease) or every site in sites {
-    footing.has_score(site, disease) or scorings.has(Scoring { site, disease })
+  not lacks_scores(criteria, head_start, disease) or every site in sites {
+    head_start.has_score(site, disease) or scorings.has(Scoring { site, disease })
   }
 }
 
 proof fn aim_is_reached(
   criteria: Criteria,
   one: Assessment,
-  footing: Footing,
+  head_start: HeadStart,
   work: CandidateWork,
   goal: Goal,
 ) {
-  require fits(criteria, one, footing, work.planted, goal), identical(work.cuts, footing.cuts)
-  require every site in footing.complete {
+  require fits(criteria, one, head_start, work.planted, goal), identical(work.cuts, head_start.cuts)
+  require every site in head_start.complete {
     every bar in criteria.bars { is_complete_at(one.sites, site, bar.trait) }
   }
 
@@ -70,12 +70,12 @@ proof fn aim_is_reached(
   prove every bar in criteria.bars {
     goal.has_sites(criteria, site => work.secures(one, site, bar.trait))
   } by {
-    if planting.reaches(criteria, footing, work.planted, goal) {
+    if site_choice.reaches(criteria, head_start, work.planted, goal) {
       // Its secured sites are enough.
       goals.more_sites_do_too(
         criteria,
         goal,
-        site => planting.is_secured(footing, work.planted, site),
+        site => site_choice.is_secured(head_start, work.planted, site),
         site => work.secures(one, site, bar.trait),
       )
     } else {
@@ -93,31 +93,31 @@ proof fn aim_is_reached(
 proof fn diseases_are_screened(
   criteria: Criteria,
   own: [Plot],
-  footing: Footing,
+  head_start: HeadStart,
   work: CandidateWork,
 ) {
   require every disease in criteria.diseases {
-    planting.covers(criteria, footing, work.planted, disease.name)
+    site_choice.covers(criteria, head_start, work.planted, disease.name)
   }
 
-  require scores_what_is_short(criteria, footing, work.planted, work.scorings)
-  require every scoring in footing.scored { was_scored(own, scoring.site, scoring.disease) }
+  require scores_what_is_short(criteria, head_start, work.planted, work.scorings)
+  require every scoring in head_start.scored { was_scored(own, scoring.site, scoring.disease) }
   claim work.screens(criteria, own)
 
   prove every disease in criteria.diseases {
     all_sites(criteria).count(site => work.scores(own, site, disease.name))
       >= criteria.evidence.disease_sites
   } by {
-    if lacks_scores(criteria, footing, disease.name) {
+    if lacks_scores(criteria, head_start, disease.name) {
       counting.count_grows(
         all_sites(criteria),
-        site => planting.is_covered(footing, work.planted, site, disease.name),
+        site => site_choice.is_covered(head_start, work.planted, site, disease.name),
         site => work.scores(own, site, disease.name),
       )
     } else {
       counting.count_grows(
         all_sites(criteria),
-        site => footing.has_score(site, disease.name),
+        site => head_start.has_score(site, disease.name),
         site => work.scores(own, site, disease.name),
       )
     }

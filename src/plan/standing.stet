@@ -1,9 +1,9 @@
 // Finds the varieties that still stand in each trial that can be cut again.
-import ./counting
-import ./criteria { Criteria }
-import ./fields { Fields }
-import ./plots { Harvest, Name, Plot, PlotId, Trial, plant_cane }
-import ./spelling
+import ../counting
+import ../criteria { Criteria }
+import ../fields { Fields }
+import ../plots { Harvest, Name, Plot, PlotId, Trial, plant_cane }
+import ../spelling
 
 part proofs/standing
 

@@ -1,14 +1,14 @@
 // What a candidate can count on at each site, before it's planted anywhere.
-import ./advancement { Assessment }
-import ./criteria { Criteria }
+import ../advancement { Assessment }
+import ../criteria { Criteria }
+import ../plots { Name, Plot }
 import ./cuts { Cut }
 import ./goals { is_complete_at }
-import ./plots { Name, Plot }
 import ./standing { StandingTrial }
 
 pub data Scoring { site: Name, disease: Name }
 
-pub data Footing {
+pub data HeadStart {
   complete: Set<Name>,   // The sites that are complete for every bar.
   cuts: Map<Name, Cut>,  // By site.
   standing: Set<Name>,   // The sites where it stands, even with too few references.
@@ -16,12 +16,12 @@ pub data Footing {
 }
 
 // `own` is all of the candidate's plots.
-pub fn Footing.new(
+pub fn HeadStart.new(
   criteria: Criteria,
   trials: [StandingTrial],
   one: Assessment,
   own: [Plot],
-) -> Footing {
+) -> HeadStart {
   claim every site, cut in result.cuts {
     cut.trial.site == site and trials.any(found => cuts.allows(criteria, found, one, cut))
   }
@@ -47,7 +47,7 @@ pub fn Footing.new(
     disease: score.disease,
   }))
 
-  Footing {
+  HeadStart {
     complete: Set.of(complete.map(found => found.site)),
     cuts: Map.of(cuts.choose(criteria, trials, one), cut => (cut.trial.site, cut)),
     standing: Set.of(standing),
@@ -55,9 +55,9 @@ pub fn Footing.new(
   }
 }
 
-pub fn Footing.secures(self, site: Name) -> Bool { @complete.has(site) or @cuts.has(site) }
+pub fn HeadStart.secures(self, site: Name) -> Bool { @complete.has(site) or @cuts.has(site) }
 
-pub fn Footing.has_score(self, site: Name, disease: Name) -> Bool {
+pub fn HeadStart.has_score(self, site: Name, disease: Name) -> Bool {
   @scored.has(Scoring { site, disease })
 }
 
