@@ -33,9 +33,9 @@ pub fn compare_all(
 
   claim are_all_comparisons(criteria, records.plots, variety, result)
 
-  cuts = Set.of(own.map(plot => (plot.trial, plot.harvest)))
+  harvests = Set.of(own.map(plot => (plot.trial, plot.harvest)))
   var comparisons = List<Comparison>()
-  for (trial, harvest) in cuts {
+  for (trial, harvest) in harvests {
     invariant every one in comparisons { is_fair(criteria, records.plots, variety, one) }
     invariant every one in comparisons {
       not _rest.has((one.trial, one.harvest))

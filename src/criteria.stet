@@ -115,6 +115,9 @@ pub fn Criteria.sites(self) -> List<Name> {
   @regions.flat_map(region => region.sites)
 }
 
+// The same list, for claims to use without relying on the code above.
+pub spec fn Criteria.all_sites(self) -> [Name] { @regions.flat_map(region => region.sites) }
+
 pub spec fn Criteria.has_site(self, site: Name) -> Bool {
   any region in @regions { region.sites.has(site) }
 }

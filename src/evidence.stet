@@ -19,7 +19,7 @@ pub spec fn has_evidence(
 ) -> Bool {
   match verdict {
     :advance_widely => is_screened(criteria, plots, variety) and every bar in criteria.bars {
-      tried_sites(criteria, plots, variety, all_sites(criteria), bar.trait)
+      tried_sites(criteria, plots, variety, criteria.all_sites(), bar.trait)
           >= criteria.evidence.sites_for_wide
         and criteria.regions.count(
           region => tried_sites(criteria, plots, variety, region.sites, bar.trait) > 0
@@ -32,7 +32,7 @@ pub spec fn has_evidence(
       }
     }
     :drop(:performance) => any bar in criteria.bars {
-      tried_sites(criteria, plots, variety, all_sites(criteria), bar.trait)
+      tried_sites(criteria, plots, variety, criteria.all_sites(), bar.trait)
           >= criteria.evidence.sites_for_wide
         or any region in criteria.regions {
           tried_sites(criteria, plots, variety, region.sites, bar.trait)
@@ -48,10 +48,6 @@ spec fn is_screened(criteria: Criteria, plots: [Plot], variety: Name) -> Bool {
     scored_sites(plots.filter(plot => plot.variety == variety), disease).size
       >= criteria.evidence.disease_sites
   }
-}
-
-pub spec fn all_sites(criteria: Criteria) -> [Name] {
-  criteria.regions.flat_map(region => region.sites)
 }
 
 // At how many of these sites the trait was recorded in enough different harvests.

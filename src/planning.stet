@@ -15,7 +15,6 @@
 import ./advancement { Assessment }
 import ./counting
 import ./criteria { Bar, Criteria }
-import ./evidence { all_sites }
 import ./fields { Fields }
 import ./plan/candidate_work { CandidateWork }
 import ./plan/cuts

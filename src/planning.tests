@@ -1,7 +1,7 @@
 // The sample criteria have two references. A site needs two harvests, a region two sites, wide
 // advancement three sites in two regions, and smut one site.
 import ./fields { BadField, Field, Room }
-import ./plan/head_start { Scoring }
+import ./plan/head_start { DiseaseSite }
 import ./plan/site_work { DiseaseScoring, TrialCut }
 import ./samples { coast, grown, sample_criteria, south, trial_at }
 
@@ -39,7 +39,7 @@ test "cuts and scores need neither room nor a goal" {
   work = plan_for(grown("Araras", [80], smut: none), [field("Araras", 0, ["T1"])]).candidates[0]
   expect work.aim == :no_goal
   expect work.cuts.keys() == ["Araras"]
-  expect work.scorings.keys() == [Scoring { site: "Araras", disease: "smut" }]
+  expect work.scorings.keys() == [DiseaseSite { site: "Araras", disease: "smut" }]
 }
 
 test "a disease is scored wherever it can be, but only if it's short of sites" {

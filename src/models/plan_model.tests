@@ -52,7 +52,7 @@ fn Program.standing_references(self, trial: Trial) -> List<Name> {
 fn Program.is_complete(self, variety: Name, site: Name, more: [Int] = []) -> Bool {
   @model.criteria.bars.all(bar => {
     var harvests = Set.of(more)
-    for (trial, harvest) in @model.cuts(variety, site) {
+    for (trial, harvest) in @model.harvests_at(variety, site) {
       if @model.value(variety, trial, harvest, bar.trait) is none { continue }
       if @model.baseline(trial, harvest, bar.trait) is not none { harvests.add(harvest) }
     }

@@ -74,22 +74,22 @@ pub fn Model.baseline(self, trial: Trial, harvest: Int, trait: Trait) -> Int? {
 }
 
 // The trials and harvests at a site in which the variety has a plot, even a lost one.
-pub fn Model.cuts(self, variety: Name, site: Name) -> List<(Trial, Harvest)> {
-  var cuts = List<(Trial, Harvest)>()
+pub fn Model.harvests_at(self, variety: Name, site: Name) -> List<(Trial, Harvest)> {
+  var listed = List<(Trial, Harvest)>()
   for plot in @plots {
     if plot.variety == variety and plot.trial.site == site {
-      cuts.push_unique((plot.trial, plot.harvest))
+      listed.push_unique((plot.trial, plot.harvest))
     }
   }
 
-  cuts
+  listed
 }
 
 data SiteFinding { percent: Int?, harvests: Size }
 
 fn Model.at_site(self, variety: Name, site: Name, trait: Trait) -> SiteFinding {
   var own = List<Int>(), theirs = List<Int>(), harvests = List<Int>()
-  for (trial, harvest) in @cuts(variety, site) {
+  for (trial, harvest) in @harvests_at(variety, site) {
     mine = @value(variety, trial, harvest, trait) else continue
     baseline = @baseline(trial, harvest, trait) else continue
     own.push(mine)
@@ -288,13 +288,13 @@ fn Finding.needs(self, region: Name?, bar: Bar, sites: Int, could_pass: Bool) ->
 }
 
 fn Model.needs_at(self, variety: Name, site: Name, trait: Trait) -> List<Need> {
-  cuts = @cuts(variety, site)
+  listed = @harvests_at(variety, site)
   here = @at_site(variety, site, trait)
   tally = Tally { have: here.harvests, need: @harvests_needed(trait) }
-  if cuts.is_empty() or tally.have >= tally.need { return [] }
+  if listed.is_empty() or tally.have >= tally.need { return [] }
 
   var needs: List<Need> = [:harvests(site, tally)]
-  for (trial, harvest) in cuts {
+  for (trial, harvest) in listed {
     if trait is :ratooning and harvest == 1 { continue }
     if @value(variety, trial, harvest, trait) is none {
       needs.push(:candidate_result(trial, harvest))

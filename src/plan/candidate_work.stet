@@ -3,12 +3,11 @@ import ../advancement { Assessment }
 import ../counting
 import ../criteria { Criteria }
 import ../decision { Verdict }
-import ../evidence { all_sites }
 import ../measures { Trait }
 import ../plots { Name, Plot }
-import ./cuts { Cut }
+import ./cuts { CutRequest }
 import ./goals { Goal, is_complete_at }
-import ./head_start { HeadStart, Scoring, stands_at, was_scored }
+import ./head_start { HeadStart, DiseaseSite, stands_at, was_scored }
 import ./new_trials { NewTrials }
 import ./site_choice
 import ./standing { StandingTrial }
@@ -21,9 +20,9 @@ pub data CandidateWork {
   variety: Name,
   verdict: Verdict,
   aim: Aim,
-  cuts: Map<Name, Cut>,  // By site.
-  planted: Set<Name>,    // The sites.
-  scorings: Set<Scoring>,
+  cuts: Map<Name, CutRequest>,  // By site.
+  planted: Set<Name>,           // The sites.
+  scorings: Set<DiseaseSite>,
 }
 
 // `own` is all of the candidate's plots.
@@ -80,7 +79,7 @@ fn first_that_fits(
   (if options.is_empty() { :no_goal } else { :waits }, Set())
 }
 
-fn scorings_for(criteria: Criteria, head_start: HeadStart, planted: Set<Name>) -> Set<Scoring> {
+fn scorings_for(criteria: Criteria, head_start: HeadStart, planted: Set<Name>) -> Set<DiseaseSite> {
   claim every scoring in result {
     head_start.standing.has(scoring.site) or planted.has(scoring.site)
   }
@@ -88,7 +87,7 @@ fn scorings_for(criteria: Criteria, head_start: HeadStart, planted: Set<Name>) -
   claim scores_what_is_short(criteria, head_start, planted, result)
 
   growing = criteria.sites().filter(site => head_start.standing.has(site) or planted.has(site))
-  var scorings = Set<Scoring>()
+  var scorings = Set<DiseaseSite>()
   for at, disease in criteria.diseases {
     invariant every i in 0..at {
       scores_all(criteria, head_start, growing, criteria.diseases[i].name, scorings)
@@ -101,7 +100,7 @@ fn scorings_for(criteria: Criteria, head_start: HeadStart, planted: Set<Name>) -
       invariant scores_all(criteria, head_start, growing[..done], disease.name, scorings)
 
       if not head_start.has_score(site, disease.name) {
-        scorings.add(Scoring { site, disease: disease.name })
+        scorings.add(DiseaseSite { site, disease: disease.name })
       }
     }
   }
@@ -147,11 +146,11 @@ pub spec fn CandidateWork.secures(self, one: Assessment, site: Name, trait: Trai
 
 pub spec fn CandidateWork.screens(self, criteria: Criteria, own: [Plot]) -> Bool {
   every disease in criteria.diseases {
-    all_sites(criteria).count(site => @scores(own, site, disease.name))
+    criteria.all_sites().count(site => @scores(own, site, disease.name))
       >= criteria.evidence.disease_sites
   }
 }
 
 pub spec fn CandidateWork.scores(self, own: [Plot], site: Name, disease: Name) -> Bool {
-  was_scored(own, site, disease) or @scorings.has(Scoring { site, disease })
+  was_scored(own, site, disease) or @scorings.has(DiseaseSite { site, disease })
 }

@@ -9,28 +9,29 @@ import ./standing { StandingTrial }
 
 part proofs/cuts
 
-// The trial is to be cut this many times after its last harvest.
-pub data Cut { trial: Trial, last_harvest: Harvest, times: Count }
+// One candidate needs the trial cut this many times after its last harvest. site_work.stet gathers
+// a trial's requests into one TrialCut.
+pub data CutRequest { trial: Trial, last_harvest: Harvest, times: Count }
 
 // This is wider than a Harvest, since a sheet's harvests may be numbered up to the largest Int.
-pub fn Cut.through(self) -> i128 { i128(@last_harvest) + @times }
+pub fn CutRequest.through(self) -> i128 { i128(@last_harvest) + @times }
 
 // At most one cut for each site: the trial that needs the fewest, and then the first listed.
-pub fn choose(criteria: Criteria, trials: [StandingTrial], one: Assessment) -> List<Cut> {
+pub fn choose(criteria: Criteria, trials: [StandingTrial], one: Assessment) -> List<CutRequest> {
   claim every cut in result { trials.any(found => allows(criteria, found, one, cut)) }
   claim every cut in result { suffices(criteria, one, cut) }
 
   fewest_at_each_site(trials.filter_map(found => completing_cut(criteria, found, one)))
 }
 
-fn fewest_at_each_site(options: [Cut]) -> List<Cut> {
+fn fewest_at_each_site(options: [CutRequest]) -> List<CutRequest> {
   claim every cut in result { options.has(cut) }
 
   options.group_by(cut => cut.trial.site).values().filter_map(here => here.min_by(cut => cut.times))
 }
 
 // Returns none if the site is already complete, or if this trial can't complete it.
-fn completing_cut(criteria: Criteria, found: StandingTrial, one: Assessment) -> Cut? {
+fn completing_cut(criteria: Criteria, found: StandingTrial, one: Assessment) -> CutRequest? {
   claim if result is some(cut) { allows(criteria, found, one, cut) }
   claim if result is some(cut) { suffices(criteria, one, cut) }
 
@@ -42,7 +43,7 @@ fn completing_cut(criteria: Criteria, found: StandingTrial, one: Assessment) -> 
   )
 
   times = for_each_bar.max() else panic("there's a bar")
-  Cut { trial: found.trial, last_harvest: found.last_harvest, times: try Count.of(times) }
+  CutRequest { trial: found.trial, last_harvest: found.last_harvest, times: try Count.of(times) }
 }
 
 // How many cuts after `last_harvest` it takes to complete the site for one trait.
@@ -92,7 +93,12 @@ fn compared_harvests(one: Assessment, site: Name, trait: Trait) -> List<Int> {
 }
 
 // The candidate stands in the trial, beside enough references.
-pub spec fn allows(criteria: Criteria, found: StandingTrial, one: Assessment, cut: Cut) -> Bool {
+pub spec fn allows(
+  criteria: Criteria,
+  found: StandingTrial,
+  one: Assessment,
+  cut: CutRequest,
+) -> Bool {
   cut.trial == found.trial
     and cut.last_harvest == found.last_harvest
     and found.varieties.has(one.variety)
@@ -100,7 +106,7 @@ pub spec fn allows(criteria: Criteria, found: StandingTrial, one: Assessment, cu
 }
 
 // The site is complete for every bar after this cut, or after a longer one.
-pub spec fn suffices(criteria: Criteria, one: Assessment, cut: Cut) -> Bool {
+pub spec fn suffices(criteria: Criteria, one: Assessment, cut: CutRequest) -> Bool {
   every bar in criteria.bars {
     every through: i128 {
       if through >= cut.last_harvest + cut.times {

@@ -3,7 +3,6 @@ import ../advancement { Assessment }
 import ../counting
 import ../criteria { Count, Criteria, Region }
 import ../decision { is_poor_in }
-import ../evidence { all_sites }
 import ../measures { Trait }
 import ../plots { Name }
 import ../sites { SiteResult, Sites }
@@ -82,7 +81,7 @@ pub spec fn Goal.is_in(self, criteria: Criteria) -> Bool {
 // The sites that count are as many as the goal needs, and span enough regions.
 pub spec fn Goal.has_sites(self, criteria: Criteria, counts: fn(Name) -> Bool) -> Bool {
   match self {
-    :wide => all_sites(criteria).count(counts) >= criteria.evidence.sites_for_wide
+    :wide => criteria.all_sites().count(counts) >= criteria.evidence.sites_for_wide
       and criteria.regions.count(region => region.sites.any(counts))
         >= criteria.evidence.regions_for_wide
     :region(region) => region.sites.count(counts) >= criteria.evidence.sites_for_region

@@ -2,17 +2,18 @@
 import ../advancement { Assessment }
 import ../criteria { Criteria }
 import ../plots { Name, Plot }
-import ./cuts { Cut }
+import ./cuts { CutRequest }
 import ./goals { is_complete_at }
 import ./standing { StandingTrial }
 
-pub data Scoring { site: Name, disease: Name }
+// One disease at one site, where a candidate was scored for it or is to be.
+pub data DiseaseSite { site: Name, disease: Name }
 
 pub data HeadStart {
-  complete: Set<Name>,   // The sites that are complete for every bar.
-  cuts: Map<Name, Cut>,  // By site.
-  standing: Set<Name>,   // The sites where it stands, even with too few references.
-  scored: Set<Scoring>,
+  complete: Set<Name>,          // The sites that are complete for every bar.
+  cuts: Map<Name, CutRequest>,  // By site.
+  standing: Set<Name>,          // The sites where it stands, even with too few references.
+  scored: Set<DiseaseSite>,
 }
 
 // `own` is all of the candidate's plots.
@@ -42,7 +43,7 @@ pub fn HeadStart.new(
     none
   })
 
-  scored = own.flat_map(plot => plot.scores.map(score => Scoring {
+  scored = own.flat_map(plot => plot.scores.map(score => DiseaseSite {
     site: plot.trial.site,
     disease: score.disease,
   }))
@@ -58,7 +59,7 @@ pub fn HeadStart.new(
 pub fn HeadStart.secures(self, site: Name) -> Bool { @complete.has(site) or @cuts.has(site) }
 
 pub fn HeadStart.has_score(self, site: Name, disease: Name) -> Bool {
-  @scored.has(Scoring { site, disease })
+  @scored.has(DiseaseSite { site, disease })
 }
 
 pub spec fn stands_at(trials: [StandingTrial], variety: Name, site: Name) -> Bool {

@@ -2,7 +2,6 @@
 // without the steps that made it. Nothing here runs.
 import ../advancement { Assessment }
 import ../criteria { Criteria }
-import ../evidence { all_sites }
 import ../fields { Fields }
 import ../measures { Trait }
 import ../plots { Name, Plot, Trial }
@@ -93,7 +92,7 @@ pub spec fn will_have_evidence(
   }
 
   goal.is_in(criteria) and has_sites and every disease in criteria.diseases {
-    all_sites(criteria).count(site => will_be_scored(plots, all, one.variety, site, disease.name))
+    criteria.all_sites().count(site => will_be_scored(plots, all, one.variety, site, disease.name))
       >= criteria.evidence.disease_sites
   }
 }

@@ -1,7 +1,6 @@
 // Chooses the sites where a candidate has to be planted to reach one goal.
 import ../counting
 import ../criteria { Criteria }
-import ../evidence { all_sites }
 import ../plots { Name }
 import ./goals { Goal }
 import ./head_start { HeadStart }
@@ -155,7 +154,7 @@ pub spec fn covers(
   planted: Set<Name>,
   disease: Name,
 ) -> Bool {
-  all_sites(criteria).count(site => is_covered(head_start, planted, site, disease))
+  criteria.all_sites().count(site => is_covered(head_start, planted, site, disease))
     >= criteria.evidence.disease_sites
 }
 

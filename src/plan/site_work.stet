@@ -1,11 +1,10 @@
 // Gathers the candidates' work into what each site has to do.
 import ../criteria { Criteria }
-import ../evidence { all_sites }
 import ../fields { Room }
 import ../plots { Name }
 import ./candidate_work { CandidateWork }
-import ./cuts { Cut }
-import ./head_start { Scoring }
+import ./cuts { CutRequest }
+import ./head_start { DiseaseSite }
 import ./new_trials { NewTrials }
 import ./standing { StandingTrial }
 
@@ -31,7 +30,7 @@ pub fn gather(
   claim if criteria.lists_each_once() { result.all_distinct(work => work.site) }
   claim every work in result { is_gathered(standing_trials, new_trials, served, work) }
 
-  claim every site in all_sites(criteria) {
+  claim every site in criteria.all_sites() {
     every one in served {
       includes(criteria, standing_trials, new_trials, result, one, site)
     }
@@ -78,10 +77,10 @@ fn trial_cut(site: Name, found: StandingTrial, served: [CandidateWork]) -> Trial
 
   if found.trial.site != site { return none }
 
-  needs = served.filter_map(work => {
+  requesters = served.filter_map(work => {
     cut = try work.cuts.get(site)
     if cut.trial == found.trial {
-      Need { variety: work.variety, through: cut.through() }
+      Requester { variety: work.variety, through: cut.through() }
     } else {
       none
     }
@@ -89,23 +88,23 @@ fn trial_cut(site: Name, found: StandingTrial, served: [CandidateWork]) -> Trial
 
   TrialCut {
     trial: found.trial.name,
-    through: try needs.map(need => need.through).max(),
+    through: try requesters.map(one => one.through).max(),
     references: found.references,
-    candidates: needs.map(need => need.variety),
+    candidates: requesters.map(one => one.variety),
   }
 }
 
-data Need { variety: Name, through: i128 }
+data Requester { variety: Name, through: i128 }
 
 fn scoring_at(site: Name, disease: Name, served: [CandidateWork]) -> DiseaseScoring? {
   claim if result is some(found) { found.disease == disease and is_needed(site, served, found) }
   claim every one in served {
-    if one.scorings.has(Scoring { site, disease }) {
+    if one.scorings.has(DiseaseSite { site, disease }) {
       result is some(found) and found.candidates.has(one.variety)
     }
   }
 
-  scoring = Scoring { site, disease }
+  scoring = DiseaseSite { site, disease }
   candidates: List<Name> =
     served.filter_map(work => if work.scorings.has(scoring) { work.variety } else { none })
   if candidates.is_empty() { none } else { DiseaseScoring { disease, candidates } }
@@ -147,7 +146,7 @@ pub spec fn is_asked_for(
 spec fn is_needed(site: Name, served: [CandidateWork], scoring: DiseaseScoring) -> Bool {
   every name in scoring.candidates {
     any one in served {
-      one.variety == name and one.scorings.has(Scoring { site, disease: scoring.disease })
+      one.variety == name and one.scorings.has(DiseaseSite { site, disease: scoring.disease })
     }
   }
 }
@@ -171,13 +170,13 @@ pub spec fn includes(
   }
 
   has_planting and has_cut and every disease in criteria.diseases {
-    if one.scorings.has(Scoring { site, disease: disease.name }) {
+    if one.scorings.has(DiseaseSite { site, disease: disease.name }) {
       scores(all, site, disease.name, one.variety)
     }
   }
 }
 
-pub spec fn TrialCut.serves(self, one: CandidateWork, own: Cut) -> Bool {
+pub spec fn TrialCut.serves(self, one: CandidateWork, own: CutRequest) -> Bool {
   @trial == own.trial.name
     and @candidates.has(one.variety)
     and @through >= own.last_harvest + own.times

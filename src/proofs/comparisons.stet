@@ -65,14 +65,14 @@ proof fn read_at(
   claim at_harvest(
     plots.filter(plot => plot.variety == name and is_read(plot, trial, harvest, trait)),
     wanted,
-  ) == cut(plots, trial, wanted).filter(plot => plot.variety == name)
+  ) == rows_at(plots, trial, wanted).filter(plot => plot.variety == name)
 }
 
 proof fn filters_commute(plots: [Plot], trial: Trial, name: Name, harvest: Harvest) {
   claim at_harvest(plots.filter(plot => plot.trial == trial and plot.variety == name), harvest)
-    == cut(plots, trial, harvest).filter(plot => plot.variety == name)
+    == rows_at(plots, trial, harvest).filter(plot => plot.variety == name)
 }
 
-spec fn cut(plots: [Plot], trial: Trial, harvest: Harvest) -> [Plot] {
+spec fn rows_at(plots: [Plot], trial: Trial, harvest: Harvest) -> [Plot] {
   plots.filter(plot => plot.trial == trial and plot.harvest == harvest)
 }

@@ -29,9 +29,9 @@ pub proof fn verdict_has_evidence(
 
   prove every bar in criteria.bars {
     sites.overall(bar.trait).complete_sites
-      <= tried_sites(criteria, plots, variety, all_sites(criteria), bar.trait)
+      <= tried_sites(criteria, plots, variety, criteria.all_sites(), bar.trait)
   } by {
-    count_tried(criteria, plots, variety, sites.results, all_sites(criteria), bar.trait)
+    count_tried(criteria, plots, variety, sites.results, criteria.all_sites(), bar.trait)
   }
 
   prove every bar in criteria.bars {

@@ -75,7 +75,7 @@ proof fn sites_keep_promises(
     site_work.is_gathered(standing_trials, new_trials, candidates, work)
   }
 
-  require every site in all_sites(criteria) {
+  require every site in criteria.all_sites() {
     every work in candidates {
       site_work.includes(criteria, standing_trials, new_trials, sites, work, site)
     }
@@ -156,7 +156,7 @@ proof fn sites_give_evidence(
   require every found in standing_trials { standing.is_accurate(criteria, plots, fields, found) }
   require holds_just(new_trials, candidates), candidates.has(work)
   require is_work_for(criteria, plots, standing_trials, one, work)
-  require every site in all_sites(criteria) {
+  require every site in criteria.all_sites() {
     site_work.includes(criteria, standing_trials, new_trials, all, work, site)
   }
 
@@ -171,7 +171,7 @@ proof fn sites_give_evidence(
         site => promises.will_be_complete(criteria, plots, all, one, site, bar.trait),
       )
     } by {
-      prove every site in all_sites(criteria) {
+      prove every site in criteria.all_sites() {
         if work.secures(one, site, bar.trait) {
           promises.will_be_complete(criteria, plots, all, one, site, bar.trait)
         }
@@ -191,12 +191,12 @@ proof fn sites_give_evidence(
 
     own = plots.filter(plot => plot.variety == one.variety)
     prove every disease in criteria.diseases {
-      all_sites(criteria)
+      criteria.all_sites()
           .count(site => promises.will_be_scored(plots, all, one.variety, site, disease.name))
         >= criteria.evidence.disease_sites
     } by {
       counting.count_grows(
-        all_sites(criteria),
+        criteria.all_sites(),
         site => work.scores(own, site, disease.name),
         site => promises.will_be_scored(plots, all, one.variety, site, disease.name),
       )

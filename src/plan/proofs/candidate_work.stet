@@ -20,7 +20,7 @@ spec fn fits(
 }
 
 spec fn lacks_scores(criteria: Criteria, head_start: HeadStart, disease: Name) -> Bool {
-  all_sites(criteria).count(site => head_start.has_score(site, disease))
+  criteria.all_sites().count(site => head_start.has_score(site, disease))
     < criteria.evidence.disease_sites
 }
 
@@ -28,14 +28,14 @@ spec fn scores_what_is_short(
   criteria: Criteria,
   head_start: HeadStart,
   planted: Set<Name>,
-  scorings: Set<Scoring>,
+  scorings: Set<DiseaseSite>,
 ) -> Bool {
   every disease in criteria.diseases {
-    every site in all_sites(criteria) {
+    every site in criteria.all_sites() {
       if lacks_scores(criteria, head_start, disease.name)
           and site_choice.is_covered(head_start, planted, site, disease.name) {
         head_start.has_score(site, disease.name)
-          or scorings.has(Scoring { site, disease: disease.name })
+          or scorings.has(DiseaseSite { site, disease: disease.name })
       }
     }
   }
@@ -46,10 +46,10 @@ spec fn scores_all(
   head_start: HeadStart,
   sites: [Name],
   disease: Name,
-  scorings: Set<Scoring>,
+  scorings: Set<DiseaseSite>,
 ) -> Bool {
   not lacks_scores(criteria, head_start, disease) or every site in sites {
-    head_start.has_score(site, disease) or scorings.has(Scoring { site, disease })
+    head_start.has_score(site, disease) or scorings.has(DiseaseSite { site, disease })
   }
 }
 
@@ -105,18 +105,18 @@ proof fn diseases_are_screened(
   claim work.screens(criteria, own)
 
   prove every disease in criteria.diseases {
-    all_sites(criteria).count(site => work.scores(own, site, disease.name))
+    criteria.all_sites().count(site => work.scores(own, site, disease.name))
       >= criteria.evidence.disease_sites
   } by {
     if lacks_scores(criteria, head_start, disease.name) {
       counting.count_grows(
-        all_sites(criteria),
+        criteria.all_sites(),
         site => site_choice.is_covered(head_start, work.planted, site, disease.name),
         site => work.scores(own, site, disease.name),
       )
     } else {
       counting.count_grows(
-        all_sites(criteria),
+        criteria.all_sites(),
         site => head_start.has_score(site, disease.name),
         site => work.scores(own, site, disease.name),
       )

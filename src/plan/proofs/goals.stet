@@ -8,7 +8,7 @@ pub proof fn more_sites_do_too(
   more: fn(Name) -> Bool,
 ) {
   require goal.is_in(criteria), goal.has_sites(criteria, fewer)
-  require every site in all_sites(criteria) {
+  require every site in criteria.all_sites() {
     if fewer(site) { more(site) }
   }
 
@@ -19,7 +19,7 @@ pub proof fn more_sites_do_too(
 proof fn count_complete(criteria: Criteria, sites: Sites, trait: Trait) {
   require every found in sites.results { criteria.has_site(found.site) }
   claim sites.overall(trait).complete_sites
-    <= all_sites(criteria).count(site => is_complete_at(sites, site, trait))
+    <= criteria.all_sites().count(site => is_complete_at(sites, site, trait))
   claim decision.regions_covered(criteria, sites, trait) <= criteria.regions.count(
     region => region.sites.any(site => is_complete_at(sites, site, trait))
   )
@@ -28,7 +28,7 @@ proof fn count_complete(criteria: Criteria, sites: Sites, trait: Trait) {
       <= region.sites.count(site => is_complete_at(sites, site, trait))
   }
 
-  count_among(sites, sites.results, all_sites(criteria), trait)
+  count_among(sites, sites.results, criteria.all_sites(), trait)
   prove every region in criteria.regions {
     sites.in_region(region, trait).complete_sites
       <= region.sites.count(site => is_complete_at(sites, site, trait))

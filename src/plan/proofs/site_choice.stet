@@ -34,7 +34,7 @@ proof fn more_sites_lose_nothing(
     }
   } by {
     counting.count_grows(
-      all_sites(criteria),
+      criteria.all_sites(),
       site => is_covered(head_start, before, site, disease),
       site => is_covered(head_start, after, site, disease),
     )
