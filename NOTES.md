@@ -9,10 +9,10 @@ None.
 3. Repeated plots at one site count as one site.
 4. High yield never overrides a disqualifying disease score, even one in a trial that's set aside.
    But no percentage, and no complete site, rests on such a trial.
-5. Missing evidence never brings about an advance or a drop. An advance needs all the evidence that
-   the breeders asked for, and has to hold on the complete sites alone, and with cane yield standing
-   in at sites with no sugar yield. A drop for performance has to hold on the complete sites alone,
-   and waits while a region where the candidate was grown has no comparison.
+5. No candidate advances without the evidence that the breeders asked for, and none is dropped just
+   because evidence is missing. So an advance, or a drop for performance, has to hold on the
+   complete sites alone. An advance also has to hold with cane yield standing in at sites with no
+   sugar yield, and such a drop waits while a region where it was grown has no comparison.
 6. Every candidate gets one verdict, and a retest always says what evidence is lacking.
 7. With `candidates` given, no score goes to an unlisted variety.
 8. Ratooning compares the same plots at both harvests, and no baseline is zero.
@@ -23,13 +23,11 @@ None.
 11. Rows with blank yields at a later harvest never change what stands in a trial.
 
 ## Other rules
-- A lost plot's disease scores and sugar sample still count. Only its yield is missing.
 - One mistake in the input refuses the whole run, since a verdict from part of the data could be
   wrong. That includes a plot listed twice, a site in no region, a disease with no column, and a
   reference with no plots.
 - A caller's `:blank` after `:dead` is refused, as a blank is in a sheet.
-- A sheet is refused if two columns have the same name, a disease is named like one of the other
-  columns that are read, or a row has too many or too few cells.
+- A sheet is refused if two columns have the same name, or a row has too many or too few cells.
 - The headings are checked for a stray quote like any other row. A cell that has swallowed rows is
   reported even if an earlier row has a wrong value.
 - A variety, or a trial at one site, that's spelled in two ways is refused. Names and plot numbers
@@ -37,14 +35,12 @@ None.
   Plots 1 and 01 are two plots.
 - A listed candidate has to be spelled in the sheet as it is in the list. An empty list allows no
   candidates, and `null` is the same as no list.
-- A yield has to be at most 1,000 t/ha, and sugar from 30 to 1,000 kg/t. Numbers in a sheet are
+- A yield over 1,000 t/ha is refused, and so is sugar over 1,000 kg/t. Numbers in a sheet are
   rounded to four places before they're checked, and their means are rounded to four too.
 - Where a variety has no ratooning in a trial, because its plant cane was lost or died or its plots
   were renumbered, what it lacks names each ratoon's result, even if that ratoon was weighed.
 - A candidate that's retested because its complete sites disagree with the rest, or because of a
   stand-in, may lack nothing but the harvests at its incomplete sites.
-- If several regions pass, the candidate advances for the one where it does best on the first bar,
-  and the others are shown as passing. A tie goes to the one that the criteria list first.
 - There's no test of significance. The breeders' bars, sites and harvests stand in for it.
 - The verdicts are sorted by kind, then by the leading trait, and then by name. Their `sites` column
   counts the sites with a result for the leading trait.
@@ -55,9 +51,8 @@ None.
   standing trial may have to be cut past it.
 - A candidate's results fit its goal's row as they would for a verdict, with each bar on its own
   complete sites. Its list of goals uses no stand-in.
-- A candidate can be scored wherever it stands, even with too few references there to cut the trial.
 - At a site where nothing is planted yet, the whole room is free, as in `0 of 4 places`. The
   references take their places with the first candidate.
 - A score from a trial that's set aside is shown, as the reason and as the worst score, only if it
-  disqualifies and none in the other trials does. It never counts toward a disease's sites.
+  disqualifies and none in the other trials does.
 - A trial that's set aside is still checked in the fields, so it can't be listed twice there.

@@ -1,49 +1,81 @@
 # Cane variety advancement
 
-Decides which trial sugarcane varieties advance, by comparing them with the reference varieties
-grown alongside them, across sites and harvests. Each candidate gets **advance widely**, **advance
-for one region**, **retest** or **drop**, and a list of the evidence it still lacks. It also plans
-next season's field work to get that evidence. It's a library, with a small command that drives it.
+This program helps a sugarcane breeder decide which new varieties go on to the next stage. You give
+it your field results and your criteria. It compares each new variety with the established ones that
+grew beside it, and gives one of four verdicts: **advance widely**, **advance for one region**,
+**retest** or **drop**. It says what evidence each variety still lacks, and it can plan next
+season's field work to get that evidence. It's a library written in Stet, with a small command that
+drives it.
 
-## Running it
+## The words used here
+- A *candidate* is a new variety on trial, and a *reference* is an established one to compare it
+  with.
+- A *site* is a place where cane is tested, and a *region* is a group of sites. A *trial* is one
+  planting at a site, in which each variety has one or more *plots*.
+- A trial is cut several times, and each cut is a *harvest*. The first is the *plant cane*. Each
+  later one is a *ratoon*, which regrew after the cut before it.
+- A *trait* is one of four things that are measured. *Cane yield* is tonnes of cane per hectare,
+  *sugar content* is kilograms of sugar per tonne, and *sugar yield* is the two multiplied.
+  *Ratooning* is the share of the plant cane's yield that a ratoon keeps.
+- The *baseline* is the references' mean for a trait, in one trial at one harvest. A candidate's
+  results are percentages of it, so 100% is a tie.
+- A *bar* is the pair of percentages that you set for a trait. A candidate has to reach the higher
+  one to advance, and a result under the lower one is *poor*. The first bar's trait is the *leading*
+  one, which ranks candidates and regions.
+- A site is *complete* for a trait once the candidate has been compared there at as many different
+  harvests as you ask for.
+- A plot is *dead* if its cane failed, which is a true yield of zero. It's *lost* if something else,
+  such as fire or cattle, took its result.
+- A disease *score* says how sick a plot is. One at or above your limit is *disqualifying*.
+- A spoiled trial can be *set aside*, so that its results are left out.
 
-    stet build
-    tmp/main example/criteria.json example/plots.csv
-    tmp/main example/criteria.json example/plots.csv --variety C21-230
-    tmp/main example/criteria.json example/plots.csv --plan example/fields.json
+## Getting the verdicts
+From the top of this project, build the command, and give it a file of criteria and a sheet of
+plots. The example's data is made up.
 
-The first run prints [the verdicts](example/verdicts.txt), with each trait as a percentage of the
-references'. The second prints [one candidate's working](example/C21-230.txt), and the third
-[a plan](example/plan.txt). The example's data is made up. The exit code is 1 for a mistake in the
-input, 2 for a wrong option, `--plan` with `--variety` or a file that can't be read, and 3 if output
-was lost. A sheet of 224,000 plots takes about a second, or a little more with a plan, and 320 MB.
-
-To use the library, import src/advancement.stet by its path and call `evaluate`. `Criteria` and `Plot`
-are plain records, which you can build yourself or read from text:
-
-```stet
-import ./advancement
-import ./criteria
-import ./plot_sheet
-
-fn advancing(criteria_json: Str, plots_csv: Str) -> List<Text> {
-  rules = criteria.parse(criteria_json)
-  sheet = plot_sheet.parse(plots_csv, rules.diseases)
-  assessments = advancement.evaluate(rules, sheet.plots)
-  assessments.filter(one => one.verdict.advances()).map(one => Text(one.variety))
-}
+```sh
+stet build
+tmp/main example/criteria.json example/plots.csv
 ```
 
-For a plan, import src/planning.stet and call `planning.plan(rules, sheet.plots, available)`, where
-`available` is a `Fields` record or comes from `fields.parse`. It returns the work by site and by
-candidate, and `report.field_work` words it.
+It prints:
 
-A `Plot`'s `crop` is `:weighed(tonnes)`, `:dead`, `:lost`, or `:blank` if no yield was written.
-Its `sugar` has the same range as a sheet's, and `Sugar.of` returns none for a number outside it.
+```text
+variety  verdict               sites  cane yield  sugar content  sugar yield  ratooning  why
+C21-014  advance widely            4      110.1%         101.1%       111.4%     101.0%
+C21-087  advance for Nordeste      4      102.0%          99.8%       101.7%      99.3%  poor sugar yield in São Paulo; passes in Nordeste
+C21-230  retest                    2      111.4%         101.8%       113.3%      97.0%
+C21-102  drop                      2      125.3%         102.4%       128.3%     100.4%  smut 6 at Jaú
+C21-155  drop                      2       98.1%          99.2%        97.3%      75.4%  poor ratooning in São Paulo
+
+C21-230 still lacks:
+  - 2 more complete sites overall
+  - a complete site in 1 more region to advance widely
+  - 2 more complete sites in São Paulo
+  - 1 more complete site in Nordeste
+  - 1 more harvest at Rio Largo
+  - its own result at Rio Largo, trial FE-2023, harvest 3
+```
+
+Each percentage is the candidate's result over all of its sites. C21-087 is poor in one region, so
+it advances only for the other. C21-102 yields the most, but its smut score disqualifies it.
+C21-230 looks good, but has only one complete site so far.
+
+To see [the working behind one verdict](example/C21-230.txt), site by site and harvest by harvest,
+name the candidate:
+
+```sh
+tmp/main example/criteria.json example/plots.csv --variety C21-230
+```
+
+The exit code is 1 for a mistake in the input, and 3 if output was lost. It's 2 for a wrong option,
+for a file that can't be read, or for `--plan` together with `--variety`. A sheet of 224,000 plots
+takes about a second and 320 MB, or a little more with a plan.
 
 ## The plots
-A CSV file in UTF-8, with a row for each plot at each harvest. Semicolons and decimal commas work
-too. Other columns are ignored.
+The sheet of plots is a CSV file in UTF-8, like [example/plots.csv](example/plots.csv), with a row
+for each plot at each harvest. Semicolons and decimal commas work too. It needs the columns below,
+and any others are ignored. A lost plot's sugar sample and disease scores still count.
 
 | Column | Holds |
 |-|-|
@@ -55,8 +87,8 @@ too. Other columns are ignored.
 | one for each disease | A score where higher is worse, or a blank if it wasn't scored |
 
 ## The criteria
-A JSON file like [example/criteria.json](example/criteria.json). Only `candidates` and `set_aside`
-are optional.
+The criteria are a JSON file like [example/criteria.json](example/criteria.json). Only `candidates`
+and `set_aside` are optional.
 
 | Field | Holds |
 |-|-|
@@ -66,7 +98,7 @@ are optional.
 | `bars` | For each trait that matters, the percentage of the references to `advance_at`, and the one to `drop_below`. The traits are `cane_yield`, `sugar_content`, `sugar_yield` and `ratooning`. The first bar is the leading one |
 | `diseases` | Each disease's lowest `disqualifying_score` |
 | `evidence.references` | References that need a result in a trial's harvest, for it to be compared |
-| `evidence.harvests` | Different harvests that make a site *complete* for a trait. Ratooning needs one fewer, and at least one |
+| `evidence.harvests` | Different harvests that make a site complete for a trait. Ratooning needs one fewer, and at least one |
 | `evidence.sites_for_region` | Complete sites to judge a region |
 | `evidence.sites_for_wide`, `regions_for_wide` | Complete sites to advance widely, and the regions they must span |
 | `evidence.disease_sites` | Sites, in any region, where each disease must be scored |
@@ -91,8 +123,6 @@ trials of that name at other sites, still count.
   site. Names have to be spelled exactly as in the sheet.
 - An empty list, or `null`, is the same as no list.
 
-In the library, `Criteria.set_aside` is an optional list of `Trial { site, name }`.
-
 ## How it decides
 1. In each trial and harvest, a variety's plots are averaged. Sugar yield is cane yield times sugar
    content. Ratooning uses only the plots with a result, weighed or dead, at both the plant cane and
@@ -101,13 +131,14 @@ In the library, `Criteria.set_aside` is an optional list of `Trial { site, name 
 2. The candidate is set beside the mean of the references that have a result there. A dead one
    counts as zero. If the mean is zero, or the references are too few, the trait isn't compared at
    that harvest.
-3. At each site, the candidate's mean over those comparisons becomes a percentage of the references'.
+3. At each site, the candidate's mean over those comparisons becomes a percentage of the
+   references'.
 4. A region's result, and the overall one, is the mean of its sites' percentages, complete or not.
    Percentages are rounded to one place, and the number that's shown is the one that's judged.
 
-A result is *poor* if it's under `drop_below`. A candidate was *grown* in a region if it has a
-weight, `dead` or `lost` there, outside the trials that are set aside. A blank or `NA` yield doesn't
-count. The first of these that fits is the verdict:
+A candidate was *grown* in a region if it has a weight, `dead` or `lost` there, outside the trials
+that are set aside. A blank or `NA` yield doesn't count. The first row of this table that fits gives
+the verdict. The second row is called a *drop for performance*.
 
 | Verdict | When |
 |-|-|
@@ -121,19 +152,41 @@ count. The first of these that fits is the verdict:
 So a region where it was grown, but where no bar was compared at any site, turns a drop for
 performance into a retest.
 
-A row that advances, or drops for performance, fits only if it also fits with each trait's
-incomplete sites left out, as if it hadn't been grown there. A row that advances has to fit a third
-way too: on all sites, with the cane yield's percentage *standing in* at each site that has one but
-no sugar yield. The stand-in only holds advances back, and completes no site.
+An incomplete or unsampled site could mislead. So a row that advances has to fit in all three of
+these ways, and a drop for performance in the first two:
 
-For one region, the same region has to pass all three ways, and only such a region is shown as
-passing. The percentages that are shown, the choice of the best passing region, the notes of poor
-traits and what's lacking all use every site, and no stand-in.
+1. It fits on all of the candidate's sites.
+2. It fits with each trait's incomplete sites left out, as if it hadn't been grown there.
+3. It fits with *stand-ins*. At each site that has a cane yield but no sugar yield, the cane yield's
+   percentage stands in for the missing one. A stand-in completes no site.
+
+A region *passes* if the row for one region fits there in all three ways. If several pass, the
+candidate advances for the one where it does best on the leading trait, and a tie goes to the one
+that the criteria list first. The percentages that are shown, that choice, the notes of poor traits
+and what's lacking all use every site, and no stand-in.
 
 ## Planning field work
-`--plan FIELDS` prints a plan instead of the verdicts. FIELDS is a JSON file like
-[example/fields.json](example/fields.json), with these for each of its `sites`. A site that isn't
-listed has no room and no standing trial.
+With `--plan` and a file that describes your fields, the command prints a plan for next season
+instead of the verdicts:
+
+```sh
+tmp/main example/criteria.json example/plots.csv --plan example/fields.json
+```
+
+```text
+Araras: 3 of 6 places
+  plant: RB867515, RB966928, C21-230
+
+Rio Largo: 3 of 8 places
+  plant: RB867515, RB966928, C21-230
+
+C21-087: advance for Nordeste, has no goal
+C21-230: retest, aims widely
+```
+
+The fields are a JSON file like [example/fields.json](example/fields.json), with these for each of
+its `sites`. A *standing* trial is one that's still in the ground and can be cut again. A site that
+isn't listed has no room and no standing trial.
 
 | Field | Holds |
 |-|-|
@@ -141,7 +194,10 @@ listed has no room and no standing trial.
 | `room` | How many varieties, 0 or more, fit its one new trial. That holds every reference, and each variety takes one place |
 | `standing` | Its trials that can be cut again, each listed once |
 
-A plan has each site with work, and then each candidate that was served, or says `nothing to plan`:
+A plan *serves* the candidates that are to be retested or have advanced for one region. Each *aims*
+for a *goal*, which is to advance widely or for one region, unless it has none or has to wait for
+room. The plan lists each site with work and then each of those candidates, or says
+`nothing to plan`. This one, from another sheet, has every kind of work:
 
     A: 3 of 3 places
       plant: R1, R2, C2
@@ -160,9 +216,9 @@ A plan has each site with work, and then each candidate that was served, or says
     C3: retest, waits for a site
     C4: retest, has no goal
 
-The retests and regional advances are served one by one, in the verdicts' order. **The plan serves
-the best first, and may not fit the most candidates:** one may take places that two others could
-have shared. Here *complete* means for every bar, and ties follow the criteria.
+The candidates are served one by one, in the verdicts' order. **The plan serves the best first, and
+may not fit the most candidates:** one may take places that two others could have shared. Below, a
+site is complete only if it's complete for every bar, and ties follow the order of the criteria.
 
 - **Cut.** A trial's *last harvest* is the latest at which a plot was weighed or `lost`. Without
   one, nothing stands there. A variety *stands* in a standing trial if one of its plots was weighed
@@ -173,9 +229,9 @@ have shared. Here *complete* means for every bar, and ties follow the criteria.
   are *secured*.
 - **Goal.** It takes the first of these whose plantings all fit. If none fits, it waits, and is
   planted nowhere.
-  1. Wide, if it's poor in no region and reaches every `advance_at` overall.
-  2. For a retest, each region where it isn't poor, best first on the leading trait. Regions without
-     that result come last, and only if it was grown there or is poor nowhere.
+  1. It aims widely, if it's poor in no region and reaches every `advance_at` overall.
+  2. A retest aims for a region where it isn't poor, best first on the leading trait. Regions
+     without that result come last, and only if it was grown there or is poor nowhere.
 - **Plant.** Steps 1 and 2 are skipped if its results already fit the goal's row of the table above,
   in all three ways. Each time, of the sites that would help and have room, it prefers an unsecured
   one, and then the one with the most free places.
@@ -191,107 +247,188 @@ have shared. Here *complete* means for every bar, and ties follow the criteria.
 A plan counts on new trials being cut until they're complete, and on sugar being sampled at each cut
 if a bar needs it.
 
+## Using the library
+Import src/advancement.stet by its path, and call `evaluate`, which returns an `Assessment` for each
+candidate. `Criteria` and `Plot` are plain records, which you can build yourself or read from text:
+
+```stet
+import ./advancement
+import ./criteria
+import ./plot_sheet
+
+fn advancing(criteria_json: Str, plots_csv: Str) -> List<Text> {
+  rules = criteria.parse(criteria_json)
+  sheet = plot_sheet.parse(plots_csv, rules.diseases)
+  assessments = advancement.evaluate(rules, sheet.plots)
+  assessments.filter(one => one.verdict.advances()).map(one => Text(one.variety))
+}
+```
+
+For a plan, import src/planning.stet and call `planning.plan(rules, sheet.plots, available)`, where
+`available` is a `Fields` record or comes from `fields.parse`. It returns the work by site and by
+candidate, and `report.field_work` words it.
+
+A `Plot`'s `crop` is `:weighed(tonnes)`, `:dead`, `:lost`, or `:blank` if no yield was written.
+Its `sugar` has the same range as a sheet's, and `Sugar.of` returns none for a number outside it.
+`Criteria.set_aside` is an optional list of `Trial { site, name }`.
+
 ## Limits
-- **Typos without `candidates`.** C21-014, C21-O14 and C21014 are then three varieties, so a
-  disqualifying score under a slip doesn't stop the real one. The only sign is an extra row in the
-  verdicts. Even with the list, a slip that spells another listed name goes unnoticed.
-- **Plots renumbered between harvests.** A variety's plots in a trial are matched by number,
-  ignoring case, spaces and the kind of dash. A plot with a new number is left out of ratooning, and
-  one that takes another's number is matched with that plot. Neither is refused.
-- **All references dead.** That harvest gives no comparison of yields or ratooning, so a candidate
-  gets no credit for outliving them, and the harvest doesn't help to complete the site.
-- **A site sampled at some harvests.** Its sugar yield is judged on those, with no stand-in. So a
+The program gives no warning of most of these, so watch for them yourself.
+
+### Mistakes that go unnoticed
+- Without `candidates`, C21-014, C21-O14 and C21014 are three varieties, so a disqualifying score
+  under a slip doesn't stop the real one. The only sign is an extra row in the verdicts. Even with
+  the list, a slip that spells another listed name goes unnoticed.
+- A mistyped trial name can hide a result, since it makes a new trial with no references.
+- A variety's plots in a trial are matched by number, ignoring case, spaces and the kind of dash. So
+  a plot with a new number is left out of ratooning, and one that takes another's number is matched
+  with that plot.
+- Scores in columns that aren't read, such as a second reading or a disease that the criteria leave
+  out, are ignored.
+- Years are accepted as harvests, so two plant canes entered as 2024 and 2025 can complete a site.
+- A slip in a bar or a yield, such as 1.1 for 110% or 900 for 90, isn't noticed.
+- A lone `"`, such as a ditto mark, opens a cell that swallows the rows up to the next one. So a row
+  is refused if one of its cells holds a line break and at least as many separators as lie between
+  the headings. A real note like that is refused too, and has to be reworded. A swallowed row that
+  was itself short of cells can go unnoticed.
+
+### Results that can mislead
+- A lost or unsampled reference moves the baseline, which is the mean of the references that remain.
+- If all the references are dead, that harvest gives no comparison of yields or ratooning. A
+  candidate gets no credit for outliving them, and the harvest doesn't help to complete the site.
+- A dead plot with no row at a later harvest is left out there as a lost one is, which flatters the
+  variety's yield. So does a blank under a new plot number.
+- A weight after `dead`, as when a gap was replanted, inflates ratooning.
+- A site that was sampled for sugar at some harvests is judged on those, with no stand-in. So a
   ratoon that failed, and wasn't sampled, doesn't count against a bar on sugar yield.
-- **Stray quotes.** A lone `"`, such as a ditto mark, opens a cell that swallows the rows up to the
-  next one. So a row is refused if one of its cells holds a line break and at least as many
-  separators as lie between the headings. A real note like that is refused too, and has to be
-  reworded. A swallowed row that was itself short of cells can go unnoticed.
-- **A dead plot's absent rows.** If a dead plot has no row at a later harvest, it's left out there
-  as a lost one is, which flatters the variety's yield. So does a blank under a new plot number.
+- One harvest of a new trial can decide a verdict, at a site that's already complete.
+- No report says which trials were set aside, and setting aside a candidate's good region can drop
+  it.
+- A retest that's held back only by a stand-in has nothing under `why`.
 
-## What's proved, and what's tested
-These are proved of `evaluate`, for every call that returns. Its claims are in src/advancement.stet,
-and the laws that compare two calls are in src/laws.stet. The rules on names and disease cover the
-whole sheet. The others leave out the trials that are set aside.
-- **Set aside.** Nothing in a trial that's set aside changes a percentage or a complete site. It can
-  change a verdict only by a disqualifying score. A candidate with no other plots still gets a
-  verdict. Setting aside a trial that has no plots is refused.
-- **Same trial and harvest.** A candidate is compared only with the mean of the references that have
-  a result in the same trial and harvest, and never with a mean of zero. Ratooning also reads that
-  trial's plant cane. No other candidate can change its percentages or its verdict, and nor can a
-  trial or a harvest where it has no row.
-- **Lost plots.** A lost or blank plot, a candidate's or a reference's, changes no result for cane
-  yield or ratooning. If it has no sugar sample or disease score, it changes no percentage. Then a
-  blank one changes no verdict, and a lost one can only turn a drop for performance into a retest,
-  by showing that the candidate was grown in a region with no comparison. Either may change what's
-  listed as lacking. A sample or a score still counts, and can change the verdict. The yields are
-  those of the plots that remain, so they may be better or worse than they'd have been without the
-  loss. This rule doesn't cover a plan, where one `lost` at a new harvest is enough to leave nothing
+### What a plan doesn't do
+- A retest can stay one for good, since a candidate that's poor, or has died, before it has enough
+  complete sites may never be planted or cut again.
+- A trial that's planted but not yet cut is planted again, since the fields can't say that a crop is
+  on its way.
+- With a bar on ratooning, no first-year candidate aims widely, since it has no ratoon yet.
+
+## What's proved, and what's only tested
+A rule is *proved* if Stet's prover has shown that the code keeps it for every input that gets an
+answer. A rule is *tested* if it has been tried on examples or on random inputs, which could miss a
+case. These commands check both:
+
+```sh
+stet prove --thorough
+stet test --thorough --scripts
+```
+
+The proofs start once your files have been read into records, and end before the answer is put into
+words. They don't say that an input is accepted, or that the program never crashes. They take names
+exactly as they're spelled, so two spellings that get past the check on names are two varieties. The
+rules on names and disqualifying scores cover the whole sheet, and the others leave out the trials
+that are set aside.
+
+### Proved: the comparison is fair
+- A candidate is compared only with the mean of the references that have a result in the same trial
+  and harvest, and never with a mean of zero. Ratooning also reads that trial's plant cane.
+- No other candidate can change its percentages or its verdict, and nor can a trial or a harvest
+  where it has no row.
+- The traits, and each site's, each region's and the overall percentages, are exactly those of steps
+  1 to 4 under "How it decides". Each trial's harvest that can be compared is counted, and only
+  once.
+- For candidates and references alike, ratooning takes the plant cane's mean and the ratoon's over
+  the same plot numbers. Those are all that have a result at both harvests, and no others.
+- A site has one vote. A site's harvests are different harvests, and a disease's sites are different
+  sites. No reference, region, site or plot is listed twice under the same name.
+
+### Proved: a lost plot or a spoiled trial isn't counted as a result
+- A lost or blank plot, a candidate's or a reference's, changes no result for cane yield or
+  ratooning. The yields are those of the plots that remain, so they may be better or worse than
+  they'd have been without the loss.
+- If such a plot has no sugar sample or disease score, it changes no percentage. Then a blank one
+  changes no verdict, and a lost one can only turn a drop for performance into a retest, by showing
+  that the candidate was grown in a region with no comparison. Either may change what's listed as
+  lacking. A sample or a score still counts, and can change the verdict.
+- Those two rules don't cover a plan, where one `lost` at a new harvest is enough to leave nothing
   standing in its trial.
-- **Percentages.** The traits, and each site's, each region's and the overall percentages, are
-  exactly those of steps 1 to 4 under "How it decides". Each trial's harvest that can be compared
-  is counted, and only once.
-- **Ratooning.** For candidates and references alike, the plant cane's mean and the ratoon's are
-  over the same plot numbers: all those with a result at both harvests, and no others.
-- **Counts.** A site has one vote. A site's harvests are different harvests, and a disease's sites
-  are different sites. No reference, region, site or plot is listed twice under the same name.
-- **Names.** With `candidates` given, every plot, and so every score, is a listed candidate's or a
-  reference's. Just the listed candidates get a verdict, and none is listed twice or as a reference.
-- **Disease.** A candidate is dropped for disease exactly when one of its plots has a disqualifying
-  score for a disease in the criteria, whatever it yields, and even if that plot is set aside.
-- **Verdicts.** Every candidate gets exactly one, and it's the one in the table under "How it
-  decides". So a wide advance is poor in no region, and a candidate that has earned an advance gets
-  it. A healthy candidate isn't dropped while a region where it was grown or compared has no poor
-  result. Of several regions that pass, it gets the best.
-- **Incomplete sites.** Whatever advances widely, advances for a region or is dropped for
-  performance also fits that row, in that region, on its complete sites alone.
-- **Unsampled sites.** Whatever advances also fits that row, in that region, with cane yield
-  standing in at its sites with no sugar yield.
-- **Evidence.** Before a candidate advances, or is dropped for performance, the plots themselves
-  show enough different sites, each with enough different harvests recorded beside enough
-  references. For one region, those sites are in that region. For a wide advance, they span enough
-  regions. An advance also needs each disease scored at enough different sites.
-- **What's lacking.** A retest lists at least one thing. Whatever is listed really falls short, at
-  the place, for the trait and by the amount that it says.
+- Nothing in a trial that's set aside changes a percentage or a complete site. It can change a
+  verdict only by a disqualifying score. A candidate with no other plots still gets a verdict.
+  Setting aside a trial that has no plots is refused.
 
-These are proved of `plan`, for every call that returns. Its claims are in src/planning.stet and
-src/plan/standing.stet, and their terms in src/plan/promises.stet.
-- **Room.** No site's new trial has more varieties than its room.
-- **References.** A new trial has every reference. A trial is cut only if the fields list it, with
-  all of its standing references, which are enough, and with no candidate that doesn't stand there.
-- **Blank yields.** Rows with blank yields never change a trial's last harvest, or what stands.
-- **Scores.** A candidate is scored only at a site where it stands or is planted.
-- **Set aside.** A trial that's set aside is never cut. Nothing counts as standing in it, so no
-  candidate is scored for growing there. Its scores don't count toward an aim.
-- **Aims.** For a candidate that aims, the plan has as many sites and regions as its goal needs, for
-  each bar. That counts the sites that are complete, those where it's planted, and those that are
-  cut for it until they have enough different harvests. Each disease has been scored, or is to be,
-  at enough sites. It doesn't follow that the candidate will advance.
-- **Who is served.** Just the retests and regional advances are. A candidate that was dropped, or
-  advanced widely, is in no cut, planting or scoring.
+### Proved: yield never overrides disease
+- A candidate is dropped for disease exactly when one of its plots has a disqualifying score for a
+  disease in the criteria, whatever it yields, and even if that plot is set aside.
+- With `candidates` given, every plot, and so every score, is a listed candidate's or a reference's.
+  Just the listed candidates get a verdict, and none is listed twice or as a reference.
+- A disease that's named like one of the sheet's fixed columns, such as `plot`, is refused. That's
+  all that is proved of reading a sheet.
 
-The proofs start at `Criteria`, `Plot` and `Fields` records, and end at an `Assessment` or a `Plan`.
-They don't say that an input is accepted, or that `evaluate` and `plan` never panic. They take names
-exactly as they're spelled, so two spellings that get past the check on names are two varieties. Of
-reading a sheet, it's proved only that a disease named like a fixed column, such as `plot`, is
-refused.
+### Proved: each verdict has the evidence that you asked for
+- Every candidate gets exactly one verdict, and it's the one in the table under "How it decides". So
+  a wide advance is poor in no region, and a candidate that has earned an advance gets it. Of
+  several regions that pass, it gets the best.
+- A candidate with no disqualifying score isn't dropped while a region where it was grown or
+  compared has no poor result.
+- Whatever advances, or is dropped for performance, also fits that row, in that region, on its
+  complete sites alone. Whatever advances also fits it with the stand-ins.
+- Before a candidate advances, or is dropped for performance, the plots themselves show enough
+  different sites, each with enough different harvests recorded beside enough references. For one
+  region, those sites are in that region. For a wide advance, they span enough regions. An advance
+  also needs each disease scored at enough different sites.
+- A retest lists at least one thing as lacking. Whatever is listed really falls short, at the place,
+  for the trait and by the amount that it says.
 
-Only tested:
-- That the list of what's lacking has all that it should, and nothing repeated or beside the point.
-  A separate model checks this on random programs, along with the verdicts and percentages, and
-  that the order of the plots makes no difference.
-- A plan's choices: the order of the candidates, their goals, that one waits only if no goal fits,
-  and which trials, harvests and sites are taken. A model checks the printed plan on random programs.
-- That the whole of an assessment, with what's lacking and the worst scores, is what it would be with
-  the set-aside rows deleted, unless that would hide a disease. Random programs are assessed both
-  ways, and both models are also run with trials set aside.
-- That carrying out a plan really gives the evidence that was counted on. Random plans are carried
-  out, and the candidates are assessed again.
-- Reading a sheet, including the refusal of a stray quote or a blank after `dead`, on generated and
-  damaged sheets and by examples.
-- Which spellings count as one name or plot number, with each of Unicode's dashes, spaces and
-  control characters.
-- By examples: reading criteria and fields, that good input is accepted, where a disease's worst
-  score was seen, the reports and the exit codes.
+### Proved: a plan fits your fields, and has the work that its goals need
+- No site's new trial has more varieties than its room, and each has every reference.
+- A trial is cut only if the fields list it. It's cut with all of its standing references, which are
+  enough, and with no candidate that doesn't stand there.
+- Rows with blank yields never change a trial's last harvest, or what stands in it.
+- A candidate is scored only at a site where it stands or is planted.
+- A trial that's set aside is never cut. Nothing counts as standing in it, so no candidate is scored
+  for growing there. Its scores don't count toward an aim.
+- For a candidate that aims, the plan has as many sites and regions as its goal needs, for each bar.
+  That counts the sites that are complete, those where it's planted, and those that are cut for it
+  until they have enough different harvests. Each disease has been scored, or is to be, at enough
+  sites. It doesn't follow that the candidate will advance.
+- Just the retests and regional advances are served. A candidate that was dropped, or advanced
+  widely, is in no cut, planting or scoring.
 
-Ranges, repeated plots and names are checked at run time, as they come in.
+### Only tested
+- It's only tested that the list of what's lacking has all that it should, and nothing repeated or
+  beside the point. A *model*, which is a second and simpler version of the rules, checks this on
+  random breeding programs. It also checks the verdicts and percentages, and that the order of the
+  plots makes no difference.
+- A plan's choices are only tested, against a model of the printed plan. Those are the order of the
+  candidates, their goals, that one waits only if no goal fits, and which trials, harvests and sites
+  are taken.
+- Random programs are assessed with trials set aside, and with those rows deleted. That tests that
+  the whole assessment, with what's lacking and the worst scores, is the same, unless deleting them
+  would hide a disease. Both models are also run with trials set aside.
+- Random plans are carried out, and the candidates are assessed again, to test that a plan really
+  gives the evidence that it counted on.
+- Reading a sheet is tested on examples, and on generated and damaged sheets. That includes refusing
+  a stray quote, or a blank after `dead`.
+- Which spellings count as one name or plot number is tested with each of Unicode's dashes, spaces
+  and control characters.
+- Examples alone test reading the criteria and the fields, that good input is accepted, where a
+  disease's worst score was seen, the reports and the exit codes.
+
+Ranges, repeated plots and names are checked on every run, as they come in.
+
+## Finding your way in the code
+Each module in src/ begins by saying what it's for, and its own tests are beside it.
+
+| To find | Look in |
+|-|-|
+| The command, and its wording | main, report |
+| The input, and what's refused | plots, plot_sheet, criteria, fields, validation, spelling |
+| The steps to a verdict, in order | records, measures, comparisons, sites, diseases, ways, decision, gaps. advancement calls them |
+| The steps to a plan | plan/, which is mapped at the top of planning.stet |
+| What's proved of verdicts | The claims on `evaluate` and `decide`, with their terms in evidence and verdict_table. laws compares two runs |
+| What's proved of plans | The claims in planning and plan/standing, with their terms in plan/promises |
+| The lemmas behind those | proofs/, plan/proofs/ and counting |
+| Tests of the whole command | main.tests, end_to_end/, and the scripts in the project's test/ |
+| The models and random programs | models/ |
+
+NOTES.md has the rules that must always hold, and the smaller ones that this page leaves out.

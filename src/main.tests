@@ -9,6 +9,7 @@ const verdicts_file: Str = embed "../example/verdicts.txt"
 const working_file: Str = embed "../example/C21-230.txt"
 const fields_file: Str = embed "../example/fields.json"
 const plan_file: Str = embed "../example/plan.txt"
+const readme: Str = embed "../README.md"
 
 // Runs `scene` on a machine that has the command, and the files criteria, plots and fields.
 pub fn with_files(rules: Str, sheet: Str, available: Str, scene: fn()) {
@@ -36,6 +37,10 @@ test "the example's plan" with scenarios {
   with_example(() => {
     expect run_command("criteria plots --plan fields") == CommandResult { stdout: plan_file }
   })
+}
+
+test "README.md shows the example's verdicts and plan as they're printed" {
+  expect readme.contains("```text\n{each(verdicts_file, plan_file)}```")
 }
 
 test "a plan can't go with one candidate's working" with scenarios {
