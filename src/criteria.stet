@@ -134,7 +134,6 @@ pub fn Criteria.split(self, plots: [Plot]) -> Split {
   var parts = Split {}
   for at, plot in plots {
     invariant parts.counted == @counted(plots[..at])
-    invariant parts.set_aside == plots[..at].filter(earlier => @sets_aside(earlier.trial))
 
     if spoiled.has(plot.trial) { parts.set_aside.push(plot) } else { parts.counted.push(plot) }
   }

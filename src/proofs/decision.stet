@@ -46,7 +46,7 @@ pub proof fn same_verdict(
 
   // These steps make the proof quicker and steadier.
   drop_rules_out_advance(criteria, x)
-  drop_rules_out_advance(criteria, y)
+  drop_rules_out_advance(criteria, y)  // So whichever is spared a drop is retested.
   prove wide_row_fits_every_way(criteria, x) == wide_row_fits_every_way(criteria, y)
   prove if drop_row_fits_every_way(criteria, x, x_grown)
       and not drop_row_fits_every_way(criteria, y, y_grown) {

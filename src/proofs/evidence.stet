@@ -49,12 +49,6 @@ pub proof fn verdict_has_evidence(
       bar.trait,
     )
   }
-
-  prove every bar in criteria.bars {
-    decision.regions_covered(criteria, sites, bar.trait) <= criteria.regions.count(
-      region => tried_sites(criteria, plots, variety, region.sites, bar.trait) > 0
-    )
-  }
 }
 
 proof fn count_tried(

@@ -178,8 +178,8 @@ proof fn outcomes_agree(criteria: Criteria, a: [Plot], b: [Plot], x: Assessment,
     results_agree(criteria, a, b, x, y, trait)
   }
 
-  counted_scores_agree(criteria, a, b, x.variety)
-  counted_scores_agree(criteria, b, a, x.variety)  // So the scores that count are the same.
+  counted_scores_agree(criteria, a, b, x.variety)  // Each has the other's scores that count.
+  counted_scores_agree(criteria, b, a, x.variety)  // So those are the same.
   prove every at in 0..criteria.diseases.size { x.diseases[at].sites == y.diseases[at].sites } by {
     scored_sites_agree(criteria.counted(a), criteria.counted(b), x.variety, criteria.diseases[at])
   }

@@ -237,6 +237,7 @@ proof fn nothing_set_aside_stands(
     scores_only_what_grows(criteria, counted, fields, work)
   claim avoids_set_aside(criteria, fields, work)
 
+  // A trial that's set aside has no plots that count, so nothing stands in it.
   prove every trial: Trial {
     every name: Name {
       if stands(criteria, counted, trial, name) { not criteria.sets_aside(trial) }
